@@ -1,0 +1,89 @@
+// Where every pebble is, and where it has been. Nothing else in the colony holds a pebble. A nest's
+// size, a beak's load and the keeper's bucket are all read from these histories.
+import json { Json }
+import ./cast { Bird, Home }
+import ./shore { Point }
+
+pub const pebble_count = 120
+
+pub type PebbleId = Int where 0 <= it < pebble_count
+
+pub type Place = pool | bucket | shore(Point) | beak(Bird) | nest(Home)
+pub Place is Json
+
+// A pebble came to this place at this tick, and stayed until its next stay began.
+pub data Stay is Json { place: Place, since: Int }
+
+// The steps that a pebble can take. It can't get from one nest to another without being carried.
+pub table is_step(from: Place, to: Place) -> Bool {
+  :pool     | :bucket or :shore(_)           => true
+  :bucket   | :nest(_) or :shore(_)          => true
+  :shore(_) | :beak(_)                       => true
+  :beak(_)  | :nest(_) or :shore(_)          => true
+  :nest(_)  | :beak(_) or :shore(_) or :pool => true
+  _         | _                              => false
+}
+
+// A pebble's place is the end of its history, so it can have neither two places nor none.
+pub type Pebble { pub readonly history: List<Stay> }
+  claim @history.size >= 1 and @history[0].place is :pool
+  claim every i in 1..@history.size {
+    is_step(@history[i - 1].place, @history[i].place) and @history[i - 1].since <= @history[i].since
+  }
+
+pub Pebble is Json
+
+pub fn Pebble.latest(self) -> Stay { @history[@history.size - 1] }
+
+pub fn Pebble.place(self) -> Place { @latest().place }
+
+fn Pebble.can_move(self, to: Place, now: Int) -> Bool {
+  is_step(@place(), to) and @latest().since <= now
+}
+
+// No pebble is ever made or lost.
+pub type Pebbles { pub readonly all: List<Pebble> }
+  claim @all.size == pebble_count
+
+pub Pebbles is Json
+
+pub fn Pebbles.new() -> Pebbles {
+  Pebbles { all: List.filled(pebble_count, Pebble { history: [Stay { place: :pool, since: 0 }] }) }
+}
+
+pub fn Pebbles.count(self, place: Place) -> Size { @all.count(pebble => pebble.place() == place) }
+
+// The pebbles in a place, in the order that they came. In a nest, that's from the bottom up.
+pub fn Pebbles.at(self, place: Place) -> List<PebbleId> {
+  var found = List<PebbleId>()
+  for id in 0..pebble_count {
+    if @all[id].place() == place { found.push(id) }
+  }
+
+  found.sorted_by(id => @all[id].latest().since)
+}
+
+// The pebbles that are lying on the shore, and where.
+pub fn Pebbles.loose(self) -> List<(PebbleId, Point)> {
+  var found = List<(PebbleId, Point)>()
+  for id in 0..pebble_count {
+    if @all[id].place() is :shore(spot) { found.push((id, spot)) }
+  }
+
+  found
+}
+
+// One history has gained one stay, and nothing else has changed.
+pub spec fn is_one_move(before: Pebbles, after: Pebbles, id: PebbleId, stay: Stay) -> Bool {
+  identical(after.all[id].history, before.all[id].history + [stay])
+    and every other in 0..pebble_count {
+      other == id or identical(after.all[other], before.all[other])
+    }
+}
+
+pub fn Pebbles.move(edit self, id: PebbleId, to: Place, now: Int) {
+  require @all[id].can_move(to, now)
+  claim is_one_move(old self, self, id, Stay { place: to, since: now })
+
+  @all[id].history.push(Stay { place: to, since: now })
+}
