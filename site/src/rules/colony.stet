@@ -1,0 +1,130 @@
+// Everything there is to know about the colony at one tick. This is what gets saved.
+import json { Json }
+import random { Rng }
+import ./brood { Brood }
+import ./cast { Bird, Home }
+import ./luck { Luck, Outlook }
+import ./mind { Theft }
+import ./pebbles { PebbleId, Pebbles, Place }
+import ./penguin { Penguin }
+import ./shore { Point }
+import ./sight { Gaze }
+import ./waves { Tick, second }
+
+pub const nest_base = 5
+pub const most_fish = 6
+
+const first_bucket = 10
+const first_scatter = 10
+const diary_size = 40
+
+pub type Fish = Int where 0 <= it <= most_fish
+
+pub data Pair is Json {
+  brood: Brood = Brood(),
+  shift_since: Tick = 0,
+  this_year: Luck = Luck {},
+  past_years: List<Luck> = [],
+}
+
+pub type Happening =
+  | theft(Theft, witnesses: List<Bird>)
+  | dropped(thief: Bird, chaser: Bird, pebble: PebbleId)
+  | wave(height: Int, soaked: List<Home>)
+  | lost_egg(Home)
+  | lost_chick(Home)
+  | hatched(count: Int)
+
+pub Happening is Json
+
+pub data News is Json { when: Tick, happening: Happening }
+
+pub type Flock = List<Penguin> where it.size == Bird.all.size
+pub type Pairs = List<Pair> where it.size == Home.all.size
+
+pub data Colony is Json {
+  seed: Int,
+  now: Tick = 0,
+  pebbles: Pebbles = Pebbles(),
+  prized: PebbleId = 0,
+  fish: Fish = most_fish,
+  penguins: Flock,
+  pairs: Pairs,
+  diary: List<News> = [],
+}
+
+pub fn Colony.new(seed: Int) -> Colony {
+  var rng = random.new(seed)
+  var colony = Colony {
+    seed,
+    penguins: List.filled_by(Bird.all.size, i => newcomer(Bird.all[i], edit rng)),
+    pairs: List.filled(Home.all.size, Pair {}),
+  }
+
+  colony.dredge(first_bucket)
+  for home in Home.all {
+    for id in colony.from_pool(nest_base) {
+      colony.move(id, :shore(home.center()))
+      colony.move(id, :beak(home.owners()[id % 2]))
+      colony.move(id, :nest(home))
+    }
+  }
+
+  for id in colony.from_pool(first_scatter) { colony.move(id, :shore(open_spot(36, edit rng))) }
+
+  colony
+}
+
+fn newcomer(bird: Bird, edit rng: Rng) -> Penguin {
+  nest = bird.home.center()
+  fullness = rng.between(penguin.hungry + 5 * second, penguin.full)
+  if Int(bird) < Int(bird.partner()) {
+    Penguin { gaze: Gaze { at: nest, facing: :left }, job: :guard(rng.below(4 * second)), fullness }
+  } else {
+    beside = nest.plus(80.0, 20.0)
+    Penguin { gaze: Gaze { at: beside, facing: :left }, job: :stroll(beside), fullness }
+  }
+}
+
+// Somewhere on the shore, no higher than this, that no nest covers or hides.
+pub fn open_spot(highest: Int, edit rng: Rng) -> Point {
+  loop {
+    spot = shore.ashore(Point(rng.float() * shore.width, shore.contour(rng.float() * F64(highest))))
+    if Home.all.all(home => home.center().distance(spot) > 100.0) { return spot }
+  }
+}
+
+pub fn Colony.penguin(self, bird: Bird) -> edit Penguin { @penguins[Int(bird)] }
+
+pub fn Colony.pair(self, home: Home) -> edit Pair { @pairs[Int(home)] }
+
+pub fn Colony.rim(self, home: Home) -> Int { brood.rim(@pebbles, home) }
+
+pub fn Colony.outlook(self, home: Home) -> Outlook { luck.outlook(@pair(home).past_years) }
+
+pub fn Colony.carried(self, bird: Bird) -> PebbleId? { @pebbles.at(:beak(bird)).first() }
+
+pub fn Colony.young(self) -> Int { @pairs.sum(pair => pair.brood.young) }
+
+pub fn Colony.program(self) -> List<Int> { waves.program(@seed, waves.year(@now)) }
+
+// The height of the next wave to break, or none after the year's last.
+pub fn Colony.next_wave(self) -> Int? { @program().get(waves.broken(@now)) }
+
+pub fn Colony.move(edit self, id: PebbleId, to: Place) { @pebbles.move(id, to, @now) }
+
+// The next pebbles to come out of the pool. The prized one is never left down there for long.
+pub fn Colony.from_pool(self, count: Size) -> List<PebbleId> {
+  var sunk = @pebbles.at(:pool).sorted_by(id => id != @prized)
+  sunk.truncate(count)
+  sunk
+}
+
+pub fn Colony.dredge(edit self, count: Size) {
+  for id in @from_pool(count) { @move(id, :bucket) }
+}
+
+pub fn Colony.report(edit self, take happening: Happening) {
+  @diary.push(News { when: @now, happening })
+  if @diary.size > diary_size { _ = @diary.remove(0) }
+}
