@@ -55,6 +55,8 @@ pub fn Pebbles.count(self, place: Place) -> Size { @all.count(pebble => pebble.p
 
 // The pebbles in a place, in the order that they came. In a nest, that's from the bottom up.
 pub fn Pebbles.at(self, place: Place) -> List<PebbleId> {
+  claim every id in result { @all[id].place() == place }
+
   var found = List<PebbleId>()
   for id in 0..pebble_count {
     if @all[id].place() == place { found.push(id) }
