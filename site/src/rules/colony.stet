@@ -6,7 +6,7 @@ import ./cast { Bird, Home }
 import ./luck { Luck, Outlook }
 import ./mind { Theft }
 import ./pebbles { PebbleId, Pebbles, Place }
-import ./penguin { Penguin }
+import ./penguin { Job, Penguin }
 import ./shore { Point }
 import ./sight { Gaze }
 import ./waves { Tick, second }
@@ -14,7 +14,7 @@ import ./waves { Tick, second }
 pub const nest_base = 5
 pub const most_fish = 6
 
-const first_bucket = 10
+pub const spring_bucket = 10
 const first_scatter = 10
 const diary_size = 40
 
@@ -61,7 +61,7 @@ pub fn Colony.new(seed: Int) -> Colony {
     pairs: List.filled(Home.all.size, Pair {}),
   }
 
-  colony.dredge(first_bucket)
+  colony.dredge(spring_bucket)
   for home in Home.all {
     for id in colony.from_pool(nest_base) {
       colony.move(id, :shore(home.center()))
@@ -110,6 +110,10 @@ pub fn Colony.program(self) -> List<Int> { waves.program(@seed, waves.year(@now)
 
 // The height of the next wave to break, or none after the year's last.
 pub fn Colony.next_wave(self) -> Int? { @program().get(waves.broken(@now)) }
+
+pub fn Colony.start(edit self, bird: Bird, job: Job) { @penguins[Int(bird)].start(job, @now) }
+
+pub fn Colony.time_on_job(self, bird: Bird) -> Int { @now - @penguin(bird).job_since }
 
 pub fn Colony.move(edit self, id: PebbleId, to: Place) { @pebbles.move(id, to, @now) }
 

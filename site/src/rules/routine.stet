@@ -1,0 +1,137 @@
+// A penguin's day. One of each pair guards the nest, while the other feeds and gathers pebbles.
+import random { Rng }
+import ./cast { Bird, Home }
+import ./colony { Colony }
+import ./pebbles { PebbleId }
+import ./penguin { Job, full }
+import ./shore { Point }
+import ./sight
+import ./walking { doorstep, walk }
+import ./waves { Tick, second }
+
+// A hungry guard is relieved after a short shift, and any guard after a long one.
+const short_shift = 12 * second
+const long_shift = 34 * second
+
+// The pool has few fish, so a penguin that feeds itself is away for a good while.
+const catch_per_tick = 6
+const peckish = full / 2
+
+pub fn act(edit colony: Colony, bird: Bird, edit rng: Rng) {
+  match colony.penguin(bird).job {
+    :guard(turns_at) => keep_watch(edit colony, bird, turns_at, edit rng)
+    :return_to_nest => settle(edit colony, bird)
+    :stroll(goal) => stroll(edit colony, bird, goal, edit rng)
+    :feed(goal) => feed(edit colony, bird, goal, edit rng)
+    :relieve => relieve(edit colony, bird, edit rng)
+    :fetch(id) => fetch(edit colony, bird, id, edit rng)
+    :carry => bring_home(edit colony, bird, walking.waddle)
+    else => {}
+  }
+}
+
+fn choose_job(edit colony: Colony, bird: Bird, edit rng: Rng) {
+  colony.start(bird, next_job(colony, bird, edit rng))
+}
+
+fn next_job(colony: Colony, bird: Bird, edit rng: Rng) -> Job {
+  me = colony.penguin(bird)
+  is_wanted = is_shift_over(colony, bird.partner())
+  if me.is_hungry() or (is_wanted and me.fullness < peckish) {
+    return :feed(fishing_spot(me.gaze.at, edit rng))
+  }
+
+  if is_wanted { return :relieve }
+  if wants_pebbles(colony, bird.home) and nearest_pebble(colony, bird) is some(id) {
+    return :fetch(id)
+  }
+
+  :stroll(doorstep(bird.home, :right).plus(rng.float() * 30.0, rng.float() * 100.0 - 50.0))
+}
+
+fn is_shift_over(colony: Colony, guard: Bird) -> Bool {
+  limit = if colony.penguin(guard).is_hungry() { short_shift } else { long_shift }
+  colony.now - colony.pair(guard.home).shift_since >= limit
+}
+
+fn wants_pebbles(colony: Colony, home: Home) -> Bool {
+  wave = colony.next_wave() else return false
+  colony.rim(home) <= wave + colony.outlook(home).margin
+}
+
+// The nearest loose pebble that's worth the walk, and that nobody else is already after.
+fn nearest_pebble(colony: Colony, bird: Bird) -> PebbleId? {
+  at = colony.penguin(bird).gaze.at
+  free = colony.pebbles.loose()
+    .filter(((id, _)) => not colony.penguins.any(other => other.job == :fetch(id)))
+  (id, spot) = try free.min_by(((_, spot)) => at.distance(spot))
+  if at.distance(spot) < 330.0 { id } else { none }
+}
+
+fn fishing_spot(near: Point, edit rng: Rng) -> Point {
+  x = near.x + rng.float() * 300.0 - 150.0
+  Point(x.clamp(60.0, shore.width - 60.0), shore.back_wall + 45.0 + rng.float() * 55.0)
+}
+
+fn keep_watch(edit colony: Colony, bird: Bird, turns_at: Tick, edit rng: Rng) {
+  now = colony.now
+  if colony.penguin(bird).fullness == 0 { return colony.start(bird, :doze) }
+  if now < turns_at { return }
+
+  longest = colony.outlook(bird.home).longest_look * second
+  edit me = colony.penguin(bird)
+  me.gaze.facing = me.gaze.facing.opposite()
+  me.job = :guard(now + rng.between(second, longest))
+}
+
+fn stroll(edit colony: Colony, bird: Bird, goal: Point, edit rng: Rng) {
+  if walk(edit colony.penguin(bird), goal) and colony.time_on_job(bird) >= second {
+    choose_job(edit colony, bird, edit rng)
+  }
+}
+
+fn feed(edit colony: Colony, bird: Bird, goal: Point, edit rng: Rng) {
+  if colony.penguin(bird).fullness >= full - second {
+    return choose_job(edit colony, bird, edit rng)
+  }
+
+  edit me = colony.penguin(bird)
+  if me.is_swimming() { me.fullness = min(me.fullness + catch_per_tick, full) }
+  if walk(edit me, goal) { me.job = :feed(fishing_spot(goal, edit rng)) }
+}
+
+fn nearest_doorstep(colony: Colony, bird: Bird) -> Point {
+  doorstep(bird.home, sight.side_of(bird.home.center(), colony.penguin(bird).gaze.at))
+}
+
+// The partners swap duties at once, so the nest is never left to neither or to both.
+fn relieve(edit colony: Colony, bird: Bird, edit rng: Rng) {
+  (partner, beside) = (bird.partner(), nearest_doorstep(colony, bird))
+  if not walk(edit colony.penguin(bird), beside) or not colony.penguin(partner).is_sitting() {
+    return
+  }
+
+  colony.pair(bird.home).shift_since = colony.now
+  colony.start(bird, :return_to_nest)
+  choose_job(edit colony, partner, edit rng)
+}
+
+fn settle(edit colony: Colony, bird: Bird) {
+  if walk(edit colony.penguin(bird), bird.home.center()) {
+    colony.start(bird, :guard(colony.now + 2 * second))
+  }
+}
+
+fn fetch(edit colony: Colony, bird: Bird, id: PebbleId, edit rng: Rng) {
+  :shore(spot) = colony.pebbles.all[id].place() else return choose_job(edit colony, bird, edit rng)
+  if not walk(edit colony.penguin(bird), spot) { return }
+  colony.move(id, :beak(bird))
+  colony.start(bird, :carry)
+}
+
+fn bring_home(edit colony: Colony, bird: Bird, speed: F64) {
+  beside = nearest_doorstep(colony, bird)
+  if not walk(edit colony.penguin(bird), beside, speed) { return }
+  colony.move(colony.carried(bird) else panic("a carrier has a pebble"), :nest(bird.home))
+  colony.start(bird, :stroll(beside))
+}

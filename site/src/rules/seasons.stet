@@ -1,0 +1,70 @@
+// The passing of time, from one tick to the next and from one year to the next.
+import random
+import ./cast { Bird, Home }
+import ./colony { Colony, Pair, spring_bucket, most_fish, nest_base }
+import ./luck { Luck }
+import ./routine
+import ./surf
+import ./waves { second }
+
+const warmth_per_second = 2
+
+// Does nothing once the year is over, until `begin_year` is called.
+pub fn tick(edit colony: Colony) {
+  if waves.is_year_over(colony.now) { return }
+
+  colony.now += 1
+  var rng = random.stream(colony.seed, colony.now)
+  for edit penguin in colony.penguins {
+    penguin.fullness = max(penguin.fullness - 1, 0)
+    penguin.is_walking = false
+  }
+
+  for bird in Bird.all { routine.act(edit colony, bird, edit rng) }
+  if colony.now % second == 0 { incubate(edit colony) }
+
+  if waves.phase(colony.now) == waves.crest_tick {
+    height = colony.program()[waves.cycle(colony.now)]
+    surf.break_wave(edit colony, height, edit rng)
+    surf.restock(edit colony, height, edit rng)
+  }
+
+  if surf.has_hatched(colony.now) and not surf.has_hatched(colony.now - 1) {
+    colony.report(:hatched(colony.young()))
+  }
+}
+
+// A hungry parent has no warmth to spare.
+fn incubate(edit colony: Colony) {
+  for bird in Bird.all {
+    is_warm = colony.penguin(bird).is_sitting() and not colony.penguin(bird).is_hungry()
+    if is_warm { colony.pair(bird.home).brood.warm(warmth_per_second) }
+  }
+}
+
+// Every year that a pair has finished, including this one if it's over.
+pub fn finished_years(colony: Colony, home: Home) -> List<Luck> {
+  pair = colony.pair(home)
+  if not waves.is_year_over(colony.now) { return pair.past_years }
+  pair.past_years + [Luck { ..pair.this_year, chicks: pair.brood.young }]
+}
+
+// Over the winter, the nests tumble down to their lowest course. Each pair comes back with two new
+// eggs, its memories, and the grudges of the year just gone.
+pub fn begin_year(edit colony: Colony) {
+  if not waves.is_year_over(colony.now) { return }
+
+  for home in Home.all {
+    past_years = finished_years(colony, home)
+    colony.pair(home) = Pair { past_years, shift_since: colony.pair(home).shift_since }
+    for level, id in colony.pebbles.at(:nest(home)) {
+      if level >= nest_base { colony.move(id, :pool) }
+    }
+  }
+
+  colony.now += 1
+  last_spring = colony.now - waves.year_ticks
+  for edit penguin in colony.penguins { penguin.mind.forgive_before(last_spring) }
+  colony.dredge(max(spring_bucket - colony.pebbles.count(:bucket), 0))
+  colony.fish = most_fish
+}

@@ -1,0 +1,44 @@
+import ./playing { play_year, run }
+
+test "in a year, every penguin has a turn at guarding and at feeding" {
+  var colony = Colony(each(1, 2, 3)), guarded = Set<Bird>(), fed = Set<Bird>()
+  while not waves.is_year_over(colony.now) {
+    tick(edit colony)
+    for bird in Bird.all {
+      expect colony.penguin(bird).is_on_duty() != colony.penguin(bird.partner()).is_on_duty()
+      if colony.penguin(bird).is_sitting() { guarded.add(bird) }
+      if colony.penguin(bird).is_swimming() { fed.add(bird) }
+    }
+  }
+
+  expect (guarded.size, fed.size) == (12, 12)
+}
+
+test "a year waits at its end, and can't be begun early or twice" {
+  var colony = Colony(1)
+  begin_year(edit colony)
+  run(edit colony, 10_000)
+  expect colony.now == 9599
+  begin_year(edit colony)
+  begin_year(edit colony)
+  expect colony.now == 9600 and colony.pairs.all(pair => pair.past_years.size == 1)
+}
+
+test "a flooded pair comes back wave-shy, to a low nest and two new eggs" {
+  var colony = Colony(1)
+  play_year(edit colony, is_tended: false)
+  soakings = colony.pair(:splash_zone).this_year.soakings
+  begin_year(edit colony)
+  expect soakings >= 2 and colony.pair(:splash_zone).past_years[0].soakings == soakings
+  expect colony.outlook(:splash_zone) == :wave_shy
+  expect colony.young() == 12 and Home.all.all(home => colony.pebbles.count(:nest(home)) <= 5)
+}
+
+test "only a fed parent warms a chilled nest" {
+  var colony = Colony(1)
+  for edit pair in colony.pairs { _ = pair.brood.meet_wave(20, 20, 0) }
+  colony.penguin(:mabel).fullness = 0
+  run(edit colony, 3 * second)
+  expect colony.pairs.map(pair => pair.brood.warmth) == [45, 51, 51, 51, 51, 51]
+  expect colony.penguin(:mabel).job == :doze
+}
