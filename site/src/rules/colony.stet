@@ -21,6 +21,8 @@ const diary_size = 40
 pub type Fish = Int where 0 <= it <= most_fish
 
 pub data Pair is Json {
+  // Whose turn it is to mind the nest, however well it's doing so.
+  on_duty: Bird,
   brood: Brood = Brood(),
   shift_since: Tick = 0,
   this_year: Luck = Luck {},
@@ -58,7 +60,7 @@ pub fn Colony.new(seed: Int) -> Colony {
   var colony = Colony {
     seed,
     penguins: List.filled_by(Bird.all.size, i => newcomer(Bird.all[i], edit rng)),
-    pairs: List.filled(Home.all.size, Pair {}),
+    pairs: Home.all.map(home => Pair { on_duty: home.owners()[0] }),
   }
 
   colony.dredge(spring_bucket)
@@ -103,6 +105,10 @@ pub fn Colony.rim(self, home: Home) -> Int { brood.rim(@pebbles, home) }
 pub fn Colony.outlook(self, home: Home) -> Outlook { luck.outlook(@pair(home).past_years) }
 
 pub fn Colony.carried(self, bird: Bird) -> PebbleId? { @pebbles.at(:beak(bird)).first() }
+
+pub fn Colony.is_on_duty(self, bird: Bird) -> Bool { @pair(bird.home).on_duty == bird }
+
+pub fn Colony.has_prize(self, home: Home) -> Bool { @pebbles.all[@prized].place() == :nest(home) }
 
 pub fn Colony.young(self) -> Int { @pairs.sum(pair => pair.brood.young) }
 

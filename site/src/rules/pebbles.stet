@@ -56,6 +56,7 @@ pub fn Pebbles.count(self, place: Place) -> Size { @all.count(pebble => pebble.p
 // The pebbles in a place, in the order that they came. In a nest, that's from the bottom up.
 pub fn Pebbles.at(self, place: Place) -> List<PebbleId> {
   claim every id in result { @all[id].place() == place }
+  claim result.size == @count(place)
 
   var found = List<PebbleId>()
   for id in 0..pebble_count {
@@ -83,8 +84,17 @@ pub spec fn is_one_move(before: Pebbles, after: Pebbles, id: PebbleId, stay: Sta
     }
 }
 
+// Takes a pebble out of a nest, which is the one step that `move` can't make.
+pub fn Pebbles.snatch(edit self, id: PebbleId, thief: Bird, now: Int) {
+  require @all[id].can_move(:beak(thief), now)
+  claim is_one_move(old self, self, id, Stay { place: :beak(thief), since: now })
+
+  @all[id].history.push(Stay { place: :beak(thief), since: now })
+}
+
 pub fn Pebbles.move(edit self, id: PebbleId, to: Place, now: Int) {
   require @all[id].can_move(to, now)
+  require not (@all[id].place() is :nest(_) and to is :beak(_))
   claim is_one_move(old self, self, id, Stay { place: to, since: now })
 
   @all[id].history.push(Stay { place: to, since: now })

@@ -44,9 +44,6 @@ pub data Penguin is Json {
   mind: Mind = Mind(),
 }
 
-// Whether it's this penguin's turn to mind the nest, however well it's doing so.
-pub fn Penguin.is_on_duty(self) -> Bool { @is_sitting() or @job is :chase(_) | :return_to_nest }
-
 pub fn Penguin.is_sitting(self) -> Bool { @job is :guard(_) | :doze }
 
 pub fn Penguin.is_hungry(self) -> Bool { @fullness < hungry }

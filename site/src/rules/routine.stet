@@ -4,6 +4,7 @@ import ./cast { Bird, Home }
 import ./colony { Colony }
 import ./pebbles { PebbleId }
 import ./penguin { Job, full }
+import ./raids
 import ./shore { Point }
 import ./sight
 import ./walking { doorstep, walk }
@@ -20,13 +21,19 @@ const peckish = full / 2
 pub fn act(edit colony: Colony, bird: Bird, edit rng: Rng) {
   match colony.penguin(bird).job {
     :guard(turns_at) => keep_watch(edit colony, bird, turns_at, edit rng)
+    :doze => {}
     :return_to_nest => settle(edit colony, bird)
     :stroll(goal) => stroll(edit colony, bird, goal, edit rng)
     :feed(goal) => feed(edit colony, bird, goal, edit rng)
     :relieve => relieve(edit colony, bird, edit rng)
     :fetch(id) => fetch(edit colony, bird, id, edit rng)
     :carry => bring_home(edit colony, bird, walking.waddle)
-    else => {}
+    :approach(plot) => raids.approach(edit colony, bird, plot)
+    :loiter(plot) => raids.loiter(edit colony, bird, plot)
+    :creep(plot) => raids.creep(edit colony, bird, plot)
+    :tug(plot) => raids.tug(edit colony, bird, plot)
+    :flee => bring_home(edit colony, bird, raids.flee_speed)
+    :chase(thief) => raids.chase(edit colony, bird, thief)
   }
 }
 
@@ -42,8 +49,8 @@ fn next_job(colony: Colony, bird: Bird, edit rng: Rng) -> Job {
   }
 
   if is_wanted { return :relieve }
-  if wants_pebbles(colony, bird.home) and nearest_pebble(colony, bird) is some(id) {
-    return :fetch(id)
+  if wants_pebbles(colony, bird.home) and find_pebble(colony, bird, edit rng) is some(job) {
+    return job
   }
 
   :stroll(doorstep(bird.home, :right).plus(rng.float() * 30.0, rng.float() * 100.0 - 50.0))
@@ -57,6 +64,13 @@ fn is_shift_over(colony: Colony, guard: Bird) -> Bool {
 fn wants_pebbles(colony: Colony, home: Home) -> Bool {
   wave = colony.next_wave() else return false
   colony.rim(home) <= wave + colony.outlook(home).margin
+}
+
+// Even an honest penguin steals when there's nothing lying about.
+fn find_pebble(colony: Colony, bird: Bird, edit rng: Rng) -> Job? {
+  is_tempted = rng.below(100) < colony.outlook(bird.home).daring
+  if not is_tempted and nearest_pebble(colony, bird) is some(id) { return :fetch(id) }
+  :approach(try raids.plan(colony, bird, edit rng))
 }
 
 // The nearest loose pebble that's worth the walk, and that nobody else is already after.
@@ -111,6 +125,7 @@ fn relieve(edit colony: Colony, bird: Bird, edit rng: Rng) {
     return
   }
 
+  colony.pair(bird.home).on_duty = bird
   colony.pair(bird.home).shift_since = colony.now
   colony.start(bird, :return_to_nest)
   choose_job(edit colony, partner, edit rng)

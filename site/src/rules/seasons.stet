@@ -1,5 +1,6 @@
 // The passing of time, from one tick to the next and from one year to the next.
 import random
+import ./brood { Brood }
 import ./cast { Bird, Home }
 import ./colony { Colony, Pair, spring_bucket, most_fish, nest_base }
 import ./luck { Luck }
@@ -56,7 +57,7 @@ pub fn begin_year(edit colony: Colony) {
 
   for home in Home.all {
     past_years = finished_years(colony, home)
-    colony.pair(home) = Pair { past_years, shift_since: colony.pair(home).shift_since }
+    colony.pair(home) = Pair { ..colony.pair(home), brood: Brood(), this_year: Luck {}, past_years }
     for level, id in colony.pebbles.at(:nest(home)) {
       if level >= nest_base { colony.move(id, :pool) }
     }

@@ -5,7 +5,8 @@ test "in a year, every penguin has a turn at guarding and at feeding" {
   while not waves.is_year_over(colony.now) {
     tick(edit colony)
     for bird in Bird.all {
-      expect colony.penguin(bird).is_on_duty() != colony.penguin(bird.partner()).is_on_duty()
+      expect colony.is_on_duty(bird) != colony.is_on_duty(bird.partner())
+      expect colony.is_on_duty(bird) or not colony.penguin(bird).is_sitting()
       if colony.penguin(bird).is_sitting() { guarded.add(bird) }
       if colony.penguin(bird).is_swimming() { fed.add(bird) }
     }
@@ -41,4 +42,22 @@ test "only a fed parent warms a chilled nest" {
   run(edit colony, 3 * second)
   expect colony.pairs.map(pair => pair.brood.warmth) == [45, 51, 51, 51, 51, 51]
   expect colony.penguin(:mabel).job == :doze
+}
+
+test "through years of play, histories only grow and a beak holds one pebble at most" {
+  var colony = Colony(each(4, 5))
+  for _ in 0..3 * waves.year_ticks / second {
+    before = copy colony.pebbles
+    begin_year(edit colony)
+    playing.tend(edit colony)
+    run(edit colony, second)
+    for id, pebble in before.all {
+      expect colony.pebbles.all[id].history[..pebble.history.size] == pebble.history
+    }
+
+    for bird in Bird.all {
+      load = if colony.penguin(bird).job is :carry | :flee { 1 } else { 0 }
+      expect colony.pebbles.count(:beak(bird)) == load
+    }
+  }
 }

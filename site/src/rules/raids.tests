@@ -1,0 +1,69 @@
+import ./playing { run }
+import ./sight { Gaze, Side }
+
+const plot = Plot { home: :gift_shop, side: :left }
+
+// Juno is loitering to the left of Duchess, who won't turn round. Everyone else is asleep.
+fn stakeout(guard_faces: Side) -> Colony {
+  var colony = Colony(1)
+  for bird in Bird.all { colony.start(bird, :doze) }
+  colony.start(:duchess, :guard(100_000))
+  colony.penguin(:duchess).gaze.facing = guard_faces
+  colony.start(:juno, :loiter(plot))
+  colony.penguin(:juno).gaze = Gaze { at: beside(plot, 115.0), facing: :right }
+  colony
+}
+
+// Duchess turns round just as Juno puts her head down.
+fn caught_in_the_act(guard_fullness: penguin.Fullness) -> Colony {
+  var colony = stakeout(:right)
+  while colony.penguin(:juno).job is not :tug(_) { run(edit colony, 1) }
+  colony.penguin(:duchess).gaze.facing = :left
+  colony.penguin(:duchess).fullness = guard_fullness
+  run(edit colony, 3 * second)
+  colony
+}
+
+test "a thief that is being watched waits, and then gives up" {
+  var colony = stakeout(:left)
+  run(edit colony, patience)
+  expect colony.penguin(:juno).job is :stroll(_)
+  expect theft.steal(edit colony, :juno, :gift_shop) is none
+  expect colony.pebbles.count(:nest(:gift_shop)) == 5
+}
+
+test "a theft behind the guard's back is missed from the nest, but leaves no grudge" {
+  var colony = stakeout(:right)
+  run(edit colony, 4 * second)
+  expect (colony.pebbles.count(:nest(:gift_shop)), colony.pebbles.count(:nest(:front_seat)))
+    == (4, 6)
+  expect (colony.pair(:gift_shop).this_year.robbed, colony.pair(:front_seat).this_year.stolen)
+    == (1, 1)
+  expect colony.penguins.all(other => other.mind.grudges.is_empty())
+}
+
+test "a thief backs off if the guard turns while it's creeping up" {
+  var colony = stakeout(:right)
+  run(edit colony, 30)
+  expect colony.penguin(:juno).job is :creep(_)
+  colony.penguin(:duchess).gaze.facing = :left
+  run(edit colony, 1)
+  expect colony.penguin(:juno).job is :stroll(_)
+}
+
+test "the owner who saw a theft holds a grudge, and her sleeping partner doesn't" {
+  colony = caught_in_the_act(full)
+  expect Bird.all.filter(bird => colony.penguin(bird).mind.grudges_against(:juno) > 0) == [:duchess]
+}
+
+test "a well-fed guard makes the thief drop the pebble, and a hungry one can't keep up" {
+  expect caught_in_the_act(full).diary.last()?.happening is some(:dropped(:juno, :duchess, _))
+  expect caught_in_the_act(full / 4).pebbles.count(:nest(:front_seat)) == 6
+}
+
+test "a grudge makes the thief's nest four times as tempting" {
+  var colony = caught_in_the_act(full)
+  vengeful = temptation(colony, :duchess, :front_seat)
+  colony.penguin(:duchess).mind.forgive_before(100_000)
+  expect vengeful == 4.0 * temptation(colony, :duchess, :front_seat)
+}
