@@ -4,7 +4,7 @@ import ./cast { Home }
 import ./colony { Colony, most_fish, open_spot }
 import ./waves { Tick }
 
-pub const pebbles_per_wave = 4
+pub const pebbles_per_wave = 3
 pub const fish_per_wave = 3
 
 // The eggs hatch once this many waves have come and gone.

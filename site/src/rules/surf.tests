@@ -22,7 +22,7 @@ test "restocking stops when the pool has no pebbles left" {
   var colony = Colony(1), rng = random.new(1)
   colony.fish = 1
   restock(edit colony, 20, edit rng)
-  expect (colony.pebbles.count(:bucket), colony.pebbles.loose().size, colony.fish) == (14, 12, 4)
+  expect (colony.pebbles.count(:bucket), colony.pebbles.loose().size, colony.fish) == (13, 12, 4)
   for _ in 0..20 { restock(edit colony, 20, edit rng) }
-  expect (colony.pebbles.count(:bucket), colony.pebbles.loose().size, colony.fish) == (56, 34, 6)
+  expect (colony.pebbles.count(:bucket), colony.pebbles.loose().size, colony.fish) == (52, 38, 6)
 }

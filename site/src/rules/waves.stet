@@ -14,8 +14,8 @@ pub const crest_tick = 16 * second
 pub const drained_tick = 19 * second
 
 // The machine runs this many centimeters higher each year, until it has nothing more to give.
-const yearly_rise = 2
-const most_rise = 8
+const yearly_rise = 3
+const most_rise = 12
 
 const usual_heights = [15, 23, 27, 23, 32, 28, 35, 43]
 

@@ -11,6 +11,6 @@ test "the last wave of a year is its highest" (seed: Int, years_past: u8) {
 
 test "the machine rises for five years, and then levels off" (seed: Int) {
   expect 42 <= program(seed, 1)[7] <= 44
-  expect 50 <= program(seed, 5)[7] <= 52
-  expect 50 <= program(seed, 900)[7] <= 52
+  expect 54 <= program(seed, 5)[7] <= 56
+  expect 54 <= program(seed, 900)[7] <= 56
 }
