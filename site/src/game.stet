@@ -5,11 +5,15 @@ import ./rules/waves
 
 pub var colony = Colony(Random.below(1_000_000))
 pub var is_playing = false
+pub var paused_at: waves.Tick = 0
 
 // The part of a tick that the last frame left over.
 var spare_ticks = 0.0
 
-pub fn toggle_play() { @is_playing = not @is_playing }
+pub fn toggle_play() {
+  @is_playing = not @is_playing
+  @paused_at = @colony.now
+}
 
 pub fn advance(seconds: F64) {
   if not @is_playing { return }

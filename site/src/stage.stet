@@ -1,5 +1,6 @@
 // The canvas, and the loop that keeps it moving.
 import browser
+import ./art/frame { Frame }
 import ./art/scene
 import ./game
 import ./rules/shore
@@ -20,7 +21,7 @@ fn animate(canvas: HTMLCanvasElement) {
     last_frame = now
     scale = fit(canvas)
     pen.set_transform(scale, 0, 0, scale, 0, 0)
-    scene.draw(pen, game.colony, now / 1000.0)
+    scene.draw(pen, Frame { colony: game.colony, time: now / 1000.0, settled: game.paused_at })
   }
 }
 

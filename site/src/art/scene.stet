@@ -1,16 +1,43 @@
 // Paints one frame, from the back of the picture to the front.
 import browser
-import ../rules/colony { Colony }
+import ../rules/cast { Bird, Home }
+import ./nest_art
 import ./paint { Pen }
 import ./park
+import ./pebble_art
+import ./frame { Frame }
+import ./penguin_art
 import ./water
 
-pub fn draw(pen: Pen, colony: Colony, time: F64) {
+type Figure = nest_back(Home) | nest_front(Home) | penguin(Bird)
+
+pub fn draw(pen: Pen, frame: Frame) {
   pen.line_cap = :round
   pen.line_join = :round
-  park.draw(pen, time)
+  park.draw(pen, frame.time)
   water.draw_shore(pen)
-  water.draw_water(pen, colony, time)
-  park.draw_flume(pen, time)
-  water.draw_machine(pen, colony)
+  water.draw_water(pen, frame.colony, frame.time)
+  park.draw_flume(pen, frame.time)
+  water.draw_machine(pen, frame.colony)
+  for penguin in frame.colony.penguins { penguin_art.draw_sight(pen, penguin) }
+  for (id, spot) in frame.colony.pebbles.loose() { pebble_art.draw_resting(pen, frame, id, spot) }
+  draw_figures(pen, frame)
+  pebble_art.draw_flying(pen, frame)
+  for bird in Bird.all { penguin_art.draw_mood(pen, frame, bird) }
+}
+
+fn draw_figures(pen: Pen, frame: Frame) {
+  var figures = Bird.all.map(bird => (frame.colony.penguin(bird).gaze.at.y, Figure.penguin(bird)))
+  for home in Home.all {
+    figures.push((home.center().y - 15.0, :nest_back(home)))
+    figures.push((home.center().y + 3.0, :nest_front(home)))
+  }
+
+  for (_, figure) in figures.sorted_by(((y, _)) => y) {
+    match figure {
+      :nest_back(home) => nest_art.draw_back(pen, frame, home)
+      :nest_front(home) => nest_art.draw_front(pen, frame, home)
+      :penguin(bird) => penguin_art.draw(pen, frame, bird)
+    }
+  }
 }

@@ -44,6 +44,9 @@ pub Brood is Json
 
 pub fn Brood.new() -> Brood { Brood {} }
 
+// Whether the slightest splash would now cost one of the young.
+pub fn Brood.is_chilled(self) -> Bool { @young > 0 and @warmth <= splash_chill }
+
 // Returns true if the water got in, which it does when it's level with the rim.
 pub fn Brood.meet_wave(edit self, rim_height: Int, wave: Int, now: Tick) -> Bool {
   claim result == (wave >= rim_height)

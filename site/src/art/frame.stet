@@ -1,0 +1,22 @@
+// What one frame is drawn from. In the rules a throw takes no time, so a flight is only for show.
+import ../rules/colony { Colony }
+import ../rules/shore { Point }
+import ../rules/waves { Tick }
+
+const flight_ticks = 22
+
+// The keeper stands just out of the picture.
+pub const keepers_hand = Point(600.0, 800.0)
+
+// Whatever was thrown up to the tick `settled` is drawn as landed, as it must be in a paused game.
+pub data Frame { colony: read Colony, time: F64, settled: Tick }
+
+// How far something that was thrown at this tick has flown, or none if it has landed.
+pub fn Frame.flight(self, thrown: Int) -> F64? {
+  age = @colony.now - thrown
+  if thrown > @settled and age < flight_ticks { F64(age) / F64(flight_ticks) } else { none }
+}
+
+pub fn arc(from: Point, to: Point, along: F64) -> Point {
+  from.blend(to, along).plus(0.0, -from.distance(to) * along * (1.0 - along))
+}

@@ -1,0 +1,51 @@
+// Where things are in the picture. Drawing and pointing both go by this, so they can't disagree.
+import ../rules/brood { cm_per_pebble }
+import ../rules/cast { Bird, Home }
+import ../rules/colony { Colony }
+import ../rules/pebbles { PebbleId }
+import ../rules/shore { Point }
+
+pub const nest_radius = 54.0
+pub const rise_per_cm = 1.4
+
+// A nest is laid in courses, each filled in this order from left (-2) to right (2).
+const course = [-2, 2, -1, 1, 0]
+
+// How far a nest's rim is drawn above the ground.
+pub fn nest_rise(colony: Colony, home: Home) -> F64 {
+  F64(colony.rim(home) - home.ground) * rise_per_cm
+}
+
+pub fn nest_top(colony: Colony, home: Home) -> Point {
+  home.center().plus(0.0, -nest_rise(colony, home))
+}
+
+// Where a nest's pebble lies, counting from 0 at the bottom.
+pub fn slot(home: Home, level: Size) -> Point {
+  row = level / course.size
+  x = F64(course[level % course.size]) * 22.0 + if row % 2 == 0 { -3.0 } else { 3.0 }
+  bow = 11.0 - x * x / 190.0
+  home.center().plus(x, bow - F64(row * course.size * cm_per_pebble) * rise_per_cm)
+}
+
+// A penguin climbs as it nears the middle of its own nest.
+pub fn feet(colony: Colony, bird: Bird) -> Point {
+  at = colony.penguin(bird).gaze.at
+  nest = bird.home.center()
+  climbed = ((66.0 - (at.x - nest.x).hypot(2.0 * (at.y - nest.y))) / 25.0).clamp(0.0, 1.0)
+  if climbed == 0.0 { at } else { at.plus(0.0, -nest_rise(colony, bird.home) * climbed) }
+}
+
+pub fn beak(colony: Colony, bird: Bird) -> Point {
+  feet(colony, bird).plus(colony.penguin(bird).gaze.facing.sign * 31.0, -55.0)
+}
+
+// Gives none for a pebble that's out of sight, in the pool or the bucket.
+pub fn pebble_spot(colony: Colony, id: PebbleId) -> Point? {
+  match colony.pebbles.all[id].place() {
+    :pool | :bucket => none
+    :shore(spot) => spot
+    :beak(bird) => beak(colony, bird)
+    :nest(home) => slot(home, try colony.pebbles.at(:nest(home)).find(id))
+  }
+}
