@@ -1,5 +1,37 @@
 @import "stet/look";
 
-/* The build works out the page's colors from this one. `stet doc PAGE-PARTS.look` has the other settings, and the classes. */
-@palette { color: #2a5bd7 }
-canvas { width: 100%; }
+@palette { color: #1f9aa3 }
+
+:root {
+  --radius: 10px;
+  --font-sans: ui-rounded, "Trebuchet MS", system-ui, sans-serif;
+  --font-heading: Rockwell, "Roboto Slab", Georgia, serif;
+  --night: #10262f;
+  --panel: #193742;
+  --raised: #26505d;
+  --cream: #fff3d6;
+  --faint: #a6c3c7;
+  --aqua: #8ff0e0;
+  --gold: #ffc933;
+  --coral: #ff9c8a;
+  color-scheme: dark;
+}
+
+body { background: var(--night); }
+
+/* The picture is as large as the window's height allows, with the notebook beside it. */
+.game {
+  --picture-width: max(34rem, (100dvh - 9rem) * 1200 / 760);
+  display: grid;
+  grid-template-columns: minmax(0, var(--picture-width)) 21.5rem;
+  justify-content: center;
+  align-content: start;
+  gap: 0.6rem 0.9rem;
+  padding: 0.6rem 1rem;
+  background: var(--night);
+  color: var(--cream);
+}
+
+@media (max-width: 60rem) {
+  .game { display: flex; flex-direction: column; padding: 0.5rem; }
+}

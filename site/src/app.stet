@@ -1,12 +1,16 @@
+import widgets/dialog
+import widgets/tooltips
 import ./game
+import ./masthead { Masthead }
 import ./stage { Stage }
 
+claim before game.start_over() { dialog.confirm returned true }
+
 view Page() {
-  <main>
-    <h1>"Penguins Below the Splashdown"</h1>
-    <button on.click={game.toggle_play()}>
-      if game.is_playing { "Pause" } else { "Play" }
-    </button>
+  <main class="game dark">
+    <Masthead/>
     <Stage/>
+    <dialog.ConfirmDialog/>
+    <tooltips.Tooltips/>
   </main>
 }

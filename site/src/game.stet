@@ -1,25 +1,84 @@
 // The game in progress, and everything that changes it.
+import json { Json }
+import storage
 import ./rules/colony { Colony }
 import ./rules/seasons
-import ./rules/waves
+import ./rules/waves { Tick, second }
 
-pub var colony = Colony(Random.below(1_000_000))
+const ticks_between_saves = 4 * second
+const fast_forward = 3.0
+
+data Save is Json { colony: Colony? = none }
+
+live save_slot = storage.slot("colony", Save {}, on.outside_change: follow_other_tab())
+
+pub var colony = @save_slot.value.colony else new_colony()
 pub var is_playing = false
-pub var paused_at: waves.Tick = 0
+pub var is_fast = false
+pub var paused_at: Tick = @colony.now
 
 // The part of a tick that the last frame left over.
 var spare_ticks = 0.0
 
-pub fn toggle_play() {
-  @is_playing = not @is_playing
+pub live is_save_unreadable = @save_slot.is_unreadable
+pub live year = waves.year(@colony.now)
+pub live is_year_over = waves.is_year_over(@colony.now)
+
+fn new_colony() -> Colony { Colony(Random.below(1_000_000)) }
+
+fn save() { @save_slot.set(Save { colony: @colony }) }
+
+task save_on_leaving {
+  loop {
+    await Window.wait_for(["pagehide", "blur"])
+    if @is_playing { save() }
+  }
+}
+
+// Only one tab plays at a time, so that a pebble can't lead two lives.
+fn follow_other_tab() {
+  @colony = @save_slot.value.colony else return
+  stop()
+}
+
+fn stop() {
+  @is_playing = false
   @paused_at = @colony.now
+}
+
+pub fn pause() {
+  if not @is_playing { return }
+  stop()
+  save()
+}
+
+// After a year's end, this begins the next.
+pub fn play() {
+  seasons.begin_year(edit @colony)
+  @is_playing = true
+  save()
+}
+
+pub fn toggle_play() {
+  if @is_playing { pause() } else { play() }
+}
+
+pub fn toggle_speed() { @is_fast = not @is_fast }
+
+pub fn start_over() {
+  @colony = new_colony()
+  stop()
+  save()
 }
 
 pub fn advance(seconds: F64) {
   if not @is_playing { return }
-  @spare_ticks += seconds * F64(waves.second)
+  @spare_ticks += seconds * F64(second) * if @is_fast { fast_forward } else { 1.0 }
   while @spare_ticks >= 1.0 {
     @spare_ticks -= 1.0
     seasons.tick(edit @colony)
+    if @colony.now % ticks_between_saves == 0 { save() }
   }
+
+  if @is_year_over { pause() }
 }

@@ -9,7 +9,33 @@ import ./rules/shore
 const longest_frame_ms = 250.0
 
 pub view Stage() {
-  <canvas role="img" aria-label="The colony" on.mount={await animate(element)}></canvas>
+  live is_new = game.colony.now == 0
+
+  <div class="stage">
+    <canvas
+      role="img"
+      aria-label="Six penguin nests on the shore of a closed water ride"
+      on.mount={await animate(element)}
+    ></canvas>
+    if not game.is_playing {
+      if @is_new { <Welcome/> } else { <p class="paused">"Paused"</p> }
+    }
+  </div>
+}
+
+view Welcome() {
+  <section class="notice">
+    <div>
+      <h2>"The ride closed. The wave machine didn't."</h2>
+      <p>
+        "Twelve eggs need keeping dry. Toss pebbles onto the nests to lift each rim above the next wave, and feed the guards, because every neighbor is a thief."
+      </p>
+      if game.is_save_unreadable {
+        <p role="alert">"Your saved colony couldn't be read, so this is a new one."</p>
+      }
+    </div>
+    <button class="primary" on.click={game.play()}>"Start the season"</button>
+  </section>
 }
 
 fn animate(canvas: HTMLCanvasElement) {

@@ -1,0 +1,54 @@
+import test_tabs { css, open_tab, role, wait }
+import ./visiting { open_with, sleeping_colony }
+
+with test_tabs
+
+test "time passes only while playing, and three times as quickly on fast forward" {
+  tab = open_with(sleeping_colony())
+  expect tab.texts(css(".forecast li")) == ["14", "24", "28", "22", "32", "29", "34", "44"]
+  wait(5s)
+  tab.click("Start the season")
+  wait(3100ms)
+  tab.click("Pause")
+  wait(5s)
+  expect tab.is_visible("Paused") and tab.texts(role(:timer)) == ["14 cm wave in 13 s"]
+  tab.click("Fast forward")
+  tab.click("Play")
+  wait(5s)
+  expect tab.texts(role(:timer)) == ["24 cm wave in 18 s"]
+  expect tab.texts(css(".forecast [aria-current=true]")) == ["24"]
+}
+
+test "a reload in the middle of play comes back to the same moment, paused" {
+  tab = open_with(sleeping_colony())
+  tab.click("Play")
+  wait(6500ms)
+  tab.reload()
+  expect tab.is_visible("Paused") and tab.texts(role(:timer)) == ["14 cm wave in 10 s"]
+}
+
+test "a second tab takes the game over from the first" {
+  first = open_with(sleeping_colony())
+  first.click("Play")
+  wait(1s)
+  first.store(:local, "colony", json.encode(Save { colony: sleeping_colony(now: 9600) }))
+  expect first.is_visible("Paused") and first.is_visible("Year 2")
+}
+
+test "a damaged save is owned up to" {
+  tab = open_tab("/")
+  tab.store(:local, "colony", `{"colony": 7}`)
+  tab.reload()
+  expect tab.is_visible("Your saved colony couldn't be read, so this is a new one.")
+}
+
+test "starting over asks first" {
+  tab = open_with(sleeping_colony(now: 9600))
+  tab.click("Start over")
+  tab.click("Cancel")
+  expect tab.is_visible("Year 2")
+  tab.click("Start over")
+  tab.click("Erase and start over")
+  tab.reload()
+  expect tab.is_visible("Year 1") and tab.is_visible("Start the season")
+}

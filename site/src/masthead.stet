@@ -1,0 +1,83 @@
+// The bar along the top: the title, this year's waves and the game's controls.
+import icons { Icon }
+import widgets/dialog
+import ./game
+import ./rules/waves
+
+pub view Masthead() {
+  <header class="masthead">
+    <h1>"Penguins " <small>"Below the Splashdown"</small></h1>
+    <Forecast/>
+    <div class="controls">
+      <button class="play" on.click={game.toggle_play()}>
+        if game.is_playing {
+          <Icon name={icons.pause}/> "Pause"
+        } else {
+          <Icon name={icons.play}/> "Play"
+        }
+      </button>
+      <button
+        class="ghost icon"
+        aria-label="Fast forward"
+        data-tip="Fast forward"
+        aria-pressed={game.is_fast}
+        on.click={game.toggle_speed()}
+      >
+        <Icon name={icons.fast_forward}/>
+      </button>
+      <button
+        class="ghost icon"
+        aria-label="Start over"
+        data-tip="Start over"
+        on.click={ask_to_start_over()}
+      >
+        <Icon name={icons.rotate_ccw}/>
+      </button>
+    </div>
+  </header>
+}
+
+view Forecast() {
+  live heights = game.colony.program()
+  live broken = waves.broken(game.colony.now)
+  live seconds = waves.seconds_to_crest(game.colony.now)
+
+  <div class="forecast">
+    <p>
+      <strong>"Year {game.year}"</strong>
+      <span role="timer">
+        if @heights.get(@broken) is some(next) {
+          "{next} cm wave in {@seconds} s"
+        } else {
+          "No more waves"
+        }
+      </span>
+    </p>
+    <ol aria-label="This year's waves, in centimeters">
+      for i, height in @heights key i {
+        <li
+          class.past={i < @broken}
+          aria-current={i == @broken}
+          style.height="{height * 3 / 5 + 10}px"
+        >
+          "{height}"
+        </li>
+      }
+    </ol>
+  </div>
+}
+
+action ask_to_start_over() {
+  skip if running
+
+  game.pause()
+  detail = "The pairs will forget every year, and the pebbles every nest."
+  if await dialog.confirm(
+    "Start a new colony?",
+    detail: detail,
+    accept: "Erase and start over",
+    is_destructive: true,
+  ) {
+    game.start_over()
+  }
+}

@@ -1,0 +1,40 @@
+.stage { position: relative; grid-column: 1; }
+
+canvas { display: block; width: 100%; aspect-ratio: 1200 / 760; border-radius: 14px; }
+
+.paused {
+  position: absolute;
+  top: 0.6rem;
+  left: 50%;
+  translate: -50%;
+  padding: 0.15rem 0.9rem;
+  border-radius: 1rem;
+  background: var(--night);
+  font-weight: 700;
+  pointer-events: none;
+}
+
+/* A notice floats on the pool, where it hides neither the park nor the nests. */
+.notice {
+  position: absolute;
+  top: 39%;
+  left: 50%;
+  translate: -50% -50%;
+  display: flex;
+  align-items: center;
+  gap: 1rem;
+  width: min(42rem, 92%);
+  padding: 0.8rem 1.1rem;
+  border-radius: 14px;
+  background: var(--cream);
+  color: var(--night);
+  box-shadow: 0 6px 24px #10262f60;
+}
+
+.notice h2 { margin-bottom: 0.2rem; font-size: 1.15rem; }
+.notice button { flex: none; background: #c23f35; color: white; font-weight: 700; }
+.notice [role="alert"] { color: #a52d24; font-weight: 700; }
+
+@media (max-width: 48rem) {
+  .notice { position: static; translate: none; flex-wrap: wrap; width: auto; margin-top: 0.5rem; }
+}
