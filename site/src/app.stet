@@ -1,15 +1,25 @@
 import widgets/dialog
+import widgets/shortcuts
 import widgets/tooltips
 import ./game
+import ./help
 import ./masthead { Masthead }
 import ./stage { Stage }
+import ./toolbelt { Toolbelt }
 
 claim before game.start_over() { dialog.confirm returned true }
 
 view Page() {
-  <main class="game dark">
+  var keys = shortcuts.Listener()
+
+  <main
+    class="game dark"
+    on.keydown={if @keys.press(event, help.commands) is some(command) { help.run(command) }}
+  >
     <Masthead/>
     <Stage/>
+    <Toolbelt/>
+    <help.HelpDialog/>
     <dialog.ConfirmDialog/>
     <tooltips.Tooltips/>
   </main>

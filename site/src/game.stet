@@ -1,7 +1,9 @@
 // The game in progress, and everything that changes it.
 import json { Json }
 import storage
+import ./aiming { Target }
 import ./rules/colony { Colony }
+import ./rules/keeper
 import ./rules/seasons
 import ./rules/waves { Tick, second }
 
@@ -68,6 +70,17 @@ pub fn toggle_speed() { @is_fast = not @is_fast }
 pub fn start_over() {
   @colony = new_colony()
   stop()
+  save()
+}
+
+pub fn act_on(target: Target) {
+  match target {
+    :nest(home) => keeper.give_pebble(edit @colony, home)
+    :ground(spot) => keeper.scatter_pebble(edit @colony, spot)
+    :penguin(bird) => keeper.give_fish(edit @colony, bird)
+    :pebble(id) => @colony.prized = id
+  }
+
   save()
 }
 

@@ -2,6 +2,7 @@
 import icons { Icon }
 import widgets/dialog
 import ./game
+import ./help
 import ./rules/waves
 
 pub view Masthead() {
@@ -32,6 +33,14 @@ pub view Masthead() {
         on.click={ask_to_start_over()}
       >
         <Icon name={icons.rotate_ccw}/>
+      </button>
+      <button
+        class="ghost icon"
+        aria-label="How to play"
+        data-tip="How to play"
+        on.click={help.open()}
+      >
+        <Icon name={icons.circle_question_mark}/>
       </button>
     </div>
   </header>

@@ -1,12 +1,24 @@
 // The canvas, and the loop that keeps it moving.
 import browser
+import ./aiming { Target }
 import ./art/frame { Frame }
+import ./art/markings
 import ./art/scene
 import ./game
-import ./rules/shore
+import ./rules/shore { Point }
+import ./toolbelt
 
 // A hidden tab gets no frames, and the colony mustn't leap ahead when it's shown again.
 const longest_frame_ms = 250.0
+
+// Where the mouse is resting, in the picture's units.
+var hovered: Point? = none
+
+fn place_of(event: PointerEvent) -> Point {
+  Point(event.x * shore.width / event.width, event.y * shore.depth / event.height)
+}
+
+fn target_at(place: Point) -> Target? { aiming.aim(game.colony, toolbelt.in_hand, place) }
 
 pub view Stage() {
   live is_new = game.colony.now == 0
@@ -15,6 +27,9 @@ pub view Stage() {
     <canvas
       role="img"
       aria-label="Six penguin nests on the shore of a closed water ride"
+      on.pointermove={@hovered = place_of(event)}
+      on.pointerleave={@hovered = none}
+      on.click={toolbelt.use_on(target_at(place_of(event)) else return)}
       on.mount={await animate(element)}
     ></canvas>
     if not game.is_playing {
@@ -45,9 +60,19 @@ fn animate(canvas: HTMLCanvasElement) {
     now = await Window.next_frame()
     game.advance(min(now - last_frame, longest_frame_ms) / 1000.0)
     last_frame = now
-    scale = fit(canvas)
-    pen.set_transform(scale, 0, 0, scale, 0, 0)
-    scene.draw(pen, Frame { colony: game.colony, time: now / 1000.0, settled: game.paused_at })
+    draw(canvas, pen, now / 1000.0)
+  }
+}
+
+fn draw(canvas: HTMLCanvasElement, pen: CanvasRenderingContext2D, time: F64) {
+  scale = fit(canvas)
+  pen.set_transform(scale, 0, 0, scale, 0, 0)
+  scene.draw(pen, Frame { colony: game.colony, time, settled: game.paused_at })
+
+  lettering = if canvas.client_width < 600 { 27.0 } else { 16.0 }
+  markings.draw_labels(pen, game.colony, lettering)
+  if @hovered is some(place) and target_at(place) is some(target) {
+    markings.draw_aim(pen, game.colony, target, lettering)
   }
 }
 

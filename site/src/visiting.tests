@@ -26,6 +26,14 @@ pub fn open_with(colony: Colony) -> BrowserTab {
 }
 
 // These take places in the picture's own units.
+pub fn click_at(tab: BrowserTab, x: F64, y: F64) {
+  scale = tab.bounding_box(css("canvas")).width / 1200.0
+  tab.point_at(css("canvas"), x * scale, y * scale)
+  tab.pointer_down()
+  tab.pointer_up()
+  wait(250ms)
+}
+
 pub fn color_at(tab: BrowserTab, x: F64, y: F64) -> TestColor {
   scale = tab.bounding_box(css("canvas")).width / 1200.0
   tab.color_at(css("canvas"), x * scale, y * scale)

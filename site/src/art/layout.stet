@@ -36,6 +36,10 @@ pub fn feet(colony: Colony, bird: Bird) -> Point {
   if climbed == 0.0 { at } else { at.plus(0.0, -nest_rise(colony, bird.home) * climbed) }
 }
 
+pub fn belly(colony: Colony, bird: Bird) -> Point {
+  feet(colony, bird).plus(0.0, if colony.penguin(bird).is_swimming() { -10.0 } else { -35.0 })
+}
+
 pub fn beak(colony: Colony, bird: Bird) -> Point {
   feet(colony, bird).plus(colony.penguin(bird).gaze.facing.sign * 31.0, -55.0)
 }

@@ -1,0 +1,57 @@
+// What's written over the picture: each nest's label, and whatever the pointer is aimed at.
+import browser
+import ../aiming { Target }
+import ../rules/cast { Home }
+import ../rules/colony { Colony }
+import ../rules/shore { Point }
+import ../rules/waves
+import ../stones
+import ../wording
+import ./layout
+import ./paint { Pen, box, gold, ink, ring, write }
+
+// `size` is that of the lettering, which is larger when the picture is small.
+pub fn draw_labels(pen: Pen, colony: Colony, size: F64) {
+  for home in Home.all {
+    (text, color) = verdict(colony, home)
+    at = home.center().plus(0.0, 27.0 + size * 0.75)
+    draw_tag(pen, text, at, size, color)
+    write(pen, home.title, at.x, at.y + size * 1.4, size * 0.95, ink)
+  }
+}
+
+// While a wave drains away, a label says what it did. The rest of the time, it looks to the next.
+fn verdict(colony: Colony, home: Home) -> (Text, Str) {
+  (good, bad, wet) = ("#23705a", "#c8362b", "#1b55b0")
+  since_crest = waves.phase(colony.now) - waves.crest_tick
+  if 0 <= since_crest < 2 * waves.second {
+    was_soaked = colony.pair(home).brood.soaked_at == colony.now - since_crest
+    return if was_soaked { ("Soaked!", wet) } else { ("Dry!", good) }
+  }
+
+  (wording.prospect(colony, home), if colony.shortfall(home) > 0 { bad } else { good })
+}
+
+pub fn draw_aim(pen: Pen, colony: Colony, target: Target, size: F64) {
+  match target {
+    :nest(home) =>
+      ring(pen, layout.slot(home, colony.pebbles.count(:nest(home))), 13.0, 9.0, "#fff", 3.5)
+    :ground(spot) => ring(pen, spot, 13.0, 9.0, "#fff", 3.5)
+    :penguin(bird) => draw_named(pen, bird.title, layout.belly(colony, bird), 45.0, size)
+    :pebble(id) =>
+      draw_named(pen, stones.name(id), layout.pebble_spot(colony, id) else return, 18.0, size)
+  }
+}
+
+fn draw_named(pen: Pen, name: Str, at: Point, radius: F64, size: F64) {
+  ring(pen, at, radius, radius, gold, 3.5)
+  draw_tag(pen, name, at.plus(0.0, -radius - size), size, ink)
+}
+
+fn draw_tag(pen: Pen, text: Str, at: Point, size: F64, color: Str) {
+  paint.set_font(pen, size)
+  half = pen.measure_text(text).width / 2.0 + size * 0.6
+  x = at.x.clamp(half, shore.width - half)
+  box(pen, x - half, at.y - size * 0.75, half * 2.0, size * 1.5, color, corner: size * 0.75)
+  write(pen, text, x, at.y + 1.0, size, "#fff")
+}

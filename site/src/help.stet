@@ -1,0 +1,60 @@
+// The keyboard's shortcuts, and the dialog that explains the game.
+import widgets/dialog
+import widgets/shortcuts { Command }
+import ./aiming { Tool }
+import ./game
+import ./rules/brood { cm_per_pebble }
+import ./rules/surf { fish_per_wave, pebbles_per_wave }
+import ./toolbelt
+
+pub type Shortcut = pick_up(Tool) | toggle_play | toggle_speed | explain
+
+pub const commands: List<Command<Shortcut>> = [
+  Command { id: :pick_up(:pebble), label: Tool.pebble.title, keys: "1" },
+  Command { id: :pick_up(:fish), label: Tool.fish.title, keys: "2" },
+  Command { id: :pick_up(:follow), label: Tool.follow.title, keys: "3" },
+  Command { id: :toggle_play, label: "Play or pause", keys: "p" },
+  Command { id: :toggle_speed, label: "Fast forward", keys: "f" },
+  Command { id: :explain, label: "How to play", keys: "?" },
+]
+
+var is_open = false
+
+pub fn run(shortcut: Shortcut) {
+  match shortcut {
+    :pick_up(tool) => toolbelt.pick_up(tool)
+    :toggle_play => game.toggle_play()
+    :toggle_speed => game.toggle_speed()
+    :explain => open()
+  }
+}
+
+pub fn open() {
+  game.pause()
+  @is_open = true
+}
+
+pub view HelpDialog() {
+  if not @is_open { return }
+  <dialog.Dialog aria-label="How to play" on.close={@is_open = false}>
+    <div class="stack">
+      <header class="row">
+        <h2>"How to play"</h2>
+        <button class="end" on.click={@is_open = false}>"Close"</button>
+      </header>
+      <p>
+        <strong>"Keep each rim above the wave. "</strong>
+        "A pebble adds {cm_per_pebble} cm. A wave that reaches the rim chills the nest and drags a pebble out. A deep soaking, or a second before the nest has warmed up, costs an egg or a chick."
+      </p>
+      <p>
+        <strong>"Plan for the big one. "</strong>
+        "Each year has eight waves, shown along the top. Every wave brings you up to {pebbles_per_wave} pebbles and {fish_per_wave} fish, and you can deliver them while paused."
+      </p>
+      <p>
+        <strong>"Mind the neighbors. "</strong>
+        "The pale wedge is what a guard can see. Thieves whistle and wait for it to swing away, or for a starving guard to doze off. An owner who turns in time gives chase, and bears a grudge until the end of the next year."
+      </p>
+      <shortcuts.Sheet commands={commands}/>
+    </div>
+  </dialog.Dialog>
+}

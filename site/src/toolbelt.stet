@@ -1,0 +1,58 @@
+// The keeper's tools: which is in hand, what a click does with it, and the bar to choose one from.
+import icons { Icon }
+import ./aiming { Target, Tool }
+import ./game
+import ./rules/keeper { Refusal }
+import ./wording
+
+pub var in_hand = Tool.pebble
+
+var complaint: Refusal? = none
+
+pub fn pick_up(tool: Tool) {
+  @in_hand = tool
+  @complaint = none
+}
+
+pub fn use_on(target: Target) {
+  @complaint = none
+  game.act_on(target) catch reason { complain(reason) }
+}
+
+action complain(reason: Refusal) {
+  restart if running
+
+  @complaint = reason
+  await sleep(4s)
+  @complaint = none
+}
+
+pub view Toolbelt() {
+  <div class="toolbelt">
+    <div class="tools" role="group" aria-label="Tools">
+      <ToolButton tool={:pebble}>
+        <Icon name={icons.stone}/>
+        "Pebbles"
+        <b id="pebbles">"{game.colony.pebbles.count(:bucket)}"</b>
+      </ToolButton>
+      <ToolButton tool={:fish}>
+        <Icon name={icons.fish}/>"Fish" <b id="fish">"{game.colony.fish}"</b>
+      </ToolButton>
+      <ToolButton tool={:follow}><Icon name={icons.sparkles}/>"Follow"</ToolButton>
+    </div>
+    <p id="hint" role="status" class.complaint={@complaint is not none}>
+      if @complaint is some(reason) { {wording.refusal(reason)} } else { {@in_hand.hint} }
+    </p>
+  </div>
+}
+
+view ToolButton(tool: Tool, children: view()) {
+  <button
+    aria-pressed={tool == @in_hand}
+    data-tip={tool.title}
+    data-tip-keys="{Int(tool) + 1}"
+    on.click={pick_up(tool)}
+  >
+    children()
+  </button>
+}

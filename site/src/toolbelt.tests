@@ -1,0 +1,55 @@
+import test_tabs { css, wait }
+import ./visiting { click_at, hex_at, open_with, sleeping_colony }
+
+with test_tabs
+
+const red = "#c8362b"
+const green = "#23705a"
+const blue = "#1b55b0"
+
+test "two pebbles save the Splash Zone from a wave that soaks the Front Seat" {
+  tab = open_with(sleeping_colony(now: 2100))
+  click_at(tab, 690.0, 480.0)
+  expect hex_at(tab, 690.0, 509.5) == red
+  click_at(tab, 690.0, 420.0)
+  expect hex_at(tab, 690.0, 509.5) == green and tab.texts(css("#pebbles")) == ["8"]
+  tab.press("p")
+  wait(2500ms)
+  expect (hex_at(tab, 690.0, 509.5), hex_at(tab, 330.0, 529.5)) == (green, blue)
+  expect tab.texts(css("#pebbles")) == ["11"]
+}
+
+test "a pebble can be left on the shore, but isn't wasted on the sky" {
+  tab = open_with(sleeping_colony(now: 1))
+  click_at(tab, 300.0, 100.0)
+  expect tab.texts(css("#pebbles")) == ["10"]
+  click_at(tab, 1100.0, 700.0)
+  tab.reload()
+  wait(500ms)
+  expect tab.texts(css("#pebbles")) == ["9"] and hex_at(tab, 1100.0, 702.0) == "#4fc9a8"
+}
+
+test "an empty bucket says so for a while" {
+  tab = open_with(sleeping_colony(now: 1))
+  for _ in 0..11 { click_at(tab, 155.0, 600.0) }
+  expect tab.texts(css("#pebbles")) == ["0"] and tab.has_text(css("#hint"), "The bucket is empty.")
+  wait(4s)
+  expect tab.texts(css("#hint")) == [Tool.pebble.hint]
+}
+
+test "a double click on a penguin spends one fish" {
+  tab = open_with(sleeping_colony(now: 1))
+  tab.press("2")
+  for _ in 0..2 { click_at(tab, 155.0, 550.0) }
+  expect tab.texts(css("#fish")) == ["5"] and tab.texts(css("#pebbles")) == ["10"]
+  expect tab.texts(css("#hint")) == ["Mabel couldn't eat another bite."]
+}
+
+test "the waves wait while the help is open" {
+  tab = open_with(sleeping_colony(now: 1))
+  tab.click("Play")
+  tab.click("How to play")
+  wait(5s)
+  tab.click("Close")
+  expect tab.is_visible("14 cm wave in 16 s")
+}
