@@ -17,13 +17,15 @@
   color-scheme: dark;
 }
 
-body { background: var(--night); }
+html, body { background: var(--night); }
+h1, h2, p { margin: 0; }
 
 /* The picture is as large as the window's height allows, with the notebook beside it. */
 .game {
   --picture-width: max(34rem, (100dvh - 9rem) * 1200 / 760);
   display: grid;
   grid-template-columns: minmax(0, var(--picture-width)) 21.5rem;
+  grid-template-rows: auto auto auto 1fr;
   justify-content: center;
   align-content: start;
   gap: 0.6rem 0.9rem;
@@ -34,4 +36,28 @@ body { background: var(--night); }
 
 @media (max-width: 60rem) {
   .game { display: flex; flex-direction: column; padding: 0.5rem; }
+}
+
+/* Events down a thread, where each has a knot in its own color. */
+.timeline { margin: 0.4rem 0 0 0.5rem; padding: 0; list-style: none; }
+.timeline p { color: var(--cream); line-height: 1.3; }
+.timeline small { color: var(--faint); }
+
+.timeline li:not(:empty) {
+  position: relative;
+  margin: 0;
+  padding: 0 0 0.5rem 1rem;
+  border-left: 2px solid var(--raised);
+  color: #55808c;
+}
+
+.timeline li:not(:empty)::before {
+  content: "";
+  position: absolute;
+  top: 0.2rem;
+  left: -7px;
+  width: 12px;
+  height: 12px;
+  border-radius: 50%;
+  background: currentColor;
 }

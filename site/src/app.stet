@@ -4,6 +4,7 @@ import widgets/tooltips
 import ./game
 import ./help
 import ./masthead { Masthead }
+import ./notebook { Notebook }
 import ./stage { Stage }
 import ./toolbelt { Toolbelt }
 
@@ -19,6 +20,7 @@ view Page() {
     <Masthead/>
     <Stage/>
     <Toolbelt/>
+    <Notebook/>
     <help.HelpDialog/>
     <dialog.ConfirmDialog/>
     <tooltips.Tooltips/>

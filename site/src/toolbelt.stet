@@ -36,7 +36,7 @@ pub view Toolbelt() {
         <b id="pebbles">"{game.colony.pebbles.count(:bucket)}"</b>
       </ToolButton>
       <ToolButton tool={:fish}>
-        <Icon name={icons.fish}/>"Fish" <b id="fish">"{game.colony.fish}"</b>
+        <Icon name={icons.fish_symbol}/>"Fish" <b id="fish">"{game.colony.fish}"</b>
       </ToolButton>
       <ToolButton tool={:follow}><Icon name={icons.sparkles}/>"Follow"</ToolButton>
     </div>

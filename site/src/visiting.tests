@@ -1,8 +1,12 @@
 // Helpers for the page tests.
 import json
 import test_tabs { BrowserTab, TestColor, css, open_tab, wait }
-import ./rules/cast { Bird }
+import ./rules/cast { Bird, Home }
 import ./rules/colony { Colony }
+import ./rules/penguin { Plot }
+import ./rules/raids
+import ./rules/sight { Gaze }
+import ./rules/theft
 
 // Nobody stirs in this colony, so only waves and the keeper change it. From left to right, its rims
 // are at 34, 24, 40, 22, 37 and 28 cm. Its first waves are 14, 24, 28, 22, 32, 29, 34 and 44 cm.
@@ -42,4 +46,16 @@ pub fn color_at(tab: BrowserTab, x: F64, y: F64) -> TestColor {
 pub fn hex_at(tab: BrowserTab, x: F64, y: F64) -> Text {
   color = color_at(tab, x, y)
   "#{color.r.hex(2)}{color.g.hex(2)}{color.b.hex(2)}"
+}
+
+// The thief takes a pebble from the left of a nest, and leaves it in its own.
+pub fn rob(edit colony: Colony, thief: Bird, home: Home, is_seen: Bool) {
+  guard = colony.pair(home).on_duty
+  colony.penguin(thief).gaze = Gaze { at: home.center().plus(-76.0, 0.0), facing: :right }
+  _ = theft.glance(edit colony, thief, home)
+  colony.penguin(guard).gaze.is_open = is_seen
+  colony.now += 60
+  raids.tug(edit colony, thief, Plot { home, side: :left })
+  colony.move(colony.carried(thief) else panic("the theft succeeds"), :nest(thief.home))
+  for bird in [thief, guard] { colony.penguin(bird).start(:doze, 0) }
 }

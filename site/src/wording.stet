@@ -1,7 +1,12 @@
 // Puts the colony's doings into words.
-import ./rules/cast { Home }
-import ./rules/colony { Colony }
+import ./rules/cast { Bird, Home }
+import ./rules/colony { Colony, Happening }
 import ./rules/keeper { Refusal }
+import ./rules/luck { Outlook }
+import ./rules/penguin { Job }
+import ./rules/surf
+import ./rules/waves { Tick }
+import ./stones
 
 pub fn refusal(reason: Refusal) -> Text {
   match reason {
@@ -17,3 +22,76 @@ pub fn prospect(colony: Colony, home: Home) -> Text {
   short = colony.shortfall(home)
   "{colony.rim(home)} cm · " + if short > 0 { "needs {short}" } else { "safe" }
 }
+
+pub table activity(job: Job) -> Str {
+  :guard(_)                   => "guarding"
+  :doze                       => "dozing"
+  :chase(_)                   => "chasing"
+  :return_to_nest or :relieve => "returning"
+  :stroll(_)                  => "strolling"
+  :feed(_)                    => "fishing"
+  :fetch(_) or :carry         => "gathering"
+  :approach(_) or :loiter(_)  => "scheming"
+  :creep(_)                   => "sneaking"
+  :tug(_)                     => "stealing"
+  :flee                       => "fleeing"
+}
+
+pub table meaning(outlook: Outlook) -> Str {
+  :hopeful    => "It's their first year here."
+  :wave_shy   => "They remember the floods, and build far higher than they need to."
+  :suspicious => "They were robbed a lot last year, and keep looking behind them."
+  :brazen     => "Thieving paid last year, so they'd rather steal than gather."
+  :smug       => "Last year went well, so they build low and guard lazily."
+}
+
+pub fn young(colony: Colony, home: Home) -> Text {
+  brood = colony.pair(home).brood
+  if brood.young == 0 { return "Empty nest" }
+  count = if surf.has_hatched(colony.now) {
+    brood.young.with_noun("chick", "chicks")
+  } else {
+    brood.young.with_noun("egg", "eggs")
+  }
+
+  count + if brood.is_chilled() { ", chilled" } else { ", warm" }
+}
+
+pub fn grudges(colony: Colony, bird: Bird) -> Text? {
+  enemies = Bird.all.filter(other => colony.penguin(bird).mind.grudges_against(other) > 0)
+  if enemies.is_empty() { return none }
+  "{bird.title} resents {listing(enemies.map(enemy => enemy.title))}."
+}
+
+pub fn date(when: Tick) -> Text { "Year {waves.year(when)}, wave {waves.cycle(when) + 1}" }
+
+pub fn headline(happening: Happening) -> Text {
+  match happening {
+    :theft(theft, witnesses) => {
+      seen_by = if witnesses.is_empty() {
+        "Neither owner"
+      } else {
+        listing(witnesses.map(bird => bird.title))
+      }
+
+      "{theft.thief.title} stole the {stones.name(theft.pebble)} from the {theft.home.title}. {seen_by} saw."
+    }
+    :dropped(thief, chaser, pebble) =>
+      "{chaser.title} made {thief.title} drop the {stones.name(pebble)}."
+    :wave(height, []) => "A wave of {height} cm left every nest dry."
+    :wave(height, soaked) =>
+      "A wave of {height} cm soaked the {listing(soaked.map(home => home.title))}."
+    :lost_egg(home) => "An egg went cold at the {home.title}."
+    :lost_chick(home) => "A shivering chick left the {home.title} for the rescue center."
+    :hatched(0) => "No eggs were left to hatch."
+    :hatched(count) => "{count.with_noun("chick", "chicks")} hatched!"
+  }
+}
+
+fn listing(names: [Str]) -> Text {
+  if names.size < 2 { return names.join("") }
+  "{names[..names.size - 1].join(", ")} and {names[names.size - 1]}"
+}
+
+expect listing(["Pip"]) == "Pip"
+expect listing(["Pip", "Bea", "Otto"]) == "Pip, Bea and Otto"

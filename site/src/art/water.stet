@@ -34,7 +34,7 @@ pub fn draw_shore(pen: Pen) {
     oval(pen, scatter(i) * width, waterline + scatter(i + 500) * 400.0, 2.2, 1.0, "#a98f6345")
   }
 
-  write(pen, "Y O U   W I L L   G E T   W E T", 600.0, 738.0, 24.0, "#c8493f38")
+  write(pen, "Y O U   W I L L   G E T   W E T", 330.0, 392.0, 20.0, "#c8493f45")
   line(
     pen,
     "M1200 690l-50 8l-22-14l-40 18m40-18l-6-20M0 500l36-8l18 12l30-6M250 760l14-30l-12-18",

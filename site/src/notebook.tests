@@ -1,0 +1,54 @@
+import test_tabs { css, wait }
+import ./visiting { open_with, rob, sleeping_colony }
+
+with test_tabs
+
+test "the cards and the diary follow a wave of 28 cm" {
+  tab = open_with(sleeping_colony(now: 3300))
+  tab.click("Toss a pebble to the Front Seat")
+  expect tab.texts(css(".prospect")) == [
+    "34 cm · safe", "26 cm · needs 2", "40 cm · safe", "22 cm · needs 4", "37 cm · safe",
+    "28 cm · needs 1",
+  ]
+  tab.click("Play")
+  wait(2s)
+  expect tab.texts(css(".young")) == [
+    "2 eggs, warm", "2 eggs, chilled", "2 eggs, warm", "1 egg, chilled", "2 eggs, warm",
+    "2 eggs, chilled",
+  ]
+  tab.click("Diary")
+  expect tab.texts(css(".timeline p")) == [
+    "An egg went cold at the Splash Zone.",
+    "A wave of 28 cm soaked the Front Seat, Splash Zone and Lifebuoy.",
+  ]
+  expect tab.texts(css(".timeline small")) == ["Year 1, wave 3", "Year 1, wave 3"]
+}
+
+test "a card feeds the penguin that it names, until the fish run out" {
+  tab = open_with(sleeping_colony(now: 1))
+  for name in ["Mabel", "Pip", "Duchess", "Squid", "Flash", "Bobbin", "Wren"] {
+    tab.click("Feed {name}")
+  }
+
+  expect tab.texts(css("#doing-bobbin, #doing-wren")) == ["guarding", "dozing"]
+  expect tab.is_visible("You're out of fish until the next wave.")
+}
+
+test "the diary has both thefts, and the cards a grudge for the one that was seen" {
+  var colony = sleeping_colony()
+  rob(edit colony, :juno, :gift_shop, is_seen: true)
+  rob(edit colony, :wren, :turnstile, is_seen: false)
+  tab = open_with(colony)
+  expect tab.texts(css(".grudges")) == ["Duchess resents Juno."]
+  tab.click("Diary")
+  expect tab.texts(css(".timeline p")) == [
+    "Wren stole the Old Sandstone from the Turnstile. Neither owner saw.",
+    "Juno stole the Smooth Sea Glass from the Gift Shop. Duchess saw.",
+  ]
+}
+
+test "an empty diary says so" {
+  tab = open_with(sleeping_colony())
+  tab.click("Diary")
+  expect tab.is_visible("Nothing has happened yet. Give them a moment.")
+}

@@ -1,0 +1,59 @@
+// A card for each pair. Its buttons make the same deliveries as the picture, for a keyboard or a
+// thumb.
+import icons { Icon }
+import ./game
+import ./rules/cast { Bird, Home }
+import ./rules/penguin { full }
+import ./toolbelt
+import ./wording
+
+pub view PairCard(home: Home) {
+  live outlook = game.colony.outlook(home)
+  live grudges = home.owners().filter_map(bird => wording.grudges(game.colony, bird)).join(" ")
+
+  <article id="pair-{home.name}" aria-label={home.title} style.border-left-color={home.color}>
+    <header>
+      <h2>{home.title}</h2>
+      <span class="prospect" class.low={game.colony.shortfall(home) > 0}>
+        {wording.prospect(game.colony, home)}
+      </span>
+      <button
+        class="toss"
+        aria-label="Toss a pebble to the {home.title}"
+        on.click={toolbelt.use_on(:nest(home))}
+      >
+        "+" <Icon name={icons.stone}/>
+      </button>
+    </header>
+    <div class="partners">
+      for bird in home.owners() { <Partner bird={bird}/> }
+    </div>
+    <p>
+      <span class="young">{wording.young(game.colony, home)}</span> " · "
+      <span class="outlook" tabindex="0" data-tip={wording.meaning(@outlook)}>
+        {@outlook.title}
+      </span>
+      if not @grudges.is_empty() { " · " <span class="grudges">{@grudges}</span> }
+    </p>
+  </article>
+}
+
+view Partner(bird: Bird) {
+  live percent = game.colony.penguin(bird).fullness * 100 / full
+
+  <button
+    class="plain partner"
+    aria-label="Feed {bird.title}"
+    aria-describedby="doing-{bird.name}"
+    on.click={toolbelt.use_on(:penguin(bird))}
+  >
+    <Icon name={icons.fish_symbol}/>
+    <b>{bird.title}</b>
+    <span id="doing-{bird.name}">{wording.activity(game.colony.penguin(bird).job)}</span>
+    <span
+      class="belly"
+      class.low={game.colony.penguin(bird).is_hungry()}
+      style.width="{@percent}%"
+    ></span>
+  </button>
+}
