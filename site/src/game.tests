@@ -5,18 +5,18 @@ with test_tabs
 
 test "time passes only while playing, and three times as quickly on fast forward" {
   tab = open_with(sleeping_colony())
-  expect tab.texts(css(".forecast li")) == ["14", "24", "28", "22", "32", "29", "34", "44"]
+  expect tab.texts(css(".forecast li")) == ["22", "28", "33", "24", "36", "32", "37", "44"]
   wait(5s)
   tab.click("Start the season")
   wait(3100ms)
   tab.click("Pause")
   wait(5s)
-  expect tab.is_visible("Paused") and tab.texts(role(:timer)) == ["14 cm wave in 13 s"]
+  expect tab.is_visible("Paused") and tab.texts(role(:timer)) == ["22 cm wave in 13 s"]
   tab.click("Fast forward")
   tab.click("Play")
   wait(5s)
-  expect tab.texts(role(:timer)) == ["24 cm wave in 18 s"]
-  expect tab.texts(css(".forecast [aria-current=true]")) == ["24"]
+  expect tab.texts(role(:timer)) == ["28 cm wave in 18 s"]
+  expect tab.texts(css(".forecast [aria-current=true]")) == ["28"]
 }
 
 test "a reload in the middle of play comes back to the same moment, paused" {
@@ -24,7 +24,7 @@ test "a reload in the middle of play comes back to the same moment, paused" {
   tab.click("Play")
   wait(6500ms)
   tab.reload()
-  expect tab.is_visible("Paused") and tab.texts(role(:timer)) == ["14 cm wave in 10 s"]
+  expect tab.is_visible("Paused") and tab.texts(role(:timer)) == ["22 cm wave in 10 s"]
 }
 
 test "a second tab takes the game over from the first" {

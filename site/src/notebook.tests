@@ -4,7 +4,7 @@ import ./visiting { open_with, rob, sleeping_colony }
 with test_tabs
 
 test "the cards and the diary follow a wave of 28 cm" {
-  tab = open_with(sleeping_colony(now: 3300))
+  tab = open_with(sleeping_colony(now: 2100))
   tab.click("Toss a pebble to the Front Seat")
   expect tab.texts(css(".prospect")) == [
     "34 cm · safe", "26 cm · needs 2", "40 cm · safe", "22 cm · needs 4", "37 cm · safe",
@@ -21,7 +21,7 @@ test "the cards and the diary follow a wave of 28 cm" {
     "An egg went cold at the Splash Zone.",
     "A wave of 28 cm soaked the Front Seat, Splash Zone and Lifebuoy.",
   ]
-  expect tab.texts(css(".timeline small")) == ["Year 1, wave 3", "Year 1, wave 3"]
+  expect tab.texts(css(".timeline small")) == ["Year 1, wave 2", "Year 1, wave 2"]
 }
 
 test "a card feeds the penguin that it names, until the fish run out" {

@@ -5,10 +5,10 @@ with test_tabs
 
 test "the first wave runs up the shore as far as its height, and no farther" {
   tab = open_with(sleeping_colony())
-  before = color_at(tab, 100.0, 480.0)
+  before = color_at(tab, 20.0, 540.0)
   tab.click("Play")
   wait(16s)
-  (below, above) = (color_at(tab, 100.0, 470.0), color_at(tab, 100.0, 535.0))
+  (below, above) = (color_at(tab, 20.0, 540.0), color_at(tab, 20.0, 615.0))
   expect before.r > before.b and below.b > below.r and above.r > above.b
 }
 

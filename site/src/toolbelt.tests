@@ -8,7 +8,7 @@ const green = "#23705a"
 const blue = "#1b55b0"
 
 test "two pebbles save the Splash Zone from a wave that soaks the Front Seat" {
-  tab = open_with(sleeping_colony(now: 2100))
+  tab = open_with(sleeping_colony(now: 4500))
   click_at(tab, 690.0, 480.0)
   expect hex_at(tab, 690.0, 509.5) == red
   click_at(tab, 690.0, 420.0)
@@ -51,5 +51,5 @@ test "the waves wait while the help is open" {
   tab.click("How to play")
   wait(5s)
   tab.click("Close")
-  expect tab.is_visible("14 cm wave in 16 s")
+  expect tab.is_visible("22 cm wave in 16 s")
 }

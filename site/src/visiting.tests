@@ -9,7 +9,7 @@ import ./rules/sight { Gaze }
 import ./rules/theft
 
 // Nobody stirs in this colony, so only waves and the keeper change it. From left to right, its rims
-// are at 34, 24, 40, 22, 37 and 28 cm. Its first waves are 14, 24, 28, 22, 32, 29, 34 and 44 cm.
+// are at 34, 24, 40, 22, 37 and 28 cm. Its first waves are 22, 28, 33, 24, 36, 32, 37 and 44 cm.
 pub fn sleeping_colony(now: Size = 0) -> Colony {
   var colony = Colony(1)
   colony.now = now

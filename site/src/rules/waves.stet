@@ -13,11 +13,12 @@ pub const landing_tick = 14 * second
 pub const crest_tick = 16 * second
 pub const drained_tick = 19 * second
 
-// The machine runs this many centimeters higher each year, until it has nothing more to give.
+// The last wave runs this many centimeters higher each year, until the machine has no more to give.
+// The earlier waves rise less, since the nests start low every spring.
 const yearly_rise = 3
 const most_rise = 12
 
-const usual_heights = [15, 23, 27, 23, 32, 28, 35, 43]
+const usual_heights = [23, 27, 32, 25, 36, 31, 38, 43]
 
 pub type Tick = Size
 
@@ -39,7 +40,10 @@ pub fn broken(now: Tick) -> Int {
 pub fn program(seed: Int, year_number: Int) -> List<Int> {
   var rng = random.stream(seed, year_number)
   rise = min((year_number - 1) * yearly_rise, most_rise)
-  List.filled_by(waves_a_year, i => usual_heights[i] + rise + rng.between(-1, 1))
+  List.filled_by(
+    waves_a_year,
+    i => usual_heights[i] + rise * (i + 1) / waves_a_year + rng.between(-1, 1),
+  )
 }
 
 pub fn seconds_to_crest(now: Tick) -> Int {
