@@ -2,15 +2,19 @@
 import widgets/tabs
 import ./game
 import ./pair_cards { PairCard }
+import ./prize { Prize }
 import ./rules/cast { Home }
 import ./wording
 
 pub table Section | title: Str {
   pairs           | "Pairs"
+  prize           | "Prized pebble"
   diary           | "Diary"
 }
 
 pub var section = Section.pairs
+
+pub fn turn_to(chosen: Section) { @section = chosen }
 
 pub view Notebook() {
   <aside class="notebook">
@@ -28,6 +32,7 @@ pub view Notebook() {
         :pairs => <div class="cards">
           for home in Home.all { <PairCard home={home}/> }
         </div>
+        :prize => <Prize/>
         :diary => <Diary/>
       }
     </tabs.Panel>

@@ -5,6 +5,7 @@ import ./art/frame { Frame }
 import ./art/markings
 import ./art/scene
 import ./game
+import ./notebook
 import ./rules/shore { Point }
 import ./toolbelt
 
@@ -70,6 +71,7 @@ fn draw(canvas: HTMLCanvasElement, pen: CanvasRenderingContext2D, time: F64) {
   scene.draw(pen, Frame { colony: game.colony, time, settled: game.paused_at })
 
   lettering = if canvas.client_width < 600 { 27.0 } else { 16.0 }
+  if notebook.section == :prize { markings.draw_trail(pen, game.colony, lettering) }
   markings.draw_labels(pen, game.colony, lettering)
   if @hovered is some(place) and target_at(place) is some(target) {
     markings.draw_aim(pen, game.colony, target, lettering)

@@ -2,6 +2,7 @@
 import icons { Icon }
 import ./aiming { Target, Tool }
 import ./game
+import ./notebook
 import ./rules/keeper { Refusal }
 import ./wording
 
@@ -10,6 +11,7 @@ pub var in_hand = Tool.pebble
 var complaint: Refusal? = none
 
 pub fn pick_up(tool: Tool) {
+  if tool == :follow { notebook.turn_to(:prize) }
   @in_hand = tool
   @complaint = none
 }

@@ -6,9 +6,12 @@ import ../rules/colony { Colony }
 import ../rules/shore { Point }
 import ../rules/waves
 import ../stones
+import ../travels
 import ../wording
 import ./layout
-import ./paint { Pen, box, gold, ink, ring, write }
+import ./paint { Pen, box, dashes, dot, gold, ink, ring, write }
+
+const trail_hops = 8
 
 // `size` is that of the lettering, which is larger when the picture is small.
 pub fn draw_labels(pen: Pen, colony: Colony, size: F64) {
@@ -55,3 +58,26 @@ fn draw_tag(pen: Pen, text: Str, at: Point, size: F64, color: Str) {
   box(pen, x - half, at.y - size * 0.75, half * 2.0, size * 1.5, color, corner: size * 0.75)
   write(pen, text, x, at.y + 1.0, size, "#fff")
 }
+
+// Joins up the last few nests that the prize has been in, and numbers its latest visit to each.
+pub fn draw_trail(pen: Pen, colony: Colony, size: F64) {
+  visits = travels.nests(colony.pebbles.all[colony.prized])
+  for i in max(visits.size - trail_hops, 1)..visits.size {
+    (from, to) = (waypoint(visits[i - 1]), waypoint(visits[i]))
+    bend = from.blend(to, 0.5).plus((to.y - from.y) * 0.2, (from.x - to.x) * 0.2)
+    hop = "M{from.x} {from.y}Q{bend.x} {bend.y} {to.x} {to.y}"
+    pen.global_alpha = 1.0 - F64(visits.size - 1 - i) / F64(trail_hops)
+    dashes(pen, hop, "#b86e00", 4.0)
+  }
+
+  pen.global_alpha = 1
+  for home in Home.all {
+    latest = visits.find_last_where(visited => visited == home) else continue
+    at = waypoint(home)
+    dot(pen, at.x, at.y, size + 2.0, "#b86e00")
+    dot(pen, at.x, at.y, size, gold)
+    write(pen, "{latest + 1}", at.x, at.y + 1.0, size, ink)
+  }
+}
+
+fn waypoint(home: Home) -> Point { home.center().plus(-66.0, -34.0) }

@@ -3,6 +3,7 @@
 import json { Json }
 import ./cast { Bird, Home }
 import ./shore { Point }
+import ./waves { Tick }
 
 pub const pebble_count = 120
 
@@ -12,7 +13,7 @@ pub type Place = pool | bucket | shore(Point) | beak(Bird) | nest(Home)
 pub Place is Json
 
 // A pebble came to this place at this tick, and stayed until its next stay began.
-pub data Stay is Json { place: Place, since: Int }
+pub data Stay is Json { place: Place, since: Tick }
 
 // The steps that a pebble can take. It can't get from one nest to another without being carried.
 pub table is_step(from: Place, to: Place) -> Bool {
@@ -37,7 +38,7 @@ pub fn Pebble.latest(self) -> Stay { @history[@history.size - 1] }
 
 pub fn Pebble.place(self) -> Place { @latest().place }
 
-fn Pebble.can_move(self, to: Place, now: Int) -> Bool {
+fn Pebble.can_move(self, to: Place, now: Tick) -> Bool {
   is_step(@place(), to) and @latest().since <= now
 }
 
@@ -85,14 +86,14 @@ pub spec fn is_one_move(before: Pebbles, after: Pebbles, id: PebbleId, stay: Sta
 }
 
 // Takes a pebble out of a nest, which is the one step that `move` can't make.
-pub fn Pebbles.snatch(edit self, id: PebbleId, thief: Bird, now: Int) {
+pub fn Pebbles.snatch(edit self, id: PebbleId, thief: Bird, now: Tick) {
   require @all[id].can_move(:beak(thief), now)
   claim is_one_move(old self, self, id, Stay { place: :beak(thief), since: now })
 
   @all[id].history.push(Stay { place: :beak(thief), since: now })
 }
 
-pub fn Pebbles.move(edit self, id: PebbleId, to: Place, now: Int) {
+pub fn Pebbles.move(edit self, id: PebbleId, to: Place, now: Tick) {
   require @all[id].can_move(to, now)
   require not (@all[id].place() is :nest(_) and to is :beak(_))
   claim is_one_move(old self, self, id, Stay { place: to, since: now })

@@ -1,0 +1,52 @@
+import test_tabs { css, wait }
+import ./rules/keeper
+import ./visiting { click_at, hex_at, open_with, rob, sleeping_colony }
+
+with test_tabs
+
+test "the prize is followed through every nest that it has been in" {
+  var colony = sleeping_colony()
+  keeper.give_pebble(edit colony, :gift_shop)
+  rob(edit colony, :juno, :gift_shop, is_seen: false)
+  rob(edit colony, :monty, :front_seat, is_seen: true)
+  tab = open_with(colony)
+  tab.click("Prized pebble")
+  expect tab.texts(css("#whereabouts, #tally"))
+    == ["In the Gift Shop nest.", "2 of 6 nests · stolen 2 times"]
+  expect tab.texts(css(".stamps b")) == ["0", "1", "2", "0", "0", "0"]
+  expect tab.texts(css(".timeline p")) == [
+    "Built into the Gift Shop by Monty",
+    "Stolen from the Front Seat by Monty",
+    "Built into the Front Seat by Juno",
+    "Stolen from the Gift Shop by Juno",
+    "Tossed into the Gift Shop by you",
+    "Dredged up into your bucket",
+    "Lay at the bottom of the pool",
+  ]
+
+  // The trail has a gold marker at the Front Seat, and none at the Turnstile.
+  wait(500ms)
+  expect hex_at(tab, 253.0, 466.0) == "#ffc933" and hex_at(tab, 78.0, 566.0) != "#ffc933"
+}
+
+test "clicking a pebble follows it, and spends nothing" {
+  tab = open_with(sleeping_colony(now: 1))
+  tab.click("Follow")
+  click_at(tab, 507.0, 671.0)
+  expect tab.is_visible("Smooth Sea Glass") and tab.is_visible("In the Gift Shop nest.")
+  click_at(tab, 600.0, 50.0)
+  expect tab.is_visible("Smooth Sea Glass") and tab.texts(css("#pebbles")) == ["10"]
+}
+
+test "a pebble that's picked by name from the pool comes up with the next wave" {
+  tab = open_with(sleeping_colony(now: 900))
+  tab.click("Prized pebble")
+  tab.type("Follow another pebble", "diamond")
+  expect tab.is_visible("No pebble has that name.")
+  tab.type("Follow another pebble", "slippery FLINT")
+  tab.press("enter")
+  expect tab.is_visible("Slippery Flint") and tab.has_text(css("#whereabouts"), "In the pool")
+  tab.click("Play")
+  wait(2s)
+  expect tab.texts(css("#whereabouts")) == ["On the shore, for anyone to take."]
+}
