@@ -17,6 +17,17 @@
   color-scheme: dark;
 }
 
+/* The dialogs, fields and tables take their colors from these. */
+:root, .game {
+  --background: var(--night);
+  --foreground: var(--cream);
+  --card: var(--panel);
+  --popover: var(--panel);
+  --secondary: var(--raised);
+  --muted-foreground: var(--faint);
+  --border: var(--raised);
+}
+
 html, body { background: var(--night); }
 h1, h2, p { margin: 0; }
 

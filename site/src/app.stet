@@ -1,6 +1,7 @@
 import widgets/dialog
 import widgets/shortcuts
 import widgets/tooltips
+import ./almanac { AlmanacDialog }
 import ./game
 import ./help
 import ./masthead { Masthead }
@@ -21,6 +22,7 @@ view Page() {
     <Stage/>
     <Toolbelt/>
     <Notebook/>
+    <AlmanacDialog/>
     <help.HelpDialog/>
     <dialog.ConfirmDialog/>
     <tooltips.Tooltips/>

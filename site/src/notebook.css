@@ -1,11 +1,12 @@
 .notebook {
   grid-area: 2 / 2 / 5 / 3;
-  display: flex;
-  flex-direction: column;
+  display: grid;
+  grid-template: auto minmax(0, 1fr) / minmax(0, 1fr) auto;
   max-height: max(28rem, 100dvh - 4.8rem);
 }
 
-.leaf { min-height: 0; padding: 0.4rem 0 0; overflow-y: auto; scrollbar-width: thin; }
+button { align-self: center; background: var(--raised); }
+.leaf { grid-column: 1 / -1; min-height: 0; padding: 0.4rem 0 0; overflow-y: auto; scrollbar-width: thin; }
 .cards { display: grid; grid-template-columns: repeat(auto-fill, minmax(18rem, 1fr)); gap: 0.35rem; }
 
 @media (max-width: 60rem) {

@@ -1,5 +1,6 @@
 // The keeper's notebook, beside the picture.
 import widgets/tabs
+import ./almanac
 import ./game
 import ./pair_cards { PairCard }
 import ./prize { Prize }
@@ -27,6 +28,7 @@ pub view Notebook() {
     >
       view label(tab) { {tab.title} }
     </tabs.Tabs>
+    <button class="small" on.click={almanac.open()}>"Almanac"</button>
     <tabs.Panel id="notebook" class="leaf" key={@section}>
       match @section {
         :pairs => <div class="cards">

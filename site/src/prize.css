@@ -26,3 +26,4 @@ h2 { color: var(--gold); font-size: 1.1rem; }
 
 .stamps .visited { padding: calc(0.25rem - 1px) 0; border-style: solid; border-width: 2px; background: var(--raised); color: var(--cream); }
 .timeline { margin-top: 0.8rem; }
+.picker { width: 100%; }

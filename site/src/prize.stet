@@ -53,6 +53,7 @@ view Picker() {
   var query = ""
 
   <Combobox
+    class="picker"
     aria-label="Follow another pebble"
     placeholder="Follow another pebble…"
     text={@query}

@@ -31,6 +31,9 @@ canvas { display: block; width: 100%; aspect-ratio: 1200 / 760; border-radius: 1
   box-shadow: 0 6px 24px #10262f60;
 }
 
+.year-end { top: 0.6rem; translate: -50% 0; flex-wrap: wrap; gap: 0.6rem; width: min(46rem, 96%); }
+.year-end small { color: inherit; }
+
 .notice h2 { margin-bottom: 0.2rem; font-size: 1.15rem; }
 .notice button { flex: none; background: #c23f35; color: white; font-weight: 700; }
 .notice [role="alert"] { color: #a52d24; font-weight: 700; }

@@ -1,11 +1,13 @@
 // The canvas, and the loop that keeps it moving.
 import browser
 import ./aiming { Target }
+import ./almanac
 import ./art/frame { Frame }
 import ./art/markings
 import ./art/scene
 import ./game
 import ./notebook
+import ./rules/colony { nest_base }
 import ./rules/shore { Point }
 import ./toolbelt
 
@@ -25,16 +27,24 @@ pub view Stage() {
   live is_new = game.colony.now == 0
 
   <div class="stage">
-    <canvas
-      role="img"
-      aria-label="Six penguin nests on the shore of a closed water ride"
-      on.pointermove={@hovered = place_of(event)}
-      on.pointerleave={@hovered = none}
-      on.click={toolbelt.use_on(target_at(place_of(event)) else return)}
-      on.mount={await animate(element)}
-    ></canvas>
+    // Without a pointer, the notebook's buttons make the deliveries.
+    <div role="img" aria-label="Six penguin nests on the shore of a closed water ride">
+      <canvas
+        role="presentation"
+        on.pointermove={@hovered = place_of(event)}
+        on.pointerleave={@hovered = none}
+        on.click={toolbelt.use_on(target_at(place_of(event)) else return)}
+        on.mount={await animate(element)}
+      ></canvas>
+    </div>
     if not game.is_playing {
-      if @is_new { <Welcome/> } else { <p class="paused">"Paused"</p> }
+      if @is_new {
+        <Welcome/>
+      } else if game.is_year_over {
+        <YearEnd/>
+      } else {
+        <p class="paused">"Paused"</p>
+      }
     }
   </div>
 }
@@ -51,6 +61,14 @@ view Welcome() {
       }
     </div>
     <button class="primary" on.click={game.play()}>"Start the season"</button>
+  </section>
+}
+
+view YearEnd() {
+  <section class="notice year-end" role="status">
+    <almanac.YearInReview/>
+    <button class="primary" on.click={game.play()}>"Begin year {game.year + 1}"</button>
+    <small>"Winter will knock each nest down to {nest_base} pebbles at most."</small>
   </section>
 }
 

@@ -40,9 +40,9 @@ pub table activity(job: Job) -> Str {
 pub table meaning(outlook: Outlook) -> Str {
   :hopeful    => "It's their first year here."
   :wave_shy   => "They remember the floods, and build far higher than they need to."
-  :suspicious => "They were robbed a lot last year, and keep looking behind them."
-  :brazen     => "Thieving paid last year, so they'd rather steal than gather."
-  :smug       => "Last year went well, so they build low and guard lazily."
+  :suspicious => "They were robbed a lot, and keep looking behind them."
+  :brazen     => "Thieving has paid, so they'd rather steal than gather."
+  :smug       => "Things went well, so they build low and guard lazily."
 }
 
 pub fn young(colony: Colony, home: Home) -> Text {

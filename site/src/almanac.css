@@ -1,0 +1,16 @@
+.almanac { width: 48rem; max-width: 96vw; }
+
+h2 { font-size: 1.3rem; }
+
+.review {
+  display: grid;
+  grid-template-columns: repeat(auto-fill, minmax(11.5rem, 1fr));
+  gap: 0.6rem;
+  width: 100%;
+  margin: 0;
+  padding: 0;
+}
+
+.review li { display: grid; align-content: start; margin: 0; padding-left: 0.5rem; border-left: 4px solid; }
+.review em { font-style: normal; font-weight: 700; }
+.review small { color: #3d5560; line-height: 1.3; }
