@@ -1,5 +1,6 @@
 import widgets/dialog
 import widgets/shortcuts
+import widgets/toasts
 import widgets/tooltips
 import ./almanac { AlmanacDialog }
 import ./game
@@ -25,6 +26,7 @@ view Page() {
     <AlmanacDialog/>
     <help.HelpDialog/>
     <dialog.ConfirmDialog/>
+    <toasts.ToastList/>
     <tooltips.Tooltips/>
   </main>
 }

@@ -2,6 +2,7 @@
 import json { Json }
 import storage
 import ./aiming { Target }
+import ./announcer
 import ./rules/colony { Colony }
 import ./rules/keeper
 import ./rules/seasons
@@ -90,6 +91,7 @@ pub fn advance(seconds: F64) {
   while @spare_ticks >= 1.0 {
     @spare_ticks -= 1.0
     seasons.tick(edit @colony)
+    announcer.announce(@colony)
     if @colony.now % ticks_between_saves == 0 { save() }
   }
 

@@ -4,6 +4,7 @@ import widgets/dialog
 import ./game
 import ./help
 import ./rules/waves
+import ./sound
 
 pub view Masthead() {
   <header class="masthead">
@@ -17,33 +18,24 @@ pub view Masthead() {
           <Icon name={icons.play}/> "Play"
         }
       </button>
-      <button
-        class="ghost icon"
-        aria-label="Fast forward"
-        data-tip="Fast forward"
-        aria-pressed={game.is_fast}
-        on.click={game.toggle_speed()}
-      >
+      <Control label="Fast forward" aria-pressed={game.is_fast} on.click={game.toggle_speed()}>
         <Icon name={icons.fast_forward}/>
-      </button>
-      <button
-        class="ghost icon"
-        aria-label="Start over"
-        data-tip="Start over"
-        on.click={ask_to_start_over()}
-      >
+      </Control>
+      <Control label="Sound" aria-pressed={sound.is_on} on.click={sound.toggle()}>
+        <Icon name={if sound.is_on { icons.volume_2 } else { icons.volume_x }}/>
+      </Control>
+      <Control label="Start over" on.click={ask_to_start_over()}>
         <Icon name={icons.rotate_ccw}/>
-      </button>
-      <button
-        class="ghost icon"
-        aria-label="How to play"
-        data-tip="How to play"
-        on.click={help.open()}
-      >
+      </Control>
+      <Control label="How to play" on.click={help.open()}>
         <Icon name={icons.circle_question_mark}/>
-      </button>
+      </Control>
     </div>
   </header>
+}
+
+view Control(label: Str, children: view(), ...button) {
+  <button class="ghost icon" aria-label={label} data-tip={label} ...>children()</button>
 }
 
 view Forecast() {

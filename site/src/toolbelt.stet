@@ -4,6 +4,7 @@ import ./aiming { Target, Tool }
 import ./game
 import ./notebook
 import ./rules/keeper { Refusal }
+import ./sound
 import ./wording
 
 pub var in_hand = Tool.pebble
@@ -18,7 +19,8 @@ pub fn pick_up(tool: Tool) {
 
 pub fn use_on(target: Target) {
   @complaint = none
-  game.act_on(target) catch reason { complain(reason) }
+  game.act_on(target) catch reason { return complain(reason) }
+  if target is :penguin(_) { sound.gulp() } else { sound.clack() }
 }
 
 action complain(reason: Refusal) {
