@@ -7,8 +7,19 @@ import ./game
 import ./help
 import ./masthead { Masthead }
 import ./notebook { Notebook }
+import ./rules/brood { Brood }
+import ./rules/mind { Mind }
+import ./rules/pebbles { Pebbles }
+import ./rules/surf
+import ./rules/theft
 import ./stage { Stage }
 import ./toolbelt { Toolbelt }
+
+// Nothing on the page can go around the functions whose claims state the colony's rules.
+claim never uses Pebbles.snatch except [theft.steal]
+claim never uses Mind.witness except [theft.steal]
+claim never uses Mind.look except [theft.glance]
+claim never uses Brood.meet_wave except [surf.break_wave]
 
 claim before game.start_over() { dialog.confirm returned true }
 

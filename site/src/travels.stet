@@ -1,6 +1,6 @@
 // Reads a pebble's history as a story.
 import ./rules/cast { Home }
-import ./rules/pebbles { Pebble, Place, Stay }
+import ./rules/pebbles { Pebble, Place, Stay, is_theft }
 
 pub data Chapter { key number: Int, text: Text, stay: Stay }
 
@@ -12,9 +12,7 @@ pub fn nests(pebble: Pebble) -> List<Home> {
 pub fn times_stolen(pebble: Pebble) -> Int {
   var count = 0
   for i in 1..pebble.history.size {
-    if pebble.history[i - 1].place is :nest(_) and pebble.history[i].place is :beak(_) {
-      count += 1
-    }
+    if is_theft(pebble.history[i - 1].place, pebble.history[i].place) { count += 1 }
   }
 
   count

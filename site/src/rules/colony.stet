@@ -5,7 +5,7 @@ import ./brood { Brood }
 import ./cast { Bird, Home }
 import ./luck { Luck, Outlook }
 import ./mind { Theft }
-import ./pebbles { PebbleId, Pebbles, Place }
+import ./pebbles { PebbleId, Pebbles, Place, is_theft }
 import ./penguin { Job, Penguin }
 import ./shore { Point }
 import ./sight { Gaze }
@@ -126,7 +126,11 @@ pub fn Colony.start(edit self, bird: Bird, job: Job) { @penguins[Int(bird)].star
 
 pub fn Colony.time_on_job(self, bird: Bird) -> Int { @now - @penguin(bird).job_since }
 
-pub fn Colony.move(edit self, id: PebbleId, to: Place) { @pebbles.move(id, to, @now) }
+pub fn Colony.move(edit self, id: PebbleId, to: Place) {
+  proved require not is_theft(@pebbles.all[id].place(), to)
+
+  @pebbles.move(id, to, @now)
+}
 
 // The next pebbles to come out of the pool. The prized one is never left down there for long.
 pub fn Colony.from_pool(self, count: Size) -> List<PebbleId> {

@@ -39,7 +39,11 @@ pub fn Mind.look(edit self, own: Gaze, home: Home, owners: [Gaze]) {
 }
 
 // A belief is good for one visit, so the next needs a fresh look.
-pub fn Mind.drop_belief(edit self) { @unwatched = none }
+pub fn Mind.drop_belief(edit self) {
+  claim @unwatched is none and identical(@grudges, old @grudges)
+
+  @unwatched = none
+}
 
 // Returns true if this penguin saw the theft, and so took offense.
 pub fn Mind.witness(edit self, own: Gaze, theft: Theft) -> Bool {
@@ -59,5 +63,7 @@ pub fn Mind.grudges_against(self, bird: Bird) -> Size {
 }
 
 pub fn Mind.forgive_before(edit self, tick: Tick) {
+  claim identical(@grudges, (old @grudges).filter(grudge => grudge.theft.when >= tick))
+
   @grudges.retain(grudge => grudge.theft.when >= tick)
 }

@@ -25,6 +25,8 @@ pub table is_step(from: Place, to: Place) -> Bool {
   _         | _                              => false
 }
 
+pub fn is_theft(from: Place, to: Place) -> Bool { from is :nest(_) and to is :beak(_) }
+
 // A pebble's place is the end of its history, so it can have neither two places nor none.
 pub type Pebble { pub readonly history: List<Stay> }
   claim @history.size >= 1 and @history[0].place is :pool
@@ -85,7 +87,7 @@ pub spec fn is_one_move(before: Pebbles, after: Pebbles, id: PebbleId, stay: Sta
     }
 }
 
-// Takes a pebble out of a nest, which is the one step that `move` can't make.
+// Steals a pebble, which is the one step that `move` can't make.
 pub fn Pebbles.snatch(edit self, id: PebbleId, thief: Bird, now: Tick) {
   require @all[id].can_move(:beak(thief), now)
   claim is_one_move(old self, self, id, Stay { place: :beak(thief), since: now })
@@ -95,7 +97,7 @@ pub fn Pebbles.snatch(edit self, id: PebbleId, thief: Bird, now: Tick) {
 
 pub fn Pebbles.move(edit self, id: PebbleId, to: Place, now: Tick) {
   require @all[id].can_move(to, now)
-  require not (@all[id].place() is :nest(_) and to is :beak(_))
+  proved require not is_theft(@all[id].place(), to)
   claim is_one_move(old self, self, id, Stay { place: to, since: now })
 
   @all[id].history.push(Stay { place: to, since: now })

@@ -1,3 +1,8 @@
+import json
+import ./keeper
+import ./penguin { Penguin }
+import ./sight { Side }
+import ./shore { Point }
 import ./playing { play_year, run }
 
 test "in a year, every penguin has a turn at guarding and at feeding" {
@@ -60,4 +65,72 @@ test "through years of play, histories only grow and a beak holds one pebble at 
       expect colony.pebbles.count(:beak(bird)) == load
     }
   }
+}
+
+// Throws things about at random.
+fn meddle(edit colony: Colony, edit rng: random.Rng) {
+  {
+    match rng.below(500) {
+      0 => keeper.give_pebble(edit colony, Home.all[rng.below(6)])
+      1 => keeper.give_fish(edit colony, Bird.all[rng.below(12)])
+      2 => keeper.scatter_pebble(edit colony, Point(rng.float() * 1200.0, rng.float() * 760.0))
+      3 => colony.prized = rng.below(120)
+      else => {}
+    }
+  } catch _ {}
+}
+
+test "whatever the keeper does, nobody gets stuck, and the colony can be saved" {
+  seed = each(0..8)
+  var colony = Colony(seed), rng = random.new(seed)
+  for _ in 0..4 * waves.year_ticks {
+    begin_year(edit colony)
+    meddle(edit colony, edit rng)
+    tick(edit colony)
+    expect colony.pairs.all(pair => colony.now - pair.shift_since < 90 * second)
+    if colony.now % 5000 == 0 { expect json.decode<Colony>(json.encode(colony)) == colony }
+  }
+}
+
+test "in real play, nests are soaked only by the forecast wave, and never while their rim is above it" {
+  var colony = Colony(each(0..4))
+  for _ in 0..3 * waves.year_ticks {
+    begin_year(edit colony)
+    playing.tend(edit colony)
+    forecast = colony.next_wave()
+    tick(edit colony)
+    for home in Home.all {
+      is_soaked = colony.pair(home).brood.soaked_at == colony.now
+      if not is_soaked and waves.phase(colony.now) != waves.crest_tick { continue }
+      wave = forecast else panic("every wave is forecast")
+      expect waves.phase(colony.now) == waves.crest_tick and is_soaked == (colony.rim(home) <= wave)
+    }
+  }
+}
+
+test "in real play, no thief starts to tug while a guard is facing it, and none steals without tugging" {
+  var colony = Colony(each(0..4)), thefts = 0
+  while not waves.is_year_over(colony.now) {
+    before = copy colony.penguins
+    tick(edit colony)
+    for bird in Bird.all {
+      (was, now) = (before[Int(bird)], colony.penguin(bird))
+      if now.job is :tug(plot) and was.job != now.job {
+        guard = colony.pair(plot.home).on_duty
+        expect not (is_staring(before[Int(guard)], plot.side)
+          and is_staring(colony.penguin(guard), plot.side))
+      }
+
+      if now.job == :flee and was.job != :flee {
+        expect was.job is :tug(_) and colony.now - was.job_since == second
+        thefts += 1
+      }
+    }
+  }
+
+  expect thefts > 10 and thefts == colony.pairs.sum(pair => pair.this_year.robbed)
+}
+
+fn is_staring(guard: Penguin, side: Side) -> Bool {
+  guard.job is :guard(_) and guard.gaze.facing == side
 }
