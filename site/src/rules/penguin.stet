@@ -50,6 +50,13 @@ pub fn Penguin.is_hungry(self) -> Bool { @fullness < hungry }
 
 pub fn Penguin.is_swimming(self) -> Bool { @gaze.at.y < shore.waterline }
 
+pub fn Penguin.plot(self) -> Plot? {
+  match @job {
+    :approach(plot) | :loiter(plot) | :creep(plot) | :tug(plot) => plot
+    else => none
+  }
+}
+
 pub fn Penguin.start(edit self, job: Job, now: Tick) {
   @job = job
   @job_since = now

@@ -21,9 +21,11 @@ const squawk_time = second / 3
 const chase_time = 3 * second
 
 // A thief likes a nest that's near and tall, and above all one that has the prize or an enemy.
+// There's room for one thief on each side of it.
 pub fn plan(colony: Colony, thief: Bird, edit rng: Rng) -> Plot? {
   home = Home.all[try rng.weighted(Home.all.map(other => temptation(colony, thief, other)))]
-  Plot { home, side: sight.side_of(home.center(), colony.penguin(thief).gaze.at) }
+  plot = Plot { home, side: sight.side_of(home.center(), colony.penguin(thief).gaze.at) }
+  if colony.penguins.any(other => other.plot() == plot) { none } else { plot }
 }
 
 fn temptation(colony: Colony, thief: Bird, home: Home) -> F64 {

@@ -67,3 +67,8 @@ test "a grudge makes the thief's nest four times as tempting" {
   colony.penguin(:duchess).mind.forgive_before(100_000)
   expect vengeful == 4.0 * temptation(colony, :duchess, :front_seat)
 }
+
+test "a second thief doesn't plan to stand where the first is" (seed: Int) {
+  var rng = random.new(seed)
+  expect plan(stakeout(:left), :otto, edit rng) != plot
+}
