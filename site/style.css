@@ -75,5 +75,5 @@ h1, h2, p { margin: 0; }
 
 /* Announcements hang in the sky, clear of the nests and the buttons. */
 @media (min-width: 60rem) {
-  .toasts { --toasts-inset: 4.5rem auto auto max(1.6rem, 50vw - 85dvh); }
+  .toasts { --toasts-inset: 4.5rem auto auto max(1.6rem, 50vw - 79dvh - 3.4rem); }
 }

@@ -35,6 +35,20 @@ test "a second tab takes the game over from the first" {
   expect first.is_visible("Paused") and first.is_visible("Year 2")
 }
 
+test "two tabs share one bucket, and only one of them plays" {
+  first = open_with(sleeping_colony())
+  first.click("Play")
+  other = open_tab("/")
+  other.set_frame_rate(4)
+  other.click("Play")
+  other.click("Toss a pebble to the Lifebuoy")
+  wait(1s)
+  expect first.is_visible("Play") and other.is_visible("Pause")
+  first.click("Toss a pebble to the Turnstile")
+  wait(1s)
+  expect first.texts(css("#pebbles")) == ["8"] and other.texts(css("#pebbles")) == ["8"]
+}
+
 test "a damaged save is owned up to" {
   tab = open_tab("/")
   tab.store(:local, "colony", `{"colony": 7}`)

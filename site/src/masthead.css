@@ -41,6 +41,7 @@ h1 small { font-size: 1.05rem; color: var(--cream); }
 
 @media (max-width: 48rem) {
   .forecast { order: 1; width: 100%; justify-content: space-between; }
-  .forecast p { min-width: 0; text-align: start; }
+  .forecast p { flex: none; min-width: 8rem; font-size: 0.8rem; text-align: start; }
+  .forecast ol { min-width: 0; }
   .controls { gap: 0; }
 }

@@ -5,6 +5,7 @@ import ./game
 import ./pair_cards { PairCard }
 import ./prize { Prize }
 import ./rules/cast { Home }
+import ./rules/colony { Happening }
 import ./wording
 
 pub table Section | title: Str {
@@ -41,6 +42,15 @@ pub view Notebook() {
   </aside>
 }
 
+fn knot_color(happening: Happening) -> Literal {
+  match happening {
+    :theft(theft, _) => theft.thief.home.color
+    :dropped(_, chaser, _) => chaser.home.color
+    :lost_egg(home) | :lost_chick(home) => home.color
+    :wave(_, _) | :hatched(_) => "#8ff0e0"
+  }
+}
+
 view Diary() {
   live entries = game.colony.diary.reversed()
 
@@ -49,7 +59,9 @@ view Diary() {
   }
   <ol class="timeline">
     for i, news in @entries key i {
-      <li><p>{wording.headline(news.happening)}</p><small>{wording.date(news.when)}</small></li>
+      <li style.color={knot_color(news.happening)}>
+        <p>{wording.headline(news.happening)}</p><small>{wording.date(news.when)}</small>
+      </li>
     }
   </ol>
 }

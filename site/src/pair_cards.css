@@ -39,3 +39,8 @@ p { color: var(--faint); font-size: 0.78rem; line-height: 1.35; }
 @media (pointer: coarse) {
   .toss, .partner { min-height: 2.4rem; }
 }
+
+/* Beside the picture, a new grudge mustn't push the buttons out from under the pointer. */
+@media (min-width: 60rem) {
+  p { overflow: hidden; white-space: nowrap; text-overflow: ellipsis; }
+}

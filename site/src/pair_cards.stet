@@ -33,7 +33,9 @@ pub view PairCard(home: Home) {
       <span class="outlook" tabindex="0" data-tip={wording.meaning(@outlook)}>
         {@outlook.title}
       </span>
-      if not @grudges.is_empty() { " · " <span class="grudges">{@grudges}</span> }
+      if not @grudges.is_empty() {
+        " · " <span class="grudges" tabindex="0" data-tip={@grudges}>{@grudges}</span>
+      }
     </p>
   </article>
 }

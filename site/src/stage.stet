@@ -74,12 +74,13 @@ view YearEnd() {
 
 fn animate(canvas: HTMLCanvasElement) {
   pen = canvas.get_context("2d") else return
+  stillness = window.match_media("(prefers-reduced-motion: reduce)")
   var last_frame = await Window.next_frame()
   loop {
     now = await Window.next_frame()
     game.advance(min(now - last_frame, longest_frame_ms) / 1000.0)
     last_frame = now
-    draw(canvas, pen, now / 1000.0)
+    draw(canvas, pen, if stillness.matches { 0.0 } else { now / 1000.0 })
   }
 }
 

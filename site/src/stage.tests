@@ -1,4 +1,4 @@
-import test_tabs { wait }
+import test_tabs { css, open_tab, wait }
 import ./visiting { color_at, hex_at, open_with, sleeping_colony }
 
 with test_tabs
@@ -18,4 +18,36 @@ test "each nest is drawn from its own pebbles, under a guard in its own color" {
   // The fifth pebble in the Gift Shop is number 24, a piece of sea glass.
   expect hex_at(tab, 507.0, 673.0) == "#4fc9a8"
   expect hex_at(tab, 514.0, 602.0) == "#4aa85c"
+}
+
+test "on a phone, the page fits, a tap tosses a pebble and a scroll doesn't" {
+  tab = open_with(sleeping_colony(now: 1))
+  tab.resize(376, 740)
+  expect not tab.overflows_horizontally(css("html"))
+
+  // The picture is 360 pixels wide, which puts the Splash Zone here.
+  tab.finger_down(css("canvas"), 207.0, 144.0)
+  tab.cancel_touch()
+  expect tab.texts(css("#pebbles")) == ["10"]
+  tab.finger_down(css("canvas"), 207.0, 144.0)
+  tab.finger_up()
+  expect tab.texts(css("#pair-splash_zone .prospect")) == ["24 cm · safe"]
+}
+
+test "a guard lights the ground on the side that it faces, and only while awake" {
+  var colony = sleeping_colony(now: 1)
+  colony.start(:duchess, :guard(1000))
+  tab = open_with(colony)
+  (ahead, behind) = (color_at(tab, 435.0, 680.0), color_at(tab, 720.0, 680.0))
+  (asleep, unlit) = (color_at(tab, 795.0, 640.0), color_at(tab, 680.0, 640.0))
+  expect ahead.b > behind.b + 15 and (asleep.b - unlit.b).abs() <= 2
+}
+
+test "random clicks, keys and reloads break nothing" {
+  set_time_limit(120s)
+  tab = open_tab("/")
+  tab.set_frame_rate(2)
+  tab.click("Play")
+  tab.run_random_steps(40)
+  expect tab.count(css("canvas")) == 1
 }
