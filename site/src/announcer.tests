@@ -1,6 +1,9 @@
 import test_tabs { css, wait }
 import ./rules/keeper
 import ./rules/penguin { Plot }
+import ./rules/shore { Point }
+import ./rules/sight { Gaze }
+import ./rules/theft
 import ./visiting { open_with, sleeping_colony }
 
 with test_tabs
@@ -29,4 +32,17 @@ test "with the sound on, the fifth wave costs three eggs and the other nine hatc
   wait(5s)
   expect tab.is_visible("9 chicks hatched!") and tab.attribute("Sound", "aria-pressed") == "true"
   expect tab.texts(css("#pair-gift_shop .young")) == ["2 chicks, warm"]
+}
+
+test "a theft in a year's last tick is announced once" {
+  var colony = sleeping_colony(now: 9539)
+  keeper.give_pebble(edit colony, :front_seat)
+  colony.penguin(:otto).gaze = Gaze { at: Point(254.0, 510.0), facing: :right }
+  expect theft.glance(edit colony, :otto, :front_seat)
+  colony.start(:otto, :tug(Plot { home: :front_seat, side: :left }))
+  colony.now = 9598
+  tab = open_with(colony)
+  tab.click("Play")
+  wait(1s)
+  expect tab.count(css(".toast")) == 1
 }

@@ -47,6 +47,7 @@ fn follow_other_tab() {
 fn stop() {
   @is_playing = false
   @paused_at = @colony.now
+  @spare_ticks = 0.0
 }
 
 pub fn pause() {
@@ -88,7 +89,7 @@ pub fn act_on(target: Target) {
 pub fn advance(seconds: F64) {
   if not @is_playing { return }
   @spare_ticks += seconds * F64(second) * if @is_fast { fast_forward } else { 1.0 }
-  while @spare_ticks >= 1.0 {
+  while @spare_ticks >= 1.0 and not @is_year_over {
     @spare_ticks -= 1.0
     seasons.tick(edit @colony)
     announcer.announce(@colony)
