@@ -52,3 +52,10 @@ test "an empty diary says so" {
   tab.click("Diary")
   expect tab.is_visible("Nothing has happened yet. Give them a moment.")
 }
+
+test "each penguin's bar shows its own belly" {
+  var colony = sleeping_colony(now: 1)
+  colony.penguin(:mabel).fullness = 1500
+  tab = open_with(colony)
+  expect tab.attribute(css(`[aria-label="Feed Mabel"] .belly`), "style") == "width: 50%;"
+}

@@ -51,3 +51,18 @@ test "random clicks, keys and reloads break nothing" {
   tab.run_random_steps(40)
   expect tab.count(css("canvas")) == 1
 }
+
+test "a nest shows only the eggs that it still has" {
+  var colony = sleeping_colony(now: 1)
+  _ = colony.pair(:splash_zone).brood.meet_wave(22, 40, 1)
+  colony.now = 100
+  tab = open_with(colony)
+  expect hex_at(tab, 663.0, 460.0) == "#a9d4f2" and hex_at(tab, 717.0, 460.0) != "#a9d4f2"
+  expect hex_at(tab, 303.0, 480.0) == "#fff6e0" and hex_at(tab, 357.0, 480.0) == "#fff6e0"
+}
+
+test "the dashed line lies where the ground is as high as the next wave" {
+  tab = open_with(sleeping_colony(now: 1))
+  (at_22_cm, at_23_cm) = (color_at(tab, 759.0, 580.0), color_at(tab, 759.0, 590.0))
+  expect at_22_cm.b > at_22_cm.r and at_23_cm.r > at_23_cm.b
+}

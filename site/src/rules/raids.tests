@@ -1,4 +1,5 @@
 import ./playing { run }
+import ./seasons
 import ./sight { Gaze, Side }
 
 const plot = Plot { home: :gift_shop, side: :left }
@@ -71,4 +72,13 @@ test "a grudge makes the thief's nest four times as tempting" {
 test "a second thief doesn't plan to stand where the first is" (seed: Int) {
   var rng = random.new(seed)
   expect plan(stakeout(:left), :otto, edit rng) != plot
+}
+
+test "a grudge lasts through one winter, but not through two" {
+  var colony = caught_in_the_act(full)
+  for (last_tick, grudges) in [(9599, 1), (19_199, 0)] {
+    colony.now = last_tick
+    seasons.begin_year(edit colony)
+    expect colony.penguin(:duchess).mind.grudges_against(:juno) == grudges
+  }
 }
