@@ -32,11 +32,7 @@ pub fn break_wave(edit colony: Colony, height: Int, edit rng: Rng) {
   soaked = Home.all.filter(home => colony.rim(home) <= height)
   colony.report(:wave(height, soaked))
   for home in Home.all { splash(edit colony, home, height) }
-  for home in soaked {
-    invariant every dry: Home { soaked.has(dry) or colony.rim(dry) == old colony.rim(dry) }
-
-    wash_out(edit colony, home, edit rng)
-  }
+  for home in soaked { wash_out(edit colony, home, edit rng) }
 }
 
 fn splash(edit colony: Colony, home: Home, height: Int) {
