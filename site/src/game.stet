@@ -6,6 +6,7 @@ import ./announcer
 import ./rules/colony { Colony }
 import ./rules/keeper
 import ./rules/seasons
+import ./rules/soundness
 import ./rules/waves { Tick, second }
 
 const ticks_between_saves = 4 * second
@@ -13,7 +14,8 @@ const fast_forward = 3.0
 
 data Save is Json { colony: Colony? = none }
 
-live save_slot = storage.slot("colony", Save {}, on.outside_change: follow_other_tab())
+live save_slot =
+  storage.slot("colony", Save {}, from_text: read_save, on.outside_change: follow_other_tab())
 
 pub var colony = @save_slot.value.colony else new_colony()
 pub var is_playing = false
@@ -28,6 +30,12 @@ pub live year = waves.year(@colony.now)
 pub live is_year_over = waves.is_year_over(@colony.now)
 
 fn new_colony() -> Colony { Colony(Random.below(1_000_000)) }
+
+// A save whose parts disagree is treated as one that can't be read.
+fn read_save(text: Str) -> Save? {
+  found = try json.try_decode<Save>(text)
+  if soundness.can_resume(try found.colony) { found } else { none }
+}
 
 fn save() { @save_slot.set(Save { colony: @colony }) }
 

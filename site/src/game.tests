@@ -56,6 +56,25 @@ test "a damaged save is owned up to" {
   expect tab.is_visible("Your saved colony couldn't be read, so this is a new one.")
 }
 
+type Disagreement = empty_beak | early_clock
+
+test "a save whose parts disagree is set aside, and a new colony plays in its place" {
+  var spoiled = sleeping_colony(now: 500)
+  keeper.give_pebble(edit spoiled, :lifebuoy)
+  match each(Disagreement.all) {
+    :empty_beak => spoiled.start(:otto, :carry)
+    :early_clock => spoiled.now = 499
+  }
+
+  tab = open_with(spoiled)
+  tab.reload()
+  expect tab.is_visible("Your saved colony couldn't be read, so this is a new one.")
+  tab.click("Play")
+  wait(2s)
+  expect tab.is_visible("Pause") and tab.texts(css("#pebbles")) == ["10"]
+  expect tab.stored(:local, "colony.unread") == json.encode(Save { colony: spoiled })
+}
+
 test "starting over asks first" {
   tab = open_with(sleeping_colony(now: 9600))
   tab.click("Start over")

@@ -1,9 +1,11 @@
 // Helpers that play the game, for the other tests.
+import random
 import ./brood
 import ./cast { Bird, Home }
 import ./colony { Colony }
 import ./keeper
 import ./seasons
+import ./shore { Point }
 import ./waves { second }
 
 pub fn run(edit colony: Colony, ticks: Int) {
@@ -27,6 +29,19 @@ pub fn tend(edit colony: Colony) {
   if waves.seconds_to_crest(colony.now) <= 6 {
     keeper.give_pebble(edit colony, home) catch _ {}
   }
+}
+
+// Throws things about at random.
+pub fn meddle(edit colony: Colony, edit rng: random.Rng) {
+  {
+    match rng.below(500) {
+      0 => keeper.give_pebble(edit colony, Home.all[rng.below(6)])
+      1 => keeper.give_fish(edit colony, Bird.all[rng.below(12)])
+      2 => keeper.scatter_pebble(edit colony, Point(rng.float() * 1200.0, rng.float() * 760.0))
+      3 => colony.prized = rng.below(120)
+      else => {}
+    }
+  } catch _ {}
 }
 
 pub fn play_year(edit colony: Colony, is_tended: Bool) {

@@ -1,9 +1,8 @@
 import json
-import ./keeper
 import ./penguin { Penguin }
 import ./sight { Side }
-import ./shore { Point }
-import ./playing { play_year, run }
+import ./playing { meddle, play_year, run }
+import ./soundness
 
 test "in a year, every penguin has a turn at guarding and at feeding" {
   var colony = Colony(each(1, 2, 3)), guarded = Set<Bird>(), fed = Set<Bird>()
@@ -67,19 +66,6 @@ test "through years of play, histories only grow and a beak holds one pebble at 
   }
 }
 
-// Throws things about at random.
-fn meddle(edit colony: Colony, edit rng: random.Rng) {
-  {
-    match rng.below(500) {
-      0 => keeper.give_pebble(edit colony, Home.all[rng.below(6)])
-      1 => keeper.give_fish(edit colony, Bird.all[rng.below(12)])
-      2 => keeper.scatter_pebble(edit colony, Point(rng.float() * 1200.0, rng.float() * 760.0))
-      3 => colony.prized = rng.below(120)
-      else => {}
-    }
-  } catch _ {}
-}
-
 test "whatever the keeper does, nobody gets stuck, and the colony can be saved" {
   seed = each(0..8)
   var colony = Colony(seed), rng = random.new(seed)
@@ -88,6 +74,7 @@ test "whatever the keeper does, nobody gets stuck, and the colony can be saved" 
     meddle(edit colony, edit rng)
     tick(edit colony)
     expect colony.pairs.all(pair => colony.now - pair.shift_since < 90 * second)
+    if colony.now % 7 == 0 { expect soundness.can_resume(colony) }
     if colony.now % 5000 == 0 { expect json.decode<Colony>(json.encode(colony)) == colony }
   }
 }
