@@ -12,6 +12,7 @@ import ./rules/mind { Mind }
 import ./rules/pebbles { Pebbles }
 import ./rules/surf
 import ./rules/theft
+import ./rules/world { World }
 import ./stage { Stage }
 import ./toolbelt { Toolbelt }
 
@@ -21,6 +22,10 @@ claim never uses Mind.witness except [theft.steal]
 claim never uses Mind.look except [theft.glance]
 claim never uses Brood.meet_wave except [surf.break_wave]
 
+// Nor can it swap the colony for another, except as the page opens, when another tab saves, or once
+// the player has agreed to start over.
+claim never uses World.new except [game.start_over, game.world]
+claim never uses World.resume except [game.world, game.save_slot]
 claim before game.start_over() { dialog.confirm returned true }
 
 view Page() {

@@ -4,10 +4,9 @@ import storage
 import ./aiming { Target }
 import ./announcer
 import ./rules/colony { Colony }
-import ./rules/keeper
-import ./rules/seasons
 import ./rules/soundness
 import ./rules/waves { Tick, second }
+import ./rules/world { World }
 
 const ticks_between_saves = 4 * second
 const fast_forward = 3.0
@@ -17,19 +16,22 @@ data Save is Json { colony: Colony? = none }
 live save_slot =
   storage.slot("colony", Save {}, from_text: read_save, on.outside_change: follow_other_tab())
 
-pub var colony = @save_slot.value.colony else new_colony()
+var world = saved_world() else new_world()
 pub var is_playing = false
 pub var is_fast = false
-pub var paused_at: Tick = @colony.now
+pub var paused_at: Tick = @world.colony.now
 
 // The part of a tick that the last frame left over.
 var spare_ticks = 0.0
 
+pub live colony = @world.colony
 pub live is_save_unreadable = @save_slot.is_unreadable
 pub live year = waves.year(@colony.now)
 pub live is_year_over = waves.is_year_over(@colony.now)
 
-fn new_colony() -> Colony { Colony(Random.below(1_000_000)) }
+fn new_world() -> World { World(Random.below(1_000_000)) }
+
+fn saved_world() -> World? { World.resume(try @save_slot.value.colony) }
 
 // A save whose parts disagree is treated as one that can't be read.
 fn read_save(text: Str) -> Save? {
@@ -48,7 +50,7 @@ task save_on_leaving {
 
 // Only one tab plays at a time, so that a pebble can't lead two lives.
 fn follow_other_tab() {
-  @colony = @save_slot.value.colony else return
+  @world = saved_world() else return
   stop()
 }
 
@@ -66,7 +68,7 @@ pub fn pause() {
 
 // After a year's end, this begins the next.
 pub fn play() {
-  seasons.begin_year(edit @colony)
+  @world.begin_year()
   @is_playing = true
   save()
 }
@@ -78,17 +80,17 @@ pub fn toggle_play() {
 pub fn toggle_speed() { @is_fast = not @is_fast }
 
 pub fn start_over() {
-  @colony = new_colony()
+  @world = new_world()
   stop()
   save()
 }
 
 pub fn act_on(target: Target) {
   match target {
-    :nest(home) => keeper.give_pebble(edit @colony, home)
-    :ground(spot) => keeper.scatter_pebble(edit @colony, spot)
-    :penguin(bird) => keeper.give_fish(edit @colony, bird)
-    :pebble(id) => @colony.prized = id
+    :nest(home) => @world.give_pebble(home)
+    :ground(spot) => @world.scatter_pebble(spot)
+    :penguin(bird) => @world.give_fish(bird)
+    :pebble(id) => @world.prize(id)
   }
 
   save()
@@ -99,7 +101,7 @@ pub fn advance(seconds: F64) {
   @spare_ticks += seconds * F64(second) * if @is_fast { fast_forward } else { 1.0 }
   while @spare_ticks >= 1.0 and not @is_year_over {
     @spare_ticks -= 1.0
-    seasons.tick(edit @colony)
+    @world.tick()
     announcer.announce(@colony)
     if @colony.now % ticks_between_saves == 0 { save() }
   }

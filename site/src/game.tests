@@ -1,5 +1,8 @@
-import test_tabs { css, open_tab, role, wait }
+import test_tabs { BrowserTab, css, open_tab, role, wait }
+import ./rules/playing
+import ./rules/seasons
 import ./visiting { open_with, sleeping_colony }
+import ./rules/keeper
 
 with test_tabs
 
@@ -47,6 +50,40 @@ test "two tabs share one bucket, and only one of them plays" {
   first.click("Toss a pebble to the Turnstile")
   wait(1s)
   expect first.texts(css("#pebbles")) == ["8"] and other.texts(css("#pebbles")) == ["8"]
+}
+
+fn saved_in(tab: BrowserTab) -> Colony? {
+  json.try_decode<Save>(try tab.stored(:local, "colony"))?.colony
+}
+
+test "across a winter, the page saves just what the rules give, with every history whole" {
+  set_time_limit(120s)
+  var autumn = Colony(3)
+  for _ in 0..each(1, 2, 5) * waves.year_ticks - second {
+    if waves.is_year_over(autumn.now) {
+      seasons.begin_year(edit autumn)
+    } else {
+      seasons.tick(edit autumn)
+    }
+  }
+
+  tab = open_with(autumn)
+  tab.click("Play")
+  wait(2s)
+  tab.click("Begin year {waves.year(autumn.now) + 1}")
+  wait(1s)
+  tab.click("Pause")
+  spring = saved_in(tab) else panic("pausing saves")
+  expect waves.year(spring.now) == waves.year(autumn.now) + 1
+  for id, pebble in autumn.pebbles.all {
+    expect spring.pebbles.all[id].history[..pebble.history.size] == pebble.history
+  }
+
+  var expected = copy autumn
+  playing.play_year(edit expected, is_tended: false)
+  seasons.begin_year(edit expected)
+  playing.run(edit expected, spring.now - expected.now)
+  expect spring == expected
 }
 
 test "a damaged save is owned up to" {

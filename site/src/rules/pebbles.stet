@@ -87,6 +87,11 @@ pub spec fn is_one_move(before: Pebbles, after: Pebbles, id: PebbleId, stay: Sta
     }
 }
 
+// Every history is as it was, or has more at its end.
+pub spec fn keeps_histories(before: Pebbles, after: Pebbles) -> Bool {
+  every id in 0..pebble_count { before.all[id].history.is_prefix_of(after.all[id].history) }
+}
+
 // Steals a pebble, which is the one step that `move` can't make.
 pub fn Pebbles.snatch(edit self, id: PebbleId, thief: Bird, now: Tick) {
   require @all[id].can_move(:beak(thief), now)

@@ -2,7 +2,7 @@
 import random { Rng }
 import ./cast { Bird, Home }
 import ./colony { Colony }
-import ./pebbles { PebbleId }
+import ./pebbles { PebbleId, keeps_histories }
 import ./penguin { Job, full }
 import ./raids
 import ./shore { Point }
@@ -19,6 +19,8 @@ const catch_per_tick = 6
 const peckish = full / 2
 
 pub fn act(edit colony: Colony, bird: Bird, edit rng: Rng) {
+  claim keeps_histories(old colony.pebbles, colony.pebbles)
+
   match colony.penguin(bird).job {
     :guard(turns_at) => keep_watch(edit colony, bird, turns_at, edit rng)
     :doze => {}

@@ -4,6 +4,7 @@ import ./brood { Brood }
 import ./cast { Bird, Home }
 import ./colony { Colony, Pair, spring_bucket, most_fish, nest_base }
 import ./luck { Luck }
+import ./pebbles { keeps_histories }
 import ./routine
 import ./surf
 import ./waves { second }
@@ -12,6 +13,8 @@ const warmth_per_second = 2
 
 // Does nothing once the year is over, until `begin_year` is called.
 pub fn tick(edit colony: Colony) {
+  claim keeps_histories(old colony.pebbles, colony.pebbles)
+
   if waves.is_year_over(colony.now) { return }
 
   colony.now += 1

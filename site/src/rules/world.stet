@@ -1,0 +1,30 @@
+// The colony as the page holds it. Anything may read it, but only these methods can change it.
+import ./cast { Bird, Home }
+import ./colony { Colony }
+import ./keeper
+import ./pebbles { PebbleId, keeps_histories }
+import ./seasons
+import ./shore { Point }
+import ./soundness
+
+pub type World { pub readonly colony: Colony }
+  // Nothing that happens erases or rewrites any part of a pebble's history.
+  claim every method { keeps_histories(old @colony.pebbles, @colony.pebbles) }
+
+pub fn World.new(seed: Int) -> World { World { colony: Colony(seed) } }
+
+pub fn World.resume(take saved: Colony) -> World? {
+  if soundness.can_resume(saved) { World { colony: saved } } else { none }
+}
+
+pub fn World.tick(edit self) { seasons.tick(edit @colony) }
+
+pub fn World.begin_year(edit self) { seasons.begin_year(edit @colony) }
+
+pub fn World.give_pebble(edit self, home: Home) { keeper.give_pebble(edit @colony, home) }
+
+pub fn World.scatter_pebble(edit self, spot: Point) { keeper.scatter_pebble(edit @colony, spot) }
+
+pub fn World.give_fish(edit self, bird: Bird) { keeper.give_fish(edit @colony, bird) }
+
+pub fn World.prize(edit self, id: PebbleId) { @colony.prized = id }
