@@ -48,6 +48,7 @@ pub fn Mind.drop_belief(edit self) {
 // Returns true if this penguin saw the theft, and so took offense.
 pub fn Mind.witness(edit self, own: Gaze, theft: Theft) -> Bool {
   claim result == own.sees(theft.spot)
+  claim @unwatched == old @unwatched
   claim if not result { identical(self, old self) }
   claim if result {
     identical(@grudges, old @grudges + [Grudge { theft, seen_from: own }])

@@ -2,7 +2,8 @@
 import random { Rng }
 import ./cast { Bird, Home }
 import ./colony { Colony }
-import ./pebbles { PebbleId, keeps_histories }
+import ./fair_play { is_fair_turn }
+import ./pebbles { PebbleId }
 import ./penguin { Job, full }
 import ./raids
 import ./shore { Point }
@@ -19,7 +20,7 @@ const catch_per_tick = 6
 const peckish = full / 2
 
 pub fn act(edit colony: Colony, bird: Bird, edit rng: Rng) {
-  claim keeps_histories(old colony.pebbles, colony.pebbles)
+  claim is_fair_turn(old colony, colony, bird)
 
   match colony.penguin(bird).job {
     :guard(turns_at) => keep_watch(edit colony, bird, turns_at, edit rng)

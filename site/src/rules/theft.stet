@@ -1,6 +1,7 @@
 // The look before a theft, and the theft itself.
 import ./cast { Bird, Home }
 import ./colony { Colony }
+import ./fair_play { is_fair_turn }
 import ./mind { Theft }
 import ./pebbles { PebbleId, Stay, is_one_move }
 
@@ -42,6 +43,8 @@ pub fn steal(edit colony: Colony, thief: Bird, home: Home) -> Theft? {
   claim if result is some(theft) {
     every bird: Bird { is_fair_grudge(old colony, colony, bird, theft) }
   }
+
+  claim is_fair_turn(old colony, colony, thief)
 
   if thief.home == home or colony.penguin(thief).mind.unwatched != home { return none }
 

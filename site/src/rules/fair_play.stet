@@ -1,0 +1,85 @@
+// When a pebble may be stolen, and how a belief or a grudge may change. These words are only for
+// claims. They compare the colony before and after, so it doesn't matter what code made the change.
+import ./cast { Bird, Home }
+import ./colony { Colony }
+import ./mind { Grudge }
+import ./pebbles { PebbleId, keeps_histories, pebble_count }
+import ./sight { Gaze }
+
+pub spec fn is_fair_turn(before: Colony, after: Colony, actor: Bird) -> Bool {
+  moves_alone(before, after, actor)
+    and steals_on_belief(before, after, actor)
+    and believes_own_eyes(before, after, actor)
+    and grudges_are_earned(before, after, actor)
+}
+
+// Nobody else moves, turns round or changes its belief.
+pub spec fn moves_alone(before: Colony, after: Colony, actor: Bird) -> Bool {
+  every bird: Bird {
+    (was, now) = (before.penguin(bird), after.penguin(bird))
+    bird == actor
+      or (identical(now.gaze.at, was.gaze.at)
+        and now.gaze.facing == was.gaze.facing
+        and now.mind.unwatched == was.mind.unwatched)
+  }
+}
+
+// No pebble takes more than one step. If that's from a nest to a beak, the beak is the actor's, and
+// the nest is a neighbor's that it believed to be unwatched. That uses the belief up.
+pub spec fn steals_on_belief(before: Colony, after: Colony, actor: Bird) -> Bool {
+  keeps_histories(before.pebbles, after.pebbles) and every id in 0..pebble_count {
+    (was, now) = (before.pebbles.all[id], after.pebbles.all[id])
+    now.history.size <= was.history.size + 1
+      and if was.place() is :nest(home) and now.place() is :beak(thief) {
+        thief == actor
+          and home != actor.home
+          and before.penguin(actor).mind.unwatched == home
+          and after.penguin(actor).mind.unwatched is none
+      }
+  }
+}
+
+// The actor only comes to believe a nest unwatched if, from where it now stands, it can see the
+// nest and meets no owner's eye. It may have shut its own eyes since, to start tugging.
+pub spec fn believes_own_eyes(before: Colony, after: Colony, actor: Bird) -> Bool {
+  (was, now) = (before.penguin(actor), after.penguin(actor))
+  own = Gaze { ..now.gaze, is_open: was.gaze.is_open }
+  if now.mind.unwatched is some(home) and was.mind.unwatched != home {
+    own.sees(home.center()) and every owner: Bird {
+      eye = before.penguin(owner).gaze
+      not (owner != actor and owner.home == home and own.sees(eye.at) and eye.sees(own.at))
+    }
+  } else {
+    true
+  }
+}
+
+// Each penguin's grudges are as they were, or it has one more, for a theft that it has just seen.
+pub spec fn grudges_are_earned(before: Colony, after: Colony, actor: Bird) -> Bool {
+  every holder: Bird {
+    (had, has) = (before.penguin(holder).mind.grudges, after.penguin(holder).mind.grudges)
+    identical(has, had)
+      or (has.size == had.size + 1
+        and had.is_prefix_of(has)
+        and is_witnessed(before, after, actor, holder, has[had.size]))
+  }
+}
+
+// The pebble really went from the holder's nest to the thief's beak, and the holder's own eyes were
+// on the place where the thief really stood.
+spec fn is_witnessed(
+  before: Colony,
+  after: Colony,
+  thief: Bird,
+  holder: Bird,
+  grudge: Grudge,
+) -> Bool {
+  theft = grudge.theft
+  theft.thief == thief
+    and theft.home == holder.home
+    and theft.when == after.now
+    and before.pebbles.all[theft.pebble].place() == :nest(holder.home)
+    and after.pebbles.all[theft.pebble].place() == :beak(thief)
+    and after.pebbles.all[theft.pebble].latest().since == theft.when
+    and before.penguin(holder).gaze.sees(before.penguin(thief).gaze.at)
+}
