@@ -5,7 +5,7 @@ import ./brood { Brood }
 import ./cast { Bird, Home }
 import ./luck { Luck, Outlook }
 import ./mind { Theft }
-import ./pebbles { PebbleId, Pebbles, Place, is_theft }
+import ./pebbles { PebbleId, Pebbles, Place, fills_no_beak, is_theft }
 import ./penguin { Job, Penguin }
 import ./shore { Point }
 import ./sight { Gaze }
@@ -140,6 +140,9 @@ pub fn Colony.from_pool(self, count: Size) -> List<PebbleId> {
 }
 
 pub fn Colony.dredge(edit self, count: Size) {
+  claim identical(self, Colony { ..old self, pebbles: @pebbles })
+  claim fills_no_beak(old @pebbles, @pebbles)
+
   for id in @from_pool(count) { @move(id, :bucket) }
 }
 

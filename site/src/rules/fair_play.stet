@@ -3,8 +3,50 @@
 import ./cast { Bird, Home }
 import ./colony { Colony }
 import ./mind { Grudge }
-import ./pebbles { PebbleId, keeps_histories, pebble_count }
+import ./pebbles { fills_no_beak, keeps_histories, pebble_count }
 import ./sight { Gaze }
+import ./waves
+
+// Beliefs, grudges and thefts come only from a round in which each penguin takes one fair turn.
+pub spec fn is_fair_play(before: Colony, after: Colony) -> Bool {
+  if waves.year(after.now) > waves.year(before.now) { return is_fair_winter(before, after) }
+  is_quiet(before, after) or any ended: Colony {
+    are_fair_turns(before, ended, Bird.all.size)
+      and is_quiet(ended, after)
+      and are_still(ended, after)
+  }
+}
+
+// This many penguins have had their turns, and each found the colony as the last one left it.
+pub spec fn are_fair_turns(before: Colony, after: Colony, count: Int) -> Bool {
+  require 0 <= count <= Bird.all.size
+
+  if count == 0 { return is_quiet(before, after) and are_still(before, after) }
+  any found: Colony {
+    are_fair_turns(before, found, count - 1) and is_fair_turn(found, after, Bird.all[count - 1])
+  }
+}
+
+pub spec fn is_quiet(before: Colony, after: Colony) -> Bool {
+  fills_no_beak(before.pebbles, after.pebbles) and every bird: Bird {
+    identical(after.penguin(bird).mind, before.penguin(bird).mind)
+  }
+}
+
+// Each penguin comes back with its own belief, and its own grudges of the year just gone.
+pub spec fn is_fair_winter(before: Colony, after: Colony) -> Bool {
+  fills_no_beak(before.pebbles, after.pebbles) and every bird: Bird {
+    (was, now) = (before.penguin(bird).mind, after.penguin(bird).mind)
+    recent = was.grudges.filter(grudge => grudge.theft.when >= after.now - waves.year_ticks)
+    now.unwatched == was.unwatched and identical(now.grudges, recent)
+  }
+}
+
+pub spec fn are_still(before: Colony, after: Colony) -> Bool {
+  every bird: Bird {
+    identical(after.penguin(bird).gaze, before.penguin(bird).gaze)
+  }
+}
 
 pub spec fn is_fair_turn(before: Colony, after: Colony, actor: Bird) -> Bool {
   moves_alone(before, after, actor)
@@ -13,13 +55,14 @@ pub spec fn is_fair_turn(before: Colony, after: Colony, actor: Bird) -> Bool {
     and grudges_are_earned(before, after, actor)
 }
 
-// Nobody else moves, turns round or changes its belief.
+// Nobody else moves, turns round, shuts its eyes or changes its belief.
 pub spec fn moves_alone(before: Colony, after: Colony, actor: Bird) -> Bool {
   every bird: Bird {
     (was, now) = (before.penguin(bird), after.penguin(bird))
     bird == actor
       or (identical(now.gaze.at, was.gaze.at)
         and now.gaze.facing == was.gaze.facing
+        and (now.gaze.is_open or not was.gaze.is_open)
         and now.mind.unwatched == was.mind.unwatched)
   }
 }

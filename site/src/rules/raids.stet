@@ -74,6 +74,8 @@ pub fn tug(edit colony: Colony, thief: Bird, plot: Plot) {
   witnesses = Bird.all.filter(bird => colony.penguin(bird).mind.grudges.last()?.theft == deed)
   colony.start(thief, :flee)
   for witness in witnesses {
+    invariant is_fair_turn(old colony, colony, thief)
+
     if colony.carried(witness) is none { colony.start(witness, :chase(thief)) }
   }
 

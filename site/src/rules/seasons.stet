@@ -1,10 +1,11 @@
 // The passing of time, from one tick to the next and from one year to the next.
-import random
+import random { Rng }
 import ./brood { Brood }
 import ./cast { Bird, Home }
 import ./colony { Colony, Pair, spring_bucket, most_fish, nest_base }
+import ./fair_play { are_fair_turns, are_still, is_fair_play, is_quiet }
 import ./luck { Luck }
-import ./pebbles { keeps_histories }
+import ./pebbles { fills_no_beak, keeps_histories }
 import ./routine
 import ./surf
 import ./waves { second }
@@ -14,6 +15,7 @@ const warmth_per_second = 2
 // Does nothing once the year is over, until `begin_year` is called.
 pub fn tick(edit colony: Colony) {
   claim keeps_histories(old colony.pebbles, colony.pebbles)
+  claim is_fair_play(old colony, colony)
 
   if waves.is_year_over(colony.now) { return }
 
@@ -24,7 +26,19 @@ pub fn tick(edit colony: Colony) {
     penguin.is_walking = false
   }
 
-  for bird in Bird.all { routine.act(edit colony, bird, edit rng) }
+  for turn, bird in Bird.all {
+    invariant are_fair_turns(old colony, colony, turn)
+
+    routine.act(edit colony, bird, edit rng)
+  }
+
+  end_tick(edit colony, edit rng)
+}
+
+// Once the penguins have had their turns, eggs warm, waves break and chicks hatch.
+fn end_tick(edit colony: Colony, edit rng: Rng) {
+  claim is_quiet(old colony, colony) and are_still(old colony, colony)
+
   if colony.now % second == 0 { incubate(edit colony) }
 
   if waves.phase(colony.now) == waves.crest_tick {
@@ -56,14 +70,16 @@ pub fn finished_years(colony: Colony, home: Home) -> List<Luck> {
 // Over the winter, the nests tumble down to their lowest course. Each pair comes back with two new
 // eggs, its memories, and the grudges of the year just gone.
 pub fn begin_year(edit colony: Colony) {
+  claim is_fair_play(old colony, colony)
+
   if not waves.is_year_over(colony.now) { return }
 
   for home in Home.all {
+    invariant fills_no_beak(old colony.pebbles, colony.pebbles)
+
     past_years = finished_years(colony, home)
     colony.pair(home) = Pair { ..colony.pair(home), brood: Brood(), this_year: Luck {}, past_years }
-    for level, id in colony.pebbles.at(:nest(home)) {
-      if level >= nest_base { colony.move(id, :pool) }
-    }
+    tumble(edit colony, home)
   }
 
   colony.now += 1
@@ -71,4 +87,13 @@ pub fn begin_year(edit colony: Colony) {
   for edit penguin in colony.penguins { penguin.mind.forgive_before(last_spring) }
   colony.dredge(max(spring_bucket - colony.pebbles.count(:bucket), 0))
   colony.fish = most_fish
+}
+
+fn tumble(edit colony: Colony, home: Home) {
+  claim identical(colony, Colony { ..old colony, pebbles: colony.pebbles })
+  claim fills_no_beak(old colony.pebbles, colony.pebbles)
+
+  for level, id in colony.pebbles.at(:nest(home)) {
+    if level >= nest_base { colony.move(id, :pool) }
+  }
 }

@@ -1,4 +1,5 @@
 import json
+import ./pebbles { PebbleId }
 import ./penguin { Penguin }
 import ./sight { Side }
 import ./playing { meddle, play_year, run }
@@ -120,4 +121,44 @@ test "in real play, no thief starts to tug while a guard is facing it, and none 
 
 fn is_staring(guard: Penguin, side: Side) -> Bool {
   guard.job is :guard(_) and guard.gaze.facing == side
+}
+
+// The thefts that the pebbles' histories show for this tick.
+fn thefts_just_now(colony: Colony) -> List<(PebbleId, Home, Bird)> {
+  Bird.all.filter_map(thief => {
+    id = try colony.carried(thief)
+    [.., from, to] = colony.pebbles.all[id].history else return none
+    if from.place is :nest(home) and to.since == colony.now {
+      some((id, home, thief))
+    } else {
+      none
+    }
+  })
+}
+
+test "in real play, the grudges are for just those thefts that their holders saw" {
+  var colony = Colony(each(0..4)), seen = 0, unseen = 0
+  while not waves.is_year_over(colony.now) {
+    before = copy colony.penguins
+    tick(edit colony)
+    thefts = thefts_just_now(colony)
+    for bird in Bird.all {
+      (was, now) = (before[Int(bird)], colony.penguin(bird))
+      expect now.mind.grudges[..was.mind.grudges.size] == was.mind.grudges
+      gained = now.mind.grudges[was.mind.grudges.size..].map(
+        grudge => (grudge.theft.pebble, grudge.theft.home, grudge.theft.thief)
+      )
+      suffered = thefts.filter(((_, home, _)) => home == bird.home)
+      expect gained.all(theft => suffered.has(theft))
+      for theft in suffered {
+        // An owner's own turn may come before the thief's or after it.
+        spot = colony.penguin(theft.2).gaze.at
+        if was.gaze.sees(spot) != now.gaze.sees(spot) { continue }
+        expect gained.has(theft) == now.gaze.sees(spot)
+        if gained.has(theft) { seen += 1 } else { unseen += 1 }
+      }
+    }
+  }
+
+  expect seen > 0 and unseen > 0
 }

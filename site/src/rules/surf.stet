@@ -2,7 +2,7 @@
 import random { Rng }
 import ./cast { Home }
 import ./colony { Colony, most_fish, open_spot }
-import ./pebbles { keeps_histories }
+import ./fair_play { are_still, is_quiet }
 import ./waves { Tick }
 
 pub const pebbles_per_wave = 3
@@ -30,7 +30,7 @@ pub fn break_wave(edit colony: Colony, height: Int, edit rng: Rng) {
     if old colony.rim(home) > height { colony.rim(home) == old colony.rim(home) }
   }
 
-  claim keeps_histories(old colony.pebbles, colony.pebbles)
+  claim is_quiet(old colony, colony) and are_still(old colony, colony)
 
   soaked = Home.all.filter(home => colony.rim(home) <= height)
   colony.report(:wave(height, soaked))
@@ -53,7 +53,7 @@ fn splash(edit colony: Colony, home: Home, height: Int) {
 fn wash_out(edit colony: Colony, home: Home, edit rng: Rng) {
   claim identical(colony, Colony { ..old colony, pebbles: colony.pebbles })
   claim every other: Home { other == home or colony.rim(other) == old colony.rim(other) }
-  claim keeps_histories(old colony.pebbles, colony.pebbles)
+  claim is_quiet(old colony, colony) and are_still(old colony, colony)
 
   top = colony.pebbles.at(:nest(home)).last() else return
   across = if rng.chance(0.5) { -90.0 } else { 90.0 }
@@ -62,7 +62,7 @@ fn wash_out(edit colony: Colony, home: Home, edit rng: Rng) {
 
 // Each wave leaves pebbles on the shore, and the machine's filter catches more for the keeper.
 pub fn restock(edit colony: Colony, height: Int, edit rng: Rng) {
-  claim keeps_histories(old colony.pebbles, colony.pebbles)
+  claim is_quiet(old colony, colony) and are_still(old colony, colony)
 
   for id in colony.from_pool(washed_up_per_wave) {
     colony.move(id, :shore(open_spot(height, edit rng)))

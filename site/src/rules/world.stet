@@ -1,6 +1,7 @@
 // The colony as the page holds it. Anything may read it, but only these methods can change it.
 import ./cast { Bird, Home }
 import ./colony { Colony }
+import ./fair_play { is_fair_play }
 import ./keeper
 import ./pebbles { PebbleId, keeps_histories }
 import ./seasons
@@ -10,6 +11,8 @@ import ./soundness
 pub type World { pub readonly colony: Colony }
   // Nothing that happens erases or rewrites any part of a pebble's history.
   claim every method { keeps_histories(old @colony.pebbles, @colony.pebbles) }
+  // Nobody steals without believing that the coast is clear, or resents a theft that it didn't see.
+  claim every method { is_fair_play(old @colony, @colony) }
 
 pub fn World.new(seed: Int) -> World { World { colony: Colony(seed) } }
 
