@@ -5,7 +5,7 @@ import ./brood { Brood }
 import ./cast { Bird, Home }
 import ./luck { Luck, Outlook }
 import ./mind { Theft }
-import ./pebbles { PebbleId, Pebbles, Place, fills_no_beak, is_theft }
+import ./pebbles { PebbleId, Pebbles, Place, are_different, fills_no_beak, is_theft }
 import ./penguin { Job, Penguin }
 import ./shore { Point }
 import ./sight { Gaze }
@@ -134,6 +134,8 @@ pub fn Colony.move(edit self, id: PebbleId, to: Place) {
 
 // The next pebbles to come out of the pool. The prized one is never left down there for long.
 pub fn Colony.from_pool(self, count: Size) -> List<PebbleId> {
+  claim are_different(result) and every id in result { @pebbles.all[id].place() is :pool }
+
   var sunk = @pebbles.at(:pool).sorted_by(id => id != @prized)
   sunk.truncate(count)
   sunk
@@ -142,8 +144,14 @@ pub fn Colony.from_pool(self, count: Size) -> List<PebbleId> {
 pub fn Colony.dredge(edit self, count: Size) {
   claim identical(self, Colony { ..old self, pebbles: @pebbles })
   claim fills_no_beak(old @pebbles, @pebbles)
+  claim every home: Home { @rim(home) == old @rim(home) }
 
-  for id in @from_pool(count) { @move(id, :bucket) }
+  dredged = @from_pool(count)
+  for done, id in dredged {
+    invariant every i in done..dredged.size { @pebbles.all[dredged[i]].place() is :pool }
+
+    @move(id, :bucket)
+  }
 }
 
 pub fn Colony.report(edit self, take happening: Happening) {

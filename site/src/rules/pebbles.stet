@@ -59,14 +59,22 @@ pub fn Pebbles.count(self, place: Place) -> Size { @all.count(pebble => pebble.p
 // The pebbles in a place, in the order that they came. In a nest, that's from the bottom up.
 pub fn Pebbles.at(self, place: Place) -> List<PebbleId> {
   claim every id in result { @all[id].place() == place }
-  claim result.size == @count(place)
+  claim result.size == @count(place) and are_different(result)
 
   var found = List<PebbleId>()
   for id in 0..pebble_count {
+    invariant are_different(found) and every earlier in found { earlier < id }
+
     if @all[id].place() == place { found.push(id) }
   }
 
   found.sorted_by(id => @all[id].latest().since)
+}
+
+pub spec fn are_different(ids: [PebbleId]) -> Bool {
+  every later in 0..ids.size {
+    every earlier in 0..later { ids[earlier] != ids[later] }
+  }
 }
 
 // The pebbles that are lying on the shore, and where.

@@ -2,6 +2,7 @@
 import random { Rng }
 import ./cast { Bird, Home }
 import ./colony { Colony }
+import ./dryness { is_calm }
 import ./fair_play { is_fair_turn }
 import ./penguin { Plot, full }
 import ./shore { Point }
@@ -67,6 +68,7 @@ pub fn creep(edit colony: Colony, thief: Bird, plot: Plot) {
 // With its head down, the thief goes by its last look. This is when an owner can turn and catch it.
 pub fn tug(edit colony: Colony, thief: Bird, plot: Plot) {
   claim is_fair_turn(old colony, colony, thief)
+  claim is_calm(old colony, colony)
 
   if colony.time_on_job(thief) < tug_time { return }
 

@@ -2,6 +2,7 @@
 import random { Rng }
 import ./cast { Bird, Home }
 import ./colony { Colony }
+import ./dryness { is_calm }
 import ./fair_play { is_fair_turn }
 import ./pebbles { PebbleId }
 import ./penguin { Job, full }
@@ -21,6 +22,7 @@ const peckish = full / 2
 
 pub fn act(edit colony: Colony, bird: Bird, edit rng: Rng) {
   claim is_fair_turn(old colony, colony, bird)
+  claim is_calm(old colony, colony)
 
   match colony.penguin(bird).job {
     :guard(turns_at) => keep_watch(edit colony, bird, turns_at, edit rng)

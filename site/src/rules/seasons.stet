@@ -3,6 +3,7 @@ import random { Rng }
 import ./brood { Brood }
 import ./cast { Bird, Home }
 import ./colony { Colony, Pair, spring_bucket, most_fish, nest_base }
+import ./dryness { is_calm, is_fair_weather, is_soaked, stays_dry }
 import ./fair_play { are_fair_turns, are_still, is_fair_play, is_quiet }
 import ./luck { Luck }
 import ./pebbles { fills_no_beak, keeps_histories }
@@ -16,6 +17,12 @@ const warmth_per_second = 2
 pub fn tick(edit colony: Colony) {
   claim keeps_histories(old colony.pebbles, colony.pebbles)
   claim is_fair_play(old colony, colony)
+  claim is_fair_weather(old colony, colony)
+  claim colony.now == old colony.now + if waves.is_year_over(old colony.now) { 0 } else { 1 }
+  claim colony.seed == old colony.seed
+
+  // The wave that breaks is the one that was forecast.
+  claim before surf.break_wave(_, height, _) { (old colony).next_wave() == height }
 
   if waves.is_year_over(colony.now) { return }
 
@@ -38,6 +45,16 @@ pub fn tick(edit colony: Colony) {
 // Once the penguins have had their turns, eggs warm, waves break and chicks hatch.
 fn end_tick(edit colony: Colony, edit rng: Rng) {
   claim is_quiet(old colony, colony) and are_still(old colony, colony)
+  claim colony.now == old colony.now and colony.seed == old colony.seed
+  claim every home: Home {
+    (was, now) = (old colony.pair(home).brood, colony.pair(home).brood)
+    if waves.phase(colony.now) == waves.crest_tick
+        and colony.rim(home) <= colony.program()[waves.cycle(colony.now)] {
+      is_soaked(was, now, colony.now)
+    } else {
+      stays_dry(was, now)
+    }
+  }
 
   if colony.now % second == 0 { incubate(edit colony) }
 
@@ -54,6 +71,11 @@ fn end_tick(edit colony: Colony, edit rng: Rng) {
 
 // A hungry parent has no warmth to spare.
 fn incubate(edit colony: Colony) {
+  claim identical(colony, Colony { ..old colony, pairs: colony.pairs })
+  claim every home: Home {
+    stays_dry(old colony.pair(home).brood, colony.pair(home).brood)
+  }
+
   for bird in Bird.all {
     is_warm = colony.penguin(bird).is_sitting() and not colony.penguin(bird).is_hungry()
     if is_warm { colony.pair(bird.home).brood.warm(warmth_per_second) }

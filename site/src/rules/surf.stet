@@ -2,6 +2,7 @@
 import random { Rng }
 import ./cast { Home }
 import ./colony { Colony, most_fish, open_spot }
+import ./dryness { is_calm, is_soaked }
 import ./fair_play { are_still, is_quiet }
 import ./waves { Tick }
 
@@ -22,7 +23,7 @@ pub fn break_wave(edit colony: Colony, height: Int, edit rng: Rng) {
     if old colony.rim(home) > height {
       identical(colony.pair(home).brood, old colony.pair(home).brood)
     } else {
-      colony.pair(home).brood.soaked_at == colony.now
+      is_soaked(old colony.pair(home).brood, colony.pair(home).brood, colony.now)
     }
   }
 
@@ -31,6 +32,8 @@ pub fn break_wave(edit colony: Colony, height: Int, edit rng: Rng) {
   }
 
   claim is_quiet(old colony, colony) and are_still(old colony, colony)
+  claim colony.now == old colony.now and colony.seed == old colony.seed
+  claim every home: Home { colony.rim(home) <= old colony.rim(home) }
 
   soaked = Home.all.filter(home => colony.rim(home) <= height)
   colony.report(:wave(height, soaked))
@@ -52,6 +55,7 @@ fn splash(edit colony: Colony, home: Home, height: Int) {
 // The backwash drags a soaked nest's top pebble a little way down the shore.
 fn wash_out(edit colony: Colony, home: Home, edit rng: Rng) {
   claim identical(colony, Colony { ..old colony, pebbles: colony.pebbles })
+  claim colony.rim(home) <= old colony.rim(home)
   claim every other: Home { other == home or colony.rim(other) == old colony.rim(other) }
   claim is_quiet(old colony, colony) and are_still(old colony, colony)
 
@@ -62,9 +66,15 @@ fn wash_out(edit colony: Colony, home: Home, edit rng: Rng) {
 
 // Each wave leaves pebbles on the shore, and the machine's filter catches more for the keeper.
 pub fn restock(edit colony: Colony, height: Int, edit rng: Rng) {
+  claim is_calm(old colony, colony)
+  claim every home: Home { colony.rim(home) == old colony.rim(home) }
   claim is_quiet(old colony, colony) and are_still(old colony, colony)
 
-  for id in colony.from_pool(washed_up_per_wave) {
+  washed_up = colony.from_pool(washed_up_per_wave)
+  for done, id in washed_up {
+    invariant every i in done..washed_up.size { colony.pebbles.all[washed_up[i]].place() is :pool }
+    invariant every home: Home { colony.rim(home) == old colony.rim(home) }
+
     colony.move(id, :shore(open_spot(height, edit rng)))
   }
 

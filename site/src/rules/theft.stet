@@ -1,6 +1,7 @@
 // The look before a theft, and the theft itself.
 import ./cast { Bird, Home }
 import ./colony { Colony }
+import ./dryness { is_calm }
 import ./fair_play { is_fair_turn }
 import ./mind { Theft }
 import ./pebbles { PebbleId, Stay, is_one_move }
@@ -45,6 +46,7 @@ pub fn steal(edit colony: Colony, thief: Bird, home: Home) -> Theft? {
   }
 
   claim is_fair_turn(old colony, colony, thief)
+  claim is_calm(old colony, colony)
 
   if thief.home == home or colony.penguin(thief).mind.unwatched != home { return none }
 

@@ -38,6 +38,8 @@ pub fn broken(now: Tick) -> Int {
 
 // The heights of a year's waves, in centimeters.
 pub fn program(seed: Int, year_number: Int) -> List<Int> {
+  claim result.size == waves_a_year
+
   var rng = random.stream(seed, year_number)
   rise = min((year_number - 1) * yearly_rise, most_rise)
   List.filled_by(

@@ -1,6 +1,7 @@
 // The colony as the page holds it. Anything may read it, but only these methods can change it.
 import ./cast { Bird, Home }
 import ./colony { Colony }
+import ./dryness { is_fair_weather }
 import ./fair_play { is_fair_play }
 import ./keeper
 import ./pebbles { PebbleId, keeps_histories }
@@ -13,6 +14,12 @@ pub type World { pub readonly colony: Colony }
   claim every method { keeps_histories(old @colony.pebbles, @colony.pebbles) }
   // Nobody steals without believing that the coast is clear, or resents a theft that it didn't see.
   claim every method { is_fair_play(old @colony, @colony) }
+  // A nest stays dry whenever its rim stands above the wave.
+  claim every method { is_fair_weather(old @colony, @colony) }
+  // Time never runs back or skips a wave, and the machine keeps its program.
+  claim every method {
+    0 <= @colony.now - old @colony.now <= 1 and @colony.seed == old @colony.seed
+  }
 
 pub fn World.new(seed: Int) -> World { World { colony: Colony(seed) } }
 
