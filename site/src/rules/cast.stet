@@ -33,7 +33,11 @@ pub Bird is Json
 
 pub fn Home.center(self) -> Point { Point(@x, shore.contour(F64(@ground))) }
 
-pub fn Home.owners(self) -> List<Bird> { Bird.all.filter(bird => bird.home == self) }
+pub fn Home.owners(self) -> List<Bird> {
+  claim result == [Bird.all[2 * Int(self)], Bird.all[2 * Int(self) + 1]]
+
+  Bird.all.filter(bird => bird.home == self)
+}
 
 pub fn Bird.partner(self) -> Bird {
   claim result != self and result.home == @home

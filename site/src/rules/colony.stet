@@ -5,10 +5,13 @@ import ./brood { Brood }
 import ./cast { Bird, Home }
 import ./luck { Luck, Outlook }
 import ./mind { Theft }
-import ./pebbles { PebbleId, Pebbles, Place, are_different, fills_no_beak, is_theft }
+import ./pebbles {
+  PebbleId, Pebbles, Place, Stay, is_one_move, are_different, fills_no_beak, is_theft, pebble_count,
+}
 import ./penguin { Job, Penguin }
 import ./shore { Point }
 import ./sight { Gaze }
+import ./soundness { is_sound }
 import ./waves { Tick, second }
 
 pub const nest_base = 5
@@ -56,28 +59,67 @@ pub data Colony is Json {
 }
 
 pub fn Colony.new(seed: Int) -> Colony {
+  claim is_sound(result)
+
   var rng = random.new(seed)
-  var colony = Colony {
-    seed,
-    penguins: List.filled_by(Bird.all.size, i => newcomer(Bird.all[i], edit rng)),
-    pairs: Home.all.map(home => Pair { on_duty: home.owners()[0] }),
-  }
-
+  var colony = move_in(seed, edit rng)
   colony.dredge(spring_bucket)
-  for home in Home.all {
-    for id in colony.from_pool(nest_base) {
-      colony.move(id, :shore(home.center()))
-      colony.move(id, :beak(home.owners()[id % 2]))
-      colony.move(id, :nest(home))
-    }
-  }
-
-  for id in colony.from_pool(first_scatter) { colony.move(id, :shore(open_spot(36, edit rng))) }
-
+  for home in Home.all { colony.lay_base(home) }
+  colony.wash_up(first_scatter, 36, edit rng)
   colony
 }
 
+// The penguins arrive, with every pebble still in the pool.
+fn move_in(seed: Int, edit rng: Rng) -> Colony {
+  claim is_sound(result)
+
+  var penguins = List<Penguin>()
+  for arrived, bird in Bird.all {
+    invariant penguins.size == arrived
+      and every i, other in penguins { is_newcomer(other, Bird.all[i]) }
+
+    penguins.push(newcomer(bird, edit rng))
+  }
+
+  Colony { seed, penguins, pairs: Home.all.map(home => Pair { on_duty: home.owners()[0] }) }
+}
+
+spec fn is_newcomer(me: Penguin, bird: Bird) -> Bool {
+  (me.job is :guard(_) or (me.job is :stroll(_) and Int(bird) % 2 == 1))
+    and me.gaze.is_open
+    and me.job_since == 0
+    and me.fed_at is none
+    and me.mind.grudges.is_empty()
+}
+
+fn Colony.lay_base(edit self, home: Home) {
+  proved require is_sound(self)
+  claim is_sound(self)
+
+  base = @from_pool(nest_base)
+  for done, id in base {
+    invariant is_sound(self)
+    invariant every i in done..base.size { @pebbles.all[base[i]].place() is :pool }
+
+    @move(id, :shore(home.center()))
+    @carry_in(id, home.owners()[id % 2])
+  }
+}
+
+fn Colony.carry_in(edit self, id: PebbleId, builder: Bird) {
+  proved require is_sound(self) and @pebbles.all[id].place() is :shore(_)
+  claim is_sound(self)
+  claim every other in 0..pebble_count {
+    other == id or identical(@pebbles.all[other], old @pebbles.all[other])
+  }
+
+  @move(id, :beak(builder))
+  @move(id, :nest(builder.home))
+}
+
 fn newcomer(bird: Bird, edit rng: Rng) -> Penguin {
+  claim is_newcomer(result, bird)
+
   nest = bird.home.center()
   fullness = rng.between(penguin.hungry + 5 * second, penguin.full)
   if Int(bird) < Int(bird.partner()) {
@@ -128,8 +170,21 @@ pub fn Colony.time_on_job(self, bird: Bird) -> Int { @now - @penguin(bird).job_s
 
 pub fn Colony.move(edit self, id: PebbleId, to: Place) {
   proved require not is_theft(@pebbles.all[id].place(), to)
+  claim identical(self, Colony { ..old self, pebbles: @pebbles })
+  claim is_one_move(old @pebbles, @pebbles, id, Stay { place: to, since: @now })
+  claim if is_sound(old self)
+      and (old self).pebbles.all[id].place() is not :beak(_)
+      and to is not :beak(_) {
+    is_sound(self)
+  }
+
+  claim every theft: Theft {
+    if soundness.is_recorded(old @pebbles, theft) { soundness.is_recorded(@pebbles, theft) }
+  }
 
   @pebbles.move(id, to, @now)
+  proof soundness.records_last(old @pebbles, @pebbles)
+  proof pebbles.recount(old @pebbles, @pebbles, id, Stay { place: to, since: @now })
 }
 
 // The next pebbles to come out of the pool. The prized one is never left down there for long.
@@ -142,6 +197,8 @@ pub fn Colony.from_pool(self, count: Size) -> List<PebbleId> {
 }
 
 pub fn Colony.dredge(edit self, count: Size) {
+  proved require is_sound(self)
+  claim is_sound(self)
   claim identical(self, Colony { ..old self, pebbles: @pebbles })
   claim fills_no_beak(old @pebbles, @pebbles)
   claim every home: Home { @rim(home) == old @rim(home) }
@@ -154,7 +211,27 @@ pub fn Colony.dredge(edit self, count: Size) {
   }
 }
 
+// Leaves pebbles from the pool on the shore, no higher than this.
+pub fn Colony.wash_up(edit self, count: Size, highest: Int, edit rng: Rng) {
+  proved require is_sound(self)
+  claim is_sound(self)
+  claim identical(self, Colony { ..old self, pebbles: @pebbles })
+  claim fills_no_beak(old @pebbles, @pebbles)
+  claim every home: Home { @rim(home) == old @rim(home) }
+
+  washed_up = @from_pool(count)
+  for done, id in washed_up {
+    invariant every i in done..washed_up.size { @pebbles.all[washed_up[i]].place() is :pool }
+    invariant every home: Home { @rim(home) == old @rim(home) }
+
+    @move(id, :shore(open_spot(highest, edit rng)))
+  }
+}
+
 pub fn Colony.report(edit self, take happening: Happening) {
+  claim identical(self, Colony { ..old self, diary: @diary })
+  claim if is_sound(old self) { is_sound(self) }
+
   @diary.push(News { when: @now, happening })
   if @diary.size > diary_size { _ = @diary.remove(0) }
 }

@@ -95,6 +95,18 @@ pub spec fn is_one_move(before: Pebbles, after: Pebbles, id: PebbleId, stay: Sta
     }
 }
 
+// A move takes one from the count of the place that it leaves, and adds one where it arrives.
+pub proof fn recount(before: Pebbles, after: Pebbles, id: PebbleId, stay: Stay) {
+  require is_one_move(before, after, id, stay)
+  claim every place: Place {
+    (left, came) =
+      (if before.all[id].place() == place { 1 } else { 0 }, if stay.place == place { 1 } else { 0 })
+    after.count(place) == before.count(place) - left + came
+  }
+
+  prove identical(after.all, before.all.with_item_at(id, after.all[id]))
+}
+
 // Every history is as it was, or has more at its end.
 pub spec fn keeps_histories(before: Pebbles, after: Pebbles) -> Bool {
   every id in 0..pebble_count { before.all[id].history.is_prefix_of(after.all[id].history) }

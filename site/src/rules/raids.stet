@@ -4,9 +4,11 @@ import ./cast { Bird, Home }
 import ./colony { Colony }
 import ./dryness { is_calm }
 import ./fair_play { is_fair_turn }
+import ./pebbles
 import ./penguin { Plot, full }
 import ./shore { Point }
 import ./sight
+import ./soundness { is_sound }
 import ./theft
 import ./walking { walk }
 import ./waves { second }
@@ -67,15 +69,24 @@ pub fn creep(edit colony: Colony, thief: Bird, plot: Plot) {
 
 // With its head down, the thief goes by its last look. This is when an owner can turn and catch it.
 pub fn tug(edit colony: Colony, thief: Bird, plot: Plot) {
+  proved require is_sound(colony) and colony.penguin(thief).job is :tug(_)
+  claim is_sound(colony)
   claim is_fair_turn(old colony, colony, thief)
   claim is_calm(old colony, colony)
 
   if colony.time_on_job(thief) < tug_time { return }
 
   deed = theft.steal(edit colony, thief, plot.home) else return give_up(edit colony, thief)
+  proof soundness.grudges_stay_real(old colony, colony, thief)
+  proof pebbles.recount(old colony.pebbles, colony.pebbles, deed.pebble, pebbles.Stay {
+    place: :beak(thief),
+    since: colony.now,
+  })
+
   witnesses = Bird.all.filter(bird => colony.penguin(bird).mind.grudges.last()?.theft == deed)
   colony.start(thief, :flee)
   for witness in witnesses {
+    invariant is_sound(colony)
     invariant is_fair_turn(old colony, colony, thief)
 
     if colony.carried(witness) is none { colony.start(witness, :chase(thief)) }
@@ -86,6 +97,9 @@ pub fn tug(edit colony: Colony, thief: Bird, plot: Plot) {
 
 // A guard that gives chase leaves its nest open to the next thief.
 pub fn chase(edit colony: Colony, chaser: Bird, thief: Bird) {
+  proved require is_sound(colony) and colony.penguin(chaser).job is :chase(_)
+  claim is_sound(colony)
+
   if colony.time_on_job(chaser) < squawk_time { return }
   if colony.penguin(thief).job != :flee or colony.time_on_job(chaser) >= chase_time {
     return give_up(edit colony, chaser)

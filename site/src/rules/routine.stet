@@ -9,6 +9,7 @@ import ./penguin { Job, full }
 import ./raids
 import ./shore { Point }
 import ./sight
+import ./soundness { is_sound }
 import ./walking { doorstep, walk }
 import ./waves { Tick, second }
 
@@ -21,6 +22,8 @@ const catch_per_tick = 6
 const peckish = full / 2
 
 pub fn act(edit colony: Colony, bird: Bird, edit rng: Rng) {
+  proved require is_sound(colony)
+  claim is_sound(colony)
   claim is_fair_turn(old colony, colony, bird)
   claim is_calm(old colony, colony)
 
@@ -47,6 +50,8 @@ fn choose_job(edit colony: Colony, bird: Bird, edit rng: Rng) {
 }
 
 fn next_job(colony: Colony, bird: Bird, edit rng: Rng) -> Job {
+  claim result is :feed(_) | :relieve | :fetch(_) | :approach(_) | :stroll(_)
+
   me = colony.penguin(bird)
   is_wanted = is_shift_over(colony, bird.partner())
   if me.is_hungry() or (is_wanted and me.fullness < peckish) {
@@ -125,6 +130,9 @@ fn nearest_doorstep(colony: Colony, bird: Bird) -> Point {
 
 // The partners swap duties at once, so the nest is never left to neither or to both.
 fn relieve(edit colony: Colony, bird: Bird, edit rng: Rng) {
+  proved require is_sound(colony) and colony.penguin(bird).job is :relieve
+  claim is_sound(colony)
+
   (partner, beside) = (bird.partner(), nearest_doorstep(colony, bird))
   if not walk(edit colony.penguin(bird), beside) or not colony.penguin(partner).is_sitting() {
     return
@@ -143,6 +151,9 @@ fn settle(edit colony: Colony, bird: Bird) {
 }
 
 fn fetch(edit colony: Colony, bird: Bird, id: PebbleId, edit rng: Rng) {
+  proved require is_sound(colony) and colony.penguin(bird).job is :fetch(_)
+  claim is_sound(colony)
+
   :shore(spot) = colony.pebbles.all[id].place() else return choose_job(edit colony, bird, edit rng)
   if not walk(edit colony.penguin(bird), spot) { return }
   colony.move(id, :beak(bird))
@@ -150,6 +161,9 @@ fn fetch(edit colony: Colony, bird: Bird, id: PebbleId, edit rng: Rng) {
 }
 
 fn bring_home(edit colony: Colony, bird: Bird, speed: F64) {
+  proved require is_sound(colony) and colony.penguin(bird).job is :carry | :flee
+  claim is_sound(colony)
+
   beside = nearest_doorstep(colony, bird)
   if not walk(edit colony.penguin(bird), beside, speed) { return }
   colony.move(colony.carried(bird) else panic("a carrier has a pebble"), :nest(bird.home))

@@ -8,6 +8,7 @@ import ./fair_play { are_fair_turns, are_still, is_fair_play, is_quiet }
 import ./luck { Luck }
 import ./pebbles { fills_no_beak, keeps_histories }
 import ./routine
+import ./soundness { is_sound }
 import ./surf
 import ./waves { second }
 
@@ -15,6 +16,8 @@ const warmth_per_second = 2
 
 // Does nothing once the year is over, until `begin_year` is called.
 pub fn tick(edit colony: Colony) {
+  proved require is_sound(colony)
+  claim is_sound(colony)
   claim keeps_histories(old colony.pebbles, colony.pebbles)
   claim is_fair_play(old colony, colony)
   claim is_fair_weather(old colony, colony)
@@ -44,6 +47,8 @@ pub fn tick(edit colony: Colony) {
 
 // Once the penguins have had their turns, eggs warm, waves break and chicks hatch.
 fn end_tick(edit colony: Colony, edit rng: Rng) {
+  proved require is_sound(colony)
+  claim is_sound(colony)
   claim is_quiet(old colony, colony) and are_still(old colony, colony)
   claim colony.now == old colony.now and colony.seed == old colony.seed
   claim every home: Home {
@@ -71,6 +76,8 @@ fn end_tick(edit colony: Colony, edit rng: Rng) {
 
 // A hungry parent has no warmth to spare.
 fn incubate(edit colony: Colony) {
+  proved require is_sound(colony)
+  claim is_sound(colony)
   claim identical(colony, Colony { ..old colony, pairs: colony.pairs })
   claim every home: Home {
     stays_dry(old colony.pair(home).brood, colony.pair(home).brood)
@@ -92,6 +99,8 @@ pub fn finished_years(colony: Colony, home: Home) -> List<Luck> {
 // Over the winter, the nests tumble down to their lowest course. Each pair comes back with two new
 // eggs, its memories, and the grudges of the year just gone.
 pub fn begin_year(edit colony: Colony) {
+  proved require is_sound(colony)
+  claim is_sound(colony)
   claim is_fair_play(old colony, colony)
 
   if not waves.is_year_over(colony.now) { return }
@@ -112,6 +121,8 @@ pub fn begin_year(edit colony: Colony) {
 }
 
 fn tumble(edit colony: Colony, home: Home) {
+  proved require is_sound(colony)
+  claim is_sound(colony)
   claim identical(colony, Colony { ..old colony, pebbles: colony.pebbles })
   claim fills_no_beak(old colony.pebbles, colony.pebbles)
 

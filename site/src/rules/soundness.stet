@@ -1,9 +1,10 @@
 // What it takes for a colony's parts to agree with each other. A save is only loaded if they do.
 import ./cast { Bird, Home }
 import ./colony { Colony }
+import ./fair_play { is_fair_turn }
 import ./luck { Luck }
 import ./mind { Theft }
-import ./pebbles { Pebbles }
+import ./pebbles { Pebbles, keeps_histories }
 import ./penguin { Job }
 import ./shore { Point }
 
@@ -14,9 +15,19 @@ const largest_count = 1_000_000_000_000
 // Nothing strays far from the picture, and distances within this one can all be worked out.
 const farthest = 10.0 * shore.width
 
-pub fn can_resume(colony: Colony) -> Bool { is_sound(colony) and is_in_range(colony) }
+pub fn can_resume(colony: Colony) -> Bool { parts_agree(colony) and is_in_range(colony) }
 
-pub fn is_sound(colony: Colony) -> Bool {
+pub spec fn is_sound(colony: Colony) -> Bool {
+  opaque
+
+  is_clock_ahead(colony)
+    and (every bird: Bird { fits_job(colony, bird) and has_real_grudges(colony, bird) })
+    and every home: Home { is_minded(colony, home) }
+}
+
+fn parts_agree(colony: Colony) -> Bool {
+  claim result == is_sound(colony)
+
   is_clock_ahead(colony)
     and Bird.all.all(bird => fits_job(colony, bird))
     and Bird.all.all(bird => has_real_grudges(colony, bird))
@@ -53,6 +64,23 @@ pub fn is_recorded(pebbles: Pebbles, theft: Theft) -> Bool {
       and history[i].place == :beak(theft.thief)
       and history[i].since == theft.when
   }
+}
+
+// A theft stays on record as the histories grow.
+pub proof fn records_last(before: Pebbles, after: Pebbles) {
+  require keeps_histories(before, after)
+  claim every theft: Theft {
+    if is_recorded(before, theft) { is_recorded(after, theft) }
+  }
+}
+
+// A fair turn only starts grudges that are real.
+pub proof fn grudges_stay_real(before: Colony, after: Colony, actor: Bird) {
+  require is_fair_turn(before, after, actor)
+  require every bird: Bird { has_real_grudges(before, bird) }
+  claim every bird: Bird { has_real_grudges(after, bird) }
+
+  records_last(before.pebbles, after.pebbles)
 }
 
 // One of a nest's own pair is on duty, and isn't off feeding, gathering or thieving.

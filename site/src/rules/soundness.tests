@@ -138,5 +138,5 @@ test "whatever tampering gets past the check, the colony plays on" (tamperings: 
     seasons.tick(edit colony)
   }
 
-  expect is_sound(colony)
+  expect parts_agree(colony)
 }

@@ -4,6 +4,7 @@ import ./cast { Home }
 import ./colony { Colony, most_fish, open_spot }
 import ./dryness { is_calm, is_soaked }
 import ./fair_play { are_still, is_quiet }
+import ./soundness { is_sound }
 import ./waves { Tick }
 
 pub const pebbles_per_wave = 3
@@ -17,6 +18,9 @@ const washed_up_per_wave = 2
 pub fn has_hatched(now: Tick) -> Bool { waves.cycle(now) >= waves_to_hatch }
 
 pub fn break_wave(edit colony: Colony, height: Int, edit rng: Rng) {
+  proved require is_sound(colony)
+  claim is_sound(colony)
+
   // A nest whose rim stands above the wave is as dry, as warm and as high as it was. The others
   // are soaked.
   claim every home: Home {
@@ -42,6 +46,9 @@ pub fn break_wave(edit colony: Colony, height: Int, edit rng: Rng) {
 }
 
 fn splash(edit colony: Colony, home: Home, height: Int) {
+  proved require is_sound(colony)
+  claim is_sound(colony)
+
   (rim, now, young) = (colony.rim(home), colony.now, colony.pair(home).brood.young)
   edit pair = colony.pair(home)
   if not pair.brood.meet_wave(rim, height, now) { return }
@@ -54,6 +61,8 @@ fn splash(edit colony: Colony, home: Home, height: Int) {
 
 // The backwash drags a soaked nest's top pebble a little way down the shore.
 fn wash_out(edit colony: Colony, home: Home, edit rng: Rng) {
+  proved require is_sound(colony)
+  claim is_sound(colony)
   claim identical(colony, Colony { ..old colony, pebbles: colony.pebbles })
   claim colony.rim(home) <= old colony.rim(home)
   claim every other: Home { other == home or colony.rim(other) == old colony.rim(other) }
@@ -66,18 +75,13 @@ fn wash_out(edit colony: Colony, home: Home, edit rng: Rng) {
 
 // Each wave leaves pebbles on the shore, and the machine's filter catches more for the keeper.
 pub fn restock(edit colony: Colony, height: Int, edit rng: Rng) {
+  proved require is_sound(colony)
+  claim is_sound(colony)
   claim is_calm(old colony, colony)
   claim every home: Home { colony.rim(home) == old colony.rim(home) }
   claim is_quiet(old colony, colony) and are_still(old colony, colony)
 
-  washed_up = colony.from_pool(washed_up_per_wave)
-  for done, id in washed_up {
-    invariant every i in done..washed_up.size { colony.pebbles.all[washed_up[i]].place() is :pool }
-    invariant every home: Home { colony.rim(home) == old colony.rim(home) }
-
-    colony.move(id, :shore(open_spot(height, edit rng)))
-  }
-
+  colony.wash_up(washed_up_per_wave, height, edit rng)
   colony.dredge(pebbles_per_wave)
   colony.fish = min(colony.fish + fish_per_wave, most_fish)
 }

@@ -5,6 +5,8 @@ import ./dryness { is_calm }
 import ./fair_play { is_fair_turn }
 import ./mind { Theft }
 import ./pebbles { PebbleId, Stay, is_one_move }
+import ./penguin { Penguin }
+import ./soundness { is_clock_ahead }
 
 // The thief makes up its mind about whether an owner of this nest is watching.
 pub fn glance(edit colony: Colony, thief: Bird, home: Home) -> Bool {
@@ -47,6 +49,14 @@ pub fn steal(edit colony: Colony, thief: Bird, home: Home) -> Theft? {
 
   claim is_fair_turn(old colony, colony, thief)
   claim is_calm(old colony, colony)
+  claim if is_clock_ahead(old colony) { is_clock_ahead(colony) }
+  claim every other: Home { colony.pair(other).on_duty == old colony.pair(other).on_duty }
+  claim every bird: Bird {
+    identical(colony.penguin(bird), Penguin {
+      ..old colony.penguin(bird),
+      mind: colony.penguin(bird).mind,
+    })
+  }
 
   if thief.home == home or colony.penguin(thief).mind.unwatched != home { return none }
 

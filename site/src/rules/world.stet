@@ -10,6 +10,8 @@ import ./shore { Point }
 import ./soundness
 
 pub type World { pub readonly colony: Colony }
+  // Its parts always agree.
+  claim soundness.is_sound(@colony)
   // Nothing that happens erases or rewrites any part of a pebble's history.
   claim every method { keeps_histories(old @colony.pebbles, @colony.pebbles) }
   // Nobody steals without believing that the coast is clear, or resents a theft that it didn't see.
@@ -24,6 +26,8 @@ pub type World { pub readonly colony: Colony }
 pub fn World.new(seed: Int) -> World { World { colony: Colony(seed) } }
 
 pub fn World.resume(take saved: Colony) -> World? {
+  claim if result is some(world) { identical(world.colony, saved) }
+
   if soundness.can_resume(saved) { World { colony: saved } } else { none }
 }
 
