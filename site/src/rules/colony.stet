@@ -148,6 +148,15 @@ pub fn Colony.outlook(self, home: Home) -> Outlook { luck.outlook(@pair(home).pa
 
 pub fn Colony.carried(self, bird: Bird) -> PebbleId? { @pebbles.at(:beak(bird)).first() }
 
+// The pebble of a penguin that's known to have one.
+pub fn Colony.load(self, bird: Bird) -> PebbleId {
+  proved require @pebbles.count(:beak(bird)) == 1
+  claim @pebbles.all[result].place() == :beak(bird)
+  claim never panics
+
+  @carried(bird) else panic("a carrier has a pebble")
+}
+
 pub fn Colony.is_on_duty(self, bird: Bird) -> Bool { @pair(bird.home).on_duty == bird }
 
 pub fn Colony.has_prize(self, home: Home) -> Bool { @pebbles.all[@prized].place() == :nest(home) }
@@ -169,7 +178,7 @@ pub fn Colony.start(edit self, bird: Bird, job: Job) { @penguins[Int(bird)].star
 pub fn Colony.time_on_job(self, bird: Bird) -> Int { @now - @penguin(bird).job_since }
 
 pub fn Colony.move(edit self, id: PebbleId, to: Place) {
-  proved require not is_theft(@pebbles.all[id].place(), to)
+  proved require @pebbles.all[id].can_move(to, @now) and not is_theft(@pebbles.all[id].place(), to)
   claim identical(self, Colony { ..old self, pebbles: @pebbles })
   claim is_one_move(old @pebbles, @pebbles, id, Stay { place: to, since: @now })
   claim if is_sound(old self)

@@ -4,6 +4,7 @@ import ./colony { Colony }
 import ./pebbles { PebbleId }
 import ./penguin
 import ./shore { Point }
+import ./soundness { is_sound }
 import ./waves
 
 // A penguin that's this full turns its beak up, so that a double click wastes nothing.
@@ -22,6 +23,7 @@ fn pick_pebble(colony: Colony) -> PebbleId {
 }
 
 pub fn give_pebble(edit colony: Colony, home: Home) {
+  proved require is_sound(colony)
   claim if fails { identical(colony, old colony) }
 
   colony.move(pick_pebble(colony), :nest(home))
@@ -29,6 +31,7 @@ pub fn give_pebble(edit colony: Colony, home: Home) {
 
 // Leaves a pebble on the shore, for whoever gets there first.
 pub fn scatter_pebble(edit colony: Colony, spot: Point) {
+  proved require is_sound(colony)
   claim if fails { identical(colony, old colony) }
 
   colony.move(pick_pebble(colony), :shore(shore.ashore(spot)))

@@ -40,7 +40,7 @@ pub fn Pebble.latest(self) -> Stay { @history[@history.size - 1] }
 
 pub fn Pebble.place(self) -> Place { @latest().place }
 
-fn Pebble.can_move(self, to: Place, now: Tick) -> Bool {
+pub fn Pebble.can_move(self, to: Place, now: Tick) -> Bool {
   is_step(@place(), to) and @latest().since <= now
 }
 
@@ -124,6 +124,7 @@ pub spec fn fills_no_beak(before: Pebbles, after: Pebbles) -> Bool {
 // Steals a pebble, which is the one step that `move` can't make.
 pub fn Pebbles.snatch(edit self, id: PebbleId, thief: Bird, now: Tick) {
   require @all[id].can_move(:beak(thief), now)
+  proved require @all[id].can_move(:beak(thief), now)
   claim is_one_move(old self, self, id, Stay { place: :beak(thief), since: now })
 
   @all[id].history.push(Stay { place: :beak(thief), since: now })
@@ -131,7 +132,7 @@ pub fn Pebbles.snatch(edit self, id: PebbleId, thief: Bird, now: Tick) {
 
 pub fn Pebbles.move(edit self, id: PebbleId, to: Place, now: Tick) {
   require @all[id].can_move(to, now)
-  proved require not is_theft(@all[id].place(), to)
+  proved require @all[id].can_move(to, now) and not is_theft(@all[id].place(), to)
   claim is_one_move(old self, self, id, Stay { place: to, since: now })
 
   @all[id].history.push(Stay { place: to, since: now })

@@ -114,7 +114,7 @@ pub fn chase(edit colony: Colony, chaser: Bird, thief: Bird) {
   )
   if me.gaze.at.distance(quarry) > 30.0 { return }
 
-  pebble = colony.carried(thief) else panic("a fleeing thief has a pebble")
+  pebble = colony.load(thief)
   colony.move(pebble, :shore(quarry))
   colony.report(:dropped(thief, chaser, pebble))
   colony.start(thief, :stroll(walking.doorstep(thief.home, :left)))

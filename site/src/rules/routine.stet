@@ -166,6 +166,6 @@ fn bring_home(edit colony: Colony, bird: Bird, speed: F64) {
 
   beside = nearest_doorstep(colony, bird)
   if not walk(edit colony.penguin(bird), beside, speed) { return }
-  colony.move(colony.carried(bird) else panic("a carrier has a pebble"), :nest(bird.home))
+  colony.move(colony.load(bird), :nest(bird.home))
   colony.start(bird, :stroll(beside))
 }

@@ -102,6 +102,9 @@ pub fn begin_year(edit colony: Colony) {
   proved require is_sound(colony)
   claim is_sound(colony)
   claim is_fair_play(old colony, colony)
+  claim is_fair_weather(old colony, colony)
+  claim colony.now == old colony.now + if waves.is_year_over(old colony.now) { 1 } else { 0 }
+  claim colony.seed == old colony.seed
 
   if not waves.is_year_over(colony.now) { return }
 
@@ -126,7 +129,10 @@ fn tumble(edit colony: Colony, home: Home) {
   claim identical(colony, Colony { ..old colony, pebbles: colony.pebbles })
   claim fills_no_beak(old colony.pebbles, colony.pebbles)
 
-  for level, id in colony.pebbles.at(:nest(home)) {
+  pile = colony.pebbles.at(:nest(home))
+  for level, id in pile {
+    invariant every i in level..pile.size { colony.pebbles.all[pile[i]].place() == :nest(home) }
+
     if level >= nest_base { colony.move(id, :pool) }
   }
 }

@@ -27,6 +27,7 @@ pub fn glance(edit colony: Colony, thief: Bird, home: Home) -> Bool {
 
 // Returns none, and changes nothing, if the thief doesn't dare or the nest is bare.
 pub fn steal(edit colony: Colony, thief: Bird, home: Home) -> Theft? {
+  proved require is_clock_ahead(colony)
   claim (result is not none)
     == (thief.home != home
       and old colony.penguin(thief).mind.unwatched == home
@@ -49,7 +50,7 @@ pub fn steal(edit colony: Colony, thief: Bird, home: Home) -> Theft? {
 
   claim is_fair_turn(old colony, colony, thief)
   claim is_calm(old colony, colony)
-  claim if is_clock_ahead(old colony) { is_clock_ahead(colony) }
+  claim is_clock_ahead(colony)
   claim every other: Home { colony.pair(other).on_duty == old colony.pair(other).on_duty }
   claim every bird: Bird {
     identical(colony.penguin(bird), Penguin {
