@@ -244,3 +244,16 @@ pub fn Colony.report(edit self, take happening: Happening) {
   @diary.push(News { when: @now, happening })
   if @diary.size > diary_size { _ = @diary.remove(0) }
 }
+
+// The clock has gone on by this many ticks, and the wave machine has kept its program. Each pair
+// remembers all that it did, and if a new year has begun, its luck in the last one too.
+pub spec fn is_later_by(before: Colony, after: Colony, ticks: Int) -> Bool {
+  after.now == before.now + ticks and after.seed == before.seed and every home: Home {
+    (was, now) = (before.pair(home), after.pair(home))
+    if waves.year(after.now) > waves.year(before.now) {
+      now.past_years == was.past_years + [Luck { ..was.this_year, chicks: was.brood.young }]
+    } else {
+      identical(now.past_years, was.past_years)
+    }
+  }
+}

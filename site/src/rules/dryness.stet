@@ -2,7 +2,7 @@
 // after one tick or one of the player's moves.
 import ./brood { Brood, clutch }
 import ./cast { Home }
-import ./colony { Colony }
+import ./colony { Colony, is_later_by }
 import ./waves { Tick }
 
 // A brood is soaked when the forecast wave crests at its rim or above, and at no other time. Only a
@@ -36,9 +36,8 @@ pub spec fn stays_dry(was: Brood, now: Brood) -> Bool {
   now.soaked_at == was.soaked_at and now.young == was.young and now.warmth >= was.warmth
 }
 
-// The clock, the wave machine and the broods are as they were.
+// No time has passed, and the broods are as they were.
 pub spec fn is_calm(before: Colony, after: Colony) -> Bool {
-  after.now == before.now
-    and after.seed == before.seed
+  is_later_by(before, after, 0)
     and every home: Home { identical(after.pair(home).brood, before.pair(home).brood) }
 }

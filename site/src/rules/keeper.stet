@@ -25,6 +25,12 @@ fn pick_pebble(colony: Colony) -> PebbleId {
 pub fn give_pebble(edit colony: Colony, home: Home) {
   proved require is_sound(colony)
   claim if fails { identical(colony, old colony) }
+  claim succeeds == (old colony.pebbles.count(:bucket) > 0 and not waves.is_year_over(colony.now))
+  claim if succeeds {
+    every other: Home {
+      colony.rim(other) == old colony.rim(other) + if other == home { 2 } else { 0 }
+    }
+  }
 
   colony.move(pick_pebble(colony), :nest(home))
 }

@@ -2,8 +2,8 @@
 import random { Rng }
 import ./brood { Brood }
 import ./cast { Bird, Home }
-import ./colony { Colony, Pair, spring_bucket, most_fish, nest_base }
-import ./dryness { is_calm, is_fair_weather, is_soaked, stays_dry }
+import ./colony { Colony, Pair, is_later_by, spring_bucket, most_fish, nest_base }
+import ./dryness { is_fair_weather, is_soaked, stays_dry }
 import ./fair_play { are_fair_turns, are_still, is_fair_play, is_quiet }
 import ./luck { Luck }
 import ./pebbles { fills_no_beak, keeps_histories }
@@ -21,8 +21,7 @@ pub fn tick(edit colony: Colony) {
   claim keeps_histories(old colony.pebbles, colony.pebbles)
   claim is_fair_play(old colony, colony)
   claim is_fair_weather(old colony, colony)
-  claim colony.now == old colony.now + if waves.is_year_over(old colony.now) { 0 } else { 1 }
-  claim colony.seed == old colony.seed
+  claim is_later_by(old colony, colony, if waves.is_year_over(old colony.now) { 0 } else { 1 })
 
   // The wave that breaks is the one that was forecast.
   claim before surf.break_wave(_, height, _) { (old colony).next_wave() == height }
@@ -50,7 +49,7 @@ fn end_tick(edit colony: Colony, edit rng: Rng) {
   proved require is_sound(colony)
   claim is_sound(colony)
   claim is_quiet(old colony, colony) and are_still(old colony, colony)
-  claim colony.now == old colony.now and colony.seed == old colony.seed
+  claim is_later_by(old colony, colony, 0)
   claim every home: Home {
     (was, now) = (old colony.pair(home).brood, colony.pair(home).brood)
     if waves.phase(colony.now) == waves.crest_tick
@@ -79,6 +78,7 @@ fn incubate(edit colony: Colony) {
   proved require is_sound(colony)
   claim is_sound(colony)
   claim identical(colony, Colony { ..old colony, pairs: colony.pairs })
+  claim is_later_by(old colony, colony, 0)
   claim every home: Home {
     stays_dry(old colony.pair(home).brood, colony.pair(home).brood)
   }
@@ -103,16 +103,14 @@ pub fn begin_year(edit colony: Colony) {
   claim is_sound(colony)
   claim is_fair_play(old colony, colony)
   claim is_fair_weather(old colony, colony)
-  claim colony.now == old colony.now + if waves.is_year_over(old colony.now) { 1 } else { 0 }
-  claim colony.seed == old colony.seed
+  claim is_later_by(old colony, colony, if waves.is_year_over(old colony.now) { 1 } else { 0 })
 
   if not waves.is_year_over(colony.now) { return }
 
+  start_afresh(edit colony)
   for home in Home.all {
     invariant fills_no_beak(old colony.pebbles, colony.pebbles)
 
-    past_years = finished_years(colony, home)
-    colony.pair(home) = Pair { ..colony.pair(home), brood: Brood(), this_year: Luck {}, past_years }
     tumble(edit colony, home)
   }
 
@@ -121,6 +119,23 @@ pub fn begin_year(edit colony: Colony) {
   for edit penguin in colony.penguins { penguin.mind.forgive_before(last_spring) }
   colony.dredge(max(spring_bucket - colony.pebbles.count(:bucket), 0))
   colony.fish = most_fish
+}
+
+// Each pair adds the year to its memories, and lays a new clutch.
+fn start_afresh(edit colony: Colony) {
+  proved require is_sound(colony) and waves.is_year_over(colony.now)
+  claim is_sound(colony)
+  claim identical(colony, Colony { ..old colony, pairs: colony.pairs })
+  claim every home: Home {
+    (was, now) = (old colony.pair(home), colony.pair(home))
+    now.past_years == was.past_years + [Luck { ..was.this_year, chicks: was.brood.young }]
+      and now.brood == Brood()
+  }
+
+  colony.pairs = Home.all.map(home => {
+    past_years = finished_years(colony, home)
+    Pair { ..colony.pair(home), brood: Brood(), this_year: Luck {}, past_years }
+  })
 }
 
 fn tumble(edit colony: Colony, home: Home) {

@@ -1,7 +1,7 @@
 // What happens at the moment that a wave stands highest.
 import random { Rng }
 import ./cast { Home }
-import ./colony { Colony, most_fish, open_spot }
+import ./colony { Colony, is_later_by, most_fish }
 import ./dryness { is_calm, is_soaked }
 import ./fair_play { are_still, is_quiet }
 import ./soundness { is_sound }
@@ -36,7 +36,7 @@ pub fn break_wave(edit colony: Colony, height: Int, edit rng: Rng) {
   }
 
   claim is_quiet(old colony, colony) and are_still(old colony, colony)
-  claim colony.now == old colony.now and colony.seed == old colony.seed
+  claim is_later_by(old colony, colony, 0)
   claim every home: Home { colony.rim(home) <= old colony.rim(home) }
 
   soaked = Home.all.filter(home => colony.rim(home) <= height)

@@ -1,6 +1,6 @@
 // The colony as the page holds it. Anything may read it, but only these methods can change it.
 import ./cast { Bird, Home }
-import ./colony { Colony }
+import ./colony { Colony, is_later_by }
 import ./dryness { is_fair_weather }
 import ./fair_play { is_fair_play }
 import ./keeper
@@ -18,9 +18,9 @@ pub type World { pub readonly colony: Colony }
   claim every method { is_fair_play(old @colony, @colony) }
   // A nest stays dry whenever its rim stands above the wave.
   claim every method { is_fair_weather(old @colony, @colony) }
-  // Time never runs back or skips a wave, and the machine keeps its program.
+  // Time never runs back or skips a wave, and no pair forgets a year.
   claim every method {
-    0 <= @colony.now - old @colony.now <= 1 and @colony.seed == old @colony.seed
+    is_later_by(old @colony, @colony, 0) or is_later_by(old @colony, @colony, 1)
   }
 
 pub fn World.new(seed: Int) -> World { World { colony: Colony(seed) } }
