@@ -28,6 +28,9 @@ claim never uses World.new except [game.start_over, game.world]
 claim never uses World.resume except [game.world, game.save_slot]
 claim before game.start_over() { dialog.confirm returned true }
 
+// One function writes the save.
+claim never uses Storage.set except [game.save]
+
 view Page() {
   var keys = shortcuts.Listener()
 

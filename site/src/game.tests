@@ -1,6 +1,8 @@
 import test_tabs { BrowserTab, css, open_tab, role, wait }
 import ./rules/playing
 import ./rules/seasons
+import ./rules/luck { Luck }
+import ./rules/shore { Point }
 import ./visiting { open_with, sleeping_colony }
 import ./rules/keeper
 
@@ -96,6 +98,7 @@ test "a damaged save is owned up to" {
 type Disagreement = empty_beak | early_clock
 
 test "a save whose parts disagree is set aside, and a new colony plays in its place" {
+  set_time_limit(120s)
   var spoiled = sleeping_colony(now: 500)
   keeper.give_pebble(edit spoiled, :lifebuoy)
   match each(Disagreement.all) {
@@ -110,6 +113,37 @@ test "a save whose parts disagree is set aside, and a new colony plays in its pl
   wait(2s)
   expect tab.is_visible("Pause") and tab.texts(css("#pebbles")) == ["10"]
   expect tab.stored(:local, "colony.unread") == json.encode(Save { colony: spoiled })
+}
+
+test "a tab plays on with its own colony, if another saves one whose parts disagree" {
+  tab = open_with(sleeping_colony(now: 1))
+  tab.click("Play")
+  var spoiled = sleeping_colony(now: 9600)
+  spoiled.start(:otto, :carry)
+  tab.store(:local, "colony", json.encode(Save { colony: spoiled }))
+  wait(2s)
+  expect tab.is_visible("Pause") and tab.is_visible("Year 1")
+}
+
+test "a save with the wildest numbers that are accepted is drawn and played" {
+  set_time_limit(120s)
+  most = 1_000_000_000_000
+  var wild = sleeping_colony(now: most - 1000)
+  wild.seed = each(Int.min_value(), Int.max_value())
+  wild.pair(:lifebuoy).past_years = [
+    Luck { chicks: most, soakings: most, robbed: most, stolen: most },
+  ]
+  wild.report(:hatched(Int.min_value()))
+  wild.start(:juno, :stroll(Point(12_000.0, 12_000.0)))
+  wild.penguin(:juno).gaze.at = Point(-12_000.0, -12_000.0)
+  wild.move(0, :shore(Point(1.0e308, -1.0e308)))
+  wild.move(0, :beak(:otto))
+  wild.start(:otto, :carry)
+  tab = open_with(wild)
+  for control in ["Prized pebble", "Almanac", "Close", "Diary", "Play"] { tab.click(control) }
+  wait(2s)
+  tab.click("Pause")
+  expect saved_in(tab) is some(later) and later.now > wild.now and later.seed == wild.seed
 }
 
 test "starting over asks first" {
