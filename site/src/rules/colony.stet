@@ -6,7 +6,7 @@ import ./cast { Bird, Home }
 import ./luck { Luck, Outlook }
 import ./mind { Theft }
 import ./pebbles {
-  PebbleId, Pebbles, Place, Stay, is_one_move, are_different, fills_no_beak, is_theft, pebble_count,
+  PebbleId, Pebbles, Place, Stay, are_different, fills_no_beak, is_one_move, is_theft, pebble_count,
 }
 import ./penguin { Job, Penguin }
 import ./shore { Point }
@@ -131,7 +131,7 @@ fn newcomer(bird: Bird, edit rng: Rng) -> Penguin {
 }
 
 // Somewhere on the shore, no higher than this, that no nest covers or hides.
-pub fn open_spot(highest: Int, edit rng: Rng) -> Point {
+fn open_spot(highest: Int, edit rng: Rng) -> Point {
   loop {
     spot = shore.ashore(Point(rng.float() * shore.width, shore.contour(rng.float() * F64(highest))))
     if Home.all.all(home => home.center().distance(spot) > 100.0) { return spot }
@@ -246,7 +246,7 @@ pub fn Colony.report(edit self, take happening: Happening) {
 }
 
 // The clock has gone on by this many ticks, and the wave machine has kept its program. Each pair
-// remembers all that it did, and if a new year has begun, its luck in the last one too.
+// keeps its past years, and if a new year has begun, has added the last one.
 pub spec fn is_later_by(before: Colony, after: Colony, ticks: Int) -> Bool {
   after.now == before.now + ticks and after.seed == before.seed and every home: Home {
     (was, now) = (before.pair(home), after.pair(home))

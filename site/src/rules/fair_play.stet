@@ -27,6 +27,7 @@ pub spec fn are_fair_turns(before: Colony, after: Colony, count: Int) -> Bool {
   }
 }
 
+// Nobody's mind has changed, and nobody has picked up or stolen a pebble.
 pub spec fn is_quiet(before: Colony, after: Colony) -> Bool {
   fills_no_beak(before.pebbles, after.pebbles) and every bird: Bird {
     identical(after.penguin(bird).mind, before.penguin(bird).mind)

@@ -2,6 +2,7 @@ test "a new colony has five pebbles to a nest, ten on the shore and ten in the b
   colony = Colony(seed)
   expect Home.all.map(home => colony.rim(home)) == [34, 24, 40, 22, 37, 28]
   expect (colony.pebbles.loose().size, colony.pebbles.count(:bucket)) == (10, 10)
+  expect colony.penguins.all(bird => bird.mind.unwatched is none and bird.mind.grudges.is_empty())
 }
 
 test "the prized pebble is thrown first, and the bucket runs out" {

@@ -112,7 +112,7 @@ pub spec fn keeps_histories(before: Pebbles, after: Pebbles) -> Bool {
   every id in 0..pebble_count { before.all[id].history.is_prefix_of(after.all[id].history) }
 }
 
-// Pebbles may have moved, but none by way of a beak.
+// Pebbles may have moved, but none has gone into a beak.
 pub spec fn fills_no_beak(before: Pebbles, after: Pebbles) -> Bool {
   keeps_histories(before, after) and every id in 0..pebble_count {
     every i in before.all[id].history.size..after.all[id].history.size {
