@@ -212,12 +212,7 @@ pub fn Colony.dredge(edit self, count: Size) {
   claim fills_no_beak(old @pebbles, @pebbles)
   claim every home: Home { @rim(home) == old @rim(home) }
 
-  dredged = @from_pool(count)
-  for done, id in dredged {
-    invariant every i in done..dredged.size { @pebbles.all[dredged[i]].place() is :pool }
-
-    @move(id, :bucket)
-  }
+  for id in @from_pool(count) { @move(id, :bucket) }
 }
 
 // Leaves pebbles from the pool on the shore, no higher than this.

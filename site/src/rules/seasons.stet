@@ -144,10 +144,7 @@ fn tumble(edit colony: Colony, home: Home) {
   claim identical(colony, Colony { ..old colony, pebbles: colony.pebbles })
   claim fills_no_beak(old colony.pebbles, colony.pebbles)
 
-  pile = colony.pebbles.at(:nest(home))
-  for level, id in pile {
-    invariant every i in level..pile.size { colony.pebbles.all[pile[i]].place() == :nest(home) }
-
+  for level, id in colony.pebbles.at(:nest(home)) {
     if level >= nest_base { colony.move(id, :pool) }
   }
 }

@@ -42,7 +42,6 @@ pub fn break_wave(edit colony: Colony, height: Int, edit rng: Rng) {
   soaked = Home.all.filter(home => colony.rim(home) <= height)
   colony.report(:wave(height, soaked))
   for done, home in Home.all {
-    invariant identical(colony.pebbles, old colony.pebbles)
     invariant every other: Home {
       (was, now) = (old colony.pair(other).brood, colony.pair(other).brood)
       if Int(other) < done and colony.rim(other) <= height {
