@@ -23,38 +23,60 @@ the browser, and plays in one tab at a time.
 
 ## The rules it keeps
 
+The page holds the colony in a `World` (`world.stet`), which it can change only by a tick, a new year
+or one of the player's moves. Each of those is proved to keep the rules below, by comparing the whole
+colony before and after. So the proofs hold however a change is made, even by assigning a whole mind or brood.
+
+- Checked by the compiler: the page makes or loads a World only as it opens, when another tab saves,
+  or on starting over. It's proved to ask before starting over.
+- Only tested: that `game.stet` never goes back to an earlier copy of its World, and saves the colony that it holds.
+
 **Every pebble has exactly one location and an unbroken history** (`pebbles.stet`).
 A pebble's location is the last entry of its history, and nothing else records who has it.
 
 - Proved: there are always 120 pebbles. Each history starts in the pool, never goes back in time and
-  takes only possible steps, so no pebble jumps from nest to nest. A move adds one entry to one
-  history and changes nothing else.
-- Checked on every move: that the step is possible and in order. A bad one would panic, and wouldn't be recorded.
-- Only tested: that the game never asks for a bad step or replaces a history, and that a beak holds one pebble at most.
+  takes only possible steps, so no pebble jumps from nest to nest. Play only adds to the end of a
+  history, and never asks for a bad step. A beak holds one pebble at most.
 
-**A penguin steals only when it believes no owner is watching** (`theft.stet`, `mind.stet`).
+**A penguin steals only when it believes no owner is watching** (`fair_play.stet`, `theft.stet`).
 
-- Proved: a look leaves that belief just when the thief can see the nest, and sees no owner who can
-  see it. An attempt succeeds just when the thief holds the belief, and the nest is someone else's and
-  has a pebble. No other code forms the belief, or moves a pebble from a nest to a beak.
-- Only tested: that the look is one second old when the pebble comes loose. That second, and owners
-  who come up from behind, are how thieves get caught.
+- Proved: a pebble goes from a nest to a beak only in the thief's own turn, and only from a neighbor's
+  nest that it already believed unwatched. That uses the belief up. A penguin comes by the belief only
+  when it can see the nest, and sees no owner who can see it. A look that finds this does leave the
+  belief, and an attempt with it succeeds if the neighbor's nest has a pebble.
+- Only tested: that thieves do make attempts, and that the look is one second old when the pebble comes
+  loose. That second, and owners who come up from behind, are how thieves get caught.
 
-**It holds grudges only for thefts it saw** (`theft.stet`, `mind.stet`, `sight.stet`).
+**It holds grudges only for thefts it saw** (`fair_play.stet`, `theft.stet`, `sight.stet`).
 
-- Proved: a theft gives one grudge to each owner who could see the thief, and changes nobody else's.
-  No other code starts a grudge. Nobody sees with their eyes shut or behind their back.
-- Only tested: how far and how wide a penguin sees.
+- Proved: a penguin gains a grudge only as a pebble goes from its own nest to the thief's beak, with
+  its own eyes on the thief. That theft stays in the pebble's history. A successful attempt gives one
+  grudge to each owner who could see it, and only winter ends one. Nobody sees with their eyes shut or behind their back.
+- Only tested: how far and how wide a penguin sees, and that a new colony has no beliefs or grudges.
 
-**A nest stays dry whenever its rim stands above the wave** (`surf.stet`, `brood.stet`).
+**A nest stays dry whenever its rim stands above the wave** (`dryness.stet`, `surf.stet`, `brood.stet`).
 
-- Proved: a rim is the ground's height plus 2 cm for each pebble. When a wave breaks, a nest with a
-  higher rim stays dry and keeps its young, its warmth and its height, and every other nest is soaked.
-  Nothing else soaks a nest.
-- Only tested: that the wave which breaks is the one that was forecast, and comes on time.
+- Proved: a rim is the ground's height plus 2 cm for each pebble. Each wave breaks at its crest, as high
+  as it was forecast. A nest with a higher rim stays dry and keeps its young, its warmth and its height.
+  Every other nest is soaked, and loses one of its young at most. Nothing else wets, chills or thins a
+  brood, and only a new year replaces one.
+- Only tested: that the page shows that forecast, and counts down to the crest.
 
-The partners' turns, the pairs' moods, saving, and what the page says and draws are only tested. The
-sounds are run in a test, but nothing checks how they sound.
+**A save is loaded only if its parts agree** (`soundness.stet`). No move, job, meal, shift, soaking or
+diary entry is in the future. Each beak and each pair of eyes fits its penguin's job, each grudge is an
+owner's for a theft on record, and one of each pair is on duty at its own nest.
+
+- Checked on every load: all that, and that the clock, the pairs' counts and the positions aren't
+  absurdly large. A save that fails is set aside, and the page says so and starts a new colony.
+- Proved: the parts of a new colony agree, and play keeps them so. A carrier always has a pebble to put down.
+- Only tested: that play stays within those sizes, that a save reads back as it was written, and that nothing else panics.
+- Not checked: that a save whose parts agree came from real play. Its beliefs, and which owner saw a
+  theft, are taken on trust, and the proofs hold from there on.
+
+It's also proved that each winter adds the year's tally to a pair's memories and that none is ever
+lost, and that a toss at a nest raises just that nest, unless the bucket is empty or the year is over.
+Counting that tally, the moods that come of it, the partners' changing places, and what the page says and
+draws are only tested. The sounds are run in a test, but nothing checks how they sound.
 
 ## Choices where the brief is silent
 
@@ -62,6 +84,8 @@ sounds are run in a test, but nothing checks how they sound.
 - Only a nest's owners resent a theft, and they forgive it at the end of the following year. A pair
   does notice pebbles going missing, without knowing whom to blame.
 - Winter knocks each nest down to five pebbles at most. The rest roll into the pool, to come up again later.
+- A save whose parts disagree isn't mended, since nothing says which part is right. At the next save,
+  its text is kept in the browser's storage as `colony.unread`.
 - Histories are never trimmed, so a save grows with every year that's played.
 
 ## The code
