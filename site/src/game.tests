@@ -58,6 +58,15 @@ fn saved_in(tab: BrowserTab) -> Colony? {
   json.try_decode<Save>(try tab.stored(:local, "colony"))?.colony
 }
 
+test "a tab that missed ten years of another's play doesn't save over them" {
+  tab = open_with(sleeping_colony(now: 1))
+  later = sleeping_colony(now: 10 * waves.year_ticks)
+  tab.store(:local, "colony", json.encode(Save { colony: later }), is_heard: false)
+  tab.click("Toss a pebble to the Lifebuoy")
+  expect saved_in(tab)?.now == later.now
+  expect tab.is_visible("Year 11") and tab.texts(css("#pebbles")) == ["10"]
+}
+
 test "across a winter, the page saves just what the rules give, with every history whole" {
   set_time_limit(120s)
   var autumn = Colony(3)
