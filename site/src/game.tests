@@ -67,6 +67,41 @@ test "a tab that missed ten years of another's play doesn't save over them" {
   expect tab.is_visible("Year 11") and tab.texts(css("#pebbles")) == ["10"]
 }
 
+type MissedChange = a_second | a_toss | a_fish | a_new_colony
+
+test "whatever a tab has missed, it takes up the saved colony in place of saving its own" {
+  set_time_limit(120s)
+  var theirs = sleeping_colony(now: 1)
+  tab = open_with(theirs)
+  match each(MissedChange.all) {
+    :a_second => playing.run(edit theirs, second)
+    :a_toss => keeper.give_pebble(edit theirs, :turnstile)
+    :a_fish => keeper.give_fish(edit theirs, :pip)
+    :a_new_colony => theirs = Colony(2)
+  }
+
+  tab.store(:local, "colony", json.encode(Save { colony: theirs }), is_heard: false)
+  tab.click(each("Toss a pebble to the Lifebuoy", "Play"))
+  wait(500ms)
+  is_kept = saved_in(tab) == theirs
+  expect is_kept and tab.is_visible("Play")
+
+  tab.click("Feed Wren")
+  keeper.give_fish(edit theirs, :wren)
+  expect saved_in(tab) == theirs
+}
+
+test "while saves fail, the game goes on, and the next one that works has it all" {
+  tab = open_with(sleeping_colony(now: 1))
+  tab.set_storage_full(true)
+  for _ in 0..2 { tab.click("Toss a pebble to the Lifebuoy") }
+  expect tab.is_visible("Your changes couldn't be saved on this device.")
+  tab.set_storage_full(false)
+  tab.click("Toss a pebble to the Lifebuoy")
+  tab.reload()
+  expect tab.texts(css("#pebbles")) == ["7"]
+}
+
 test "across a winter, the page saves just what the rules give, with every history whole" {
   set_time_limit(120s)
   var autumn = Colony(3)
