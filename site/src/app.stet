@@ -28,8 +28,8 @@ claim never uses World.new except [game.start_over, game.world]
 claim never uses World.resume except [game.world, game.save_slot]
 claim before game.start_over() { dialog.confirm returned true }
 
-// One function writes the save.
-claim never uses Storage.set except [game.save]
+// Only starting over writes the save without checking what it would replace.
+claim never uses Storage.set except [game.save, game.start_over]
 
 view Page() {
   var keys = shortcuts.Listener()

@@ -12,6 +12,7 @@ const ticks_between_saves = 4 * second
 const fast_forward = 3.0
 
 data Save is Json { colony: Colony? = none }
+type Overtaken {}
 
 live save_slot =
   storage.slot("colony", Save {}, from_text: read_save, on.outside_change: follow_other_tab())
@@ -39,7 +40,16 @@ fn read_save(text: Str) -> Save? {
   if soundness.can_resume(try found.colony) { found } else { none }
 }
 
-fn save() { @save_slot.set(Save { colony: @colony }) }
+// If the save holds something that this tab hasn't heard of, this tab gives way.
+fn save() {
+  mine = @colony
+  @save_slot.change(it => {
+    if it.colony is some(saved) and not mine.carries_on(saved) { fail Overtaken {} }
+    it.colony = mine
+  }) catch Overtaken(_) {
+    @save_slot.read_again()
+  }
+}
 
 task save_on_leaving {
   loop {
@@ -82,7 +92,7 @@ pub fn toggle_speed() { @is_fast = not @is_fast }
 pub fn start_over() {
   @world = new_world()
   stop()
-  save()
+  @save_slot.set(Save { colony: @colony })
 }
 
 pub fn act_on(target: Target) {

@@ -200,3 +200,14 @@ test "starting over asks first" {
   tab.reload()
   expect tab.is_visible("Year 1") and tab.is_visible("Start the season")
 }
+
+test "a colony that was started while storage was full is saved once there's room" {
+  tab = open_with(sleeping_colony(now: 9600))
+  tab.set_storage_full(true)
+  tab.click("Start over")
+  tab.click("Erase and start over")
+  tab.set_storage_full(false)
+  tab.click("Toss a pebble to the Lifebuoy")
+  tab.reload()
+  expect tab.is_visible("Year 1") and tab.texts(css("#pebbles")) == ["9"]
+}

@@ -240,6 +240,18 @@ pub fn Colony.report(edit self, take happening: Happening) {
   if @diary.size > diary_size { _ = @diary.remove(0) }
 }
 
+// Whether this is the other colony, as it was or later on, with none of its moves or meals undone.
+pub fn Colony.carries_on(self, earlier: Colony) -> Bool {
+  @seed == earlier.seed
+    and @now >= earlier.now
+    and (every id in 0..pebble_count {
+      @pebbles.all[id].history.starts_with(earlier.pebbles.all[id].history)
+    })
+    and Bird.all.all(
+      bird => (@penguin(bird).fed_at else -1) >= (earlier.penguin(bird).fed_at else -1)
+    )
+}
+
 // The clock has gone on by this many ticks, and the wave machine has kept its program. Each pair
 // keeps its past years, and if a new year has begun, has added the last one.
 pub spec fn is_later_by(before: Colony, after: Colony, ticks: Int) -> Bool {

@@ -52,11 +52,12 @@ test "only a fed parent warms a chilled nest" {
 test "through years of play, histories only grow and a beak holds one pebble at most" {
   var colony = Colony(each(4, 5))
   for _ in 0..3 * waves.year_ticks / second {
-    before = copy colony.pebbles
+    before = copy colony
     begin_year(edit colony)
     playing.tend(edit colony)
     run(edit colony, second)
-    for id, pebble in before.all {
+    expect colony.carries_on(before) and not before.carries_on(colony)
+    for id, pebble in before.pebbles.all {
       expect colony.pebbles.all[id].history[..pebble.history.size] == pebble.history
     }
 
