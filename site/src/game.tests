@@ -54,6 +54,23 @@ test "two tabs share one bucket, and only one of them plays" {
   expect first.texts(css("#pebbles")) == ["8"] and other.texts(css("#pebbles")) == ["8"]
 }
 
+test "a move in another window undoes nothing that this one has shown" {
+  first = open_with(sleeping_colony(now: 1))
+  first.click("Play")
+  wait(1s)
+
+  // This window loses the focus, but is still in sight.
+  first.hide()
+  first.show()
+  wait(2s)
+  seen = first.texts(role(:timer))
+  other = open_tab("/")
+  other.set_frame_rate(4)
+  other.click("Toss a pebble to the Lifebuoy")
+  expect first.texts(role(:timer)) == seen and other.texts(role(:timer)) == seen
+  expect seen == ["22 cm wave in 15 s"] and first.texts(css("#pebbles")) == ["9"]
+}
+
 fn saved_in(tab: BrowserTab) -> Colony? {
   json.try_decode<Save>(try tab.stored(:local, "colony"))?.colony
 }
