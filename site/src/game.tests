@@ -1,4 +1,4 @@
-import test_tabs { BrowserTab, css, open_tab, role, wait }
+import test_tabs { BrowserTab, css, open_blank_tab, open_tab, role, wait }
 import ./rules/playing
 import ./rules/seasons
 import ./rules/luck { Luck }
@@ -69,6 +69,32 @@ test "a move in another window undoes nothing that this one has shown" {
   other.click("Toss a pebble to the Lifebuoy")
   expect first.texts(role(:timer)) == seen and other.texts(role(:timer)) == seen
   expect seen == ["22 cm wave in 15 s"] and first.texts(css("#pebbles")) == ["9"]
+}
+
+type Leaving = pausing | opening_help | losing_focus
+
+test "whenever and however a tab is left, the next one shows all that it does" {
+  set_time_limit(120s)
+  var busy = Colony(3)
+  playing.run(edit busy, waves.crest_tick - 3 * second)
+  first = open_with(busy)
+  first.click("Play")
+  wait(each(1500ms, 4500ms))
+  match each(Leaving.all) {
+    :pausing => first.click("Pause")
+    :opening_help => first.click("How to play")
+    :losing_focus => {
+      first.hide()
+      first.show()
+    }
+  }
+
+  wait(1s)
+  shown = css(".forecast, .tools, .cards")
+  other = open_blank_tab()
+  other.set_frame_rate(4)
+  other.visit("/")
+  expect other.texts(shown) == first.texts(shown)
 }
 
 fn saved_in(tab: BrowserTab) -> Colony? {
