@@ -19,7 +19,7 @@ P pauses, F speeds up and ? explains. The buttons on the pairs' cards make the s
 
 A year is eight waves, and takes under three minutes. Each pair then comes back wave-shy, suspicious,
 brazen or smug, according to its luck. The waves grow until the fifth year. The colony is saved in
-the browser, and plays in one tab at a time.
+the browser, and plays in one tab at a time. It pauses when you leave its tab or window.
 
 ## The rules it keeps
 

@@ -51,10 +51,11 @@ fn save() {
   }
 }
 
-task save_on_leaving {
+// The player may be going to another tab, which can only carry on from what's saved.
+task pause_on_leaving {
   loop {
-    await Window.wait_for(["pagehide", "blur"])
-    if @is_playing { save() }
+    await Window.wait_for(["pagehide", "blur", "visibilitychange"])
+    pause()
   }
 }
 
