@@ -66,3 +66,12 @@ test "the dashed line lies where the ground is as high as the next wave" {
   (at_22_cm, at_23_cm) = (color_at(tab, 759.0, 580.0), color_at(tab, 759.0, 590.0))
   expect at_22_cm.b > at_22_cm.r and at_23_cm.r > at_23_cm.b
 }
+
+test "a pebble can be left on the shore with only a keyboard" {
+  tab = open_with(sleeping_colony(now: 1))
+  tab.press_in("How to play", "tab")
+  tab.press("enter")
+  expect tab.texts(css("#pebbles")) == ["9"]
+  tab.press("3")
+  expect tab.is_visible("Left on the shore by you")
+}
