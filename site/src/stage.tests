@@ -1,5 +1,6 @@
 import test_tabs { css, open_tab, wait }
-import ./visiting { color_at, hex_at, open_with, sleeping_colony }
+import ./aiming { Tool }
+import ./visiting { click_at, color_at, hex_at, open_with, sleeping_colony }
 
 with test_tabs
 
@@ -74,4 +75,25 @@ test "a pebble can be left on the shore with only a keyboard" {
   expect tab.texts(css("#pebbles")) == ["9"]
   tab.press("3")
   expect tab.is_visible("Left on the shore by you")
+}
+
+test "each tool does from the keyboard just what it does from the mouse" {
+  set_time_limit(120s)
+  tab = open_with(sleeping_colony(now: 1))
+  tab.press("{Int(each(Tool.all)) + 1}")
+  shown = css(".tools, .notebook")
+  (untouched, before) = (tab.stored(:local, "colony"), tab.texts(shown))
+
+  // The keys' aim starts at (600, 560), and goes to the Gift Shop.
+  tab.press_in("How to play", "tab")
+  for key in ["shift+left", "shift+left", "right", "shift+down", "shift+down", "up"] {
+    tab.press(key)
+  }
+
+  tab.press("space")
+  by_keys = tab.texts(shown)
+
+  tab.store(:local, "colony", untouched)
+  click_at(tab, 510.0, 650.0)
+  expect by_keys != before and tab.texts(shown) == by_keys
 }
