@@ -15,7 +15,8 @@ It's written in Stet, whose pages are experimental. It has been tried only in Ch
 - **Fish (2).** Click a penguin. A fed guard stays awake, warms its eggs and can catch a thief.
 - **Follow (3).** Click a pebble to prize it, and read everywhere that it has been. The penguins will want it too.
 
-P pauses, F speeds up and ? explains. The buttons on the pairs' cards make the same deliveries from a keyboard.
+P pauses, F speeds up and ? explains. Without a mouse, Tab to the picture, aim with the arrows (faster
+with Shift) and press Enter. The buttons on the pairs' cards deliver pebbles and fish too.
 
 A year is eight waves, and takes under three minutes. Each pair then comes back wave-shy, suspicious,
 brazen or smug, according to its luck. The waves grow until the fifth year. The colony is saved in

@@ -54,6 +54,10 @@ pub view HelpDialog() {
         <strong>"Mind the neighbors. "</strong>
         "The pale wedge is what a guard can see. Thieves whistle and wait for it to swing away, or for a starving guard to doze off. An owner who turns in time gives chase, and bears a grudge until the end of the next year."
       </p>
+      <p>
+        <strong>"No mouse? "</strong>
+        "Tab to the picture, aim with the arrow keys and press Enter. Hold Shift to aim faster."
+      </p>
       <shortcuts.Sheet commands={commands}/>
     </div>
   </dialog.Dialog>

@@ -1,4 +1,5 @@
 .stage { position: relative; grid-column: 1; }
+.picture { border-radius: 14px; }
 
 canvas {
   display: block;

@@ -14,8 +14,16 @@ import ./toolbelt
 // A hidden tab gets no frames, and the colony mustn't leap ahead when it's shown again.
 const longest_frame_ms = 250.0
 
+// An arrow's step is short enough to stop on each of a nest's pebbles. Shift takes the long one.
+const short_step = 10.0
+const long_step = 50.0
+
 // Where the mouse is resting, in the picture's units.
 var hovered: Point? = none
+
+// Where the arrow keys have left the crosshair, which shows in place of the mouse's aim.
+var crosshair = Point(600.0, 560.0)
+var is_aiming_by_keys = false
 
 fn place_of(event: PointerEvent) -> Point {
   Point(event.x * shore.width / event.width, event.y * shore.depth / event.height)
@@ -23,17 +31,50 @@ fn place_of(event: PointerEvent) -> Point {
 
 fn target_at(place: Point) -> Target? { aiming.aim(game.colony, toolbelt.in_hand, place) }
 
+fn use_tool_at(place: Point) { toolbelt.use_on(target_at(place) else return) }
+
+fn press(event: KeyEvent) {
+  if event.ctrl or event.alt or event.meta { return }
+  step = if event.shift { long_step } else { short_step }
+  match event.key {
+    "ArrowLeft" => move_crosshair(-step, 0.0)
+    "ArrowRight" => move_crosshair(step, 0.0)
+    "ArrowUp" => move_crosshair(0.0, -step)
+    "ArrowDown" => move_crosshair(0.0, step)
+    "Enter" | " " if @is_aiming_by_keys => if not event.repeat { use_tool_at(@crosshair) }
+    else => return
+  }
+
+  event.prevent_default()
+}
+
+fn move_crosshair(across: F64, down: F64) {
+  moved = @crosshair.plus(across, down)
+  @crosshair = Point(moved.x.clamp(0.0, shore.width), moved.y.clamp(0.0, shore.depth))
+  @is_aiming_by_keys = true
+}
+
 pub view Stage() {
   live is_new = game.colony.now == 0
 
   <div class="stage">
-    // Without a pointer, the notebook's buttons make the deliveries.
-    <div role="img" aria-label="Six penguin nests on the shore of a closed water ride">
+    <div
+      class="picture"
+      role="application"
+      tabindex="0"
+      aria-label="Six penguin nests by a closed water ride. Arrow keys aim, and Enter uses your tool."
+      on.keyup={if event.key == "Tab" { @is_aiming_by_keys = true }}
+      on.blur={@is_aiming_by_keys = false}
+      on.keydown={press(event)}
+    >
       <canvas
         role="presentation"
-        on.pointermove={@hovered = place_of(event)}
+        on.pointermove={
+          @hovered = place_of(event)
+          @is_aiming_by_keys = false
+        }
         on.pointerleave={@hovered = none}
-        on.click={toolbelt.use_on(target_at(place_of(event)) else return)}
+        on.click={use_tool_at(place_of(event))}
         on.mount={await animate(element)}
       ></canvas>
     </div>
@@ -92,9 +133,12 @@ fn draw(canvas: HTMLCanvasElement, pen: CanvasRenderingContext2D, time: F64) {
   lettering = if canvas.client_width < 600 { 27.0 } else { 16.0 }
   if notebook.section == :prize { markings.draw_trail(pen, game.colony, lettering) }
   markings.draw_labels(pen, game.colony, lettering)
-  if @hovered is some(place) and target_at(place) is some(target) {
+  aim = if @is_aiming_by_keys { some(@crosshair) } else { @hovered }
+  if aim is some(place) and target_at(place) is some(target) {
     markings.draw_aim(pen, game.colony, target, lettering)
   }
+
+  if @is_aiming_by_keys { markings.draw_crosshair(pen, @crosshair) }
 }
 
 // Gives the canvas a pixel for each of the screen's, and returns how many make a picture unit.

@@ -97,3 +97,16 @@ test "each tool does from the keyboard just what it does from the mouse" {
   click_at(tab, 510.0, 650.0)
   expect by_keys != before and tab.texts(shown) == by_keys
 }
+
+test "the crosshair shows only while the keys are aiming, and Space spends nothing without it" {
+  tab = open_with(sleeping_colony(now: 1))
+  click_at(tab, 300.0, 100.0)
+  tab.press("space")
+  expect tab.texts(css("#pebbles")) == ["10"] and hex_at(tab, 600.0, 560.0) != "#1d2b3a"
+  tab.press("shift+up")
+  wait(500ms)
+  expect hex_at(tab, 600.0, 510.0) == "#1d2b3a"
+  tab.press("tab")
+  wait(500ms)
+  expect hex_at(tab, 600.0, 510.0) != "#1d2b3a"
+}

@@ -47,6 +47,12 @@ pub fn draw_aim(pen: Pen, colony: Colony, target: Target, size: F64) {
   }
 }
 
+pub fn draw_crosshair(pen: Pen, at: Point) {
+  cross = "M{at.x - 9.0} {at.y}h18m-9-9v18"
+  paint.line(pen, cross, "#fff", 7.0)
+  paint.line(pen, cross, ink, 3.5)
+}
+
 fn draw_named(pen: Pen, name: Str, at: Point, radius: F64, size: F64) {
   ring(pen, at, radius, radius, gold, 3.5)
   draw_tag(pen, name, at.plus(0.0, -radius - size), size, ink)
