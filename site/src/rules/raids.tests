@@ -52,6 +52,17 @@ test "a thief backs off if the guard turns while it's creeping up" {
   expect colony.penguin(:juno).job is :stroll(_)
 }
 
+test "a thief that found a nest bare stops believing it unwatched, once it looks up" {
+  var colony = stakeout(:right)
+  while colony.penguin(:juno).job is not :tug(_) { run(edit colony, 1) }
+  for id in colony.pebbles.at(:nest(:gift_shop)) { colony.move(id, :pool) }
+  colony.penguin(:duchess).gaze.facing = :left
+  run(edit colony, tug_time + 1)
+  (juno, duchess) = (colony.penguin(:juno), colony.penguin(:duchess))
+  expect juno.gaze.sees(duchess.gaze.at) and duchess.gaze.sees(juno.gaze.at)
+  expect juno.mind.unwatched is none
+}
+
 test "the owner who saw a theft holds a grudge, and her sleeping partner doesn't" {
   colony = caught_in_the_act(full)
   expect Bird.all.filter(bird => colony.penguin(bird).mind.grudges_against(:juno) > 0) == [:duchess]
