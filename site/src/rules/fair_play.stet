@@ -83,12 +83,12 @@ pub spec fn steals_on_belief(before: Colony, after: Colony, actor: Bird) -> Bool
   }
 }
 
-// The actor only comes to believe a nest unwatched if, from where it now stands, it can see the
-// nest and meets no owner's eye. It may have shut its own eyes since, to start tugging.
+// The actor only believes a nest unwatched if, from where it now stands, it can see the nest and
+// meets no owner's eye. It may then shut its eyes to tug, and keep the belief while they stay shut.
 pub spec fn believes_own_eyes(before: Colony, after: Colony, actor: Bird) -> Bool {
   (was, now) = (before.penguin(actor), after.penguin(actor))
   own = Gaze { ..now.gaze, is_open: was.gaze.is_open }
-  if now.mind.unwatched is some(home) and was.mind.unwatched != home {
+  if now.mind.unwatched is some(home) and (was.gaze.is_open or was.mind.unwatched != home) {
     own.sees(home.center()) and every owner: Bird {
       eye = before.penguin(owner).gaze
       not (owner != actor and owner.home == home and own.sees(eye.at) and eye.sees(own.at))

@@ -27,7 +27,7 @@ pub fn glance(edit colony: Colony, thief: Bird, home: Home) -> Bool {
 
 // Returns none, and changes nothing, if the thief doesn't dare or the nest is bare.
 pub fn steal(edit colony: Colony, thief: Bird, home: Home) -> Theft? {
-  proved require is_clock_ahead(colony)
+  proved require is_clock_ahead(colony) and not colony.penguin(thief).gaze.is_open
   claim (result is not none)
     == (thief.home != home
       and old colony.penguin(thief).mind.unwatched == home
