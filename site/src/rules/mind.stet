@@ -38,7 +38,7 @@ pub fn Mind.look(edit self, own: Gaze, home: Home, owners: [Gaze]) {
   @unwatched = if own.sees(home.center()) and not meets_an_eye { home } else { none }
 }
 
-// A belief is good for one visit, so the next needs a fresh look.
+// After this, it takes a fresh look to believe a nest unwatched.
 pub fn Mind.drop_belief(edit self) {
   claim @unwatched is none and identical(@grudges, old @grudges)
 

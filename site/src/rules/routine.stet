@@ -27,6 +27,9 @@ pub fn act(edit colony: Colony, bird: Bird, edit rng: Rng) {
   claim is_fair_turn(old colony, colony, bird)
   claim is_calm(old colony, colony)
 
+  // With its eyes open, a penguin goes only by what it sees in this turn.
+  if colony.penguin(bird).gaze.is_open { colony.penguin(bird).mind.drop_belief() }
+
   match colony.penguin(bird).job {
     :guard(turns_at) => keep_watch(edit colony, bird, turns_at, edit rng)
     :doze => {}
