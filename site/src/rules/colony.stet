@@ -211,6 +211,7 @@ pub fn Colony.dredge(edit self, count: Size) {
   claim identical(self, Colony { ..old self, pebbles: @pebbles })
   claim fills_no_beak(old @pebbles, @pebbles)
   claim every home: Home { @rim(home) == old @rim(home) }
+  claim every home: Home { pebbles.spills_none(old @pebbles, @pebbles, home) }
 
   for id in @from_pool(count) { @move(id, :bucket) }
 }
@@ -222,6 +223,7 @@ pub fn Colony.wash_up(edit self, count: Size, highest: Int, edit rng: Rng) {
   claim identical(self, Colony { ..old self, pebbles: @pebbles })
   claim fills_no_beak(old @pebbles, @pebbles)
   claim every home: Home { @rim(home) == old @rim(home) }
+  claim every home: Home { pebbles.spills_none(old @pebbles, @pebbles, home) }
 
   washed_up = @from_pool(count)
   for done, id in washed_up {

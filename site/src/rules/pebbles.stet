@@ -121,6 +121,16 @@ pub spec fn fills_no_beak(before: Pebbles, after: Pebbles) -> Bool {
   }
 }
 
+// No pebble has left this nest, except in a beak.
+pub spec fn spills_none(before: Pebbles, after: Pebbles, home: Home) -> Bool {
+  keeps_histories(before, after) and every id in 0..pebble_count {
+    history = after.all[id].history
+    every i in before.all[id].history.size..history.size {
+      history[i - 1].place != :nest(home) or history[i].place is :beak(_)
+    }
+  }
+}
+
 // Steals a pebble, which is the one step that `move` can't make.
 pub fn Pebbles.snatch(edit self, id: PebbleId, thief: Bird, now: Tick) {
   require @all[id].can_move(:beak(thief), now)

@@ -29,6 +29,7 @@ pub fn act(edit colony: Colony, bird: Bird, edit rng: Rng) {
 
   // With its eyes open, a penguin goes only by what it sees in this turn.
   if colony.penguin(bird).gaze.is_open { colony.penguin(bird).mind.drop_belief() }
+  prove is_sound(colony)
 
   match colony.penguin(bird).job {
     :guard(turns_at) => keep_watch(edit colony, bird, turns_at, edit rng)

@@ -3,7 +3,7 @@ import random { Rng }
 import ./brood { Brood }
 import ./cast { Bird, Home }
 import ./colony { Colony, Pair, is_later_by, spring_bucket, most_fish, nest_base }
-import ./dryness { is_fair_weather, is_soaked, stays_dry }
+import ./dryness { is_dry_spell, is_fair_wave, is_fair_weather, stays_dry }
 import ./fair_play { are_fair_turns, are_still, is_fair_play, is_quiet }
 import ./luck { Luck }
 import ./pebbles { fills_no_beak, keeps_histories }
@@ -37,6 +37,7 @@ pub fn tick(edit colony: Colony) {
 
   for turn, bird in Bird.all {
     invariant are_fair_turns(old colony, colony, turn)
+    invariant is_dry_spell(old colony, colony)
 
     routine.act(edit colony, bird, edit rng)
   }
@@ -50,14 +51,10 @@ fn end_tick(edit colony: Colony, edit rng: Rng) {
   claim is_sound(colony)
   claim is_quiet(old colony, colony) and are_still(old colony, colony)
   claim is_later_by(old colony, colony, 0)
-  claim every home: Home {
-    (was, now) = (old colony.pair(home).brood, colony.pair(home).brood)
-    if waves.phase(colony.now) == waves.crest_tick
-        and colony.rim(home) <= colony.program()[waves.cycle(colony.now)] {
-      is_soaked(was, now, colony.now)
-    } else {
-      stays_dry(was, now)
-    }
+  claim if waves.phase(colony.now) == waves.crest_tick {
+    is_fair_wave(old colony, colony, colony.program()[waves.cycle(colony.now)])
+  } else {
+    is_dry_spell(old colony, colony)
   }
 
   if colony.now % second == 0 { incubate(edit colony) }
