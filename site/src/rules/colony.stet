@@ -60,6 +60,7 @@ pub data Colony is Json {
 
 pub fn Colony.new(seed: Int) -> Colony {
   claim is_sound(result)
+  claim every bird: Bird { is_newcomer(result.penguin(bird), bird) }
 
   var rng = random.new(seed)
   var colony = move_in(seed, edit rng)
@@ -72,6 +73,7 @@ pub fn Colony.new(seed: Int) -> Colony {
 // The penguins arrive, with every pebble still in the pool.
 fn move_in(seed: Int, edit rng: Rng) -> Colony {
   claim is_sound(result)
+  claim every bird: Bird { is_newcomer(result.penguin(bird), bird) }
 
   var penguins = List<Penguin>()
   for arrived, bird in Bird.all {
@@ -89,6 +91,7 @@ spec fn is_newcomer(me: Penguin, bird: Bird) -> Bool {
     and me.gaze.is_open
     and me.job_since == 0
     and me.fed_at is none
+    and me.mind.unwatched is none
     and me.mind.grudges.is_empty()
 }
 

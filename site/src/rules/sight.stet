@@ -37,8 +37,11 @@ pub fn Gaze.sees(self, spot: Point) -> Bool {
 }
 
 test "a penguin sees only what's in the wedge ahead of it" {
-  gaze = Gaze { at: Point(500.0, 500.0), facing: :left }
-  expect gaze.sees(Point(330.0, 500.0)) and not gaze.sees(Point(329.0, 500.0))
-  expect gaze.sees(Point(400.0, 539.0)) and not gaze.sees(Point(400.0, 540.0))
-  expect not gaze.sees(Point(510.0, 500.0))
+  gaze = Gaze { at: Point(500.0, 500.0), facing: each(Side.all) }
+  (ahead, aside) = (gaze.facing.sign, each(-1.0, 1.0))
+  expect gaze.sees(gaze.at.plus(ahead * 170.0, 0.0))
+  expect not gaze.sees(gaze.at.plus(ahead * 171.0, 0.0))
+  expect gaze.sees(gaze.at.plus(ahead * 100.0, aside * 39.0))
+  expect not gaze.sees(gaze.at.plus(ahead * 100.0, aside * 40.0))
+  expect not gaze.sees(gaze.at.plus(ahead * -10.0, 0.0))
 }

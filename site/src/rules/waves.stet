@@ -49,6 +49,13 @@ pub fn program(seed: Int, year_number: Int) -> List<Int> {
 }
 
 pub fn seconds_to_crest(now: Tick) -> Int {
+  // The next crest comes in the last of these seconds.
+  claim every ticks in 1..=cycle_ticks {
+    if (now + ticks) % cycle_ticks == crest_tick {
+      (result - 1) * second < ticks <= result * second
+    }
+  }
+
   ((crest_tick - 1 - phase(now)).floor_mod(cycle_ticks) + 1).ceil_div(second)
 }
 

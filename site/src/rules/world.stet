@@ -26,6 +26,7 @@ pub type World { pub readonly colony: Colony }
 pub fn World.new(seed: Int) -> World { World { colony: Colony(seed) } }
 
 pub fn World.resume(take saved: Colony) -> World? {
+  claim (result is not none) == soundness.can_resume(saved)
   claim if result is some(world) { identical(world.colony, saved) }
 
   if soundness.can_resume(saved) { World { colony: saved } } else { none }
