@@ -9,6 +9,18 @@ machine. You have a bucket of pebbles, a few fish and twelve eggs to keep dry.
 
 It's written in Stet, whose pages are experimental. It has been tried only in Chromium.
 
+## Questions for the owner
+
+- **Should pebbles that are tossed during one pause pile up in that order?** They pile up by their
+  numbers, so a prize that you bury under two more may be on top, and be the one that's washed out.
+  Keeping the order needs a new field in the save.
+- **How long should a colony last?** Histories are never trimmed, so a save grows by about 13 KB a
+  year, and fills the browser's 5 MB near year 390. The game then plays on, and says that it can't save.
+- **Should winter call off a raid?** Every penguin resumes its job in spring, so a thief may finish a
+  theft on a look that it took the year before.
+- **Does a save that's been edited by hand matter?** One can pass the checks below and still have a
+  thief tugging from across the beach, or both partners asleep until they're fed.
+
 ## How to play
 
 - **Pebbles (1).** Click a nest to raise it 2 cm. Its label says how many more it needs for the next wave.
@@ -30,7 +42,11 @@ colony before and after. So the proofs hold however a change is made, even by as
 
 - Checked by the compiler: the page makes or loads a World only as it opens, when another tab saves,
   or on starting over. It's proved to ask before starting over.
-- Only tested: that `game.stet` never goes back to an earlier copy of its World, and saves the colony that it holds.
+- Checked on every save, except on starting over: the colony carries on from the saved one, with no
+  time, move or meal undone. A tab that's behind pauses and takes up the saved colony. The choice of
+  prize isn't compared, and two saves within a few milliseconds can still cross.
+- Only tested: that `game.stet` never shows an earlier copy of its World, and that a tab that's paused
+  or left has saved all that it shows.
 
 **Every pebble has exactly one location and an unbroken history** (`pebbles.stet`).
 A pebble's location is the last entry of its history, and nothing else records who has it.
@@ -41,27 +57,30 @@ A pebble's location is the last entry of its history, and nothing else records w
 
 **A penguin steals only when it believes no owner is watching** (`fair_play.stet`, `theft.stet`).
 
-- Proved: a pebble goes from a nest to a beak only in the thief's own turn, and only from a neighbor's
-  nest that it already believed unwatched. That uses the belief up. A penguin comes by the belief only
-  when it can see the nest, and sees no owner who can see it. A look that finds this does leave the
-  belief, and an attempt with it succeeds if the neighbor's nest has a pebble.
-- Only tested: that thieves do make attempts, and that the look is one second old when the pebble comes
-  loose. That second, and owners who come up from behind, are how thieves get caught.
+- Proved: a penguin gets a pebble out of a nest only in its own beak and its own turn, and only from a
+  neighbor's nest that it already believed unwatched. That uses the belief up. A penguin comes by the
+  belief only when it can see the nest, and sees no owner who can see it. Unless its eyes are shut, it
+  has to see that again at every turn. A look that finds this does leave the belief, and an attempt
+  with it succeeds if the neighbor's nest has a pebble.
+- Only tested: that thieves do make attempts, and that their eyes are shut for just one second before the
+  pebble comes loose. That second, and owners who come up from behind, are how thieves get caught.
 
 **It holds grudges only for thefts it saw** (`fair_play.stet`, `theft.stet`, `sight.stet`).
 
 - Proved: a penguin gains a grudge only as a pebble goes from its own nest to the thief's beak, with
   its own eyes on the thief. That theft stays in the pebble's history. A successful attempt gives one
   grudge to each owner who could see it, and only winter ends one. Nobody sees with their eyes shut or behind their back.
-- Only tested: how far and how wide a penguin sees, and that a new colony has no beliefs or grudges.
+  A new colony has no beliefs or grudges.
+- Only tested: how far and how wide a penguin sees.
 
 **A nest stays dry whenever its rim stands above the wave** (`dryness.stet`, `surf.stet`, `brood.stet`).
 
 - Proved: a rim is the ground's height plus 2 cm for each pebble. Each wave breaks at its crest, as high
   as it was forecast. A nest with a higher rim stays dry and keeps its young, its warmth and its height.
   Every other nest is soaked, and loses one of its young at most. Nothing else wets, chills or thins a
-  brood, and only a new year replaces one.
-- Only tested: that the page shows that forecast, and counts down to the crest.
+  brood, and only a new year replaces one. Only a theft, a soaking or winter lowers a nest. The
+  countdown gives the seconds to the next crest.
+- Only tested: that the page shows that forecast and that countdown.
 
 **A save is loaded only if its parts agree** (`soundness.stet`). No move, job, meal, shift, soaking or
 diary entry is in the future. Each beak and each pair of eyes fits its penguin's job, each grudge is an
@@ -69,10 +88,11 @@ owner's for a theft on record, and one of each pair is on duty at its own nest.
 
 - Checked on every load: all that, and that the clock, the pairs' counts and the positions aren't
   absurdly large. A save that fails is set aside, and the page says so and starts a new colony.
-- Proved: the parts of a new colony agree, and play keeps them so. A carrier always has a pebble to put down.
+- Proved: the parts of a new colony agree, and play keeps them so. A colony that passes the checks is
+  resumed as it was. A carrier always has a pebble to put down.
 - Only tested: that play stays within those sizes, that a save reads back as it was written, and that nothing else panics.
-- Not checked: that a save whose parts agree came from real play. Its beliefs, and which owner saw a
-  theft, are taken on trust, and the proofs hold from there on.
+- Not checked: that a save whose parts agree came from real play. The belief of a thief that's already
+  tugging, and which owner saw a theft, are taken on trust, and the proofs hold from there on.
 
 It's also proved that each winter adds the year's tally to a pair's memories and that none is ever
 lost, and that a toss at a nest raises just that nest, unless the bucket is empty or the year is over.
@@ -87,7 +107,6 @@ draws are only tested. The sounds are run in a test, but nothing checks how they
 - Winter knocks each nest down to five pebbles at most. The rest roll into the pool, to come up again later.
 - A save whose parts disagree isn't mended, since nothing says which part is right. At the next save,
   its text is kept in the browser's storage as `colony.unread`.
-- Histories are never trimmed, so a save grows with every year that's played.
 
 ## The code
 

@@ -57,6 +57,7 @@ pub fn Pebbles.new() -> Pebbles {
 pub fn Pebbles.count(self, place: Place) -> Size { @all.count(pebble => pebble.place() == place) }
 
 // The pebbles in a place, in the order that they came. In a nest, that's from the bottom up.
+// Those that came in the same tick go by their numbers.
 pub fn Pebbles.at(self, place: Place) -> List<PebbleId> {
   claim every id in result { @all[id].place() == place }
   claim result.size == @count(place) and are_different(result)
