@@ -2,6 +2,7 @@ import test_tabs { BrowserTab, css, open_blank_tab, open_tab, role, wait }
 import ./rules/playing
 import ./rules/seasons
 import ./rules/luck { Luck }
+import ./rules/pebbles { PebbleId }
 import ./rules/shore { Point }
 import ./visiting { open_with, sleeping_colony }
 import ./rules/keeper
@@ -253,4 +254,39 @@ test "a colony that was started while storage was full is saved once there's roo
   tab.click("Toss a pebble to the Lifebuoy")
   tab.reload()
   expect tab.is_visible("Year 1") and tab.texts(css("#pebbles")) == ["9"]
+}
+
+fn saved_pile(tab: BrowserTab) -> List<PebbleId>? {
+  saved_in(tab).map(saved => saved.pebbles.at(:nest(:splash_zone)))
+}
+
+test "a pile keeps its order through reloads and changes of tab" {
+  set_time_limit(120s)
+  var paused = Colony(11)
+  playing.run(edit paused, 3359)
+  paused.prized = 9
+  first = open_with(paused)
+  other = open_tab("/")
+  other.set_frame_rate(4)
+  for tab in [first, other, first] {
+    tab.click("Toss a pebble to the Splash Zone")
+    tab.reload()
+  }
+
+  expect saved_pile(first) == [25, 26, 27, 28, 44, 51, 9, 0, 1]
+  other.click("Play")
+  wait(500ms)
+  other.click("Pause")
+  expect saved_pile(other) == [25, 26, 27, 28, 44, 51, 9, 0]
+}
+
+// The first release saved this, after pebbles 9, 0 and 1 were tossed in a new Colony(11).
+const three_tosses: Str = embed "old_saves/three_tosses.json"
+
+test "an old save opens with its piles as they were, and the next pebble goes on top" {
+  tab = open_tab("/")
+  tab.store(:local, "colony", three_tosses)
+  tab.reload()
+  tab.click("Toss a pebble to the Splash Zone")
+  expect saved_pile(tab) == [0, 1, 9, 25, 26, 27, 28, 29, 2]
 }

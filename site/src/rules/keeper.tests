@@ -1,3 +1,6 @@
+import ./playing { run }
+import ./seasons
+
 test "a new colony has five pebbles to a nest, ten on the shore and ten in the bucket" (seed: Int) {
   colony = Colony(seed)
   expect Home.all.map(home => colony.rim(home)) == [34, 24, 40, 22, 37, 28]
@@ -29,4 +32,37 @@ test "a fish wakes a dozing guard, who won't take a second" {
   expect colony.penguin(:pip).gaze.is_open
   expect give_fish(edit colony, :pip) fails Refusal.not_hungry(:pip)
   expect colony.fish == 5
+}
+
+fn bury_prize(edit colony: Colony) {
+  colony.prized = 9
+  for _ in 0..3 { give_pebble(edit colony, :splash_zone) }
+}
+
+test "the backwash takes the last pebble of a pause, and not the prize under it" {
+  var colony = Colony(11)
+  run(edit colony, 3359)
+  bury_prize(edit colony)
+  expect colony.pebbles.at(:nest(:splash_zone)) == [25, 26, 27, 28, 44, 51, 9, 0, 1]
+  expect colony.rim(:splash_zone) == 30 and colony.next_wave() == 31
+  run(edit colony, 1)
+  expect colony.pebbles.all[1].place() is :shore(_) and colony.has_prize(:splash_zone)
+}
+
+test "pebbles that are tossed before the first Play lie on the nest's first five" {
+  var colony = Colony(11)
+  bury_prize(edit colony)
+  expect colony.pebbles.at(:nest(:splash_zone)) == [25, 26, 27, 28, 29, 9, 0, 1]
+}
+
+test "of three pebbles from one pause, winter keeps the one that was tossed first" {
+  var colony = Colony(11)
+  colony.move(29, :pool)
+  for id in 2..9 { colony.move(id, :nest(:turnstile)) }
+  colony.now = waves.year_ticks - 2
+  bury_prize(edit colony)
+  run(edit colony, 1)
+  seasons.begin_year(edit colony)
+  expect colony.pebbles.at(:nest(:splash_zone)) == [25, 26, 27, 28, 9]
+  expect colony.pebbles.all[0].place() is :pool and colony.pebbles.all[1].place() is :pool
 }
