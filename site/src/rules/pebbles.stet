@@ -47,6 +47,8 @@ pub fn Pebble.can_move(self, to: Place, now: Tick) -> Bool {
 // No pebble is ever made or lost.
 pub type Pebbles { pub readonly all: List<Pebble> }
   claim @all.size == pebble_count
+  // Of two pebbles in a nest, the one that came later lies above the other.
+  claim every method { keeps_piles(old self, self) }
 
 pub Pebbles is Json
 
@@ -61,6 +63,9 @@ pub fn Pebbles.count(self, place: Place) -> Size { @all.count(pebble => pebble.p
 pub fn Pebbles.at(self, place: Place) -> List<PebbleId> {
   claim every id in result { @all[id].place() == place }
   claim result.size == @count(place) and are_different(result)
+  claim every upper in 0..result.size {
+    every lower in 0..upper { lies_under(self, result[lower], result[upper]) }
+  }
 
   var found = List<PebbleId>()
   for id in 0..pebble_count {
@@ -69,7 +74,27 @@ pub fn Pebbles.at(self, place: Place) -> List<PebbleId> {
     if @all[id].place() == place { found.push(id) }
   }
 
-  found.sorted_by(id => @all[id].latest().since)
+  found.sorted_by(id => (@all[id].latest().since, id))
+}
+
+spec fn lies_under(pebbles: Pebbles, lower: PebbleId, upper: PebbleId) -> Bool {
+  (pebbles.all[lower].latest().since, lower) < (pebbles.all[upper].latest().since, upper)
+}
+
+// A pebble that stays in a nest lies under all that come, and as it did among the others that stay.
+pub spec fn keeps_piles(before: Pebbles, after: Pebbles) -> Bool {
+  every id in 0..pebble_count {
+    place = after.all[id].place()
+    every other in 0..pebble_count {
+      if place is :nest(_) and after.all[other].place() == place and not has_moved(before, after, id) {
+        lies_under(after, id, other) == (has_moved(before, after, other) or lies_under(before, id, other))
+      }
+    }
+  }
+}
+
+spec fn has_moved(before: Pebbles, after: Pebbles, id: PebbleId) -> Bool {
+  after.all[id].history.size > before.all[id].history.size
 }
 
 pub spec fn are_different(ids: [PebbleId]) -> Bool {

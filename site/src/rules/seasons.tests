@@ -1,4 +1,5 @@
 import json
+import ./keeper
 import ./pebbles { PebbleId }
 import ./penguin { Penguin }
 import ./sight { Side }
@@ -162,4 +163,38 @@ test "in real play, the grudges are for just those thefts that their holders saw
   }
 
   expect seen > 0 and unseen > 0
+}
+
+test "in real play, pebbles come to the top of a pile, and only the prize leaves from under others" {
+  seed = each(0..3)
+  var colony = Colony(seed), rng = random.new(seed)
+  for _ in 0..waves.year_ticks + waves.cycle_ticks {
+    // The keeper sometimes tosses a few at once, most often just as a penguin has brought one.
+    for home in Home.all {
+      top = colony.pebbles.at(:nest(home)).last() else continue
+      odds = if colony.pebbles.all[top].latest().since == colony.now { 0.2 } else { 0.0001 }
+      if not rng.chance(odds) { continue }
+      for _ in 0..2 {
+        bucket = colony.pebbles.at(:bucket)
+        if bucket.is_empty() or waves.is_year_over(colony.now) { break }
+        colony.prized = bucket[rng.below(bucket.size)]
+        expect_stacking(edit colony, (edit it) => keeper.give_pebble(edit it, home))
+      }
+    }
+
+    if waves.is_year_over(colony.now) { expect_stacking(edit colony, begin_year) }
+    expect_stacking(edit colony, tick)
+  }
+}
+
+fn expect_stacking<E>(edit colony: Colony, step: fn(edit Colony) fails E) {
+  piles = Home.all.map(home => colony.pebbles.at(:nest(home)))
+  step(edit colony)
+  for home in Home.all {
+    (was, now) = (piles[Int(home)], colony.pebbles.at(:nest(home)))
+    stayed = was.filter(id => now.has(id))
+    expect now.starts_with(stayed)
+    is_prize_stolen = colony.pebbles.all[colony.prized].place() is :beak(_)
+    expect was.filter(id => not (is_prize_stolen and id == colony.prized)).starts_with(stayed)
+  }
 }
