@@ -11,9 +11,6 @@ It's written in Stet, whose pages are experimental. It has been tried only in Ch
 
 ## Questions for the owner
 
-- **Should pebbles that are tossed during one pause pile up in that order?** They pile up by their
-  numbers, so a prize that you bury under two more may be on top, and be the one that's washed out.
-  Keeping the order needs a new field in the save.
 - **How long should a colony last?** Histories are never trimmed, so a save grows by about 13 KB a
   year, and fills the browser's 5 MB near year 390. The game then plays on, and says that it can't save.
 - **Should winter call off a raid?** Every penguin resumes its job in spring, so a thief may finish a
@@ -43,8 +40,8 @@ colony before and after. So the proofs hold however a change is made, even by as
 - Checked by the compiler: the page makes or loads a World only as it opens, when another tab saves,
   or on starting over. It's proved to ask before starting over.
 - Checked on every save, except on starting over: the colony carries on from the saved one, with no
-  time, move or meal undone. A tab that's behind pauses and takes up the saved colony. The choice of
-  prize isn't compared, and two saves within a few milliseconds can still cross.
+  time, move or meal undone and no pile rearranged. A tab that's behind pauses and takes up the
+  saved colony. The choice of prize isn't compared, and two saves within a few milliseconds can still cross.
 - Only tested: that `game.stet` never shows an earlier copy of its World, and that a tab that's paused
   or left has saved all that it shows.
 
@@ -54,6 +51,16 @@ A pebble's location is the last entry of its history, and nothing else records w
 - Proved: there are always 120 pebbles. Each history starts in the pool, never goes back in time and
   takes only possible steps, so no pebble jumps from nest to nest. Play only adds to the end of a
   history, and never asks for a bad step. A beak holds one pebble at most.
+
+**Of two pebbles in a nest, the one that came later lies above the other** (`pebbles.stet`).
+That holds within one tick, whoever brought them. A save from before piles kept their order opens with
+each tick's pebbles in the order of their numbers, and whatever comes next goes on top.
+
+- Proved: a pebble that's moved to a nest lies above all that are there, no move changes the order of
+  the others, and a pile is listed in that order.
+- Only tested: that the picture draws that order, that the backwash and a thief take the top pebble
+  (though a thief digs out the prize from any depth), that winter keeps the lowest five, and that the
+  order survives a reload or a change of tab.
 
 **A penguin steals only when it believes no owner is watching** (`fair_play.stet`, `theft.stet`).
 

@@ -1,5 +1,8 @@
 import test_tabs { css, open_tab, wait }
 import ./aiming { Tool }
+import ./art/layout
+import ./rules/keeper
+import ./stones
 import ./visiting { click_at, color_at, hex_at, open_with, sleeping_colony }
 
 with test_tabs
@@ -19,6 +22,18 @@ test "each nest is drawn from its own pebbles, under a guard in its own color" {
   // The fifth pebble in the Gift Shop is number 24, a piece of sea glass.
   expect hex_at(tab, 507.0, 673.0) == "#4fc9a8"
   expect hex_at(tab, 514.0, 602.0) == "#4aa85c"
+}
+
+test "a pile is drawn in the order that its pebbles came" {
+  var colony = sleeping_colony(now: 1)
+  colony.prized = 9
+  for _ in 0..3 { keeper.give_pebble(edit colony, :splash_zone) }
+  colony.prized = 2
+  tab = open_with(colony)
+  for i, id in [9, 0, 1] {
+    at = layout.slot(:splash_zone, 5 + i)
+    expect hex_at(tab, at.x, at.y + 2.0) == stones.kind(id).color
+  }
 }
 
 test "on a phone, the page fits, a tap tosses a pebble and a scroll doesn't" {

@@ -245,12 +245,15 @@ pub fn Colony.report(edit self, take happening: Happening) {
   if @diary.size > diary_size { _ = @diary.remove(0) }
 }
 
-// Whether this is the other colony, as it was or later on, with none of its moves or meals undone.
+// Whether this is the other colony, as it was or later on, with none of its moves or meals undone
+// and none of its piles rearranged.
 pub fn Colony.carries_on(self, earlier: Colony) -> Bool {
   @seed == earlier.seed
     and @now >= earlier.now
     and (every id in 0..pebble_count {
-      @pebbles.all[id].history.starts_with(earlier.pebbles.all[id].history)
+      (was, now) = (earlier.pebbles.all[id], @pebbles.all[id])
+      now.history.starts_with(was.history)
+        and (now.history.size > was.history.size or now.layer == was.layer)
     })
     and Bird.all.all(
       bird => (@penguin(bird).fed_at else -1) >= (earlier.penguin(bird).fed_at else -1)

@@ -66,3 +66,14 @@ test "of three pebbles from one pause, winter keeps the one that was tossed firs
   expect colony.pebbles.at(:nest(:splash_zone)) == [25, 26, 27, 28, 9]
   expect colony.pebbles.all[0].place() is :pool and colony.pebbles.all[1].place() is :pool
 }
+
+test "a colony doesn't carry on one where the same pebbles were tossed in another order" {
+  var mine = Colony(11), theirs = Colony(11)
+  theirs.prized = 1
+  for _ in 0..2 {
+    give_pebble(edit mine, :splash_zone)
+    give_pebble(edit theirs, :splash_zone)
+  }
+
+  expect mine.carries_on(mine) and not mine.carries_on(theirs)
+}

@@ -28,7 +28,12 @@ pub table is_step(from: Place, to: Place) -> Bool {
 pub fn is_theft(from: Place, to: Place) -> Bool { from is :nest(_) and to is :beak(_) }
 
 // A pebble's place is the end of its history, so it can have neither two places nor none.
-pub type Pebble { pub readonly history: List<Stay> }
+pub type Pebble {
+  pub readonly history: List<Stay>,
+  // In a nest, a pebble with a higher layer came later. It's 0 anywhere else, and for a pebble that
+  // was saved without one.
+  pub readonly layer: Size = 0,
+}
   claim @history.size >= 1 and @history[0].place is :pool
   claim every i in 1..@history.size {
     is_step(@history[i - 1].place, @history[i].place) and @history[i - 1].since <= @history[i].since
@@ -59,7 +64,7 @@ pub fn Pebbles.new() -> Pebbles {
 pub fn Pebbles.count(self, place: Place) -> Size { @all.count(pebble => pebble.place() == place) }
 
 // The pebbles in a place, in the order that they came. In a nest, that's from the bottom up.
-// Those that came in the same tick go by their numbers.
+// Those with no layer that came in the same tick go by their numbers.
 pub fn Pebbles.at(self, place: Place) -> List<PebbleId> {
   claim every id in result { @all[id].place() == place }
   claim result.size == @count(place) and are_different(result)
@@ -74,20 +79,24 @@ pub fn Pebbles.at(self, place: Place) -> List<PebbleId> {
     if @all[id].place() == place { found.push(id) }
   }
 
-  found.sorted_by(id => (@all[id].latest().since, id))
+  found.sorted_by(id => (@all[id].layer, @all[id].latest().since, id))
 }
 
 spec fn lies_under(pebbles: Pebbles, lower: PebbleId, upper: PebbleId) -> Bool {
-  (pebbles.all[lower].latest().since, lower) < (pebbles.all[upper].latest().since, upper)
+  (low, high) = (pebbles.all[lower], pebbles.all[upper])
+  (low.layer, low.latest().since, lower) < (high.layer, high.latest().since, upper)
 }
 
 // A pebble that stays in a nest lies under all that come, and as it did among the others that stay.
-pub spec fn keeps_piles(before: Pebbles, after: Pebbles) -> Bool {
+spec fn keeps_piles(before: Pebbles, after: Pebbles) -> Bool {
   every id in 0..pebble_count {
     place = after.all[id].place()
     every other in 0..pebble_count {
-      if place is :nest(_) and after.all[other].place() == place and not has_moved(before, after, id) {
-        lies_under(after, id, other) == (has_moved(before, after, other) or lies_under(before, id, other))
+      if place is :nest(_)
+          and after.all[other].place() == place
+          and not has_moved(before, after, id) {
+        lies_under(after, id, other)
+          == (has_moved(before, after, other) or lies_under(before, id, other))
       }
     }
   }
@@ -113,7 +122,7 @@ pub fn Pebbles.loose(self) -> List<(PebbleId, Point)> {
   found
 }
 
-// One history has gained one stay, and nothing else has changed.
+// One history has gained one stay, and no other pebble has changed.
 pub spec fn is_one_move(before: Pebbles, after: Pebbles, id: PebbleId, stay: Stay) -> Bool {
   identical(after.all[id].history, before.all[id].history + [stay])
     and every other in 0..pebble_count {
@@ -163,6 +172,7 @@ pub fn Pebbles.snatch(edit self, id: PebbleId, thief: Bird, now: Tick) {
   proved require @all[id].can_move(:beak(thief), now)
   claim is_one_move(old self, self, id, Stay { place: :beak(thief), since: now })
 
+  @all[id].layer = 0
   @all[id].history.push(Stay { place: :beak(thief), since: now })
 }
 
@@ -171,5 +181,17 @@ pub fn Pebbles.move(edit self, id: PebbleId, to: Place, now: Tick) {
   proved require @all[id].can_move(to, now) and not is_theft(@all[id].place(), to)
   claim is_one_move(old self, self, id, Stay { place: to, since: now })
 
+  @all[id].layer = if to is :nest(home) { @top_layer(home) + 1 } else { 0 }
   @all[id].history.push(Stay { place: to, since: now })
+}
+
+fn Pebbles.top_layer(self, home: Home) -> Size {
+  claim every pebble in @all { pebble.place() != :nest(home) or pebble.layer <= result }
+
+  var top: Size = 0
+  for pebble in @all {
+    if pebble.place() == :nest(home) { top = max(top, pebble.layer) }
+  }
+
+  top
 }

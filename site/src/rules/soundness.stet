@@ -95,6 +95,7 @@ fn is_in_range(colony: Colony) -> Bool {
   colony.now <= largest_count
     and colony.pairs.all(pair => is_countable(pair.this_year) and pair.past_years.all(is_countable))
     and colony.penguins.all(bird => is_near(bird.gaze.at) and has_near_goal(bird.job))
+    and colony.pebbles.all.all(pebble => pebble.layer <= largest_count)
     and colony.pebbles.loose().all(((_, spot)) => is_near(spot))
 }
 

@@ -1,3 +1,4 @@
+import json
 import ./brood { Brood }
 import ./colony { News, Pair }
 import ./playing { run }
@@ -29,6 +30,7 @@ type Flaw =
   | end_of_time
   | countless_losses
   | countless_past_soakings
+  | countless_layers
   | distant_penguin
   | distant_goal
   | distant_pebble
@@ -57,6 +59,10 @@ fn spoil(edit colony: Colony, flaw: Flaw) {
     :end_of_time => colony.now = 1 << 56
     :countless_losses => colony.pair(:lifebuoy).this_year.robbed = 1 << 56
     :countless_past_soakings => colony.pair(:lifebuoy).past_years = [Luck { soakings: 1 << 56 }]
+    :countless_layers => {
+      text = json.encode(colony.pebbles).replace(`"layer":5`, "\"layer\":{1 << 56}")
+      colony.pebbles = json.decode<Pebbles>(text)
+    }
     :distant_penguin => colony.penguin(:otto).gaze.at = distant
     :distant_goal => colony.start(:otto, :stroll(distant))
     :distant_pebble => colony.move(0, :shore(distant))
