@@ -290,3 +290,22 @@ test "an old save opens with its piles as they were, and the next pebble goes on
   tab.click("Toss a pebble to the Splash Zone")
   expect saved_pile(tab) == [0, 1, 9, 25, 26, 27, 28, 29, 2]
 }
+
+// The first release saved this at the end of an untended Colony(12)'s first year.
+const mid_raid: Str = embed "old_saves/mid_raid.json"
+
+test "winter calls off the raids in an old save" {
+  tab = open_tab("/")
+  tab.store(:local, "colony", mid_raid)
+  tab.reload()
+  tab.set_frame_rate(4)
+  raiders = css("#doing-otto, #doing-wren")
+  expect tab.texts(raiders) == ["stealing", "scheming"]
+  tab.click("Begin year 2")
+  expect tab.texts(raiders) == ["strolling", "strolling"]
+  wait(1250ms)
+  tab.click("Pause")
+  spring = saved_in(tab) else panic("pausing saves")
+  expect spring.now >= waves.year_ticks + 60
+  expect spring.pairs.all(pair => pair.this_year == Luck {})
+}

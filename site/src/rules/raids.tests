@@ -1,4 +1,4 @@
-import ./playing { run }
+import ./playing { play_year, run }
 import ./seasons
 import ./sight { Gaze, Side }
 
@@ -92,4 +92,47 @@ test "a grudge lasts through one winter, but not through two" {
     seasons.begin_year(edit colony)
     expect colony.penguin(:duchess).mind.grudges_against(:juno) == grudges
   }
+}
+
+test "winter calls off a tug and a stakeout" {
+  var colony = Colony(12)
+  play_year(edit colony, is_tended: false)
+  expect colony.penguin(:otto).job is :tug(Plot { home: :front_seat, .. })
+  expect colony.penguin(:wren).job is :loiter(Plot { home: :splash_zone, .. })
+  seasons.begin_year(edit colony)
+  for bird in [Bird.otto, Bird.wren] {
+    expect colony.penguin(bird).job is :stroll(_)
+    expect colony.penguin(bird).gaze.is_open and colony.carried(bird) is none
+  }
+
+  expect colony.penguins.all(bird => bird.mind.unwatched is none)
+  run(edit colony, 60)
+  expect colony.pairs.all(pair => pair.this_year.stolen == 0 and pair.this_year.robbed == 0)
+}
+
+// The first release saved such a colony if it was left in a year's first second.
+test "a thief that's loaded in spring, still tugging from last year, gives up" {
+  var colony = Colony(12)
+  play_year(edit colony, is_tended: false)
+  tugging = copy colony.penguin(:otto)
+  seasons.begin_year(edit colony)
+  colony.penguin(:otto) = tugging
+  expect soundness.can_resume(colony)
+  run(edit colony, 60)
+  expect colony.penguin(:otto).job is :stroll(_) and colony.pair(:front_seat).this_year.robbed == 0
+}
+
+test "a flight and its chase carry on through winter" {
+  var colony = stakeout(:right)
+  while colony.penguin(:juno).job is not :tug(_) { run(edit colony, 1) }
+  colony.penguin(:duchess).gaze.facing = :left
+  colony.now = waves.year_ticks - 2
+  run(edit colony, 1)
+  loot = colony.carried(:juno) else panic("the theft succeeds")
+  history = copy colony.pebbles.all[loot].history
+  seasons.begin_year(edit colony)
+  expect colony.now == waves.year_ticks
+  expect colony.carried(:juno) == loot and colony.pebbles.all[loot].history == history
+  expect colony.penguin(:juno).job == :flee and colony.penguin(:duchess).job == :chase(:juno)
+  expect colony.penguin(:duchess).mind.grudges_against(:juno) == 1
 }
