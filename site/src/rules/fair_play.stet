@@ -4,6 +4,7 @@ import ./cast { Bird, Home }
 import ./colony { Colony }
 import ./mind { Grudge }
 import ./pebbles { fills_no_beak, keeps_histories, pebble_count }
+import ./penguin { Penguin }
 import ./sight { Gaze }
 import ./waves
 
@@ -34,12 +35,24 @@ pub spec fn is_quiet(before: Colony, after: Colony) -> Bool {
   }
 }
 
-// Each penguin comes back with its own belief, and its own grudges of the year just gone.
+// Each penguin comes back with no belief, and with its own grudges of the year just gone.
 pub spec fn is_fair_winter(before: Colony, after: Colony) -> Bool {
   fills_no_beak(before.pebbles, after.pebbles) and every bird: Bird {
     (was, now) = (before.penguin(bird).mind, after.penguin(bird).mind)
     recent = was.grudges.filter(grudge => grudge.theft.when >= after.now - waves.year_ticks)
-    now.unwatched == was.unwatched and identical(now.grudges, recent)
+    now.unwatched is none
+      and identical(now.grudges, recent)
+      and ends_only_a_raid(before, after, bird)
+  }
+}
+
+// A raider with no pebble yet gives up. Any other penguin keeps its job, and what's in its beak.
+spec fn ends_only_a_raid(before: Colony, after: Colony, bird: Bird) -> Bool {
+  (was, now) = (before.penguin(bird), after.penguin(bird))
+  if was.job is :approach(_) | :loiter(_) | :creep(_) | :tug(_) { return now.job is :stroll(_) }
+  identical(now, Penguin { ..was, mind: now.mind }) and every id in 0..pebble_count {
+    before.pebbles.all[id].place() != :beak(bird)
+      or identical(after.pebbles.all[id], before.pebbles.all[id])
   }
 }
 
@@ -69,7 +82,8 @@ pub spec fn moves_alone(before: Colony, after: Colony, actor: Bird) -> Bool {
 }
 
 // No pebble takes more than one step. If that's from a nest to a beak, the beak is the actor's, and
-// the nest is a neighbor's that it believed to be unwatched. That uses the belief up.
+// the nest is a neighbor's that it believed to be unwatched. That uses the belief up. The actor
+// began its tug, and so took its last look, in this same year.
 pub spec fn steals_on_belief(before: Colony, after: Colony, actor: Bird) -> Bool {
   keeps_histories(before.pebbles, after.pebbles) and every id in 0..pebble_count {
     (was, now) = (before.pebbles.all[id], after.pebbles.all[id])
@@ -79,6 +93,7 @@ pub spec fn steals_on_belief(before: Colony, after: Colony, actor: Bird) -> Bool
           and home != actor.home
           and before.penguin(actor).mind.unwatched == home
           and after.penguin(actor).mind.unwatched is none
+          and waves.year(before.penguin(actor).job_since) == waves.year(after.now)
       }
   }
 }
