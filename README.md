@@ -13,8 +13,6 @@ It's written in Stet, whose pages are experimental. It has been tried only in Ch
 
 - **How long should a colony last?** Histories are never trimmed, so a save grows by about 13 KB a
   year, and fills the browser's 5 MB near year 390. The game then plays on, and says that it can't save.
-- **Should winter call off a raid?** Every penguin resumes its job in spring, so a thief may finish a
-  theft on a look that it took the year before.
 - **Does a save that's been edited by hand matter?** One can pass the checks below and still have a
   thief tugging from across the beach, or both partners asleep until they're fed.
 
@@ -69,6 +67,9 @@ each tick's pebbles in the order of their numbers, and whatever comes next goes 
   belief only when it can see the nest, and sees no owner who can see it. Unless its eyes are shut, it
   has to see that again at every turn. A look that finds this does leave the belief, and an attempt
   with it succeeds if the neighbor's nest has a pebble.
+- Proved: a theft rests on a look that the thief took in that same year. Nobody begins a year believing
+  a nest unwatched, and a tug that began in an earlier year gets nothing. Winter sends every penguin
+  that's scheming, sneaking or stealing for a stroll. The rest keep their jobs, and what's in their beaks.
 - Only tested: that thieves do make attempts, and that their eyes are shut for just one second before the
   pebble comes loose. That second, and owners who come up from behind, are how thieves get caught.
 

@@ -213,6 +213,7 @@ pub fn Colony.dredge(edit self, count: Size) {
   claim is_sound(self)
   claim identical(self, Colony { ..old self, pebbles: @pebbles })
   claim fills_no_beak(old @pebbles, @pebbles)
+  claim pebbles.empties_no_beak(old @pebbles, @pebbles)
   claim every home: Home { @rim(home) == old @rim(home) }
   claim every home: Home { pebbles.spills_none(old @pebbles, @pebbles, home) }
 

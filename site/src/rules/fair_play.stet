@@ -3,10 +3,10 @@
 import ./cast { Bird, Home }
 import ./colony { Colony }
 import ./mind { Grudge }
-import ./pebbles { fills_no_beak, keeps_histories, pebble_count }
+import ./pebbles { empties_no_beak, fills_no_beak, keeps_histories, pebble_count }
 import ./penguin { Penguin }
 import ./sight { Gaze }
-import ./waves
+import ./waves { Tick }
 
 // Beliefs, grudges and thefts come only from a round in which each penguin takes one fair turn.
 pub spec fn is_fair_play(before: Colony, after: Colony) -> Bool {
@@ -35,25 +35,26 @@ pub spec fn is_quiet(before: Colony, after: Colony) -> Bool {
   }
 }
 
-// Each penguin comes back with no belief, and with its own grudges of the year just gone.
+// No pebble enters or leaves a beak over the winter.
 pub spec fn is_fair_winter(before: Colony, after: Colony) -> Bool {
-  fills_no_beak(before.pebbles, after.pebbles) and every bird: Bird {
-    (was, now) = (before.penguin(bird).mind, after.penguin(bird).mind)
-    recent = was.grudges.filter(grudge => grudge.theft.when >= after.now - waves.year_ticks)
-    now.unwatched is none
-      and identical(now.grudges, recent)
-      and ends_only_a_raid(before, after, bird)
-  }
+  fills_no_beak(before.pebbles, after.pebbles)
+    and empties_no_beak(before.pebbles, after.pebbles)
+    and every bird: Bird {
+      has_wintered(before.penguin(bird), after.penguin(bird), after.now)
+    }
 }
 
-// A raider with no pebble yet gives up. Any other penguin keeps its job, and what's in its beak.
-spec fn ends_only_a_raid(before: Colony, after: Colony, bird: Bird) -> Bool {
-  (was, now) = (before.penguin(bird), after.penguin(bird))
-  if was.job is :approach(_) | :loiter(_) | :creep(_) | :tug(_) { return now.job is :stroll(_) }
-  identical(now, Penguin { ..was, mind: now.mind }) and every id in 0..pebble_count {
-    before.pebbles.all[id].place() != :beak(bird)
-      or identical(after.pebbles.all[id], before.pebbles.all[id])
-  }
+// A penguin comes back with no belief, and with its own grudges of the year just gone. If it was on
+// a raid and had no pebble yet, it has given up. Otherwise it carries on.
+pub spec fn has_wintered(was: Penguin, now: Penguin, spring: Tick) -> Bool {
+  recent = was.mind.grudges.filter(grudge => grudge.theft.when >= spring - waves.year_ticks)
+  now.mind.unwatched is none
+    and identical(now.mind.grudges, recent)
+    and if was.job is :approach(_) | :loiter(_) | :creep(_) | :tug(_) {
+      now.job is :stroll(_)
+    } else {
+      identical(now, Penguin { ..was, mind: now.mind })
+    }
 }
 
 pub spec fn are_still(before: Colony, after: Colony) -> Bool {

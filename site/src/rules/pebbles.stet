@@ -156,6 +156,12 @@ pub spec fn fills_no_beak(before: Pebbles, after: Pebbles) -> Bool {
   }
 }
 
+pub spec fn empties_no_beak(before: Pebbles, after: Pebbles) -> Bool {
+  every id in 0..pebble_count {
+    before.all[id].place() is not :beak(_) or identical(after.all[id], before.all[id])
+  }
+}
+
 // No pebble has left this nest, except in a beak.
 pub spec fn spills_none(before: Pebbles, after: Pebbles, home: Home) -> Bool {
   keeps_histories(before, after) and every id in 0..pebble_count {

@@ -74,6 +74,11 @@ pub fn tug(edit colony: Colony, thief: Bird, plot: Plot) {
   claim is_fair_turn(old colony, colony, thief)
   claim is_calm(old colony, colony)
 
+  // An old save may hold a tug that winter didn't call off.
+  if waves.year(colony.penguin(thief).job_since) != waves.year(colony.now) {
+    return call_off(edit colony, thief)
+  }
+
   if colony.time_on_job(thief) < tug_time { return }
 
   deed = theft.steal(edit colony, thief, plot.home) else return give_up(edit colony, thief)
@@ -119,6 +124,12 @@ pub fn chase(edit colony: Colony, chaser: Bird, thief: Bird) {
   colony.report(:dropped(thief, chaser, pebble))
   colony.start(thief, :stroll(walking.doorstep(thief.home, :left)))
   give_up(edit colony, chaser)
+}
+
+// The penguin forgets its last look, and gives up any raid that hasn't yet got its pebble.
+pub fn call_off(edit colony: Colony, bird: Bird) {
+  colony.penguin(bird).mind.drop_belief()
+  if colony.penguin(bird).plot() is not none { give_up(edit colony, bird) }
 }
 
 fn give_up(edit colony: Colony, bird: Bird) {

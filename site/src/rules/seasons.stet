@@ -4,9 +4,10 @@ import ./brood { Brood }
 import ./cast { Bird, Home }
 import ./colony { Colony, Pair, is_later_by, spring_bucket, most_fish, nest_base }
 import ./dryness { is_dry_spell, is_fair_wave, is_fair_weather, stays_dry }
-import ./fair_play { are_fair_turns, are_still, is_fair_play, is_quiet }
+import ./fair_play { are_fair_turns, are_still, has_wintered, is_fair_play, is_quiet }
 import ./luck { Luck }
-import ./pebbles { fills_no_beak, keeps_histories }
+import ./pebbles { empties_no_beak, fills_no_beak, keeps_histories }
+import ./raids
 import ./routine
 import ./soundness { is_sound }
 import ./surf
@@ -93,8 +94,8 @@ pub fn finished_years(colony: Colony, home: Home) -> List<Luck> {
   pair.past_years + [Luck { ..pair.this_year, chicks: pair.brood.young }]
 }
 
-// Over the winter, the nests tumble down to their lowest course. Each pair comes back with two new
-// eggs, its memories, and the grudges of the year just gone.
+// Over the winter, the nests tumble down to their lowest course, and raids are called off. Each
+// pair comes back with two new eggs, its memories, and the grudges of the year just gone.
 pub fn begin_year(edit colony: Colony) {
   proved require is_sound(colony)
   claim is_sound(colony)
@@ -107,15 +108,37 @@ pub fn begin_year(edit colony: Colony) {
   start_afresh(edit colony)
   for home in Home.all {
     invariant fills_no_beak(old colony.pebbles, colony.pebbles)
+    invariant empties_no_beak(old colony.pebbles, colony.pebbles)
 
     tumble(edit colony, home)
   }
 
   colony.now += 1
-  last_spring = colony.now - waves.year_ticks
-  for edit penguin in colony.penguins { penguin.mind.forgive_before(last_spring) }
+  make_peace(edit colony)
   colony.dredge(max(spring_bucket - colony.pebbles.count(:bucket), 0))
   colony.fish = most_fish
+}
+
+// Old grudges are forgiven, and raids are called off.
+fn make_peace(edit colony: Colony) {
+  proved require is_sound(colony)
+  claim is_sound(colony)
+  claim identical(colony, Colony { ..old colony, penguins: colony.penguins })
+  claim every bird: Bird {
+    has_wintered(old colony.penguin(bird), colony.penguin(bird), colony.now)
+  }
+
+  last_spring = colony.now - waves.year_ticks
+  for done, bird in Bird.all {
+    invariant is_sound(colony)
+    invariant every other: Bird {
+      (was, now) = (old colony.penguin(other), colony.penguin(other))
+      if Int(other) < done { has_wintered(was, now, colony.now) } else { identical(now, was) }
+    }
+
+    colony.penguin(bird).mind.forgive_before(last_spring)
+    raids.call_off(edit colony, bird)
+  }
 }
 
 // Each pair adds the year to its memories, and lays a new clutch.
@@ -140,6 +163,7 @@ fn tumble(edit colony: Colony, home: Home) {
   claim is_sound(colony)
   claim identical(colony, Colony { ..old colony, pebbles: colony.pebbles })
   claim fills_no_beak(old colony.pebbles, colony.pebbles)
+  claim empties_no_beak(old colony.pebbles, colony.pebbles)
 
   for level, id in colony.pebbles.at(:nest(home)) {
     if level >= nest_base { colony.move(id, :pool) }

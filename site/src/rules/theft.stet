@@ -7,6 +7,7 @@ import ./mind { Theft }
 import ./pebbles { PebbleId, Stay, is_one_move }
 import ./penguin { Penguin }
 import ./soundness { is_clock_ahead }
+import ./waves
 
 // The thief makes up its mind about whether an owner of this nest is watching.
 pub fn glance(edit colony: Colony, thief: Bird, home: Home) -> Bool {
@@ -28,6 +29,7 @@ pub fn glance(edit colony: Colony, thief: Bird, home: Home) -> Bool {
 // Returns none, and changes nothing, if the thief doesn't dare or the nest is bare.
 pub fn steal(edit colony: Colony, thief: Bird, home: Home) -> Theft? {
   proved require is_clock_ahead(colony) and not colony.penguin(thief).gaze.is_open
+  proved require waves.year(colony.penguin(thief).job_since) == waves.year(colony.now)
   claim (result is not none)
     == (thief.home != home
       and old colony.penguin(thief).mind.unwatched == home
