@@ -1,4 +1,6 @@
-import test_tabs { css, wait }
+import test_tabs { BrowserTab, css, wait }
+import ./rules/cast { Home }
+import ./rules/keeper
 import ./visiting { click_at, hex_at, open_with, sleeping_colony }
 
 with test_tabs
@@ -6,6 +8,7 @@ with test_tabs
 const red = "#c8362b"
 const green = "#23705a"
 const blue = "#1b55b0"
+const gray = "#756f68"
 
 test "two pebbles save the Splash Zone from a wave that soaks the Front Seat" {
   tab = open_with(sleeping_colony(now: 4500))
@@ -52,4 +55,42 @@ test "the waves wait while the help is open" {
   wait(5s)
   tab.click("Close")
   expect tab.is_visible("22 cm wave in 16 s")
+}
+
+// What a nest's card says, and the color of its label in the picture.
+fn reading(tab: BrowserTab, home: Home) -> (Text, Text) {
+  (tab.texts(css("#pair-{home.name} .prospect"))[0], hex_at(tab, home.x, home.center().y + 29.5))
+}
+
+test "after the year's last wave, a nest says what that did to it, unless it's empty" {
+  set_time_limit(120s)
+
+  // This seed's second year ends with a wave of 46 cm, which crests in a second.
+  var colony = sleeping_colony(now: 18_900)
+  colony.seed = 0
+  for _ in 0..4 { keeper.give_pebble(edit colony, :gift_shop) }
+  for _ in 0..6 { keeper.give_pebble(edit colony, :turnstile) }
+  for _ in 0..2 {
+    _ = colony.pair(:splash_zone).brood.meet_wave(22, 39, 17_760)
+  }
+
+  tab = open_with(colony)
+  expect reading(tab, :gift_shop) == ("48 cm · safe", green)
+  expect reading(tab, :turnstile) == ("46 cm · needs 1", red)
+  expect reading(tab, :splash_zone) == ("22 cm · empty", gray)
+
+  // For two seconds, the picture says "Soaked!" even of an empty nest.
+  tab.click("Play")
+  wait(1500ms)
+  expect reading(tab, :splash_zone) == ("20 cm · empty", blue)
+  wait(2s)
+  expect reading(tab, :turnstile) == ("44 cm · soaked", blue)
+  expect reading(tab, :splash_zone) == ("20 cm · empty", gray)
+
+  for nest in ["Turnstile", "Turnstile", "Splash Zone"] { tab.click("Toss a pebble to the {nest}") }
+  wait(2s)
+  expect tab.is_visible("Begin year 3")
+  expect reading(tab, :gift_shop) == ("48 cm · dry", green)
+  expect reading(tab, :turnstile) == ("48 cm · soaked", blue)
+  expect reading(tab, :splash_zone) == ("22 cm · empty", gray)
 }
