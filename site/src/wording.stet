@@ -4,6 +4,7 @@ import ./rules/colony { Colony, Happening }
 import ./rules/keeper { Refusal }
 import ./rules/luck { Outlook }
 import ./rules/penguin { Job }
+import ./rules/prospects
 import ./rules/surf
 import ./rules/waves { Tick }
 import ./stones
@@ -17,10 +18,16 @@ pub fn refusal(reason: Refusal) -> Text {
   }
 }
 
-// How a nest stands against the next wave.
 pub fn prospect(colony: Colony, home: Home) -> Text {
-  short = colony.shortfall(home)
-  "{colony.rim(home)} cm · " + if short > 0 { "needs {short}" } else { "safe" }
+  word: Text = match prospects.prospect(colony, home) {
+    :empty => "empty"
+    :soaked => "soaked"
+    :dry => "dry"
+    :needs(count) => "needs {count}"
+    :safe => "safe"
+  }
+
+  "{colony.rim(home)} cm · {word}"
 }
 
 pub table activity(job: Job) -> Str {

@@ -1,0 +1,31 @@
+// How a nest stands against the waves. Its label and its card both go by this.
+import ./cast { Home }
+import ./colony { Colony }
+import ./waves { crest_tick, cycle_ticks, year_ticks }
+
+pub type Prospect = empty | soaked | dry | needs(pebbles: Int) | safe
+
+pub fn prospect(colony: Colony, home: Home) -> Prospect {
+  spec last_crest = waves.year(colony.now) * year_ticks - cycle_ticks + crest_tick
+
+  // A nest is safe only from a wave that's still to come this year, and that its rim stands above.
+  claim if result is :safe {
+    colony.now < last_crest and colony.next_wave() is some(next) and colony.rim(home) > next
+  }
+
+  claim (result is :empty) == (colony.pair(home).brood.young == 0)
+  claim if result is :soaked | :dry {
+    colony.now >= last_crest
+      and (result is :soaked) == (colony.pair(home).brood.soaked_at == last_crest)
+  }
+
+  // That many pebbles would do, and one fewer wouldn't.
+  claim if result is :needs(count) {
+    count > 0
+      and colony.next_wave() is some(next)
+      and next < colony.rim(home) + 2 * count <= next + 2
+  }
+
+  short = colony.shortfall(home)
+  if short > 0 { :needs(short) } else { :safe }
+}
