@@ -90,6 +90,14 @@ each tick's pebbles in the order of their numbers, and whatever comes next goes 
   countdown gives the seconds to the next crest.
 - Only tested: that the page shows that forecast and that countdown.
 
+**A nest is called "safe" only when a wave is still to come this year and its rim stands above that
+wave** (`prospects.stet`). Its label and card say "empty" if it has no eggs or chicks, else "soaked" or
+"dry" once the year's last wave has crested, and else "needs N" or "safe". For two seconds after each
+crest, the picture says "Soaked!" or "Dry!" instead.
+
+- Proved: which of the five words applies, and that N is the fewest pebbles that would do.
+- Only tested: that the label and the card show that word, and their colors.
+
 **A save is loaded only if its parts agree** (`soundness.stet`). No move, job, meal, shift, soaking or
 diary entry is in the future. Each beak and each pair of eyes fits its penguin's job, each grudge is an
 owner's for a theft on record, and one of each pair is on duty at its own nest.

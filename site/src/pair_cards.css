@@ -12,7 +12,10 @@ header { display: flex; align-items: center; gap: 0.5rem; }
 h2 { flex: 1; font-size: 0.95rem; }
 p { color: var(--faint); font-size: 0.78rem; line-height: 1.35; }
 
-.prospect { color: var(--aqua); font-size: 0.82rem; font-weight: 700; }
+.prospect { font-size: 0.82rem; font-weight: 700; }
+.prospect.good { color: var(--aqua); }
+.prospect.wet { color: #86a8ff; }
+.prospect.idle { color: #aaa; }
 .prospect.low, .grudges { color: var(--coral); }
 .young { color: var(--cream); }
 .outlook { text-decoration: underline dotted; cursor: help; }

@@ -4,8 +4,16 @@ import icons { Icon }
 import ./game
 import ./rules/cast { Bird, Home }
 import ./rules/penguin { full }
+import ./rules/prospects { Prospect }
 import ./toolbelt
 import ./wording
+
+table tone(prospect: Prospect) -> Literal {
+  :empty => "idle"
+  :soaked => "wet"
+  :needs(_) => "low"
+  :dry or :safe => "good"
+}
 
 pub view PairCard(home: Home) {
   live outlook = game.colony.outlook(home)
@@ -14,7 +22,7 @@ pub view PairCard(home: Home) {
   <article id="pair-{home.name}" aria-label={home.title} style.border-left-color={home.color}>
     <header>
       <h2>{home.title}</h2>
-      <span class="prospect" class.low={game.colony.shortfall(home) > 0}>
+      <span class="prospect {tone(prospects.prospect(game.colony, home))}">
         {wording.prospect(game.colony, home)}
       </span>
       <button

@@ -93,4 +93,7 @@ test "after the year's last wave, a nest says what that did to it, unless it's e
   expect reading(tab, :gift_shop) == ("48 cm · dry", green)
   expect reading(tab, :turnstile) == ("48 cm · soaked", blue)
   expect reading(tab, :splash_zone) == ("22 cm · empty", gray)
+  expect tab.texts(css(".prospect.good")) == ["48 cm · dry"]
+  expect tab.texts(css(".prospect.idle")) == ["22 cm · empty"]
+    and tab.count(css(".prospect.wet")) == 4
 }

@@ -3,6 +3,7 @@ import browser
 import ../aiming { Target }
 import ../rules/cast { Home }
 import ../rules/colony { Colony }
+import ../rules/prospects
 import ../rules/shore { Point }
 import ../rules/waves
 import ../stones
@@ -23,17 +24,22 @@ pub fn draw_labels(pen: Pen, colony: Colony, size: F64) {
   }
 }
 
-// While a wave drains away, a label says what it did. The rest of the time, it looks to the next.
+// While a wave drains away, a label says what it did. The rest of the time, it's as on the card.
 fn verdict(colony: Colony, home: Home) -> (Text, Str) {
   (good, bad, wet, empty) = ("#23705a", "#c8362b", "#1b55b0", "#756f68")
   since_crest = waves.phase(colony.now) - waves.crest_tick
   if 0 <= since_crest < 2 * waves.second {
-    was_soaked = colony.pair(home).brood.soaked_at == colony.now - since_crest
-    return if was_soaked { ("Soaked!", wet) } else { ("Dry!", good) }
+    return if prospects.was_just_soaked(colony, home) { ("Soaked!", wet) } else { ("Dry!", good) }
   }
 
-  color = if colony.shortfall(home) > 0 { bad } else { good }
-  (wording.prospect(colony, home), if colony.pair(home).brood.young == 0 { empty } else { color })
+  color = match prospects.prospect(colony, home) {
+    :empty => empty
+    :soaked => wet
+    :needs(_) => bad
+    :dry | :safe => good
+  }
+
+  (wording.prospect(colony, home), color)
 }
 
 pub fn draw_aim(pen: Pen, colony: Colony, target: Target, size: F64) {

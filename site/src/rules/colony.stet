@@ -171,11 +171,6 @@ pub fn Colony.program(self) -> List<Int> { waves.program(@seed, waves.year(@now)
 // The height of the next wave to break, or none after the year's last.
 pub fn Colony.next_wave(self) -> Int? { @program().get(waves.broken(@now)) }
 
-// How many more pebbles a nest needs, to stay dry in the next wave.
-pub fn Colony.shortfall(self, home: Home) -> Int {
-  brood.shortfall(@rim(home), @next_wave() else return 0)
-}
-
 pub fn Colony.start(edit self, bird: Bird, job: Job) { @penguins[Int(bird)].start(job, @now) }
 
 pub fn Colony.time_on_job(self, bird: Bird) -> Int { @now - @penguin(bird).job_since }

@@ -1,4 +1,5 @@
 // How a nest stands against the waves. Its label and its card both go by this.
+import ./brood
 import ./cast { Home }
 import ./colony { Colony }
 import ./waves { crest_tick, cycle_ticks, year_ticks }
@@ -26,6 +27,13 @@ pub fn prospect(colony: Colony, home: Home) -> Prospect {
       and next < colony.rim(home) + 2 * count <= next + 2
   }
 
-  short = colony.shortfall(home)
+  if colony.pair(home).brood.young == 0 { return :empty }
+  wave = colony.next_wave() else return if was_just_soaked(colony, home) { :soaked } else { :dry }
+  short = brood.shortfall(colony.rim(home), wave)
   if short > 0 { :needs(short) } else { :safe }
+}
+
+// Whether this cycle's wave has crested, and got into the nest.
+pub fn was_just_soaked(colony: Colony, home: Home) -> Bool {
+  colony.pair(home).brood.soaked_at == colony.now - waves.phase(colony.now) + crest_tick
 }
