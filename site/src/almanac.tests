@@ -1,4 +1,5 @@
-import test_tabs { css, wait }
+import test_tabs { BrowserTab, css, wait }
+import ./rules/keeper
 import ./rules/luck { Luck }
 import ./visiting { open_with, sleeping_colony }
 
@@ -46,5 +47,43 @@ test "the almanac has a row for each pair, once a year is over" {
     "Splash Zone Hopeful 1 1 3 0 0",
     "Photo Spot Hopeful 1 2 0 0 0",
     "Lifebuoy Hopeful 1 2 0 0 0",
+  ]
+}
+
+// Fast forwards from a second before the last wave to the year's end.
+fn rush_to_review(colony: Colony, width: Int, height: Int) -> BrowserTab {
+  tab = open_with(colony)
+  tab.resize(width, height)
+  tab.click("Fast forward")
+  tab.click("Play")
+  wait(2s)
+  tab
+}
+
+fn is_review_covered(tab: BrowserTab) -> Bool {
+  review = tab.bounding_box(css(".year-end"))
+  tab.bounding_boxes(css(".toast")).any(toast => toast.overlaps(review))
+}
+
+fn is_review_in_window(tab: BrowserTab, height: Int) -> Bool {
+  review = tab.bounding_box(css(".year-end"))
+  review.y >= 0.0 and review.y + review.height <= F64(height)
+}
+
+test "when the last wave costs two chicks, all of the review can be read at once" {
+  set_time_limit(120s)
+  var colony = sleeping_colony(now: 9300)
+  for (home, count) in [(Home.turnstile, 3), (Home.photo_spot, 1), (Home.lifebuoy, 6)] {
+    for _ in 0..count { keeper.give_pebble(edit colony, home) }
+  }
+
+  (width, height) = each((1366, 768), (390, 800))
+  tab = rush_to_review(colony, width, height)
+  expect tab.count(css(".toast")) == 2
+  expect not is_review_covered(tab) and is_review_in_window(tab, height)
+  tab.click("Diary")
+  expect tab.texts(css(".timeline p"))[..2] == [
+    "A shivering chick left the Splash Zone for the rescue center.",
+    "A shivering chick left the Front Seat for the rescue center.",
   ]
 }
