@@ -87,3 +87,17 @@ test "when the last wave costs two chicks, all of the review can be read at once
     "A shivering chick left the Front Seat for the rescue center.",
   ]
 }
+
+test "no toast covers the longest review, whatever the window's size and however it's scrolled" {
+  set_time_limit(120s)
+  var colony = sleeping_colony(now: 99 * 9600 + 9300)
+  for edit pair in colony.pairs { pair.this_year.soakings = 2 }
+  (width, height) = each((1366, 768), (390, 800), (320, 568), (800, 600), (1000, 500), (1920, 1080))
+  tab = rush_to_review(colony, width, height)
+  expect tab.count(css(".toast")) == 3 and not is_review_covered(tab)
+  if height >= 768 { expect is_review_in_window(tab, height) }
+  for _ in 0..3 {
+    tab.scroll_by(css(".year-end"), 0.0, 150.0)
+    expect not is_review_covered(tab)
+  }
+}
