@@ -77,3 +77,16 @@ h1, h2, p { margin: 0; }
 @media (min-width: 60rem) {
   .toasts { --toasts-inset: 4.5rem auto auto max(1.6rem, 50vw - 79dvh - 3.4rem); }
 }
+
+/* While the year's review is up, they hang from it, or stand on it when it's under the picture. */
+.year-end { anchor-name: --review; }
+
+.game:has(.year-end) .toasts {
+  position: absolute;
+  position-anchor: --review;
+  --toasts-inset: anchor(bottom) auto auto anchor(left);
+}
+
+@media (max-width: 48rem) {
+  .game:has(.year-end) .toasts { --toasts-inset: auto auto calc(anchor(top) + 0.5rem) anchor(left); }
+}

@@ -14,3 +14,9 @@ h2 { font-size: 1.3rem; }
 .review li { display: grid; align-content: start; margin: 0; padding-left: 0.5rem; border-left: 4px solid; }
 .review em { font-style: normal; font-weight: 700; }
 .review small { color: #3d5560; line-height: 1.3; }
+
+/* On a phone, the whole review fits under the picture. */
+@media (max-width: 48rem) {
+  h2:has(+ .review) { font-size: 1.1rem; }
+  .review { gap: 0.3rem 0.6rem; line-height: 1.25; }
+}

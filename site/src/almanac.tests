@@ -52,8 +52,7 @@ test "the almanac has a row for each pair, once a year is over" {
 
 // Fast forwards from a second before the last wave to the year's end.
 fn rush_to_review(colony: Colony, width: Int, height: Int) -> BrowserTab {
-  tab = open_with(colony)
-  tab.resize(width, height)
+  tab = open_with(colony, width: width, height: height)
   tab.click("Fast forward")
   tab.click("Play")
   wait(2s)

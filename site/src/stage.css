@@ -50,4 +50,6 @@ canvas {
 
 @media (max-width: 48rem) {
   .notice { position: static; translate: none; flex-wrap: wrap; width: auto; margin-top: 0.5rem; }
+  .year-end { gap: 0.4rem; padding: 0.5rem 0.7rem; font-size: 0.875rem; }
+  .year-end small { flex: 1; line-height: 1.3; }
 }

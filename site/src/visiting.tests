@@ -1,6 +1,6 @@
 // Helpers for the page tests.
 import json
-import test_tabs { BrowserTab, TestColor, css, open_tab, wait }
+import test_tabs { BrowserTab, TestColor, css, open_blank_tab, wait }
 import ./rules/cast { Bird, Home }
 import ./rules/colony { Colony }
 import ./rules/penguin { Plot }
@@ -21,8 +21,12 @@ pub fn sleeping_colony(now: Size = 0) -> Colony {
   colony
 }
 
-pub fn open_with(colony: Colony) -> BrowserTab {
-  tab = open_tab("/")
+// A window as narrow as a phone's has a touch screen too, which makes its text and buttons larger.
+pub fn open_with(colony: Colony, width: Int = 1280, height: Int = 800) -> BrowserTab {
+  tab = open_blank_tab()
+  if width < 500 { tab.add_touch_screen() }
+  tab.resize(width, height)
+  tab.visit("/")
   tab.set_frame_rate(4)
   tab.store(:local, "colony", "\{\"colony\":{json.encode(colony)}}")
   wait(500ms)
