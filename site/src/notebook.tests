@@ -1,4 +1,8 @@
 import test_tabs { css, wait }
+import ./rules/cast { Bird }
+import ./rules/colony { Colony }
+import ./rules/keeper
+import ./rules/sight { Gaze }
 import ./visiting { open_with, rob, sleeping_colony }
 
 with test_tabs
@@ -58,4 +62,34 @@ test "each penguin's bar shows its own belly" {
   colony.penguin(:mabel).fullness = 1500
   tab = open_with(colony)
   expect tab.attribute(css(`[aria-label="Feed Mabel"] .belly`), "style") == "width: 50%;"
+}
+
+// Both owners of each of these nests have seen it robbed by this many of their neighbors.
+fn feuding_colony(homes: [Home], enemies: Size) -> Colony {
+  var colony = sleeping_colony(now: 1)
+  for home in homes {
+    for thief in Bird.all.filter(bird => bird.home != home)[..enemies] {
+      colony.dredge(1)
+      keeper.give_pebble(edit colony, home)
+      partner = colony.pair(home).on_duty.partner()
+      for owner in home.owners() {
+        colony.penguin(owner).gaze = Gaze { at: home.center(), facing: :left, is_open: false }
+      }
+
+      // The partner watches from behind the thief.
+      colony.penguin(partner).gaze = Gaze { at: home.center().plus(-150.0, 0.0), facing: :right }
+      rob(edit colony, thief, home, is_seen: true)
+      colony.start(partner, :doze)
+    }
+  }
+
+  colony
+}
+
+test "a card shows all eight names, when each of its pair resents four" {
+  (width, height) = each((1366, 768), (390, 800))
+  tab = open_with(feuding_colony([:splash_zone], 4), width: width, height: height)
+  expect tab.texts(css(".grudges"))
+    == ["Squid resents Mabel, Otto, Pip and Juno. Bea resents Mabel, Otto, Pip and Juno."]
+  expect not tab.overflows_horizontally(css("#pair-splash_zone p"))
 }
