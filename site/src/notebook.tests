@@ -3,7 +3,7 @@ import ./rules/cast { Bird }
 import ./rules/colony { Colony }
 import ./rules/keeper
 import ./rules/sight { Gaze }
-import ./visiting { open_with, rob, sleeping_colony }
+import ./visiting { hand_over, open_with, rob, sleeping_colony }
 
 with test_tabs
 
@@ -92,4 +92,20 @@ test "a card shows all eight names, when each of its pair resents four" {
   expect tab.texts(css(".grudges"))
     == ["Squid resents Mabel, Otto, Pip and Juno. Bea resents Mabel, Otto, Pip and Juno."]
   expect not tab.overflows_horizontally(css("#pair-splash_zone p"))
+}
+
+test "however many grudges there are, each card holds all of its own, and no button moves" {
+  set_time_limit(120s)
+  (width, height) = each((1366, 768), (390, 800), (700, 800))
+  tab = open_with(sleeping_colony(now: 1), width: width, height: height)
+  buttons = tab.bounding_boxes(css(".cards button"))
+  for enemies in [1, 4, 9, 10] {
+    hand_over(tab, feuding_colony(Home.all, enemies))
+    expect tab.bounding_boxes(css(".cards button")) == buttons
+    expect not tab.overflows_horizontally(css(".cards, .cards p, .grudges"))
+    texts = tab.bounding_boxes(css(".grudges"))
+    for i, card in tab.bounding_boxes(css(".cards article")) {
+      expect texts[i].y + texts[i].height <= card.y + card.height
+    }
+  }
 }

@@ -28,9 +28,14 @@ pub fn open_with(colony: Colony, width: Int = 1280, height: Int = 800) -> Browse
   tab.resize(width, height)
   tab.visit("/")
   tab.set_frame_rate(4)
+  hand_over(tab, colony)
+  tab
+}
+
+// The tab takes this up as if another had saved it.
+pub fn hand_over(tab: BrowserTab, colony: Colony) {
   tab.store(:local, "colony", "\{\"colony\":{json.encode(colony)}}")
   wait(500ms)
-  tab
 }
 
 // These take places in the picture's own units.
