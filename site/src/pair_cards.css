@@ -43,7 +43,7 @@ p { color: var(--faint); font-size: 0.78rem; line-height: 1.35; }
   .toss, .partner { min-height: 2.4rem; }
 }
 
-/* Beside the picture, a new grudge mustn't push the buttons out from under the pointer. */
-@media (min-width: 60rem) {
-  p { overflow: hidden; white-space: nowrap; text-overflow: ellipsis; }
-}
+/* A card keeps room for its longest list of grudges, so a new one can't push any button away. */
+.feuds { position: relative; font-size: 0.75rem; line-height: 1.2; }
+.feuds::before { content: attr(data-longest); visibility: hidden; }
+.feuds span { position: absolute; inset: 0 0 auto; }

@@ -41,9 +41,9 @@ pub view PairCard(home: Home) {
       <span class="outlook" tabindex="0" data-tip={wording.meaning(@outlook)}>
         {@outlook.title}
       </span>
-      if not @grudges.is_empty() {
-        " · " <span class="grudges" tabindex="0" data-tip={@grudges}>{@grudges}</span>
-      }
+    </p>
+    <p class="feuds" data-longest={home.owners().map(wording.longest_grudges).join(" ")}>
+      if @grudges.is_empty() { <span>"No grudges."</span> } else { <span class="grudges">{@grudges}</span> }
     </p>
   </article>
 }
