@@ -1,7 +1,9 @@
-import test_tabs { css, open_tab, wait }
+import test_tabs { BrowserTab, css, open_tab, wait }
 import ./aiming { Tool }
 import ./art/layout
+import ./rules/colony { Colony }
 import ./rules/keeper
+import ./rules/waves
 import ./stones
 import ./visiting { click_at, color_at, hex_at, open_with, sleeping_colony }
 
@@ -81,6 +83,32 @@ test "the dashed line lies where the ground is as high as the next wave" {
   tab = open_with(sleeping_colony(now: 1))
   (at_22_cm, at_23_cm) = (color_at(tab, 759.0, 580.0), color_at(tab, 759.0, 590.0))
   expect at_22_cm.b > at_22_cm.r and at_23_cm.r > at_23_cm.b
+}
+
+fn awaiting_wave(height: Int) -> Colony {
+  var colony = sleeping_colony()
+  for seed in 0..20 {
+    for cycle in 0..5 * waves.waves_a_year {
+      colony.seed = seed
+      colony.now = cycle * waves.cycle_ticks + 1
+      if colony.next_wave() == height { return colony }
+    }
+  }
+
+  panic("no wave is that high")
+}
+
+// Whether there's a blue dash this far down the picture, in a column of bare sand.
+fn has_line_at(tab: BrowserTab, y: F64) -> Bool {
+  color = color_at(tab, 347.0, y)
+  color.b > color.r
+}
+
+test "a wave of 39 cm has a line, and one that will cover the whole shore has none" {
+  height = each(39, 40, 55)
+  tab = open_with(awaiting_wave(height), width: 1366, height: 768)
+  expect has_line_at(tab, 750.0) == (height == 39)
+  expect not has_line_at(tab, 755.0) and not has_line_at(tab, 759.5)
 }
 
 test "a pebble can be left on the shore with only a keyboard" {
