@@ -5,7 +5,7 @@ import ./rules/colony { Colony }
 import ./rules/keeper
 import ./rules/waves
 import ./stones
-import ./visiting { click_at, color_at, hex_at, open_with, sleeping_colony }
+import ./visiting { click_at, color_at, hand_over, hex_at, open_with, sleeping_colony }
 
 with test_tabs
 
@@ -109,6 +109,19 @@ test "a wave of 39 cm has a line, and one that will cover the whole shore has no
   tab = open_with(awaiting_wave(height), width: 1366, height: 768)
   expect has_line_at(tab, 750.0) == (height == 39)
   expect not has_line_at(tab, 755.0) and not has_line_at(tab, 759.5)
+}
+
+test "for every wave that the machine makes, the only line is at that wave's own height" {
+  set_time_limit(120s)
+  tab = open_with(sleeping_colony(now: 1), width: 1366, height: 768)
+  lowest = each(22, 29, 36, 43, 50)
+  for height in lowest..lowest + 7 {
+    hand_over(tab, awaiting_wave(height))
+    own = shore.contour(F64(height))
+    for y in [own - 10.0, own, own + 10.0, 750.0, 755.0, 759.5] {
+      if y < shore.depth { expect has_line_at(tab, y) == (y == own) }
+    }
+  }
 }
 
 test "a pebble can be left on the shore with only a keyboard" {
