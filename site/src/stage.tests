@@ -107,6 +107,8 @@ fn has_line_at(tab: BrowserTab, y: F64) -> Bool {
 test "a wave of 39 cm has a line, and one that will cover the whole shore has none" {
   height = each(39, 40, 55)
   tab = open_with(awaiting_wave(height), width: 1366, height: 768)
+  labels = [hex_at(tab, 1115.0, 753.0), hex_at(tab, 660.0, 221.0)].map(color => color == "#17708a")
+  expect labels == [height == 39, height > 39]
   expect has_line_at(tab, 750.0) == (height == 39)
   expect not has_line_at(tab, 755.0) and not has_line_at(tab, 759.5)
 }

@@ -5,6 +5,7 @@ import ./rules/keeper { Refusal }
 import ./rules/luck { Outlook }
 import ./rules/penguin { Job }
 import ./rules/prospects
+import ./rules/shore
 import ./rules/surf
 import ./rules/waves { Tick }
 import ./stones
@@ -29,6 +30,15 @@ pub fn prospect(colony: Colony, home: Home) -> Text {
 
   "{colony.rim(home)} cm · {word}"
 }
+
+// What the picture says of the next wave.
+pub fn warning(height: Int) -> Text {
+  if shore.is_covered_by(height) { "A {height} cm wave will cover the whole shore" } else { "next wave\n{height} cm" }
+}
+
+expect warning(39) == "next wave\n39 cm"
+expect warning(40) == "A 40 cm wave will cover the whole shore"
+expect warning(55) == "A 55 cm wave will cover the whole shore"
 
 pub table activity(job: Job) -> Str {
   :guard(_)                   => "guarding"

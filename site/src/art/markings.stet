@@ -1,4 +1,4 @@
-// What's written over the picture: each nest's label, and whatever the pointer is aimed at.
+// What's written over the picture: the labels, and whatever the pointer is aimed at.
 import browser
 import ../aiming { Target }
 import ../rules/cast { Home }
@@ -16,12 +16,28 @@ const trail_hops = 8
 
 // `size` is that of the lettering, which is larger when the picture is small.
 pub fn draw_labels(pen: Pen, colony: Colony, size: F64) {
+  if colony.next_wave() is some(height) { draw_warning(pen, height, size * 0.9) }
   for home in Home.all {
     (text, color) = verdict(colony, home)
     at = home.center().plus(0.0, 27.0 + size * 0.75)
     draw_tag(pen, text, at, size, color)
     write(pen, home.title, at.x, at.y + size * 1.4, size * 0.95, ink)
   }
+}
+
+// The next wave's label sits on its line, in whichever gap between the nests' labels that crosses.
+// If there's no line, it hangs on the pool's wall.
+fn draw_warning(pen: Pen, height: Int, size: F64) {
+  y = shore.contour(F64(height))
+  at = if shore.is_covered_by(height) {
+    Point(660.0, shore.back_wall - 10.0)
+  } else if height < 30 {
+    Point(700.0, y.clamp(584.0 + size, 652.0 - size))
+  } else {
+    Point(1115.0, y.clamp(648.0 + size, 752.0 - size))
+  }
+
+  draw_tag(pen, wording.warning(height), at, size, "#17708a")
 }
 
 // While a wave drains away, a label says what it did. The rest of the time, it's as on the card.
@@ -66,10 +82,14 @@ fn draw_named(pen: Pen, name: Str, at: Point, radius: F64, size: F64) {
 
 fn draw_tag(pen: Pen, text: Str, at: Point, size: F64, color: Str) {
   paint.set_font(pen, size)
-  half = pen.measure_text(text).width / 2.0 + size * 0.6
+  lines = text.lines()
+  var half = 0.0
+  for line in lines { half = max(half, pen.measure_text(line).width / 2.0 + size * 0.6) }
+  height = (F64(lines.size) + 0.5) * size
+  top = at.y - height / 2.0
   x = at.x.clamp(half, shore.width - half)
-  box(pen, x - half, at.y - size * 0.75, half * 2.0, size * 1.5, color, corner: size * 0.75)
-  write(pen, text, x, at.y + 1.0, size, "#fff")
+  box(pen, x - half, top, half * 2.0, height, color, corner: size * 0.75)
+  for i, line in lines { write(pen, line, x, top + (F64(i) + 0.75) * size + 1.0, size, "#fff") }
 }
 
 // Joins up the last few nests that the prize has been in, and numbers its latest visit to each.

@@ -88,9 +88,8 @@ fn draw_tide_marks(pen: Pen, colony: Colony) {
   }
 
   next = colony.next_wave() else return
-  y = min(contour(F64(next)), depth - 5.0)
-  dashes(pen, "M0 {y}H{width}", "#1c86a080", 2.5)
-  write(pen, "next wave", 1158.0, y - 11.0, 13.0, "#17708a")
+  if shore.is_covered_by(next) { return }
+  dashes(pen, "M0 {contour(F64(next))}H{width}", "#1c86a080", 2.5)
 }
 
 // The wave on its way across the pool.

@@ -34,6 +34,8 @@ pub fn Point.toward(self, goal: Point, stride: F64) -> Point {
 // How far down the picture the ground stands at this height.
 pub fn contour(height: F64) -> F64 { waterline + height * units_per_cm }
 
+pub fn is_covered_by(wave: Int) -> Bool { contour(F64(wave)) >= depth }
+
 // The nearest place on dry land that a penguin can walk to.
 pub fn ashore(point: Point) -> Point {
   Point(point.x.clamp(30.0, width - 30.0), point.y.clamp(waterline + 15.0, depth - 25.0))
