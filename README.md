@@ -9,13 +9,6 @@ machine. You have a bucket of pebbles, a few fish and twelve eggs to keep dry.
 
 It's written in Stet, whose pages are experimental. It has been tried only in Chromium.
 
-## Questions for the owner
-
-- **How long should a colony last?** Histories are never trimmed, so a save grows by about 13 KB a
-  year, and fills the browser's 5 MB near year 390. The game then plays on, and says that it can't save.
-- **Does a save that's been edited by hand matter?** One can pass the checks below and still have a
-  thief tugging from across the beach, or both partners asleep until they're fed.
-
 ## How to play
 
 - **Pebbles (1).** Click a nest to raise it 2 cm. Its label says how many more it needs for the next wave.
@@ -102,18 +95,25 @@ crest, the picture says "Soaked!" or "Dry!" instead.
 diary entry is in the future. Each beak and each pair of eyes fits its penguin's job, each grudge is an
 owner's for a theft on record, and one of each pair is on duty at its own nest.
 
-- Checked on every load: all that, and that the clock, the pairs' counts and the positions aren't
-  absurdly large. A save that fails is set aside, and the page says so and starts a new colony.
+- Checked on every load: all that, and that the clock, the pairs' counts, the pebbles' layers and the
+  positions aren't absurdly large. A save that fails is set aside, and the page says so and starts a new colony.
 - Proved: the parts of a new colony agree, and play keeps them so. A colony that passes the checks is
   resumed as it was. A carrier always has a pebble to put down.
 - Only tested: that play stays within those sizes, that a save reads back as it was written, and that nothing else panics.
 - Not checked: that a save whose parts agree came from real play. The belief of a thief that's already
-  tugging, and which owner saw a theft, are taken on trust, and the proofs hold from there on.
+  tugging, which owner saw a theft and the order of a pile are taken on trust, and the proofs hold from there on.
 
 It's also proved that each winter adds the year's tally to a pair's memories and that none is ever
 lost, and that a toss at a nest raises just that nest, unless the bucket is empty or the year is over.
 Counting that tally, the moods that come of it, the partners' changing places, and what the page says and
 draws are only tested. The sounds are run in a test, but nothing checks how they sound.
+
+## Limits
+
+- Histories are never trimmed, so a save grows by about 13 KB a year, and fills the browser's 5 MB near
+  year 390. Saving then stops. The game plays on, and says that it can't save.
+- A hand-edited save that passes the checks is taken on trust. It can still have a thief tugging from
+  across the beach, or both partners asleep until they're fed.
 
 ## Choices where the brief is silent
 
@@ -121,6 +121,10 @@ draws are only tested. The sounds are run in a test, but nothing checks how they
 - Only a nest's owners resent a theft, and they forgive it at the end of the following year. A pair
   does notice pebbles going missing, without knowing whom to blame.
 - Winter knocks each nest down to five pebbles at most. The rest roll into the pool, to come up again later.
+- The next wave's dashed line is labeled with its height. At 40 cm or more there's no line, and a sign
+  on the pool's wall says that the wave will cover the whole shore.
+- Each card keeps room for every grudge that its pair could hold, so that no button moves as they're gained.
+- While the year's review is up, toasts sit just outside it, by CSS anchor positioning.
 - A save whose parts disagree isn't mended, since nothing says which part is right. At the next save,
   its text is kept in the browser's storage as `colony.unread`.
 
