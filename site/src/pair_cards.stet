@@ -9,9 +9,9 @@ import ./toolbelt
 import ./wording
 
 table tone(prospect: Prospect) -> Literal {
-  :empty => "idle"
-  :soaked => "wet"
-  :needs(_) => "low"
+  :empty        => "idle"
+  :soaked       => "wet"
+  :needs(_)     => "low"
   :dry or :safe => "good"
 }
 
@@ -43,7 +43,11 @@ pub view PairCard(home: Home) {
       </span>
     </p>
     <p class="feuds" data-longest={home.owners().map(wording.longest_grudges).join(" ")}>
-      if @grudges.is_empty() { <span>"No grudges."</span> } else { <span class="grudges">{@grudges}</span> }
+      if @grudges.is_empty() {
+        <span>"No grudges."</span>
+      } else {
+        <span class="grudges">{@grudges}</span>
+      }
     </p>
   </article>
 }

@@ -33,7 +33,11 @@ pub fn prospect(colony: Colony, home: Home) -> Text {
 
 // What the picture says of the next wave.
 pub fn warning(height: Int) -> Text {
-  if shore.is_covered_by(height) { "A {height} cm wave will cover the whole shore" } else { "next wave\n{height} cm" }
+  if shore.is_covered_by(height) {
+    "A {height} cm wave will cover the whole shore"
+  } else {
+    "next wave\n{height} cm"
+  }
 }
 
 expect warning(39) == "next wave\n39 cm"

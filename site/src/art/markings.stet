@@ -84,12 +84,17 @@ fn draw_tag(pen: Pen, text: Str, at: Point, size: F64, color: Str) {
   paint.set_font(pen, size)
   lines = text.lines()
   var half = 0.0
-  for line in lines { half = max(half, pen.measure_text(line).width / 2.0 + size * 0.6) }
+  for line in lines {
+    half = max(half, pen.measure_text(line).width / 2.0 + size * 0.6)
+  }
+
   height = (F64(lines.size) + 0.5) * size
   top = at.y - height / 2.0
   x = at.x.clamp(half, shore.width - half)
   box(pen, x - half, top, half * 2.0, height, color, corner: size * 0.75)
-  for i, line in lines { write(pen, line, x, top + (F64(i) + 0.75) * size + 1.0, size, "#fff") }
+  for i, line in lines {
+    write(pen, line, x, top + (F64(i) + 0.75) * size + 1.0, size, "#fff")
+  }
 }
 
 // Joins up the last few nests that the prize has been in, and numbers its latest visit to each.
