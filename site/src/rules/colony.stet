@@ -212,7 +212,13 @@ pub fn Colony.dredge(edit self, count: Size) {
   claim every home: Home { @rim(home) == old @rim(home) }
   claim every home: Home { pebbles.spills_none(old @pebbles, @pebbles, home) }
 
-  for id in @from_pool(count) { @move(id, :bucket) }
+  dredged = @from_pool(count)
+  for done, id in dredged {
+    invariant every i in done..dredged.size { @pebbles.all[dredged[i]].place() is :pool }
+    invariant every home: Home { @rim(home) == old @rim(home) }
+
+    @move(id, :bucket)
+  }
 }
 
 // Leaves pebbles from the pool on the shore, no higher than this.

@@ -130,7 +130,6 @@ fn make_peace(edit colony: Colony) {
 
   last_spring = colony.now - waves.year_ticks
   for done, bird in Bird.all {
-    invariant is_sound(colony)
     invariant every other: Bird {
       (was, now) = (old colony.penguin(other), colony.penguin(other))
       if Int(other) < done { has_wintered(was, now, colony.now) } else { identical(now, was) }
