@@ -11,9 +11,28 @@ It's written in Stet, whose pages are experimental. It has been tried only in Ch
 
 ## How to play
 
-- **Pebbles (1).** Click a nest to raise it 2 cm. Its label says how many more it needs for the next wave.
-- **Fish (2).** Click a penguin. A fed guard stays awake, warms its eggs and can catch a thief.
+- **Pebbles (1).** Click a nest to raise it 2 cm. Its label says how many more it needs for the next
+  wave, and has a warning triangle if that wave would cost an egg or a chick. Its card then gives the
+  fewest pebbles that would prevent the loss, and says if full warmth alone would.
+- **Fish (2).** Click a penguin. A fed guard stays awake and can catch a thief. A fish for the one
+  that's sitting, awake or dozing, also brings its eggs or chicks to full warmth at once, and it takes
+  the fish however full it is if they need that. It brings back no lost young, and a soaking still counts.
 - **Follow (3).** Click a pebble to prize it, and read everywhere that it has been. The penguins will want it too.
+- **The valve (V).** Click the machine or the sea lion with any tool, or press the button, playing or
+  paused. For 2 fish, a turn raises the next wave by 2 cm, and takes 2 cm off the highest of this
+  year's waves after that one (the latest, on a tie). It can't be taken back. The row of waves marks
+  each difference from the plan, and each year starts from its own plan.
+
+A turn is refused, changing nothing, with the first of these that applies:
+
+1. The year is over.
+2. This year has no wave after the next.
+3. The next wave has left the machine, as it does five seconds before its crest. At the crest, the following wave becomes the next.
+4. The turn would leave the next wave higher than the one that it lowers.
+5. There are fewer than 2 fish.
+
+Every ten chicks raised in finished years light a letter of the SPLASHDOWN sign, from the left. The
+year that reaches 100 ends with a celebration, and the CLOSED board reads SANCTUARY from then on. Play goes on.
 
 P pauses, F speeds up and ? explains. Without a mouse, Tab to the picture, aim with the arrows (faster
 with Shift) and press Enter. The buttons on the pairs' cards deliver pebbles and fish too.
@@ -31,7 +50,7 @@ colony before and after. So the proofs hold however a change is made, even by as
 - Checked by the compiler: the page makes or loads a World only as it opens, when another tab saves,
   or on starting over. It's proved to ask before starting over.
 - Checked on every save, except on starting over: the colony carries on from the saved one, with no
-  time, move or meal undone and no pile rearranged. A tab that's behind pauses and takes up the
+  time, move, meal or turn of the valve undone and no pile rearranged. A tab that's behind pauses and takes up the
   saved colony. The choice of prize isn't compared, and two saves within a few milliseconds can still cross.
 - Only tested: that `game.stet` never shows an earlier copy of its World, and that a tab that's paused
   or left has saved all that it shows.
@@ -90,6 +109,11 @@ crest, the picture says "Soaked!" or "Dry!" instead.
 
 - Proved: which of the five words applies, and that N is the fewest pebbles that would do.
 - Only tested: that the label and the card show that word, and their colors.
+
+**The valve only moves water, and a wave never changes once it has left the machine.** A year's eight
+waves always add up to what was planned, and each breaks at the height shown.
+
+**A nest with no warning loses no young to the next wave,** unless it's robbed or the valve is turned first.
 
 **A save is loaded only if its parts agree** (`soundness.stet`). No move, job, meal, shift, soaking or
 diary entry is in the future. Each beak and each pair of eyes fits its penguin's job, each grudge is an
