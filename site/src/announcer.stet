@@ -22,7 +22,7 @@ fn is_notable(happening: Happening, prized: PebbleId) -> Bool {
   match happening {
     :theft(theft, _) => theft.pebble == prized
     :dropped(_, _, pebble) => pebble == prized
-    :wave(_, _) => false
+    :wave(_, _) | :turned(_) => false
     :lost_egg(_) | :lost_chick(_) | :hatched(_) => true
   }
 }

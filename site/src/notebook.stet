@@ -47,7 +47,7 @@ fn knot_color(happening: Happening) -> Literal {
     :theft(theft, _) => theft.thief.home.color
     :dropped(_, chaser, _) => chaser.home.color
     :lost_egg(home) | :lost_chick(home) => home.color
-    :wave(_, _) | :hatched(_) => "#8ff0e0"
+    :wave(_, _) | :hatched(_) | :turned(_) => "#8ff0e0"
   }
 }
 

@@ -7,6 +7,7 @@ import ./rules/penguin { Job }
 import ./rules/prospects
 import ./rules/shore
 import ./rules/surf
+import ./rules/valve { Turn, fish_per_turn }
 import ./rules/waves { Tick }
 import ./stones
 
@@ -16,6 +17,10 @@ pub fn refusal(reason: Refusal) -> Text {
     :no_fish => "You're out of fish until the next wave."
     :not_hungry(bird) => "{bird.title} couldn't eat another bite."
     :year_over => "The season is over. Begin the next year first."
+    :no_later_wave => "No wave comes after the next one this year."
+    :wave_has_left => "The next wave has already left the machine."
+    :too_high(Turn { raised, lowered }) => "The next wave would be {raised.to} cm, higher than wave {lowered.wave + 1} at {lowered.to} cm."
+    :too_few_fish => "The sea lion wants {fish_per_turn} fish for a turn."
   }
 }
 
@@ -114,6 +119,7 @@ pub fn headline(happening: Happening) -> Text {
     :lost_chick(home) => "A shivering chick left the {home.title} for the rescue center."
     :hatched(0) => "No eggs were left to hatch."
     :hatched(count) => "{count.with_noun("chick", "chicks")} hatched!"
+    :turned(Turn { raised, lowered }) => "The sea lion turned the valve. Wave {raised.wave + 1} went from {raised.from} to {raised.to} cm, and wave {lowered.wave + 1} from {lowered.from} to {lowered.to} cm."
   }
 }
 

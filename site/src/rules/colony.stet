@@ -12,7 +12,8 @@ import ./penguin { Job, Penguin }
 import ./shore { Point }
 import ./sight { Gaze }
 import ./soundness { is_sound }
-import ./waves { Tick, second }
+import ./valve { Turn, Valve }
+import ./waves { Tick, second, waves_a_year }
 
 pub const nest_base = 5
 pub const most_fish = 6
@@ -39,6 +40,7 @@ pub type Happening =
   | lost_egg(Home)
   | lost_chick(Home)
   | hatched(count: Int)
+  | turned(Turn)
 
 pub Happening is Json
 
@@ -56,6 +58,7 @@ pub data Colony is Json {
   penguins: Flock,
   pairs: Pairs,
   diary: List<News> = [],
+  valve: Valve = Valve(),
 }
 
 pub fn Colony.new(seed: Int) -> Colony {
@@ -166,7 +169,13 @@ pub fn Colony.has_prize(self, home: Home) -> Bool { @pebbles.all[@prized].place(
 
 pub fn Colony.young(self) -> Int { @pairs.sum(pair => pair.brood.young) }
 
-pub fn Colony.program(self) -> List<Int> { waves.program(@seed, waves.year(@now)) }
+pub fn Colony.plan(self) -> List<Int> { waves.program(@seed, waves.year(@now)) }
+
+// The heights of this year's waves, as the valve has left them.
+pub fn Colony.program(self) -> List<Int> {
+  planned = @plan()
+  List.filled_by(waves_a_year, i => planned[i] + @valve.shifts[i])
+}
 
 // The height of the next wave to break, or none after the year's last.
 pub fn Colony.next_wave(self) -> Int? { @program().get(waves.broken(@now)) }
@@ -247,11 +256,12 @@ pub fn Colony.report(edit self, take happening: Happening) {
   if @diary.size > diary_size { _ = @diary.remove(0) }
 }
 
-// Whether this is the other colony, as it was or later on, with none of its moves or meals undone
-// and none of its piles rearranged.
+// Whether this is the other colony, as it was or later on, with none of its moves, meals or
+// turns undone and none of its piles rearranged.
 pub fn Colony.carries_on(self, earlier: Colony) -> Bool {
   @seed == earlier.seed
     and @now >= earlier.now
+    and @valve.turned_at.starts_with(earlier.valve.turned_at)
     and (every id in 0..pebble_count {
       (was, now) = (earlier.pebbles.all[id], @pebbles.all[id])
       now.history.starts_with(was.history)

@@ -1,16 +1,25 @@
-// What the player can do: deliver pebbles and fish.
+// What the player can do: deliver pebbles and fish, and have the valve turned.
 import ./cast { Bird, Home }
 import ./colony { Colony }
 import ./pebbles { PebbleId }
 import ./penguin
 import ./shore { Point }
 import ./soundness { is_sound }
-import ./waves
+import ./valve { Change, Turn, cm_per_turn, fish_per_turn }
+import ./waves { waves_a_year }
 
 // A penguin that's this full turns its beak up, so that a double click wastes nothing.
 const sated = penguin.full * 9 / 10
 
-pub type Refusal = no_pebbles | no_fish | not_hungry(Bird) | year_over
+pub type Refusal =
+  | no_pebbles
+  | no_fish
+  | not_hungry(Bird)
+  | year_over
+  | no_later_wave
+  | wave_has_left
+  | too_high(Turn)
+  | too_few_fish
 
 // The prized pebble is kept on top of the bucket.
 pub fn next_pebble(colony: Colony) -> PebbleId? {
@@ -56,4 +65,33 @@ pub fn give_fish(edit colony: Colony, bird: Bird) {
   eater.fullness = penguin.full
   eater.fed_at = now
   if eater.job is :doze { eater.start(:guard(now), now) }
+}
+
+// What a turn of the valve would do just now. It fails with the first reason to refuse one.
+pub fn next_turn(colony: Colony) -> Turn {
+  (next, heights) = (waves.broken(colony.now), colony.program())
+  if waves.is_year_over(colony.now) { fail Refusal.year_over }
+  if next + 1 >= waves_a_year { fail Refusal.no_later_wave }
+  if waves.is_under_way(colony.now) { fail Refusal.wave_has_left }
+
+  var highest = next + 1
+  for later in next + 1..waves_a_year {
+    if heights[later] >= heights[highest] { highest = later }
+  }
+
+  turn = Turn {
+    raised: Change { wave: next, from: heights[next], to: heights[next] + cm_per_turn },
+    lowered: Change { wave: highest, from: heights[highest], to: heights[highest] - cm_per_turn },
+  }
+
+  if turn.raised.to > turn.lowered.to { fail Refusal.too_high(turn) }
+  if colony.fish < fish_per_turn { fail Refusal.too_few_fish }
+  turn
+}
+
+pub fn turn_valve(edit colony: Colony) {
+  turn = next_turn(colony)
+  colony.fish -= fish_per_turn
+  colony.valve.turn(turn.raised.wave, turn.lowered.wave, colony.now)
+  colony.report(:turned(turn))
 }

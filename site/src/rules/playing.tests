@@ -39,6 +39,7 @@ pub fn meddle(edit colony: Colony, edit rng: random.Rng) {
       1 => keeper.give_fish(edit colony, Bird.all[rng.below(12)])
       2 => keeper.scatter_pebble(edit colony, Point(rng.float() * 1200.0, rng.float() * 760.0))
       3 => colony.prized = rng.below(120)
+      4 => keeper.turn_valve(edit colony)
       else => {}
     }
   } catch _ {}

@@ -114,6 +114,7 @@ pub fn begin_year(edit colony: Colony) {
   }
 
   colony.now += 1
+  colony.valve.reset()
   make_peace(edit colony)
   colony.dredge(max(spring_bucket - colony.pebbles.count(:bucket), 0))
   colony.fish = most_fish

@@ -41,6 +41,7 @@ pub fn is_clock_ahead(colony: Colony) -> Bool {
     and colony.penguins.all(bird => bird.job_since <= now and (bird.fed_at else 0) <= now)
     and colony.pairs.all(pair => pair.shift_since <= now and (pair.brood.soaked_at else 0) <= now)
     and colony.diary.all(news => news.when <= now)
+    and colony.valve.turned_at.all(when => when <= now)
 }
 
 // A penguin has one pebble in its beak if it's taking one home, and otherwise none. Its eyes are
@@ -97,6 +98,15 @@ fn is_in_range(colony: Colony) -> Bool {
     and colony.penguins.all(bird => is_near(bird.gaze.at) and has_near_goal(bird.job))
     and colony.pebbles.all.all(pebble => pebble.layer <= largest_count)
     and colony.pebbles.loose().all(((_, spot)) => is_near(spot))
+    and has_likely_waves(colony)
+}
+
+// Turns even the waves out, so none falls below the plan's lowest or rises above its highest.
+fn has_likely_waves(colony: Colony) -> Bool {
+  plan = colony.plan()
+  every i, shift in colony.valve.shifts {
+    plan.any(low => low - plan[i] <= shift) and plan.any(high => shift <= high - plan[i])
+  }
 }
 
 fn is_countable(luck: Luck) -> Bool {

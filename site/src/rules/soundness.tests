@@ -4,6 +4,7 @@ import ./colony { News, Pair }
 import ./playing { run }
 import ./seasons
 import ./sight { Gaze }
+import ./valve { Valve }
 import ./waves { Tick, second }
 
 // A minute into the first year, by when there have been waves, thefts and changes of the guard.
@@ -27,6 +28,8 @@ type Flaw =
   | future_shift
   | future_soaking
   | future_news
+  | future_turn
+  | wild_waves
   | end_of_time
   | countless_losses
   | countless_past_soakings
@@ -56,6 +59,8 @@ fn spoil(edit colony: Colony, flaw: Flaw) {
     :future_shift => colony.pair(:lifebuoy).shift_since = 1
     :future_soaking => _ = colony.pair(:lifebuoy).brood.meet_wave(20, 20, 1)
     :future_news => colony.diary.push(News { when: 1, happening: :hatched(12) })
+    :future_turn => colony.valve.turn(0, 7, 1)
+    :wild_waves => for _ in 0..12 { colony.valve.turn(7, 0, 0) }
     :end_of_time => colony.now = 1 << 56
     :countless_losses => colony.pair(:lifebuoy).this_year.robbed = 1 << 56
     :countless_past_soakings => colony.pair(:lifebuoy).past_years = [Luck { soakings: 1 << 56 }]
@@ -74,6 +79,13 @@ test "a colony with any one flaw can't be resumed" {
   expect can_resume(colony)
   spoil(edit colony, each(Flaw.all))
   expect not can_resume(colony)
+}
+
+test "a saved valve has eight shifts that add up to nothing" {
+  most = Int.max_value()
+  shifts = each("2,0,0,0,0,0,0,0", "2,-2", "{most},{most},2,0,0,0,0,0")
+  expect json.try_decode<Valve>(`{"shifts":[2,0,0,0,0,0,0,-2]}`) is not none
+  expect json.try_decode<Valve>("\{\"shifts\":[{shifts}]}") is none
 }
 
 // Juno took this pebble from the Gift Shop, and is making off with it.

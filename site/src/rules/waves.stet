@@ -36,7 +36,10 @@ pub fn broken(now: Tick) -> Int {
   cycle(now) + if phase(now) >= crest_tick { 1 } else { 0 }
 }
 
-// The heights of a year's waves, in centimeters.
+// Whether the next wave has left the machine.
+pub fn is_under_way(now: Tick) -> Bool { launch_tick <= phase(now) < crest_tick }
+
+// The heights that are planned for a year's waves, in centimeters.
 pub fn program(seed: Int, year_number: Int) -> List<Int> {
   claim result.size == waves_a_year
 

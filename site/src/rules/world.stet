@@ -42,4 +42,6 @@ pub fn World.scatter_pebble(edit self, spot: Point) { keeper.scatter_pebble(edit
 
 pub fn World.give_fish(edit self, bird: Bird) { keeper.give_fish(edit @colony, bird) }
 
+pub fn World.turn_valve(edit self) { keeper.turn_valve(edit @colony) }
+
 pub fn World.prize(edit self, id: PebbleId) { @colony.prized = id }
