@@ -11,7 +11,7 @@ pub table Tool | title: Str        | hint: Str {
   follow       | "Follow a pebble" | "Click any pebble to make it your prize. The penguins will want it too."
 }
 
-pub type Target = nest(Home) | ground(Point) | penguin(Bird) | pebble(PebbleId)
+pub type Target = nest(Home) | ground(Point) | penguin(Bird) | pebble(PebbleId) | valve
 
 pub fn aim(colony: Colony, tool: Tool, at: Point) -> Target? {
   match tool {

@@ -36,7 +36,7 @@ view Page() {
 
   <main
     class="game dark"
-    on.keydown={if @keys.press(event, help.commands) is some(command) { help.run(command) }}
+    on.keydown={if @keys.press(event, help.commands) is some(command) { help.run(command, event.repeat) }}
   >
     <Masthead/>
     <Stage/>

@@ -102,6 +102,7 @@ pub fn act_on(target: Target) {
     :ground(spot) => @world.scatter_pebble(spot)
     :penguin(bird) => @world.give_fish(bird)
     :pebble(id) => @world.prize(id)
+    :valve => @world.turn_valve()
   }
 
   save()

@@ -111,7 +111,7 @@ test "a tab that missed ten years of another's play doesn't save over them" {
   expect tab.is_visible("Year 11") and tab.texts(css("#pebbles")) == ["10"]
 }
 
-type MissedChange = a_second | a_toss | a_fish | a_new_colony
+type MissedChange = a_second | a_toss | a_fish | a_turn | a_new_colony
 
 test "whatever a tab has missed, it takes up the saved colony in place of saving its own" {
   set_time_limit(120s)
@@ -121,6 +121,7 @@ test "whatever a tab has missed, it takes up the saved colony in place of saving
     :a_second => playing.run(edit theirs, second)
     :a_toss => keeper.give_pebble(edit theirs, :turnstile)
     :a_fish => keeper.give_fish(edit theirs, :pip)
+    :a_turn => keeper.turn_valve(edit theirs)
     :a_new_colony => theirs = Colony(2)
   }
 
@@ -308,4 +309,34 @@ test "winter calls off the raids in an old save" {
   spring = saved_in(tab) else panic("pausing saves")
   expect spring.now >= waves.year_ticks + 60
   expect spring.pairs.all(pair => pair.this_year == Luck {})
+}
+
+test "a turn outlasts a reload, and a tab that hasn't heard of it takes it up" {
+  set_time_limit(120s)
+  turned: List<Text> = ["24 +2", "28", "33", "24", "36", "32", "37", "42 −2"]
+  first = open_with(sleeping_colony())
+  first.click("Turn valve")
+  first.reload()
+  expect first.texts(css(".forecast li")) == turned and first.texts(css("#fish")) == ["4"]
+
+  saved = first.stored(:local, "colony")
+  first.close()
+  behind = open_with(sleeping_colony())
+  behind.store(:local, "colony", saved, is_heard: false)
+  expect behind.texts(css("#fish")) == ["6"]
+  behind.click(each("Play", "Feed Pip", "Toss a pebble to the Lifebuoy"))
+  expect behind.stored(:local, "colony") == saved
+  expect behind.texts(css(".forecast li")) == turned and behind.texts(css("#fish")) == ["4"]
+}
+
+// The last release without a valve saved this, at tick 1300 of Colony(1), with 5 fish.
+const before_valve: Str = embed "old_saves/before_valve.json"
+
+test "a save from before the valve opens with the waves that it had, and can be turned" {
+  tab = open_tab("/")
+  tab.store(:local, "colony", before_valve)
+  tab.reload()
+  expect tab.texts(css(".forecast li")) == ["22", "28", "33", "24", "36", "32", "37", "44"]
+  tab.click("Turn valve")
+  expect saved_in(tab)?.program() == [22, 30, 33, 24, 36, 32, 37, 42] and saved_in(tab)?.fish == 3
 }

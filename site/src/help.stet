@@ -1,4 +1,5 @@
 // The keyboard's shortcuts, and the dialog that explains the game.
+import browser
 import widgets/dialog
 import widgets/shortcuts { Command }
 import ./aiming { Tool }
@@ -7,12 +8,13 @@ import ./rules/brood { cm_per_pebble }
 import ./rules/surf { fish_per_wave, pebbles_per_wave }
 import ./toolbelt
 
-pub type Shortcut = pick_up(Tool) | toggle_play | toggle_speed | explain
+pub type Shortcut = pick_up(Tool) | turn_valve | toggle_play | toggle_speed | explain
 
 pub const commands: List<Command<Shortcut>> = [
   Command { id: :pick_up(:pebble), label: Tool.pebble.title, keys: "1" },
   Command { id: :pick_up(:fish), label: Tool.fish.title, keys: "2" },
   Command { id: :pick_up(:follow), label: Tool.follow.title, keys: "3" },
+  Command { id: :turn_valve, label: "Turn the valve", keys: "v" },
   Command { id: :toggle_play, label: "Play or pause", keys: "p" },
   Command { id: :toggle_speed, label: "Fast forward", keys: "f" },
   Command { id: :explain, label: "How to play", keys: "?" },
@@ -20,14 +22,18 @@ pub const commands: List<Command<Shortcut>> = [
 
 var is_open = false
 
-pub fn run(shortcut: Shortcut) {
+pub fn run(shortcut: Shortcut, is_repeat: Bool) {
   match shortcut {
     :pick_up(tool) => toolbelt.pick_up(tool)
+    // A turn can't be taken back, so it isn't made by a key that's held down, or behind a dialog.
+    :turn_valve => if not is_repeat and not is_dialog_open() { toolbelt.use_on(:valve) }
     :toggle_play => game.toggle_play()
     :toggle_speed => game.toggle_speed()
     :explain => open()
   }
 }
+
+fn is_dialog_open() -> Bool { document.query_selector("dialog[open]") is not none }
 
 pub fn open() {
   game.pause()

@@ -20,6 +20,7 @@ h1 small { font-size: 1.05rem; color: var(--cream); }
 .forecast ol { display: flex; align-items: end; gap: 3px; height: 44px; margin: 0; padding: 0; }
 
 .forecast li {
+  position: relative;
   display: block;
   width: 1.6rem;
   margin: 0;
@@ -29,6 +30,20 @@ h1 small { font-size: 1.05rem; color: var(--cream); }
   font-weight: 700;
   line-height: 1.5;
   text-align: center;
+}
+
+/* A wave's difference from the plan hangs at the foot of its bar, where it takes no room. */
+.forecast small {
+  position: absolute;
+  inset: auto 0 -7px;
+  border-radius: 4px;
+  background: var(--gold);
+  color: var(--night);
+  font-size: 11px;
+  font-weight: 700;
+  line-height: 13px;
+  letter-spacing: -0.06em;
+  white-space: nowrap;
 }
 
 .forecast .past { background: var(--panel); color: var(--faint); font-weight: 400; }

@@ -5,6 +5,7 @@ import ./game
 import ./help
 import ./rules/waves
 import ./sound
+import ./wording
 
 pub view Masthead() {
   <header class="masthead">
@@ -56,12 +57,14 @@ view Forecast() {
     </p>
     <ol aria-label="This year's waves, in centimeters">
       for i, height in @heights key i {
+        shift = game.colony.valve.shifts[i]
         <li
           class.past={i < @broken}
           aria-current={i == @broken}
           style.height="{height * 3 / 5 + 10}px"
         >
           "{height}"
+          if shift != 0 { " " <small>{wording.shift(shift)}</small> }
         </li>
       }
     </ol>

@@ -20,6 +20,8 @@ pub fn clack() {
 
 pub fn gulp() { chirp(:sine, 180.0, 620.0, length: 0.16) }
 
+pub fn creak() { chirp(:sawtooth, 90.0, 210.0, length: 0.4) }
+
 pub fn squawk() {
   for i in 0..3 {
     chirp(:sawtooth, 520.0, 310.0, length: 0.15, delay: F64(i) * 0.13)

@@ -1,12 +1,19 @@
-.toolbelt { grid-column: 1; display: flex; flex-wrap: wrap; align-items: center; gap: 0.4rem 0.9rem; }
+.toolbelt { grid-column: 1; display: flex; flex-wrap: wrap; align-items: center; gap: 0.25rem 0.9rem; }
 .tools { display: flex; gap: 0.4rem; }
 
 button { min-height: 2.75rem; background: var(--raised); color: var(--cream); font-weight: 700; }
 button[aria-pressed="true"] { background: var(--gold); color: var(--night); }
 b { min-width: 1.7rem; border-radius: 1rem; background: #0003; font-variant-numeric: tabular-nums; }
 
-p { flex: 1 1 14rem; display: flex; align-items: center; min-height: 2.75rem; color: var(--faint); }
-.complaint { color: var(--coral); font-weight: 700; }
+.valve { flex: 1 1 22rem; display: flex; align-items: center; gap: 0.6rem; }
+.valve button { flex: none; background: #c23f35; color: white; }
+.valve.refused button { background: var(--panel); color: var(--faint); }
+
+/* The offer is as high as its button whatever it says, so that it moves nothing. */
+#offer { display: flex; align-items: center; height: 2.75rem; font-size: 0.8rem; line-height: 1.15; }
+
+#hint { flex-basis: 100%; color: var(--faint); }
+#hint.complaint { color: var(--coral); font-weight: 700; }
 
 @media (max-width: 30rem) {
   .tools, button { flex: auto; }

@@ -20,7 +20,11 @@ pub fn pick_up(tool: Tool) {
 pub fn use_on(target: Target) {
   @complaint = none
   game.act_on(target) catch reason { return complain(reason) }
-  if target is :penguin(_) { sound.gulp() } else { sound.clack() }
+  match target {
+    :penguin(_) => sound.gulp()
+    :valve => sound.creak()
+    else => sound.clack()
+  }
 }
 
 action complain(reason: Refusal) {
@@ -44,9 +48,29 @@ pub view Toolbelt() {
       </ToolButton>
       <ToolButton tool={:follow}><Icon name={icons.sparkles}/>"Follow"</ToolButton>
     </div>
+    <ValveControl/>
     <p id="hint" role="status" class.complaint={@complaint is not none}>
       if @complaint is some(reason) { {wording.refusal(reason)} } else { {@in_hand.hint} }
     </p>
+  </div>
+}
+
+fn can_turn() -> Bool {
+  _ = keeper.next_turn(game.colony) catch _ { return false }
+  true
+}
+
+view ValveControl() {
+  <div class="valve" class.refused={not can_turn()}>
+    <button
+      aria-describedby="offer"
+      data-tip="Turn the valve"
+      data-tip-keys="v"
+      on.click={use_on(:valve)}
+    >
+      <Icon name={icons.ship_wheel}/>"Turn valve"
+    </button>
+    <p id="offer">{wording.offer(game.colony)}</p>
   </div>
 }
 

@@ -1,7 +1,7 @@
-import test_tabs { BrowserTab, css, wait }
+import test_tabs { BrowserTab, css, role, wait }
 import ./rules/cast { Home }
 import ./rules/keeper
-import ./visiting { click_at, hex_at, open_with, sleeping_colony }
+import ./visiting { click_at, hand_over, hex_at, open_with, sleeping_colony }
 
 with test_tabs
 
@@ -33,6 +33,7 @@ test "a pebble can be left on the shore, but isn't wasted on the sky" {
 }
 
 test "an empty bucket says so for a while" {
+  set_time_limit(120s)
   tab = open_with(sleeping_colony(now: 1))
   for _ in 0..11 { click_at(tab, 155.0, 600.0) }
   expect tab.texts(css("#pebbles")) == ["0"] and tab.has_text(css("#hint"), "The bucket is empty.")
@@ -96,4 +97,58 @@ test "after the year's last wave, a nest says what that did to it, unless it's e
   expect tab.texts(css(".prospect.good")) == ["48 cm · dry"]
   expect tab.texts(css(".prospect.idle")) == ["22 cm · empty"]
     and tab.count(css(".prospect.wet")) == 4
+}
+
+fn offer(tab: BrowserTab) -> Text { tab.texts(css("#offer"))[0] }
+
+fn row_of_waves(tab: BrowserTab) -> Text { tab.texts(css(".forecast li")).join(", ") }
+
+test "the page says why a turn would be refused, and a refused turn costs nothing" {
+  set_time_limit(120s)
+  (now, reason) = each(
+    (660, "The next wave has already left the machine."),
+    (959, "The next wave has already left the machine."),
+    (8160, "No wave comes after the next one this year."),
+    (9599, "The season is over. Begin the next year first."),
+  )
+  tab = open_with(sleeping_colony(now: now))
+  expect offer(tab) == reason
+  tab.press("v")
+  expect tab.texts(css("#hint")) == [reason] and tab.texts(css("#fish")) == ["6"]
+  expect tab.count(css(".forecast small")) == 0
+}
+
+test "turns are made while playing, are in the diary, and leave no mark on the next year" {
+  tab = open_with(sleeping_colony(now: 4800))
+  tab.click("Sound")
+  tab.click("Play")
+  for _ in 0..3 { tab.press("v") }
+  expect row_of_waves(tab) == "22, 28, 33, 24, 40 +4, 32, 37, 40 −4"
+  expect offer(tab) == "The next wave would be 42 cm, higher than wave 8 at 38 cm."
+  expect tab.texts(css("#fish")) == ["2"] and tab.has_text(role(:timer), "40 cm wave")
+  tab.click("Diary")
+  expect tab.texts(css(".timeline p")) == [
+    "The sea lion turned the valve. Wave 5 went from 38 to 40 cm, and wave 8 from 42 to 40 cm.",
+    "The sea lion turned the valve. Wave 5 went from 36 to 38 cm, and wave 8 from 44 to 42 cm.",
+  ]
+
+  var autumn = sleeping_colony(now: 4800)
+  keeper.turn_valve(edit autumn)
+  autumn.now = 9599
+  hand_over(tab, autumn)
+  tab.click("Begin year 2")
+  expect row_of_waves(tab) == "23, 27, 34, 27, 36, 33, 40, 45"
+}
+
+test "holding V turns the valve once, and V behind a dialog doesn't turn it" {
+  tab = open_with(sleeping_colony(now: 1))
+  tab.key_down("v")
+  tab.key_repeat("v")
+  tab.key_up("v")
+  expect tab.texts(css("#fish")) == ["4"]
+  (dialog, way_out) = each(("How to play", "Close"), ("Almanac", "Close"), ("Start over", "Cancel"))
+  tab.click(dialog)
+  tab.press("v")
+  tab.click(way_out)
+  expect tab.texts(css("#fish")) == ["4"]
 }

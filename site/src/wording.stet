@@ -24,6 +24,17 @@ pub fn refusal(reason: Refusal) -> Text {
   }
 }
 
+// What a turn of the valve would do, or why there can't be one.
+pub fn offer(colony: Colony) -> Text {
+  Turn { raised, lowered } = keeper.next_turn(colony) catch reason { return refusal(reason) }
+  "{fish_per_turn} fish take the next wave from {raised.from} to {raised.to} cm, and wave {lowered.wave + 1} from {lowered.from} to {lowered.to}."
+}
+
+// A wave's difference from its plan.
+pub fn shift(cm: Int) -> Text {
+  if cm < 0 { "−{-cm}" } else { "+{cm}" }
+}
+
 pub fn prospect(colony: Colony, home: Home) -> Text {
   word: Text = match prospects.prospect(colony, home) {
     :empty => "empty"
