@@ -14,6 +14,7 @@ pub table Tool | title: Str        | hint: Str {
 pub type Target = nest(Home) | ground(Point) | penguin(Bird) | pebble(PebbleId) | valve
 
 pub fn aim(colony: Colony, tool: Tool, at: Point) -> Target? {
+  if layout.is_on_valve(at) { return :valve }
   match tool {
     :pebble => {
       if Home.all.first_where(home => is_over_nest(colony, home, at)) is some(home) {

@@ -14,6 +14,10 @@ import ./toolbelt
 // A hidden tab gets no frames, and the colony mustn't leap ahead when it's shown again.
 const longest_frame_ms = 250.0
 
+// The wheel takes a second over each turn of the valve, even in a pause, and may be this many
+// behind.
+const longest_lag = 3.0
+
 // An arrow's step is short enough to stop on each of a nest's pebbles. Shift takes the long one.
 const short_step = 10.0
 const long_step = 50.0
@@ -113,22 +117,28 @@ view YearEnd() {
   </section>
 }
 
+fn turns_made() -> F64 { F64(game.colony.valve.turned_at.size) }
+
 fn animate(canvas: HTMLCanvasElement) {
   pen = canvas.get_context("2d") else return
   stillness = window.match_media("(prefers-reduced-motion: reduce)")
   var last_frame = await Window.next_frame()
+  var turns = turns_made()
   loop {
     now = await Window.next_frame()
-    game.advance(min(now - last_frame, longest_frame_ms) / 1000.0)
+    seconds = min(now - last_frame, longest_frame_ms) / 1000.0
+    game.advance(seconds)
     last_frame = now
-    draw(canvas, pen, if stillness.matches { 0.0 } else { now / 1000.0 })
+    lag = if stillness.matches { 0.0 } else { longest_lag }
+    turns = (turns + seconds).clamp(turns_made() - lag, turns_made())
+    draw(canvas, pen, if stillness.matches { 0.0 } else { now / 1000.0 }, turns)
   }
 }
 
-fn draw(canvas: HTMLCanvasElement, pen: CanvasRenderingContext2D, time: F64) {
+fn draw(canvas: HTMLCanvasElement, pen: CanvasRenderingContext2D, time: F64, turns: F64) {
   scale = fit(canvas)
   pen.set_transform(scale, 0, 0, scale, 0, 0)
-  scene.draw(pen, Frame { colony: game.colony, time, settled: game.paused_at })
+  scene.draw(pen, Frame { colony: game.colony, time, settled: game.paused_at, turns })
 
   lettering = if canvas.client_width < 600 { 27.0 } else { 16.0 }
   if notebook.section == :prize { markings.draw_trail(pen, game.colony, lettering) }

@@ -168,3 +168,40 @@ test "the crosshair shows only while the keys are aiming, and Space spends nothi
   wait(500ms)
   expect hex_at(tab, 600.0, 510.0) != "#1d2b3a"
 }
+
+test "with any tool, a click on the machine or the sea lion turns the valve" {
+  set_time_limit(120s)
+  tab = open_with(sleeping_colony(now: 1))
+  tab.press("{Int(each(Tool.all)) + 1}")
+  click_at(tab, 700.0, 100.0)
+  click_at(tab, 1085.0, 190.0)
+  click_at(tab, 890.0, 195.0)
+  expect tab.texts(css(".forecast small")) == ["+4", "−4"]
+  expect tab.texts(css("#pebbles, #fish")) == ["10", "2"]
+}
+
+test "the wheel is seen to turn in a paused game, and stays turned" {
+  set_time_limit(120s)
+  tab = open_with(sleeping_colony(now: 1))
+  is_still = each(false, true)
+  tab.set_reduced_motion(is_still)
+  spoke = "#8f352f"
+  expect hex_at(tab, 969.0, 198.0) == spoke and hex_at(tab, 974.0, 185.0) != spoke
+  tab.press("v")
+  wait(250ms)
+  expect (hex_at(tab, 974.0, 185.0) == spoke) == is_still
+  wait(1s)
+  expect hex_at(tab, 969.0, 198.0) != spoke and hex_at(tab, 974.0, 185.0) == spoke
+}
+
+test "the line and the water go by a wave's changed height" {
+  set_time_limit(120s)
+  tab = open_with(sleeping_colony(now: 650), width: 1366, height: 768)
+  for _ in 0..3 { tab.press("v") }
+  wait(250ms)
+  expect has_line_at(tab, 640.0) and not has_line_at(tab, 580.0)
+  tab.click("Play")
+  wait(5250ms)
+  (below, above) = (color_at(tab, 20.0, 615.0), color_at(tab, 20.0, 680.0))
+  expect below.b > below.r and above.r > above.b
+}

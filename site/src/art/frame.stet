@@ -9,7 +9,8 @@ const flight_ticks = 22
 pub const keepers_hand = Point(600.0, 800.0)
 
 // Whatever was thrown up to the tick `settled` is drawn as landed, as it must be in a paused game.
-pub data Frame { colony: read Colony, time: F64, settled: Tick }
+// `turns` is how many turns of the valve the wheel has been seen to make.
+pub data Frame { colony: read Colony, time: F64, settled: Tick, turns: F64 }
 
 // How far something that was thrown at this tick has flown, or none if it has landed.
 pub fn Frame.flight(self, thrown: Int) -> F64? {

@@ -44,6 +44,11 @@ pub fn beak(colony: Colony, bird: Bird) -> Point {
   feet(colony, bird).plus(colony.penguin(bird).gaze.facing.sign * 31.0, -55.0)
 }
 
+// Whether a place is on the wave machine or the sea lion.
+pub fn is_on_valve(at: Point) -> Bool {
+  (950.0 < at.x < 1180.0 and 95.0 < at.y < 255.0) or (830.0 < at.x <= 950.0 and 130.0 < at.y < 228.0)
+}
+
 // Gives none for a pebble that's out of sight, in the pool or the bucket.
 pub fn pebble_spot(colony: Colony, id: PebbleId) -> Point? {
   match colony.pebbles.all[id].place() {

@@ -66,7 +66,7 @@ pub fn draw_aim(pen: Pen, colony: Colony, target: Target, size: F64) {
     :penguin(bird) => draw_named(pen, bird.title, layout.belly(colony, bird), 45.0, size)
     :pebble(id) =>
       draw_named(pen, stones.name(id), layout.pebble_spot(colony, id) else return, 18.0, size)
-    :valve => {}
+    :valve => draw_named(pen, "Turn the valve", Point(950.0, 180.0), 75.0, size)
   }
 }
 

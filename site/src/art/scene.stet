@@ -7,6 +7,7 @@ import ./park
 import ./pebble_art
 import ./frame { Frame }
 import ./penguin_art
+import ./sea_lion_art
 import ./water
 
 type Figure = nest_back(Home) | nest_front(Home) | penguin(Bird)
@@ -18,7 +19,8 @@ pub fn draw(pen: Pen, frame: Frame) {
   water.draw_shore(pen)
   water.draw_water(pen, frame.colony, frame.time)
   park.draw_flume(pen, frame.time)
-  water.draw_machine(pen, frame.colony)
+  water.draw_machine(pen, frame.colony, frame.turns)
+  sea_lion_art.draw(pen, frame)
   for penguin in frame.colony.penguins { penguin_art.draw_sight(pen, penguin) }
   for (id, spot) in frame.colony.pebbles.loose() { pebble_art.draw_resting(pen, frame, id, spot) }
   draw_figures(pen, frame)

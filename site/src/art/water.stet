@@ -107,13 +107,15 @@ fn draw_roller(pen: Pen, colony: Colony, time: F64) {
   line(pen, edge(top, 6.0, time * 3.0), "#f2fffd", 2.0 + along * 6.0)
 }
 
-pub fn draw_machine(pen: Pen, colony: Colony) {
+pub fn draw_machine(pen: Pen, colony: Colony, turns: F64) {
   effort = (waves.phase(colony.now) - launch_tick + waves.second).clamp(0, 4 * waves.second)
   is_working = 0 < effort < 4 * waves.second
   shudder = if is_working { F64(effort).sin() } else { 0.0 }
   placed(pen, Point(1085.0 + shudder, 190.0), 0.0, () => {
     line(pen, "M58-50v-34h16M-60 40v18M0 40v18M60 40v18", "#53656e", 16.0)
-    placed(pen, Point(-98.0, 8.0), F64(effort) * pi / 30.0, () => {
+
+    // Each turn of the valve leaves the spokes at a new angle, so it shows even without the motion.
+    placed(pen, Point(-98.0, 8.0), F64(effort) * pi / 30.0 + turns * pi * 1.25, () => {
       ring(pen, Point(0.0, 0.0), 32.0, 32.0, "#c8493f", 7.0)
       line(pen, "M-30 0h60M0-30v60", "#8f352f", 5.0)
     })
