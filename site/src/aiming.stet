@@ -7,7 +7,7 @@ import ./rules/shore { Point }
 
 pub table Tool | title: Str        | hint: Str {
   pebble       | "Toss pebbles"    | "Click a nest to raise it 2 cm, or the shore to leave a pebble for anyone."
-  fish         | "Throw fish"      | "Click a penguin. A fed guard stays awake, warms the nest and can catch thieves."
+  fish         | "Throw fish"      | "Click a penguin. A fed guard stays awake to catch thieves, and its young are warm at once."
   follow       | "Follow a pebble" | "Click any pebble to make it your prize. The penguins will want it too."
 }
 

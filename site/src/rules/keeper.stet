@@ -1,4 +1,5 @@
 // What the player can do: deliver pebbles and fish, and have the valve turned.
+import ./brood { full_warmth }
 import ./cast { Bird, Home }
 import ./colony { Colony }
 import ./pebbles { PebbleId }
@@ -58,13 +59,24 @@ pub fn give_fish(edit colony: Colony, bird: Bird) {
   now = colony.now
   if waves.is_year_over(now) { fail Refusal.year_over }
   if colony.fish == 0 { fail Refusal.no_fish }
-  if colony.penguin(bird).fullness >= sated { fail Refusal.not_hungry(bird) }
+  is_warming = is_on_cool_young(colony, bird)
+  if colony.penguin(bird).fullness >= sated and not is_warming { fail Refusal.not_hungry(bird) }
 
   colony.fish -= 1
+  if is_warming { colony.pair(bird.home).brood.warm(full_warmth) }
   edit eater = colony.penguin(bird)
   eater.fullness = penguin.full
   eater.fed_at = now
   if eater.job is :doze { eater.start(:guard(now), now) }
+}
+
+// Whether it's sitting on eggs or chicks that aren't fully warm.
+fn is_on_cool_young(colony: Colony, bird: Bird) -> Bool {
+  brood = colony.pair(bird.home).brood
+  colony.is_on_duty(bird)
+    and colony.penguin(bird).is_sitting()
+    and brood.young > 0
+    and brood.warmth < full_warmth
 }
 
 // What a turn of the valve would do just now. It fails with the first reason to refuse one.

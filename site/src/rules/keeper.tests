@@ -1,5 +1,7 @@
+import random
 import ./playing { run }
 import ./seasons
+import ./surf
 
 test "a new colony has five pebbles to a nest, ten on the shore and ten in the bucket" (seed: Int) {
   colony = Colony(seed)
@@ -32,6 +34,46 @@ test "a fish wakes a dozing guard, who won't take a second" {
   expect colony.penguin(:pip).gaze.is_open
   expect give_fish(edit colony, :pip) fails Refusal.not_hungry(:pip)
   expect colony.fish == 5
+}
+
+// The Lifebuoy has been soaked, and Bobbin is sitting on it.
+fn chilled_colony() -> Colony {
+  var colony = Colony(1), rng = random.new(1)
+  surf.break_wave(edit colony, 28, edit rng)
+  colony
+}
+
+test "a fish for the sitter warms its young, however full it is, and the soaking still counts" {
+  var colony = chilled_colony()
+  colony.start(:bobbin, each(penguin.Job.guard(0), penguin.Job.doze))
+  colony.penguin(:bobbin).fullness = each(0, penguin.full)
+  colony.penguin(:wren).fullness = 0
+  give_fish(edit colony, :wren)
+  expect colony.pair(:lifebuoy).brood.warmth == 45
+  expect give_fish(edit colony, :wren) fails Refusal.not_hungry(:wren)
+  give_fish(edit colony, :bobbin)
+  expect colony.pairs.map(pair => pair.brood.warmth) == [100, 13, 100, 50, 100, 100]
+  expect colony.pair(:lifebuoy).this_year.soakings == 1
+  expect give_fish(edit colony, :bobbin) fails Refusal.not_hungry(:bobbin)
+  expect colony.fish == 4
+}
+
+test "a fish brings back no lost egg" {
+  var colony = chilled_colony()
+  give_fish(edit colony, :squid)
+  expect (colony.pair(:splash_zone).brood.young, colony.pair(:splash_zone).brood.warmth) == (1, 100)
+}
+
+test "a guard that's off its nest, or on an empty one, is fed as any other penguin is" {
+  var colony = chilled_colony()
+  colony.start(:pip, :chase(:otto))
+  _ = colony.pair(:splash_zone).brood.meet_wave(20, 40, 0)
+  bird = each(Bird.pip, Bird.squid)
+  brood = colony.pair(bird.home).brood
+  colony.penguin(bird).fullness = 0
+  give_fish(edit colony, bird)
+  expect give_fish(edit colony, bird) fails Refusal.not_hungry(_)
+  expect colony.pair(bird.home).brood == brood
 }
 
 fn bury_prize(edit colony: Colony) {
