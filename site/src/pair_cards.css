@@ -43,7 +43,14 @@ p { color: var(--faint); font-size: 0.78rem; line-height: 1.35; }
   .toss, .partner { min-height: 2.4rem; }
 }
 
-/* A card keeps room for its longest list of grudges, so a new one can't push any button away. */
-.feuds { position: relative; font-size: 0.75rem; line-height: 1.2; }
-.feuds::before { content: attr(data-longest); visibility: hidden; }
-.feuds span { position: absolute; inset: 0 0 auto; }
+/* A card keeps room for its longest warning and grudges, so that neither can push a button away. */
+.troubles { position: relative; }
+.troubles, .troubles p { font-size: 0.75rem; line-height: 1.2; }
+.troubles::before, .troubles::after { display: block; visibility: hidden; }
+.troubles::before { content: attr(data-longest-stakes); }
+.troubles::after { content: attr(data-longest-grudges); }
+.troubles div { position: absolute; inset: 0 0 auto; }
+
+.troubles::before, .stakes { padding: 0 0 0.15rem 1.3rem; }
+.stakes { color: var(--gold); }
+.stakes span { position: absolute; left: 0; font-size: 1rem; }

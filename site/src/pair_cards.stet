@@ -42,13 +42,18 @@ pub view PairCard(home: Home) {
         {@outlook.title}
       </span>
     </p>
-    <p class="feuds" data-longest={home.owners().map(wording.longest_grudges).join(" ")}>
-      if @grudges.is_empty() {
-        <span>"No grudges."</span>
-      } else {
-        <span class="grudges">{@grudges}</span>
-      }
-    </p>
+    <div
+      class="troubles"
+      data-longest-stakes={wording.longest_stakes}
+      data-longest-grudges={home.owners().map(wording.longest_grudges).join(" ")}
+    >
+      <div>
+        if wording.stakes(game.colony, home) is some(stakes) {
+          <p class="stakes"><span><Icon name={icons.triangle_alert}/></span>{stakes}</p>
+        }
+        if @grudges.is_empty() { <p>"No grudges."</p> } else { <p class="grudges">{@grudges}</p> }
+      </div>
+    </div>
   </article>
 }
 

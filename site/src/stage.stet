@@ -138,11 +138,12 @@ fn animate(canvas: HTMLCanvasElement) {
 fn draw(canvas: HTMLCanvasElement, pen: CanvasRenderingContext2D, time: F64, turns: F64) {
   scale = fit(canvas)
   pen.set_transform(scale, 0, 0, scale, 0, 0)
-  scene.draw(pen, Frame { colony: game.colony, time, settled: game.paused_at, turns })
+  frame = Frame { colony: game.colony, time, settled: game.paused_at, turns }
+  scene.draw(pen, frame)
 
   lettering = if canvas.client_width < 600 { 27.0 } else { 16.0 }
   if notebook.section == :prize { markings.draw_trail(pen, game.colony, lettering) }
-  markings.draw_labels(pen, game.colony, lettering)
+  markings.draw_labels(pen, frame, lettering)
   aim = if @is_aiming_by_keys { some(@crosshair) } else { @hovered }
   if aim is some(place) and target_at(place) is some(target) {
     markings.draw_aim(pen, game.colony, target, lettering)

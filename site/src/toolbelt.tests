@@ -1,6 +1,8 @@
 import test_tabs { BrowserTab, css, role, wait }
 import ./rules/cast { Home }
 import ./rules/keeper
+import ./rules/penguin
+import ./rules/playing
 import ./visiting { click_at, hand_over, hex_at, open_with, sleeping_colony }
 
 with test_tabs
@@ -151,4 +153,70 @@ test "holding V turns the valve once, and V behind a dialog doesn't turn it" {
   tab.press("v")
   tab.click(way_out)
   expect tab.texts(css("#fish")) == ["4"]
+}
+
+// The nests whose labels have a warning triangle, which is gold and lies just left of the words.
+fn marked(tab: BrowserTab) -> List<Home> {
+  Home.all.filter(
+    home => [84.0, 88.0, 92.0].any(
+      left => hex_at(tab, home.x - left, home.center().y + 45.0) == "#ffc933"
+    )
+  )
+}
+
+test "after three turns, only the Splash Zone has a warning, and only it loses an egg" {
+  set_time_limit(120s)
+  tab = open_with(sleeping_colony(), width: 1366, height: 768)
+  expect offer(tab) == "2 fish take the next wave from 22 to 24 cm, and wave 8 from 44 to 42."
+  expect marked(tab).is_empty() and tab.count(css(".stakes")) == 0
+  click_at(tab, 1085.0, 190.0)
+  tab.click("Turn valve")
+  for _ in 0..2 { tab.press("v") }
+  expect row_of_waves(tab) == "28 +6, 28, 33, 24, 36, 32, 37, 38 −6"
+  expect tab.texts(css("#pebbles, #fish")) == ["10", "0"]
+  expect tab.texts(css("#offer, #hint")) == List.filled(2, "The sea lion wants 2 fish for a turn.")
+
+  wait(250ms)
+  expect marked(tab) == [:splash_zone] and reading(tab, :splash_zone) == ("22 cm · needs 4", red)
+  expect tab.texts(css(".stakes")) == tab.texts(css("#pair-splash_zone .stakes"))
+  expect tab.texts(css(".stakes"))
+    == ["The next wave would cost an egg. 1 pebble would prevent the loss."]
+
+  tab.click("Fast forward")
+  tab.click("Play")
+  wait(5500ms)
+  tab.click("Diary")
+  expect tab.texts(css(".timeline p"))[..2] == [
+    "An egg went cold at the Splash Zone.",
+    "A wave of 28 cm soaked the Front Seat, Splash Zone and Lifebuoy.",
+  ]
+}
+
+test "a fish for the sitter takes a warning away, and a fish for its partner doesn't" {
+  set_time_limit(120s)
+  var colony = sleeping_colony()
+  for _ in 0..3 { keeper.turn_valve(edit colony) }
+  playing.run(edit colony, 960)
+  expect colony.pairs.map(pair => (pair.brood.young, pair.brood.warmth))
+    == [(2, 100), (2, 13), (2, 100), (1, 50), (2, 100), (2, 45)]
+  colony.penguin(:bobbin).fullness = penguin.full
+
+  tab = open_with(colony, width: 1366, height: 768)
+  stakes = css("#pair-lifebuoy .stakes")
+  tab.click("Feed Wren")
+  expect reading(tab, :lifebuoy) == ("26 cm · needs 2", red) and marked(tab).has(:lifebuoy)
+  expect tab.texts(stakes)
+    == ["The next wave would cost an egg. 2 pebbles would prevent the loss, or full warmth alone."]
+
+  for _ in 0..2 { tab.click("Feed Bobbin") }
+  wait(250ms)
+  expect tab.count(stakes) == 0 and marked(tab) == [:front_seat, :splash_zone]
+  expect reading(tab, :lifebuoy) == ("26 cm · needs 2", red)
+  expect tab.texts(css("#fish, #hint")) == ["1", "Bobbin couldn't eat another bite."]
+}
+
+test "a warning names a chick if the eggs will have hatched by the wave" {
+  tab = open_with(sleeping_colony(now: 5760))
+  expect tab.texts(css("#pair-splash_zone :is(.young, .stakes)"))
+    == ["2 eggs, warm", "The next wave would cost a chick. 3 pebbles would prevent the loss."]
 }

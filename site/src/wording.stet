@@ -4,7 +4,7 @@ import ./rules/colony { Colony, Happening }
 import ./rules/keeper { Refusal }
 import ./rules/luck { Outlook }
 import ./rules/penguin { Job }
-import ./rules/prospects
+import ./rules/prospects { Peril }
 import ./rules/shore
 import ./rules/surf
 import ./rules/valve { Turn, fish_per_turn }
@@ -45,6 +45,21 @@ pub fn prospect(colony: Colony, home: Home) -> Text {
   }
 
   "{colony.rim(home)} cm · {word}"
+}
+
+// What a nest's card says if the next wave would cost one of its young.
+pub fn stakes(colony: Colony, home: Home) -> Text? {
+  // The eggs may hatch before that wave comes.
+  is_chick = waves.broken(colony.now) >= surf.waves_to_hatch
+  loss(is_chick, try prospects.peril(colony, home))
+}
+
+pub const longest_stakes = loss(true, Peril { pebbles: 20, is_warmth_enough: true })
+
+fn loss(is_chick: Bool, peril: Peril) -> Text {
+  victim = if is_chick { "a chick" } else { "an egg" }
+  other_way = if peril.is_warmth_enough { ", or full warmth alone" } else { "" }
+  "The next wave would cost {victim}. {peril.pebbles.with_noun("pebble", "pebbles")} would prevent the loss{other_way}."
 }
 
 // What the picture says of the next wave.

@@ -9,18 +9,20 @@ import ../rules/waves
 import ../stones
 import ../travels
 import ../wording
+import ./frame { Frame }
 import ./layout
 import ./paint { Pen, box, dashes, dot, gold, ink, ring, write }
 
 const trail_hops = 8
 
 // `size` is that of the lettering, which is larger when the picture is small.
-pub fn draw_labels(pen: Pen, colony: Colony, size: F64) {
+pub fn draw_labels(pen: Pen, frame: Frame, size: F64) {
+  colony = frame.colony
   if colony.next_wave() is some(height) { draw_warning(pen, height, size * 0.9) }
   for home in Home.all {
-    (text, color) = verdict(colony, home)
+    (text, color) = verdict(frame, home)
     at = home.center().plus(0.0, 27.0 + size * 0.75)
-    draw_tag(pen, text, at, size, color)
+    draw_tag(pen, text, at, size, color, has_alert: prospects.peril(colony, home) is not none)
     write(pen, home.title, at.x, at.y + size * 1.4, size * 0.95, ink)
   }
 }
@@ -40,11 +42,13 @@ fn draw_warning(pen: Pen, height: Int, size: F64) {
   draw_tag(pen, wording.warning(height), at, size, "#17708a")
 }
 
-// While a wave drains away, a label says what it did. The rest of the time, it's as on the card.
-fn verdict(colony: Colony, home: Home) -> (Text, Str) {
+// While a wave drains away, a label says what it did. The rest of the time, and once the game has
+// been paused, it's as on the card.
+fn verdict(frame: Frame, home: Home) -> (Text, Str) {
+  colony = frame.colony
   (good, bad, wet, empty) = ("#23705a", "#c8362b", "#1b55b0", "#756f68")
   since_crest = waves.phase(colony.now) - waves.crest_tick
-  if 0 <= since_crest < 2 * waves.second {
+  if 0 <= since_crest < 2 * waves.second and colony.now - since_crest > frame.settled {
     return if prospects.was_just_soaked(colony, home) { ("Soaked!", wet) } else { ("Dry!", good) }
   }
 
@@ -81,7 +85,7 @@ fn draw_named(pen: Pen, name: Str, at: Point, radius: F64, size: F64) {
   draw_tag(pen, name, at.plus(0.0, -radius - size), size, ink)
 }
 
-fn draw_tag(pen: Pen, text: Str, at: Point, size: F64, color: Str) {
+fn draw_tag(pen: Pen, text: Str, at: Point, size: F64, color: Str, has_alert: Bool = false) {
   paint.set_font(pen, size)
   lines = text.lines()
   var half = 0.0
@@ -91,11 +95,24 @@ fn draw_tag(pen: Pen, text: Str, at: Point, size: F64, color: Str) {
 
   height = (F64(lines.size) + 0.5) * size
   top = at.y - height / 2.0
-  x = at.x.clamp(half, shore.width - half)
+  margin = if has_alert { size * 1.4 } else { 0.0 }
+  x = at.x.clamp(half + margin, shore.width - half)
   box(pen, x - half, top, half * 2.0, height, color, corner: size * 0.75)
+  if has_alert { draw_alert(pen, Point(x - half - size * 0.4, at.y), size) }
   for i, line in lines {
     write(pen, line, x, top + (F64(i) + 0.75) * size + 1.0, size, "#fff")
   }
+}
+
+// A warning triangle, which its shape tells from any other label.
+fn draw_alert(pen: Pen, at: Point, size: F64) {
+  paint.placed(pen, at, 0.0, () => {
+    pen.scale(size / 16.0, size / 16.0)
+    triangle = "M0-15l14 26h-28z"
+    paint.shape(pen, triangle, gold)
+    paint.line(pen, triangle, ink, 2.0)
+    paint.line(pen, "M0-5v7M0 7v0.1", ink, 3.0)
+  })
 }
 
 // Joins up the last few nests that the prize has been in, and numbers its latest visit to each.

@@ -33,6 +33,14 @@ pub fn shortfall(rim_height: Int, wave: Int) -> Int {
   if rim_height > wave { 0 } else { (wave - rim_height) / cm_per_pebble + 1 }
 }
 
+// The warmth that's lost when a wave gets in over a rim.
+fn chill(rim_height: Int, wave: Int) -> Int { splash_chill + chill_per_cm * (wave - rim_height) }
+
+// Whether a wave would cost one of the young, in a nest that's this warm and this high.
+pub fn is_too_cold(warmth: Warmth, rim_height: Int, wave: Int) -> Bool {
+  wave >= rim_height and chill(rim_height, wave) >= warmth
+}
+
 // Other files can't write these fields, so `meet_wave` is the only way to get wet or cold.
 pub type Brood {
   pub readonly young: Young = clutch,
@@ -58,7 +66,7 @@ pub fn Brood.meet_wave(edit self, rim_height: Int, wave: Int, now: Tick) -> Bool
   if rim_height > wave { return false }
 
   @soaked_at = now
-  left = @warmth - splash_chill - chill_per_cm * (wave - rim_height)
+  left = @warmth - chill(rim_height, wave)
   if left > 0 {
     @warmth = left
   } else {

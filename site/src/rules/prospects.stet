@@ -1,5 +1,5 @@
 // How a nest stands against the waves. Its label and its card both go by this.
-import ./brood
+import ./brood { cm_per_pebble, full_warmth, is_too_cold }
 import ./cast { Home }
 import ./colony { Colony }
 import ./waves { crest_tick, cycle_ticks, year_ticks }
@@ -31,6 +31,19 @@ pub fn prospect(colony: Colony, home: Home) -> Prospect {
   wave = colony.next_wave() else return if was_just_soaked(colony, home) { :soaked } else { :dry }
   short = brood.shortfall(colony.rim(home), wave)
   if short > 0 { :needs(short) } else { :safe }
+}
+
+// What would prevent a loss: this many more pebbles, and perhaps full warmth with none.
+pub data Peril { pebbles: Int, is_warmth_enough: Bool }
+
+// Gives none unless the next wave would cost one of the young, at the present rim and warmth.
+pub fn peril(colony: Colony, home: Home) -> Peril? {
+  (nestlings, rim, wave) = (colony.pair(home).brood, colony.rim(home), try colony.next_wave())
+  if nestlings.young == 0 or not is_too_cold(nestlings.warmth, rim, wave) { return none }
+
+  var pebbles = 1
+  while is_too_cold(nestlings.warmth, rim + pebbles * cm_per_pebble, wave) { pebbles += 1 }
+  Peril { pebbles, is_warmth_enough: not is_too_cold(full_warmth, rim, wave) }
 }
 
 // Whether this cycle's wave has crested, and got into the nest.
