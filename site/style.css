@@ -49,6 +49,13 @@ h1, h2, p { margin: 0; }
   .game { display: flex; flex-direction: column; padding: 0.5rem; }
 }
 
+/* The page can be scrolled until all of it has been clear of a notice. */
+@media (max-width: 48rem) {
+  html:has(.notice) { --notice-room: 20rem; scroll-padding-bottom: var(--notice-room); }
+  html:has(.year-end) { --notice-room: 70dvh; }
+  .game:has(.notice) { padding-bottom: calc(var(--notice-room) + 0.5rem); }
+}
+
 /* Events down a thread, where each has a knot in its own color. */
 .timeline { margin: 0.4rem 0 0 0.5rem; padding: 0; list-style: none; }
 .timeline p { color: var(--cream); line-height: 1.3; }
@@ -88,5 +95,8 @@ h1, h2, p { margin: 0; }
 }
 
 @media (max-width: 48rem) {
-  .game:has(.year-end) .toasts { --toasts-inset: auto auto calc(anchor(top) + 0.5rem) anchor(left); }
+  .game:has(.year-end) .toasts {
+    position: fixed;
+    --toasts-inset: auto auto calc(anchor(top) + 0.5rem) anchor(left);
+  }
 }

@@ -11,7 +11,7 @@ h1 { font-size: 1.7rem; line-height: 1.05; color: var(--gold); }
 h1 small { font-size: 1.05rem; color: var(--cream); }
 
 .controls { display: flex; gap: 0.2rem; }
-.play { min-width: 5.6rem; background: var(--raised); color: var(--cream); }
+.play { width: 5.6rem; padding-inline: 0; background: var(--raised); color: var(--cream); }
 .controls [aria-pressed="true"] { background: var(--aqua); color: var(--night); }
 
 .forecast { display: flex; align-items: end; gap: 0.75rem; }

@@ -109,3 +109,20 @@ test "however many grudges there are, each card holds all of its own, and no but
     }
   }
 }
+
+test "a card has room for its warning and all its grudges at once" {
+  set_time_limit(120s)
+  (width, height) = each((1366, 768), (390, 800), (700, 800))
+  var colony = feuding_colony(Home.all, 10)
+  colony.now = 57_000
+  for home in Home.all {
+    for id in colony.pebbles.at(:nest(home)) { colony.move(id, :pool) }
+  }
+
+  tab = open_with(colony, width: width, height: height)
+  (warnings, texts) = (tab.bounding_boxes(css(".stakes")), tab.bounding_boxes(css(".grudges")))
+  for i, card in tab.bounding_boxes(css(".cards article")) {
+    expect not warnings[i].overlaps(texts[i])
+      and texts[i].y + texts[i].height <= card.y + card.height
+  }
+}

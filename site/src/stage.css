@@ -48,8 +48,19 @@ canvas {
 .notice button { flex: none; background: #c23f35; color: white; font-weight: 700; }
 .notice [role="alert"] { color: #a52d24; font-weight: 700; }
 
+/* On a phone it lies over the foot of the window, so that its coming and going moves no button. */
 @media (max-width: 48rem) {
-  .notice { position: static; translate: none; flex-wrap: wrap; width: auto; margin-top: 0.5rem; }
+  .notice {
+    position: fixed;
+    inset: auto 0.5rem 0.25rem;
+    z-index: 1;
+    translate: none;
+    flex-wrap: wrap;
+    width: auto;
+    max-height: var(--notice-room);
+    overflow-y: auto;
+  }
+
   .year-end { gap: 0.4rem; padding: 0.5rem 0.7rem; font-size: 0.875rem; }
   .year-end small { flex: 1; line-height: 1.3; }
 }

@@ -1,4 +1,4 @@
-import test_tabs { BrowserTab, css, open_tab, wait }
+import test_tabs { BoundingBox, BrowserTab, css, open_tab, wait }
 import ./aiming { Tool }
 import ./art/layout
 import ./rules/colony { Colony }
@@ -204,4 +204,42 @@ test "the line and the water go by a wave's changed height" {
   wait(5250ms)
   (below, above) = (color_at(tab, 20.0, 615.0), color_at(tab, 20.0, 680.0))
   expect below.b > below.r and above.r > above.b
+}
+
+// Where the picture is, and every button but a notice's own.
+fn places(tab: BrowserTab) -> List<BoundingBox> {
+  tab.bounding_boxes(css("canvas, :is(.masthead, .toolbelt, .notebook) button"))
+}
+
+test "neither playing, a turn, a refusal nor a warning moves a button" {
+  set_time_limit(120s)
+  (width, height) = each((1366, 768), (390, 800))
+  tab = open_with(Colony(1), width: width, height: height)
+  at_first = places(tab)
+  for key in ["2", "v", "v", "v", "v", "p", "f"] {
+    tab.press(key)
+    expect places(tab) == at_first
+  }
+
+  expect tab.count(css(".stakes")) == 1
+  for _ in 0..6 {
+    wait(1s)
+    expect places(tab) == at_first
+  }
+
+  // Every nest has a warning of the sixth year's last wave, and then the year ends.
+  hand_over(tab, sleeping_colony(now: 57_300))
+  expect tab.count(css(".stakes")) == 6 and places(tab) == at_first
+  tab.press("p")
+  wait(2s)
+  expect tab.is_visible("Begin year 7") and places(tab) == at_first
+  expect not tab.overflows_horizontally(css("html"))
+}
+
+test "on a phone, the first notice hides no tool, and the last card can be scrolled clear of it" {
+  tab = open_with(sleeping_colony(), width: 390, height: 800)
+  expect not tab.bounding_box(css(".notice")).overlaps(tab.bounding_box(css(".toolbelt")))
+  tab.scroll_by(css("canvas"), 0.0, 3000.0)
+  card = tab.bounding_box(css("#pair-lifebuoy"))
+  expect card.y >= 0.0 and card.y + card.height <= tab.bounding_box(css(".notice")).y
 }

@@ -12,8 +12,11 @@ b { min-width: 1.7rem; border-radius: 1rem; background: #0003; font-variant-nume
 /* The offer is as high as its button whatever it says, so that it moves nothing. */
 #offer { display: flex; align-items: center; height: 2.75rem; font-size: 0.8rem; line-height: 1.15; }
 
-#hint { flex-basis: 100%; color: var(--faint); }
-#hint.complaint { color: var(--coral); font-weight: 700; }
+/* And there's always room for the longest hint. */
+.advice { position: relative; flex-basis: 100%; color: var(--faint); font-size: 0.875rem; line-height: 1.3; }
+.advice::before { content: attr(data-longest); visibility: hidden; }
+.advice p { position: absolute; inset: 0; }
+.advice .complaint { color: var(--coral); font-weight: 700; }
 
 @media (max-width: 30rem) {
   .tools, button { flex: auto; }

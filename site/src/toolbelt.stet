@@ -49,9 +49,11 @@ pub view Toolbelt() {
       <ToolButton tool={:follow}><Icon name={icons.sparkles}/>"Follow"</ToolButton>
     </div>
     <ValveControl/>
-    <p id="hint" role="status" class.complaint={@complaint is not none}>
-      if @complaint is some(reason) { {wording.refusal(reason)} } else { {@in_hand.hint} }
-    </p>
+    <div class="advice" data-longest={Tool.fish.hint}>
+      <p id="hint" role="status" class.complaint={@complaint is not none}>
+        if @complaint is some(reason) { {wording.refusal(reason)} } else { {@in_hand.hint} }
+      </p>
+    </div>
   </div>
 }
 
