@@ -2,9 +2,12 @@
 
 h2 { font-size: 1.3rem; }
 
+.progress { margin-left: auto; }
+.celebration { flex-basis: 100%; padding: 0.3rem 0.6rem; border-radius: 8px; background: var(--gold); }
+
 .review {
   display: grid;
-  grid-template-columns: repeat(auto-fill, minmax(11.5rem, 1fr));
+  grid-template-columns: repeat(auto-fill, minmax(max(11.5rem, 30%), 1fr));
   gap: 0.6rem;
   width: 100%;
   margin: 0;
@@ -17,6 +20,7 @@ h2 { font-size: 1.3rem; }
 
 /* On a phone, the whole review fits under the picture. */
 @media (max-width: 48rem) {
-  h2:has(+ .review) { font-size: 1.1rem; }
+  h2:has(+ .progress) { font-size: 1.1rem; }
+  .progress { margin-left: 0; }
   .review { gap: 0.3rem 0.6rem; line-height: 1.25; }
 }

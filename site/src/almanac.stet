@@ -44,6 +44,10 @@ fn records(colony: Colony) -> List<Record> {
 
 pub view YearInReview() {
   <h2>"Year {game.year}: {game.colony.young()} of 12 chicks raised"</h2>
+  <p class="progress" class.celebration={game.is_celebrating}>
+    if game.is_celebrating { <strong>"Hooray! Every letter is lit! "</strong> }
+    {wording.progress(game.progress)}
+  </p>
   <ul class="review">
     for home in Home.all {
       outlook = luck.outlook(finished_years(game.colony, home))

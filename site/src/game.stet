@@ -4,9 +4,11 @@ import storage
 import ./aiming { Target }
 import ./announcer
 import ./rules/colony { Colony }
+import ./rules/sanctuary
 import ./rules/soundness
 import ./rules/waves { Tick, second }
 import ./rules/world { World }
+import ./sound
 
 const ticks_between_saves = 4 * second
 const fast_forward = 3.0
@@ -29,6 +31,8 @@ pub live colony = @world.colony
 pub live is_save_unreadable = @save_slot.is_unreadable
 pub live year = waves.year(@colony.now)
 pub live is_year_over = waves.is_year_over(@colony.now)
+pub live progress = sanctuary.progress(@colony)
+pub live is_celebrating = @is_year_over and @progress.won_in == @year
 
 fn new_world() -> World { World(Random.below(1_000_000)) }
 
@@ -119,4 +123,5 @@ pub fn advance(seconds: F64) {
   }
 
   if @is_year_over { pause() }
+  if @is_celebrating { sound.fanfare() }
 }

@@ -311,6 +311,13 @@ test "winter calls off the raids in an old save" {
   expect spring.pairs.all(pair => pair.this_year == Luck {})
 }
 
+test "the chicks of an old save count toward the sanctuary" {
+  tab = open_tab("/")
+  tab.store(:local, "colony", mid_raid)
+  tab.reload()
+  expect tab.texts(css(".progress")) == ["5 of 100 chicks in all, toward a sanctuary."]
+}
+
 test "a turn outlasts a reload, and a tab that hasn't heard of it takes it up" {
   set_time_limit(120s)
   turned: List<Text> = ["24 +2", "28", "33", "24", "36", "32", "37", "42 −2"]

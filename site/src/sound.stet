@@ -34,6 +34,12 @@ pub fn peep() {
   }
 }
 
+pub fn fanfare() {
+  for i, pitch in [523.0, 659.0, 784.0, 1047.0] {
+    chirp(:triangle, pitch, pitch, length: 0.5, delay: F64(i) * 0.16)
+  }
+}
+
 fn chirp(timbre: OscillatorType, from: F64, to: F64, length: F64, delay: F64 = 0.0) {
   context = speaker() else return
   start = context.current_time + delay

@@ -15,8 +15,7 @@ canvas {
 .paused {
   position: absolute;
   top: 0.6rem;
-  left: 50%;
-  translate: -50%;
+  left: 0.6rem;
   padding: 0.15rem 0.9rem;
   border-radius: 1rem;
   background: var(--night);
@@ -41,7 +40,8 @@ canvas {
   box-shadow: 0 6px 24px #10262f60;
 }
 
-.year-end { top: 0.6rem; translate: -50% 0; flex-wrap: wrap; gap: 0.6rem; width: min(46rem, 96%); }
+/* The review hangs under the sign, whose letters have just been lit. */
+.year-end { top: 25.5%; translate: -50% 0; flex-wrap: wrap; gap: 0.4rem 0.6rem; width: min(60rem, 98%); }
 .year-end small { color: inherit; }
 
 .notice h2 { margin-bottom: 0.2rem; font-size: 1.15rem; }

@@ -2,6 +2,7 @@
 import browser
 import ./aiming { Target }
 import ./almanac
+import ./art/confetti
 import ./art/frame { Frame }
 import ./art/markings
 import ./art/scene
@@ -138,8 +139,9 @@ fn animate(canvas: HTMLCanvasElement) {
 fn draw(canvas: HTMLCanvasElement, pen: CanvasRenderingContext2D, time: F64, turns: F64) {
   scale = fit(canvas)
   pen.set_transform(scale, 0, 0, scale, 0, 0)
-  frame = Frame { colony: game.colony, time, settled: game.paused_at, turns }
+  frame = Frame { colony: game.colony, time, settled: game.paused_at, turns, progress: game.progress }
   scene.draw(pen, frame)
+  if game.is_celebrating { confetti.draw(pen, time) }
 
   lettering = if canvas.client_width < 600 { 27.0 } else { 16.0 }
   if notebook.section == :prize { markings.draw_trail(pen, game.colony, lettering) }

@@ -5,6 +5,7 @@ import ./rules/keeper { Refusal }
 import ./rules/luck { Outlook }
 import ./rules/penguin { Job }
 import ./rules/prospects { Peril }
+import ./rules/sanctuary { Progress, goal }
 import ./rules/shore
 import ./rules/surf
 import ./rules/valve { Turn, fish_per_turn }
@@ -121,6 +122,12 @@ pub fn longest_grudges(bird: Bird) -> Text {
 
 fn resentment(bird: Bird, enemies: [Bird]) -> Text {
   "{bird.title} resents {listing(enemies.map(enemy => enemy.title))}."
+}
+
+pub fn progress(so_far: Progress) -> Text {
+  total = "{so_far.raised} of {goal} chicks in all"
+  won_in = so_far.won_in else return "{total}, toward a sanctuary."
+  "{total}. Sanctuary won in year {won_in}."
 }
 
 pub fn date(when: Tick) -> Text { "Year {waves.year(when)}, wave {waves.cycle(when) + 1}" }

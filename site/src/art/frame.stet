@@ -1,5 +1,6 @@
 // What one frame is drawn from. In the rules a throw takes no time, so a flight is only for show.
 import ../rules/colony { Colony }
+import ../rules/sanctuary { Progress }
 import ../rules/shore { Point }
 import ../rules/waves { Tick }
 
@@ -10,7 +11,7 @@ pub const keepers_hand = Point(600.0, 800.0)
 
 // Whatever was thrown up to the tick `settled` is drawn as landed, as it must be in a paused game.
 // `turns` is how many turns of the valve the wheel has been seen to make.
-pub data Frame { colony: read Colony, time: F64, settled: Tick, turns: F64 }
+pub data Frame { colony: read Colony, time: F64, settled: Tick, turns: F64, progress: Progress }
 
 // How far something that was thrown at this tick has flown, or none if it has landed.
 pub fn Frame.flight(self, thrown: Int) -> F64? {

@@ -1,6 +1,7 @@
 // The closed amusement park behind the pool. `time` is in seconds.
 import browser
 import math { tau }
+import ../rules/sanctuary { Progress }
 import ../rules/shore { Point, back_wall, width }
 import ./paint { Pen, box, dot, line, oval, placed, ring, scatter, shape, write }
 
@@ -8,14 +9,15 @@ const haze = "#b79fb0"
 const cream = "#fff3d6"
 const flag_colors = ["#e2574c", "#fff3d6", "#2f9c9a", "#f0a62e"]
 
-pub fn draw(pen: Pen, time: F64) {
+pub fn draw(pen: Pen, time: F64, progress: Progress) {
   draw_sky(pen, time)
   draw_skyline(pen)
   draw_ferris_wheel(pen, time)
   draw_hedge(pen)
   draw_bunting(pen, Point(215.0, 52.0), Point(535.0, 84.0), time)
   draw_bunting(pen, Point(865.0, 78.0), Point(1210.0, 30.0), time)
-  draw_sign(pen, time)
+  draw_sign(pen, time, progress)
+  draw_board(pen, progress)
   draw_wall(pen)
 }
 
@@ -86,7 +88,7 @@ fn draw_bunting(pen: Pen, from: Point, to: Point, time: F64) {
   }
 }
 
-fn draw_sign(pen: Pen, time: F64) {
+fn draw_sign(pen: Pen, time: F64, progress: Progress) {
   line(pen, "M575 130v85M825 130v85", "#6d4c3d", 8.0)
   placed(pen, Point(700.0, 102.0), -0.02, () => {
     box(pen, -176.0, -39.0, 352.0, 78.0, "#c8493f", corner: 26.0)
@@ -97,15 +99,29 @@ fn draw_sign(pen: Pen, time: F64) {
       dot(pen, F64(i % 16) * 20.0 - 150.0, y, 3.2, if is_lit { "#fff0a0" } else { "#8f352f" })
     }
 
+    lit = progress.letters()
     for i, letter in ["S", "P", "L", "A", "S", "H", "D", "O", "W"] {
-      write(pen, letter, F64(i) * 29.0 - 136.0 + if i == 8 { 5.0 } else { 0.0 }, 2.0, 34.0, cream)
+      x = F64(i) * 29.0 - 136.0 + if i == 8 { 5.0 } else { 0.0 }
+      draw_letter(pen, letter, x, 2.0, is_lit: i < lit)
     }
 
     swing = 0.5 + (time * 1.3).sin() * 0.1
-    placed(pen, Point(140.0, 0.0), swing, () => write(pen, "N", 4.0, 14.0, 34.0, cream))
+    placed(pen, Point(140.0, 0.0), swing, () => draw_letter(pen, "N", 4.0, 14.0, is_lit: lit > 9))
   })
+}
 
+fn draw_letter(pen: Pen, letter: Str, x: F64, y: F64, is_lit: Bool) {
+  if is_lit { oval(pen, x, y - 1.0, 16.0, 21.0, "#ffd95a40") }
+  write(pen, letter, x, y, 34.0, if is_lit { "#fff0a0" } else { "#08262e" })
+}
+
+fn draw_board(pen: Pen, progress: Progress) {
   line(pen, "M668 141v14M738 140v22", "#5a4a44", 1.5)
+  if progress.won_in is not none {
+    box(pen, 602.0, 150.0, 200.0, 36.0, "#23705a", corner: 5.0)
+    return write(pen, "SANCTUARY", 702.0, 169.0, 27.0, cream)
+  }
+
   placed(pen, Point(702.0, 169.0), 0.1, () => {
     box(pen, -52.0, -13.0, 104.0, 26.0, cream, corner: 3.0)
     write(pen, "CLOSED", 0.0, 1.0, 18.0, "#c8493f")

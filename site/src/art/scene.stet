@@ -15,7 +15,7 @@ type Figure = nest_back(Home) | nest_front(Home) | penguin(Bird)
 pub fn draw(pen: Pen, frame: Frame) {
   pen.line_cap = :round
   pen.line_join = :round
-  park.draw(pen, frame.time)
+  park.draw(pen, frame.time, frame.progress)
   water.draw_shore(pen)
   water.draw_water(pen, frame.colony, frame.time)
   park.draw_flume(pen, frame.time)
