@@ -5,7 +5,9 @@ import widgets/shortcuts { Command }
 import ./aiming { Tool }
 import ./game
 import ./rules/brood { cm_per_pebble }
+import ./rules/sanctuary { chicks_per_letter, goal }
 import ./rules/surf { fish_per_wave, pebbles_per_wave }
+import ./rules/valve { cm_per_turn, fish_per_turn }
 import ./toolbelt
 
 pub type Shortcut = pick_up(Tool) | turn_valve | toggle_play | toggle_speed | explain
@@ -53,8 +55,20 @@ pub view HelpDialog() {
         "A pebble adds {cm_per_pebble} cm. A wave that reaches the rim chills the nest and drags a pebble out. A deep soaking, or a second before the nest has warmed up, costs an egg or a chick."
       </p>
       <p>
+        <strong>"Heed the warnings. "</strong>
+        "A triangle on a nest's label means that the next wave would cost an egg or a chick, and its card says what would prevent that. A fish for the penguin that's sitting brings its young to full warmth at once, even if it isn't hungry."
+      </p>
+      <p>
         <strong>"Plan for the big one. "</strong>
         "Each year has eight waves, shown along the top. Every wave brings you up to {pebbles_per_wave} pebbles and {fish_per_wave} fish, and you can deliver them while paused."
+      </p>
+      <p>
+        <strong>"Work the valve. "</strong>
+        "Click the machine or the sea lion, or press Turn valve. For {fish_per_turn} fish, the next wave rises {cm_per_turn} cm, and the highest of the year's later waves falls as much. A turn can't be taken back, or leave the next wave higher than the one that it lowers. It's too late once the wave has left the machine, five seconds before its crest."
+      </p>
+      <p>
+        <strong>"Win a sanctuary. "</strong>
+        "Every {chicks_per_letter} chicks raised in finished years light a letter of the sign. At {goal} the park becomes a sanctuary, and you can play on."
       </p>
       <p>
         <strong>"Mind the neighbors. "</strong>

@@ -60,6 +60,19 @@ test "the waves wait while the help is open" {
   expect tab.is_visible("22 cm wave in 16 s")
 }
 
+test "the help explains the warnings, the valve and the sanctuary" {
+  tab = open_with(sleeping_colony(now: 1))
+  tab.click("How to play")
+  for words in [
+    "full warmth",
+    "For 2 fish, the next wave rises 2 cm",
+    "Every 10 chicks",
+    "At 100",
+  ] {
+    expect tab.has_text(role(:dialog), words)
+  }
+}
+
 // What a nest's card says, and the color of its label in the picture.
 fn reading(tab: BrowserTab, home: Home) -> (Text, Text) {
   (tab.texts(css("#pair-{home.name} .prospect"))[0], hex_at(tab, home.x, home.center().y + 29.5))
