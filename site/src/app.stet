@@ -36,7 +36,9 @@ view Page() {
 
   <main
     class="game dark"
-    on.keydown={if @keys.press(event, help.commands) is some(command) { help.run(command, event.repeat) }}
+    on.keydown={
+      if @keys.press(event, help.commands) is some(command) { help.run(command, event.repeat) }
+    }
   >
     <Masthead/>
     <Stage/>

@@ -139,7 +139,14 @@ fn animate(canvas: HTMLCanvasElement) {
 fn draw(canvas: HTMLCanvasElement, pen: CanvasRenderingContext2D, time: F64, turns: F64) {
   scale = fit(canvas)
   pen.set_transform(scale, 0, 0, scale, 0, 0)
-  frame = Frame { colony: game.colony, time, settled: game.paused_at, turns, progress: game.progress }
+  frame = Frame {
+    colony: game.colony,
+    time,
+    settled: game.paused_at,
+    turns,
+    progress: game.progress,
+  }
+
   scene.draw(pen, frame)
   if game.is_celebrating { confetti.draw(pen, time) }
 

@@ -46,7 +46,8 @@ pub fn beak(colony: Colony, bird: Bird) -> Point {
 
 // Whether a place is on the wave machine or the sea lion.
 pub fn is_on_valve(at: Point) -> Bool {
-  (950.0 < at.x < 1180.0 and 95.0 < at.y < 255.0) or (830.0 < at.x <= 950.0 and 130.0 < at.y < 228.0)
+  (950.0 < at.x < 1180.0 and 95.0 < at.y < 255.0)
+    or (830.0 < at.x <= 950.0 and 130.0 < at.y < 228.0)
 }
 
 // Gives none for a pebble that's out of sight, in the pool or the bucket.

@@ -41,6 +41,11 @@ pub fn is_too_cold(warmth: Warmth, rim_height: Int, wave: Int) -> Bool {
   wave >= rim_height and chill(rim_height, wave) >= warmth
 }
 
+// For claims: the water gets in, and takes all the warmth of a nest that has young.
+pub spec fn is_fatal(young: Int, warmth: Int, rim_height: Int, wave: Int) -> Bool {
+  young > 0 and rim_height <= wave and warmth <= 55 + 8 * (wave - rim_height)
+}
+
 // Other files can't write these fields, so `meet_wave` is the only way to get wet or cold.
 pub type Brood {
   pub readonly young: Young = clutch,
@@ -62,6 +67,7 @@ pub fn Brood.meet_wave(edit self, rim_height: Int, wave: Int, now: Tick) -> Bool
 
   // No one wave, however high, takes a whole clutch.
   claim old @young - 1 <= @young <= old @young
+  claim (@young < old @young) == is_fatal(old @young, old @warmth, rim_height, wave)
 
   if rim_height > wave { return false }
 

@@ -173,6 +173,10 @@ pub fn Colony.plan(self) -> List<Int> { waves.program(@seed, waves.year(@now)) }
 
 // The heights of this year's waves, as the valve has left them.
 pub fn Colony.program(self) -> List<Int> {
+  // The valve only moves water.
+  claim result.size == waves_a_year and result.sum() == @plan().sum()
+  claim every i in 0..waves_a_year { result[i] == @plan()[i] + @valve.shifts[i] }
+
   planned = @plan()
   List.filled_by(waves_a_year, i => planned[i] + @valve.shifts[i])
 }
@@ -251,6 +255,7 @@ pub fn Colony.wash_up(edit self, count: Size, highest: Int, edit rng: Rng) {
 pub fn Colony.report(edit self, take happening: Happening) {
   claim identical(self, Colony { ..old self, diary: @diary })
   claim if is_sound(old self) { is_sound(self) }
+  claim @diary.last() is some(news) and identical(news.happening, happening)
 
   @diary.push(News { when: @now, happening })
   if @diary.size > diary_size { _ = @diary.remove(0) }
@@ -259,6 +264,8 @@ pub fn Colony.report(edit self, take happening: Happening) {
 // Whether this is the other colony, as it was or later on, with none of its moves, meals or
 // turns undone and none of its piles rearranged.
 pub fn Colony.carries_on(self, earlier: Colony) -> Bool {
+  claim if result { earlier.valve.turned_at.is_prefix_of(@valve.turned_at) }
+
   @seed == earlier.seed
     and @now >= earlier.now
     and @valve.turned_at.starts_with(earlier.valve.turned_at)
@@ -272,15 +279,26 @@ pub fn Colony.carries_on(self, earlier: Colony) -> Bool {
     )
 }
 
-// The clock has gone on by this many ticks, and the wave machine has kept its program. Each pair
-// keeps its past years, and if a new year has begun, has added the last one.
+// The clock has gone on by this many ticks, and the wave machine has kept its program, or has gone
+// to a new year's plan. Each pair keeps its past years, and if a new year has begun, has added the
+// last one.
 pub spec fn is_later_by(before: Colony, after: Colony, ticks: Int) -> Bool {
-  after.now == before.now + ticks and after.seed == before.seed and every home: Home {
-    (was, now) = (before.pair(home), after.pair(home))
-    if waves.year(after.now) > waves.year(before.now) {
-      now.past_years == was.past_years + [Luck { ..was.this_year, chicks: was.brood.young }]
-    } else {
-      identical(now.past_years, was.past_years)
-    }
+  keeps_valve = if waves.year(after.now) > waves.year(before.now) {
+    identical(after.valve.turned_at, before.valve.turned_at)
+      and every shift in after.valve.shifts { shift == 0 }
+  } else {
+    identical(after.valve, before.valve)
   }
+
+  after.now == before.now + ticks
+    and after.seed == before.seed
+    and keeps_valve
+    and every home: Home {
+      (was, now) = (before.pair(home), after.pair(home))
+      if waves.year(after.now) > waves.year(before.now) {
+        now.past_years == was.past_years + [Luck { ..was.this_year, chicks: was.brood.young }]
+      } else {
+        identical(now.past_years, was.past_years)
+      }
+    }
 }

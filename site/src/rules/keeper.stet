@@ -1,7 +1,7 @@
 // What the player can do: deliver pebbles and fish, and have the valve turned.
 import ./brood { full_warmth }
 import ./cast { Bird, Home }
-import ./colony { Colony }
+import ./colony { Colony, Pair }
 import ./pebbles { PebbleId }
 import ./penguin
 import ./shore { Point }
@@ -56,6 +56,23 @@ pub fn scatter_pebble(edit colony: Colony, spot: Point) {
 pub fn give_fish(edit colony: Colony, bird: Bird) {
   claim if fails { identical(colony, old colony) } else { colony.fish == old colony.fish - 1 }
 
+  // The sitter's young are fully warm, and nothing else about any pair changes.
+  spec was = old colony.penguin(bird)
+  spec own = old colony.pair(bird.home)
+  spec is_on_young = own.on_duty == bird and was.job is :guard(_) | :doze and own.brood.young > 0
+  claim succeeds
+    == (not waves.is_year_over(colony.now)
+      and old colony.fish > 0
+      and (was.fullness < sated or (is_on_young and own.brood.warmth < 100)))
+  claim every home: Home {
+    (before, after) = (old colony.pair(home), colony.pair(home))
+    is_warmed = succeeds and is_on_young and home == bird.home
+    identical(after, Pair { ..before, brood: after.brood })
+      and after.brood.warmth == (if is_warmed { 100 } else { before.brood.warmth })
+      and after.brood.young == before.brood.young
+      and after.brood.soaked_at == before.brood.soaked_at
+  }
+
   now = colony.now
   if waves.is_year_over(now) { fail Refusal.year_over }
   if colony.fish == 0 { fail Refusal.no_fish }
@@ -81,6 +98,9 @@ fn is_on_cool_young(colony: Colony, bird: Bird) -> Bool {
 
 // What a turn of the valve would do just now. It fails with the first reason to refuse one.
 pub fn next_turn(colony: Colony) -> Turn {
+  claim succeeds == can_turn(colony)
+  claim if succeeds { is_due(colony, result) }
+
   (next, heights) = (waves.broken(colony.now), colony.program())
   if waves.is_year_over(colony.now) { fail Refusal.year_over }
   if next + 1 >= waves_a_year { fail Refusal.no_later_wave }
@@ -101,7 +121,59 @@ pub fn next_turn(colony: Colony) -> Turn {
   turn
 }
 
+// There's a later wave at least 4 cm higher than the next, which is over five seconds from its
+// crest.
+spec fn can_turn(colony: Colony) -> Bool {
+  (next, heights) = (waves.broken(colony.now), colony.program())
+  colony.fish >= 2
+    and waves.seconds_to_crest(colony.now) > 5
+    and any later in next + 1..waves_a_year { heights[later] >= heights[next] + 4 }
+}
+
+// It adds 2 cm to the next wave, and takes 2 cm off the highest after that, or the latest of those.
+spec fn is_due(colony: Colony, turn: Turn) -> Bool {
+  (up, down, heights) = (turn.raised, turn.lowered, colony.program())
+  up.wave == waves.broken(colony.now)
+    and up.wave < down.wave
+    and (up.from, up.to) == (heights[up.wave], heights[up.wave] + 2)
+    and (down.from, down.to) == (heights[down.wave], heights[down.wave] - 2)
+    and every other in up.wave + 1..waves_a_year {
+      if other > down.wave { heights[other] < down.from } else { heights[other] <= down.from }
+    }
+}
+
+// The turn that was due has been made, paid for and recorded, and nothing else has changed.
+pub spec fn is_turned(before: Colony, after: Colony) -> Bool {
+  identical(after, Colony { ..before, fish: after.fish, valve: after.valve, diary: after.diary })
+    and can_turn(before)
+    and after.fish == before.fish - 2
+    and identical(after.valve.turned_at, before.valve.turned_at + [before.now])
+    and after.diary.last() is some(news)
+    and news.happening is :turned(turn)
+    and is_due(before, turn)
+    and every i in 0..waves_a_year {
+      after.program()[i]
+        == if i == turn.raised.wave {
+          turn.raised.to
+        } else if i == turn.lowered.wave {
+          turn.lowered.to
+        } else {
+          before.program()[i]
+        }
+    }
+}
+
 pub fn turn_valve(edit colony: Colony) {
+  proved require is_sound(colony)
+  claim is_sound(colony)
+  claim succeeds == can_turn(old colony)
+  claim if fails { identical(colony, old colony) } else { is_turned(old colony, colony) }
+
+  // No fish are spent on making the year's worst wave worse.
+  claim every height in colony.program() {
+    any earlier in (old colony).program() { height <= earlier }
+  }
+
   turn = next_turn(colony)
   colony.fish -= fish_per_turn
   colony.valve.turn(turn.raised.wave, turn.lowered.wave, colony.now)

@@ -172,6 +172,34 @@ pub spec fn spills_none(before: Pebbles, after: Pebbles, home: Home) -> Bool {
   }
 }
 
+// A pebble has gone from this nest into a beak.
+pub spec fn is_robbed(before: Pebbles, after: Pebbles, home: Home) -> Bool {
+  any id in 0..pebble_count {
+    history = after.all[id].history
+    any i in before.all[id].history.size..history.size {
+      history[i - 1].place == :nest(home) and history[i].place is :beak(_)
+    }
+  }
+}
+
+// A nest that spills nothing, and isn't robbed then or later, has as many pebbles as it had.
+pub proof fn none_leave(before: Pebbles, after: Pebbles, later: Pebbles, home: Home) {
+  require spills_none(before, after, home) and keeps_histories(after, later)
+  require not is_robbed(before, later, home)
+  claim after.count(:nest(home)) >= before.count(:nest(home))
+
+  count_stayers(before.all, after.all, :nest(home))
+}
+
+proof fn count_stayers(before: [Pebble], after: [Pebble], place: Place) {
+  require before.size == after.size
+  require every i, pebble in before { pebble.place() != place or after[i].place() == place }
+  claim after.count(pebble => pebble.place() == place)
+    >= before.count(pebble => pebble.place() == place)
+
+  if before.size > 0 { count_stayers(before[1..], after[1..], place) }
+}
+
 // Steals a pebble, which is the one step that `move` can't make.
 pub fn Pebbles.snatch(edit self, id: PebbleId, thief: Bird, now: Tick) {
   require @all[id].can_move(:beak(thief), now)

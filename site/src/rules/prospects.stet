@@ -1,5 +1,5 @@
 // How a nest stands against the waves. Its label and its card both go by this.
-import ./brood { cm_per_pebble, full_warmth, is_too_cold }
+import ./brood { cm_per_pebble, full_warmth, is_fatal, is_too_cold }
 import ./cast { Home }
 import ./colony { Colony }
 import ./waves { crest_tick, cycle_ticks, year_ticks }
@@ -36,8 +36,24 @@ pub fn prospect(colony: Colony, home: Home) -> Prospect {
 // What would prevent a loss: this many more pebbles, and perhaps full warmth with none.
 pub data Peril { pebbles: Int, is_warmth_enough: Bool }
 
-// Gives none unless the next wave would cost one of the young, at the present rim and warmth.
+// The next wave would cost one of the young, at the nest's present rim and warmth.
+pub spec fn is_warned(colony: Colony, home: Home) -> Bool {
+  own = colony.pair(home).brood
+  colony.next_wave() is some(next) and is_fatal(own.young, own.warmth, colony.rim(home), next)
+}
+
 pub fn peril(colony: Colony, home: Home) -> Peril? {
+  spec young = colony.pair(home).brood.young
+  spec warmth = colony.pair(home).brood.warmth
+  claim (result is not none) == is_warned(colony, home)
+
+  // That many pebbles would do, and no fewer would.
+  claim if result is some(found) and colony.next_wave() is some(next) {
+    (every more: Size {
+      is_fatal(young, warmth, colony.rim(home) + 2 * more, next) == (more < found.pebbles)
+    }) and found.is_warmth_enough == not is_fatal(young, 100, colony.rim(home), next)
+  }
+
   (nestlings, rim, wave) = (colony.pair(home).brood, colony.rim(home), try colony.next_wave())
   if nestlings.young == 0 or not is_too_cold(nestlings.warmth, rim, wave) { return none }
 

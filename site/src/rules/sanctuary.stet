@@ -24,6 +24,19 @@ fn chicks_by_year(colony: Colony) -> List<Int> {
 }
 
 fn tally(years: [Int]) -> Progress {
+  claim result.raised == years.sum()
+
+  // It's won in the first year that brings the total to the goal.
+  claim every count in 0..=years.size {
+    if result.won_in is some(won) and count >= won {
+      won >= 1 and years[..won].sum() >= 100
+    } else {
+      years[..count].sum() < 100
+    }
+  }
+
+  claim (result.won_in else 0) <= years.size
+
   var raised = 0, won_in: Int? = none
   for i, chicks in years {
     raised += chicks

@@ -82,7 +82,7 @@ test "a colony with any one flaw can't be resumed" {
 }
 
 test "a saved valve has eight shifts that add up to nothing" {
-  most = Int.max_value()
+  most = i32.max_value()
   shifts = each("2,0,0,0,0,0,0,0", "2,-2", "{most},{most},2,0,0,0,0,0")
   expect json.try_decode<Valve>(`{"shifts":[2,0,0,0,0,0,0,-2]}`) is not none
   expect json.try_decode<Valve>("\{\"shifts\":[{shifts}]}") is none

@@ -27,7 +27,13 @@ pub fn break_wave(edit colony: Colony, height: Int, edit rng: Rng) {
     if old colony.rim(home) > height {
       identical(colony.pair(home).brood, old colony.pair(home).brood)
     } else {
-      is_soaked(old colony.pair(home).brood, colony.pair(home).brood, colony.now)
+      is_soaked(
+        old colony.pair(home).brood,
+        colony.pair(home).brood,
+        colony.now,
+        old colony.rim(home),
+        height,
+      )
     }
   }
 
@@ -45,7 +51,7 @@ pub fn break_wave(edit colony: Colony, height: Int, edit rng: Rng) {
     invariant every other: Home {
       (was, now) = (old colony.pair(other).brood, colony.pair(other).brood)
       if Int(other) < done and colony.rim(other) <= height {
-        is_soaked(was, now, colony.now)
+        is_soaked(was, now, colony.now, colony.rim(other), height)
       } else {
         identical(now, was)
       }

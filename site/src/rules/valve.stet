@@ -15,7 +15,7 @@ pub data Turn is Json { raised: Change, lowered: Change }
 
 pub type Valve {
   // How many centimeters each of this year's waves stands above its plan.
-  pub readonly shifts: List<Int> = [0, 0, 0, 0, 0, 0, 0, 0],
+  pub readonly shifts: List<i32> = [0, 0, 0, 0, 0, 0, 0, 0],
   // Every turn of every year is listed, so that a tab can tell that it has missed one.
   pub readonly turned_at: List<Tick> = [],
 }

@@ -60,6 +60,15 @@ test "the next wave can't overtake the one that's lowered, and each year has its
   expect colony.program() == [23, 27, 34, 27, 36, 33, 40, 45]
 }
 
+test "of several reasons to refuse a turn, the first is given" {
+  var colony = colony_at(4800)
+  for _ in 0..2 { turn_valve(edit colony) }
+  colony.fish = 0
+  expect refusal(edit colony) is some(:too_high(_))
+  colony.now = 4800 + waves.launch_tick
+  expect refusal(edit colony) == :wave_has_left
+}
+
 test "of two waves that are equally high, the later is lowered" {
   var colony = colony_at(5 * waves.year_ticks)
   expect colony.program() == [25, 31, 37, 30, 43, 40, 49, 55]

@@ -1,7 +1,7 @@
 // The colony as the page holds it. Anything may read it, but only these methods can change it.
 import ./cast { Bird, Home }
 import ./colony { Colony, is_later_by }
-import ./dryness { is_fair_weather }
+import ./dryness { brings_no_surprise, has_no_surprise, is_fair_weather, keeps_launched_waves }
 import ./fair_play { is_fair_play }
 import ./keeper
 import ./pebbles { PebbleId, keeps_histories }
@@ -18,9 +18,16 @@ pub type World { pub readonly colony: Colony }
   claim every method { is_fair_play(old @colony, @colony) }
   // A nest stays dry whenever its rim stands above the wave.
   claim every method { is_fair_weather(old @colony, @colony) }
-  // Time never runs back or skips a wave, and no pair forgets a year.
+  // A wave never changes once it has left the machine.
+  claim every method { keeps_launched_waves(old @colony, @colony) }
+  // A nest with no warning loses no young to the next wave, unless it's robbed or the valve is
+  // turned.
+  claim every method { has_no_surprise(old @colony, @colony) }
+  // Time never runs back or skips a wave, no pair forgets a year, and only a turn changes a wave.
   claim every method {
-    is_later_by(old @colony, @colony, 0) or is_later_by(old @colony, @colony, 1)
+    is_later_by(old @colony, @colony, 0)
+      or is_later_by(old @colony, @colony, 1)
+      or keeper.is_turned(old @colony, @colony)
   }
 
 pub fn World.new(seed: Int) -> World { World { colony: Colony(seed) } }
@@ -32,15 +39,30 @@ pub fn World.resume(take saved: Colony) -> World? {
   if soundness.can_resume(saved) { World { colony: saved } } else { none }
 }
 
-pub fn World.tick(edit self) { seasons.tick(edit @colony) }
+pub fn World.tick(edit self) {
+  seasons.tick(edit @colony)
+  proof brings_no_surprise(old @colony, @colony)
+}
 
-pub fn World.begin_year(edit self) { seasons.begin_year(edit @colony) }
+pub fn World.begin_year(edit self) {
+  seasons.begin_year(edit @colony)
+  proof brings_no_surprise(old @colony, @colony)
+}
 
-pub fn World.give_pebble(edit self, home: Home) { keeper.give_pebble(edit @colony, home) }
+pub fn World.give_pebble(edit self, home: Home) {
+  keeper.give_pebble(edit @colony, home)
+  proof brings_no_surprise(old @colony, @colony)
+}
 
-pub fn World.scatter_pebble(edit self, spot: Point) { keeper.scatter_pebble(edit @colony, spot) }
+pub fn World.scatter_pebble(edit self, spot: Point) {
+  keeper.scatter_pebble(edit @colony, spot)
+  proof brings_no_surprise(old @colony, @colony)
+}
 
-pub fn World.give_fish(edit self, bird: Bird) { keeper.give_fish(edit @colony, bird) }
+pub fn World.give_fish(edit self, bird: Bird) {
+  keeper.give_fish(edit @colony, bird)
+  proof brings_no_surprise(old @colony, @colony)
+}
 
 pub fn World.turn_valve(edit self) { keeper.turn_valve(edit @colony) }
 
