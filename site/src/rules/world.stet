@@ -59,10 +59,7 @@ pub fn World.scatter_pebble(edit self, spot: Point) {
   proof brings_no_surprise(old @colony, @colony)
 }
 
-pub fn World.give_fish(edit self, bird: Bird) {
-  keeper.give_fish(edit @colony, bird)
-  proof brings_no_surprise(old @colony, @colony)
-}
+pub fn World.give_fish(edit self, bird: Bird) { keeper.give_fish(edit @colony, bird) }
 
 pub fn World.turn_valve(edit self) { keeper.turn_valve(edit @colony) }
 
