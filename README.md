@@ -105,27 +105,47 @@ each tick's pebbles in the order of their numbers, and whatever comes next goes 
 **A nest is called "safe" only when a wave is still to come this year and its rim stands above that
 wave** (`prospects.stet`). Its label and card say "empty" if it has no eggs or chicks, else "soaked" or
 "dry" once the year's last wave has crested, and else "needs N" or "safe". For two seconds after each
-crest, the picture says "Soaked!" or "Dry!" instead.
+crest, the picture says "Soaked!" or "Dry!" instead, unless the game is paused.
 
 - Proved: which of the five words applies, and that N is the fewest pebbles that would do.
 - Only tested: that the label and the card show that word, and their colors.
 
-**The valve only moves water, and a wave never changes once it has left the machine.** A year's eight
-waves always add up to what was planned, and each breaks at the height shown.
+**The valve only moves water, and a wave never changes once it has left the machine** (`valve.stet`,
+`keeper.stet`, `dryness.stet`).
 
-**A nest with no warning loses no young to the next wave,** unless it's robbed or the valve is turned first.
+- Proved: a year's eight waves always add up to what was planned, and each year starts from its plan.
+  Only a turn changes a wave, and never later than five seconds before its crest. A turn is made just
+  when none of the five reasons applies, and a refused one changes nothing. It costs 2 fish, changes
+  just the two waves that it should, by the amounts that the diary records, and never makes the year's highest wave higher.
+- Only tested: which reason is given, and that the offer, the row of waves, the line and the water show the changed heights.
 
-**A save is loaded only if its parts agree** (`soundness.stet`). No move, job, meal, shift, soaking or
+**A nest with no warning loses no young to the next wave, unless it's robbed or the valve is turned
+first** (`prospects.stet`, `dryness.stet`).
+
+- Proved: that, through every tick and move up to the crest. A nest has a warning just when the next
+  wave would cost one of its young at its present rim and warmth. The warning's pebbles are the fewest
+  that would do, and it's right about full warmth. A fish fully warms the young that its eater is
+  sitting on, and changes nothing else about any pair's nest or tally. The sitter takes it if they aren't fully warm.
+- Only tested: that the label and the card show the warning, and what the card says.
+
+**The sanctuary is won in the first year that brings the total to 100** (`sanctuary.stet`).
+
+- Proved: the total and the winning year, given each finished year's chicks.
+- Only tested: gathering those from the pairs' memories, the letters, the board and the review.
+
+**A save is loaded only if its parts agree** (`soundness.stet`). No move, job, meal, shift, soaking, turn or
 diary entry is in the future. Each beak and each pair of eyes fits its penguin's job, each grudge is an
 owner's for a theft on record, and one of each pair is on duty at its own nest.
 
 - Checked on every load: all that, and that the clock, the pairs' counts, the pebbles' layers and the
-  positions aren't absurdly large. A save that fails is set aside, and the page says so and starts a new colony.
+  positions aren't absurdly large. The waves add up to their plan, and lie between its lowest and its
+  highest. A save that fails is set aside, and the page says so and starts a new colony.
 - Proved: the parts of a new colony agree, and play keeps them so. A colony that passes the checks is
   resumed as it was. A carrier always has a pebble to put down.
 - Only tested: that play stays within those sizes, that a save reads back as it was written, and that nothing else panics.
 - Not checked: that a save whose parts agree came from real play. The belief of a thief that's already
-  tugging, which owner saw a theft and the order of a pile are taken on trust, and the proofs hold from there on.
+  tugging, which owner saw a theft, the order of a pile and which waves the turns changed are taken on
+  trust, and the proofs hold from there on.
 
 It's also proved that each winter adds the year's tally to a pair's memories and that none is ever
 lost, and that a toss at a nest raises just that nest, unless the bucket is empty or the year is over.
@@ -136,6 +156,7 @@ draws are only tested. The sounds are run in a test, but nothing checks how they
 
 - Histories are never trimmed, so a save grows by about 13 KB a year, and fills the browser's 5 MB near
   year 390. Saving then stops. The game plays on, and says that it can't save.
+- A release from before the valve can't read a save whose diary has a turn, and drops the turns of any other.
 - A hand-edited save that passes the checks is taken on trust. It can still have a thief tugging from
   across the beach, or both partners asleep until they're fed.
 
@@ -147,7 +168,13 @@ draws are only tested. The sounds are run in a test, but nothing checks how they
 - Winter knocks each nest down to five pebbles at most. The rest roll into the pool, to come up again later.
 - The next wave's dashed line is labeled with its height. At 40 cm or more there's no line, and a sign
   on the pool's wall says that the wave will cover the whole shore.
-- Each card keeps room for every grudge that its pair could hold, so that no button moves as they're gained.
+- Each card keeps room for a warning and for every grudge that its pair could hold, so that no button moves.
+- On a phone, the welcome and the year's review lie over the foot of the window, for the same reason.
+  The page scrolls behind them. On a wider screen the review hangs under the sign.
+- Holding V down makes one turn, and V does nothing while a dialog is open.
+- A warning can stay up for a nest that its sitter will warm in time, since it goes by the present warmth.
+- A save that had already passed 100 chicks opens as a sanctuary, and names the year that won it. It's
+  only celebrated at the end of that year.
 - While the year's review is up, toasts sit just outside it, by CSS anchor positioning.
 - A save whose parts disagree isn't mended, since nothing says which part is right. At the next save,
   its text is kept in the browser's storage as `colony.unread`.
