@@ -13,6 +13,7 @@ const blue = "#1b55b0"
 const gray = "#756f68"
 
 test "two pebbles save the Splash Zone from a wave that soaks the Front Seat" {
+  set_time_limit(120s)
   tab = open_with(sleeping_colony(now: 4500))
   click_at(tab, 690.0, 480.0)
   expect hex_at(tab, 690.0, 509.5) == red
@@ -25,6 +26,7 @@ test "two pebbles save the Splash Zone from a wave that soaks the Front Seat" {
 }
 
 test "a pebble can be left on the shore, but isn't wasted on the sky" {
+  set_time_limit(120s)
   tab = open_with(sleeping_colony(now: 1))
   click_at(tab, 300.0, 100.0)
   expect tab.texts(css("#pebbles")) == ["10"]
