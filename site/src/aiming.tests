@@ -1,0 +1,80 @@
+// Where a pebble lands. These tests find each label, mark and name by the picture's own pixels.
+import test_tabs { BrowserTab, css, wait }
+import ./stones
+import ./visiting { hex_at, label_ends, lettering, mark_of, open_with, sleeping_colony, tap_at }
+
+with test_tabs
+
+// In this colony the Front Seat, Splash Zone and Lifebuoy have warnings, for 4, 5 and 2 pebbles.
+fn open_before_fifth_wave() -> BrowserTab {
+  (width, height) = each((1366, 768), (390, 800))
+  open_with(sleeping_colony(now: 4800), width: width, height: height)
+}
+
+fn rims(tab: BrowserTab) -> List<Int> {
+  tab.texts(css(".prospect")).map(label => label.cut(' ').0.to_int() else panic("it has a rim"))
+}
+
+fn tap_mark(tab: BrowserTab, home: Home) {
+  tap_at(tab, mark_of(tab, home) else panic("the nest has a mark"))
+  wait(250ms)
+}
+
+fn name_of(tab: BrowserTab, home: Home) -> Point {
+  home.center().plus(0.0, 27.0 + lettering(tab) * 2.15)
+}
+
+test "two taps on the Lifebuoy's mark take its warning away" {
+  set_time_limit(120s)
+  tab = open_before_fifth_wave()
+  tap_mark(tab, :lifebuoy)
+  expect tab.texts(css("#pair-lifebuoy .prospect")) == ["30 cm · needs 4"]
+  expect tab.has_text(css("#pair-lifebuoy .stakes"), " 1 pebble")
+  tap_mark(tab, :lifebuoy)
+  expect tab.texts(css("#pair-lifebuoy :is(.prospect, .stakes)")) == ["32 cm · needs 3"]
+  expect mark_of(tab, :lifebuoy) is none
+  expect rims(tab) == [34, 24, 40, 22, 37, 32] and tab.texts(css("#pebbles")) == ["8"]
+}
+
+test "the Front Seat's mark, both ends of its label and its name each raise it" {
+  set_time_limit(120s)
+  tab = open_before_fifth_wave()
+  tap_mark(tab, :front_seat)
+  expect rims(tab) == [34, 26, 40, 22, 37, 28]
+  for i, at in label_ends(tab, :front_seat) + [name_of(tab, :front_seat)] {
+    tap_at(tab, at)
+    expect rims(tab) == [34, 28 + 2 * i, 40, 22, 37, 28]
+  }
+
+  expect tab.texts(css("#pebbles")) == ["6"]
+}
+
+test "the crosshair on the Splash Zone's mark puts the ring on its pile, and Enter tosses there" {
+  set_time_limit(120s)
+  tab = open_before_fifth_wave()
+  mark = mark_of(tab, :splash_zone) else panic("the nest has a mark")
+  slot = layout.slot(:splash_zone, 5)
+  expect hex_at(tab, slot.x, slot.y - 9.0) != "#ffffff"
+
+  // The keys' aim starts at (600, 560), and each press moves it by 10.
+  tab.press_in("How to play", "tab")
+  for (gap, back, forward) in [(mark.x - 600.0, "left", "right"), (mark.y - 560.0, "up", "down")] {
+    for _ in 0..(gap.abs() / 10.0).round().to_int_clamped(0, 120) {
+      tab.press(if gap < 0.0 { back } else { forward })
+    }
+  }
+
+  wait(250ms)
+  expect hex_at(tab, slot.x, slot.y - 9.0) == "#ffffff"
+  tab.press("enter")
+  expect tab.texts(css("#pair-splash_zone .prospect")) == ["24 cm · needs 7"]
+}
+
+test "a tap on a pile raises it, and one on bare sand leaves a pebble there" {
+  set_time_limit(120s)
+  tab = open_before_fifth_wave()
+  for at in [Point(155.0, 600.0), Point(870.0, 630.0), Point(700.0, 720.0)] { tap_at(tab, at) }
+  wait(250ms)
+  expect rims(tab) == [36, 24, 40, 22, 39, 28] and tab.texts(css("#pebbles")) == ["7"]
+  expect hex_at(tab, 700.0, 722.0) == stones.kind(2).color
+}
