@@ -1,7 +1,11 @@
 // Where a pebble lands. These tests find each label, mark and name by the picture's own pixels.
 import test_tabs { BrowserTab, css, wait }
+import ./rules/keeper
+import ./rules/playing
 import ./stones
-import ./visiting { hex_at, label_ends, lettering, mark_of, open_with, sleeping_colony, tap_at }
+import ./visiting {
+  color_at, hex_at, label_ends, lettering, mark_of, open_with, sleeping_colony, tap_at,
+}
 
 with test_tabs
 
@@ -77,4 +81,54 @@ test "a tap on a pile raises it, and one on bare sand leaves a pebble there" {
   wait(250ms)
   expect rims(tab) == [36, 24, 40, 22, 39, 28] and tab.texts(css("#pebbles")) == ["7"]
   expect hex_at(tab, 700.0, 722.0) == stones.kind(2).color
+}
+
+// A place on the last letter of a nest's name.
+fn name_end(tab: BrowserTab, home: Home) -> Point {
+  var at = name_of(tab, home).plus(lettering(tab) * 3.6, 0.0)
+  while color_at(tab, at.x, at.y).g > 150 { at.x -= 2.0 }
+  at
+}
+
+// Between them, these have every kind of label: "needs N" with and without a mark, "safe", the
+// longest there are, "Soaked!" and "Dry!" as the game plays, and "soaked", "dry" and "empty".
+type Scene = fifth_wave | highest_wave | draining | drained
+
+fn open_at(scene: Scene, width: Int, height: Int) -> BrowserTab {
+  var colony = sleeping_colony(now: match scene {
+    :fifth_wave => 4800
+    :highest_wave => 57_300
+    :draining | :drained => 9345
+  })
+
+  colony.dredge(40)
+  if scene is :draining | :drained {
+    for _ in 0..3 { keeper.give_pebble(edit colony, :gift_shop) }
+    _ = colony.pair(:splash_zone).brood.meet_wave(22, 37, 8160)
+  }
+
+  if scene == :drained { playing.run(edit colony, 200) }
+  tab = open_with(colony, width: width, height: height)
+  if scene == :draining {
+    tab.click("Play")
+    wait(500ms)
+  }
+
+  tab
+}
+
+test "whatever a label says, the far ends of it, its mark and its name raise that nest alone" {
+  set_time_limit(240s)
+  (width, height) = each((1366, 768), (390, 800))
+  tab = open_at(each(Scene.all), width, height)
+  var expected = rims(tab)
+  for home in Home.all {
+    var spots = label_ends(tab, home) + [name_end(tab, home)]
+    if mark_of(tab, home) is some(mark) { spots.push(mark.plus(-0.5 * lettering(tab), 6.0)) }
+    for at in spots {
+      tap_at(tab, at)
+      expected[Int(home)] += 2
+      expect rims(tab) == expected
+    }
+  }
 }
