@@ -11,9 +11,9 @@ It's written in Stet, whose pages are experimental. It has been tried only in Ch
 
 ## How to play
 
-- **Pebbles (1).** Click a nest to raise it 2 cm. Its label says how many more it needs for the next
-  wave, and has a warning triangle if that wave would cost an egg or a chick. Its card then gives the
-  fewest pebbles that would prevent the loss, and says if full warmth alone would.
+- **Pebbles (1).** Click a nest, or its label, warning or name, to raise it 2 cm. Its label says how many
+  more it needs for the next wave, and has a warning triangle if that wave would cost an egg or a chick.
+  Its card then gives the fewest pebbles that would prevent the loss, and says if full warmth alone would.
 - **Fish (2).** Click a penguin. A fed guard stays awake and can catch a thief. A fish for the one
   that's sitting, awake or dozing, also brings its eggs or chicks to full warmth at once, and it takes
   the fish however full it is if they need that. It brings back no lost young, and a soaking still counts.
@@ -128,6 +128,14 @@ first** (`prospects.stet`, `dryness.stet`).
   sitting on, and changes nothing else about any pair's nest or tally. The sitter takes it if they aren't fully warm.
 - Only tested: that the label and the card show the warning, and what the card says.
 
+**A pebble tossed at a nest's label, warning or name lands in that nest** (`aiming.stet`, `art/markings.stet`).
+Where parts of two nests overlap, the one drawn on top gets it. The other tools ignore the labels.
+
+- Proved: given where the labels, marks and names were drawn, a pebble that's aimed at one goes to the
+  nest of the topmost, whatever lies under it.
+- Only tested: that those places and their outlines are what the picture shows, and that a click, a
+  tap, the crosshair and the ring all go by them.
+
 **The sanctuary is won in the first year that brings the total to 100** (`sanctuary.stet`).
 
 - Proved: the total and the winning year, given each finished year's chicks.
@@ -171,6 +179,8 @@ draws are only tested. The sounds are run in a test, but nothing checks how they
 - Each card keeps room for a warning and for every grudge that its pair could hold, so that no button moves.
 - On a phone, the welcome and the year's review lie over the foot of the window, for the same reason.
   The page scrolls behind them. On a wider screen the review hangs under the sign.
+- A label, mark or name reaches about a pixel past its edge, since a click is only reported to the pixel.
+  A mark counts as the box around its triangle.
 - Holding V down makes one turn, and V does nothing while a dialog is open.
 - A warning can stay up for a nest that its sitter will warm in time, since it goes by the present warmth.
 - A save that had already passed 100 chicks opens as a sanctuary, and names the year that won it. It's

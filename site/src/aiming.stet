@@ -1,5 +1,5 @@
 // What each of the keeper's tools would act on, at a place in the picture.
-import ./art/layout
+import ./art/layout { Patch }
 import ./rules/cast { Bird, Home }
 import ./rules/colony { Colony }
 import ./rules/pebbles { PebbleId, pebble_count }
@@ -13,7 +13,28 @@ pub table Tool | title: Str        | hint: Str {
 
 pub type Target = nest(Home) | ground(Point) | penguin(Bird) | pebble(PebbleId) | valve
 
-pub fn aim(colony: Colony, tool: Tool, at: Point) -> Target? {
+// A click is reported to the nearest pixel, which on a phone is about this many units.
+const pixel = 3.0
+
+// A nest's label, warning mark or name, where it was drawn.
+pub data Caption { home: Home, patch: Patch }
+
+fn Caption.covers(self, at: Point) -> Bool { @patch.is_within(pixel, at) }
+
+// `captions` are in the order that they were drawn, over everything else.
+pub fn aim(colony: Colony, captions: [Caption], tool: Tool, at: Point) -> Target? {
+  // A pebble that's aimed at a caption goes to its nest, unless another caption lies on top.
+  claim every i, caption in captions {
+    is_hidden = any later in i + 1..captions.size { captions[later].covers(at) }
+    if tool == :pebble and caption.covers(at) and not is_hidden {
+      result is some(:nest(home)) and home == caption.home
+    }
+  }
+
+  if tool == :pebble and captions.last_where(caption => caption.covers(at)) is some(top) {
+    return :nest(top.home)
+  }
+
   if layout.is_on_valve(at) { return :valve }
   match tool {
     :pebble => {
@@ -31,7 +52,7 @@ pub fn aim(colony: Colony, tool: Tool, at: Point) -> Target? {
   }
 }
 
-// A nest's label and its guard count as part of it.
+// A nest's guard and the ground just around it count as part of it.
 fn is_over_nest(colony: Colony, home: Home, at: Point) -> Bool {
   (at.x - home.x).abs() < 80.0
     and layout.nest_top(colony, home).y - 80.0 < at.y < home.center().y + 65.0

@@ -4,7 +4,7 @@ import ./rules/keeper
 import ./rules/playing
 import ./stones
 import ./visiting {
-  color_at, hex_at, label_ends, lettering, mark_of, open_with, sleeping_colony, tap_at,
+  color_at, hand_over, hex_at, label_ends, lettering, mark_of, open_with, sleeping_colony, tap_at,
 }
 
 with test_tabs
@@ -56,6 +56,10 @@ test "the Front Seat's mark, both ends of its label and its name each raise it" 
 test "the crosshair on the Splash Zone's mark puts the ring on its pile, and Enter tosses there" {
   set_time_limit(120s)
   tab = open_before_fifth_wave()
+
+  // On a phone, the ring is thinner than a pixel unless the screen is a sharp one.
+  if lettering(tab) > 16.0 { tab.resize(390, 800, pixel_ratio: 3.0) }
+  wait(250ms)
   mark = mark_of(tab, :splash_zone) else panic("the nest has a mark")
   slot = layout.slot(:splash_zone, 5)
   expect hex_at(tab, slot.x, slot.y - 9.0) != "#ffffff"
@@ -98,16 +102,17 @@ fn open_at(scene: Scene, width: Int, height: Int) -> BrowserTab {
   var colony = sleeping_colony(now: match scene {
     :fifth_wave => 4800
     :highest_wave => 57_300
-    :draining | :drained => 9345
+    :draining => 2145
+    :drained => 9345
   })
 
   colony.dredge(40)
-  if scene is :draining | :drained {
+  if scene == :drained {
     for _ in 0..3 { keeper.give_pebble(edit colony, :gift_shop) }
     _ = colony.pair(:splash_zone).brood.meet_wave(22, 37, 8160)
+    playing.run(edit colony, 200)
   }
 
-  if scene == :drained { playing.run(edit colony, 200) }
   tab = open_with(colony, width: width, height: height)
   if scene == :draining {
     tab.click("Play")
@@ -117,18 +122,60 @@ fn open_at(scene: Scene, width: Int, height: Int) -> BrowserTab {
   tab
 }
 
+// Whether a tap here raises this nest by one pebble, and no other.
+fn raises(tab: BrowserTab, at: Point, home: Home) -> Bool {
+  var expected = rims(tab)
+  expected[Int(home)] += 2
+  tap_at(tab, at)
+  rims(tab) == expected
+}
+
 test "whatever a label says, the far ends of it, its mark and its name raise that nest alone" {
   set_time_limit(240s)
   (width, height) = each((1366, 768), (390, 800))
-  tab = open_at(each(Scene.all), width, height)
-  var expected = rims(tab)
+  scene = each(Scene.all)
+  tab = open_at(scene, width, height)
+
+  // Each pebble changes the label, so each place is found just before it's tapped.
   for home in Home.all {
-    var spots = label_ends(tab, home) + [name_end(tab, home)]
-    if mark_of(tab, home) is some(mark) { spots.push(mark.plus(-0.5 * lettering(tab), 6.0)) }
-    for at in spots {
-      tap_at(tab, at)
-      expected[Int(home)] += 2
-      expect rims(tab) == expected
+    if mark_of(tab, home) is some(mark) {
+      expect raises(tab, mark.plus(-0.5 * lettering(tab), 6.0), home)
     }
+
+    for end in 0..2 { expect raises(tab, label_ends(tab, home)[end], home) }
+    expect raises(tab, name_end(tab, home), home)
   }
+
+  // The Front Seat's label is still blue where it says that it was soaked.
+  expect (hex_at(tab, 330.0, 532.5) == "#1b55b0") == (scene is :draining | :drained)
+}
+
+test "a label's reach ends where it does, and only pebbles go by it" {
+  set_time_limit(120s)
+  tab = open_at(:draining, 390, 800)
+
+  // This was on the Front Seat's label until it shrank to "Soaked!".
+  tap_at(tab, Point(425.0, 547.0))
+  expect tab.texts(css("#pebbles")) == ["52"] and rims(tab) == [34, 22, 40, 20, 37, 26]
+
+  // The left end of that label lies over Otto.
+  hand_over(tab, sleeping_colony(now: 57_300))
+  tab.press("2")
+  tap_at(tab, Point(225.0, 560.0))
+  expect tab.texts(css("#pebbles, #fish")) == ["10", "5"]
+}
+
+test "where two nests' captions overlap, the later one gets the pebble" {
+  patch = Patch { middle: Point(155.0, 600.0), across: 100.0, down: 20.0, corner: 20.0 }
+  captions = [
+    Caption { home: :lifebuoy, patch },
+    Caption { home: :gift_shop, patch: Patch { ..patch, across: 30.0 } },
+  ]
+  (at, home) = each(
+    (Point(155.0, 600.0), Home.gift_shop),
+    (Point(200.0, 600.0), Home.lifebuoy),
+    (Point(184.0, 619.0), Home.lifebuoy),
+    (Point(155.0, 570.0), Home.turnstile),
+  )
+  expect aim(sleeping_colony(), captions, :pebble, at) == some(:nest(home))
 }

@@ -52,7 +52,7 @@ pub view HelpDialog() {
       </header>
       <p>
         <strong>"Keep each rim above the wave. "</strong>
-        "A pebble adds {cm_per_pebble} cm. A wave that reaches the rim chills the nest and drags a pebble out. A deep soaking, or a second before the nest has warmed up, costs an egg or a chick."
+        "A pebble tossed at a nest, or at its label, warning or name, adds {cm_per_pebble} cm. A wave that reaches the rim chills the nest and drags a pebble out. A deep soaking, or a second before the nest has warmed up, costs an egg or a chick."
       </p>
       <p>
         <strong>"Heed the warnings. "</strong>

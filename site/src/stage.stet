@@ -1,6 +1,6 @@
 // The canvas, and the loop that keeps it moving.
 import browser
-import ./aiming { Target }
+import ./aiming { Caption, Target }
 import ./almanac
 import ./art/confetti
 import ./art/frame { Frame }
@@ -30,11 +30,14 @@ var hovered: Point? = none
 var crosshair = Point(600.0, 560.0)
 var is_aiming_by_keys = false
 
+// The nests' labels, marks and names, as the player last saw them.
+var captions: List<Caption> = []
+
 fn place_of(event: PointerEvent) -> Point {
   Point(event.x * shore.width / event.width, event.y * shore.depth / event.height)
 }
 
-fn target_at(place: Point) -> Target? { aiming.aim(game.colony, toolbelt.in_hand, place) }
+fn target_at(place: Point) -> Target? { aiming.aim(game.colony, @captions, toolbelt.in_hand, place) }
 
 fn use_tool_at(place: Point) { toolbelt.use_on(target_at(place) else return) }
 
@@ -152,7 +155,7 @@ fn draw(canvas: HTMLCanvasElement, pen: CanvasRenderingContext2D, time: F64, tur
 
   lettering = if canvas.client_width < 600 { 27.0 } else { 16.0 }
   if notebook.section == :prize { markings.draw_trail(pen, game.colony, lettering) }
-  markings.draw_labels(pen, frame, lettering)
+  @captions = markings.draw_labels(pen, frame, lettering)
   aim = if @is_aiming_by_keys { some(@crosshair) } else { @hovered }
   if aim is some(place) and target_at(place) is some(target) {
     markings.draw_aim(pen, game.colony, target, lettering)

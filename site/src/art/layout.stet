@@ -11,6 +11,15 @@ pub const rise_per_cm = 1.4
 // A nest is laid in courses, each filled in this order from left (-2) to right (2).
 const course = [-2, 2, -1, 1, 0]
 
+// A box with round corners, which reaches this far across and down from its middle.
+pub data Patch { middle: Point, across: F64, down: F64, corner: F64 = 0.0 }
+
+pub fn Patch.is_within(self, reach: F64, at: Point) -> Bool {
+  beside = max((at.x - @middle.x).abs() - @across + @corner, 0.0)
+  below = max((at.y - @middle.y).abs() - @down + @corner, 0.0)
+  beside.hypot(below) <= @corner + reach
+}
+
 // How far a nest's rim is drawn above the ground.
 pub fn nest_rise(colony: Colony, home: Home) -> F64 {
   F64(colony.rim(home) - home.ground) * rise_per_cm

@@ -1,6 +1,6 @@
 // What's written over the picture: the labels, and whatever the pointer is aimed at.
 import browser
-import ../aiming { Target }
+import ../aiming { Caption, Target }
 import ../rules/cast { Home }
 import ../rules/colony { Colony }
 import ../rules/prospects
@@ -10,21 +10,39 @@ import ../stones
 import ../travels
 import ../wording
 import ./frame { Frame }
-import ./layout
+import ./layout { Patch }
 import ./paint { Pen, box, dashes, dot, gold, ink, ring, write }
 
 const trail_hops = 8
 
-// `size` is that of the lettering, which is larger when the picture is small.
-pub fn draw_labels(pen: Pen, frame: Frame, size: F64) {
+// `size` is that of the lettering, which is larger when the picture is small. Only the pen knows how
+// wide the words are, so this returns where it has drawn each nest's.
+pub fn draw_labels(pen: Pen, frame: Frame, size: F64) -> List<Caption> {
   colony = frame.colony
   if colony.next_wave() is some(height) { draw_warning(pen, height, size * 0.9) }
+  var captions = List<Caption>()
   for home in Home.all {
     (text, color) = verdict(frame, home)
     at = home.center().plus(0.0, 27.0 + size * 0.75)
-    draw_tag(pen, text, at, size, color, has_alert: prospects.peril(colony, home) is not none)
-    write(pen, home.title, at.x, at.y + size * 1.4, size * 0.95, ink)
+    has_alert = prospects.peril(colony, home) is not none
+    label = draw_tag(pen, text, at, size, color, has_alert: has_alert)
+    captions.push(Caption { home, patch: label })
+    if has_alert {
+      mark = draw_alert(pen, label.middle.plus(-label.across - size * 0.4, -size / 8.0), size)
+      captions.push(Caption { home, patch: mark })
+    }
+
+    name = draw_name(pen, home.title, at.plus(0.0, size * 1.4), size * 0.95)
+    captions.push(Caption { home, patch: name })
   }
+
+  captions
+}
+
+// A name's patch is its whole line, which leaves no gap under the label.
+fn draw_name(pen: Pen, name: Str, at: Point, size: F64) -> Patch {
+  write(pen, name, at.x, at.y, size, ink)
+  Patch { middle: at, across: pen.measure_text(name).width / 2.0, down: size * 0.6 }
 }
 
 // The next wave's label sits on its line, in whichever gap between the nests' labels that crosses.
@@ -39,7 +57,7 @@ fn draw_warning(pen: Pen, height: Int, size: F64) {
     Point(1115.0, y.clamp(648.0 + size, 752.0 - size))
   }
 
-  draw_tag(pen, wording.warning(height), at, size, "#17708a")
+  _ = draw_tag(pen, wording.warning(height), at, size, "#17708a")
 }
 
 // While a wave drains away, a label says what it did. The rest of the time, and once the game has
@@ -82,10 +100,10 @@ pub fn draw_crosshair(pen: Pen, at: Point) {
 
 fn draw_named(pen: Pen, name: Str, at: Point, radius: F64, size: F64) {
   ring(pen, at, radius, radius, gold, 3.5)
-  draw_tag(pen, name, at.plus(0.0, -radius - size), size, ink)
+  _ = draw_tag(pen, name, at.plus(0.0, -radius - size), size, ink)
 }
 
-fn draw_tag(pen: Pen, text: Str, at: Point, size: F64, color: Str, has_alert: Bool = false) {
+fn draw_tag(pen: Pen, text: Str, at: Point, size: F64, color: Str, has_alert: Bool = false) -> Patch {
   paint.set_font(pen, size)
   lines = text.lines()
   var half = 0.0
@@ -97,22 +115,26 @@ fn draw_tag(pen: Pen, text: Str, at: Point, size: F64, color: Str, has_alert: Bo
   top = at.y - height / 2.0
   margin = if has_alert { size * 1.4 } else { 0.0 }
   x = at.x.clamp(half + margin, shore.width - half)
-  box(pen, x - half, top, half * 2.0, height, color, corner: size * 0.75)
-  if has_alert { draw_alert(pen, Point(x - half - size * 0.4, at.y), size) }
+  corner = size * 0.75
+  box(pen, x - half, top, half * 2.0, height, color, corner: corner)
   for i, line in lines {
     write(pen, line, x, top + (F64(i) + 0.75) * size + 1.0, size, "#fff")
   }
+
+  Patch { middle: Point(x, at.y), across: half, down: height / 2.0, corner }
 }
 
 // A warning triangle, which its shape tells from any other label.
-fn draw_alert(pen: Pen, at: Point, size: F64) {
+fn draw_alert(pen: Pen, at: Point, size: F64) -> Patch {
   paint.placed(pen, at, 0.0, () => {
     pen.scale(size / 16.0, size / 16.0)
-    triangle = "M0-15l14 26h-28z"
+    triangle = "M0-13l14 26h-28z"
     paint.shape(pen, triangle, gold)
     paint.line(pen, triangle, ink, 2.0)
-    paint.line(pen, "M0-5v7M0 7v0.1", ink, 3.0)
+    paint.line(pen, "M0-3v7M0 9v0.1", ink, 3.0)
   })
+
+  Patch { middle: at, across: size * 15.0 / 16.0, down: size * 14.0 / 16.0 }
 }
 
 // Joins up the last few nests that the prize has been in, and numbers its latest visit to each.
