@@ -15,8 +15,8 @@ import ./paint { Pen, box, dashes, dot, gold, ink, ring, write }
 
 const trail_hops = 8
 
-// `size` is that of the lettering, which is larger when the picture is small. Only the pen knows how
-// wide the words are, so this returns where it has drawn each nest's.
+// `size` is that of the lettering, which is larger when the picture is small. Only the pen knows
+// how wide the words are, so this returns where it has drawn each nest's.
 pub fn draw_labels(pen: Pen, frame: Frame, size: F64) -> List<Caption> {
   colony = frame.colony
   if colony.next_wave() is some(height) { draw_warning(pen, height, size * 0.9) }
@@ -103,7 +103,14 @@ fn draw_named(pen: Pen, name: Str, at: Point, radius: F64, size: F64) {
   _ = draw_tag(pen, name, at.plus(0.0, -radius - size), size, ink)
 }
 
-fn draw_tag(pen: Pen, text: Str, at: Point, size: F64, color: Str, has_alert: Bool = false) -> Patch {
+fn draw_tag(
+  pen: Pen,
+  text: Str,
+  at: Point,
+  size: F64,
+  color: Str,
+  has_alert: Bool = false,
+) -> Patch {
   paint.set_font(pen, size)
   lines = text.lines()
   var half = 0.0
