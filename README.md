@@ -134,7 +134,8 @@ Where parts of two nests overlap, the one drawn on top gets it. The other tools 
 - Proved: given where the labels, marks and names were drawn, a pebble that's aimed at one goes to the
   nest of the topmost, whatever lies under it.
 - Only tested: that those places and their outlines are what the picture shows, and that a click, a
-  tap, the crosshair and the ring all go by them.
+  tap, the crosshair and the ring all go by them. That each mark is clear of every other nest, its
+  sitter and its label.
 
 **The sanctuary is won in the first year that brings the total to 100** (`sanctuary.stet`).
 
@@ -179,6 +180,7 @@ draws are only tested. The sounds are run in a test, but nothing checks how they
 - Each card keeps room for a warning and for every grudge that its pair could hold, so that no button moves.
 - On a phone, the welcome and the year's review lie over the foot of the window, for the same reason.
   The page scrolls behind them. On a wider screen the review hangs under the sign.
+- A warning triangle stands on its label, just left of its own pile, and stays there whatever the label says.
 - A label, mark or name reaches about a pixel past its edge, since a click is only reported to the pixel.
   A mark counts as the box around its triangle.
 - Holding V down makes one turn, and V does nothing while a dialog is open.

@@ -170,13 +170,9 @@ test "holding V turns the valve once, and V behind a dialog doesn't turn it" {
   expect tab.texts(css("#fish")) == ["4"]
 }
 
-// The nests whose labels have a warning triangle, which is gold and lies just left of the words.
+// The nests whose labels have a warning triangle, which is gold and stands left of the pile.
 fn marked(tab: BrowserTab) -> List<Home> {
-  Home.all.filter(
-    home => [84.0, 88.0, 92.0].any(
-      left => hex_at(tab, home.x - left, home.center().y + 45.0) == "#ffc933"
-    )
-  )
+  Home.all.filter(home => hex_at(tab, home.x - 73.0, home.center().y + 24.0) == "#ffc933")
 }
 
 test "after three turns, only the Splash Zone has a warning, and only it loses an egg" {

@@ -24,16 +24,15 @@ pub fn draw_labels(pen: Pen, frame: Frame, size: F64) -> List<Caption> {
   for home in Home.all {
     (text, color) = verdict(frame, home)
     at = home.center().plus(0.0, 27.0 + size * 0.75)
-    has_alert = prospects.peril(colony, home) is not none
-    label = draw_tag(pen, text, at, size, color, has_alert: has_alert)
-    captions.push(Caption { home, patch: label })
-    if has_alert {
-      mark = draw_alert(pen, label.middle.plus(-label.across - size * 0.4, -size / 8.0), size)
-      captions.push(Caption { home, patch: mark })
-    }
-
+    captions.push(Caption { home, patch: draw_tag(pen, text, at, size, color) })
     name = draw_name(pen, home.title, at.plus(0.0, size * 1.4), size * 0.95)
     captions.push(Caption { home, patch: name })
+
+    // A mark stands on the label, beside its own pile. A long label's end would be by the
+    // neighbor's.
+    if prospects.peril(colony, home) is not none {
+      captions.push(Caption { home, patch: draw_alert(pen, at.plus(-67.0, -size * 1.35), size) })
+    }
   }
 
   captions
@@ -103,14 +102,7 @@ fn draw_named(pen: Pen, name: Str, at: Point, radius: F64, size: F64) {
   _ = draw_tag(pen, name, at.plus(0.0, -radius - size), size, ink)
 }
 
-fn draw_tag(
-  pen: Pen,
-  text: Str,
-  at: Point,
-  size: F64,
-  color: Str,
-  has_alert: Bool = false,
-) -> Patch {
+fn draw_tag(pen: Pen, text: Str, at: Point, size: F64, color: Str) -> Patch {
   paint.set_font(pen, size)
   lines = text.lines()
   var half = 0.0
@@ -120,8 +112,7 @@ fn draw_tag(
 
   height = (F64(lines.size) + 0.5) * size
   top = at.y - height / 2.0
-  margin = if has_alert { size * 1.4 } else { 0.0 }
-  x = at.x.clamp(half + margin, shore.width - half)
+  x = at.x.clamp(half, shore.width - half)
   corner = size * 0.75
   box(pen, x - half, top, half * 2.0, height, color, corner: corner)
   for i, line in lines {
