@@ -1,4 +1,4 @@
-import test_tabs { css, wait }
+import test_tabs { BoundingBox, BrowserTab, css, wait }
 import ./rules/cast { Bird }
 import ./rules/colony { Colony }
 import ./rules/keeper
@@ -125,4 +125,32 @@ test "a card has room for its warning and all its grudges at once" {
     expect not warnings[i].overlaps(texts[i])
       and texts[i].y + texts[i].height <= card.y + card.height
   }
+}
+
+fn holds(outer: BoundingBox, inner: BoundingBox) -> Bool {
+  outer.x <= inner.x
+    and outer.y <= inner.y
+    and inner.x + inner.width <= outer.x + outer.width
+    and inner.y + inner.height <= outer.y + outer.height
+}
+
+const laptop = BoundingBox { x: 0.0, y: 0.0, width: 1366.0, height: 768.0 }
+
+// Whether all of these show whole at 1366 by 768, as the page and the notebook are now scrolled.
+fn are_in_view(tab: BrowserTab, target: Str) -> Bool {
+  leaf = tab.bounding_box(css(".leaf"))
+  tab.bounding_boxes(target).all(part => holds(leaf, part) and holds(laptop, part))
+}
+
+test "at 1366 by 768, six warnings and eighteen buttons show with no scrolling" {
+  set_time_limit(120s)
+  tab = open_with(sleeping_colony(), width: 1366, height: 768)
+  buttons = css(".toss, .partner")
+  at_first = tab.bounding_boxes(buttons)
+  hand_over(tab, sleeping_colony(now: 57_300))
+  expect tab.texts(css(".stakes")) == [8, 13, 5, 14, 7, 11].map(
+    count => "The next wave would cost a chick. {count} pebbles would prevent the loss."
+  )
+  expect are_in_view(tab, css(".stakes")) and are_in_view(tab, buttons)
+  expect at_first.size == 18 and tab.bounding_boxes(buttons) == at_first
 }
