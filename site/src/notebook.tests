@@ -2,6 +2,7 @@ import test_tabs { BoundingBox, BrowserTab, css, wait }
 import ./rules/cast { Bird }
 import ./rules/colony { Colony }
 import ./rules/keeper
+import ./rules/luck { Luck }
 import ./rules/sight { Gaze }
 import ./visiting { hand_over, open_with, rob, sleeping_colony }
 
@@ -153,4 +154,41 @@ test "at 1366 by 768, six warnings and eighteen buttons show with no scrolling" 
   )
   expect are_in_view(tab, css(".stakes")) and are_in_view(tab, buttons)
   expect at_first.size == 18 and tab.bounding_boxes(buttons) == at_first
+}
+
+// Every pair has the longest mood and every grudge, and its chilled chicks have the longest
+// warning.
+fn troubled_colony() -> Colony {
+  var colony = feuding_colony(Home.all, 10)
+  colony.now = 17_800
+  for home in Home.all {
+    for id in colony.pebbles.at(:nest(home)) { colony.move(id, :pool) }
+    while colony.rim(home) < 41 {
+      colony.dredge(1)
+      keeper.give_pebble(edit colony, home)
+    }
+
+    _ = colony.pair(home).brood.meet_wave(40, 40, 17_760)
+    colony.pair(home).past_years = [Luck { chicks: 2, robbed: 20 }]
+  }
+
+  colony
+}
+
+test "at 1366 by 768, all of every card shows with no scrolling, whatever it says" {
+  set_time_limit(120s)
+  tab = open_with(Colony(1), width: 1366, height: 768, has_touch: each(false, true))
+  for colony in [Colony(1), sleeping_colony(now: 57_300), troubled_colony()] {
+    hand_over(tab, colony)
+    expect tab.count(css(".cards article")) == 6 and are_in_view(tab, css(".cards *"))
+    expect not tab.overflows_horizontally(css(".cards, .cards :is(article, header, p, button)"))
+    for home in Home.all {
+      card = tab.bounding_box(css("#pair-{home.name}"))
+      expect tab.bounding_boxes(css("#pair-{home.name} *")).all(part => holds(card, part))
+    }
+  }
+
+  expect tab.texts(css(".young")) == List.filled(6, "2 chicks, chilled")
+  expect tab.texts(css(".outlook")) == List.filled(6, "Suspicious")
+  expect tab.texts(css(".stakes")).count(text => text.contains("full warmth")) == 6
 }

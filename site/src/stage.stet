@@ -37,7 +37,9 @@ fn place_of(event: PointerEvent) -> Point {
   Point(event.x * shore.width / event.width, event.y * shore.depth / event.height)
 }
 
-fn target_at(place: Point) -> Target? { aiming.aim(game.colony, @captions, toolbelt.in_hand, place) }
+fn target_at(place: Point) -> Target? {
+  aiming.aim(game.colony, @captions, toolbelt.in_hand, place)
+}
 
 fn use_tool_at(place: Point) { toolbelt.use_on(target_at(place) else return) }
 

@@ -23,9 +23,14 @@ pub fn sleeping_colony(now: Size = 0) -> Colony {
 }
 
 // A window as narrow as a phone's has a touch screen too, which makes its text and buttons larger.
-pub fn open_with(colony: Colony, width: Int = 1280, height: Int = 800) -> BrowserTab {
+pub fn open_with(
+  colony: Colony,
+  width: Int = 1280,
+  height: Int = 800,
+  has_touch: Bool = false,
+) -> BrowserTab {
   tab = open_blank_tab()
-  if width < 500 { tab.add_touch_screen() }
+  if has_touch or width < 500 { tab.add_touch_screen() }
   tab.resize(width, height)
   tab.visit("/")
   tab.set_frame_rate(4)
