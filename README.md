@@ -177,7 +177,8 @@ draws are only tested. The sounds are run in a test, but nothing checks how they
 - Winter knocks each nest down to five pebbles at most. The rest roll into the pool, to come up again later.
 - The next wave's dashed line is labeled with its height. At 40 cm or more there's no line, and a sign
   on the pool's wall says that the wave will cover the whole shore.
-- Each card keeps room for a warning and for every grudge that its pair could hold, so that no button moves.
+- Each card keeps room for a warning, so that no button moves. Its Grudges button, which reads "No grudges"
+  when there are none, shows the names over the page, and doesn't pause the game.
 - On a phone, the welcome and the year's review lie over the foot of the window, for the same reason.
   The page scrolls behind them. On a wider screen the review hangs under the sign.
 - A warning triangle stands on its label, just left of its own pile, and stays there whatever the label says.
@@ -196,6 +197,6 @@ draws are only tested. The sounds are run in a test, but nothing checks how they
 In site/src, `rules/` is the simulation, with no vars or views, and `art/` paints it on the canvas.
 `game.stet` holds the game in progress, and the files beside it are the page's parts.
 
-The page uses Stet's look, icons, tabs, dialogs, toasts, tooltips, shortcuts, combobox and data
-table. It leaves out extra/zoomable, because that zooms on a double click, and here two quick clicks
+The page uses Stet's look, icons, tabs, dialogs, toasts, tooltips, popover, shortcuts, combobox and
+data table. It leaves out extra/zoomable, because that zooms on a double click, and here two quick clicks
 are two pebbles.

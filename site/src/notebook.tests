@@ -1,4 +1,4 @@
-import test_tabs { BoundingBox, BrowserTab, css, wait }
+import test_tabs { BoundingBox, BrowserTab, css, role, wait }
 import ./rules/cast { Bird }
 import ./rules/colony { Colony }
 import ./rules/keeper
@@ -44,7 +44,9 @@ test "the diary has both thefts, and the cards a grudge for the one that was see
   rob(edit colony, :juno, :gift_shop, is_seen: true)
   rob(edit colony, :wren, :turnstile, is_seen: false)
   tab = open_with(colony)
-  expect tab.texts(css(".grudges")) == ["Duchess resents Juno."]
+  expect tab.texts(css(".grudges"))
+    == ["No grudges", "No grudges", "Grudges", "No grudges", "No grudges", "No grudges"]
+  expect read_grudges(tab, :gift_shop, 1280, 800) == ["Duchess resents Juno."]
   tab.click("Diary")
   expect tab.texts(css(".timeline p")) == [
     "Wren stole the Old Sandstone from the Turnstile. Neither owner saw.",
@@ -87,45 +89,52 @@ fn feuding_colony(homes: [Home], enemies: Size) -> Colony {
   colony
 }
 
-test "a card shows all eight names, when each of its pair resents four" {
-  (width, height) = each((1366, 768), (390, 800))
-  tab = open_with(feuding_colony([:splash_zone], 4), width: width, height: height)
-  expect tab.texts(css(".grudges"))
-    == ["Squid resents Mabel, Otto, Pip and Juno. Bea resents Mabel, Otto, Pip and Juno."]
-  expect not tab.overflows_horizontally(css("#pair-splash_zone p"))
+// Opens a pair's grudges, checks that the window shows them whole, and returns what they say.
+fn read_grudges(tab: BrowserTab, home: Home, width: Int, height: Int) -> List<Text> {
+  tab.click("Grudges at the {home.title}")
+  window = BoundingBox { x: 0.0, y: 0.0, width: F64(width), height: F64(height) }
+  panel = tab.bounding_box(role(:dialog))
+  expect holds(window, panel)
+  expect tab.bounding_boxes(css(".resentment")).all(names => holds(panel, names))
+  expect not tab.overflows_horizontally(css(".resentment"))
+  lists = tab.texts(css(".resentment"))
+  tab.press("escape")
+  lists
 }
 
-test "however many grudges there are, each card holds all of its own, and no button moves" {
+test "one click shows all eight names, when each of a pair resents four" {
+  set_time_limit(120s)
+  (width, height) = each((1366, 768), (390, 800))
+  tab = open_with(feuding_colony([:splash_zone], 4), width: width, height: height)
+  expect read_grudges(tab, :splash_zone, width, height)
+    == ["Squid resents Mabel, Otto, Pip and Juno.", "Bea resents Mabel, Otto, Pip and Juno."]
+}
+
+test "however many grudges there are, no button moves, and each pair's can be read whole" {
   set_time_limit(120s)
   (width, height) = each((1366, 768), (390, 800), (700, 800))
   tab = open_with(sleeping_colony(now: 1), width: width, height: height)
   buttons = tab.bounding_boxes(css(".cards button"))
   for enemies in [1, 4, 9, 10] {
     hand_over(tab, feuding_colony(Home.all, enemies))
+    expect tab.texts(css(".grudges")) == List.filled(6, "Grudges")
     expect tab.bounding_boxes(css(".cards button")) == buttons
     expect not tab.overflows_horizontally(css(".cards, .cards p, .grudges"))
-    texts = tab.bounding_boxes(css(".grudges"))
-    for i, card in tab.bounding_boxes(css(".cards article")) {
-      expect texts[i].y + texts[i].height <= card.y + card.height
-    }
+  }
+
+  for home in Home.all {
+    expect read_grudges(tab, home, width, height).map(list => list.split(',').list().size) == [9, 9]
   }
 }
 
-test "a card has room for its warning and all its grudges at once" {
-  set_time_limit(120s)
-  (width, height) = each((1366, 768), (390, 800), (700, 800))
-  var colony = feuding_colony(Home.all, 10)
-  colony.now = 57_000
-  for home in Home.all {
-    for id in colony.pebbles.at(:nest(home)) { colony.move(id, :pool) }
-  }
-
-  tab = open_with(colony, width: width, height: height)
-  (warnings, texts) = (tab.bounding_boxes(css(".stakes")), tab.bounding_boxes(css(".grudges")))
-  for i, card in tab.bounding_boxes(css(".cards article")) {
-    expect not warnings[i].overlaps(texts[i])
-      and texts[i].y + texts[i].height <= card.y + card.height
-  }
+test "open grudges follow the colony, and move no button" {
+  tab = open_with(sleeping_colony(now: 1), width: 1366, height: 768)
+  buttons = tab.bounding_boxes(css(".cards button"))
+  tab.press_in("No grudges at the Turnstile", "enter")
+  expect tab.texts(css(".resentment")) == ["This pair resents nobody."]
+  hand_over(tab, feuding_colony([:turnstile], 1))
+  expect tab.texts(css(".resentment")) == ["Mabel resents Pip.", "Otto resents Pip."]
+  expect tab.bounding_boxes(css(".cards button")) == buttons
 }
 
 fn holds(outer: BoundingBox, inner: BoundingBox) -> Bool {
@@ -173,6 +182,29 @@ fn troubled_colony() -> Colony {
   }
 
   colony
+}
+
+test "a card has room for its warning and its grudges at once, and they move no button" {
+  set_time_limit(120s)
+  (width, height) = each((1366, 768), (390, 800), (700, 800), (600, 800), (320, 640))
+  tab = open_with(sleeping_colony(now: 1), width: width, height: height)
+  buttons = tab.bounding_boxes(css(".cards button"))
+  var bare = feuding_colony(Home.all, 10)
+  bare.now = 57_000
+  for home in Home.all {
+    for id in bare.pebbles.at(:nest(home)) { bare.move(id, :pool) }
+  }
+
+  for colony in [bare, troubled_colony()] {
+    hand_over(tab, colony)
+    expect tab.bounding_boxes(css(".cards button")) == buttons
+    expect not tab.overflows_horizontally(css(".cards :is(article, header, .family)"))
+    (warnings, grudges) = (tab.bounding_boxes(css(".stakes")), tab.bounding_boxes(css(".grudges")))
+    for i, card in tab.bounding_boxes(css(".cards article")) {
+      expect not warnings[i].overlaps(grudges[i])
+      expect holds(card, warnings[i]) and holds(card, grudges[i])
+    }
+  }
 }
 
 test "at 1366 by 768, all of every card shows with no scrolling, whatever it says" {

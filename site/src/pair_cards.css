@@ -16,7 +16,7 @@ p { color: var(--faint); font-size: 0.78rem; line-height: 1.35; }
 .prospect.good { color: var(--aqua); }
 .prospect.wet { color: #86a8ff; }
 .prospect.idle { color: #aaa; }
-.prospect.low, .grudges { color: var(--coral); }
+.prospect.low { color: var(--coral); }
 .young { color: var(--cream); }
 .outlook { text-decoration: underline dotted; cursor: help; }
 .toss { min-height: 1.7rem; gap: 0.15rem; padding: 0 0.5rem; background: var(--raised); }
@@ -39,18 +39,21 @@ p { color: var(--faint); font-size: 0.78rem; line-height: 1.35; }
 .belly { position: absolute; bottom: 0; left: 0; height: 3px; background: var(--aqua); }
 .belly.low { background: var(--coral); }
 
+.family { display: flex; align-items: center; justify-content: space-between; white-space: nowrap; }
+
+/* It's the same size whatever it says. */
+.grudges { flex: none; width: 5rem; min-height: 1.15rem; padding: 0; border-radius: 6px; color: var(--faint); font-size: 0.75rem; text-align: center; }
+.grudges.held { background: var(--raised); color: var(--coral); font-weight: 700; }
+.resentment { color: var(--cream); font-size: 0.875rem; }
+.resentment + .resentment { margin-top: 0.4rem; }
+
 @media (pointer: coarse) {
-  .toss, .partner { min-height: 2.4rem; }
+  .toss, .partner, .grudges { min-height: 2.4rem; }
 }
 
-/* A card keeps room for its longest warning and grudges, so that neither can push a button away. */
+/* A card keeps room for its longest warning, so that none can push a button away. */
 .troubles { position: relative; }
-.troubles, .troubles p { font-size: 0.75rem; line-height: 1.2; }
-.troubles::before, .troubles::after { display: block; visibility: hidden; }
-.troubles::before { content: attr(data-longest-stakes); }
-.troubles::after { content: attr(data-longest-grudges); }
-.troubles div { position: absolute; inset: 0 0 auto; }
-
-.troubles::before, .stakes { padding: 0 0 0.15rem 1.3rem; }
-.stakes { color: var(--gold); }
+.troubles::before { display: block; content: attr(data-longest); visibility: hidden; }
+.troubles::before, .stakes { padding-left: 1.3rem; font-size: 0.75rem; line-height: 1.2; }
+.stakes { position: absolute; inset: 0 0 auto; color: var(--gold); }
 .stakes span { position: absolute; left: 0; font-size: 1rem; }

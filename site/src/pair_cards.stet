@@ -1,6 +1,8 @@
 // A card for each pair. Its buttons make the same deliveries as the picture, for a keyboard or a
 // thumb.
 import icons { Icon }
+import widgets/floating { Placement }
+import widgets/menus
 import ./game
 import ./rules/cast { Bird, Home }
 import ./rules/penguin { full }
@@ -17,7 +19,6 @@ table tone(prospect: Prospect) -> Literal {
 
 pub view PairCard(home: Home) {
   live outlook = game.colony.outlook(home)
-  live grudges = home.owners().filter_map(bird => wording.grudges(game.colony, bird)).join(" ")
 
   <article id="pair-{home.name}" aria-label={home.title} style.border-left-color={home.color}>
     <header>
@@ -36,25 +37,39 @@ pub view PairCard(home: Home) {
     <div class="partners">
       for bird in home.owners() { <Partner bird={bird}/> }
     </div>
-    <p>
-      <span class="young">{wording.young(game.colony, home)}</span> " · "
-      <span class="outlook" tabindex="0" data-tip={wording.meaning(@outlook)}>
-        {@outlook.title}
-      </span>
-    </p>
-    <div
-      class="troubles"
-      data-longest-stakes={wording.longest_stakes}
-      data-longest-grudges={home.owners().map(wording.longest_grudges).join(" ")}
-    >
-      <div>
-        if wording.stakes(game.colony, home) is some(stakes) {
-          <p class="stakes"><span><Icon name={icons.triangle_alert}/></span>{stakes}</p>
-        }
-        if @grudges.is_empty() { <p>"No grudges."</p> } else { <p class="grudges">{@grudges}</p> }
-      </div>
+    <div class="family">
+      <p>
+        <span class="young">{wording.young(game.colony, home)}</span> " · "
+        <span class="outlook" tabindex="0" data-tip={wording.meaning(@outlook)}>
+          {@outlook.title}
+        </span>
+      </p>
+      <Grudges home={home}/>
+    </div>
+    <div class="troubles" data-longest={wording.longest_stakes}>
+      if wording.stakes(game.colony, home) is some(stakes) {
+        <p class="stakes"><span><Icon name={icons.triangle_alert}/></span>{stakes}</p>
+      }
     </div>
   </article>
+}
+
+// The names float over the page, since there can be twenty of them.
+view Grudges(home: Home) {
+  live grudges = home.owners().filter_map(bird => wording.grudges(game.colony, bird))
+  live summary = if @grudges.is_empty() { "No grudges" } else { "Grudges" }
+
+  <menus.Popover
+    class="plain grudges"
+    class.held={not @grudges.is_empty()}
+    aria-label="{@summary} at the {home.title}"
+    popup_label="Grudges at the {home.title}"
+    placement={Placement { align: :end }}
+  >
+    view label() { {@summary} }
+    for grudge in @grudges { <p class="resentment">{grudge}</p> }
+    if @grudges.is_empty() { <p class="resentment">"This pair resents nobody."</p> }
+  </menus.Popover>
 }
 
 view Partner(bird: Bird) {

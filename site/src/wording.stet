@@ -112,15 +112,7 @@ pub fn young(colony: Colony, home: Home) -> Text {
 
 pub fn grudges(colony: Colony, bird: Bird) -> Text? {
   enemies = Bird.all.filter(other => colony.penguin(bird).mind.grudges_against(other) > 0)
-  if enemies.is_empty() { none } else { resentment(bird, enemies) }
-}
-
-// What `grudges` says of a penguin that resents all its neighbors.
-pub fn longest_grudges(bird: Bird) -> Text {
-  resentment(bird, Bird.all.filter(other => other.home != bird.home))
-}
-
-fn resentment(bird: Bird, enemies: [Bird]) -> Text {
+  if enemies.is_empty() { return none }
   "{bird.title} resents {listing(enemies.map(enemy => enemy.title))}."
 }
 
