@@ -13,7 +13,8 @@ It's written in Stet, whose pages are experimental. It has been tried only in Ch
 
 - **Pebbles (1).** Click a nest, or its label, warning or name, to raise it 2 cm. Its label says how many
   more it needs for the next wave, and has a warning triangle if that wave would cost an egg or a chick.
-  Its card then gives the fewest pebbles that would prevent the loss, and says if full warmth alone would.
+  Its card then gives the fewest pebbles that would prevent the loss, and says if full warmth alone would,
+  as in "Loses an egg without 2 pebbles or full warmth."
 - **Fish (2).** Click a penguin. A fed guard stays awake and can catch a thief. A fish for the one
   that's sitting, awake or dozing, also brings its eggs or chicks to full warmth at once, and it takes
   the fish however full it is if they need that. It brings back no lost young, and a soaking still counts.
@@ -126,7 +127,8 @@ first** (`prospects.stet`, `dryness.stet`).
   wave would cost one of its young at its present rim and warmth. The warning's pebbles are the fewest
   that would do, and it's right about full warmth. A fish fully warms the young that its eater is
   sitting on, and changes nothing else about any pair's nest or tally. The sitter takes it if they aren't fully warm.
-- Only tested: that the label and the card show the warning, and what the card says.
+- Only tested: that the label and the card show the warning, and what the card says. That at 1366 by 768
+  all six cards show whole with no scrolling, and that neither playing, a turn, a warning nor a grudge moves a button.
 
 **A pebble tossed at a nest's label, warning or name lands in that nest** (`aiming.stet`, `art/markings.stet`).
 Where parts of two nests overlap, the one drawn on top gets it. The other tools ignore the labels.
@@ -179,6 +181,8 @@ draws are only tested. The sounds are run in a test, but nothing checks how they
   on the pool's wall says that the wave will cover the whole shore.
 - Each card keeps room for a warning, so that no button moves. Its Grudges button, which reads "No grudges"
   when there are none, shows the names over the page, and doesn't pause the game.
+- A touch screen gets larger buttons on the cards, unless the notebook is beside the picture in a window
+  under 1024 pixels high. There they're the size that a mouse gets, so that six cards fit at 1366 by 768.
 - On a phone, the welcome and the year's review lie over the foot of the window, for the same reason.
   The page scrolls behind them. On a wider screen the review hangs under the sign.
 - A warning triangle stands on its label, just left of its own pile, and stays there whatever the label says.

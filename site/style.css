@@ -56,6 +56,9 @@ h1, h2, p { margin: 0; }
   .game:has(.notice) { padding-bottom: calc(var(--notice-room) + 0.5rem); }
 }
 
+/* A pair's grudges float over the cards, and mustn't blend in with them. */
+.grudge-list { --popover: var(--night); --border: var(--coral); }
+
 /* Events down a thread, where each has a knot in its own color. */
 .timeline { margin: 0.4rem 0 0 0.5rem; padding: 0; list-style: none; }
 .timeline p { color: var(--cream); line-height: 1.3; }

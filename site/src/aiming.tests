@@ -33,7 +33,7 @@ test "two taps on the Lifebuoy's mark take its warning away" {
   tab = open_before_fifth_wave()
   tap_mark(tab, :lifebuoy)
   expect tab.texts(css("#pair-lifebuoy .prospect")) == ["30 cm · needs 4"]
-  expect tab.has_text(css("#pair-lifebuoy .stakes"), " 1 pebble")
+  expect tab.texts(css("#pair-lifebuoy .stakes")) == ["Loses an egg without 1 pebble."]
   tap_mark(tab, :lifebuoy)
   expect tab.texts(css("#pair-lifebuoy :is(.prospect, .stakes)")) == ["32 cm · needs 3"]
   expect mark_of(tab, :lifebuoy) is none

@@ -72,7 +72,7 @@ pub view HelpDialog() {
       </p>
       <p>
         <strong>"Mind the neighbors. "</strong>
-        "The pale wedge is what a guard can see. Thieves whistle and wait for it to swing away, or for a starving guard to doze off. An owner who turns in time gives chase, and bears a grudge until the end of the next year."
+        "The pale wedge is what a guard can see. Thieves whistle and wait for it to swing away, or for a starving guard to doze off. An owner who turns in time gives chase, and bears a grudge until the end of the next year. Press Grudges on its card for the names."
       </p>
       <p>
         <strong>"No mouse? "</strong>

@@ -9,7 +9,7 @@ button { align-self: center; background: var(--raised); }
 .leaf { grid-column: 1 / -1; min-height: 0; padding: 0.4rem 0 0; overflow-y: auto; scrollbar-width: thin; }
 
 /* In a narrower card, a long label would wrap the name and move the buttons. */
-.cards { display: grid; grid-template-columns: repeat(auto-fill, minmax(min(20rem, 100%), 1fr)); gap: 0.35rem; }
+.cards { display: grid; grid-template-columns: repeat(auto-fill, minmax(min(20rem, 100%), 1fr)); gap: 0.25rem; }
 
 @media (max-width: 60rem) {
   .notebook { max-height: none; }

@@ -127,7 +127,8 @@ test "however many grudges there are, no button moves, and each pair's can be re
   }
 }
 
-test "open grudges follow the colony, and move no button" {
+test "open grudges follow the colony, move no button and leave the keys working" {
+  set_time_limit(120s)
   tab = open_with(sleeping_colony(now: 1), width: 1366, height: 768)
   buttons = tab.bounding_boxes(css(".cards button"))
   tab.press_in("No grudges at the Turnstile", "enter")
@@ -135,6 +136,8 @@ test "open grudges follow the colony, and move no button" {
   hand_over(tab, feuding_colony([:turnstile], 1))
   expect tab.texts(css(".resentment")) == ["Mabel resents Pip.", "Otto resents Pip."]
   expect tab.bounding_boxes(css(".cards button")) == buttons
+  tab.press("p")
+  expect tab.is_visible("Pause") and tab.count(css(".resentment")) == 2
 }
 
 fn holds(outer: BoundingBox, inner: BoundingBox) -> Bool {
@@ -158,9 +161,8 @@ test "at 1366 by 768, six warnings and eighteen buttons show with no scrolling" 
   buttons = css(".toss, .partner")
   at_first = tab.bounding_boxes(buttons)
   hand_over(tab, sleeping_colony(now: 57_300))
-  expect tab.texts(css(".stakes")) == [8, 13, 5, 14, 7, 11].map(
-    count => "The next wave would cost a chick. {count} pebbles would prevent the loss."
-  )
+  expect tab.texts(css(".stakes"))
+    == [8, 13, 5, 14, 7, 11].map(count => "Loses a chick without {count} pebbles.")
   expect are_in_view(tab, css(".stakes")) and are_in_view(tab, buttons)
   expect at_first.size == 18 and tab.bounding_boxes(buttons) == at_first
 }
@@ -223,4 +225,28 @@ test "at 1366 by 768, all of every card shows with no scrolling, whatever it say
   expect tab.texts(css(".young")) == List.filled(6, "2 chicks, chilled")
   expect tab.texts(css(".outlook")) == List.filled(6, "Suspicious")
   expect tab.texts(css(".stakes")).count(text => text.contains("full warmth")) == 6
+}
+
+test "a card tells of an egg, two ways to save it and grudges, and one click has all twenty names" {
+  set_time_limit(120s)
+  var colony = feuding_colony([:lifebuoy], 10)
+  colony.now = 960
+  for id in colony.pebbles.at(:nest(:lifebuoy))[4..] { colony.move(id, :pool) }
+  _ = colony.pair(:lifebuoy).brood.meet_wave(28, 28, 960)
+
+  (width, height) = each((1366, 768), (390, 800))
+  tab = open_with(colony, width: width, height: height)
+  parts = css("#pair-lifebuoy :is(.prospect, .grudges, .stakes)")
+  expect tab.texts(parts)
+    == ["26 cm · needs 2", "Grudges", "Loses an egg without 2 pebbles or full warmth."]
+  if width == 1366 { expect are_in_view(tab, parts) }
+
+  names = "Mabel, Otto, Pip, Juno, Duchess, Monty, Squid, Bea, Flash and Greta"
+  expect read_grudges(tab, :lifebuoy, width, height)
+    == ["Bobbin resents {names}.", "Wren resents {names}."]
+}
+
+test "on a phone, every button on a card is large enough for a thumb" {
+  tab = open_with(sleeping_colony(now: 1), width: 390, height: 800)
+  expect tab.bounding_boxes(css(".cards button")).all(box => box.height > 38.0 and box.width > 44.0)
 }

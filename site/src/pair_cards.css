@@ -1,8 +1,8 @@
 article {
   display: grid;
   align-content: start;
-  gap: 0.2rem;
-  padding: 0.35rem 0.5rem;
+  gap: 0.125rem;
+  padding: 0.2rem 0.5rem 0.25rem;
   border-left: 5px solid;
   border-radius: 8px;
   background: var(--panel);
@@ -42,18 +42,31 @@ p { color: var(--faint); font-size: 0.78rem; line-height: 1.35; }
 .family { display: flex; align-items: center; justify-content: space-between; white-space: nowrap; }
 
 /* It's the same size whatever it says. */
-.grudges { flex: none; width: 5rem; min-height: 1.15rem; padding: 0; border-radius: 6px; color: var(--faint); font-size: 0.75rem; text-align: center; }
+.grudges {
+  flex: none;
+  width: 5rem;
+  min-height: 1.1rem;
+  padding: 0;
+  border-radius: 6px;
+  color: var(--faint);
+  font-size: 0.75rem;
+  line-height: 1.2;
+  text-align: center;
+}
+
 .grudges.held { background: var(--raised); color: var(--coral); font-weight: 700; }
 .resentment { color: var(--cream); font-size: 0.875rem; }
 .resentment + .resentment { margin-top: 0.4rem; }
 
-@media (pointer: coarse) {
+/* A thumb gets larger buttons, except where the notebook is beside the picture and has no room. */
+@media (pointer: coarse) and ((max-width: 60rem) or (min-height: 64rem)) {
+  article { gap: 0.2rem; padding-block: 0.35rem; }
   .toss, .partner, .grudges { min-height: 2.4rem; }
 }
 
 /* A card keeps room for its longest warning, so that none can push a button away. */
 .troubles { position: relative; }
 .troubles::before { display: block; content: attr(data-longest); visibility: hidden; }
-.troubles::before, .stakes { padding-left: 1.3rem; font-size: 0.75rem; line-height: 1.2; }
+.troubles::before, .stakes { padding-left: 1.15rem; font-size: 0.75rem; line-height: 1.2; }
 .stakes { position: absolute; inset: 0 0 auto; color: var(--gold); }
-.stakes span { position: absolute; left: 0; font-size: 1rem; }
+.stakes span { position: absolute; left: 0; font-size: 0.875rem; line-height: 1; }

@@ -64,6 +64,7 @@ view Grudges(home: Home) {
     class.held={not @grudges.is_empty()}
     aria-label="{@summary} at the {home.title}"
     popup_label="Grudges at the {home.title}"
+    popup_class="grudge-list"
     placement={Placement { align: :end }}
   >
     view label() { {@summary} }

@@ -190,8 +190,7 @@ test "after three turns, only the Splash Zone has a warning, and only it loses a
   wait(250ms)
   expect marked(tab) == [:splash_zone] and reading(tab, :splash_zone) == ("22 cm · needs 4", red)
   expect tab.texts(css(".stakes")) == tab.texts(css("#pair-splash_zone .stakes"))
-  expect tab.texts(css(".stakes"))
-    == ["The next wave would cost an egg. 1 pebble would prevent the loss."]
+  expect tab.texts(css(".stakes")) == ["Loses an egg without 1 pebble."]
 
   tab.click("Fast forward")
   tab.click("Play")
@@ -216,8 +215,7 @@ test "a fish for the sitter takes a warning away, and a fish for its partner doe
   stakes = css("#pair-lifebuoy .stakes")
   tab.click("Feed Wren")
   expect reading(tab, :lifebuoy) == ("26 cm · needs 2", red) and marked(tab).has(:lifebuoy)
-  expect tab.texts(stakes)
-    == ["The next wave would cost an egg. 2 pebbles would prevent the loss, or full warmth alone."]
+  expect tab.texts(stakes) == ["Loses an egg without 2 pebbles or full warmth."]
 
   for _ in 0..2 { tab.click("Feed Bobbin") }
   wait(250ms)
@@ -229,5 +227,5 @@ test "a fish for the sitter takes a warning away, and a fish for its partner doe
 test "a warning names a chick if the eggs will have hatched by the wave" {
   tab = open_with(sleeping_colony(now: 5760))
   expect tab.texts(css("#pair-splash_zone :is(.young, .stakes)"))
-    == ["2 eggs, warm", "The next wave would cost a chick. 3 pebbles would prevent the loss."]
+    == ["2 eggs, warm", "Loses a chick without 3 pebbles."]
 }

@@ -59,8 +59,8 @@ pub const longest_stakes = loss(true, Peril { pebbles: 20, is_warmth_enough: tru
 
 fn loss(is_chick: Bool, peril: Peril) -> Text {
   victim = if is_chick { "a chick" } else { "an egg" }
-  other_way = if peril.is_warmth_enough { ", or full warmth alone" } else { "" }
-  "The next wave would cost {victim}. {peril.pebbles.with_noun("pebble", "pebbles")} would prevent the loss{other_way}."
+  other_way = if peril.is_warmth_enough { " or full warmth" } else { "" }
+  "Loses {victim} without {peril.pebbles.with_noun("pebble", "pebbles")}{other_way}."
 }
 
 // What the picture says of the next wave.
