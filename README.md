@@ -133,11 +133,11 @@ first** (`prospects.stet`, `dryness.stet`).
 **A pebble tossed at a nest's label, warning or name lands in that nest** (`aiming.stet`, `art/markings.stet`).
 Where parts of two nests overlap, the one drawn on top gets it. The other tools ignore the labels.
 
-- Proved: given where the labels, marks and names were drawn, a pebble that's aimed at one goes to the
-  nest of the topmost, whatever lies under it.
-- Only tested: that those places and their outlines are what the picture shows, and that a click, a
-  tap, the crosshair and the ring all go by them. That each mark is clear of every other nest, its
-  sitter and its label.
+- Proved: given where the labels, marks and names were drawn, aiming a pebble at one picks the nest of
+  the topmost, whatever lies under it.
+- Only tested: that those places and their outlines are what the picture shows, that a click, a tap or
+  Enter tosses to the nest that was picked, and that the ring shows it. That each mark is clear of every
+  other nest, its sitter and its label.
 
 **The sanctuary is won in the first year that brings the total to 100** (`sanctuary.stet`).
 
