@@ -9,6 +9,16 @@ machine. You have a bucket of pebbles, a few fish and twelve eggs to keep dry.
 
 It's written in Stet, whose pages are experimental. It has been tried only in Chromium.
 
+## Open questions
+
+Take back meets two older rules that its ticket doesn't name. Both are kept.
+
+- **Should a take-back be allowed to bring a warning back?** A nest with no warning is promised its young,
+  unless it's robbed or the valve is turned. So a take-back that would give such a nest a warning is refused.
+  To allow it, that promise would need a third exception.
+- **Should a toss that's taken back vanish from the pebble's history?** Histories are never rewritten, so
+  it shows the toss and then the take-back. In every other way, the pebble is as if it had never been thrown.
+
 ## How to play
 
 - **Pebbles (1).** Click a nest, or its label, warning or name, to raise it 2 cm. Its label says how many
@@ -23,6 +33,8 @@ It's written in Stet, whose pages are experimental. It has been tried only in Ch
   paused. For 2 fish, a turn raises the next wave by 2 cm, and takes 2 cm off the highest of this
   year's waves after that one (the latest, on a tie). It can't be taken back. The row of waves marks
   each difference from the plan, and each year starts from its own plan.
+- **Take back (Z).** Puts the pebble of your latest toss back in the bucket, from a nest or the shore, with
+  any tool, playing or paused. It costs nothing, and undoes no time, fish, turn or choice of prize.
 
 A turn is refused, changing nothing, with the first of these that applies:
 
@@ -31,6 +43,13 @@ A turn is refused, changing nothing, with the first of these that applies:
 3. The next wave has left the machine, as it does five seconds before its crest. At the crest, the following wave becomes the next.
 4. The turn would leave the next wave higher than the one that it lowers.
 5. There are fewer than 2 fish.
+
+So is a take-back, with the first of these:
+
+1. There has been no toss since the last take-back, reload, change of tab or new colony. A refused toss doesn't count.
+2. A wave has crested since the toss, or its year has ended.
+3. A penguin has picked the pebble up or stolen it, wherever it is now.
+4. Its nest has no warning, and would have one without it.
 
 Every ten chicks raised in finished years light a letter of the SPLASHDOWN sign, from the left. The
 year that reaches 100 ends with a celebration, and the CLOSED board reads SANCTUARY from then on. Play goes on.
@@ -188,7 +207,9 @@ draws are only tested. The sounds are run in a test, but nothing checks how they
 - A warning triangle stands on its label, just left of its own pile, and stays there whatever the label says.
 - A label, mark or name reaches about a pixel past its edge, since a click is only reported to the pixel.
   A mark counts as the box around its triangle.
-- Holding V down makes one turn, and V does nothing while a dialog is open.
+- Holding V or Z down counts as one press, and neither does anything while a dialog is open.
+- A pebble can be taken back from under one that a penguin has laid on it. It gets its old place in the
+  bucket, and the prize's stamps and trail don't count that nest as visited.
 - A warning can stay up for a nest that its sitter will warm in time, since it goes by the present warmth.
 - A save that had already passed 100 chicks opens as a sanctuary, and names the year that won it. It's
   only celebrated at the end of that year.
