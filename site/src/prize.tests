@@ -29,6 +29,27 @@ test "the prize is followed through every nest that it has been in" {
   expect hex_at(tab, 253.0, 466.0) == "#ffc933" and hex_at(tab, 78.0, 566.0) != "#ffc933"
 }
 
+test "a toss that was taken back stays in the prize's history, but isn't a visit" {
+  var colony = sleeping_colony()
+  keeper.give_pebble(edit colony, :front_seat)
+  colony.pebbles.retrieve(0, colony.now)
+  keeper.give_pebble(edit colony, :turnstile)
+  tab = open_with(colony)
+  tab.click("Prized pebble")
+  expect tab.texts(css("#tally")) == ["1 of 6 nests · stolen 0 times"]
+  expect tab.texts(css(".stamps b")) == ["1", "0", "0", "0", "0", "0"]
+  expect tab.texts(css(".timeline p")) == [
+    "Tossed into the Turnstile by you",
+    "Taken back into your bucket",
+    "Tossed into the Front Seat by you",
+    "Dredged up into your bucket",
+    "Lay at the bottom of the pool",
+  ]
+
+  wait(500ms)
+  expect hex_at(tab, 253.0, 466.0) != "#ffc933" and hex_at(tab, 78.0, 566.0) == "#ffc933"
+}
+
 test "clicking a pebble follows it, and spends nothing" {
   tab = open_with(sleeping_colony(now: 1))
   tab.click("Follow")

@@ -4,9 +4,16 @@ import ./rules/pebbles { Pebble, Place, Stay, is_theft }
 
 pub data Chapter { key number: Int, text: Text, stay: Stay }
 
-// Every nest that the pebble has lain in, in order and with repeats.
+// Every nest that the pebble has lain in, in order and with repeats. A toss that was taken back
+// doesn't count.
 pub fn nests(pebble: Pebble) -> List<Home> {
-  pebble.history.filter_map(stay => if stay.place is :nest(home) { some(home) } else { none })
+  var visits = List<Home>()
+  for i, stay in pebble.history {
+    is_taken_back = pebble.history.get(i + 1)?.place is some(:bucket)
+    if stay.place is :nest(home) and not is_taken_back { visits.push(home) }
+  }
+
+  visits
 }
 
 pub fn times_stolen(pebble: Pebble) -> Int {
@@ -40,7 +47,8 @@ pub fn story(pebble: Pebble) -> List<Chapter> {
 fn step(from: Place, to: Place) -> Text {
   match (from, to) {
     (_, :pool) => "Tumbled into the pool over the winter"
-    (_, :bucket) => "Dredged up into your bucket"
+    (:pool, :bucket) => "Dredged up into your bucket"
+    (_, :bucket) => "Taken back into your bucket"
     (:nest(home), :beak(bird)) => "Stolen from the {home.title} by {bird.title}"
     (_, :beak(bird)) => "Picked up by {bird.title}"
     (:beak(bird), :nest(home)) => "Built into the {home.title} by {bird.title}"

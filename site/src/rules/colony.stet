@@ -190,6 +190,7 @@ pub fn Colony.time_on_job(self, bird: Bird) -> Int { @now - @penguin(bird).job_s
 
 pub fn Colony.move(edit self, id: PebbleId, to: Place) {
   proved require @pebbles.all[id].can_move(to, @now) and not is_theft(@pebbles.all[id].place(), to)
+  proved require not pebbles.is_take_back(@pebbles.all[id].place(), to)
   claim identical(self, Colony { ..old self, pebbles: @pebbles })
   claim is_one_move(old @pebbles, @pebbles, id, Stay { place: to, since: @now })
   claim if is_sound(old self)

@@ -17,15 +17,17 @@ pub data Stay is Json { place: Place, since: Tick }
 
 // The steps that a pebble can take. It can't get from one nest to another without being carried.
 pub table is_step(from: Place, to: Place) -> Bool {
-  :pool     | :bucket or :shore(_)           => true
-  :bucket   | :nest(_) or :shore(_)          => true
-  :shore(_) | :beak(_)                       => true
-  :beak(_)  | :nest(_) or :shore(_)          => true
-  :nest(_)  | :beak(_) or :shore(_) or :pool => true
-  _         | _                              => false
+  :pool     | :bucket or :shore(_)                      => true
+  :bucket   | :nest(_) or :shore(_)                     => true
+  :shore(_) | :beak(_) or :bucket                       => true
+  :beak(_)  | :nest(_) or :shore(_)                     => true
+  :nest(_)  | :beak(_) or :shore(_) or :pool or :bucket => true
+  _         | _                                         => false
 }
 
 pub fn is_theft(from: Place, to: Place) -> Bool { from is :nest(_) and to is :beak(_) }
+
+pub fn is_take_back(from: Place, to: Place) -> Bool { from is not :pool and to is :bucket }
 
 // A pebble's place is the end of its history, so it can have neither two places nor none.
 pub type Pebble {
@@ -38,6 +40,10 @@ pub type Pebble {
   claim every i in 1..@history.size {
     is_step(@history[i - 1].place, @history[i].place) and @history[i - 1].since <= @history[i].since
   }
+  // It's only taken back from where a toss left it.
+  claim every i in 2..@history.size {
+    not is_take_back(@history[i - 1].place, @history[i].place) or @history[i - 2].place is :bucket
+  }
 
 pub Pebble is Json
 
@@ -47,6 +53,11 @@ pub fn Pebble.place(self) -> Place { @latest().place }
 
 pub fn Pebble.can_move(self, to: Place, now: Tick) -> Bool {
   is_step(@place(), to) and @latest().since <= now
+}
+
+// Whether it still lies where the keeper tossed it.
+pub fn Pebble.is_as_tossed(self) -> Bool {
+  @history.size >= 2 and @history[@history.size - 2].place is :bucket
 }
 
 // No pebble is ever made or lost.
@@ -200,7 +211,7 @@ proof fn count_stayers(before: [Pebble], after: [Pebble], place: Place) {
   if before.size > 0 { count_stayers(before[1..], after[1..], place) }
 }
 
-// Steals a pebble, which is the one step that `move` can't make.
+// Steals a pebble, which is a step that `move` can't make.
 pub fn Pebbles.snatch(edit self, id: PebbleId, thief: Bird, now: Tick) {
   require @all[id].can_move(:beak(thief), now)
   proved require @all[id].can_move(:beak(thief), now)
@@ -210,9 +221,20 @@ pub fn Pebbles.snatch(edit self, id: PebbleId, thief: Bird, now: Tick) {
   @all[id].history.push(Stay { place: :beak(thief), since: now })
 }
 
+// Puts a tossed pebble back in the bucket, which is the other such step.
+pub fn Pebbles.retrieve(edit self, id: PebbleId, now: Tick) {
+  require @all[id].is_as_tossed() and @all[id].can_move(:bucket, now)
+  proved require @all[id].is_as_tossed() and @all[id].can_move(:bucket, now)
+  claim is_one_move(old self, self, id, Stay { place: :bucket, since: now })
+
+  @all[id].layer = 0
+  @all[id].history.push(Stay { place: :bucket, since: now })
+}
+
 pub fn Pebbles.move(edit self, id: PebbleId, to: Place, now: Tick) {
   require @all[id].can_move(to, now)
   proved require @all[id].can_move(to, now) and not is_theft(@all[id].place(), to)
+  proved require not is_take_back(@all[id].place(), to)
   claim is_one_move(old self, self, id, Stay { place: to, since: now })
 
   @all[id].layer = if to is :nest(home) { @top_layer(home) + 1 } else { 0 }
