@@ -22,6 +22,10 @@ pub fn refusal(reason: Refusal) -> Text {
     :wave_has_left => "The next wave has already left the machine."
     :too_high(Turn { raised, lowered }) => "The next wave would be {raised.to} cm, higher than wave {lowered.wave + 1} at {lowered.to} cm."
     :too_few_fish => "The sea lion wants {fish_per_turn} fish for a turn."
+    :no_toss => "There's nothing to take back."
+    :too_late => "It's too late to take that back, once a wave has crested or the year has ended."
+    :picked_up => "A penguin got to that pebble first."
+    :needed(home) => "Without that pebble, the {home.title} would lose an egg or a chick."
   }
 }
 

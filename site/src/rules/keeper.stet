@@ -1,13 +1,14 @@
-// What the player can do: deliver pebbles and fish, and have the valve turned.
+// What the player can do: deliver pebbles and fish, take a toss back, and have the valve turned.
 import ./brood { full_warmth }
 import ./cast { Bird, Home }
 import ./colony { Colony, Pair }
 import ./pebbles { PebbleId }
 import ./penguin
+import ./prospects
 import ./shore { Point }
 import ./soundness { is_sound }
 import ./valve { Change, Turn, cm_per_turn, fish_per_turn }
-import ./waves { waves_a_year }
+import ./waves { Tick, waves_a_year }
 
 // A penguin that's this full turns its beak up, so that a double click wastes nothing.
 const sated = penguin.full * 9 / 10
@@ -21,16 +22,26 @@ pub type Refusal =
   | wave_has_left
   | too_high(Turn)
   | too_few_fish
+  | no_toss
+  | too_late
+  | picked_up
+  | needed(Home)
 
-// The prized pebble is kept on top of the bucket.
+pub data Toss { pebble: PebbleId, when: Tick }
+
+// The prized pebble is kept on top of the bucket. The rest go in the order that they were dredged
+// up, so one that's taken back has its old place.
 pub fn next_pebble(colony: Colony) -> PebbleId? {
-  colony.pebbles.at(:bucket).min_by(id => id != colony.prized)
+  colony.pebbles.at(:bucket)
+    .min_by(id => (id != colony.prized, colony.pebbles.all[id].surfaced_at(), id))
 }
 
 fn pick_pebble(colony: Colony) -> PebbleId {
   if waves.is_year_over(colony.now) { fail Refusal.year_over }
   next_pebble(colony) else fail Refusal.no_pebbles
 }
+
+pub fn next_toss(colony: Colony) -> Toss { Toss { pebble: pick_pebble(colony), when: colony.now } }
 
 pub fn give_pebble(edit colony: Colony, home: Home) {
   proved require is_sound(colony)
@@ -51,6 +62,30 @@ pub fn scatter_pebble(edit colony: Colony, spot: Point) {
   claim if fails { identical(colony, old colony) }
 
   colony.move(pick_pebble(colony), :shore(shore.ashore(spot)))
+}
+
+// The pebble that a take-back would return just now. It fails with the first reason to refuse one.
+pub fn pebble_to_take_back(colony: Colony, latest: Toss?) -> PebbleId {
+  Toss { pebble: id, when } = latest else fail Refusal.no_toss
+  (now, pebble) = (colony.now, colony.pebbles.all[id])
+  if waves.is_year_over(now)
+      or waves.year(now) != waves.year(when)
+      or waves.broken(now) != waves.broken(when) {
+    fail Refusal.too_late
+  }
+
+  if not pebble.is_as_tossed() or pebble.latest().since != when { fail Refusal.picked_up }
+
+  // A nest with no warning has been promised its young.
+  if pebble.place() is :nest(home) and prospects.has_none_to_spare(colony, home) {
+    fail Refusal.needed(home)
+  }
+
+  id
+}
+
+pub fn take_back(edit colony: Colony, latest: Toss?) {
+  colony.pebbles.retrieve(pebble_to_take_back(colony, latest), colony.now)
 }
 
 pub fn give_fish(edit colony: Colony, bird: Bird) {

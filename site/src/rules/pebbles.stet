@@ -60,6 +60,13 @@ pub fn Pebble.is_as_tossed(self) -> Bool {
   @history.size >= 2 and @history[@history.size - 2].place is :bucket
 }
 
+// When it last came out of the pool, or 0 if it never has.
+pub fn Pebble.surfaced_at(self) -> Tick {
+  var i = @history.size - 1
+  while i > 0 and @history[i - 1].place is not :pool { i -= 1 }
+  @history[i].since
+}
+
 // No pebble is ever made or lost.
 pub type Pebbles { pub readonly all: List<Pebble> }
   claim @all.size == pebble_count

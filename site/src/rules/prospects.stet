@@ -62,6 +62,15 @@ pub fn peril(colony: Colony, home: Home) -> Peril? {
   Peril { pebbles, is_warmth_enough: not is_too_cold(full_warmth, rim, wave) }
 }
 
+// Whether a nest has no warning, but would have one with a pebble fewer.
+pub fn has_none_to_spare(colony: Colony, home: Home) -> Bool {
+  (nestlings, rim) = (colony.pair(home).brood, colony.rim(home))
+  wave = colony.next_wave() else return false
+  nestlings.young > 0
+    and not is_too_cold(nestlings.warmth, rim, wave)
+    and is_too_cold(nestlings.warmth, rim - cm_per_pebble, wave)
+}
+
 // Whether this cycle's wave has crested, and got into the nest.
 pub fn was_just_soaked(colony: Colony, home: Home) -> Bool {
   colony.pair(home).brood.soaked_at == colony.now - waves.phase(colony.now) + crest_tick

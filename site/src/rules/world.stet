@@ -3,13 +3,17 @@ import ./cast { Bird, Home }
 import ./colony { Colony, is_later_by }
 import ./dryness { brings_no_surprise, has_no_surprise, is_fair_weather, keeps_launched_waves }
 import ./fair_play { is_fair_play }
-import ./keeper
+import ./keeper { Toss }
 import ./pebbles { PebbleId, keeps_histories }
 import ./seasons
 import ./shore { Point }
 import ./soundness
 
-pub type World { pub readonly colony: Colony }
+pub type World {
+  pub readonly colony: Colony,
+  // The latest toss, until it's taken back. It isn't saved.
+  pub readonly toss: Toss? = none,
+}
   // Its parts always agree.
   claim soundness.is_sound(@colony)
   // Nothing that happens erases or rewrites any part of a pebble's history.
@@ -50,13 +54,22 @@ pub fn World.begin_year(edit self) {
 }
 
 pub fn World.give_pebble(edit self, home: Home) {
+  toss = keeper.next_toss(@colony)
   keeper.give_pebble(edit @colony, home)
+  @toss = toss
   proof brings_no_surprise(old @colony, @colony)
 }
 
 pub fn World.scatter_pebble(edit self, spot: Point) {
+  toss = keeper.next_toss(@colony)
   keeper.scatter_pebble(edit @colony, spot)
+  @toss = toss
   proof brings_no_surprise(old @colony, @colony)
+}
+
+pub fn World.take_back(edit self) {
+  keeper.take_back(edit @colony, @toss)
+  @toss = none
 }
 
 pub fn World.give_fish(edit self, bird: Bird) { keeper.give_fish(edit @colony, bird) }
