@@ -28,6 +28,7 @@ pub var paused_at: Tick = @world.colony.now
 var spare_ticks = 0.0
 
 pub live colony = @world.colony
+pub live toss = @world.toss
 pub live is_save_unreadable = @save_slot.is_unreadable
 pub live year = waves.year(@colony.now)
 pub live is_year_over = waves.is_year_over(@colony.now)
@@ -109,6 +110,11 @@ pub fn act_on(target: Target) {
     :valve => @world.turn_valve()
   }
 
+  save()
+}
+
+pub fn take_back() {
+  @world.take_back()
   save()
 }
 

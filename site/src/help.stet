@@ -10,12 +10,13 @@ import ./rules/surf { fish_per_wave, pebbles_per_wave }
 import ./rules/valve { cm_per_turn, fish_per_turn }
 import ./toolbelt
 
-pub type Shortcut = pick_up(Tool) | turn_valve | toggle_play | toggle_speed | explain
+pub type Shortcut = pick_up(Tool) | take_back | turn_valve | toggle_play | toggle_speed | explain
 
 pub const commands: List<Command<Shortcut>> = [
   Command { id: :pick_up(:pebble), label: Tool.pebble.title, keys: "1" },
   Command { id: :pick_up(:fish), label: Tool.fish.title, keys: "2" },
   Command { id: :pick_up(:follow), label: Tool.follow.title, keys: "3" },
+  Command { id: :take_back, label: "Take back your last toss", keys: "z" },
   Command { id: :turn_valve, label: "Turn the valve", keys: "v" },
   Command { id: :toggle_play, label: "Play or pause", keys: "p" },
   Command { id: :toggle_speed, label: "Fast forward", keys: "f" },
@@ -27,6 +28,7 @@ var is_open = false
 pub fn run(shortcut: Shortcut, is_repeat: Bool) {
   match shortcut {
     :pick_up(tool) => toolbelt.pick_up(tool)
+    :take_back => if not is_repeat and not is_dialog_open() { toolbelt.take_back() }
     // A turn can't be taken back, so it isn't made by a key that's held down, or behind a dialog.
     :turn_valve => if not is_repeat and not is_dialog_open() { toolbelt.use_on(:valve) }
     :toggle_play => game.toggle_play()
@@ -53,6 +55,10 @@ pub view HelpDialog() {
       <p>
         <strong>"Keep each rim above the wave. "</strong>
         "A pebble tossed at a nest, or at its label, warning or name, adds {cm_per_pebble} cm. A wave that reaches the rim chills the nest and drags a pebble out. A deep soaking, or a second before the nest has warmed up, costs an egg or a chick."
+      </p>
+      <p>
+        <strong>"Missed? "</strong>
+        "Take back, or Z, returns the pebble of your latest toss to the bucket, for free. It's too late once a wave has crested, the year has ended or a penguin has got to the pebble. Nor can you take one back if that would give its nest a warning."
       </p>
       <p>
         <strong>"Heed the warnings. "</strong>

@@ -5,7 +5,8 @@ import ./rules/colony { Colony }
 import ./rules/keeper
 import ./rules/waves
 import ./stones
-import ./visiting { click_at, color_at, hand_over, hex_at, open_with, sleeping_colony }
+import ./visiting { click_at, color_at, hand_over, hex_at, open_with, sleeping_colony, tap_at }
+import ./rules/cast { Home }
 
 with test_tabs
 
@@ -234,6 +235,27 @@ test "neither playing, a turn, a refusal nor a warning moves a button" {
   wait(2s)
   expect tab.is_visible("Begin year 7") and places(tab) == at_first
   expect not tab.overflows_horizontally(css("html"))
+}
+
+test "Take back shows with no scrolling, and neither it, a toss nor a refusal moves a button" {
+  set_time_limit(120s)
+  (width, height) = each((1366, 768), (390, 800), (1366, 620))
+  tab = open_with(sleeping_colony(now: 4800), width: width, height: height)
+  (at_first, button) = (places(tab), tab.bounding_box("Take back"))
+  expect tab.bounding_boxes(css(".tools button")).all(tool => tool.height == button.height)
+  for part in [button, tab.bounding_box(css("#hint"))] {
+    expect 0.0 <= part.x and part.x + part.width <= F64(width)
+    expect 0.0 <= part.y and part.y + part.height <= F64(height)
+  }
+
+  tap_at(tab, Home.gift_shop.center())
+  expect tab.texts(css("#pebbles")) == ["9"] and places(tab) == at_first
+  for _ in 0..2 {
+    tab.click("Take back")
+    expect tab.texts(css("#pebbles")) == ["10"] and places(tab) == at_first
+  }
+
+  expect tab.count(css(".complaint")) == 1 and not tab.overflows_horizontally(css("html"))
 }
 
 test "on a phone, the first notice hides no tool, and the last card can be scrolled clear of it" {

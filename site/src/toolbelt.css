@@ -1,4 +1,12 @@
-.toolbelt { grid-column: 1; display: flex; flex-wrap: wrap; align-items: center; gap: 0.25rem 0.9rem; }
+.toolbelt {
+  container-type: inline-size;
+  grid-column: 1;
+  display: flex;
+  flex-wrap: wrap;
+  align-items: center;
+  gap: 0.25rem 0.9rem;
+}
+
 .tools { display: flex; gap: 0.4rem; }
 
 button { min-height: 2.75rem; background: var(--raised); color: var(--cream); font-weight: 700; }
@@ -7,7 +15,7 @@ b { min-width: 1.7rem; border-radius: 1rem; background: #0003; font-variant-nume
 
 .valve { flex: 1 1 22rem; display: flex; align-items: center; gap: 0.6rem; }
 .valve button { flex: none; background: #c23f35; color: white; }
-.valve.refused button { background: var(--panel); color: var(--faint); }
+.valve.refused button, .take-back.refused { background: var(--panel); color: var(--faint); }
 
 /* The offer is as high as its button whatever it says, so that it moves nothing. */
 #offer { display: flex; align-items: center; height: 2.75rem; font-size: 0.8rem; line-height: 1.15; }
@@ -18,7 +26,19 @@ b { min-width: 1.7rem; border-radius: 1rem; background: #0003; font-variant-nume
 .advice p { position: absolute; inset: 0; }
 .advice .complaint { color: var(--coral); font-weight: 700; }
 
+/* In a short window, a second row would push the hint out of sight. */
+@container (45rem <= width <= 55rem) {
+  button { padding-inline: 0.5rem; }
+  button :global(svg) { display: none; }
+  .valve { flex-basis: 19rem; }
+}
+
 @media (max-width: 30rem) {
   .tools, button { flex: auto; }
   button { padding-inline: 0.4rem; }
+
+  /* Take back and the valve share a row, with the offer under them. */
+  .valve { display: contents; }
+  .valve button { flex: auto; }
+  #offer { flex-basis: 100%; height: 2.3em; }
 }

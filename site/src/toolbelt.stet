@@ -27,6 +27,12 @@ pub fn use_on(target: Target) {
   }
 }
 
+pub fn take_back() {
+  @complaint = none
+  game.take_back() catch reason { return complain(reason) }
+  sound.clack()
+}
+
 action complain(reason: Refusal) {
   restart if running
 
@@ -48,6 +54,7 @@ pub view Toolbelt() {
       </ToolButton>
       <ToolButton tool={:follow}><Icon name={icons.sparkles}/>"Follow"</ToolButton>
     </div>
+    <TakeBackButton/>
     <ValveControl/>
     <div class="advice" data-longest={Tool.fish.hint}>
       <p id="hint" role="status" class.complaint={@complaint is not none}>
@@ -55,6 +62,23 @@ pub view Toolbelt() {
       </p>
     </div>
   </div>
+}
+
+fn can_take_back() -> Bool {
+  _ = keeper.pebble_to_take_back(game.colony, game.toss) catch _ { return false }
+  true
+}
+
+view TakeBackButton() {
+  <button
+    class="take-back"
+    class.refused={not can_take_back()}
+    data-tip="Take back your last toss"
+    data-tip-keys="z"
+    on.click={take_back()}
+  >
+    <Icon name={icons.undo_2}/>"Take back"
+  </button>
 }
 
 fn can_turn() -> Bool {

@@ -1,8 +1,10 @@
-import test_tabs { BrowserTab, css, role, wait }
+import json
+import test_tabs { BrowserTab, css, open_tab, role, wait }
 import ./rules/cast { Home }
 import ./rules/keeper
 import ./rules/penguin
 import ./rules/playing
+import ./rules/shore { Point }
 import ./visiting { click_at, hand_over, hex_at, open_with, sleeping_colony }
 
 with test_tabs
@@ -62,7 +64,7 @@ test "the waves wait while the help is open" {
   expect tab.is_visible("22 cm wave in 16 s")
 }
 
-test "the help explains the warnings, the valve and the sanctuary" {
+test "the help explains the warnings, the valve, the sanctuary and taking back" {
   tab = open_with(sleeping_colony(now: 1))
   tab.click("How to play")
   for words in [
@@ -70,6 +72,7 @@ test "the help explains the warnings, the valve and the sanctuary" {
     "For 2 fish, the next wave rises 2 cm",
     "Every 10 chicks",
     "At 100",
+    "Take back, or Z, returns the pebble of your latest toss",
   ] {
     expect tab.has_text(role(:dialog), words)
   }
@@ -228,4 +231,188 @@ test "a warning names a chick if the eggs will have hatched by the wave" {
   tab = open_with(sleeping_colony(now: 5760))
   expect tab.texts(css("#pair-splash_zone :is(.young, .stakes)"))
     == ["2 eggs, warm", "Loses a chick without 3 pebbles."]
+}
+
+const nothing_to_take = "There's nothing to take back."
+const too_late = "It's too late to take that back, once a wave has crested or the year has ended."
+
+// What a nest's card says, and how many pebbles the bucket holds.
+fn card_and_bucket(tab: BrowserTab, home: Home) -> List<Text> {
+  tab.texts(css("#pair-{home.name} .prospect")) + tab.texts(css("#pebbles"))
+}
+
+fn looks_unavailable(tab: BrowserTab) -> Bool { tab.count(css(".take-back.refused")) == 1 }
+
+// Take back looks unavailable, and a press says why and changes nothing that's shown or saved.
+fn expect_no_take_back(tab: BrowserTab, reason: Str) {
+  shown = css(".forecast, .tools, .cards")
+  before = (tab.texts(shown), tab.stored(:local, "colony"))
+  expect looks_unavailable(tab)
+  tab.click("Take back")
+  expect tab.texts(css("#hint")) == [reason]
+  expect (tab.texts(shown), tab.stored(:local, "colony")) == before
+}
+
+test "there's nothing to take back until a toss, and then the nest is as it was" {
+  set_time_limit(120s)
+  tab = open_with(sleeping_colony(now: 4800))
+  expect_no_take_back(tab, nothing_to_take)
+  click_at(tab, 870.0, 630.0)
+  expect card_and_bucket(tab, :photo_spot) == ["39 cm · safe", "9"] and not looks_unavailable(tab)
+  tab.click("Take back")
+  expect card_and_bucket(tab, :photo_spot) == ["37 cm · safe", "10"] and looks_unavailable(tab)
+  expect tab.texts(css("#hint")) == [Tool.pebble.hint]
+}
+
+test "a nest's label follows a take-back, even in play" {
+  set_time_limit(120s)
+  tab = open_with(sleeping_colony(now: 4800))
+  tab.click("Play")
+  for _ in 0..2 { click_at(tab, 155.0, 600.0) }
+  expect reading(tab, :turnstile) == ("38 cm · safe", green)
+  tab.press("z")
+  wait(250ms)
+  expect reading(tab, :turnstile) == ("36 cm · needs 1", red) and tab.is_visible("Pause")
+}
+
+test "Z takes a pebble back from the sand" {
+  set_time_limit(120s)
+  tab = open_with(sleeping_colony(now: 4800))
+  (sand, rims) = (hex_at(tab, 700.0, 722.0), tab.texts(css(".prospect")))
+  click_at(tab, 700.0, 720.0)
+  expect hex_at(tab, 700.0, 722.0) == "#4fc9a8" and tab.texts(css("#pebbles")) == ["9"]
+  tab.press("z")
+  wait(250ms)
+  expect hex_at(tab, 700.0, 722.0) == sand and tab.texts(css("#pebbles")) == ["10"]
+  expect tab.texts(css(".prospect")) == rims
+}
+
+test "with Fish in hand, a card's toss is taken back, and the toss before it stays" {
+  set_time_limit(120s)
+  tab = open_with(sleeping_colony(now: 4800))
+  click_at(tab, 510.0, 660.0)
+  tab.click("Toss a pebble to the Splash Zone")
+  tab.press("2")
+  tab.click("Take back")
+  expect card_and_bucket(tab, :splash_zone) == ["22 cm · needs 8", "9"]
+  expect tab.texts(css("#pair-splash_zone .stakes")) == ["Loses an egg without 5 pebbles."]
+  expect_no_take_back(tab, nothing_to_take)
+  expect card_and_bucket(tab, :gift_shop) == ["42 cm · safe", "9"]
+}
+
+test "a take-back undoes no fish and no turn of the valve" {
+  tab = open_with(sleeping_colony(now: 4800))
+  for control in ["Toss a pebble to the Gift Shop", "Feed Mabel", "Turn valve", "Take back"] {
+    tab.click(control)
+  }
+
+  expect card_and_bucket(tab, :gift_shop) == ["40 cm · safe", "10"]
+  expect tab.texts(css("#fish")) == ["3"] and tab.has_text(role(:timer), "38 cm wave")
+}
+
+test "it's too late to take a toss back once the wave has crested" {
+  set_time_limit(120s)
+  tab = open_with(sleeping_colony(now: 5700))
+  tab.click("Toss a pebble to the Gift Shop")
+  tab.click("Play")
+  wait(500ms)
+  expect not looks_unavailable(tab)
+  wait(1s)
+  tab.click("Pause")
+  expect_no_take_back(tab, too_late)
+  expect card_and_bucket(tab, :gift_shop) == ["42 cm · safe", "12"]
+}
+
+test "it's too late at the year's end, and as the next year begins" {
+  set_time_limit(120s)
+  tab = open_with(sleeping_colony(now: 9400))
+  tab.click("Toss a pebble to the Gift Shop")
+  tab.click("Play")
+  wait(4s)
+  expect_no_take_back(tab, too_late)
+  expect card_and_bucket(tab, :gift_shop) == ["42 cm · dry", "9"]
+  tab.click("Begin year 2")
+  expect_no_take_back(tab, too_late)
+  expect card_and_bucket(tab, :gift_shop) == ["40 cm · safe", "10"]
+}
+
+test "neither a refused toss nor a Z that's typed uses up the take-back" {
+  set_time_limit(120s)
+  tab = open_with(sleeping_colony(now: 4800))
+  for _ in 0..10 { tab.click("Toss a pebble to the Gift Shop") }
+  tab.click("Toss a pebble to the Turnstile")
+  expect tab.has_text(css("#hint"), "The bucket is empty.")
+  tab.click("Prized pebble")
+  for letter in "quartz".chars { tab.press_in("Follow another pebble", "{letter}") }
+  expect tab.value("Follow another pebble") == "quartz"
+  tab.press("escape")
+  tab.click("Pairs")
+  expect card_and_bucket(tab, :gift_shop) == ["60 cm · safe", "0"]
+  tab.click("Take back")
+  expect card_and_bucket(tab, :gift_shop) == ["58 cm · safe", "1"]
+  expect card_and_bucket(tab, :turnstile) == ["34 cm · needs 2", "1"]
+}
+
+test "the pebble that took a nest's warning away can't be taken back" {
+  tab = open_with(sleeping_colony(now: 4800))
+  for _ in 0..2 { tab.click("Toss a pebble to the Lifebuoy") }
+  expect tab.count(css("#pair-lifebuoy .stakes")) == 0
+  expect_no_take_back(tab, "Without that pebble, the Lifebuoy would lose an egg or a chick.")
+}
+
+test "a pebble that a penguin has picked up can't be taken back" {
+  set_time_limit(120s)
+  var colony = sleeping_colony(now: 4800)
+  colony.penguin(:bea).gaze.at = Point(700.0, 715.0)
+  colony.start(:bea, :fetch(0))
+  tab = open_with(colony)
+  click_at(tab, 700.0, 720.0)
+  tab.click("Play")
+  wait(1s)
+  tab.click("Pause")
+  expect_no_take_back(tab, "A penguin got to that pebble first.")
+}
+
+test "Z behind a dialog takes nothing back, and holding it down draws no complaint" {
+  set_time_limit(120s)
+  tab = open_with(sleeping_colony(now: 4800))
+  tab.click("Toss a pebble to the Gift Shop")
+  (dialog, way_out) = each(("How to play", "Close"), ("Almanac", "Close"), ("Start over", "Cancel"))
+  tab.click(dialog)
+  tab.press("z")
+  tab.click(way_out)
+  expect tab.texts(css("#pebbles")) == ["9"]
+  tab.key_down("z")
+  tab.key_repeat("z")
+  tab.key_up("z")
+  expect tab.texts(css("#pebbles, #hint")) == ["10", Tool.pebble.hint]
+}
+
+test "a take-back is saved, and another tab's move leaves nothing to take back" {
+  set_time_limit(120s)
+  first = open_with(sleeping_colony(now: 4800))
+  other = open_tab("/")
+  other.set_frame_rate(4)
+  for control in ["Toss a pebble to the Gift Shop", "Take back"] { first.click(control) }
+  first.reload()
+  for tab in [first, other] {
+    expect card_and_bucket(tab, :gift_shop) == ["40 cm · safe", "10"]
+  }
+
+  for tab in [first, other] { tab.click("Toss a pebble to the Gift Shop") }
+  expect_no_take_back(first, nothing_to_take)
+  other.click("Take back")
+  for tab in [first, other] {
+    expect card_and_bucket(tab, :gift_shop) == ["42 cm · safe", "9"]
+  }
+}
+
+test "a take-back doesn't save over a toss that this tab hasn't heard of" {
+  var theirs = sleeping_colony(now: 4800)
+  tab = open_with(theirs)
+  tab.click("Toss a pebble to the Gift Shop")
+  for _ in 0..2 { keeper.give_pebble(edit theirs, :gift_shop) }
+  tab.store(:local, "colony", "\{\"colony\":{json.encode(theirs)}}", is_heard: false)
+  tab.click("Take back")
+  expect card_and_bucket(tab, :gift_shop) == ["44 cm · safe", "8"] and looks_unavailable(tab)
 }

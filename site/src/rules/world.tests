@@ -55,6 +55,15 @@ test "a toss can be taken back until the next crest or the year's end, and not a
   }
 }
 
+test "a pebble can't be lent to a nest for one wave" {
+  (now, rim, bucket) = each((5759, 40, 10), (5760, 42, 12))
+  var world = sleeping_world(4800)
+  world.give_pebble(:gift_shop)
+  while world.colony.now < now { world.tick() }
+  if now == 5759 { world.take_back() } else { expect_refusal(edit world, :too_late) }
+  expect (world.colony.rim(:gift_shop), world.colony.pebbles.count(:bucket)) == (rim, bucket)
+}
+
 test "a take-back that would give a nest a warning is refused, until the nest can spare the pebble" {
   var colony = sleeping_colony(now: 1200)
   _ = colony.pair(:lifebuoy).brood.meet_wave(28, 28, 960)
