@@ -8,6 +8,7 @@ import ./help
 import ./masthead { Masthead }
 import ./notebook { Notebook }
 import ./rules/brood { Brood }
+import ./rules/keeper
 import ./rules/mind { Mind }
 import ./rules/pebbles { Pebbles }
 import ./rules/surf
@@ -18,6 +19,7 @@ import ./toolbelt { Toolbelt }
 
 // Nothing on the page can go around the functions whose claims state the colony's rules.
 claim never uses Pebbles.snatch except [theft.steal]
+claim never uses Pebbles.retrieve except [keeper.take_back]
 claim never uses Mind.witness except [theft.steal]
 claim never uses Mind.look except [theft.glance]
 claim never uses Brood.meet_wave except [surf.break_wave]

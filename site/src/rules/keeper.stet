@@ -1,8 +1,9 @@
 // What the player can do: deliver pebbles and fish, take a toss back, and have the valve turned.
-import ./brood { full_warmth }
+import ./brood { full_warmth, is_fatal }
 import ./cast { Bird, Home }
 import ./colony { Colony, Pair }
-import ./pebbles { PebbleId }
+import ./dryness { has_no_surprise }
+import ./pebbles { PebbleId, Stay, is_one_move }
 import ./penguin
 import ./prospects
 import ./shore { Point }
@@ -66,6 +67,12 @@ pub fn scatter_pebble(edit colony: Colony, spot: Point) {
 
 // The pebble that a take-back would return just now. It fails with the first reason to refuse one.
 pub fn pebble_to_take_back(colony: Colony, latest: Toss?) -> PebbleId {
+  claim if is_sound(colony) {
+    succeeds == (latest is some(toss) and can_take_back(colony, toss))
+  }
+
+  claim if succeeds { result == latest?.pebble }
+
   Toss { pebble: id, when } = latest else fail Refusal.no_toss
   (now, pebble) = (colony.now, colony.pebbles.all[id])
   if waves.is_year_over(now)
@@ -84,8 +91,67 @@ pub fn pebble_to_take_back(colony: Colony, latest: Toss?) -> PebbleId {
   id
 }
 
+// The toss is still the pebble's last move, no wave has crested since, and its year isn't over. Its
+// nest, if it has one, already has a warning, or would have none without it.
+pub spec fn can_take_back(colony: Colony, toss: Toss) -> Bool {
+  history = colony.pebbles.all[toss.pebble].history
+  next_crest = toss.when + 1 + (waves.crest_tick - toss.when - 1).floor_mod(waves.cycle_ticks)
+  history.size >= 2
+    and history[history.size - 2].place is :bucket
+    and history[history.size - 1].since == toss.when
+    and colony.now < next_crest
+    and colony.now < waves.year(toss.when) * waves.year_ticks - 1
+    and if history[history.size - 1].place is :nest(home) and colony.next_wave() is some(next) {
+      own = colony.pair(home).brood
+      prospects.is_warned(colony, home)
+        or not is_fatal(own.young, own.warmth, colony.rim(home) - 2, next)
+    }
+}
+
+// This pebble has just left the bucket, and nothing else has changed.
+pub spec fn is_tossed(before: Colony, after: Colony, toss: Toss) -> Bool {
+  stay = Stay { place: after.pebbles.all[toss.pebble].place(), since: toss.when }
+  identical(after, Colony { ..before, pebbles: after.pebbles })
+    and before.pebbles.all[toss.pebble].place() is :bucket
+    and toss.when == before.now
+    and is_one_move(before.pebbles, after.pebbles, toss.pebble, stay)
+}
+
+// This toss could be taken back, its pebble is in the bucket again, and nothing else has changed.
+pub spec fn is_taken_back(before: Colony, after: Colony, toss: Toss) -> Bool {
+  stay = Stay { place: :bucket, since: before.now }
+  identical(after, Colony { ..before, pebbles: after.pebbles })
+    and can_take_back(before, toss)
+    and is_one_move(before.pebbles, after.pebbles, toss.pebble, stay)
+}
+
 pub fn take_back(edit colony: Colony, latest: Toss?) {
-  colony.pebbles.retrieve(pebble_to_take_back(colony, latest), colony.now)
+  proved require is_sound(colony)
+  claim is_sound(colony)
+  claim succeeds == (latest is some(toss) and can_take_back(old colony, toss))
+  claim if fails { identical(colony, old colony) }
+  claim if succeeds and latest is some(toss) {
+    is_taken_back(old colony, colony, toss) and every home: Home {
+      had_it = (old colony).pebbles.all[toss.pebble].place() == :nest(home)
+      colony.rim(home) == old colony.rim(home) - if had_it { 2 } else { 0 }
+    }
+  }
+
+  // No pebble is lent to a nest for a wave.
+  claim if succeeds and latest is some(toss) {
+    every tick in toss.when + 1..=colony.now { tick % waves.cycle_ticks != waves.crest_tick }
+  }
+
+  // No nest that was promised its young is put in danger.
+  claim has_no_surprise(old colony, colony)
+
+  id = pebble_to_take_back(colony, latest)
+  colony.pebbles.retrieve(id, colony.now)
+  proof soundness.records_last(old colony.pebbles, colony.pebbles)
+  proof pebbles.recount(old colony.pebbles, colony.pebbles, id, Stay {
+    place: :bucket,
+    since: colony.now,
+  })
 }
 
 pub fn give_fish(edit colony: Colony, bird: Bird) {

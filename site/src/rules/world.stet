@@ -3,7 +3,7 @@ import ./cast { Bird, Home }
 import ./colony { Colony, is_later_by }
 import ./dryness { brings_no_surprise, has_no_surprise, is_fair_weather, keeps_launched_waves }
 import ./fair_play { is_fair_play }
-import ./keeper { Toss }
+import ./keeper { Toss, is_taken_back, is_tossed }
 import ./pebbles { PebbleId, keeps_histories }
 import ./seasons
 import ./shore { Point }
@@ -20,8 +20,18 @@ pub type World {
   claim every method { keeps_histories(old @colony.pebbles, @colony.pebbles) }
   // Nobody steals without believing that the coast is clear, or resents a theft that it didn't see.
   claim every method { is_fair_play(old @colony, @colony) }
-  // A nest stays dry whenever its rim stands above the wave.
-  claim every method { is_fair_weather(old @colony, @colony) }
+  // A nest stays dry whenever its rim stands above the wave. A take-back may lower a rim, but wets
+  // nothing.
+  claim every method {
+    is_fair_weather(old @colony, @colony)
+      or (old @toss is some(toss) and is_taken_back(old @colony, @colony, toss))
+  }
+  // Only another toss, or taking it back, changes which toss is the latest.
+  claim every method {
+    @toss == old @toss
+      or (@toss is some(toss) and is_tossed(old @colony, @colony, toss))
+      or (@toss is none and old @toss is some(toss) and is_taken_back(old @colony, @colony, toss))
+  }
   // A wave never changes once it has left the machine.
   claim every method { keeps_launched_waves(old @colony, @colony) }
   // A nest with no warning loses no young to the next wave, unless it's robbed or the valve is
@@ -54,6 +64,11 @@ pub fn World.begin_year(edit self) {
 }
 
 pub fn World.give_pebble(edit self, home: Home) {
+  claim if fails { identical(self, old self) }
+  claim if succeeds {
+    @toss is some(toss) and is_tossed(old @colony, @colony, toss)
+  }
+
   toss = keeper.next_toss(@colony)
   keeper.give_pebble(edit @colony, home)
   @toss = toss
@@ -61,6 +76,11 @@ pub fn World.give_pebble(edit self, home: Home) {
 }
 
 pub fn World.scatter_pebble(edit self, spot: Point) {
+  claim if fails { identical(self, old self) }
+  claim if succeeds {
+    @toss is some(toss) and is_tossed(old @colony, @colony, toss)
+  }
+
   toss = keeper.next_toss(@colony)
   keeper.scatter_pebble(edit @colony, spot)
   @toss = toss
@@ -68,6 +88,16 @@ pub fn World.scatter_pebble(edit self, spot: Point) {
 }
 
 pub fn World.take_back(edit self) {
+  claim succeeds == (old @toss is some(toss) and keeper.can_take_back(old @colony, toss))
+
+  // A take-back that's refused changes nothing.
+  claim if fails { identical(self, old self) }
+
+  // Any other returns the very pebble that was tossed, moves no other, and can't be repeated.
+  claim if succeeds {
+    old @toss is some(toss) and is_taken_back(old @colony, @colony, toss) and @toss is none
+  }
+
   keeper.take_back(edit @colony, @toss)
   @toss = none
 }
