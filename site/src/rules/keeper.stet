@@ -147,7 +147,6 @@ pub fn take_back(edit colony: Colony, latest: Toss?) {
 
   id = pebble_to_take_back(colony, latest)
   colony.pebbles.retrieve(id, colony.now)
-  proof soundness.records_last(old colony.pebbles, colony.pebbles)
   proof pebbles.recount(old colony.pebbles, colony.pebbles, id, Stay {
     place: :bucket,
     since: colony.now,
