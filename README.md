@@ -118,8 +118,8 @@ each tick's pebbles in the order of their numbers, and whatever comes next goes 
 - Proved: a rim is the ground's height plus 2 cm for each pebble. Each wave breaks at its crest, as high
   as it was forecast. A nest with a higher rim stays dry and keeps its young, its warmth and its height.
   Every other nest is soaked, and loses one of its young at most. Nothing else wets, chills or thins a
-  brood, and only a new year replaces one. Only a theft, a soaking or winter lowers a nest. The
-  countdown gives the seconds to the next crest.
+  brood, and only a new year replaces one. Only a theft, a soaking, winter or a take-back lowers
+  a nest. The countdown gives the seconds to the next crest.
 - Only tested: that the page shows that forecast and that countdown.
 
 **A nest is called "safe" only when a wave is still to come this year and its rim stands above that
@@ -142,12 +142,23 @@ crest, the picture says "Soaked!" or "Dry!" instead, unless the game is paused.
 **A nest with no warning loses no young to the next wave, unless it's robbed or the valve is turned
 first** (`prospects.stet`, `dryness.stet`).
 
-- Proved: that, through every tick and move up to the crest. A nest has a warning just when the next
+- Proved: that, through every tick and move up to the crest, a take-back included. A nest has a warning just when the next
   wave would cost one of its young at its present rim and warmth. The warning's pebbles are the fewest
   that would do, and it's right about full warmth. A fish fully warms the young that its eater is
   sitting on, and changes nothing else about any pair's nest or tally. The sitter takes it if they aren't fully warm.
 - Only tested: that the label and the card show the warning, and what the card says. That at 1366 by 768
   all six cards show whole with no scrolling, and that neither playing, a turn, a warning nor a grudge moves a button.
+
+**Taking back a toss returns the very pebble that was tossed, and moves no other. A take-back that's
+refused changes nothing** (`world.stet`, `keeper.stet`).
+
+- Proved: the World remembers the pebble that each toss moved, until the next toss or its take-back, and a
+  refused toss changes nothing. A take-back is made just when none of the four reasons applies. It puts that
+  pebble in the bucket, lowers a nest that had it by 2 cm, and changes nothing else in the colony. It can't
+  be repeated, and nothing else moves a pebble from a nest or the shore to the bucket.
+- Only tested: which reason is given, the button's look, the key, and that the label and the card follow.
+  That the pebble has its old place in the bucket, and what the prize's page says of it. That the button
+  shows with no scrolling, and that no toss, take-back or refusal moves a button.
 
 **A pebble tossed at a nest's label, warning or name lands in that nest** (`aiming.stet`, `art/markings.stet`).
 Where parts of two nests overlap, the one drawn on top gets it. The other tools ignore the labels.
@@ -186,6 +197,7 @@ draws are only tested. The sounds are run in a test, but nothing checks how they
 
 - Histories are never trimmed, so a save grows by about 13 KB a year, and fills the browser's 5 MB near
   year 390. Saving then stops. The game plays on, and says that it can't save.
+- A release from before Take back can't read a save that has one. Each toss and its take-back add about 100 bytes to the save.
 - A release from before the valve can't read a save whose diary has a turn, and drops the turns of any other.
 - A hand-edited save that passes the checks is taken on trust. It can still have a thief tugging from
   across the beach, or both partners asleep until they're fed.
@@ -202,6 +214,8 @@ draws are only tested. The sounds are run in a test, but nothing checks how they
   when there are none, shows the names over the page, and doesn't pause the game.
 - A touch screen gets larger buttons on the cards, unless the notebook is beside the picture in a window
   under 1024 pixels high. There they're the size that a mouse gets, so that six cards fit at 1366 by 768.
+- On a phone, Take back shares a row with the valve. In a short window, the buttons under the picture
+  drop their icons to stay on one row.
 - On a phone, the welcome and the year's review lie over the foot of the window, for the same reason.
   The page scrolls behind them. On a wider screen the review hangs under the sign.
 - A warning triangle stands on its label, just left of its own pile, and stays there whatever the label says.
