@@ -46,7 +46,7 @@ A turn is refused, changing nothing, with the first of these that applies:
 
 So is a take-back, with the first of these:
 
-1. There has been no toss since the last take-back, reload, change of tab or new colony. A refused toss doesn't count.
+1. There has been no toss since the last take-back, reload, save by another tab or new colony. A refused toss doesn't count.
 2. A wave has crested since the toss, or its year has ended.
 3. A penguin has picked the pebble up or stolen it, wherever it is now.
 4. Its nest has no warning, and would have one without it.
@@ -157,8 +157,8 @@ refused changes nothing** (`world.stet`, `keeper.stet`).
   pebble in the bucket, lowers a nest that had it by 2 cm, and changes nothing else in the colony. It can't
   be repeated, and nothing else moves a pebble from a nest or the shore to the bucket.
 - Only tested: which reason is given, the button's look, the key, and that the label and the card follow.
-  That the pebble has its old place in the bucket, and what the prize's page says of it. That the button
-  shows with no scrolling, and that no toss, take-back or refusal moves a button.
+  That another tab's save leaves nothing to take back. That the pebble has its old place in the bucket,
+  and what the prize's page says of it. That the button shows with no scrolling, and that no toss, take-back or refusal moves a button.
 
 **A pebble tossed at a nest's label, warning or name lands in that nest** (`aiming.stet`, `art/markings.stet`).
 Where parts of two nests overlap, the one drawn on top gets it. The other tools ignore the labels.
@@ -197,7 +197,7 @@ draws are only tested. The sounds are run in a test, but nothing checks how they
 
 - Histories are never trimmed, so a save grows by about 13 KB a year, and fills the browser's 5 MB near
   year 390. Saving then stops. The game plays on, and says that it can't save.
-- A release from before Take back can't read a save that has one. Each toss and its take-back add about 100 bytes to the save.
+- A release from before Take back can't read a save that has one. Each toss and its take-back add about 80 bytes to the save.
 - A release from before the valve can't read a save whose diary has a turn, and drops the turns of any other.
 - A hand-edited save that passes the checks is taken on trust. It can still have a thief tugging from
   across the beach, or both partners asleep until they're fed.

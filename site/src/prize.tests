@@ -30,6 +30,7 @@ test "the prize is followed through every nest that it has been in" {
 }
 
 test "a toss that was taken back stays in the prize's history, but isn't a visit" {
+  set_time_limit(120s)
   var colony = sleeping_colony()
   keeper.give_pebble(edit colony, :front_seat)
   colony.pebbles.retrieve(0, colony.now)

@@ -234,7 +234,7 @@ test "a warning names a chick if the eggs will have hatched by the wave" {
 }
 
 const nothing_to_take = "There's nothing to take back."
-const too_late = "It's too late to take that back, once a wave has crested or the year has ended."
+const too_late = "It's too late. A wave has crested since that toss, or the year has ended."
 
 // What a nest's card says, and how many pebbles the bucket holds.
 fn card_and_bucket(tab: BrowserTab, home: Home) -> List<Text> {

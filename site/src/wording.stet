@@ -23,7 +23,7 @@ pub fn refusal(reason: Refusal) -> Text {
     :too_high(Turn { raised, lowered }) => "The next wave would be {raised.to} cm, higher than wave {lowered.wave + 1} at {lowered.to} cm."
     :too_few_fish => "The sea lion wants {fish_per_turn} fish for a turn."
     :no_toss => "There's nothing to take back."
-    :too_late => "It's too late to take that back, once a wave has crested or the year has ended."
+    :too_late => "It's too late. A wave has crested since that toss, or the year has ended."
     :picked_up => "A penguin got to that pebble first."
     :needed(home) => "Without that pebble, the {home.title} would lose an egg or a chick."
   }
