@@ -63,16 +63,18 @@ the browser, and plays in one tab at a time. It pauses when you leave its tab or
 
 ## The rules it keeps
 
-The page holds the colony in a `World` (`world.stet`), which it can change only by a tick, a new year
-or one of the player's moves. Each of those is proved to keep the rules below, by comparing the whole
-colony before and after. So the proofs hold however a change is made, even by assigning a whole mind or brood.
+The colony changes only by a tick of its clock, a new year or one of the player's moves (`world.stet`).
+Each of those is proved to keep the rules on histories, thefts, grudges, waves and warnings below.
 
-- Checked by the compiler: the page makes or loads a World only as it opens, when another tab saves,
+What a toss, a fish, a turn of the valve or a theft does is proved once it has been asked for. That a
+click or a key asks for the right move, on the right nest or penguin, is only tested.
+
+- Checked by the compiler: the page makes or loads a colony only as it opens, when another tab saves,
   or on starting over. It's proved to ask before starting over.
 - Checked on every save, except on starting over: the colony carries on from the saved one, with no
   time, move, meal or turn of the valve undone and no pile rearranged. A tab that's behind pauses and takes up the
   saved colony. The choice of prize isn't compared, and two saves within a few milliseconds can still cross.
-- Only tested: that `game.stet` never shows an earlier copy of its World, and that a tab that's paused
+- Only tested: that the page never goes back to an earlier copy of the colony, and that a tab that's paused
   or left has saved all that it shows.
 
 **Every pebble has exactly one location and an unbroken history** (`pebbles.stet`).
@@ -80,7 +82,7 @@ A pebble's location is the last entry of its history, and nothing else records w
 
 - Proved: there are always 120 pebbles. Each history starts in the pool, never goes back in time and
   takes only possible steps, so no pebble jumps from nest to nest. Play only adds to the end of a
-  history, and never asks for a bad step. A beak holds one pebble at most.
+  history, and never tries an impossible step. A beak holds one pebble at most.
 
 **Of two pebbles in a nest, the one that came later lies above the other** (`pebbles.stet`).
 That holds within one tick, whoever brought them. A save from before piles kept their order opens with
@@ -94,11 +96,10 @@ each tick's pebbles in the order of their numbers, and whatever comes next goes 
 
 **A penguin steals only when it believes no owner is watching** (`fair_play.stet`, `theft.stet`).
 
-- Proved: a penguin gets a pebble out of a nest only in its own beak and its own turn, and only from a
-  neighbor's nest that it already believed unwatched. That uses the belief up. A penguin comes by the
-  belief only when it can see the nest, and sees no owner who can see it. Unless its eyes are shut, it
-  has to see that again at every turn. A look that finds this does leave the belief, and an attempt
-  with it succeeds if the neighbor's nest has a pebble.
+- Proved: a penguin takes a pebble only from a neighbor's nest that it already believes unwatched, and
+  needs a fresh look for each theft. A look gives it that belief just when it can see the nest, and sees
+  no owner who can see it. While its eyes are open, it has to see that again at every tick. If it
+  has the belief when the pebble should come loose, and the nest has a pebble, the theft succeeds.
 - Proved: a theft rests on a look that the thief took in that same year. Nobody begins a year believing
   a nest unwatched, and a tug that began in an earlier year gets nothing. Winter sends every penguin
   that's scheming, sneaking or stealing for a stroll. The rest keep their jobs, and what's in their beaks.
@@ -108,8 +109,8 @@ each tick's pebbles in the order of their numbers, and whatever comes next goes 
 **It holds grudges only for thefts it saw** (`fair_play.stet`, `theft.stet`, `sight.stet`).
 
 - Proved: a penguin gains a grudge only as a pebble goes from its own nest to the thief's beak, with
-  its own eyes on the thief. That theft stays in the pebble's history. A successful attempt gives one
-  grudge to each owner who could see it, and only winter ends one. Nobody sees with their eyes shut or behind their back.
+  its own eyes on the thief. That theft stays in the pebble's history. A theft gives one
+  grudge to each owner who saw it, and only winter ends a grudge. Nobody sees with their eyes shut or behind their back.
   A new colony has no beliefs or grudges.
 - Only tested: how far and how wide a penguin sees.
 
@@ -135,30 +136,31 @@ crest, the picture says "Soaked!" or "Dry!" instead, unless the game is paused.
 
 - Proved: a year's eight waves always add up to what was planned, and each year starts from its plan.
   Only a turn changes a wave, and never later than five seconds before its crest. A turn is made just
-  when none of the five reasons applies, and a refused one changes nothing. It costs 2 fish, changes
+  when none of the five reasons under "How to play" applies, and a refused one changes nothing. It costs 2 fish, changes
   just the two waves that it should, by the amounts that the diary records, and never makes the year's highest wave higher.
 - Only tested: which reason is given, and that the offer, the row of waves, the line and the water show the changed heights.
 
 **A nest with no warning loses no young to the next wave, unless it's robbed or the valve is turned
 first** (`prospects.stet`, `dryness.stet`).
 
-- Proved: that, through every tick and move up to the crest, a take-back included. A nest has a warning just when the next
-  wave would cost one of its young at its present rim and warmth. The warning's pebbles are the fewest
-  that would do, and it's right about full warmth. A fish fully warms the young that its eater is
-  sitting on, and changes nothing else about any pair's nest or tally. The sitter takes it if they aren't fully warm.
+- Proved: this holds whatever else happens before the crest, even a take-back. A nest has a warning just
+  when the next wave would cost one of its young at its present rim and warmth. The warning gives the
+  fewest pebbles that would prevent that, and is right about whether full warmth would.
+- Proved: a fish fully warms the young that its eater is sitting on, and changes no other brood and no
+  pair's tally. A sitter accepts a fish whenever its young aren't fully warm.
 - Only tested: that the label and the card show the warning, and what the card says. That at 1366 by 768
   all six cards show whole with no scrolling, and that neither playing, a turn, a warning nor a grudge moves a button.
 
 **Taking back a toss returns the very pebble that was tossed, and moves no other. A take-back that's
 refused changes nothing** (`world.stet`, `keeper.stet`).
 
-- Proved: the World remembers the pebble that each toss moved, until the next toss or its take-back, and a
-  refused toss changes nothing. A take-back is made just when none of the four reasons applies. It puts that
+- Proved: the game remembers which pebble the latest toss moved, and a refused toss changes nothing.
+  That toss can be taken back unless reason 2, 3 or 4 under "How to play" applies. A take-back puts that
   pebble in the bucket, lowers a nest that had it by 2 cm, and changes nothing else in the colony. It can't
   be repeated, and nothing else moves a pebble from a nest or the shore to the bucket.
 - Only tested: which reason is given, the button's look, the key, and that the label and the card follow.
-  That another tab's save leaves nothing to take back. That the pebble has its old place in the bucket,
-  and what the prize's page says of it. That the button shows with no scrolling, and that no toss, take-back or refusal moves a button.
+  That a reload or another tab's save leaves nothing to take back. That the pebble has its old place in
+  the bucket, and what the prize's page says of it. That the button shows with no scrolling, and that no toss, take-back or refusal moves a button.
 
 **A pebble tossed at a nest's label, warning or name lands in that nest** (`aiming.stet`, `art/markings.stet`).
 Where parts of two nests overlap, the one drawn on top gets it. The other tools ignore the labels.
@@ -180,9 +182,10 @@ owner's for a theft on record, and one of each pair is on duty at its own nest.
 
 - Checked on every load: all that, and that the clock, the pairs' counts, the pebbles' layers and the
   positions aren't absurdly large. The waves add up to their plan, and lie between its lowest and its
-  highest. A save that fails is set aside, and the page says so and starts a new colony.
+  highest. If a save fails, the page says so and starts a new colony. The old save is set aside, unless
+  it's over 2.6 MB, which stops all saving (a bug, in REVIEWS.md).
 - Proved: the parts of a new colony agree, and play keeps them so. A colony that passes the checks is
-  resumed as it was. A carrier always has a pebble to put down.
+  resumed as it was. A penguin that's taking a pebble home always has one.
 - Only tested: that play stays within those sizes, that a save reads back as it was written, and that nothing else panics.
 - Not checked: that a save whose parts agree came from real play. The belief of a thief that's already
   tugging, which owner saw a theft, the order of a pile and which waves the turns changed are taken on
