@@ -9,16 +9,6 @@ machine. You have a bucket of pebbles, a few fish and twelve eggs to keep dry.
 
 It's written in Stet, whose pages are experimental. It has been tried only in Chromium.
 
-## Open questions
-
-Take back meets two older rules that its ticket doesn't name. Both are kept.
-
-- **Should a take-back be allowed to bring a warning back?** A nest with no warning is promised its young,
-  unless it's robbed or the valve is turned. So a take-back that would give such a nest a warning is refused.
-  To allow it, that promise would need a third exception.
-- **Should a toss that's taken back vanish from the pebble's history?** Histories are never rewritten, so
-  it shows the toss and then the take-back. In every other way, the pebble is as if it had never been thrown.
-
 ## How to play
 
 - **Pebbles (1).** Click a nest, or its label, warning or name, to raise it 2 cm. Its label says how many
@@ -202,6 +192,7 @@ draws are only tested. The sounds are run in a test, but nothing checks how they
   year 390. Saving then stops. The game plays on, and says that it can't save.
 - A release from before Take back can't read a save that has one. Each toss and its take-back add about 80 bytes to the save.
 - A release from before the valve can't read a save whose diary has a turn, and drops the turns of any other.
+- A save that was set aside isn't offered back.
 - A hand-edited save that passes the checks is taken on trust. It can still have a thief tugging from
   across the beach, or both partners asleep until they're fed.
 
@@ -225,8 +216,12 @@ draws are only tested. The sounds are run in a test, but nothing checks how they
 - A label, mark or name reaches about a pixel past its edge, since a click is only reported to the pixel.
   A mark counts as the box around its triangle.
 - Holding V or Z down counts as one press, and neither does anything while a dialog is open.
-- A pebble can be taken back from under one that a penguin has laid on it. It gets its old place in the
-  bucket, and the prize's stamps and trail don't count that nest as visited.
+- Shortcuts go by the character that's typed, whatever the keyboard's layout.
+- A turn of the valve needs no confirming.
+- A pebble can be taken back from under one that a penguin has laid on it. It gets its old place in the bucket.
+- A take-back that would give a nest a warning is refused, since a nest with no warning is promised its young.
+- A toss that's taken back stays in the pebble's history, but isn't a visit. The prize's stamps and trail leave it out.
+- A penguin that has set out for a pebble may keep after it, if it's taken back and tossed again in one pause.
 - A warning can stay up for a nest that its sitter will warm in time, since it goes by the present warmth.
 - A save that had already passed 100 chicks opens as a sanctuary, and names the year that won it. It's
   only celebrated at the end of that year.
