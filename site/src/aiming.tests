@@ -1,4 +1,5 @@
-// Where a pebble lands. These tests find each label, mark and name by the picture's own pixels.
+// What each tool acts on. These tests find each label, mark and name by the picture's own pixels.
+import json
 import test_tabs { BrowserTab, css, wait }
 import ./rules/keeper
 import ./rules/playing
@@ -178,4 +179,85 @@ test "where two nests' captions overlap, the later one gets the pebble" {
     (Point(155.0, 570.0), Home.turnstile),
   )
   expect aim(sleeping_colony(), captions, :pebble, at) == some(:nest(home))
+}
+
+fn untended(ticks: Int) -> Colony {
+  var colony = Colony(1)
+  playing.run(edit colony, ticks)
+  colony
+}
+
+fn who_has_eaten(tab: BrowserTab) -> List<Bird> {
+  save = json.decode<Map<Text, Colony>>(tab.stored(:local, "colony") else panic("it has saved"))
+  colony = save.get("colony") else panic("a save has a colony")
+  Bird.all.filter(bird => colony.penguin(bird).fed_at is not none)
+}
+
+fn hover_at(tab: BrowserTab, at: Point) {
+  scale = tab.bounding_box(css("canvas")).width / 1200.0
+  tab.point_at(css("canvas"), at.x * scale, at.y * scale)
+  wait(250ms)
+}
+
+fn has_ring(tab: BrowserTab, middle: Point, radius: F64) -> Bool {
+  [-radius, radius].all(across => hex_at(tab, middle.x + across, middle.y) == "#ffc933")
+}
+
+test "a fish goes to the penguin whose head was clicked, and the ring shows it first" {
+  set_time_limit(120s)
+  (head, bird) = each(
+    (Point(870.0, 557.0), Bird.flash),
+    (Point(858.0, 526.0), Bird.bea),
+    (Point(950.0, 611.0), Bird.greta),
+  )
+  colony = untended(360)
+  tab = open_with(colony, width: 1366, height: 768)
+  tab.press("2")
+  hover_at(tab, head)
+  ringed = Bird.all.filter(other => has_ring(tab, layout.belly(colony, other), 45.0))
+  tap_at(tab, head)
+  expect who_has_eaten(tab) == [bird] and tab.texts(css("#fish")) == ["5"]
+  expect ringed == [bird]
+}
+
+test "a fish beside a penguin feeds it, and one that's far from any costs nothing" {
+  set_time_limit(120s)
+  tab = open_with(untended(360), width: 1366, height: 768)
+  tab.press("2")
+  tap_at(tab, Point(700.0, 720.0))
+  expect who_has_eaten(tab) == [] and tab.texts(css("#fish")) == ["6"]
+  tap_at(tab, Point(450.0, 610.0))
+  expect who_has_eaten(tab) == [:duchess] and tab.texts(css("#fish")) == ["5"]
+}
+
+test "on a phone, a tap on Flash's head doesn't feed Greta behind" {
+  set_time_limit(120s)
+  tab = open_with(untended(1050), width: 390, height: 800)
+  tab.press("2")
+  tap_at(tab, Point(870.0, 563.0))
+  expect who_has_eaten(tab) == [:flash]
+}
+
+// The Lifebuoy has 105 pebbles, which puts its top and its sitter in front of the machine.
+fn towering_lifebuoy() -> Colony {
+  var colony = sleeping_colony(now: 1)
+  for id in 0..pebble_count {
+    if colony.pebbles.count(:nest(:lifebuoy)) == 105 { break }
+    if colony.pebbles.all[id].place() is :nest(_) { colony.move(id, :pool) }
+    if colony.pebbles.all[id].place() is :pool { colony.move(id, :bucket) }
+    if colony.pebbles.all[id].place() is :bucket { colony.move(id, :nest(:lifebuoy)) }
+  }
+
+  colony
+}
+
+test "a fish for a sitter in front of the machine feeds it, and doesn't turn the valve" {
+  set_time_limit(120s)
+  colony = towering_lifebuoy()
+  tab = open_with(colony)
+  tab.press("2")
+  tap_at(tab, layout.belly(colony, :bobbin))
+  expect who_has_eaten(tab) == [:bobbin] and tab.texts(css("#fish")) == ["5"]
+  tap_at(tab, Point(1150.0, 150.0))
+  expect tab.texts(css(".forecast small")) == ["+2", "−2"]
 }
