@@ -74,6 +74,16 @@ pub fn placed(pen: Pen, at: Point, angle: F64, draw: fn()) {
   pen.restore()
 }
 
+// Where a place in the picture is, to a drawing that's `placed` like this.
+pub fn seen_from(origin: Point, angle: F64, at: Point) -> Point {
+  (x, y) = (at.x - origin.x, at.y - origin.y)
+  Point(x * angle.cos() + y * angle.sin(), y * angle.cos() - x * angle.sin())
+}
+
+pub fn is_in_oval(at: Point, x: F64, y: F64, across: F64, down: F64) -> Bool {
+  ((at.x - x) / across).hypot((at.y - y) / down) <= 1.0
+}
+
 // A number from 0 to 1 that looks random, but is the same in every frame.
 pub fn scatter(n: Int) -> F64 {
   noise = (F64(n) * 12.9898).sin() * 43758.5453
