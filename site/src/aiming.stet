@@ -1,5 +1,6 @@
 // What each of the keeper's tools would act on, at a place in the picture.
-import ./art/layout { Patch }
+import ./art/layout { Figure, Patch }
+import ./art/penguin_art
 import ./rules/cast { Bird, Home }
 import ./rules/colony { Colony }
 import ./rules/pebbles { PebbleId, pebble_count }
@@ -21,13 +22,31 @@ pub data Caption { home: Home, patch: Patch }
 
 fn Caption.covers(self, at: Point) -> Bool { @patch.is_within(pixel, at) }
 
-// `captions` are in the order that they were drawn, over everything else.
-pub fn aim(colony: Colony, captions: [Caption], tool: Tool, at: Point) -> Target? {
+fn is_penguin_at(colony: Colony, figure: Figure, at: Point) -> Bool {
+  figure is :penguin(bird) and penguin_art.covers(colony, bird, at)
+}
+
+// `figures` are in the order that they're drawn, and so are `captions`, over everything else.
+pub fn aim(
+  colony: Colony,
+  figures: [Figure],
+  captions: [Caption],
+  tool: Tool,
+  at: Point,
+) -> Target? {
   // A pebble that's aimed at a caption goes to its nest, unless another caption lies on top.
   claim every i, caption in captions {
     is_hidden = any later in i + 1..captions.size { captions[later].covers(at) }
     if tool == :pebble and caption.covers(at) and not is_hidden {
       result is some(:nest(home)) and home == caption.home
+    }
+  }
+
+  // A fish that's aimed at a penguin goes to it, unless another penguin is in front of it there.
+  claim every i, figure in figures {
+    is_hidden = any later in i + 1..figures.size { is_penguin_at(colony, figures[later], at) }
+    if tool == :fish and is_penguin_at(colony, figure, at) and not is_hidden {
+      result is some(:penguin(bird)) and figure == :penguin(bird)
     }
   }
 

@@ -1,5 +1,6 @@
 // What each tool acts on. These tests find each label, mark and name by the picture's own pixels.
 import json
+import random
 import test_tabs { BrowserTab, css, wait }
 import ./rules/keeper
 import ./rules/playing
@@ -178,7 +179,7 @@ test "where two nests' captions overlap, the later one gets the pebble" {
     (Point(184.0, 619.0), Home.lifebuoy),
     (Point(155.0, 570.0), Home.turnstile),
   )
-  expect aim(sleeping_colony(), captions, :pebble, at) == some(:nest(home))
+  expect aim(sleeping_colony(), [], captions, :pebble, at) == some(:nest(home))
 }
 
 fn untended(ticks: Int) -> Colony {
@@ -260,4 +261,47 @@ test "a fish for a sitter in front of the machine feeds it, and doesn't turn the
   expect who_has_eaten(tab) == [:bobbin] and tab.texts(css("#fish")) == ["5"]
   tap_at(tab, Point(1150.0, 150.0))
   expect tab.texts(css(".forecast small")) == ["+2", "−2"]
+}
+
+fn picked(colony: Colony, tool: Tool, at: Point) -> Target? {
+  aim(colony, layout.figures(colony), [], tool, at)
+}
+
+// The places on a grid between two corners.
+fn grid(from: Point, to: Point, step: Size) -> List<Point> {
+  var places = List<Point>()
+  for x in 0..=(to.x - from.x).to_int_clamped(0, 1200) by step {
+    for y in 0..=(to.y - from.y).to_int_clamped(0, 760) by step {
+      places.push(from.plus(F64(x), F64(y)))
+    }
+  }
+
+  places
+}
+
+// There's one penguin of each pair, so the middle of a scarf or a bow tells which is seen.
+test "wherever a penguin's own color shows in a crowd, a fish goes to that penguin" {
+  set_time_limit(120s)
+  var rng = random.new(each(0..3))
+  var colony = sleeping_colony(now: 1)
+  crowd = [Bird.otto, Bird.juno, Bird.monty, Bird.bea, Bird.flash, Bird.wren]
+  for bird in crowd.filter(visitor => visitor != :flash) {
+    at = Point(835.0 + rng.float() * 70.0, 585.0 + rng.float() * 60.0)
+    colony.penguin(bird).gaze.at = at
+    colony.penguin(bird).gaze.facing = if rng.below(2) == 0 { :left } else { :right }
+  }
+
+  colony.penguin(:greta).gaze.at = Point(50.0, 400.0)
+  tab = open_with(colony, width: 1600, height: 904)
+  var seen = Set<Bird>()
+  for at in grid(Point(815.0, 535.0), Point(925.0, 605.0), 4) {
+    color = hex_at(tab, at.x, at.y)
+    bird = crowd.first_where(wearer => wearer.home.color == color) else continue
+    around = [at.plus(-2.0, 0.0), at.plus(2.0, 0.0), at.plus(0.0, -2.0), at.plus(0.0, 2.0)]
+    if around.any(near => hex_at(tab, near.x, near.y) != color) { continue }
+    seen.add(bird)
+    expect picked(colony, :fish, at) == some(:penguin(bird))
+  }
+
+  expect seen.size >= 3
 }

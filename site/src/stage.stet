@@ -4,6 +4,7 @@ import ./aiming { Caption, Target }
 import ./almanac
 import ./art/confetti
 import ./art/frame { Frame }
+import ./art/layout
 import ./art/markings
 import ./art/scene
 import ./game
@@ -38,7 +39,7 @@ fn place_of(event: PointerEvent) -> Point {
 }
 
 fn target_at(place: Point) -> Target? {
-  aiming.aim(game.colony, @captions, toolbelt.in_hand, place)
+  aiming.aim(game.colony, layout.figures(game.colony), @captions, toolbelt.in_hand, place)
 }
 
 fn use_tool_at(place: Point) { toolbelt.use_on(target_at(place) else return) }

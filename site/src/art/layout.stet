@@ -68,3 +68,16 @@ pub fn pebble_spot(colony: Colony, id: PebbleId) -> Point? {
     :nest(home) => slot(home, try colony.pebbles.at(:nest(home)).find(id))
   }
 }
+
+pub type Figure = nest_back(Home) | nest_front(Home) | penguin(Bird)
+
+// They're listed as they're drawn, from the back of the picture to the front.
+pub fn figures(colony: Colony) -> List<Figure> {
+  var standing = Bird.all.map(bird => (colony.penguin(bird).gaze.at.y, Figure.penguin(bird)))
+  for home in Home.all {
+    standing.push((home.center().y - 15.0, :nest_back(home)))
+    standing.push((home.center().y + 3.0, :nest_front(home)))
+  }
+
+  standing.sorted_by(((y, _)) => y).map(((_, figure)) => figure)
+}

@@ -1,6 +1,7 @@
 // Paints one frame, from the back of the picture to the front.
 import browser
-import ../rules/cast { Bird, Home }
+import ../rules/cast { Bird }
+import ./layout
 import ./nest_art
 import ./paint { Pen }
 import ./park
@@ -9,8 +10,6 @@ import ./frame { Frame }
 import ./penguin_art
 import ./sea_lion_art
 import ./water
-
-type Figure = nest_back(Home) | nest_front(Home) | penguin(Bird)
 
 pub fn draw(pen: Pen, frame: Frame) {
   pen.line_cap = :round
@@ -29,13 +28,7 @@ pub fn draw(pen: Pen, frame: Frame) {
 }
 
 fn draw_figures(pen: Pen, frame: Frame) {
-  var figures = Bird.all.map(bird => (frame.colony.penguin(bird).gaze.at.y, Figure.penguin(bird)))
-  for home in Home.all {
-    figures.push((home.center().y - 15.0, :nest_back(home)))
-    figures.push((home.center().y + 3.0, :nest_front(home)))
-  }
-
-  for (_, figure) in figures.sorted_by(((y, _)) => y) {
+  for figure in layout.figures(frame.colony) {
     match figure {
       :nest_back(home) => nest_art.draw_back(pen, frame, home)
       :nest_front(home) => nest_art.draw_front(pen, frame, home)
