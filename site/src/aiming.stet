@@ -54,6 +54,11 @@ pub fn aim(
     return :nest(top.home)
   }
 
+  if tool == :fish
+      and figures.last_where(figure => is_penguin_at(colony, figure, at)) is some(:penguin(bird)) {
+    return :penguin(bird)
+  }
+
   if layout.is_on_valve(at) { return :valve }
   match tool {
     :pebble => {

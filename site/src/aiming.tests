@@ -286,7 +286,7 @@ test "wherever a penguin's own color shows in a crowd, a fish goes to that pengu
   var colony = sleeping_colony(now: 1)
   crowd = [Bird.otto, Bird.juno, Bird.monty, Bird.bea, Bird.flash, Bird.wren]
   for bird in crowd.filter(visitor => visitor != :flash) {
-    at = Point(835.0 + rng.float() * 70.0, 585.0 + rng.float() * 60.0)
+    at = Point(815.0 + rng.float() * 110.0, 570.0 + rng.float() * 90.0)
     colony.penguin(bird).gaze.at = at
     colony.penguin(bird).gaze.facing = if rng.below(2) == 0 { :left } else { :right }
   }
@@ -294,7 +294,8 @@ test "wherever a penguin's own color shows in a crowd, a fish goes to that pengu
   colony.penguin(:greta).gaze.at = Point(50.0, 400.0)
   tab = open_with(colony, width: 1600, height: 904)
   var seen = Set<Bird>()
-  for at in grid(Point(815.0, 535.0), Point(925.0, 605.0), 4) {
+  necks = crowd.map(bird => layout.feet(colony, bird).plus(0.0, -44.0))
+  for at in necks.flat_map(neck => grid(neck.plus(-16.0, -4.0), neck.plus(16.0, 4.0), 2)) {
     color = hex_at(tab, at.x, at.y)
     bird = crowd.first_where(wearer => wearer.home.color == color) else continue
     around = [at.plus(-2.0, 0.0), at.plus(2.0, 0.0), at.plus(0.0, -2.0), at.plus(0.0, 2.0)]
@@ -304,4 +305,11 @@ test "wherever a penguin's own color shows in a crowd, a fish goes to that pengu
   }
 
   expect seen.size >= 3
+}
+
+test "a fish still reaches the nearest belly from 75 units away, and no farther" {
+  colony = untended(360)
+  belly = layout.belly(colony, :duchess)
+  expect picked(colony, :fish, belly.plus(-74.9, 0.0)) == some(:penguin(:duchess))
+  expect picked(colony, :fish, belly.plus(-75.1, 0.0)) is none
 }
