@@ -239,11 +239,10 @@ test "on a phone, a tap on Flash's head doesn't feed Greta behind" {
   expect who_has_eaten(tab) == [:flash]
 }
 
-// The Lifebuoy has 105 pebbles, which puts its top and its sitter in front of the machine.
+// The Lifebuoy has 110 pebbles, which puts its top and its sitter in front of the machine.
 fn towering_lifebuoy() -> Colony {
   var colony = sleeping_colony(now: 1)
   for id in 0..pebble_count {
-    if colony.pebbles.count(:nest(:lifebuoy)) == 105 { break }
     if colony.pebbles.all[id].place() is :nest(_) { colony.move(id, :pool) }
     if colony.pebbles.all[id].place() is :pool { colony.move(id, :bucket) }
     if colony.pebbles.all[id].place() is :bucket { colony.move(id, :nest(:lifebuoy)) }
@@ -312,4 +311,45 @@ test "a fish still reaches the nearest belly from 75 units away, and no farther"
   belly = layout.belly(colony, :duchess)
   expect picked(colony, :fish, belly.plus(-74.9, 0.0)) == some(:penguin(:duchess))
   expect picked(colony, :fish, belly.plus(-75.1, 0.0)) is none
+}
+
+fn prize(tab: BrowserTab) -> Text { tab.texts(css(".leaf h2")).join("") }
+
+test "of two pebbles on one spot, Follow picks the one on top, from on them or beside them" {
+  set_time_limit(120s)
+  spot = Point(700.0, 720.0)
+  tab = open_with(Colony(1), width: 1366, height: 768)
+  for _ in 0..2 { tap_at(tab, spot) }
+  tab.click("Follow")
+  tap_at(tab, each(spot, Point(730.0, 720.0)))
+  expect prize(tab) == "Lucky Granite"
+  tab.click("Take back")
+  tap_at(tab, spot)
+  expect prize(tab) == "Lucky Sea Glass"
+}
+
+test "Follow's ring is on the pebble whose end covers another's middle, and Enter picks that one" {
+  set_time_limit(120s)
+  var colony = sleeping_colony(now: 1)
+  (under, over) = (Point(600.0, 710.0), Point(608.0, 710.0))
+  for spot in [under, over] { keeper.scatter_pebble(edit colony, spot) }
+  colony.prized = 119
+  tab = open_with(colony, width: 1366, height: 768)
+  tab.press("3")
+  tab.press_in("How to play", "tab")
+  for _ in 0..3 { tab.press("shift+down") }
+  wait(250ms)
+  expect has_ring(tab, over, 18.0) and not has_ring(tab, under, 18.0)
+  tab.press("enter")
+  expect prize(tab) == "Lucky Granite"
+}
+
+test "Follow picks a pebble that's in front of the machine, and doesn't turn the valve" {
+  set_time_limit(120s)
+  colony = towering_lifebuoy()
+  tab = open_with(colony)
+  tab.press("3")
+  tap_at(tab, layout.slot(:lifebuoy, 106))
+  expect tab.texts(css("#fish")) == ["6"]
+  expect prize(tab) == stones.name(colony.pebbles.at(:nest(:lifebuoy))[106])
 }
