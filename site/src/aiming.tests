@@ -263,7 +263,7 @@ test "a fish for a sitter in front of the machine feeds it, and doesn't turn the
 }
 
 fn picked(colony: Colony, tool: Tool, at: Point) -> Target? {
-  aim(colony, layout.figures(colony), [], tool, at)
+  aim(colony, layout.figures(colony, colony.now), [], tool, at)
 }
 
 // The places on a grid between two corners.

@@ -39,7 +39,8 @@ fn place_of(event: PointerEvent) -> Point {
 }
 
 fn target_at(place: Point) -> Target? {
-  aiming.aim(game.colony, layout.figures(game.colony), @captions, toolbelt.in_hand, place)
+  figures = layout.figures(game.colony, game.paused_at)
+  aiming.aim(game.colony, figures, @captions, toolbelt.in_hand, place)
 }
 
 fn use_tool_at(place: Point) { toolbelt.use_on(target_at(place) else return) }

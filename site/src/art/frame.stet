@@ -14,9 +14,9 @@ pub const keepers_hand = Point(600.0, 800.0)
 pub data Frame { colony: read Colony, time: F64, settled: Tick, turns: F64, progress: Progress }
 
 // How far something that was thrown at this tick has flown, or none if it has landed.
-pub fn Frame.flight(self, thrown: Int) -> F64? {
-  age = @colony.now - thrown
-  if thrown > @settled and age < flight_ticks { F64(age) / F64(flight_ticks) } else { none }
+pub fn flight(colony: Colony, settled: Tick, thrown: Int) -> F64? {
+  age = colony.now - thrown
+  if thrown > settled and age < flight_ticks { F64(age) / F64(flight_ticks) } else { none }
 }
 
 pub fn arc(from: Point, to: Point, along: F64) -> Point {

@@ -2,8 +2,10 @@
 import ../rules/brood { cm_per_pebble }
 import ../rules/cast { Bird, Home }
 import ../rules/colony { Colony }
-import ../rules/pebbles { PebbleId }
+import ../rules/pebbles { PebbleId, pebble_count }
 import ../rules/shore { Point }
+import ../rules/waves { Tick }
+import ./frame { arc, flight, keepers_hand }
 
 pub const nest_radius = 54.0
 pub const rise_per_cm = 1.4
@@ -69,15 +71,56 @@ pub fn pebble_spot(colony: Colony, id: PebbleId) -> Point? {
   }
 }
 
-pub type Figure = nest_back(Home) | nest_front(Home) | penguin(Bird)
-
-// They're listed as they're drawn, from the back of the picture to the front.
-pub fn figures(colony: Colony) -> List<Figure> {
-  var standing = Bird.all.map(bird => (colony.penguin(bird).gaze.at.y, Figure.penguin(bird)))
-  for home in Home.all {
-    standing.push((home.center().y - 15.0, :nest_back(home)))
-    standing.push((home.center().y + 3.0, :nest_front(home)))
+// Where a pebble is in the air, or none if it has landed. `settled` is as in a Frame.
+pub fn flying_spot(colony: Colony, settled: Tick, id: PebbleId) -> Point? {
+  pebble = colony.pebbles.all[id]
+  along = try flight(colony, settled, pebble.latest().since)
+  to = try pebble_spot(colony, id)
+  from = match pebble.history[pebble.history.size - 2].place {
+    :pool => to.plus(0.0, -40.0)
+    :bucket => keepers_hand
+    :shore(spot) => spot
+    :beak(bird) => beak(colony, bird)
+    :nest(home) => nest_top(colony, home)
   }
 
-  standing.sorted_by(((y, _)) => y).map(((_, figure)) => figure)
+  arc(from, to, along)
+}
+
+pub type Figure = mound(Home) | young(Home) | flood(Home) | penguin(Bird) | pebble(PebbleId, Point)
+
+// They're listed as they're drawn: the pebbles on the sand, then whatever stands on it from the
+// back to the front, and last the pebbles in the air.
+pub fn figures(colony: Colony, settled: Tick) -> List<Figure> {
+  var found = colony.pebbles.loose().map(((id, spot)) => Figure.pebble(id, spot)) + standing(colony)
+  for id in 0..pebble_count {
+    spot = flying_spot(colony, settled, id) else continue
+    found.retain(figure => not (figure is :pebble(other, _) and other == id))
+    found.push(:pebble(id, spot))
+  }
+
+  found
+}
+
+fn standing(colony: Colony) -> List<Figure> {
+  var by_depth = List<(F64, Figure)>()
+  for bird in Bird.all {
+    depth = colony.penguin(bird).gaze.at.y
+    by_depth.push((depth, :penguin(bird)))
+    if colony.carried(bird) is some(id) { by_depth.push((depth, :pebble(id, beak(colony, bird)))) }
+  }
+
+  // Whoever sits in a nest goes between its back and its front.
+  for home in Home.all {
+    (back, front) = (home.center().y - 15.0, home.center().y + 3.0)
+    by_depth.push((back, :mound(home)))
+    by_depth.push((front, :young(home)))
+    for level, id in colony.pebbles.at(:nest(home)) {
+      by_depth.push((front, :pebble(id, slot(home, level))))
+    }
+
+    by_depth.push((front, :flood(home)))
+  }
+
+  by_depth.sorted_by(((depth, _)) => depth).map(((_, figure)) => figure)
 }

@@ -1,15 +1,14 @@
-// A nest is drawn in two layers, so that whoever sits in it goes between them.
+// A nest is drawn in layers, so that its sitter and its pebbles can go between them.
 import browser
 import ../rules/cast { Home }
 import ../rules/surf
 import ../rules/waves
 import ./layout { nest_radius }
 import ./paint { Pen, box, dot, ink, line, oval, placed, ring, scatter, shape }
-import ./pebble_art
 import ./frame { Frame }
 import ./water
 
-pub fn draw_back(pen: Pen, frame: Frame, home: Home) {
+pub fn draw_mound(pen: Pen, frame: Frame, home: Home) {
   (base, top) = (home.center(), layout.nest_top(frame.colony, home))
   oval(pen, base.x + 3.0, base.y + 7.0, nest_radius + 12.0, 20.0, "#4a3a2830")
   rise = base.y - top.y
@@ -22,17 +21,7 @@ pub fn draw_back(pen: Pen, frame: Frame, home: Home) {
   oval(pen, top.x, top.y + 2.0, 40.0, 9.0, "#a38c6a")
 }
 
-pub fn draw_front(pen: Pen, frame: Frame, home: Home) {
-  draw_young(pen, frame, home)
-  for level, id in frame.colony.pebbles.at(:nest(home)) {
-    pebble_art.draw_resting(pen, frame, id, layout.slot(home, level))
-  }
-
-  draw_flood(pen, frame, home)
-  draw_splash(pen, frame, home)
-}
-
-fn draw_young(pen: Pen, frame: Frame, home: Home) {
+pub fn draw_young(pen: Pen, frame: Frame, home: Home) {
   brood = frame.colony.pair(home).brood
   for i in 0..brood.young {
     side = F64(i * 2 - 1)
@@ -69,7 +58,7 @@ fn draw_chick(pen: Pen, facing: F64) {
 }
 
 // The water climbs the nest on the same scale as its pebbles, so it tops the rim only when it wins.
-fn draw_flood(pen: Pen, frame: Frame, home: Home) {
+pub fn draw_flood(pen: Pen, frame: Frame, home: Home) {
   depth = (water.level(frame.colony) - F64(home.ground)) * layout.rise_per_cm
   if depth <= 0.0 { return }
 
@@ -81,7 +70,7 @@ fn draw_flood(pen: Pen, frame: Frame, home: Home) {
   })
 }
 
-fn draw_splash(pen: Pen, frame: Frame, home: Home) {
+pub fn draw_splash(pen: Pen, frame: Frame, home: Home) {
   soaked_at = frame.colony.pair(home).brood.soaked_at else return
   age = F64(frame.colony.now - soaked_at) / F64(waves.second)
   if age > 1.0 { return }

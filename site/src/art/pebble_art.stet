@@ -1,39 +1,34 @@
-// Pebbles, at rest and in the air.
+// Pebbles, each with a size and a slant of its own.
 import browser
-import ../rules/pebbles { PebbleId, pebble_count }
+import ../rules/colony { Colony }
+import ../rules/pebbles { PebbleId }
 import ../rules/shore { Point }
 import ../stones
-import ./frame { Frame, arc, keepers_hand }
-import ./layout
-import ./paint { Pen, dot, gold, oval, placed, scatter, shape }
+import ./frame { Frame }
+import ./paint { Pen, dot, gold, is_in_oval, oval, placed, scatter, seen_from, shape }
 
-pub fn draw_resting(pen: Pen, frame: Frame, id: PebbleId, at: Point) {
-  if frame.flight(frame.colony.pebbles.all[id].latest().since) is none { draw(pen, frame, id, at) }
+fn radii(id: PebbleId) -> (F64, F64) { (11.5 + scatter(id) * 2.0, 8.0 + scatter(id + 200) * 1.5) }
+
+fn slant(id: PebbleId) -> F64 { scatter(id + 400) * 0.7 - 0.35 }
+
+fn edge_width(colony: Colony, id: PebbleId) -> F64 {
+  if id == colony.prized { 3.0 } else { 1.0 }
 }
 
-pub fn draw_flying(pen: Pen, frame: Frame) {
-  for id in 0..pebble_count {
-    pebble = frame.colony.pebbles.all[id]
-    along = frame.flight(pebble.latest().since) else continue
-    to = layout.pebble_spot(frame.colony, id) else continue
-    from = match pebble.history[pebble.history.size - 2].place {
-      :pool => to.plus(0.0, -40.0)
-      :bucket => keepers_hand
-      :shore(spot) => spot
-      :beak(bird) => layout.beak(frame.colony, bird)
-      :nest(home) => layout.nest_top(frame.colony, home)
-    }
-
-    draw(pen, frame, id, arc(from, to, along))
-  }
+// Whether a pebble that's drawn at `spot` covers a place. Its edge counts, but not the prize's
+// glow.
+pub fn covers(colony: Colony, id: PebbleId, spot: Point, place: Point) -> Bool {
+  (across, down) = radii(id)
+  edge = edge_width(colony, id)
+  is_in_oval(seen_from(spot, slant(id), place), 0.0, 0.5, across + edge, down + edge)
 }
 
-fn draw(pen: Pen, frame: Frame, id: PebbleId, at: Point) {
+pub fn draw(pen: Pen, frame: Frame, id: PebbleId, at: Point) {
   is_prized = id == frame.colony.prized
-  (across, down) = (11.5 + scatter(id) * 2.0, 8.0 + scatter(id + 200) * 1.5)
-  edge = if is_prized { 3.0 } else { 1.0 }
+  (across, down) = radii(id)
+  edge = edge_width(frame.colony, id)
   if is_prized { dot(pen, at.x, at.y, 22.0, "#ffe68a70") }
-  placed(pen, at, scatter(id + 400) * 0.7 - 0.35, () => {
+  placed(pen, at, slant(id), () => {
     oval(pen, 0.0, 0.5, across + edge, down + edge, if is_prized { gold } else { "#2a222870" })
     oval(pen, 0.0, 0.0, across, down, stones.kind(id).color)
     oval(pen, -3.0, -4.2, across * 0.45, 2.2, "#ffffff55")

@@ -7,8 +7,7 @@ import ../rules/shore { Point }
 import ../rules/sight
 import ./layout
 import ./paint { Pen, dot, ink, is_in_oval, line, oval, placed, ring, seen_from, shape, write }
-import ./pebble_art
-import ./frame { Frame, arc, keepers_hand }
+import ./frame { Frame, arc, flight, keepers_hand }
 import ./water
 
 const orange = "#f2762e"
@@ -101,10 +100,6 @@ pub fn draw(pen: Pen, frame: Frame, bird: Bird) {
     draw_body(pen, penguin, step)
     draw_head(pen, bird, penguin.gaze.is_open)
   })
-
-  if frame.colony.carried(bird) is some(id) {
-    pebble_art.draw_resting(pen, frame, id, layout.beak(frame.colony, bird))
-  }
 }
 
 fn draw_body(pen: Pen, penguin: Penguin, step: F64) {
@@ -155,7 +150,7 @@ pub fn draw_sight(pen: Pen, penguin: Penguin) {
 // Shows what's on a penguin's mind, above its head.
 pub fn draw_mood(pen: Pen, frame: Frame, bird: Bird) {
   penguin = frame.colony.penguin(bird)
-  if penguin.fed_at is some(fed_at) and frame.flight(fed_at) is some(along) {
+  if penguin.fed_at is some(fed_at) and flight(frame.colony, frame.settled, fed_at) is some(along) {
     at = arc(keepers_hand, layout.beak(frame.colony, bird), along)
     return placed(pen, at, along * 8.0, () => draw_fish(pen))
   }

@@ -21,18 +21,21 @@ pub fn draw(pen: Pen, frame: Frame) {
   water.draw_machine(pen, frame.colony, frame.turns)
   sea_lion_art.draw(pen, frame)
   for penguin in frame.colony.penguins { penguin_art.draw_sight(pen, penguin) }
-  for (id, spot) in frame.colony.pebbles.loose() { pebble_art.draw_resting(pen, frame, id, spot) }
   draw_figures(pen, frame)
-  pebble_art.draw_flying(pen, frame)
   for bird in Bird.all { penguin_art.draw_mood(pen, frame, bird) }
 }
 
 fn draw_figures(pen: Pen, frame: Frame) {
-  for figure in layout.figures(frame.colony) {
+  for figure in layout.figures(frame.colony, frame.settled) {
     match figure {
-      :nest_back(home) => nest_art.draw_back(pen, frame, home)
-      :nest_front(home) => nest_art.draw_front(pen, frame, home)
+      :mound(home) => nest_art.draw_mound(pen, frame, home)
+      :young(home) => nest_art.draw_young(pen, frame, home)
+      :flood(home) => {
+        nest_art.draw_flood(pen, frame, home)
+        nest_art.draw_splash(pen, frame, home)
+      }
       :penguin(bird) => penguin_art.draw(pen, frame, bird)
+      :pebble(id, spot) => pebble_art.draw(pen, frame, id, spot)
     }
   }
 }
