@@ -1,5 +1,6 @@
 // What each of the keeper's tools would act on, at a place in the picture.
 import ./art/layout { Figure, Patch }
+import ./art/pebble_art
 import ./art/penguin_art
 import ./rules/cast { Bird, Home }
 import ./rules/colony { Colony }
@@ -26,6 +27,10 @@ fn is_penguin_at(colony: Colony, figure: Figure, at: Point) -> Bool {
   figure is :penguin(bird) and penguin_art.covers(colony, bird, at)
 }
 
+fn is_pebble_at(colony: Colony, figure: Figure, at: Point) -> Bool {
+  figure is :pebble(id, spot) and pebble_art.covers(colony, id, spot, at)
+}
+
 // `figures` are in the order that they're drawn, and so are `captions`, over everything else.
 pub fn aim(
   colony: Colony,
@@ -47,6 +52,14 @@ pub fn aim(
     is_hidden = any later in i + 1..figures.size { is_penguin_at(colony, figures[later], at) }
     if tool == :fish and is_penguin_at(colony, figure, at) and not is_hidden {
       result is some(:penguin(bird)) and figure == :penguin(bird)
+    }
+  }
+
+  // Follow picks the pebble that it's aimed at, unless another pebble lies on top of it there.
+  claim every i, figure in figures {
+    is_hidden = any later in i + 1..figures.size { is_pebble_at(colony, figures[later], at) }
+    if tool == :follow and is_pebble_at(colony, figure, at) and not is_hidden {
+      figure is :pebble(id, _) and result == some(:pebble(id))
     }
   }
 

@@ -2,6 +2,7 @@
 import json
 import random
 import test_tabs { BrowserTab, css, wait }
+import ./art/frame
 import ./rules/keeper
 import ./rules/playing
 import ./stones
@@ -352,4 +353,84 @@ test "Follow picks a pebble that's in front of the machine, and doesn't turn the
   tap_at(tab, layout.slot(:lifebuoy, 106))
   expect tab.texts(css("#fish")) == ["6"]
   expect prize(tab) == stones.name(colony.pebbles.at(:nest(:lifebuoy))[106])
+}
+
+// Pebbles lie in and around the Lifebuoy, and three penguins are carrying more past it.
+fn heaped_colony(edit rng: random.Rng) -> Colony {
+  var colony = sleeping_colony(now: 1)
+  colony.dredge(12)
+  for bird in [Bird.otto, Bird.juno, Bird.monty] {
+    keeper.scatter_pebble(edit colony, Point(600.0, 400.0))
+    (id, _) = colony.pebbles.loose()[0]
+    colony.move(id, :beak(bird))
+    colony.start(bird, :carry)
+    colony.penguin(bird).gaze.at = Point(1020.0 + rng.float() * 60.0, 560.0 + rng.float() * 40.0)
+  }
+
+  for _ in 0..9 { keeper.give_pebble(edit colony, :lifebuoy) }
+  for _ in 0..10 {
+    spot = Point(965.0 + rng.float() * 40.0, 505.0 + rng.float() * 40.0)
+    keeper.scatter_pebble(edit colony, spot)
+  }
+
+  colony
+}
+
+test "wherever a stone's own color shows in a heap, Follow picks a pebble of that stone" {
+  set_time_limit(120s)
+  var rng = random.new(each(0..3))
+  colony = heaped_colony(edit rng)
+  tab = open_with(colony, width: 1600, height: 904)
+  var seen = Set<PebbleId>()
+  for at in grid(Point(955.0, 495.0), Point(1105.0, 559.0), 4) {
+    color = hex_at(tab, at.x, at.y)
+    if not stones.Stone.all.any(stone => stone.color == color) { continue }
+
+    // This is the middle of the pixel that was read.
+    :pebble(id) = picked(colony, :follow, at.plus(0.5, 0.5)) else panic("a pebble is picked")
+    expect stones.kind(id).color == color
+    seen.add(id)
+  }
+
+  expect seen.size >= 12
+}
+
+test "beside the pebbles, Follow picks the nearest within 45 units, and on a tie the top one" (
+  offsets: List<(u8, u8)>,
+) {
+  colony = sleeping_colony()
+  at = Point(600.0, 600.0)
+
+  // None is near enough to cover that place, and many are equally far from it.
+  steps = [-48.0, -45.0, -20.0, 20.0, 36.0]
+  spots = offsets[..min(offsets.size, pebble_count)].map(((x, y)) => {
+    at.plus(steps[x % 5], [-27.0, 0.0, 27.0][y % 3])
+  })
+
+  var figures = List<Figure>(), expected: Target? = none, least = 45.0
+  for id, spot in spots {
+    figures.push(:pebble(id, spot))
+    if spot.distance(at) <= least {
+      least = spot.distance(at)
+      expected = :pebble(id)
+    }
+  }
+
+  expect aim(colony, figures, [], :follow, at) == expected
+}
+
+test "Follow picks a pebble in the air where it's seen" {
+  set_time_limit(120s)
+  var colony = sleeping_colony(now: 1)
+  colony.prized = 119
+  tab = open_with(colony, width: 1366, height: 768)
+  tab.click("Play")
+  wait(250ms)
+  tab.click("Toss a pebble to the Lifebuoy")
+  tab.press("3")
+  wait(250ms)
+  in_air = frame.arc(frame.keepers_hand, layout.slot(:lifebuoy, 5), 15.0 / 22.0)
+  expect hex_at(tab, in_air.x, in_air.y + 2.0) == stones.kind(0).color
+  tap_at(tab, in_air)
+  expect prize(tab) == "Lucky Sea Glass"
 }
