@@ -4,7 +4,7 @@ import ./art/pebble_art
 import ./art/penguin_art
 import ./rules/cast { Bird, Home }
 import ./rules/colony { Colony }
-import ./rules/pebbles { PebbleId, pebble_count }
+import ./rules/pebbles { PebbleId }
 import ./rules/shore { Point }
 
 pub table Tool | title: Str        | hint: Str {
@@ -72,6 +72,11 @@ pub fn aim(
     return :penguin(bird)
   }
 
+  if tool == :follow
+      and figures.last_where(figure => is_pebble_at(colony, figure, at)) is some(:pebble(id, _)) {
+    return :pebble(id)
+  }
+
   if layout.is_on_valve(at) { return :valve }
   match tool {
     :pebble => {
@@ -85,7 +90,7 @@ pub fn aim(
       bodies = Bird.all.map(bird => (bird, layout.belly(colony, bird)))
       :penguin(try nearest(bodies, at, 75.0))
     }
-    :follow => :pebble(try nearest(pebbles_in_sight(colony), at, 45.0))
+    :follow => :pebble(try nearest(pebbles_from_top(figures), at, 45.0))
   }
 }
 
@@ -95,15 +100,16 @@ fn is_over_nest(colony: Colony, home: Home, at: Point) -> Bool {
     and layout.nest_top(colony, home).y - 80.0 < at.y < home.center().y + 65.0
 }
 
-fn pebbles_in_sight(colony: Colony) -> List<(PebbleId, Point)> {
+fn pebbles_from_top(figures: [Figure]) -> List<(PebbleId, Point)> {
   var found = List<(PebbleId, Point)>()
-  for id in 0..pebble_count {
-    if layout.pebble_spot(colony, id) is some(spot) { found.push((id, spot)) }
+  for figure in reverse figures {
+    if figure is :pebble(id, spot) { found.push((id, spot)) }
   }
 
   found
 }
 
+// On a tie, this gives the first.
 fn nearest<T: Copy>(things: [(T, Point)], at: Point, reach: F64) -> T? {
   (thing, spot) = try things.min_by(((_, spot)) => spot.distance(at))
   if spot.distance(at) <= reach { thing } else { none }

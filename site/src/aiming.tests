@@ -4,6 +4,7 @@ import random
 import test_tabs { BrowserTab, css, wait }
 import ./art/frame
 import ./rules/keeper
+import ./rules/pebbles { pebble_count }
 import ./rules/playing
 import ./stones
 import ./visiting {
@@ -202,7 +203,9 @@ fn hover_at(tab: BrowserTab, at: Point) {
 }
 
 fn has_ring(tab: BrowserTab, middle: Point, radius: F64) -> Bool {
-  [-radius, radius].all(across => hex_at(tab, middle.x + across, middle.y) == "#ffc933")
+  [middle.plus(radius, 0.0), middle.plus(0.0, radius)].all(
+    at => hex_at(tab, at.x, at.y) == "#ffc933"
+  )
 }
 
 test "a fish goes to the penguin whose head was clicked, and the ring shows it first" {
@@ -364,7 +367,8 @@ fn heaped_colony(edit rng: random.Rng) -> Colony {
     (id, _) = colony.pebbles.loose()[0]
     colony.move(id, :beak(bird))
     colony.start(bird, :carry)
-    colony.penguin(bird).gaze.at = Point(1020.0 + rng.float() * 60.0, 560.0 + rng.float() * 40.0)
+    colony.penguin(bird).gaze.facing = :left
+    colony.penguin(bird).gaze.at = Point(1070.0 + rng.float() * 50.0, 560.0 + rng.float() * 40.0)
   }
 
   for _ in 0..9 { keeper.give_pebble(edit colony, :lifebuoy) }
@@ -428,9 +432,10 @@ test "Follow picks a pebble in the air where it's seen" {
   wait(250ms)
   tab.click("Toss a pebble to the Lifebuoy")
   tab.press("3")
-  wait(250ms)
   in_air = frame.arc(frame.keepers_hand, layout.slot(:lifebuoy, 5), 15.0 / 22.0)
+  hover_at(tab, in_air)
   expect hex_at(tab, in_air.x, in_air.y + 2.0) == stones.kind(0).color
+    and has_ring(tab, in_air, 18.0)
   tap_at(tab, in_air)
   expect prize(tab) == "Lucky Sea Glass"
 }

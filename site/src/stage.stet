@@ -162,7 +162,7 @@ fn draw(canvas: HTMLCanvasElement, pen: CanvasRenderingContext2D, time: F64, tur
   @captions = markings.draw_labels(pen, frame, lettering)
   aim = if @is_aiming_by_keys { some(@crosshair) } else { @hovered }
   if aim is some(place) and target_at(place) is some(target) {
-    markings.draw_aim(pen, game.colony, target, lettering)
+    markings.draw_aim(pen, frame, target, lettering)
   }
 
   if @is_aiming_by_keys { markings.draw_crosshair(pen, @crosshair) }

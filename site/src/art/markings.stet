@@ -79,14 +79,17 @@ fn verdict(frame: Frame, home: Home) -> (Text, Str) {
   (wording.prospect(colony, home), color)
 }
 
-pub fn draw_aim(pen: Pen, colony: Colony, target: Target, size: F64) {
+pub fn draw_aim(pen: Pen, frame: Frame, target: Target, size: F64) {
+  colony = frame.colony
   match target {
     :nest(home) =>
       ring(pen, layout.slot(home, colony.pebbles.count(:nest(home))), 13.0, 9.0, "#fff", 3.5)
     :ground(spot) => ring(pen, spot, 13.0, 9.0, "#fff", 3.5)
     :penguin(bird) => draw_named(pen, bird.title, layout.belly(colony, bird), 45.0, size)
-    :pebble(id) =>
-      draw_named(pen, stones.name(id), layout.pebble_spot(colony, id) else return, 18.0, size)
+    :pebble(id) => {
+      spot = layout.flying_spot(colony, frame.settled, id) else layout.pebble_spot(colony, id)
+      draw_named(pen, stones.name(id), spot else return, 18.0, size)
+    }
     :valve => draw_named(pen, "Turn the valve", Point(950.0, 180.0), 75.0, size)
   }
 }
