@@ -1,7 +1,7 @@
 // What each tool acts on. These tests find each label, mark and name by the picture's own pixels.
 import json
 import random
-import test_tabs { BrowserTab, css, wait }
+import test_tabs { BrowserTab, becomes_true, css, wait }
 import ./art/frame
 import ./rules/keeper
 import ./rules/pebbles { pebble_count }
@@ -438,4 +438,43 @@ test "Follow picks a pebble in the air where it's seen" {
     and has_ring(tab, in_air, 18.0)
   tap_at(tab, in_air)
   expect prize(tab) == "Lucky Sea Glass"
+}
+
+// Pebbles 0 and 1 lie at these places, with nothing else near.
+fn open_with_two(first: Point, second: Point, height: Int) -> BrowserTab {
+  var colony = sleeping_colony(now: 1)
+  for spot in [first, second] { keeper.scatter_pebble(edit colony, spot) }
+  colony.prized = 119
+  tab = open_with(colony, width: 1366, height: height)
+  tab.press("3")
+  tab
+}
+
+// Clicks without moving the mouse, and says whether that picked the one pebble that was ringed.
+fn picks_the_ringed(tab: BrowserTab, spots: [Point]) -> Bool {
+  ringed = [0, 1].filter(id => has_ring(tab, spots[id], 18.0))
+  tab.pointer_down()
+  tab.pointer_up()
+  ringed.map(id => stones.name(id)) == [prize(tab)]
+}
+
+test "wherever in a pixel the mouse rests, a click picks what the ring shows" {
+  set_time_limit(120s)
+  spots = [Point(670.0, 720.0), Point(730.0, 720.0)]
+  tab = open_with_two(spots[0], spots[1], 768)
+  for i in 0..12 {
+    hover_at(tab, Point(698.0 + F64(i) / 3.0, 720.0))
+    expect picks_the_ringed(tab, spots)
+  }
+}
+
+test "when the page scrolls under a resting mouse, a click picks what the ring shows" {
+  set_time_limit(120s)
+  spots = [Point(700.0, 660.0), Point(700.0, 730.0)]
+  tab = open_with_two(spots[0], spots[1], 500)
+  hover_at(tab, spots[0])
+  tab.press("down")
+  expect becomes_true(10s, () => tab.bounding_box(css(".masthead")).y < -25.0)
+  wait(1s)
+  expect picks_the_ringed(tab, spots) and prize(tab) == "Lucky Granite"
 }
