@@ -441,11 +441,11 @@ test "Follow picks a pebble in the air where it's seen" {
 }
 
 // Pebbles 0 and 1 lie at these places, with nothing else near.
-fn open_with_two(first: Point, second: Point, height: Int) -> BrowserTab {
+fn open_with_two(first: Point, second: Point, width: Int, height: Int) -> BrowserTab {
   var colony = sleeping_colony(now: 1)
   for spot in [first, second] { keeper.scatter_pebble(edit colony, spot) }
   colony.prized = 119
-  tab = open_with(colony, width: 1366, height: height)
+  tab = open_with(colony, width: width, height: height)
   tab.press("3")
   tab
 }
@@ -461,7 +461,7 @@ fn picks_the_ringed(tab: BrowserTab, spots: [Point]) -> Bool {
 test "wherever in a pixel the mouse rests, a click picks what the ring shows" {
   set_time_limit(120s)
   spots = [Point(670.0, 720.0), Point(730.0, 720.0)]
-  tab = open_with_two(spots[0], spots[1], 768)
+  tab = open_with_two(spots[0], spots[1], 1366, 768)
   for i in 0..12 {
     hover_at(tab, Point(698.0 + F64(i) / 3.0, 720.0))
     expect picks_the_ringed(tab, spots)
@@ -471,7 +471,7 @@ test "wherever in a pixel the mouse rests, a click picks what the ring shows" {
 test "when the page scrolls under a resting mouse, a click picks what the ring shows" {
   set_time_limit(120s)
   spots = [Point(700.0, 660.0), Point(700.0, 730.0)]
-  tab = open_with_two(spots[0], spots[1], 500)
+  tab = open_with_two(spots[0], spots[1], 950, 640)
   hover_at(tab, spots[0])
   tab.press("down")
   expect becomes_true(10s, () => tab.bounding_box(css(".masthead")).y < -25.0)

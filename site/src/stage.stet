@@ -24,8 +24,10 @@ const longest_lag = 3.0
 const short_step = 10.0
 const long_step = 50.0
 
-// Where the mouse is resting, in the picture's units.
-var hovered: Point? = none
+// Where the mouse is resting in the window. The page can scroll under it.
+data Mouse { x: F64, y: F64 }
+
+var hovered: Mouse? = none
 
 // Where the arrow keys have left the crosshair, which shows in place of the mouse's aim.
 var crosshair = Point(600.0, 560.0)
@@ -36,6 +38,13 @@ var captions: List<Caption> = []
 
 fn place_of(event: PointerEvent) -> Point {
   Point(event.x * shore.width / event.width, event.y * shore.depth / event.height)
+}
+
+// Where a click would be, if it came now. A click is only reported to the pixel.
+fn place_under(canvas: HTMLCanvasElement, mouse: Mouse) -> Point {
+  box = canvas.get_bounding_client_rect()
+  (x, y) = (mouse.x.floor() - box.x, mouse.y.floor() - box.y)
+  Point(x * shore.width / box.width, y * shore.depth / box.height)
 }
 
 fn target_at(place: Point) -> Target? {
@@ -82,7 +91,7 @@ pub view Stage() {
       <canvas
         role="presentation"
         on.pointermove={
-          @hovered = place_of(event)
+          @hovered = Mouse { x: event.client_x, y: event.client_y }
           @is_aiming_by_keys = false
         }
         on.pointerleave={@hovered = none}
@@ -160,7 +169,7 @@ fn draw(canvas: HTMLCanvasElement, pen: CanvasRenderingContext2D, time: F64, tur
   lettering = if canvas.client_width < 600 { 27.0 } else { 16.0 }
   if notebook.section == :prize { markings.draw_trail(pen, game.colony, lettering) }
   @captions = markings.draw_labels(pen, frame, lettering)
-  aim = if @is_aiming_by_keys { some(@crosshair) } else { @hovered }
+  aim = if @is_aiming_by_keys { some(@crosshair) } else { @hovered.map(mouse => place_under(canvas, mouse)) }
   if aim is some(place) and target_at(place) is some(target) {
     markings.draw_aim(pen, frame, target, lettering)
   }
