@@ -173,3 +173,20 @@ test "the year that reaches 100 wins the sanctuary, which is kept until starting
   wait(500ms)
   expect sign(tab) == ".......... CLOSED"
 }
+
+test "on a tablet, a tap on the middle or the edge of Begin year begins it" {
+  set_time_limit(120s)
+  (chicks, height) = (each(11, 5), each(768, 600))
+  colony = after_years([chicks; 9], young: 1)
+  tab = open_with(colony, width: 1024, height: height, has_touch: true)
+  for down in [22.0, 3.0, 41.0] {
+    hand_over(tab, colony)
+    tab.click("Play")
+    wait(1500ms)
+    button = tab.bounding_box("Begin year 11")
+    expect button.height == 44.0
+    tab.finger_down("Begin year 11", button.width / 2.0, down)
+    tab.finger_up()
+    expect tab.is_visible("Year 11") and tab.is_visible("Pause")
+  }
+}
