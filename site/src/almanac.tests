@@ -101,9 +101,9 @@ test "no toast covers the longest review, whatever the window's size and however
   }
 }
 
-// The last second of the year after these, each of which raised this many chicks.
-fn after_years(raised: [Int], young: Int) -> Colony {
-  var colony = sleeping_colony(now: raised.size * 9600 + 9540)
+// The year after these, each of which raised this many chicks. Its last second starts at tick 9540.
+fn after_years(raised: [Int], young: Int, tick: Size = 9540) -> Colony {
+  var colony = sleeping_colony(now: raised.size * 9600 + tick)
   for i, edit pair in colony.pairs {
     pair.past_years = raised.map(chicks => Luck { chicks: (chicks - 2 * i).clamp(0, 2) })
     pair.this_year.soakings = 2
@@ -189,4 +189,63 @@ test "on a tablet, a tap on the middle or the edge of Begin year begins it" {
     tab.finger_up()
     expect tab.is_visible("Year 11") and tab.is_visible("Pause")
   }
+}
+
+// Phones and tablets, each side of every width where the layout changes, and desktops.
+const windows = [
+  (320, 568), (390, 800), (480, 260), (768, 1024), (769, 500), (960, 600), (961, 540), (1024, 600),
+  (1024, 768), (1366, 500), (1920, 1080),
+]
+
+// A step fails if the pointer would hit something else.
+fn point_at_corners(tab: BrowserTab, target: Str) {
+  box = tab.bounding_box(target)
+  for y in [4.0, box.height - 4.0] {
+    for x in [4.0, box.width - 4.0] { tab.point_at(target, x, y) }
+  }
+}
+
+type Notice = welcome | review | winning_review
+
+test "at every size, nothing lies over the welcome, the review or their buttons" {
+  set_time_limit(240s)
+  (notice, has_messages) = (each(Notice.all), each(false, true))
+  raised = [if notice == :winning_review { 11 } else { 5 }; 9]
+
+  // The messages are toasts about the last wave, and that saving has failed.
+  colony = after_years(raised, young: 12, tick: if has_messages { 9300 } else { 9540 })
+  tab = open_with(colony, width: 1024, height: 768, has_touch: true)
+  tab.set_storage_full(has_messages)
+  tab.click("Fast forward")
+  tab.click("Play")
+  wait(2s)
+  if notice == :welcome {
+    tab.click("Start over")
+    tab.click("Erase and start over")
+  }
+
+  expect (tab.count(css(".toast")) > 0) == has_messages
+  expect tab.has_text(css("body"), "couldn't be saved") == has_messages
+  for (width, height) in windows {
+    tab.resize(width, height)
+    box = tab.bounding_box(css(".notice"))
+    expect box.x >= 0.0 and box.x + box.width <= F64(width)
+    if width <= 768 { expect box.y >= 0.0 and box.y + box.height <= F64(height) }
+    if has_messages {
+      expect not tab.bounding_boxes(css(".toast")).any(toast => toast.overlaps(box))
+    }
+
+    point_at_corners(tab, css(".notice .primary"))
+    tab.hover(css(if notice == :welcome { ".notice h2" } else { ".notice > small" }))
+  }
+}
+
+test "a list of grudges that's open as the year ends doesn't lie over the review" {
+  set_time_limit(120s)
+  tab = open_with(after_years([5; 9], young: 1), width: 390, height: 800)
+  tab.click("Play")
+  tab.click("No grudges at the Turnstile")
+  expect tab.count(css(".grudge-list")) == 1
+  wait(1500ms)
+  expect tab.is_visible("Begin year 11") and tab.count(css(".grudge-list")) == 0
 }

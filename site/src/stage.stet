@@ -169,7 +169,12 @@ fn draw(canvas: HTMLCanvasElement, pen: CanvasRenderingContext2D, time: F64, tur
   lettering = if canvas.client_width < 600 { 27.0 } else { 16.0 }
   if notebook.section == :prize { markings.draw_trail(pen, game.colony, lettering) }
   @captions = markings.draw_labels(pen, frame, lettering)
-  aim = if @is_aiming_by_keys { some(@crosshair) } else { @hovered.map(mouse => place_under(canvas, mouse)) }
+  aim = if @is_aiming_by_keys {
+    some(@crosshair)
+  } else {
+    @hovered.map(mouse => place_under(canvas, mouse))
+  }
+
   if aim is some(place) and target_at(place) is some(target) {
     markings.draw_aim(pen, frame, target, lettering)
   }
