@@ -54,12 +54,14 @@ pub view PairCard(home: Home) {
   </article>
 }
 
-// The names float over the page, since there can be twenty of them.
+// The names float over the page, since there can be twenty of them. They close as the year ends, so
+// that they don't lie over its review.
 view Grudges(home: Home) {
   live grudges = home.owners().filter_map(bird => wording.grudges(game.colony, bird))
   live summary = if @grudges.is_empty() { "No grudges" } else { "Grudges" }
 
   <menus.Popover
+    key={game.is_year_over}
     class="plain grudges"
     class.held={not @grudges.is_empty()}
     aria-label="{@summary} at the {home.title}"

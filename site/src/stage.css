@@ -23,9 +23,11 @@ canvas {
   pointer-events: none;
 }
 
-/* A notice floats on the pool, where it hides neither the park nor the nests. */
+/* A notice floats on the pool, where it hides neither the park nor the nests. If it reaches past the
+   picture, it covers whatever is there. */
 .notice {
   position: absolute;
+  z-index: 1;
   top: 39%;
   left: 50%;
   translate: -50% -50%;
@@ -48,16 +50,19 @@ canvas {
 .notice button { flex: none; background: #c23f35; color: white; font-weight: 700; }
 .notice [role="alert"] { color: #a52d24; font-weight: 700; }
 
+.trouble { width: 100%; color: #a52d24; font-weight: 700; }
+.message { display: flex; align-items: center; justify-content: space-between; gap: 0.6rem; line-height: 1.3; }
+.message :global(button) { flex: none; }
+
 /* On a phone it lies over the foot of the window, so that its coming and going moves no button. */
 @media (max-width: 48rem) {
   .notice {
     position: fixed;
     inset: auto 0.5rem 0.25rem;
-    z-index: 1;
     translate: none;
     flex-wrap: wrap;
     width: auto;
-    max-height: var(--notice-room);
+    max-height: min(var(--notice-room), 100dvh - 0.5rem);
     overflow-y: auto;
   }
 

@@ -1,5 +1,6 @@
 // The canvas, and the loop that keeps it moving.
 import browser
+import notices { Notices }
 import ./aiming { Caption, Target }
 import ./almanac
 import ./art/confetti
@@ -121,6 +122,7 @@ view Welcome() {
       if game.is_save_unreadable {
         <p role="alert">"Your saved colony couldn't be read, so this is a new one."</p>
       }
+      <Trouble/>
     </div>
     <button class="primary" on.click={game.play()}>"Start the season"</button>
   </section>
@@ -129,9 +131,22 @@ view Welcome() {
 view YearEnd() {
   <section class="notice year-end" role="status">
     <almanac.YearInReview/>
+    <Trouble/>
     <button class="primary" on.click={game.play()}>"Begin year {game.year + 1}"</button>
     <small>"Winter will knock each nest down to {nest_base} pebbles at most."</small>
   </section>
+}
+
+// At the foot of the window, where Stet would say that a save has failed, it could cover a notice's button.
+view Trouble() {
+  <Notices status class="trouble">
+    view show(notice) {
+      <div class="message">
+        <p>{notice.text}</p>
+        <notices.Buttons notice={notice}/>
+      </div>
+    }
+  </Notices>
 }
 
 fn turns_made() -> F64 { F64(game.colony.valve.turned_at.size) }
