@@ -347,3 +347,63 @@ test "a save from before the valve opens with the waves that it had, and can be 
   tab.click("Turn valve")
   expect saved_in(tab)?.program() == [22, 30, 33, 24, 36, 32, 37, 42] and saved_in(tab)?.fish == 3
 }
+
+const unreadable = "Your saved colony couldn't be read, so this is a new one."
+const advice = "Starting over will let the game save again."
+
+fn cut_short(size: Size) -> Text { "\{\"colony\":".pad_end(size, fill: '7') }
+
+fn open_over(stored: [(Text, Text)]) -> BrowserTab {
+  tab = open_blank_tab()
+  for (key, text) in stored { tab.store(:local, key, text) }
+  tab.set_frame_rate(4)
+  tab.visit("/")
+  tab
+}
+
+// A failing test shouldn't print megabytes.
+fn holds(tab: BrowserTab, key: Str, text: Str) -> Bool { tab.stored(:local, key) == text }
+
+fn says(tab: BrowserTab, words: Str) -> Bool { tab.has_text(css("body"), words) }
+
+fn erase(tab: BrowserTab) {
+  tab.click("Start over")
+  tab.click("Erase and start over")
+}
+
+// Tosses a pebble from a full bucket, and says whether that outlasts a reload, with no complaint.
+fn saves_a_toss(tab: BrowserTab) -> Bool {
+  tab.click("Toss a pebble to the Lifebuoy")
+  is_quiet = not says(tab, "couldn't be")
+  tab.reload()
+  is_quiet and not says(tab, "couldn't be") and tab.texts(css("#pebbles")) == ["9"]
+}
+
+test "an unreadable save of over half the storage is set aside whole, or erased on starting over" {
+  set_time_limit(120s)
+  old_text = cut_short(2_650_000)
+  tab = open_over([("colony", old_text)])
+  expect tab.is_visible(unreadable)
+  is_erased = each(false, true)
+  if is_erased { erase(tab) }
+  expect saves_a_toss(tab) and holds(tab, "colony.unread", old_text) == not is_erased
+}
+
+test "an unreadable save that leaves no room is kept, until the player agrees to erase it" {
+  set_time_limit(120s)
+  old_text = cut_short(5_240_000)
+  tab = open_over([("colony", old_text)])
+  tab.click("Toss a pebble to the Lifebuoy")
+  expect says(tab, advice) and holds(tab, "colony", old_text)
+
+  // It's still said once the welcome has gone, and saying no erases nothing.
+  tab.click("Start the season")
+  wait(5s)
+  expect says(tab, advice)
+  tab.click("Start over")
+  expect says(tab, "A saved colony that couldn't be read will be erased too.")
+  tab.click("Cancel")
+  expect holds(tab, "colony", old_text)
+  erase(tab)
+  expect not says(tab, advice) and saves_a_toss(tab)
+}
