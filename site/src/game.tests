@@ -407,3 +407,76 @@ test "an unreadable save that leaves no room is kept, until the player agrees to
   erase(tab)
   expect not says(tab, advice) and saves_a_toss(tab)
 }
+
+// Chromium's storage holds this many characters, counting the keys.
+const quota = 5 * 1024 * 1024
+
+type Bulk = tiny | under_half | over_half | just_fits | one_too_many | all_there_is
+
+test "whatever its size, an unreadable save is kept whole, and set aside just when it fits" {
+  set_time_limit(120s)
+  var mine = sleeping_colony(now: 1)
+  tab = open_with(mine)
+  keeper.give_pebble(edit mine, :lifebuoy)
+  new_text = json.encode(Save { colony: mine })
+  room = quota - "colony".size - "colony.unread".size - new_text.size
+  size = match each(Bulk.all) {
+    :tiny => 20
+    :under_half => quota / 2 - 20
+    :over_half => quota / 2
+    :just_fits => room
+    :one_too_many => room + 1
+    :all_there_is => quota - "colony".size
+  }
+
+  old_text = cut_short(size)
+  tab.store(:local, "colony", old_text, is_heard: size % 2 == 0)
+
+  // An earlier one that was set aside may have taken all the room that's left.
+  left = quota - "colony".size - size - "colony.unread".size
+  earlier = if left > 0 and each(false, true) { some("e".repeat(left)) } else { none }
+  tab.store(:local, "colony.unread", earlier)
+  tab.click("Toss a pebble to the Lifebuoy")
+  wait(500ms)
+  if size <= room {
+    expect holds(tab, "colony", new_text) and holds(tab, "colony.unread", old_text)
+  } else {
+    is_earlier_kept = tab.stored(:local, "colony.unread") == earlier
+    expect holds(tab, "colony", old_text) and is_earlier_kept
+  }
+
+  expect says(tab, "couldn't be saved") == (size > room) and says(tab, advice) == (size > room)
+  tab.click("Take back")
+  expect tab.texts(css("#pebbles")) == ["10"]
+}
+
+test "whatever the game has filled the storage with, starting over leaves only the new colony" {
+  set_time_limit(120s)
+  key = each("colony", "colony.unread", "colony.replaced")
+  tab = open_over([("other", "not the game's"), (key, cut_short(quota - 100))])
+  tab.click("Toss a pebble to the Lifebuoy")
+  expect says(tab, advice)
+  erase(tab)
+  expect tab.stored_keys(:local) == ["colony", "other"] and saves_a_toss(tab)
+}
+
+test "storage that takes nothing at all doesn't cost an unreadable save" {
+  tab = open_over([("colony", cut_short(20))])
+  tab.set_storage_full(true)
+  tab.click("Toss a pebble to the Lifebuoy")
+  expect says(tab, "couldn't be saved") and holds(tab, "colony", cut_short(20))
+}
+
+test "two tabs over one large unreadable save set it aside once, and play on with one colony" {
+  set_time_limit(120s)
+  old_text = cut_short(2_650_000)
+  first = open_over([("colony", old_text)])
+  other = open_over([])
+  first.click("Start the season")
+  wait(1s)
+  expect first.is_visible("Pause")
+  for tab in [other, first] { tab.click("Toss a pebble to the Lifebuoy") }
+  wait(1s)
+  expect first.texts(css("#pebbles")) == ["8"] and other.texts(css("#pebbles")) == ["8"]
+  expect holds(first, "colony.unread", old_text)
+}
