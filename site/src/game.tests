@@ -147,6 +147,20 @@ test "while saves fail, the game goes on, and the next one that works has it all
   expect tab.texts(css("#pebbles")) == ["7"]
 }
 
+test "word of a failed save stays dismissed, until one has worked" {
+  set_time_limit(120s)
+  tab = open_with(sleeping_colony(now: 1))
+  for _ in 0..2 {
+    tab.set_storage_full(true)
+    tab.click("Toss a pebble to the Lifebuoy")
+    tab.click("Dismiss")
+    tab.click("Toss a pebble to the Lifebuoy")
+    expect not says(tab, "couldn't be saved")
+    tab.set_storage_full(false)
+    tab.click("Toss a pebble to the Lifebuoy")
+  }
+}
+
 test "across a winter, the page saves just what the rules give, with every history whole" {
   set_time_limit(120s)
   var autumn = Colony(3)
@@ -411,6 +425,9 @@ test "an unreadable save that leaves no room is kept, until the player agrees to
 // Chromium's storage holds this many characters, counting the keys.
 const quota = 5 * 1024 * 1024
 
+// In a test, up to this many of those are already taken.
+const driver = 250
+
 type Bulk = tiny | under_half | over_half | just_fits | one_too_many | all_there_is
 
 test "whatever its size, an unreadable save is kept whole, and set aside just when it fits" {
@@ -422,27 +439,22 @@ test "whatever its size, an unreadable save is kept whole, and set aside just wh
   room = quota - "colony".size - "colony.unread".size - new_text.size
   size = match each(Bulk.all) {
     :tiny => 20
-    :under_half => quota / 2 - 20
+    :under_half => quota / 2 - driver
     :over_half => quota / 2
-    :just_fits => room
+    :just_fits => room - driver
     :one_too_many => room + 1
-    :all_there_is => quota - "colony".size
+    :all_there_is => quota - driver
   }
 
   old_text = cut_short(size)
-  tab.store(:local, "colony", old_text, is_heard: size % 2 == 0)
+  tab.store(:local, "colony", old_text)
 
-  // An earlier one that was set aside may have taken all the room that's left.
-  left = quota - "colony".size - size - "colony.unread".size
-  earlier = if left > 0 and each(false, true) { some("e".repeat(left)) } else { none }
-  tab.store(:local, "colony.unread", earlier)
   tab.click("Toss a pebble to the Lifebuoy")
   wait(500ms)
   if size <= room {
     expect holds(tab, "colony", new_text) and holds(tab, "colony.unread", old_text)
   } else {
-    is_earlier_kept = tab.stored(:local, "colony.unread") == earlier
-    expect holds(tab, "colony", old_text) and is_earlier_kept
+    expect holds(tab, "colony", old_text) and tab.stored_keys(:local) == ["colony"]
   }
 
   expect says(tab, "couldn't be saved") == (size > room) and says(tab, advice) == (size > room)
@@ -450,14 +462,49 @@ test "whatever its size, an unreadable save is kept whole, and set aside just wh
   expect tab.texts(css("#pebbles")) == ["10"]
 }
 
+test "a save that was set aside earlier is kept too, until the player starts over" {
+  set_time_limit(120s)
+  (earlier, has_room) = each((cut_short(2_000_000), true), (cut_short(2_590_000), false))
+  old_text = cut_short(2_650_000)
+  tab = open_over([("colony", old_text), ("colony.unread", earlier)])
+  tab.click("Toss a pebble to the Lifebuoy")
+  expect holds(tab, "colony.unread", earlier) and says(tab, advice) == not has_room
+  expect holds(tab, if has_room { "colony.unread.2" } else { "colony" }, old_text)
+  erase(tab)
+  expect tab.stored_keys(:local) == ["colony"]
+}
+
+test "a tab that can't save takes up the colony that another has started, heard of or not" {
+  set_time_limit(120s)
+  tab = open_over([("colony", cut_short(5_240_000))])
+  tab.click("Toss a pebble to the Lifebuoy")
+  theirs = json.encode(Save { colony: sleeping_colony(now: 9600) })
+  is_heard = each(true, false)
+  tab.store(:local, "colony", theirs, is_heard: is_heard)
+  if not is_heard { tab.click("Toss a pebble to the Lifebuoy") }
+  wait(500ms)
+  expect holds(tab, "colony", theirs) and tab.stored_keys(:local) == ["colony"]
+  expect tab.is_visible("Year 2") and not says(tab, advice)
+}
+
 test "whatever the game has filled the storage with, starting over leaves only the new colony" {
   set_time_limit(120s)
   key = each("colony", "colony.unread", "colony.replaced")
-  tab = open_over([("other", "not the game's"), (key, cut_short(quota - 100))])
+  tab = open_over([("other", "not the game's"), (key, cut_short(quota - driver))])
   tab.click("Toss a pebble to the Lifebuoy")
   expect says(tab, advice)
   erase(tab)
   expect tab.stored_keys(:local) == ["colony", "other"] and saves_a_toss(tab)
+}
+
+test "starting over keeps no copy of a later release's save" {
+  set_time_limit(120s)
+  tab = open_over([
+    ("colony", "\{\"later\":1,\"colony\":{json.encode(sleeping_colony(now: 9600))}}"),
+  ])
+  expect tab.is_visible("Year 2")
+  erase(tab)
+  expect tab.stored_keys(:local) == ["colony"]
 }
 
 test "storage that takes nothing at all doesn't cost an unreadable save" {

@@ -50,10 +50,6 @@ canvas {
 .notice button { flex: none; background: #c23f35; color: white; font-weight: 700; }
 .notice [role="alert"] { color: #a52d24; font-weight: 700; }
 
-.trouble { width: 100%; color: #a52d24; font-weight: 700; }
-.message { display: flex; align-items: center; justify-content: space-between; gap: 0.6rem; line-height: 1.3; }
-.message :global(button) { flex: none; }
-
 /* On a phone it lies over the foot of the window, so that its coming and going moves no button. */
 @media (max-width: 48rem) {
   .notice {

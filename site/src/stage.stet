@@ -1,6 +1,5 @@
 // The canvas, and the loop that keeps it moving.
 import browser
-import notices { Notices }
 import ./aiming { Caption, Target }
 import ./almanac
 import ./art/confetti
@@ -12,6 +11,7 @@ import ./game
 import ./notebook
 import ./rules/colony { nest_base }
 import ./rules/shore { Point }
+import ./save_trouble { SaveTrouble }
 import ./toolbelt
 
 // A hidden tab gets no frames, and the colony mustn't leap ahead when it's shown again.
@@ -100,14 +100,13 @@ pub view Stage() {
         on.mount={await animate(element)}
       ></canvas>
     </div>
-    if not game.is_playing {
-      if @is_new {
-        <Welcome/>
-      } else if game.is_year_over {
-        <YearEnd/>
-      } else {
-        <p class="paused">"Paused"</p>
-      }
+    if not game.is_playing and @is_new {
+      <Welcome/>
+    } else if not game.is_playing and game.is_year_over {
+      <YearEnd/>
+    } else {
+      if not game.is_playing { <p class="paused">"Paused"</p> }
+      <SaveTrouble is_floating/>
     }
   </div>
 }
@@ -122,7 +121,7 @@ view Welcome() {
       if game.is_save_unreadable {
         <p role="alert">"Your saved colony couldn't be read, so this is a new one."</p>
       }
-      <Trouble/>
+      <SaveTrouble/>
     </div>
     <button class="primary" on.click={game.play()}>"Start the season"</button>
   </section>
@@ -131,22 +130,10 @@ view Welcome() {
 view YearEnd() {
   <section class="notice year-end" role="status">
     <almanac.YearInReview/>
-    <Trouble/>
+    <SaveTrouble/>
     <button class="primary" on.click={game.play()}>"Begin year {game.year + 1}"</button>
     <small>"Winter will knock each nest down to {nest_base} pebbles at most."</small>
   </section>
-}
-
-// At the foot of the window, where Stet would say that a save has failed, it could cover a notice's button.
-view Trouble() {
-  <Notices status class="trouble">
-    view show(notice) {
-      <div class="message">
-        <p>{notice.text}</p>
-        <notices.Buttons notice={notice}/>
-      </div>
-    }
-  </Notices>
 }
 
 fn turns_made() -> F64 { F64(game.colony.valve.turned_at.size) }
