@@ -265,3 +265,24 @@ test "on a phone, the first notice hides no tool, and the last card can be scrol
   card = tab.bounding_box(css("#pair-lifebuoy"))
   expect card.y >= 0.0 and card.y + card.height <= tab.bounding_box(css(".notice")).y
 }
+
+// Whether each match lies within the window's width, and holds all of its own words.
+fn are_whole(tab: BrowserTab, target: Str, width: Int) -> Bool {
+  tab.bounding_boxes(target).all(box => box.x >= 0.0 and box.x + box.width <= F64(width))
+    and not tab.overflows_horizontally(target)
+}
+
+test "a small phone shows every tool and tab whole, and no toss, take-back or turn moves a button" {
+  set_time_limit(120s)
+  (width, height) = each((360, 740), (320, 640))
+  tab = open_with(sleeping_colony(now: 4800), width: width, height: height)
+  at_first = places(tab)
+  for key in ["enter", "z", "v"] {
+    expect not tab.overflows_horizontally(css("html"))
+    expect are_whole(tab, css(".toolbelt button, [role=tablist], .notebook > button"), width)
+    if key == "enter" { tap_at(tab, Home.gift_shop.center()) } else { tab.press(key) }
+    expect places(tab) == at_first
+  }
+
+  expect tab.texts(css("#pebbles, #fish")) == ["10", "4"]
+}
