@@ -6,7 +6,8 @@ import ./rules/keeper
 import ./rules/waves
 import ./stones
 import ./visiting { click_at, color_at, hand_over, hex_at, open_with, sleeping_colony, tap_at }
-import ./rules/cast { Home }
+import ./rules/cast { Bird, Home }
+import ./rules/luck { Luck }
 
 with test_tabs
 
@@ -285,4 +286,57 @@ test "a small phone shows every tool and tab whole, and no toss, take-back or tu
   }
 
   expect tab.texts(css("#pebbles, #fish")) == ["10", "4"]
+}
+
+// It has 100 pebbles in the bucket, a year on record, and the longest words that a card can have.
+fn wordy_colony() -> Colony {
+  var colony = sleeping_colony(now: 57_300)
+  for home in [Home.splash_zone, Home.front_seat, Home.photo_spot, Home.lifebuoy] {
+    for id in colony.pebbles.at(:nest(home)) { colony.move(id, :pool) }
+  }
+
+  colony.dredge(90)
+  for edit pair in colony.pairs {
+    pair.past_years = [Luck { robbed: 9 }]
+    _ = pair.brood.meet_wave(30, 30, 0)
+  }
+
+  for bird in Bird.all {
+    colony.start(bird, if colony.is_on_duty(bird) { :return_to_nest } else { :fetch(0) })
+  }
+
+  colony
+}
+
+// The narrowest, some common phones, and each side of every width where the layout changes.
+const widths = [320, 344, 360, 375, 390, 412, 480, 481, 600, 768, 769, 960, 961, 1056, 1057]
+
+test "from 320 pixels up, every part of the page fits, with each button and tab whole" {
+  set_time_limit(240s)
+  tab = open_with(wordy_colony(), has_touch: each(true, false))
+  expect tab.texts(css("#pebbles")) == ["100"]
+  for part in ["Pairs", "Prized pebble", "Diary", "Almanac", "How to play", "Start over"] {
+    tab.click(part)
+    wait(250ms)
+    controls = css("button, [role=tablist], [role=tab], article, dialog, .leaf")
+    var too_narrow = List<Int>()
+    for width in widths {
+      tab.resize(width, 740)
+      if tab.overflows_horizontally(css("html")) or not are_whole(tab, controls, width) {
+        too_narrow.push(width)
+      }
+    }
+
+    expect (part, too_narrow) == (part, [])
+    tab.press("escape")
+  }
+}
+
+test "on any phone, no button moves as a count or a label gets shorter" {
+  set_time_limit(120s)
+  width = each(320, 344, 360, 375, 390, 412)
+  tab = open_with(wordy_colony(), width: width, height: 740)
+  at_first = places(tab)
+  hand_over(tab, sleeping_colony(now: 1))
+  expect places(tab) == at_first
 }
