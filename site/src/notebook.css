@@ -14,3 +14,9 @@ button { align-self: center; background: var(--raised); }
 @media (max-width: 60rem) {
   .notebook { max-height: none; }
 }
+
+/* On a small phone, the tabs close up to leave room for the almanac. */
+@media (max-width: 23rem) {
+  .notebook :global([role="tablist"]) { gap: 0.6rem; }
+  .notebook :global([role="tab"]) { font-size: 0.9rem; }
+}

@@ -64,6 +64,13 @@ p { color: var(--faint); font-size: 0.78rem; line-height: 1.35; }
   .toss, .partner, .grudges { min-height: 2.4rem; }
 }
 
+/* A small phone has just room for "Duchess gathering", and for "Splash Zone" on one line. */
+@media (max-width: 23rem) {
+  h2 { font-size: 0.875rem; }
+  .prospect { font-size: 0.75rem; }
+  .partner { gap: 0.15rem; padding-inline: 0.1rem; font-size: 0.7rem; }
+}
+
 /* A card keeps room for its longest warning, so that none can push a button away. */
 .troubles { position: relative; }
 .troubles::before { display: block; content: attr(data-longest); visibility: hidden; }

@@ -296,6 +296,7 @@ fn wordy_colony() -> Colony {
   }
 
   colony.dredge(90)
+  colony.pair(:gift_shop).on_duty = :monty
   for edit pair in colony.pairs {
     pair.past_years = [Luck { robbed: 9 }]
     _ = pair.brood.meet_wave(30, 30, 0)
@@ -332,11 +333,14 @@ test "from 320 pixels up, every part of the page fits, with each button and tab 
   }
 }
 
-test "on any phone, no button moves as a count or a label gets shorter" {
+test "at a phone's widths, no button moves as a count or a label gets shorter" {
   set_time_limit(120s)
-  width = each(320, 344, 360, 375, 390, 412)
-  tab = open_with(wordy_colony(), width: width, height: 740)
-  at_first = places(tab)
-  hand_over(tab, sleeping_colony(now: 1))
-  expect places(tab) == at_first
+  tab = open_with(wordy_colony(), has_touch: each(true, false))
+  for width in widths.filter(narrow => narrow <= 480) {
+    tab.resize(width, 740)
+    hand_over(tab, wordy_colony())
+    at_first = places(tab)
+    hand_over(tab, sleeping_colony(now: 1))
+    expect places(tab) == at_first
+  }
 }

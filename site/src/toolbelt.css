@@ -37,8 +37,16 @@ b { min-width: 1.7rem; border-radius: 1rem; background: #0003; font-variant-nume
   .tools, button { flex: auto; }
   button { padding-inline: 0.4rem; }
 
+  /* There's room for three digits, since a wider count would move the other tools. */
+  #pebbles { min-width: 2.2rem; }
+
   /* Take back and the valve share a row, with the offer under them. */
   .valve { display: contents; }
   .valve button { flex: auto; }
   #offer { flex-basis: 100%; height: 2.3em; }
+}
+
+/* On a small phone, the three tools fit on one row only without their icons. */
+@container (width < 23rem) {
+  .tools :global(svg) { display: none; }
 }
