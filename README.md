@@ -161,6 +161,27 @@ Where parts of two nests overlap, the one drawn on top gets it. The other tools 
   Enter tosses to the nest that was picked, and that the ring shows it. That each mark is clear of every
   other nest, its sitter and its label.
 
+**Fish acts on the penguin that you see where you click, and Follow on the pebble that you see there**
+(`aiming.stet`, `art/layout.stet`). That's so even in front of the machine. Beside them, a fish goes to the
+nearest belly within 75 of the picture's units, of which it's 1200 across. Follow takes the nearest pebble within
+45, and on a tie the one on top. A penguin's outline is a few ovals, within 4 units of what's drawn in any pose.
+A pebble's is the oval that's drawn, with its edge.
+
+- Proved: given the order of drawing and the outlines, a fish is aimed at the frontmost penguin at that
+  place, and Follow at the topmost pebble.
+- Only tested: that the order and the outlines are what the picture shows, which is nearest, and that the
+  ring shows what a click or Enter then picks.
+
+**Nothing else on the page takes a tap that's on a button of the review or the welcome** (`stage.css`).
+They lie over the hint and the cards, toasts stay outside them, and a failed save is reported inside them.
+Only a dialog or a list that you open can cover them, until you close it.
+
+- Only tested, at eleven sizes from 320 by 568 to 1920 by 1080.
+
+**From 320 pixels up, the page fits the screen's width, with every button and tab whole.**
+
+- Only tested, at fifteen widths, in the fonts of the machine that runs the tests.
+
 **The sanctuary is won in the first year that brings the total to 100** (`sanctuary.stet`).
 
 - Proved: the total and the winning year, given each finished year's chicks.
@@ -172,14 +193,20 @@ owner's for a theft on record, and one of each pair is on duty at its own nest.
 
 - Checked on every load: all that, and that the clock, the pairs' counts, the pebbles' layers and the
   positions aren't absurdly large. The waves add up to their plan, and lie between its lowest and its
-  highest. If a save fails, the page says so and starts a new colony. The old save is set aside, unless
-  it's over 2.6 MB, which stops all saving (a bug, in REVIEWS.md).
+  highest. If a save fails those checks, the page says so and starts a new colony.
 - Proved: the parts of a new colony agree, and play keeps them so. A colony that passes the checks is
   resumed as it was. A penguin that's taking a pebble home always has one.
 - Only tested: that play stays within those sizes, that a save reads back as it was written, and that nothing else panics.
 - Not checked: that a save whose parts agree came from real play. The belief of a thief that's already
   tugging, which owner saw a theft, the order of a pile and which waves the turns changed are taken on
   trust, and the proofs hold from there on.
+
+**An unreadable save is kept until you agree to erase it, and after "Erase and start over", nothing that
+the game stored earlier stops the new colony from being saved** (`game.stet`). At the next save, the old one is
+set aside if it fits beside the new colony and any that were set aside before. If it doesn't fit, or the colony
+later outgrows the room that's left, the page says that starting over will let it save again.
+
+- Only tested: all of that, against Chromium's own limit.
 
 It's also proved that each winter adds the year's tally to a pair's memories and that none is ever
 lost, and that a toss at a nest raises just that nest, unless the bucket is empty or the year is over.
@@ -192,7 +219,8 @@ draws are only tested. The sounds are run in a test, but nothing checks how they
   year 390. Saving then stops. The game plays on, and says that it can't save.
 - A release from before Take back can't read a save that has one. Each toss and its take-back add about 80 bytes to the save.
 - A release from before the valve can't read a save whose diary has a turn, and drops the turns of any other.
-- A save that was set aside isn't offered back.
+- A save that was set aside isn't offered back. Setting one aside takes it out of storage and puts it
+  back under another key, so a browser that crashes at just that moment could lose it.
 - A hand-edited save that passes the checks is taken on trust. It can still have a thief tugging from
   across the beach, or both partners asleep until they're fed.
 
@@ -205,16 +233,18 @@ draws are only tested. The sounds are run in a test, but nothing checks how they
 - The next wave's dashed line is labeled with its height. At 40 cm or more there's no line, and a sign
   on the pool's wall says that the wave will cover the whole shore.
 - Each card keeps room for a warning, so that no button moves. Its Grudges button, which reads "No grudges"
-  when there are none, shows the names over the page, and doesn't pause the game.
+  when there are none, shows the names over the page, and doesn't pause the game. They close as the year ends.
 - A touch screen gets larger buttons on the cards, unless the notebook is beside the picture in a window
   under 1024 pixels high. There they're the size that a mouse gets, so that six cards fit at 1366 by 768.
 - On a phone, Take back shares a row with the valve. In a short window, the buttons under the picture
-  drop their icons to stay on one row.
+  drop their icons to stay on one row, and so do the three tools on a small phone.
 - On a phone, the welcome and the year's review lie over the foot of the window, for the same reason.
   The page scrolls behind them. On a wider screen the review hangs under the sign.
 - A warning triangle stands on its label, just left of its own pile, and stays there whatever the label says.
 - A label, mark or name reaches about a pixel past its edge, since a click is only reported to the pixel.
   A mark counts as the box around its triangle.
+- Fish looks only for penguins, and Follow only for pebbles, so each reaches one that's behind something
+  else. A penguin's shadow and bubble aren't part of it, nor is the prize's glow. A pebble in the air is where it's seen.
 - Holding V or Z down counts as one press, and neither does anything while a dialog is open.
 - Shortcuts go by the character that's typed, whatever the keyboard's layout.
 - A turn of the valve needs no confirming.
@@ -225,9 +255,11 @@ draws are only tested. The sounds are run in a test, but nothing checks how they
 - A warning can stay up for a nest that its sitter will warm in time, since it goes by the present warmth.
 - A save that had already passed 100 chicks opens as a sanctuary, and names the year that won it. It's
   only celebrated at the end of that year.
-- While the year's review is up, toasts sit just outside it, by CSS anchor positioning.
-- A save whose parts disagree isn't mended, since nothing says which part is right. At the next save,
-  its text is kept in the browser's storage as `colony.unread`.
+- While the welcome or the year's review is up, toasts sit just outside it, by CSS anchor positioning.
+- A save whose parts disagree isn't mended, since nothing says which part is right. Its text is set aside
+  in the browser's storage as `colony.unread`, or `colony.unread.2` and so on if there are earlier ones.
+- Starting over erases every save that was set aside, even one that fits, since the new colony will grow.
+  Its question says so when there is one.
 
 ## The code
 
@@ -236,4 +268,4 @@ In site/src, `rules/` is the simulation, with no vars or views, and `art/` paint
 
 The page uses Stet's look, icons, tabs, dialogs, toasts, tooltips, popover, shortcuts, combobox and
 data table. It leaves out extra/zoomable, because that zooms on a double click, and here two quick clicks
-are two pebbles.
+are two pebbles. It words a failed save's message itself, since Stet's notice can't say that starting over would help.
