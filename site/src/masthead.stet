@@ -76,7 +76,10 @@ action ask_to_start_over() {
 
   game.pause()
   var detail = "The pairs will forget every year, and the pebbles every nest."
-  if game.has_old_saves() { detail += " A saved colony that couldn't be read will be erased too." }
+  if game.has_old_saves() {
+    detail += " A saved colony that couldn't be read will be erased too."
+  }
+
   if await dialog.confirm(
     "Start a new colony?",
     detail: detail,
