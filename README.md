@@ -63,7 +63,7 @@ click or a key asks for the right move, on the right nest or penguin, is only te
   or on starting over. It's proved to ask before starting over.
 - Checked on every save, except on starting over: the colony carries on from the saved one, with no
   time, move, meal or turn of the valve undone and no pile rearranged. A tab that's behind pauses and takes up the
-  saved colony. The choice of prize isn't compared, and two saves within a few milliseconds can still cross.
+  saved colony, but for one case under "Limits". The choice of prize isn't compared, and two saves within a few milliseconds can still cross.
 - Only tested: that the page never goes back to an earlier copy of the colony, and that a tab that's paused
   or left has saved all that it shows.
 
@@ -217,6 +217,8 @@ draws are only tested. The sounds are run in a test, but nothing checks how they
 
 - Histories are never trimmed, so a save grows by about 13 KB a year, and fills the browser's 5 MB near
   year 390. Saving then stops. The game plays on, and says that it can't save.
+- A tab that's behind doesn't always take up the saved colony. If its own save has failed for lack of room,
+  and another tab then saves, it overwrites nothing, and says that it can't save until it's reloaded.
 - A release from before Take back can't read a save that has one. Each toss and its take-back add about 80 bytes to the save.
 - A release from before the valve can't read a save whose diary has a turn, and drops the turns of any other.
 - A save that was set aside isn't offered back. Setting one aside takes it out of storage and puts it
@@ -236,8 +238,8 @@ draws are only tested. The sounds are run in a test, but nothing checks how they
   when there are none, shows the names over the page, and doesn't pause the game. They close as the year ends.
 - A touch screen gets larger buttons on the cards, unless the notebook is beside the picture in a window
   under 1024 pixels high. There they're the size that a mouse gets, so that six cards fit at 1366 by 768.
-- On a phone, Take back shares a row with the valve. In a short window, the buttons under the picture
-  drop their icons to stay on one row, and so do the three tools on a small phone.
+- On a phone, Take back shares a row with the valve. The buttons under the picture drop their icons when
+  their row is 720 to 880 pixels wide, as it is at 768 by 1024, and the three tools do when it's under 368.
 - On a phone, the welcome and the year's review lie over the foot of the window, for the same reason.
   The page scrolls behind them. On a wider screen the review hangs under the sign.
 - A warning triangle stands on its label, just left of its own pile, and stays there whatever the label says.
