@@ -3,20 +3,20 @@ import json
 import random
 import test_tabs { BrowserTab, becomes_true, css, wait }
 import ./art/frame
+import ./rules/colonies { sleeping_colony }
 import ./rules/keeper
+import ./rules/moments
 import ./rules/pebbles { pebble_count }
 import ./rules/playing
 import ./stones
-import ./visiting {
-  color_at, hand_over, hex_at, label_ends, lettering, mark_of, open_with, sleeping_colony, tap_at,
-}
+import ./visiting { color_at, hand_over, hex_at, label_ends, lettering, mark_of, open_with, tap_at }
 
 with test_tabs
 
 // In this colony the Front Seat, Splash Zone and Lifebuoy have warnings, for 4, 5 and 2 pebbles.
 fn open_before_fifth_wave() -> BrowserTab {
   (width, height) = each((1366, 768), (390, 800))
-  open_with(sleeping_colony(now: 4800), width: width, height: height)
+  open_with(sleeping_colony(now: moments.awaiting_fifth_wave), width: width, height: height)
 }
 
 fn rims(tab: BrowserTab) -> List<Int> {
@@ -104,8 +104,8 @@ type Scene = fifth_wave | highest_wave | draining | drained
 
 fn open_at(scene: Scene, width: Int, height: Int) -> BrowserTab {
   var colony = sleeping_colony(now: match scene {
-    :fifth_wave => 4800
-    :highest_wave => 57_300
+    :fifth_wave => moments.awaiting_fifth_wave
+    :highest_wave => moments.awaiting_highest_wave
     :draining => 2145
     :drained => 9345
   })
@@ -163,7 +163,7 @@ test "a label's reach ends where it does, and only pebbles go by it" {
   expect tab.texts(css("#pebbles")) == ["52"] and rims(tab) == [34, 22, 40, 20, 37, 26]
 
   // The left end of that label lies over Otto.
-  hand_over(tab, sleeping_colony(now: 57_300))
+  hand_over(tab, sleeping_colony(now: moments.awaiting_highest_wave))
   tab.press("2")
   tap_at(tab, Point(225.0, 560.0))
   expect tab.texts(css("#pebbles, #fish")) == ["10", "5"]
@@ -245,7 +245,7 @@ test "on a phone, a tap on Flash's head doesn't feed Greta behind" {
 
 // The Lifebuoy has 110 pebbles, which puts its top and its sitter in front of the machine.
 fn towering_lifebuoy() -> Colony {
-  var colony = sleeping_colony(now: 1)
+  var colony = sleeping_colony(now: moments.just_begun)
   for id in 0..pebble_count {
     if colony.pebbles.all[id].place() is :nest(_) { colony.move(id, :pool) }
     if colony.pebbles.all[id].place() is :pool { colony.move(id, :bucket) }
@@ -286,7 +286,7 @@ fn grid(from: Point, to: Point, step: Size) -> List<Point> {
 test "wherever a penguin's own color shows in a crowd, a fish goes to that penguin" {
   set_time_limit(120s)
   var rng = random.new(each(0..3))
-  var colony = sleeping_colony(now: 1)
+  var colony = sleeping_colony(now: moments.just_begun)
   crowd = [Bird.otto, Bird.juno, Bird.monty, Bird.bea, Bird.flash, Bird.wren]
   for bird in crowd.filter(visitor => visitor != :flash) {
     at = Point(815.0 + rng.float() * 110.0, 570.0 + rng.float() * 90.0)
@@ -334,7 +334,7 @@ test "of two pebbles on one spot, Follow picks the one on top, from on them or b
 
 test "Follow's ring is on the pebble whose end covers another's middle, and Enter picks that one" {
   set_time_limit(120s)
-  var colony = sleeping_colony(now: 1)
+  var colony = sleeping_colony(now: moments.just_begun)
   (under, over) = (Point(600.0, 710.0), Point(608.0, 710.0))
   for spot in [under, over] { keeper.scatter_pebble(edit colony, spot) }
   colony.prized = 119
@@ -360,7 +360,7 @@ test "Follow picks a pebble that's in front of the machine, and doesn't turn the
 
 // Pebbles lie in and around the Lifebuoy, and three penguins are carrying more past it.
 fn heaped_colony(edit rng: random.Rng) -> Colony {
-  var colony = sleeping_colony(now: 1)
+  var colony = sleeping_colony(now: moments.just_begun)
   colony.dredge(12)
   for bird in [Bird.otto, Bird.juno, Bird.monty] {
     keeper.scatter_pebble(edit colony, Point(600.0, 400.0))
@@ -425,7 +425,7 @@ test "beside the pebbles, Follow picks the nearest within 45 units, and on a tie
 
 test "Follow picks a pebble in the air where it's seen" {
   set_time_limit(120s)
-  var colony = sleeping_colony(now: 1)
+  var colony = sleeping_colony(now: moments.just_begun)
   colony.prized = 119
   tab = open_with(colony, width: 1366, height: 768)
   tab.click("Play")
@@ -442,7 +442,7 @@ test "Follow picks a pebble in the air where it's seen" {
 
 // Pebbles 0 and 1 lie at these places, with nothing else near.
 fn open_with_two(first: Point, second: Point, width: Int, height: Int) -> BrowserTab {
-  var colony = sleeping_colony(now: 1)
+  var colony = sleeping_colony(now: moments.just_begun)
   for spot in [first, second] { keeper.scatter_pebble(edit colony, spot) }
   colony.prized = 119
   tab = open_with(colony, width: width, height: height)

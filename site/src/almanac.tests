@@ -1,17 +1,20 @@
 import test_tabs { BrowserTab, css, wait }
+import ./rules/colonies { sleeping_colony }
 import ./rules/keeper
 import ./rules/luck { Luck }
-import ./visiting { color_at, hand_over, hex_at, open_with, sleeping_colony }
+import ./rules/moments
+import ./rules/waves
+import ./visiting { color_at, hand_over, hex_at, open_with }
 
 with test_tabs
 
 // The last second of the first year.
 fn eventful_year() -> Colony {
-  var colony = sleeping_colony(now: 9540)
+  var colony = sleeping_colony(now: moments.last_second)
   colony.pair(:turnstile).this_year = Luck { robbed: 7, stolen: 1 }
   colony.pair(:front_seat).this_year = Luck { robbed: 2, stolen: 8 }
   colony.pair(:splash_zone).this_year = Luck { soakings: 3 }
-  _ = colony.pair(:splash_zone).brood.meet_wave(22, 44, 9360)
+  _ = colony.pair(:splash_zone).brood.meet_wave(22, 44, moments.last_crest)
   colony
 }
 
@@ -71,7 +74,7 @@ fn is_review_in_window(tab: BrowserTab, height: Int) -> Bool {
 
 test "when the last wave costs two chicks, all of the review can be read at once" {
   set_time_limit(120s)
-  var colony = sleeping_colony(now: 9300)
+  var colony = sleeping_colony(now: moments.second_before_last_crest)
   for (home, count) in [(Home.turnstile, 3), (Home.photo_spot, 1), (Home.lifebuoy, 6)] {
     for _ in 0..count { keeper.give_pebble(edit colony, home) }
   }
@@ -89,7 +92,7 @@ test "when the last wave costs two chicks, all of the review can be read at once
 
 test "no toast covers the longest review, whatever the window's size and however it's scrolled" {
   set_time_limit(120s)
-  var colony = sleeping_colony(now: 99 * 9600 + 9300)
+  var colony = sleeping_colony(now: 99 * waves.year_ticks + moments.second_before_last_crest)
   for edit pair in colony.pairs { pair.this_year.soakings = 2 }
   (width, height) = each((1366, 768), (390, 800), (320, 568), (800, 600), (1000, 500), (1920, 1080))
   tab = rush_to_review(colony, width, height)
@@ -101,9 +104,9 @@ test "no toast covers the longest review, whatever the window's size and however
   }
 }
 
-// The year after these, each of which raised this many chicks. Its last second starts at tick 9540.
-fn after_years(raised: [Int], young: Int, tick: Size = 9540) -> Colony {
-  var colony = sleeping_colony(now: raised.size * 9600 + tick)
+// The year after these, each of which raised this many chicks.
+fn after_years(raised: [Int], young: Int, tick: Size = moments.last_second) -> Colony {
+  var colony = sleeping_colony(now: raised.size * waves.year_ticks + tick)
   for i, edit pair in colony.pairs {
     pair.past_years = raised.map(chicks => Luck { chicks: (chicks - 2 * i).clamp(0, 2) })
     pair.this_year.soakings = 2
@@ -213,7 +216,11 @@ test "at every size, nothing lies over the welcome, the review or their buttons"
   raised = [if notice == :winning_review { 11 } else { 5 }; 9]
 
   // The messages are toasts about the last wave, and that saving has failed.
-  colony = after_years(raised, young: 12, tick: if has_messages { 9300 } else { 9540 })
+  colony = after_years(
+    raised,
+    young: 12,
+    tick: if has_messages { moments.second_before_last_crest } else { moments.last_second },
+  )
   tab = open_with(colony, width: 1024, height: 768, has_touch: true)
   tab.set_storage_full(has_messages)
   tab.click("Fast forward")

@@ -1,15 +1,17 @@
 import test_tabs { css, wait }
+import ./rules/colonies { sleeping_colony }
 import ./rules/keeper
+import ./rules/moments
 import ./rules/penguin { Plot }
 import ./rules/shore { Point }
 import ./rules/sight { Gaze }
 import ./rules/theft
-import ./visiting { open_with, sleeping_colony }
+import ./visiting { open_with }
 
 with test_tabs
 
 test "of two thefts, only the prize's is announced" {
-  var colony = sleeping_colony(now: 1)
+  var colony = sleeping_colony(now: moments.just_begun)
   keeper.give_pebble(edit colony, :front_seat)
   colony.start(:otto, :approach(Plot { home: :front_seat, side: :left }))
   colony.start(:greta, :approach(Plot { home: :lifebuoy, side: :left }))
@@ -22,7 +24,7 @@ test "of two thefts, only the prize's is announced" {
 }
 
 test "with the sound on, the fifth wave costs three eggs and the other nine hatch" {
-  tab = open_with(sleeping_colony(now: 5700))
+  tab = open_with(sleeping_colony(now: moments.second_before_fifth_crest))
   tab.click("Sound")
   tab.click("Feed Pip")
   tab.click("Toss a pebble to the Gift Shop")

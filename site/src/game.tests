@@ -1,11 +1,13 @@
 import test_tabs { BrowserTab, css, open_blank_tab, open_tab, role, wait }
+import ./rules/colonies { sleeping_colony }
+import ./rules/keeper
+import ./rules/luck { Luck }
+import ./rules/moments
+import ./rules/pebbles { PebbleId }
 import ./rules/playing
 import ./rules/seasons
-import ./rules/luck { Luck }
-import ./rules/pebbles { PebbleId }
 import ./rules/shore { Point }
-import ./visiting { open_with, sleeping_colony }
-import ./rules/keeper
+import ./visiting { open_with }
 
 with test_tabs
 
@@ -37,7 +39,10 @@ test "a second tab takes the game over from the first" {
   first = open_with(sleeping_colony())
   first.click("Play")
   wait(1s)
-  first.store(:local, "colony", json.encode(Save { colony: sleeping_colony(now: 9600) }))
+  first.store(:local, "colony", json.encode(Save {
+    colony: sleeping_colony(now: moments.second_year),
+  }))
+
   expect first.is_visible("Paused") and first.is_visible("Year 2")
 }
 
@@ -56,7 +61,7 @@ test "two tabs share one bucket, and only one of them plays" {
 }
 
 test "a move in another window undoes nothing that this one has shown" {
-  first = open_with(sleeping_colony(now: 1))
+  first = open_with(sleeping_colony(now: moments.just_begun))
   first.click("Play")
   wait(1s)
 
@@ -103,7 +108,7 @@ fn saved_in(tab: BrowserTab) -> Colony? {
 }
 
 test "a tab that missed ten years of another's play doesn't save over them" {
-  tab = open_with(sleeping_colony(now: 1))
+  tab = open_with(sleeping_colony(now: moments.just_begun))
   later = sleeping_colony(now: 10 * waves.year_ticks)
   tab.store(:local, "colony", json.encode(Save { colony: later }), is_heard: false)
   tab.click("Toss a pebble to the Lifebuoy")
@@ -115,7 +120,7 @@ type MissedChange = a_second | a_toss | a_fish | a_turn | a_new_colony
 
 test "whatever a tab has missed, it takes up the saved colony in place of saving its own" {
   set_time_limit(120s)
-  var theirs = sleeping_colony(now: 1)
+  var theirs = sleeping_colony(now: moments.just_begun)
   tab = open_with(theirs)
   match each(MissedChange.all) {
     :a_second => playing.run(edit theirs, second)
@@ -137,7 +142,7 @@ test "whatever a tab has missed, it takes up the saved colony in place of saving
 }
 
 test "while saves fail, the game goes on, and the next one that works has it all" {
-  tab = open_with(sleeping_colony(now: 1))
+  tab = open_with(sleeping_colony(now: moments.just_begun))
   tab.set_storage_full(true)
   for _ in 0..2 { tab.click("Toss a pebble to the Lifebuoy") }
   expect tab.is_visible("Your changes couldn't be saved on this device.")
@@ -149,7 +154,7 @@ test "while saves fail, the game goes on, and the next one that works has it all
 
 test "word of a failed save stays dismissed, until one has worked" {
   set_time_limit(120s)
-  tab = open_with(sleeping_colony(now: 1))
+  tab = open_with(sleeping_colony(now: moments.just_begun))
   for _ in 0..2 {
     tab.set_storage_full(true)
     tab.click("Toss a pebble to the Lifebuoy")
@@ -219,9 +224,9 @@ test "a save whose parts disagree is set aside, and a new colony plays in its pl
 }
 
 test "a tab plays on with its own colony, if another saves one whose parts disagree" {
-  tab = open_with(sleeping_colony(now: 1))
+  tab = open_with(sleeping_colony(now: moments.just_begun))
   tab.click("Play")
-  var spoiled = sleeping_colony(now: 9600)
+  var spoiled = sleeping_colony(now: moments.second_year)
   spoiled.start(:otto, :carry)
   tab.store(:local, "colony", json.encode(Save { colony: spoiled }))
   wait(2s)
@@ -250,7 +255,7 @@ test "a save with the wildest numbers that are accepted is drawn and played" {
 }
 
 test "starting over asks first" {
-  tab = open_with(sleeping_colony(now: 9600))
+  tab = open_with(sleeping_colony(now: moments.second_year))
   tab.click("Start over")
   tab.click("Cancel")
   expect tab.is_visible("Year 2")
@@ -261,7 +266,7 @@ test "starting over asks first" {
 }
 
 test "a colony that was started while storage was full is saved once there's room" {
-  tab = open_with(sleeping_colony(now: 9600))
+  tab = open_with(sleeping_colony(now: moments.second_year))
   tab.set_storage_full(true)
   tab.click("Start over")
   tab.click("Erase and start over")
@@ -432,7 +437,7 @@ type Bulk = tiny | under_half | over_half | just_fits | one_too_many | all_there
 
 test "whatever its size, an unreadable save is kept whole, and set aside just when it fits" {
   set_time_limit(120s)
-  var mine = sleeping_colony(now: 1)
+  var mine = sleeping_colony(now: moments.just_begun)
   tab = open_with(mine)
   keeper.give_pebble(edit mine, :lifebuoy)
   new_text = json.encode(Save { colony: mine })
@@ -478,7 +483,7 @@ test "a tab that can't save takes up the colony that another has started, heard 
   set_time_limit(120s)
   tab = open_over([("colony", cut_short(5_240_000))])
   tab.click("Toss a pebble to the Lifebuoy")
-  theirs = json.encode(Save { colony: sleeping_colony(now: 9600) })
+  theirs = json.encode(Save { colony: sleeping_colony(now: moments.second_year) })
   is_heard = each(true, false)
   tab.store(:local, "colony", theirs, is_heard: is_heard)
   if not is_heard { tab.click("Toss a pebble to the Lifebuoy") }
@@ -500,7 +505,10 @@ test "whatever the game has filled the storage with, starting over leaves only t
 test "starting over keeps no copy of a later release's save" {
   set_time_limit(120s)
   tab = open_over([
-    ("colony", "\{\"later\":1,\"colony\":{json.encode(sleeping_colony(now: 9600))}}"),
+    (
+      "colony",
+      "\{\"later\":1,\"colony\":{json.encode(sleeping_colony(now: moments.second_year))}}",
+    ),
   ])
   expect tab.is_visible("Year 2")
   erase(tab)

@@ -1,10 +1,12 @@
 import test_tabs { BoundingBox, BrowserTab, css, role, wait }
 import ./rules/cast { Bird }
+import ./rules/colonies { rob, sleeping_colony }
 import ./rules/colony { Colony }
 import ./rules/keeper
 import ./rules/luck { Luck }
+import ./rules/moments
 import ./rules/sight { Gaze }
-import ./visiting { hand_over, open_with, rob, sleeping_colony }
+import ./visiting { hand_over, open_with }
 
 with test_tabs
 
@@ -30,7 +32,7 @@ test "the cards and the diary follow a wave of 28 cm" {
 }
 
 test "a card feeds the penguin that it names, until the fish run out" {
-  tab = open_with(sleeping_colony(now: 1))
+  tab = open_with(sleeping_colony(now: moments.just_begun))
   for name in ["Mabel", "Pip", "Duchess", "Squid", "Flash", "Bobbin", "Wren"] {
     tab.click("Feed {name}")
   }
@@ -61,7 +63,7 @@ test "an empty diary says so" {
 }
 
 test "each penguin's bar shows its own belly" {
-  var colony = sleeping_colony(now: 1)
+  var colony = sleeping_colony(now: moments.just_begun)
   colony.penguin(:mabel).fullness = 1500
   tab = open_with(colony)
   expect tab.attribute(css(`[aria-label="Feed Mabel"] .belly`), "style") == "width: 50%;"
@@ -69,7 +71,7 @@ test "each penguin's bar shows its own belly" {
 
 // Both owners of each of these nests have seen it robbed by this many of their neighbors.
 fn feuding_colony(homes: [Home], enemies: Size) -> Colony {
-  var colony = sleeping_colony(now: 1)
+  var colony = sleeping_colony(now: moments.just_begun)
   for home in homes {
     for thief in Bird.all.filter(bird => bird.home != home)[..enemies] {
       colony.dredge(1)
@@ -113,7 +115,7 @@ test "one click shows all eight names, when each of a pair resents four" {
 test "however many grudges there are, no button moves, and each pair's can be read whole" {
   set_time_limit(120s)
   (width, height) = each((1366, 768), (390, 800), (700, 800))
-  tab = open_with(sleeping_colony(now: 1), width: width, height: height)
+  tab = open_with(sleeping_colony(now: moments.just_begun), width: width, height: height)
   buttons = tab.bounding_boxes(css(".cards button"))
   for enemies in [1, 4, 9, 10] {
     hand_over(tab, feuding_colony(Home.all, enemies))
@@ -129,7 +131,7 @@ test "however many grudges there are, no button moves, and each pair's can be re
 
 test "open grudges follow the colony, move no button and leave the keys working" {
   set_time_limit(120s)
-  tab = open_with(sleeping_colony(now: 1), width: 1366, height: 768)
+  tab = open_with(sleeping_colony(now: moments.just_begun), width: 1366, height: 768)
   buttons = tab.bounding_boxes(css(".cards button"))
   tab.press_in("No grudges at the Turnstile", "enter")
   expect tab.texts(css(".resentment")) == ["This pair resents nobody."]
@@ -160,7 +162,7 @@ test "at 1366 by 768, six warnings and eighteen buttons show with no scrolling" 
   tab = open_with(sleeping_colony(), width: 1366, height: 768)
   buttons = css(".toss, .partner")
   at_first = tab.bounding_boxes(buttons)
-  hand_over(tab, sleeping_colony(now: 57_300))
+  hand_over(tab, sleeping_colony(now: moments.awaiting_highest_wave))
   expect tab.texts(css(".stakes"))
     == [8, 13, 5, 14, 7, 11].map(count => "Loses a chick without {count} pebbles.")
   expect are_in_view(tab, css(".stakes")) and are_in_view(tab, buttons)
@@ -189,7 +191,7 @@ fn troubled_colony() -> Colony {
 test "a card has room for its warning and its grudges at once, and they move no button" {
   set_time_limit(120s)
   (width, height) = each((1366, 768), (390, 800), (700, 800), (600, 800), (320, 640))
-  tab = open_with(sleeping_colony(now: 1), width: width, height: height)
+  tab = open_with(sleeping_colony(now: moments.just_begun), width: width, height: height)
   buttons = tab.bounding_boxes(css(".cards button"))
   var bare = feuding_colony(Home.all, 10)
   bare.now = 57_000
@@ -212,7 +214,11 @@ test "a card has room for its warning and its grudges at once, and they move no 
 test "at 1366 by 768, all of every card shows with no scrolling, whatever it says" {
   set_time_limit(120s)
   tab = open_with(Colony(1), width: 1366, height: 768, has_touch: each(false, true))
-  for colony in [Colony(1), sleeping_colony(now: 57_300), troubled_colony()] {
+  for colony in [
+    Colony(1),
+    sleeping_colony(now: moments.awaiting_highest_wave),
+    troubled_colony(),
+  ] {
     hand_over(tab, colony)
     expect tab.count(css(".cards article")) == 6 and are_in_view(tab, css(".cards *"))
     expect not tab.overflows_horizontally(css(".cards, .cards :is(article, header, p, button)"))
@@ -230,9 +236,9 @@ test "at 1366 by 768, all of every card shows with no scrolling, whatever it say
 test "a card tells of an egg, two ways to save it and grudges, and one click has all twenty names" {
   set_time_limit(120s)
   var colony = feuding_colony([:lifebuoy], 10)
-  colony.now = 960
+  colony.now = moments.first_crest
   for id in colony.pebbles.at(:nest(:lifebuoy))[4..] { colony.move(id, :pool) }
-  _ = colony.pair(:lifebuoy).brood.meet_wave(28, 28, 960)
+  _ = colony.pair(:lifebuoy).brood.meet_wave(28, 28, moments.first_crest)
 
   (width, height) = each((1366, 768), (390, 800))
   tab = open_with(colony, width: width, height: height)
@@ -247,6 +253,6 @@ test "a card tells of an egg, two ways to save it and grudges, and one click has
 }
 
 test "on a phone, every button on a card is large enough for a thumb" {
-  tab = open_with(sleeping_colony(now: 1), width: 390, height: 800)
+  tab = open_with(sleeping_colony(now: moments.just_begun), width: 390, height: 800)
   expect tab.bounding_boxes(css(".cards button")).all(box => box.height > 38.0 and box.width > 44.0)
 }

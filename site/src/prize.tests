@@ -1,6 +1,8 @@
 import test_tabs { css, wait }
+import ./rules/colonies { rob, sleeping_colony }
 import ./rules/keeper
-import ./visiting { click_at, hex_at, open_with, rob, sleeping_colony }
+import ./rules/moments
+import ./visiting { click_at, hex_at, open_with }
 
 with test_tabs
 
@@ -52,7 +54,7 @@ test "a toss that was taken back stays in the prize's history, but isn't a visit
 }
 
 test "clicking a pebble follows it, and spends nothing" {
-  tab = open_with(sleeping_colony(now: 1))
+  tab = open_with(sleeping_colony(now: moments.just_begun))
   tab.click("Follow")
   click_at(tab, 507.0, 671.0)
   expect tab.is_visible("Smooth Sea Glass") and tab.is_visible("In the Gift Shop nest.")
@@ -61,7 +63,7 @@ test "clicking a pebble follows it, and spends nothing" {
 }
 
 test "a pebble that's picked by name from the pool comes up with the next wave" {
-  tab = open_with(sleeping_colony(now: 900))
+  tab = open_with(sleeping_colony(now: moments.second_before_first_crest))
   tab.click("Prized pebble")
   tab.type("Follow another pebble", "diamond")
   expect tab.is_visible("No pebble has that name.")

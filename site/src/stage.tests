@@ -1,13 +1,15 @@
 import test_tabs { BoundingBox, BrowserTab, css, open_tab, wait }
 import ./aiming { Tool }
 import ./art/layout
+import ./rules/cast { Bird, Home }
+import ./rules/colonies { sleeping_colony }
 import ./rules/colony { Colony }
 import ./rules/keeper
+import ./rules/luck { Luck }
+import ./rules/moments
 import ./rules/waves
 import ./stones
-import ./visiting { click_at, color_at, hand_over, hex_at, open_with, sleeping_colony, tap_at }
-import ./rules/cast { Bird, Home }
-import ./rules/luck { Luck }
+import ./visiting { click_at, color_at, hand_over, hex_at, open_with, tap_at }
 
 with test_tabs
 
@@ -29,7 +31,7 @@ test "each nest is drawn from its own pebbles, under a guard in its own color" {
 }
 
 test "a pile is drawn in the order that its pebbles came" {
-  var colony = sleeping_colony(now: 1)
+  var colony = sleeping_colony(now: moments.just_begun)
   colony.prized = 9
   for _ in 0..3 { keeper.give_pebble(edit colony, :splash_zone) }
   colony.prized = 2
@@ -41,7 +43,7 @@ test "a pile is drawn in the order that its pebbles came" {
 }
 
 test "on a phone, the page fits, a tap tosses a pebble and a scroll doesn't" {
-  tab = open_with(sleeping_colony(now: 1))
+  tab = open_with(sleeping_colony(now: moments.just_begun))
   tab.resize(376, 740)
   expect not tab.overflows_horizontally(css("html"))
 
@@ -55,7 +57,7 @@ test "on a phone, the page fits, a tap tosses a pebble and a scroll doesn't" {
 }
 
 test "a guard lights the ground on the side that it faces, and only while awake" {
-  var colony = sleeping_colony(now: 1)
+  var colony = sleeping_colony(now: moments.just_begun)
   colony.start(:duchess, :guard(1000))
   tab = open_with(colony)
   (ahead, behind) = (color_at(tab, 435.0, 680.0), color_at(tab, 720.0, 680.0))
@@ -73,7 +75,7 @@ test "random clicks, keys and reloads break nothing" {
 }
 
 test "a nest shows only the eggs that it still has" {
-  var colony = sleeping_colony(now: 1)
+  var colony = sleeping_colony(now: moments.just_begun)
   _ = colony.pair(:splash_zone).brood.meet_wave(22, 40, 1)
   colony.now = 100
   tab = open_with(colony)
@@ -82,7 +84,7 @@ test "a nest shows only the eggs that it still has" {
 }
 
 test "the dashed line lies where the ground is as high as the next wave" {
-  tab = open_with(sleeping_colony(now: 1))
+  tab = open_with(sleeping_colony(now: moments.just_begun))
   (at_22_cm, at_23_cm) = (color_at(tab, 759.0, 580.0), color_at(tab, 759.0, 590.0))
   expect at_22_cm.b > at_22_cm.r and at_23_cm.r > at_23_cm.b
 }
@@ -117,7 +119,7 @@ test "a wave of 39 cm has a line, and one that will cover the whole shore has no
 
 test "for every wave that the machine makes, the only line is at that wave's own height" {
   set_time_limit(120s)
-  tab = open_with(sleeping_colony(now: 1), width: 1366, height: 768)
+  tab = open_with(sleeping_colony(now: moments.just_begun), width: 1366, height: 768)
   lowest = each(22, 29, 36, 43, 50)
   for height in lowest..lowest + 7 {
     hand_over(tab, awaiting_wave(height))
@@ -129,7 +131,7 @@ test "for every wave that the machine makes, the only line is at that wave's own
 }
 
 test "a pebble can be left on the shore with only a keyboard" {
-  tab = open_with(sleeping_colony(now: 1))
+  tab = open_with(sleeping_colony(now: moments.just_begun))
   tab.press_in("How to play", "tab")
   tab.press("enter")
   expect tab.texts(css("#pebbles")) == ["9"]
@@ -139,7 +141,7 @@ test "a pebble can be left on the shore with only a keyboard" {
 
 test "each tool does from the keyboard just what it does from the mouse" {
   set_time_limit(120s)
-  tab = open_with(sleeping_colony(now: 1))
+  tab = open_with(sleeping_colony(now: moments.just_begun))
   tab.press("{Int(each(Tool.all)) + 1}")
   shown = css(".tools, .notebook")
   (untouched, before) = (tab.stored(:local, "colony"), tab.texts(shown))
@@ -159,7 +161,7 @@ test "each tool does from the keyboard just what it does from the mouse" {
 }
 
 test "the crosshair shows only while the keys are aiming, and Space spends nothing without it" {
-  tab = open_with(sleeping_colony(now: 1))
+  tab = open_with(sleeping_colony(now: moments.just_begun))
   click_at(tab, 300.0, 100.0)
   tab.press("space")
   expect tab.texts(css("#pebbles")) == ["10"] and hex_at(tab, 600.0, 560.0) != "#1d2b3a"
@@ -173,7 +175,7 @@ test "the crosshair shows only while the keys are aiming, and Space spends nothi
 
 test "with any tool, a click on the machine or the sea lion turns the valve" {
   set_time_limit(120s)
-  tab = open_with(sleeping_colony(now: 1))
+  tab = open_with(sleeping_colony(now: moments.just_begun))
   tab.press("{Int(each(Tool.all)) + 1}")
   click_at(tab, 700.0, 100.0)
   click_at(tab, 1085.0, 190.0)
@@ -184,7 +186,7 @@ test "with any tool, a click on the machine or the sea lion turns the valve" {
 
 test "the wheel is seen to turn in a paused game, and stays turned" {
   set_time_limit(120s)
-  tab = open_with(sleeping_colony(now: 1))
+  tab = open_with(sleeping_colony(now: moments.just_begun))
   is_still = each(false, true)
   tab.set_reduced_motion(is_still)
   spoke = "#8f352f"
@@ -230,7 +232,7 @@ test "neither playing, a turn, a refusal nor a warning moves a button" {
   }
 
   // Every nest has a warning of the sixth year's last wave, and then the year ends.
-  hand_over(tab, sleeping_colony(now: 57_300))
+  hand_over(tab, sleeping_colony(now: moments.awaiting_highest_wave))
   expect tab.count(css(".stakes")) == 6 and places(tab) == at_first
   tab.press("p")
   wait(2s)
@@ -241,7 +243,7 @@ test "neither playing, a turn, a refusal nor a warning moves a button" {
 test "Take back shows with no scrolling, and neither it, a toss nor a refusal moves a button" {
   set_time_limit(120s)
   (width, height) = each((1366, 768), (390, 800), (1366, 620))
-  tab = open_with(sleeping_colony(now: 4800), width: width, height: height)
+  tab = open_with(sleeping_colony(now: moments.awaiting_fifth_wave), width: width, height: height)
   (at_first, button) = (places(tab), tab.bounding_box("Take back"))
   expect tab.bounding_boxes(css(".tools button")).all(tool => tool.height == button.height)
   for part in [button, tab.bounding_box(css("#hint"))] {
@@ -276,7 +278,7 @@ fn are_whole(tab: BrowserTab, target: Str, width: Int) -> Bool {
 test "a small phone shows every tool and tab whole, and no toss, take-back or turn moves a button" {
   set_time_limit(120s)
   (width, height) = each((360, 740), (320, 640))
-  tab = open_with(sleeping_colony(now: 4800), width: width, height: height)
+  tab = open_with(sleeping_colony(now: moments.awaiting_fifth_wave), width: width, height: height)
   at_first = places(tab)
   for key in ["enter", "z", "v"] {
     expect not tab.overflows_horizontally(css("html"))
@@ -290,7 +292,7 @@ test "a small phone shows every tool and tab whole, and no toss, take-back or tu
 
 // It has 100 pebbles in the bucket, a year on record, and the longest words that a card can have.
 fn wordy_colony() -> Colony {
-  var colony = sleeping_colony(now: 57_300)
+  var colony = sleeping_colony(now: moments.awaiting_highest_wave)
   for home in [Home.splash_zone, Home.front_seat, Home.photo_spot, Home.lifebuoy] {
     for id in colony.pebbles.at(:nest(home)) { colony.move(id, :pool) }
   }
@@ -340,7 +342,7 @@ test "at a phone's widths, no button moves as a count or a label gets shorter" {
     tab.resize(width, 740)
     hand_over(tab, wordy_colony())
     at_first = places(tab)
-    hand_over(tab, sleeping_colony(now: 1))
+    hand_over(tab, sleeping_colony(now: moments.just_begun))
     expect places(tab) == at_first
   }
 }

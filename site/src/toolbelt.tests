@@ -1,11 +1,13 @@
 import json
 import test_tabs { BrowserTab, css, open_tab, role, wait }
 import ./rules/cast { Home }
+import ./rules/colonies { sleeping_colony }
 import ./rules/keeper
+import ./rules/moments
 import ./rules/penguin
 import ./rules/playing
 import ./rules/shore { Point }
-import ./visiting { click_at, hand_over, hex_at, open_with, sleeping_colony }
+import ./visiting { click_at, hand_over, hex_at, open_with }
 
 with test_tabs
 
@@ -29,7 +31,7 @@ test "two pebbles save the Splash Zone from a wave that soaks the Front Seat" {
 
 test "a pebble can be left on the shore, but isn't wasted on the sky" {
   set_time_limit(120s)
-  tab = open_with(sleeping_colony(now: 1))
+  tab = open_with(sleeping_colony(now: moments.just_begun))
   click_at(tab, 300.0, 100.0)
   expect tab.texts(css("#pebbles")) == ["10"]
   click_at(tab, 1100.0, 700.0)
@@ -40,7 +42,7 @@ test "a pebble can be left on the shore, but isn't wasted on the sky" {
 
 test "an empty bucket says so for a while" {
   set_time_limit(120s)
-  tab = open_with(sleeping_colony(now: 1))
+  tab = open_with(sleeping_colony(now: moments.just_begun))
   for _ in 0..11 { click_at(tab, 155.0, 600.0) }
   expect tab.texts(css("#pebbles")) == ["0"] and tab.has_text(css("#hint"), "The bucket is empty.")
   wait(4s)
@@ -48,7 +50,7 @@ test "an empty bucket says so for a while" {
 }
 
 test "a double click on a penguin spends one fish" {
-  tab = open_with(sleeping_colony(now: 1))
+  tab = open_with(sleeping_colony(now: moments.just_begun))
   tab.press("2")
   for _ in 0..2 { click_at(tab, 155.0, 550.0) }
   expect tab.texts(css("#fish")) == ["5"] and tab.texts(css("#pebbles")) == ["10"]
@@ -56,7 +58,7 @@ test "a double click on a penguin spends one fish" {
 }
 
 test "the waves wait while the help is open" {
-  tab = open_with(sleeping_colony(now: 1))
+  tab = open_with(sleeping_colony(now: moments.just_begun))
   tab.click("Play")
   tab.click("How to play")
   wait(5s)
@@ -65,7 +67,7 @@ test "the waves wait while the help is open" {
 }
 
 test "the help explains the warnings, the valve, the sanctuary and taking back" {
-  tab = open_with(sleeping_colony(now: 1))
+  tab = open_with(sleeping_colony(now: moments.just_begun))
   tab.click("How to play")
   for words in [
     "full warmth",
@@ -129,7 +131,7 @@ test "the page says why a turn would be refused, and a refused turn costs nothin
     (660, "The next wave has already left the machine."),
     (959, "The next wave has already left the machine."),
     (8160, "No wave comes after the next one this year."),
-    (9599, "The season is over. Begin the next year first."),
+    (moments.year_end, "The season is over. Begin the next year first."),
   )
   tab = open_with(sleeping_colony(now: now))
   expect offer(tab) == reason
@@ -139,7 +141,7 @@ test "the page says why a turn would be refused, and a refused turn costs nothin
 }
 
 test "turns are made while playing, are in the diary, and leave no mark on the next year" {
-  tab = open_with(sleeping_colony(now: 4800))
+  tab = open_with(sleeping_colony(now: moments.awaiting_fifth_wave))
   tab.click("Sound")
   tab.click("Play")
   for _ in 0..3 { tab.press("v") }
@@ -152,16 +154,16 @@ test "turns are made while playing, are in the diary, and leave no mark on the n
     "The sea lion turned the valve. Wave 5 went from 36 to 38 cm, and wave 8 from 44 to 42 cm.",
   ]
 
-  var autumn = sleeping_colony(now: 4800)
+  var autumn = sleeping_colony(now: moments.awaiting_fifth_wave)
   keeper.turn_valve(edit autumn)
-  autumn.now = 9599
+  autumn.now = moments.year_end
   hand_over(tab, autumn)
   tab.click("Begin year 2")
   expect row_of_waves(tab) == "23, 27, 34, 27, 36, 33, 40, 45"
 }
 
 test "holding V turns the valve once, and V behind a dialog doesn't turn it" {
-  tab = open_with(sleeping_colony(now: 1))
+  tab = open_with(sleeping_colony(now: moments.just_begun))
   tab.key_down("v")
   tab.key_repeat("v")
   tab.key_up("v")
@@ -209,7 +211,7 @@ test "a fish for the sitter takes a warning away, and a fish for its partner doe
   set_time_limit(120s)
   var colony = sleeping_colony()
   for _ in 0..3 { keeper.turn_valve(edit colony) }
-  playing.run(edit colony, 960)
+  playing.run(edit colony, moments.first_crest)
   expect colony.pairs.map(pair => (pair.brood.young, pair.brood.warmth))
     == [(2, 100), (2, 13), (2, 100), (1, 50), (2, 100), (2, 45)]
   colony.penguin(:bobbin).fullness = penguin.full
@@ -228,7 +230,7 @@ test "a fish for the sitter takes a warning away, and a fish for its partner doe
 }
 
 test "a warning names a chick if the eggs will have hatched by the wave" {
-  tab = open_with(sleeping_colony(now: 5760))
+  tab = open_with(sleeping_colony(now: moments.fifth_crest))
   expect tab.texts(css("#pair-splash_zone :is(.young, .stakes)"))
     == ["2 eggs, warm", "Loses a chick without 3 pebbles."]
 }
@@ -255,7 +257,7 @@ fn expect_no_take_back(tab: BrowserTab, reason: Str) {
 
 test "there's nothing to take back until a toss, and then the nest is as it was" {
   set_time_limit(120s)
-  tab = open_with(sleeping_colony(now: 4800))
+  tab = open_with(sleeping_colony(now: moments.awaiting_fifth_wave))
   expect_no_take_back(tab, nothing_to_take)
   click_at(tab, 870.0, 630.0)
   expect card_and_bucket(tab, :photo_spot) == ["39 cm · safe", "9"] and not looks_unavailable(tab)
@@ -266,7 +268,7 @@ test "there's nothing to take back until a toss, and then the nest is as it was"
 
 test "a nest's label follows a take-back, even in play" {
   set_time_limit(120s)
-  tab = open_with(sleeping_colony(now: 4800))
+  tab = open_with(sleeping_colony(now: moments.awaiting_fifth_wave))
   tab.click("Play")
   for _ in 0..2 { click_at(tab, 155.0, 600.0) }
   expect reading(tab, :turnstile) == ("38 cm · safe", green)
@@ -277,7 +279,7 @@ test "a nest's label follows a take-back, even in play" {
 
 test "Z takes a pebble back from the sand" {
   set_time_limit(120s)
-  tab = open_with(sleeping_colony(now: 4800))
+  tab = open_with(sleeping_colony(now: moments.awaiting_fifth_wave))
   (sand, rims) = (hex_at(tab, 700.0, 722.0), tab.texts(css(".prospect")))
   click_at(tab, 700.0, 720.0)
   expect hex_at(tab, 700.0, 722.0) == "#4fc9a8" and tab.texts(css("#pebbles")) == ["9"]
@@ -289,7 +291,7 @@ test "Z takes a pebble back from the sand" {
 
 test "with Fish in hand, a card's toss is taken back, and the toss before it stays" {
   set_time_limit(120s)
-  tab = open_with(sleeping_colony(now: 4800))
+  tab = open_with(sleeping_colony(now: moments.awaiting_fifth_wave))
   click_at(tab, 510.0, 660.0)
   tab.click("Toss a pebble to the Splash Zone")
   tab.press("2")
@@ -301,7 +303,7 @@ test "with Fish in hand, a card's toss is taken back, and the toss before it sta
 }
 
 test "a take-back undoes no fish and no turn of the valve" {
-  tab = open_with(sleeping_colony(now: 4800))
+  tab = open_with(sleeping_colony(now: moments.awaiting_fifth_wave))
   for control in ["Toss a pebble to the Gift Shop", "Feed Mabel", "Turn valve", "Take back"] {
     tab.click(control)
   }
@@ -312,7 +314,7 @@ test "a take-back undoes no fish and no turn of the valve" {
 
 test "it's too late to take a toss back once the wave has crested" {
   set_time_limit(120s)
-  tab = open_with(sleeping_colony(now: 5700))
+  tab = open_with(sleeping_colony(now: moments.second_before_fifth_crest))
   tab.click("Toss a pebble to the Gift Shop")
   tab.click("Play")
   wait(500ms)
@@ -338,7 +340,7 @@ test "it's too late at the year's end, and as the next year begins" {
 
 test "neither a refused toss nor a Z that's typed uses up the take-back" {
   set_time_limit(120s)
-  tab = open_with(sleeping_colony(now: 4800))
+  tab = open_with(sleeping_colony(now: moments.awaiting_fifth_wave))
   for _ in 0..10 { tab.click("Toss a pebble to the Gift Shop") }
   tab.click("Toss a pebble to the Turnstile")
   expect tab.has_text(css("#hint"), "The bucket is empty.")
@@ -354,7 +356,7 @@ test "neither a refused toss nor a Z that's typed uses up the take-back" {
 }
 
 test "the pebble that took a nest's warning away can't be taken back" {
-  tab = open_with(sleeping_colony(now: 4800))
+  tab = open_with(sleeping_colony(now: moments.awaiting_fifth_wave))
   for _ in 0..2 { tab.click("Toss a pebble to the Lifebuoy") }
   expect tab.count(css("#pair-lifebuoy .stakes")) == 0
   expect_no_take_back(tab, "Without that pebble, the Lifebuoy would lose an egg or a chick.")
@@ -362,7 +364,7 @@ test "the pebble that took a nest's warning away can't be taken back" {
 
 test "a pebble that a penguin has picked up can't be taken back" {
   set_time_limit(120s)
-  var colony = sleeping_colony(now: 4800)
+  var colony = sleeping_colony(now: moments.awaiting_fifth_wave)
   colony.penguin(:bea).gaze.at = Point(700.0, 715.0)
   colony.start(:bea, :fetch(0))
   tab = open_with(colony)
@@ -375,7 +377,7 @@ test "a pebble that a penguin has picked up can't be taken back" {
 
 test "Z behind a dialog takes nothing back, and holding it down draws no complaint" {
   set_time_limit(120s)
-  tab = open_with(sleeping_colony(now: 4800))
+  tab = open_with(sleeping_colony(now: moments.awaiting_fifth_wave))
   tab.click("Toss a pebble to the Gift Shop")
   (dialog, way_out) = each(("How to play", "Close"), ("Almanac", "Close"), ("Start over", "Cancel"))
   tab.click(dialog)
@@ -390,7 +392,7 @@ test "Z behind a dialog takes nothing back, and holding it down draws no complai
 
 test "a take-back is saved, and another tab's move leaves nothing to take back" {
   set_time_limit(120s)
-  first = open_with(sleeping_colony(now: 4800))
+  first = open_with(sleeping_colony(now: moments.awaiting_fifth_wave))
   other = open_tab("/")
   other.set_frame_rate(4)
   for control in ["Toss a pebble to the Gift Shop", "Take back"] { first.click(control) }
@@ -408,7 +410,7 @@ test "a take-back is saved, and another tab's move leaves nothing to take back" 
 }
 
 test "a take-back doesn't save over a toss that this tab hasn't heard of" {
-  var theirs = sleeping_colony(now: 4800)
+  var theirs = sleeping_colony(now: moments.awaiting_fifth_wave)
   tab = open_with(theirs)
   tab.click("Toss a pebble to the Gift Shop")
   for _ in 0..2 { keeper.give_pebble(edit theirs, :gift_shop) }

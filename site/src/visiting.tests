@@ -1,26 +1,9 @@
 // Helpers for the page tests.
 import json
 import test_tabs { BrowserTab, TestColor, css, open_blank_tab, wait }
-import ./rules/cast { Bird, Home }
+import ./rules/cast { Home }
 import ./rules/colony { Colony }
-import ./rules/penguin { Plot }
-import ./rules/raids
 import ./rules/shore { Point }
-import ./rules/sight { Gaze }
-import ./rules/theft
-
-// Nobody stirs in this colony, so only waves and the keeper change it. From left to right, its rims
-// are at 34, 24, 40, 22, 37 and 28 cm. Its first waves are 22, 28, 33, 24, 36, 32, 37 and 44 cm.
-pub fn sleeping_colony(now: Size = 0) -> Colony {
-  var colony = Colony(1)
-  colony.now = now
-  for bird in Bird.all {
-    colony.start(bird, :doze)
-    colony.penguin(bird).fullness = 0
-  }
-
-  colony
-}
 
 // A window as narrow as a phone's has a touch screen too, which makes its text and buttons larger.
 pub fn open_with(
@@ -115,16 +98,4 @@ pub fn label_ends(tab: BrowserTab, home: Home) -> List<Point> {
     while hex_at(tab, x, y) != color { x -= side * 4.0 }
     Point(x - side * 2.0, y)
   })
-}
-
-// The thief takes a pebble from the left of a nest, and leaves it in its own.
-pub fn rob(edit colony: Colony, thief: Bird, home: Home, is_seen: Bool) {
-  guard = colony.pair(home).on_duty
-  colony.penguin(thief).gaze = Gaze { at: home.center().plus(-76.0, 0.0), facing: :right }
-  _ = theft.glance(edit colony, thief, home)
-  colony.penguin(guard).gaze.is_open = is_seen
-  colony.now += 60
-  raids.tug(edit colony, thief, Plot { home, side: :left })
-  colony.move(colony.carried(thief) else panic("the theft succeeds"), :nest(thief.home))
-  for bird in [thief, guard] { colony.penguin(bird).start(:doze, 0) }
 }

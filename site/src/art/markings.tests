@@ -1,11 +1,13 @@
 import test_tabs { BoundingBox }
-import ../visiting { gold_between, label_ends, lettering, mark_of, open_with, sleeping_colony }
+import ../rules/colonies { sleeping_colony }
+import ../rules/moments
+import ../visiting { gold_between, label_ends, lettering, mark_of, open_with }
 
 with test_tabs
 
 test "on a phone, the Turnstile and the Photo Spot don't wear their neighbors' marks" {
   set_time_limit(120s)
-  tab = open_with(sleeping_colony(now: 4800), width: 390, height: 800)
+  tab = open_with(sleeping_colony(now: moments.awaiting_fifth_wave), width: 390, height: 800)
   for (safe, warned) in [(Home.turnstile, Home.front_seat), (Home.photo_spot, Home.lifebuoy)] {
     expect mark_of(tab, warned) is not none
     (from, to) = (safe.center().plus(-60.0, -90.0), safe.center().plus(60.0, 20.0))
@@ -16,7 +18,7 @@ test "on a phone, the Turnstile and the Photo Spot don't wear their neighbors' m
 test "every mark touches its own label, and is clear of every other nest, sitter and label" {
   set_time_limit(120s)
   (width, height) = each((1366, 768), (390, 800))
-  (now, marks) = each((4800, 3), (57_300, 6))
+  (now, marks) = each((moments.awaiting_fifth_wave, 3), (moments.awaiting_highest_wave, 6))
   tab = open_with(sleeping_colony(now: now), width: width, height: height)
   size = lettering(tab)
   labels = Home.all.map(home => {

@@ -1,9 +1,10 @@
 // A penguin's outline is checked against the picture's own pixels.
 import math
 import test_tabs { BrowserTab, css }
+import ../rules/colonies { sleeping_colony }
 import ../rules/penguin { Plot, full }
 import ../rules/sight { Gaze, Side }
-import ../visiting { open_with, sleeping_colony }
+import ../visiting { open_with }
 
 with test_tabs
 

@@ -1,6 +1,7 @@
 import random
 import ./colony { Colony }
 import ./keeper { Refusal, turn_valve }
+import ./moments
 import ./playing { run }
 import ./seasons
 
@@ -41,7 +42,7 @@ test "a wave can't be raised between leaving the machine and its crest" {
 }
 
 test "the next wave can't overtake the one that's lowered, and each year has its own plan" {
-  var colony = colony_at(4800)
+  var colony = colony_at(moments.awaiting_fifth_wave)
   for _ in 0..2 { turn_valve(edit colony) }
   expect colony.program() == [22, 28, 33, 24, 40, 32, 37, 40]
   some(:too_high(turn)) = refusal(edit colony) else panic("a third turn is refused")
@@ -54,18 +55,18 @@ test "the next wave can't overtake the one that's lowered, and each year has its
     expect refusal(edit colony) == :no_later_wave
   }
 
-  run(edit colony, 9599 - colony.now)
+  run(edit colony, moments.year_end - colony.now)
   expect refusal(edit colony) == :year_over
   seasons.begin_year(edit colony)
   expect colony.program() == [23, 27, 34, 27, 36, 33, 40, 45]
 }
 
 test "of several reasons to refuse a turn, the first is given" {
-  var colony = colony_at(4800)
+  var colony = colony_at(moments.awaiting_fifth_wave)
   for _ in 0..2 { turn_valve(edit colony) }
   colony.fish = 0
   expect refusal(edit colony) is some(:too_high(_))
-  colony.now = 4800 + waves.launch_tick
+  colony.now = moments.awaiting_fifth_wave + waves.launch_tick
   expect refusal(edit colony) == :wave_has_left
 }
 

@@ -1,9 +1,10 @@
 import random
+import ./colonies { sleeping_colony }
 import ./keeper { Refusal }
+import ./moments
 import ./penguin
 import ./prospects
 import ./waves { second }
-import ../visiting { sleeping_colony }
 
 fn sleeping_world(now: Size) -> World { resumed(sleeping_colony(now: now)) }
 
@@ -17,7 +18,7 @@ fn expect_refusal(edit world: World, reason: Refusal) {
 }
 
 test "only the latest toss is taken back, and only once" {
-  var world = sleeping_world(4800)
+  var world = sleeping_world(moments.awaiting_fifth_wave)
   expect_refusal(edit world, :no_toss)
   world.give_pebble(:gift_shop)
   world.scatter_pebble(Point(700.0, 720.0))
@@ -27,7 +28,7 @@ test "only the latest toss is taken back, and only once" {
 }
 
 test "a pebble that's taken back has its old place in the bucket, even if it was thrown as the prize" {
-  var world = sleeping_world(4800)
+  var world = sleeping_world(moments.awaiting_fifth_wave)
   for prize in [50, 6] {
     world.prize(prize)
     world.give_pebble(:gift_shop)
@@ -57,7 +58,7 @@ test "a toss can be taken back until the next crest or the year's end, and not a
 
 test "a pebble can't be lent to a nest for one wave" {
   (now, rim, bucket) = each((5759, 40, 10), (5760, 42, 12))
-  var world = sleeping_world(4800)
+  var world = sleeping_world(moments.awaiting_fifth_wave)
   world.give_pebble(:gift_shop)
   while world.colony.now < now { world.tick() }
   if now == 5759 { world.take_back() } else { expect_refusal(edit world, :too_late) }
@@ -66,7 +67,7 @@ test "a pebble can't be lent to a nest for one wave" {
 
 test "a take-back that would give a nest a warning is refused, until the nest can spare the pebble" {
   var colony = sleeping_colony(now: 1200)
-  _ = colony.pair(:lifebuoy).brood.meet_wave(28, 28, 960)
+  _ = colony.pair(:lifebuoy).brood.meet_wave(28, 28, moments.first_crest)
   var world = resumed(colony)
   expect prospects.peril(world.colony, :lifebuoy)?.pebbles == 1
   world.give_pebble(:lifebuoy)
@@ -77,7 +78,7 @@ test "a take-back that would give a nest a warning is refused, until the nest ca
 }
 
 test "a pebble that a penguin has got to can't be taken back, in its beak or in its nest" {
-  var colony = sleeping_colony(now: 4800)
+  var colony = sleeping_colony(now: moments.awaiting_fifth_wave)
   is_on_shore = each(true, false)
   if is_on_shore {
     colony.start(:bea, :fetch(0))
@@ -101,7 +102,7 @@ test "a pebble that a penguin has got to can't be taken back, in its beak or in 
 }
 
 test "a penguin that's on its way to a pebble finds another job, if that's taken back" {
-  var colony = sleeping_colony(now: 4800)
+  var colony = sleeping_colony(now: moments.awaiting_fifth_wave)
   colony.start(:bea, :fetch(0))
   var world = resumed(colony)
   world.scatter_pebble(Point(700.0, 720.0))

@@ -1,0 +1,32 @@
+// Colonies that are set up by hand, for the tests of the rules and of the page.
+import ./cast { Bird, Home }
+import ./colony { Colony }
+import ./penguin { Plot }
+import ./raids
+import ./sight { Gaze }
+import ./theft
+
+// Nobody stirs in this colony, so only waves and the keeper change it. From left to right, its rims
+// are at 34, 24, 40, 22, 37 and 28 cm. Its first waves are 22, 28, 33, 24, 36, 32, 37 and 44 cm.
+pub fn sleeping_colony(now: Size = 0) -> Colony {
+  var colony = Colony(1)
+  colony.now = now
+  for bird in Bird.all {
+    colony.start(bird, :doze)
+    colony.penguin(bird).fullness = 0
+  }
+
+  colony
+}
+
+// The thief takes a pebble from the left of a nest, and leaves it in its own.
+pub fn rob(edit colony: Colony, thief: Bird, home: Home, is_seen: Bool) {
+  guard = colony.pair(home).on_duty
+  colony.penguin(thief).gaze = Gaze { at: home.center().plus(-76.0, 0.0), facing: :right }
+  _ = theft.glance(edit colony, thief, home)
+  colony.penguin(guard).gaze.is_open = is_seen
+  colony.now += 60
+  raids.tug(edit colony, thief, Plot { home, side: :left })
+  colony.move(colony.carried(thief) else panic("the theft succeeds"), :nest(thief.home))
+  for bird in [thief, guard] { colony.penguin(bird).start(:doze, 0) }
+}
