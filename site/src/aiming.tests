@@ -3,13 +3,16 @@ import json
 import random
 import test_tabs { BrowserTab, becomes_true, css, wait }
 import ./art/frame
+import ./picture {
+  click_at, color_at, gold, hex_at, hover_at, label_ends, lettering, next_frame, triangle_of,
+}
 import ./rules/colonies { sleeping_colony }
 import ./rules/keeper
 import ./rules/moments
 import ./rules/pebbles { pebble_count }
 import ./rules/playing
 import ./stones
-import ./visiting { color_at, hand_over, hex_at, label_ends, lettering, mark_of, open_with, tap_at }
+import ./visiting { hand_over, open_with }
 
 with test_tabs
 
@@ -24,8 +27,8 @@ fn rims(tab: BrowserTab) -> List<Int> {
 }
 
 fn tap_mark(tab: BrowserTab, home: Home) {
-  tap_at(tab, mark_of(tab, home) else panic("the nest has a mark"))
-  wait(250ms)
+  click_at(tab, triangle_of(tab, home) else panic("the nest has a mark"))
+  next_frame()
 }
 
 fn name_of(tab: BrowserTab, home: Home) -> Point {
@@ -40,7 +43,7 @@ test "two taps on the Lifebuoy's mark take its warning away" {
   expect tab.texts(css("#pair-lifebuoy .stakes")) == ["Loses an egg without 1 pebble."]
   tap_mark(tab, :lifebuoy)
   expect tab.texts(css("#pair-lifebuoy :is(.prospect, .stakes)")) == ["32 cm · needs 3"]
-  expect mark_of(tab, :lifebuoy) is none
+  expect triangle_of(tab, :lifebuoy) is none
   expect rims(tab) == [34, 24, 40, 22, 37, 32] and tab.texts(css("#pebbles")) == ["8"]
 }
 
@@ -50,7 +53,7 @@ test "the Front Seat's mark, both ends of its label and its name each raise it" 
   tap_mark(tab, :front_seat)
   expect rims(tab) == [34, 26, 40, 22, 37, 28]
   for i, at in label_ends(tab, :front_seat) + [name_of(tab, :front_seat)] {
-    tap_at(tab, at)
+    click_at(tab, at)
     expect rims(tab) == [34, 28 + 2 * i, 40, 22, 37, 28]
   }
 
@@ -63,8 +66,8 @@ test "the crosshair on the Splash Zone's mark puts the ring on its pile, and Ent
 
   // On a phone, the ring is thinner than a pixel unless the screen is a sharp one.
   if lettering(tab) > 16.0 { tab.resize(390, 800, pixel_ratio: 3.0) }
-  wait(250ms)
-  mark = mark_of(tab, :splash_zone) else panic("the nest has a mark")
+  next_frame()
+  mark = triangle_of(tab, :splash_zone) else panic("the nest has a mark")
   slot = layout.slot(:splash_zone, 5)
   expect hex_at(tab, slot.x, slot.y - 9.0) != "#ffffff"
 
@@ -76,7 +79,7 @@ test "the crosshair on the Splash Zone's mark puts the ring on its pile, and Ent
     }
   }
 
-  wait(250ms)
+  next_frame()
   expect hex_at(tab, slot.x, slot.y - 9.0) == "#ffffff"
   tab.press("enter")
   expect tab.texts(css("#pair-splash_zone .prospect")) == ["24 cm · needs 7"]
@@ -85,8 +88,8 @@ test "the crosshair on the Splash Zone's mark puts the ring on its pile, and Ent
 test "a tap on a pile raises it, and one on bare sand leaves a pebble there" {
   set_time_limit(120s)
   tab = open_before_fifth_wave()
-  for at in [Point(155.0, 600.0), Point(870.0, 630.0), Point(700.0, 720.0)] { tap_at(tab, at) }
-  wait(250ms)
+  for at in [Point(155.0, 600.0), Point(870.0, 630.0), Point(700.0, 720.0)] { click_at(tab, at) }
+  next_frame()
   expect rims(tab) == [36, 24, 40, 22, 39, 28] and tab.texts(css("#pebbles")) == ["7"]
   expect hex_at(tab, 700.0, 722.0) == stones.kind(2).color
 }
@@ -130,7 +133,7 @@ fn open_at(scene: Scene, width: Int, height: Int) -> BrowserTab {
 fn raises(tab: BrowserTab, at: Point, home: Home) -> Bool {
   var expected = rims(tab)
   expected[Int(home)] += 2
-  tap_at(tab, at)
+  click_at(tab, at)
   rims(tab) == expected
 }
 
@@ -142,7 +145,7 @@ test "whatever a label says, the far ends of it, its mark and its name raise tha
 
   // Each pebble changes the label, so each place is found just before it's tapped.
   for home in Home.all {
-    if mark_of(tab, home) is some(mark) {
+    if triangle_of(tab, home) is some(mark) {
       expect raises(tab, mark.plus(-0.5 * lettering(tab), 6.0), home)
     }
 
@@ -159,13 +162,13 @@ test "a label's reach ends where it does, and only pebbles go by it" {
   tab = open_at(:draining, 390, 800)
 
   // This was on the Front Seat's label until it shrank to "Soaked!".
-  tap_at(tab, Point(425.0, 547.0))
+  click_at(tab, Point(425.0, 547.0))
   expect tab.texts(css("#pebbles")) == ["52"] and rims(tab) == [34, 22, 40, 20, 37, 26]
 
   // The left end of that label lies over Otto.
   hand_over(tab, sleeping_colony(now: moments.awaiting_highest_wave))
   tab.press("2")
-  tap_at(tab, Point(225.0, 560.0))
+  click_at(tab, Point(225.0, 560.0))
   expect tab.texts(css("#pebbles, #fish")) == ["10", "5"]
 }
 
@@ -196,16 +199,8 @@ fn who_has_eaten(tab: BrowserTab) -> List<Bird> {
   Bird.all.filter(bird => colony.penguin(bird).fed_at is not none)
 }
 
-fn hover_at(tab: BrowserTab, at: Point) {
-  scale = tab.bounding_box(css("canvas")).width / 1200.0
-  tab.point_at(css("canvas"), at.x * scale, at.y * scale)
-  wait(250ms)
-}
-
 fn has_ring(tab: BrowserTab, middle: Point, radius: F64) -> Bool {
-  [middle.plus(radius, 0.0), middle.plus(0.0, radius)].all(
-    at => hex_at(tab, at.x, at.y) == "#ffc933"
-  )
+  [middle.plus(radius, 0.0), middle.plus(0.0, radius)].all(at => hex_at(tab, at.x, at.y) == gold)
 }
 
 test "a fish goes to the penguin whose head was clicked, and the ring shows it first" {
@@ -219,8 +214,9 @@ test "a fish goes to the penguin whose head was clicked, and the ring shows it f
   tab = open_with(colony, width: 1366, height: 768)
   tab.press("2")
   hover_at(tab, head)
+  next_frame()
   ringed = Bird.all.filter(other => has_ring(tab, layout.belly(colony, other), 45.0))
-  tap_at(tab, head)
+  click_at(tab, head)
   expect who_has_eaten(tab) == [bird] and tab.texts(css("#fish")) == ["5"]
   expect ringed == [bird]
 }
@@ -229,9 +225,9 @@ test "a fish beside a penguin feeds it, and one that's far from any costs nothin
   set_time_limit(120s)
   tab = open_with(untended(360), width: 1366, height: 768)
   tab.press("2")
-  tap_at(tab, Point(700.0, 720.0))
+  click_at(tab, Point(700.0, 720.0))
   expect who_has_eaten(tab) == [] and tab.texts(css("#fish")) == ["6"]
-  tap_at(tab, Point(450.0, 610.0))
+  click_at(tab, Point(450.0, 610.0))
   expect who_has_eaten(tab) == [:duchess] and tab.texts(css("#fish")) == ["5"]
 }
 
@@ -239,7 +235,7 @@ test "on a phone, a tap on Flash's head doesn't feed Greta behind" {
   set_time_limit(120s)
   tab = open_with(untended(1050), width: 390, height: 800)
   tab.press("2")
-  tap_at(tab, Point(870.0, 563.0))
+  click_at(tab, Point(870.0, 563.0))
   expect who_has_eaten(tab) == [:flash]
 }
 
@@ -260,9 +256,9 @@ test "a fish for a sitter in front of the machine feeds it, and doesn't turn the
   colony = towering_lifebuoy()
   tab = open_with(colony)
   tab.press("2")
-  tap_at(tab, layout.belly(colony, :bobbin))
+  click_at(tab, layout.belly(colony, :bobbin))
   expect who_has_eaten(tab) == [:bobbin] and tab.texts(css("#fish")) == ["5"]
-  tap_at(tab, Point(1150.0, 150.0))
+  click_at(tab, Point(1150.0, 150.0))
   expect tab.texts(css(".forecast small")) == ["+2", "−2"]
 }
 
@@ -323,12 +319,12 @@ test "of two pebbles on one spot, Follow picks the one on top, from on them or b
   set_time_limit(120s)
   spot = Point(700.0, 720.0)
   tab = open_with(Colony(1), width: 1366, height: 768)
-  for _ in 0..2 { tap_at(tab, spot) }
+  for _ in 0..2 { click_at(tab, spot) }
   tab.click("Follow")
-  tap_at(tab, each(spot, Point(730.0, 720.0)))
+  click_at(tab, each(spot, Point(730.0, 720.0)))
   expect prize(tab) == "Lucky Granite"
   tab.click("Take back")
-  tap_at(tab, spot)
+  click_at(tab, spot)
   expect prize(tab) == "Lucky Sea Glass"
 }
 
@@ -342,7 +338,7 @@ test "Follow's ring is on the pebble whose end covers another's middle, and Ente
   tab.press("3")
   tab.press_in("How to play", "tab")
   for _ in 0..3 { tab.press("shift+down") }
-  wait(250ms)
+  next_frame()
   expect has_ring(tab, over, 18.0) and not has_ring(tab, under, 18.0)
   tab.press("enter")
   expect prize(tab) == "Lucky Granite"
@@ -353,7 +349,7 @@ test "Follow picks a pebble that's in front of the machine, and doesn't turn the
   colony = towering_lifebuoy()
   tab = open_with(colony)
   tab.press("3")
-  tap_at(tab, layout.slot(:lifebuoy, 106))
+  click_at(tab, layout.slot(:lifebuoy, 106))
   expect tab.texts(css("#fish")) == ["6"]
   expect prize(tab) == stones.name(colony.pebbles.at(:nest(:lifebuoy))[106])
 }
@@ -429,14 +425,15 @@ test "Follow picks a pebble in the air where it's seen" {
   colony.prized = 119
   tab = open_with(colony, width: 1366, height: 768)
   tab.click("Play")
-  wait(250ms)
+  next_frame()
   tab.click("Toss a pebble to the Lifebuoy")
   tab.press("3")
   in_air = frame.arc(frame.keepers_hand, layout.slot(:lifebuoy, 5), 15.0 / 22.0)
   hover_at(tab, in_air)
+  next_frame()
   expect hex_at(tab, in_air.x, in_air.y + 2.0) == stones.kind(0).color
     and has_ring(tab, in_air, 18.0)
-  tap_at(tab, in_air)
+  click_at(tab, in_air)
   expect prize(tab) == "Lucky Sea Glass"
 }
 
@@ -464,6 +461,7 @@ test "wherever in a pixel the mouse rests, a click picks what the ring shows" {
   tab = open_with_two(spots[0], spots[1], 1366, 768)
   for i in 0..12 {
     hover_at(tab, Point(698.0 + F64(i) / 3.0, 720.0))
+    next_frame()
     expect picks_the_ringed(tab, spots)
   }
 }
@@ -473,6 +471,7 @@ test "when the page scrolls under a resting mouse, a click picks what the ring s
   spots = [Point(700.0, 660.0), Point(700.0, 730.0)]
   tab = open_with_two(spots[0], spots[1], 950, 640)
   hover_at(tab, spots[0])
+  next_frame()
   tab.press("down")
   expect becomes_true(10s, () => tab.bounding_box(css(".masthead")).y < -25.0)
   wait(1s)

@@ -1,10 +1,11 @@
 import test_tabs { BrowserTab, css, wait }
+import ./picture { color_at, hex_at }
 import ./rules/colonies { sleeping_colony }
 import ./rules/keeper
 import ./rules/luck { Luck }
 import ./rules/moments
 import ./rules/waves
-import ./visiting { color_at, hand_over, hex_at, open_with }
+import ./visiting { hand_over, open_with }
 
 with test_tabs
 

@@ -1,8 +1,10 @@
 import test_tabs { css, wait }
+import ./picture { click_at, gold, hex_at }
 import ./rules/colonies { rob, sleeping_colony }
 import ./rules/keeper
 import ./rules/moments
-import ./visiting { click_at, hex_at, open_with }
+import ./rules/shore { Point }
+import ./visiting { open_with }
 
 with test_tabs
 
@@ -28,7 +30,7 @@ test "the prize is followed through every nest that it has been in" {
 
   // The trail has a gold marker at the Front Seat, and none at the Turnstile.
   wait(500ms)
-  expect hex_at(tab, 253.0, 466.0) == "#ffc933" and hex_at(tab, 78.0, 566.0) != "#ffc933"
+  expect hex_at(tab, 253.0, 466.0) == gold and hex_at(tab, 78.0, 566.0) != gold
 }
 
 test "a toss that was taken back stays in the prize's history, but isn't a visit" {
@@ -50,15 +52,15 @@ test "a toss that was taken back stays in the prize's history, but isn't a visit
   ]
 
   wait(500ms)
-  expect hex_at(tab, 253.0, 466.0) != "#ffc933" and hex_at(tab, 78.0, 566.0) == "#ffc933"
+  expect hex_at(tab, 253.0, 466.0) != gold and hex_at(tab, 78.0, 566.0) == gold
 }
 
 test "clicking a pebble follows it, and spends nothing" {
   tab = open_with(sleeping_colony(now: moments.just_begun))
   tab.click("Follow")
-  click_at(tab, 507.0, 671.0)
+  click_at(tab, Point(507.0, 671.0))
   expect tab.is_visible("Smooth Sea Glass") and tab.is_visible("In the Gift Shop nest.")
-  click_at(tab, 600.0, 50.0)
+  click_at(tab, Point(600.0, 50.0))
   expect tab.is_visible("Smooth Sea Glass") and tab.texts(css("#pebbles")) == ["10"]
 }
 

@@ -1,6 +1,7 @@
 import test_tabs { BoundingBox, BrowserTab, css, open_tab, wait }
 import ./aiming { Tool }
 import ./art/layout
+import ./picture { click_at, color_at, hex_at, next_frame }
 import ./rules/cast { Bird, Home }
 import ./rules/colonies { sleeping_colony }
 import ./rules/colony { Colony }
@@ -9,7 +10,7 @@ import ./rules/luck { Luck }
 import ./rules/moments
 import ./rules/waves
 import ./stones
-import ./visiting { click_at, color_at, hand_over, hex_at, open_with, tap_at }
+import ./visiting { hand_over, open_with }
 
 with test_tabs
 
@@ -156,13 +157,14 @@ test "each tool does from the keyboard just what it does from the mouse" {
   by_keys = tab.texts(shown)
 
   tab.store(:local, "colony", untouched)
-  click_at(tab, 510.0, 650.0)
+  click_at(tab, Point(510.0, 650.0))
   expect by_keys != before and tab.texts(shown) == by_keys
 }
 
 test "the crosshair shows only while the keys are aiming, and Space spends nothing without it" {
   tab = open_with(sleeping_colony(now: moments.just_begun))
-  click_at(tab, 300.0, 100.0)
+  click_at(tab, Point(300.0, 100.0))
+  next_frame()
   tab.press("space")
   expect tab.texts(css("#pebbles")) == ["10"] and hex_at(tab, 600.0, 560.0) != "#1d2b3a"
   tab.press("shift+up")
@@ -177,9 +179,9 @@ test "with any tool, a click on the machine or the sea lion turns the valve" {
   set_time_limit(120s)
   tab = open_with(sleeping_colony(now: moments.just_begun))
   tab.press("{Int(each(Tool.all)) + 1}")
-  click_at(tab, 700.0, 100.0)
-  click_at(tab, 1085.0, 190.0)
-  click_at(tab, 890.0, 195.0)
+  click_at(tab, Point(700.0, 100.0))
+  click_at(tab, Point(1085.0, 190.0))
+  click_at(tab, Point(890.0, 195.0))
   expect tab.texts(css(".forecast small")) == ["+4", "−4"]
   expect tab.texts(css("#pebbles, #fish")) == ["10", "2"]
 }
@@ -192,7 +194,7 @@ test "the wheel is seen to turn in a paused game, and stays turned" {
   spoke = "#8f352f"
   expect hex_at(tab, 969.0, 198.0) == spoke and hex_at(tab, 974.0, 185.0) != spoke
   tab.press("v")
-  wait(250ms)
+  next_frame()
   expect (hex_at(tab, 974.0, 185.0) == spoke) == is_still
   wait(1s)
   expect hex_at(tab, 969.0, 198.0) != spoke and hex_at(tab, 974.0, 185.0) == spoke
@@ -202,7 +204,7 @@ test "the line and the water go by a wave's changed height" {
   set_time_limit(120s)
   tab = open_with(sleeping_colony(now: 650), width: 1366, height: 768)
   for _ in 0..3 { tab.press("v") }
-  wait(250ms)
+  next_frame()
   expect has_line_at(tab, 640.0) and not has_line_at(tab, 580.0)
   tab.click("Play")
   wait(5250ms)
@@ -251,7 +253,7 @@ test "Take back shows with no scrolling, and neither it, a toss nor a refusal mo
     expect 0.0 <= part.y and part.y + part.height <= F64(height)
   }
 
-  tap_at(tab, Home.gift_shop.center())
+  click_at(tab, Home.gift_shop.center())
   expect tab.texts(css("#pebbles")) == ["9"] and places(tab) == at_first
   for _ in 0..2 {
     tab.click("Take back")
@@ -283,7 +285,7 @@ test "a small phone shows every tool and tab whole, and no toss, take-back or tu
   for key in ["enter", "z", "v"] {
     expect not tab.overflows_horizontally(css("html"))
     expect are_whole(tab, css(".toolbelt button, [role=tablist], .notebook > button"), width)
-    if key == "enter" { tap_at(tab, Home.gift_shop.center()) } else { tab.press(key) }
+    if key == "enter" { click_at(tab, Home.gift_shop.center()) } else { tab.press(key) }
     expect places(tab) == at_first
   }
 
@@ -320,7 +322,7 @@ test "from 320 pixels up, every part of the page fits, with each button and tab 
   expect tab.texts(css("#pebbles")) == ["100"]
   for part in ["Pairs", "Prized pebble", "Diary", "Almanac", "How to play", "Start over"] {
     tab.click(part)
-    wait(250ms)
+    next_frame()
     controls = css("button, [role=tablist], [role=tab], article, dialog, .leaf")
     var too_narrow = List<Int>()
     for width in widths {

@@ -1,5 +1,6 @@
 import json
 import test_tabs { BrowserTab, css, open_tab, role, wait }
+import ./picture { click_at, gold, hex_at, next_frame, triangle_of }
 import ./rules/cast { Home }
 import ./rules/colonies { sleeping_colony }
 import ./rules/keeper
@@ -7,7 +8,7 @@ import ./rules/moments
 import ./rules/penguin
 import ./rules/playing
 import ./rules/shore { Point }
-import ./visiting { click_at, hand_over, hex_at, open_with }
+import ./visiting { hand_over, open_with }
 
 with test_tabs
 
@@ -19,9 +20,11 @@ const gray = "#756f68"
 test "two pebbles save the Splash Zone from a wave that soaks the Front Seat" {
   set_time_limit(120s)
   tab = open_with(sleeping_colony(now: 4500))
-  click_at(tab, 690.0, 480.0)
+  click_at(tab, Point(690.0, 480.0))
+  next_frame()
   expect hex_at(tab, 690.0, 509.5) == red
-  click_at(tab, 690.0, 420.0)
+  click_at(tab, Point(690.0, 420.0))
+  next_frame()
   expect hex_at(tab, 690.0, 509.5) == green and tab.texts(css("#pebbles")) == ["8"]
   tab.press("p")
   wait(2500ms)
@@ -32,9 +35,9 @@ test "two pebbles save the Splash Zone from a wave that soaks the Front Seat" {
 test "a pebble can be left on the shore, but isn't wasted on the sky" {
   set_time_limit(120s)
   tab = open_with(sleeping_colony(now: moments.just_begun))
-  click_at(tab, 300.0, 100.0)
+  click_at(tab, Point(300.0, 100.0))
   expect tab.texts(css("#pebbles")) == ["10"]
-  click_at(tab, 1100.0, 700.0)
+  click_at(tab, Point(1100.0, 700.0))
   tab.reload()
   wait(500ms)
   expect tab.texts(css("#pebbles")) == ["9"] and hex_at(tab, 1100.0, 702.0) == "#4fc9a8"
@@ -43,7 +46,7 @@ test "a pebble can be left on the shore, but isn't wasted on the sky" {
 test "an empty bucket says so for a while" {
   set_time_limit(120s)
   tab = open_with(sleeping_colony(now: moments.just_begun))
-  for _ in 0..11 { click_at(tab, 155.0, 600.0) }
+  for _ in 0..11 { click_at(tab, Point(155.0, 600.0)) }
   expect tab.texts(css("#pebbles")) == ["0"] and tab.has_text(css("#hint"), "The bucket is empty.")
   wait(4s)
   expect tab.texts(css("#hint")) == [Tool.pebble.hint]
@@ -52,7 +55,7 @@ test "an empty bucket says so for a while" {
 test "a double click on a penguin spends one fish" {
   tab = open_with(sleeping_colony(now: moments.just_begun))
   tab.press("2")
-  for _ in 0..2 { click_at(tab, 155.0, 550.0) }
+  for _ in 0..2 { click_at(tab, Point(155.0, 550.0)) }
   expect tab.texts(css("#fish")) == ["5"] and tab.texts(css("#pebbles")) == ["10"]
   expect tab.texts(css("#hint")) == ["Mabel couldn't eat another bite."]
 }
@@ -175,25 +178,28 @@ test "holding V turns the valve once, and V behind a dialog doesn't turn it" {
   expect tab.texts(css("#fish")) == ["4"]
 }
 
-// The nests whose labels have a warning triangle, which is gold and stands left of the pile.
-fn marked(tab: BrowserTab) -> List<Home> {
-  Home.all.filter(home => hex_at(tab, home.x - 73.0, home.center().y + 24.0) == "#ffc933")
+// The nests whose labels have a warning triangle.
+fn warned(tab: BrowserTab) -> List<Home> {
+  Home.all.filter(home => triangle_of(tab, home) is not none)
 }
 
 test "after three turns, only the Splash Zone has a warning, and only it loses an egg" {
   set_time_limit(120s)
   tab = open_with(sleeping_colony(), width: 1366, height: 768)
   expect offer(tab) == "2 fish take the next wave from 22 to 24 cm, and wave 8 from 44 to 42."
-  expect marked(tab).is_empty() and tab.count(css(".stakes")) == 0
-  click_at(tab, 1085.0, 190.0)
+  expect warned(tab).is_empty() and tab.count(css(".stakes")) == 0
+  click_at(tab, Point(1085.0, 190.0))
   tab.click("Turn valve")
   for _ in 0..2 { tab.press("v") }
   expect row_of_waves(tab) == "28 +6, 28, 33, 24, 36, 32, 37, 38 −6"
   expect tab.texts(css("#pebbles, #fish")) == ["10", "0"]
   expect tab.texts(css("#offer, #hint")) == List.filled(2, "The sea lion wants 2 fish for a turn.")
 
-  wait(250ms)
-  expect marked(tab) == [:splash_zone] and reading(tab, :splash_zone) == ("22 cm · needs 4", red)
+  next_frame()
+  expect warned(tab) == [:splash_zone] and reading(tab, :splash_zone) == ("22 cm · needs 4", red)
+
+  // Its triangle stands just left of its pile.
+  expect hex_at(tab, 617.0, 504.0) == gold
   expect tab.texts(css(".stakes")) == tab.texts(css("#pair-splash_zone .stakes"))
   expect tab.texts(css(".stakes")) == ["Loses an egg without 1 pebble."]
 
@@ -219,12 +225,12 @@ test "a fish for the sitter takes a warning away, and a fish for its partner doe
   tab = open_with(colony, width: 1366, height: 768)
   stakes = css("#pair-lifebuoy .stakes")
   tab.click("Feed Wren")
-  expect reading(tab, :lifebuoy) == ("26 cm · needs 2", red) and marked(tab).has(:lifebuoy)
+  expect reading(tab, :lifebuoy) == ("26 cm · needs 2", red) and warned(tab).has(:lifebuoy)
   expect tab.texts(stakes) == ["Loses an egg without 2 pebbles or full warmth."]
 
   for _ in 0..2 { tab.click("Feed Bobbin") }
-  wait(250ms)
-  expect tab.count(stakes) == 0 and marked(tab) == [:front_seat, :splash_zone]
+  next_frame()
+  expect tab.count(stakes) == 0 and warned(tab) == [:front_seat, :splash_zone]
   expect reading(tab, :lifebuoy) == ("26 cm · needs 2", red)
   expect tab.texts(css("#fish, #hint")) == ["1", "Bobbin couldn't eat another bite."]
 }
@@ -259,7 +265,7 @@ test "there's nothing to take back until a toss, and then the nest is as it was"
   set_time_limit(120s)
   tab = open_with(sleeping_colony(now: moments.awaiting_fifth_wave))
   expect_no_take_back(tab, nothing_to_take)
-  click_at(tab, 870.0, 630.0)
+  click_at(tab, Point(870.0, 630.0))
   expect card_and_bucket(tab, :photo_spot) == ["39 cm · safe", "9"] and not looks_unavailable(tab)
   tab.click("Take back")
   expect card_and_bucket(tab, :photo_spot) == ["37 cm · safe", "10"] and looks_unavailable(tab)
@@ -270,10 +276,11 @@ test "a nest's label follows a take-back, even in play" {
   set_time_limit(120s)
   tab = open_with(sleeping_colony(now: moments.awaiting_fifth_wave))
   tab.click("Play")
-  for _ in 0..2 { click_at(tab, 155.0, 600.0) }
+  for _ in 0..2 { click_at(tab, Point(155.0, 600.0)) }
+  next_frame()
   expect reading(tab, :turnstile) == ("38 cm · safe", green)
   tab.press("z")
-  wait(250ms)
+  next_frame()
   expect reading(tab, :turnstile) == ("36 cm · needs 1", red) and tab.is_visible("Pause")
 }
 
@@ -281,10 +288,11 @@ test "Z takes a pebble back from the sand" {
   set_time_limit(120s)
   tab = open_with(sleeping_colony(now: moments.awaiting_fifth_wave))
   (sand, rims) = (hex_at(tab, 700.0, 722.0), tab.texts(css(".prospect")))
-  click_at(tab, 700.0, 720.0)
+  click_at(tab, Point(700.0, 720.0))
+  next_frame()
   expect hex_at(tab, 700.0, 722.0) == "#4fc9a8" and tab.texts(css("#pebbles")) == ["9"]
   tab.press("z")
-  wait(250ms)
+  next_frame()
   expect hex_at(tab, 700.0, 722.0) == sand and tab.texts(css("#pebbles")) == ["10"]
   expect tab.texts(css(".prospect")) == rims
 }
@@ -292,7 +300,7 @@ test "Z takes a pebble back from the sand" {
 test "with Fish in hand, a card's toss is taken back, and the toss before it stays" {
   set_time_limit(120s)
   tab = open_with(sleeping_colony(now: moments.awaiting_fifth_wave))
-  click_at(tab, 510.0, 660.0)
+  click_at(tab, Point(510.0, 660.0))
   tab.click("Toss a pebble to the Splash Zone")
   tab.press("2")
   tab.click("Take back")
@@ -368,7 +376,7 @@ test "a pebble that a penguin has picked up can't be taken back" {
   colony.penguin(:bea).gaze.at = Point(700.0, 715.0)
   colony.start(:bea, :fetch(0))
   tab = open_with(colony)
-  click_at(tab, 700.0, 720.0)
+  click_at(tab, Point(700.0, 720.0))
   tab.click("Play")
   wait(1s)
   tab.click("Pause")

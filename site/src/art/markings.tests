@@ -1,7 +1,8 @@
 import test_tabs { BoundingBox }
+import ../picture { gold_between, label_ends, lettering, triangle_of }
 import ../rules/colonies { sleeping_colony }
 import ../rules/moments
-import ../visiting { gold_between, label_ends, lettering, mark_of, open_with }
+import ../visiting { open_with }
 
 with test_tabs
 
@@ -9,7 +10,7 @@ test "on a phone, the Turnstile and the Photo Spot don't wear their neighbors' m
   set_time_limit(120s)
   tab = open_with(sleeping_colony(now: moments.awaiting_fifth_wave), width: 390, height: 800)
   for (safe, warned) in [(Home.turnstile, Home.front_seat), (Home.photo_spot, Home.lifebuoy)] {
-    expect mark_of(tab, warned) is not none
+    expect triangle_of(tab, warned) is not none
     (from, to) = (safe.center().plus(-60.0, -90.0), safe.center().plus(60.0, 20.0))
     expect gold_between(tab, from, to, 10.0) == []
   }
@@ -26,7 +27,7 @@ test "every mark touches its own label, and is clear of every other nest, sitter
     around([ends[0].plus(0.0, -0.5 * size), ends[1].plus(0.0, 0.5 * size)], size / 4.0)
   })
 
-  found = Home.all.filter_map(home => mark_of(tab, home).map(middle => (home, middle)))
+  found = Home.all.filter_map(home => triangle_of(tab, home).map(middle => (home, middle)))
   expect found.size == marks
   for (home, middle) in found {
     // The margin allows for the grid's step, and for the mark's dark outline.

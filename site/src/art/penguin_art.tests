@@ -1,6 +1,7 @@
 // A penguin's outline is checked against the picture's own pixels.
 import math
-import test_tabs { BrowserTab, css }
+import test_tabs { BrowserTab }
+import ../picture { hex_at, scale_of }
 import ../rules/colonies { sleeping_colony }
 import ../rules/penguin { Plot, full }
 import ../rules/sight { Gaze, Side }
@@ -48,8 +49,7 @@ fn is_near(at: Point, is_there: fn(Point) -> Bool) -> Bool {
 
 // Whether the pixel here has one of this penguin's colors.
 fn is_drawn(tab: BrowserTab, scale: F64, bird: Bird, at: Point) -> Bool {
-  color = tab.color_at(css("canvas"), at.x * scale, at.y * scale)
-  hex = "#{color.r.hex(2)}{color.g.hex(2)}{color.b.hex(2)}"
+  hex = hex_at(tab, at.x, at.y, scale)
   [ink, white, orange, "#d95f1e", "#34475c", "#0b1018", bird.home.color].any(own => own == hex)
 }
 
@@ -61,7 +61,7 @@ test "in every pose, a penguin's outline is within 4 units of what's drawn" {
   (bird, facing, now) = each((Bird.otto, Side.left, 22), (Bird.mabel, Side.right, 17))
   colony = posed(bird, pose, facing, now)
   tab = open_with(colony, width: 1600, height: 904)
-  scale = tab.bounding_box(css("canvas")).width / 1200.0
+  scale = scale_of(tab)
   feet = layout.feet(colony, bird)
   var on_it = 0, strays = List<Point>()
 
