@@ -1,5 +1,4 @@
 // What each tool acts on. These tests find each label, mark and name by the picture's own pixels.
-import json
 import random
 import test_tabs { BrowserTab, becomes_true, css, wait }
 import ./art/frame
@@ -12,7 +11,7 @@ import ./rules/moments
 import ./rules/pebbles { pebble_count }
 import ./rules/playing
 import ./stones
-import ./visiting { hand_over, open_with }
+import ./visiting { hand_over, open_with, saved_in }
 
 with test_tabs
 
@@ -194,8 +193,7 @@ fn untended(ticks: Int) -> Colony {
 }
 
 fn who_has_eaten(tab: BrowserTab) -> List<Bird> {
-  save = json.decode<Map<Text, Colony>>(tab.stored(:local, "colony") else panic("it has saved"))
-  colony = save.get("colony") else panic("a save has a colony")
+  colony = saved_in(tab) else panic("it has saved")
   Bird.all.filter(bird => colony.penguin(bird).fed_at is not none)
 }
 

@@ -5,7 +5,7 @@ import ./rules/keeper
 import ./rules/luck { Luck }
 import ./rules/moments
 import ./rules/waves
-import ./visiting { hand_over, open_with }
+import ./visiting { erase, hand_over, open_with, says }
 
 with test_tabs
 
@@ -172,8 +172,7 @@ test "the year that reaches 100 wins the sanctuary, which is kept until starting
   expect tab.texts(css(".progress")) == ["108 of 100 chicks in all. Sanctuary won in year 10."]
   expect tab.count(css(".celebration")) == 0
 
-  tab.click("Start over")
-  tab.click("Erase and start over")
+  erase(tab)
   wait(500ms)
   expect sign(tab) == ".......... CLOSED"
 }
@@ -227,13 +226,10 @@ test "at every size, nothing lies over the welcome, the review or their buttons"
   tab.click("Fast forward")
   tab.click("Play")
   wait(2s)
-  if notice == :welcome {
-    tab.click("Start over")
-    tab.click("Erase and start over")
-  }
+  if notice == :welcome { erase(tab) }
 
   expect (tab.count(css(".toast")) > 0) == has_messages
-  expect tab.has_text(css("body"), "couldn't be saved") == has_messages
+  expect says(tab, "couldn't be saved") == has_messages
   for (width, height) in windows {
     tab.resize(width, height)
     box = tab.bounding_box(css(".notice"))

@@ -1,4 +1,5 @@
-import test_tabs { BrowserTab, css, open_blank_tab, open_tab, role, wait }
+import json
+import test_tabs { BrowserTab, css, role, wait }
 import ./rules/colonies { sleeping_colony }
 import ./rules/keeper
 import ./rules/luck { Luck }
@@ -7,7 +8,9 @@ import ./rules/pebbles { PebbleId }
 import ./rules/playing
 import ./rules/seasons
 import ./rules/shore { Point }
-import ./visiting { open_with }
+import ./visiting {
+  erase, open_another_tab, open_over, open_with, save_elsewhere, save_of, saved_in, says,
+}
 
 with test_tabs
 
@@ -39,9 +42,7 @@ test "a second tab takes the game over from the first" {
   first = open_with(sleeping_colony())
   first.click("Play")
   wait(1s)
-  first.store(:local, "colony", json.encode(Save {
-    colony: sleeping_colony(now: moments.second_year),
-  }))
+  save_elsewhere(first, sleeping_colony(now: moments.second_year))
 
   expect first.is_visible("Paused") and first.is_visible("Year 2")
 }
@@ -49,8 +50,7 @@ test "a second tab takes the game over from the first" {
 test "two tabs share one bucket, and only one of them plays" {
   first = open_with(sleeping_colony())
   first.click("Play")
-  other = open_tab("/")
-  other.set_frame_rate(4)
+  other = open_another_tab()
   other.click("Play")
   other.click("Toss a pebble to the Lifebuoy")
   wait(1s)
@@ -70,8 +70,7 @@ test "a move in another window undoes nothing that this one has shown" {
   first.show()
   wait(2s)
   seen = first.texts(role(:timer))
-  other = open_tab("/")
-  other.set_frame_rate(4)
+  other = open_another_tab()
   other.click("Toss a pebble to the Lifebuoy")
   expect first.texts(role(:timer)) == seen and other.texts(role(:timer)) == seen
   expect seen == ["22 cm wave in 15 s"] and first.texts(css("#pebbles")) == ["9"]
@@ -97,20 +96,14 @@ test "whenever and however a tab is left, the next one shows all that it does" {
 
   wait(1s)
   shown = css(".forecast, .tools, .cards")
-  other = open_blank_tab()
-  other.set_frame_rate(4)
-  other.visit("/")
+  other = open_another_tab()
   expect other.texts(shown) == first.texts(shown)
-}
-
-fn saved_in(tab: BrowserTab) -> Colony? {
-  json.try_decode<Save>(try tab.stored(:local, "colony"))?.colony
 }
 
 test "a tab that missed ten years of another's play doesn't save over them" {
   tab = open_with(sleeping_colony(now: moments.just_begun))
   later = sleeping_colony(now: 10 * waves.year_ticks)
-  tab.store(:local, "colony", json.encode(Save { colony: later }), is_heard: false)
+  save_elsewhere(tab, later, is_heard: false)
   tab.click("Toss a pebble to the Lifebuoy")
   expect saved_in(tab)?.now == later.now
   expect tab.is_visible("Year 11") and tab.texts(css("#pebbles")) == ["10"]
@@ -130,7 +123,7 @@ test "whatever a tab has missed, it takes up the saved colony in place of saving
     :a_new_colony => theirs = Colony(2)
   }
 
-  tab.store(:local, "colony", json.encode(Save { colony: theirs }), is_heard: false)
+  save_elsewhere(tab, theirs, is_heard: false)
   tab.click(each("Toss a pebble to the Lifebuoy", "Play"))
   wait(500ms)
   is_kept = saved_in(tab) == theirs
@@ -197,10 +190,8 @@ test "across a winter, the page saves just what the rules give, with every histo
 }
 
 test "a damaged save is owned up to" {
-  tab = open_tab("/")
-  tab.store(:local, "colony", `{"colony": 7}`)
-  tab.reload()
-  expect tab.is_visible("Your saved colony couldn't be read, so this is a new one.")
+  tab = open_over([("colony", `{"colony": 7}`)])
+  expect tab.is_visible(unreadable)
 }
 
 type Disagreement = empty_beak | early_clock
@@ -216,11 +207,11 @@ test "a save whose parts disagree is set aside, and a new colony plays in its pl
 
   tab = open_with(spoiled)
   tab.reload()
-  expect tab.is_visible("Your saved colony couldn't be read, so this is a new one.")
+  expect tab.is_visible(unreadable)
   tab.click("Play")
   wait(2s)
   expect tab.is_visible("Pause") and tab.texts(css("#pebbles")) == ["10"]
-  expect tab.stored(:local, "colony.unread") == json.encode(Save { colony: spoiled })
+  expect tab.stored(:local, "colony.unread") == save_of(spoiled)
 }
 
 test "a tab plays on with its own colony, if another saves one whose parts disagree" {
@@ -228,7 +219,7 @@ test "a tab plays on with its own colony, if another saves one whose parts disag
   tab.click("Play")
   var spoiled = sleeping_colony(now: moments.second_year)
   spoiled.start(:otto, :carry)
-  tab.store(:local, "colony", json.encode(Save { colony: spoiled }))
+  save_elsewhere(tab, spoiled)
   wait(2s)
   expect tab.is_visible("Pause") and tab.is_visible("Year 1")
 }
@@ -259,8 +250,7 @@ test "starting over asks first" {
   tab.click("Start over")
   tab.click("Cancel")
   expect tab.is_visible("Year 2")
-  tab.click("Start over")
-  tab.click("Erase and start over")
+  erase(tab)
   tab.reload()
   expect tab.is_visible("Year 1") and tab.is_visible("Start the season")
 }
@@ -268,8 +258,7 @@ test "starting over asks first" {
 test "a colony that was started while storage was full is saved once there's room" {
   tab = open_with(sleeping_colony(now: moments.second_year))
   tab.set_storage_full(true)
-  tab.click("Start over")
-  tab.click("Erase and start over")
+  erase(tab)
   tab.set_storage_full(false)
   tab.click("Toss a pebble to the Lifebuoy")
   tab.reload()
@@ -286,8 +275,7 @@ test "a pile keeps its order through reloads and changes of tab" {
   playing.run(edit paused, 3359)
   paused.prized = 9
   first = open_with(paused)
-  other = open_tab("/")
-  other.set_frame_rate(4)
+  other = open_another_tab()
   for tab in [first, other, first] {
     tab.click("Toss a pebble to the Splash Zone")
     tab.reload()
@@ -304,9 +292,7 @@ test "a pile keeps its order through reloads and changes of tab" {
 const three_tosses: Str = embed "old_saves/three_tosses.json"
 
 test "an old save opens with its piles as they were, and the next pebble goes on top" {
-  tab = open_tab("/")
-  tab.store(:local, "colony", three_tosses)
-  tab.reload()
+  tab = open_over([("colony", three_tosses)])
   tab.click("Toss a pebble to the Splash Zone")
   expect saved_pile(tab) == [0, 1, 9, 25, 26, 27, 28, 29, 2]
 }
@@ -315,10 +301,7 @@ test "an old save opens with its piles as they were, and the next pebble goes on
 const mid_raid: Str = embed "old_saves/mid_raid.json"
 
 test "winter calls off the raids in an old save" {
-  tab = open_tab("/")
-  tab.store(:local, "colony", mid_raid)
-  tab.reload()
-  tab.set_frame_rate(4)
+  tab = open_over([("colony", mid_raid)])
   raiders = css("#doing-otto, #doing-wren")
   expect tab.texts(raiders) == ["stealing", "scheming"]
   tab.click("Begin year 2")
@@ -331,9 +314,7 @@ test "winter calls off the raids in an old save" {
 }
 
 test "the chicks of an old save count toward the sanctuary" {
-  tab = open_tab("/")
-  tab.store(:local, "colony", mid_raid)
-  tab.reload()
+  tab = open_over([("colony", mid_raid)])
   expect tab.texts(css(".progress")) == ["5 of 100 chicks in all, toward a sanctuary."]
 }
 
@@ -359,9 +340,7 @@ test "a turn outlasts a reload, and a tab that hasn't heard of it takes it up" {
 const before_valve: Str = embed "old_saves/before_valve.json"
 
 test "a save from before the valve opens with the waves that it had, and can be turned" {
-  tab = open_tab("/")
-  tab.store(:local, "colony", before_valve)
-  tab.reload()
+  tab = open_over([("colony", before_valve)])
   expect tab.texts(css(".forecast li")) == ["22", "28", "33", "24", "36", "32", "37", "44"]
   tab.click("Turn valve")
   expect saved_in(tab)?.program() == [22, 30, 33, 24, 36, 32, 37, 42] and saved_in(tab)?.fish == 3
@@ -372,23 +351,8 @@ const advice = "Starting over will let the game save again."
 
 fn cut_short(size: Size) -> Text { "\{\"colony\":".pad_end(size, fill: '7') }
 
-fn open_over(stored: [(Text, Text)]) -> BrowserTab {
-  tab = open_blank_tab()
-  for (key, text) in stored { tab.store(:local, key, text) }
-  tab.set_frame_rate(4)
-  tab.visit("/")
-  tab
-}
-
 // A failing test shouldn't print megabytes.
-fn holds(tab: BrowserTab, key: Str, text: Str) -> Bool { tab.stored(:local, key) == text }
-
-fn says(tab: BrowserTab, words: Str) -> Bool { tab.has_text(css("body"), words) }
-
-fn erase(tab: BrowserTab) {
-  tab.click("Start over")
-  tab.click("Erase and start over")
-}
+fn is_stored(tab: BrowserTab, key: Str, text: Str) -> Bool { tab.stored(:local, key) == text }
 
 // Tosses a pebble from a full bucket, and says whether that outlasts a reload, with no complaint.
 fn saves_a_toss(tab: BrowserTab) -> Bool {
@@ -405,7 +369,7 @@ test "an unreadable save of over half the storage is set aside whole, or erased 
   expect tab.is_visible(unreadable)
   is_erased = each(false, true)
   if is_erased { erase(tab) }
-  expect saves_a_toss(tab) and holds(tab, "colony.unread", old_text) == not is_erased
+  expect saves_a_toss(tab) and is_stored(tab, "colony.unread", old_text) == not is_erased
 }
 
 test "an unreadable save that leaves no room is kept, until the player agrees to erase it" {
@@ -413,7 +377,7 @@ test "an unreadable save that leaves no room is kept, until the player agrees to
   old_text = cut_short(5_240_000)
   tab = open_over([("colony", old_text)])
   tab.click("Toss a pebble to the Lifebuoy")
-  expect says(tab, advice) and holds(tab, "colony", old_text)
+  expect says(tab, advice) and is_stored(tab, "colony", old_text)
 
   // It's still said once the welcome has gone, and saying no erases nothing.
   tab.click("Start the season")
@@ -422,7 +386,7 @@ test "an unreadable save that leaves no room is kept, until the player agrees to
   tab.click("Start over")
   expect says(tab, "A saved colony that couldn't be read will be erased too.")
   tab.click("Cancel")
-  expect holds(tab, "colony", old_text)
+  expect is_stored(tab, "colony", old_text)
   erase(tab)
   expect not says(tab, advice) and saves_a_toss(tab)
 }
@@ -440,7 +404,7 @@ test "whatever its size, an unreadable save is kept whole, and set aside just wh
   var mine = sleeping_colony(now: moments.just_begun)
   tab = open_with(mine)
   keeper.give_pebble(edit mine, :lifebuoy)
-  new_text = json.encode(Save { colony: mine })
+  new_text = save_of(mine)
   room = quota - "colony".size - "colony.unread".size - new_text.size
   size = match each(Bulk.all) {
     :tiny => 20
@@ -457,9 +421,9 @@ test "whatever its size, an unreadable save is kept whole, and set aside just wh
   tab.click("Toss a pebble to the Lifebuoy")
   wait(500ms)
   if size <= room {
-    expect holds(tab, "colony", new_text) and holds(tab, "colony.unread", old_text)
+    expect is_stored(tab, "colony", new_text) and is_stored(tab, "colony.unread", old_text)
   } else {
-    expect holds(tab, "colony", old_text) and tab.stored_keys(:local) == ["colony"]
+    expect is_stored(tab, "colony", old_text) and tab.stored_keys(:local) == ["colony"]
   }
 
   expect says(tab, "couldn't be saved") == (size > room) and says(tab, advice) == (size > room)
@@ -473,8 +437,8 @@ test "a save that was set aside earlier is kept too, until the player starts ove
   old_text = cut_short(2_650_000)
   tab = open_over([("colony", old_text), ("colony.unread", earlier)])
   tab.click("Toss a pebble to the Lifebuoy")
-  expect holds(tab, "colony.unread", earlier) and says(tab, advice) == not has_room
-  expect holds(tab, if has_room { "colony.unread.2" } else { "colony" }, old_text)
+  expect is_stored(tab, "colony.unread", earlier) and says(tab, advice) == not has_room
+  expect is_stored(tab, if has_room { "colony.unread.2" } else { "colony" }, old_text)
   erase(tab)
   expect tab.stored_keys(:local) == ["colony"]
 }
@@ -483,12 +447,12 @@ test "a tab that can't save takes up the colony that another has started, heard 
   set_time_limit(120s)
   tab = open_over([("colony", cut_short(5_240_000))])
   tab.click("Toss a pebble to the Lifebuoy")
-  theirs = json.encode(Save { colony: sleeping_colony(now: moments.second_year) })
+  theirs = sleeping_colony(now: moments.second_year)
   is_heard = each(true, false)
-  tab.store(:local, "colony", theirs, is_heard: is_heard)
+  save_elsewhere(tab, theirs, is_heard: is_heard)
   if not is_heard { tab.click("Toss a pebble to the Lifebuoy") }
   wait(500ms)
-  expect holds(tab, "colony", theirs) and tab.stored_keys(:local) == ["colony"]
+  expect is_stored(tab, "colony", save_of(theirs)) and tab.stored_keys(:local) == ["colony"]
   expect tab.is_visible("Year 2") and not says(tab, advice)
 }
 
@@ -519,19 +483,19 @@ test "storage that takes nothing at all doesn't cost an unreadable save" {
   tab = open_over([("colony", cut_short(20))])
   tab.set_storage_full(true)
   tab.click("Toss a pebble to the Lifebuoy")
-  expect says(tab, "couldn't be saved") and holds(tab, "colony", cut_short(20))
+  expect says(tab, "couldn't be saved") and is_stored(tab, "colony", cut_short(20))
 }
 
 test "two tabs over one large unreadable save set it aside once, and play on with one colony" {
   set_time_limit(120s)
   old_text = cut_short(2_650_000)
   first = open_over([("colony", old_text)])
-  other = open_over([])
+  other = open_another_tab()
   first.click("Start the season")
   wait(1s)
   expect first.is_visible("Pause")
   for tab in [other, first] { tab.click("Toss a pebble to the Lifebuoy") }
   wait(1s)
   expect first.texts(css("#pebbles")) == ["8"] and other.texts(css("#pebbles")) == ["8"]
-  expect holds(first, "colony.unread", old_text)
+  expect is_stored(first, "colony.unread", old_text)
 }

@@ -96,8 +96,8 @@ fn read_grudges(tab: BrowserTab, home: Home, width: Int, height: Int) -> List<Te
   tab.click("Grudges at the {home.title}")
   window = BoundingBox { x: 0.0, y: 0.0, width: F64(width), height: F64(height) }
   panel = tab.bounding_box(role(:dialog))
-  expect holds(window, panel)
-  expect tab.bounding_boxes(css(".resentment")).all(names => holds(panel, names))
+  expect encloses(window, panel)
+  expect tab.bounding_boxes(css(".resentment")).all(names => encloses(panel, names))
   expect not tab.overflows_horizontally(css(".resentment"))
   lists = tab.texts(css(".resentment"))
   tab.press("escape")
@@ -142,7 +142,7 @@ test "open grudges follow the colony, move no button and leave the keys working"
   expect tab.is_visible("Pause") and tab.count(css(".resentment")) == 2
 }
 
-fn holds(outer: BoundingBox, inner: BoundingBox) -> Bool {
+fn encloses(outer: BoundingBox, inner: BoundingBox) -> Bool {
   outer.x <= inner.x
     and outer.y <= inner.y
     and inner.x + inner.width <= outer.x + outer.width
@@ -154,7 +154,7 @@ const laptop = BoundingBox { x: 0.0, y: 0.0, width: 1366.0, height: 768.0 }
 // Whether all of these show whole at 1366 by 768, as the page and the notebook are now scrolled.
 fn are_in_view(tab: BrowserTab, target: Str) -> Bool {
   leaf = tab.bounding_box(css(".leaf"))
-  tab.bounding_boxes(target).all(part => holds(leaf, part) and holds(laptop, part))
+  tab.bounding_boxes(target).all(part => encloses(leaf, part) and encloses(laptop, part))
 }
 
 test "at 1366 by 768, six warnings and eighteen buttons show with no scrolling" {
@@ -206,7 +206,7 @@ test "a card has room for its warning and its grudges at once, and they move no 
     (warnings, grudges) = (tab.bounding_boxes(css(".stakes")), tab.bounding_boxes(css(".grudges")))
     for i, card in tab.bounding_boxes(css(".cards article")) {
       expect not warnings[i].overlaps(grudges[i])
-      expect holds(card, warnings[i]) and holds(card, grudges[i])
+      expect encloses(card, warnings[i]) and encloses(card, grudges[i])
     }
   }
 }
@@ -224,7 +224,7 @@ test "at 1366 by 768, all of every card shows with no scrolling, whatever it say
     expect not tab.overflows_horizontally(css(".cards, .cards :is(article, header, p, button)"))
     for home in Home.all {
       card = tab.bounding_box(css("#pair-{home.name}"))
-      expect tab.bounding_boxes(css("#pair-{home.name} *")).all(part => holds(card, part))
+      expect tab.bounding_boxes(css("#pair-{home.name} *")).all(part => encloses(card, part))
     }
   }
 

@@ -1,5 +1,4 @@
-import json
-import test_tabs { BrowserTab, css, open_tab, role, wait }
+import test_tabs { BrowserTab, css, role, wait }
 import ./picture { click_at, gold, hex_at, next_frame, triangle_of }
 import ./rules/cast { Home }
 import ./rules/colonies { sleeping_colony }
@@ -8,7 +7,7 @@ import ./rules/moments
 import ./rules/penguin
 import ./rules/playing
 import ./rules/shore { Point }
-import ./visiting { hand_over, open_with }
+import ./visiting { hand_over, open_another_tab, open_with, save_elsewhere }
 
 with test_tabs
 
@@ -401,8 +400,7 @@ test "Z behind a dialog takes nothing back, and holding it down draws no complai
 test "a take-back is saved, and another tab's move leaves nothing to take back" {
   set_time_limit(120s)
   first = open_with(sleeping_colony(now: moments.awaiting_fifth_wave))
-  other = open_tab("/")
-  other.set_frame_rate(4)
+  other = open_another_tab()
   for control in ["Toss a pebble to the Gift Shop", "Take back"] { first.click(control) }
   first.reload()
   for tab in [first, other] {
@@ -422,7 +420,7 @@ test "a take-back doesn't save over a toss that this tab hasn't heard of" {
   tab = open_with(theirs)
   tab.click("Toss a pebble to the Gift Shop")
   for _ in 0..2 { keeper.give_pebble(edit theirs, :gift_shop) }
-  tab.store(:local, "colony", "\{\"colony\":{json.encode(theirs)}}", is_heard: false)
+  save_elsewhere(tab, theirs, is_heard: false)
   tab.click("Take back")
   expect card_and_bucket(tab, :gift_shop) == ["44 cm · safe", "8"] and looks_unavailable(tab)
 }

@@ -1,6 +1,6 @@
-// Helpers for the page tests.
+// Helpers that open the page, and stand in for other tabs. picture.tests has those for the canvas.
 import json
-import test_tabs { BrowserTab, open_blank_tab, wait }
+import test_tabs { BrowserTab, css, open_blank_tab, wait }
 import ./rules/colony { Colony }
 
 // A window as narrow as a phone's has a touch screen too, which makes its text and buttons larger.
@@ -19,8 +19,39 @@ pub fn open_with(
   tab
 }
 
-// The tab takes this up as if another had saved it.
+// Opens a tab once these keys have these texts, beside whatever is already in the storage.
+pub fn open_over(stored: [(Text, Text)]) -> BrowserTab {
+  tab = open_blank_tab()
+  for (key, text) in stored { tab.store(:local, key, text) }
+  tab.set_frame_rate(4)
+  tab.visit("/")
+  tab
+}
+
+pub fn open_another_tab() -> BrowserTab { open_over([]) }
+
+// This and `saved_in` don't use the page's own type, so that a change of format is noticed.
+pub fn save_of(colony: Colony) -> Text { "\{\"colony\":{json.encode(colony)}}" }
+
+pub fn saved_in(tab: BrowserTab) -> Colony? {
+  save = try json.try_decode<Map<Text, Colony>>(try tab.stored(:local, "colony"))
+  save.get("colony")
+}
+
+// Another tab saves this colony, and this tab may not hear of it.
+pub fn save_elsewhere(tab: BrowserTab, colony: Colony, is_heard: Bool = true) {
+  tab.store(:local, "colony", save_of(colony), is_heard: is_heard)
+}
+
+// Another tab saves this colony, and this tab has time to draw it.
 pub fn hand_over(tab: BrowserTab, colony: Colony) {
-  tab.store(:local, "colony", "\{\"colony\":{json.encode(colony)}}")
+  save_elsewhere(tab, colony)
   wait(500ms)
 }
+
+pub fn erase(tab: BrowserTab) {
+  tab.click("Start over")
+  tab.click("Erase and start over")
+}
+
+pub fn says(tab: BrowserTab, words: Str) -> Bool { tab.has_text(css("body"), words) }
