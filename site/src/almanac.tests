@@ -1,11 +1,12 @@
 import test_tabs { BrowserTab, css, wait }
 import ./picture { color_at, hex_at }
+import ./reading { says }
 import ./rules/colonies { sleeping_colony }
 import ./rules/keeper
 import ./rules/luck { Luck }
 import ./rules/moments
 import ./rules/waves
-import ./visiting { erase, hand_over, open_with, says }
+import ./visiting { erase, hand_over, open_with }
 
 with test_tabs
 

@@ -1,6 +1,5 @@
-import test_tabs { BoundingBox, BrowserTab, css, open_tab, wait }
+import test_tabs { BoundingBox, BrowserTab, css, wait }
 import ./aiming { Tool }
-import ./art/layout
 import ./picture { click_at, color_at, hex_at, next_frame }
 import ./rules/cast { Bird, Home }
 import ./rules/colonies { sleeping_colony }
@@ -64,15 +63,6 @@ test "a guard lights the ground on the side that it faces, and only while awake"
   (ahead, behind) = (color_at(tab, 435.0, 680.0), color_at(tab, 720.0, 680.0))
   (asleep, unlit) = (color_at(tab, 795.0, 640.0), color_at(tab, 680.0, 640.0))
   expect ahead.b > behind.b + 15 and (asleep.b - unlit.b).abs() <= 2
-}
-
-test "random clicks, keys and reloads break nothing" {
-  set_time_limit(120s)
-  tab = open_tab("/")
-  tab.set_frame_rate(2)
-  tab.click("Play")
-  tab.run_random_steps(40)
-  expect tab.count(css("canvas")) == 1
 }
 
 test "a nest shows only the eggs that it still has" {

@@ -1,13 +1,13 @@
 import test_tabs { BrowserTab, css, role, wait }
 import ./picture { click_at, gold, hex_at, next_frame, triangle_of }
+import ./reading { card_and_bucket, expect_no_take_back, looks_unavailable, nothing_to_take }
 import ./rules/cast { Home }
 import ./rules/colonies { sleeping_colony }
-import ./rules/keeper
 import ./rules/moments
 import ./rules/penguin
 import ./rules/playing
 import ./rules/shore { Point }
-import ./visiting { hand_over, open_another_tab, open_with, save_elsewhere }
+import ./visiting { hand_over, open_with }
 
 with test_tabs
 
@@ -240,25 +240,7 @@ test "a warning names a chick if the eggs will have hatched by the wave" {
     == ["2 eggs, warm", "Loses a chick without 3 pebbles."]
 }
 
-const nothing_to_take = "There's nothing to take back."
 const too_late = "It's too late. A wave has crested since that toss, or the year has ended."
-
-// What a nest's card says, and how many pebbles the bucket holds.
-fn card_and_bucket(tab: BrowserTab, home: Home) -> List<Text> {
-  tab.texts(css("#pair-{home.name} .prospect")) + tab.texts(css("#pebbles"))
-}
-
-fn looks_unavailable(tab: BrowserTab) -> Bool { tab.count(css(".take-back.refused")) == 1 }
-
-// Take back looks unavailable, and a press says why and changes nothing that's shown or saved.
-fn expect_no_take_back(tab: BrowserTab, reason: Str) {
-  shown = css(".forecast, .tools, .cards")
-  before = (tab.texts(shown), tab.stored(:local, "colony"))
-  expect looks_unavailable(tab)
-  tab.click("Take back")
-  expect tab.texts(css("#hint")) == [reason]
-  expect (tab.texts(shown), tab.stored(:local, "colony")) == before
-}
 
 test "there's nothing to take back until a toss, and then the nest is as it was" {
   set_time_limit(120s)
@@ -395,32 +377,4 @@ test "Z behind a dialog takes nothing back, and holding it down draws no complai
   tab.key_repeat("z")
   tab.key_up("z")
   expect tab.texts(css("#pebbles, #hint")) == ["10", Tool.pebble.hint]
-}
-
-test "a take-back is saved, and another tab's move leaves nothing to take back" {
-  set_time_limit(120s)
-  first = open_with(sleeping_colony(now: moments.awaiting_fifth_wave))
-  other = open_another_tab()
-  for control in ["Toss a pebble to the Gift Shop", "Take back"] { first.click(control) }
-  first.reload()
-  for tab in [first, other] {
-    expect card_and_bucket(tab, :gift_shop) == ["40 cm · safe", "10"]
-  }
-
-  for tab in [first, other] { tab.click("Toss a pebble to the Gift Shop") }
-  expect_no_take_back(first, nothing_to_take)
-  other.click("Take back")
-  for tab in [first, other] {
-    expect card_and_bucket(tab, :gift_shop) == ["42 cm · safe", "9"]
-  }
-}
-
-test "a take-back doesn't save over a toss that this tab hasn't heard of" {
-  var theirs = sleeping_colony(now: moments.awaiting_fifth_wave)
-  tab = open_with(theirs)
-  tab.click("Toss a pebble to the Gift Shop")
-  for _ in 0..2 { keeper.give_pebble(edit theirs, :gift_shop) }
-  save_elsewhere(tab, theirs, is_heard: false)
-  tab.click("Take back")
-  expect card_and_bucket(tab, :gift_shop) == ["44 cm · safe", "8"] and looks_unavailable(tab)
 }

@@ -1,7 +1,8 @@
 // Helpers that open the page, and stand in for other tabs. picture.tests has those for the canvas.
 import json
-import test_tabs { BrowserTab, css, open_blank_tab, wait }
+import test_tabs { BrowserTab, open_blank_tab, wait }
 import ./rules/colony { Colony }
+import ./rules/pebbles { PebbleId }
 
 // A window as narrow as a phone's has a touch screen too, which makes its text and buttons larger.
 pub fn open_with(
@@ -54,4 +55,6 @@ pub fn erase(tab: BrowserTab) {
   tab.click("Erase and start over")
 }
 
-pub fn says(tab: BrowserTab, words: Str) -> Bool { tab.has_text(css("body"), words) }
+pub fn saved_pile(tab: BrowserTab) -> List<PebbleId>? {
+  saved_in(tab).map(saved => saved.pebbles.at(:nest(:splash_zone)))
+}

@@ -1,0 +1,24 @@
+// Helpers that read what the page says, and where it says it.
+import test_tabs { BrowserTab, css }
+import ./rules/cast { Home }
+
+pub fn says(tab: BrowserTab, words: Str) -> Bool { tab.has_text(css("body"), words) }
+
+// What a nest's card says, and how many pebbles the bucket holds.
+pub fn card_and_bucket(tab: BrowserTab, home: Home) -> List<Text> {
+  tab.texts(css("#pair-{home.name} .prospect")) + tab.texts(css("#pebbles"))
+}
+
+pub const nothing_to_take = "There's nothing to take back."
+
+pub fn looks_unavailable(tab: BrowserTab) -> Bool { tab.count(css(".take-back.refused")) == 1 }
+
+// Take back looks unavailable, and a press says why and changes nothing that's shown or saved.
+pub fn expect_no_take_back(tab: BrowserTab, reason: Str) {
+  shown = css(".forecast, .tools, .cards")
+  before = (tab.texts(shown), tab.stored(:local, "colony"))
+  expect looks_unavailable(tab)
+  tab.click("Take back")
+  expect tab.texts(css("#hint")) == [reason]
+  expect (tab.texts(shown), tab.stored(:local, "colony")) == before
+}
