@@ -1,5 +1,6 @@
 // Helpers that read what the page says, and where it says it.
 import test_tabs { BrowserTab, css }
+import ./picture { hex_at }
 import ./rules/cast { Home }
 
 pub fn says(tab: BrowserTab, words: Str) -> Bool { tab.has_text(css("body"), words) }
@@ -22,3 +23,18 @@ pub fn expect_no_take_back(tab: BrowserTab, reason: Str) {
   expect tab.texts(css("#hint")) == [reason]
   expect (tab.texts(shown), tab.stored(:local, "colony")) == before
 }
+
+// The colors of a nest's label.
+pub const red = "#c8362b"
+pub const green = "#23705a"
+pub const blue = "#1b55b0"
+pub const gray = "#756f68"
+
+// What a nest's card says, and the color of its label in the picture.
+pub fn card_and_label(tab: BrowserTab, home: Home) -> (Text, Text) {
+  (tab.texts(css("#pair-{home.name} .prospect"))[0], hex_at(tab, home.x, home.center().y + 29.5))
+}
+
+pub fn offer(tab: BrowserTab) -> Text { tab.texts(css("#offer"))[0] }
+
+pub fn row_of_waves(tab: BrowserTab) -> Text { tab.texts(css(".forecast li")).join(", ") }
