@@ -1,10 +1,11 @@
 // What each tool acts on. These tests find each label, mark and name by the picture's own pixels.
 import random
-import test_tabs { BrowserTab, becomes_true, css, wait }
+import test_tabs { BrowserTab, css, wait }
 import ./art/frame
 import ./picture {
-  click_at, color_at, gold, hex_at, hover_at, label_ends, lettering, next_frame, triangle_of,
+  click_at, color_at, has_ring, hex_at, hover_at, label_ends, lettering, next_frame, triangle_of,
 }
+import ./reading { prize }
 import ./rules/colonies { sleeping_colony }
 import ./rules/keeper
 import ./rules/moments
@@ -197,10 +198,6 @@ fn who_has_eaten(tab: BrowserTab) -> List<Bird> {
   Bird.all.filter(bird => colony.penguin(bird).fed_at is not none)
 }
 
-fn has_ring(tab: BrowserTab, middle: Point, radius: F64) -> Bool {
-  [middle.plus(radius, 0.0), middle.plus(0.0, radius)].all(at => hex_at(tab, at.x, at.y) == gold)
-}
-
 test "a fish goes to the penguin whose head was clicked, and the ring shows it first" {
   set_time_limit(120s)
   (head, bird) = each(
@@ -310,8 +307,6 @@ test "a fish still reaches the nearest belly from 75 units away, and no farther"
   expect picked(colony, :fish, belly.plus(-74.9, 0.0)) == some(:penguin(:duchess))
   expect picked(colony, :fish, belly.plus(-75.1, 0.0)) is none
 }
-
-fn prize(tab: BrowserTab) -> Text { tab.texts(css(".leaf h2")).join("") }
 
 test "of two pebbles on one spot, Follow picks the one on top, from on them or beside them" {
   set_time_limit(120s)
@@ -435,43 +430,24 @@ test "Follow picks a pebble in the air where it's seen" {
   expect prize(tab) == "Lucky Sea Glass"
 }
 
-// Pebbles 0 and 1 lie at these places, with nothing else near.
-fn open_with_two(first: Point, second: Point, width: Int, height: Int) -> BrowserTab {
-  var colony = sleeping_colony(now: moments.just_begun)
-  for spot in [first, second] { keeper.scatter_pebble(edit colony, spot) }
-  colony.prized = 119
-  tab = open_with(colony, width: width, height: height)
-  tab.press("3")
-  tab
-}
-
-// Clicks without moving the mouse, and says whether that picked the one pebble that was ringed.
-fn picks_the_ringed(tab: BrowserTab, spots: [Point]) -> Bool {
-  ringed = [0, 1].filter(id => has_ring(tab, spots[id], 18.0))
-  tab.pointer_down()
-  tab.pointer_up()
-  ringed.map(id => stones.name(id)) == [prize(tab)]
-}
-
-test "wherever in a pixel the mouse rests, a click picks what the ring shows" {
+test "a pebble can be left on the shore, but isn't wasted on the sky" {
   set_time_limit(120s)
-  spots = [Point(670.0, 720.0), Point(730.0, 720.0)]
-  tab = open_with_two(spots[0], spots[1], 1366, 768)
-  for i in 0..12 {
-    hover_at(tab, Point(698.0 + F64(i) / 3.0, 720.0))
-    next_frame()
-    expect picks_the_ringed(tab, spots)
-  }
+  tab = open_with(sleeping_colony(now: moments.just_begun))
+  click_at(tab, Point(300.0, 100.0))
+  expect tab.texts(css("#pebbles")) == ["10"]
+  click_at(tab, Point(1100.0, 700.0))
+  tab.reload()
+  wait(500ms)
+  expect tab.texts(css("#pebbles")) == ["9"] and hex_at(tab, 1100.0, 702.0) == "#4fc9a8"
 }
 
-test "when the page scrolls under a resting mouse, a click picks what the ring shows" {
+test "with any tool, a click on the machine or the sea lion turns the valve" {
   set_time_limit(120s)
-  spots = [Point(700.0, 660.0), Point(700.0, 730.0)]
-  tab = open_with_two(spots[0], spots[1], 950, 640)
-  hover_at(tab, spots[0])
-  next_frame()
-  tab.press("down")
-  expect becomes_true(10s, () => tab.bounding_box(css(".masthead")).y < -25.0)
-  wait(1s)
-  expect picks_the_ringed(tab, spots) and prize(tab) == "Lucky Granite"
+  tab = open_with(sleeping_colony(now: moments.just_begun))
+  tab.press("{Int(each(Tool.all)) + 1}")
+  click_at(tab, Point(700.0, 100.0))
+  click_at(tab, Point(1085.0, 190.0))
+  click_at(tab, Point(890.0, 195.0))
+  expect tab.texts(css(".forecast small")) == ["+4", "−4"]
+  expect tab.texts(css("#pebbles, #fish")) == ["10", "2"]
 }

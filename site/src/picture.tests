@@ -81,3 +81,7 @@ pub fn label_ends(tab: BrowserTab, home: Home) -> List<Point> {
     Point(x - side * 2.0, y)
   })
 }
+
+pub fn has_ring(tab: BrowserTab, middle: Point, radius: F64) -> Bool {
+  [middle.plus(radius, 0.0), middle.plus(0.0, radius)].all(at => hex_at(tab, at.x, at.y) == gold)
+}

@@ -38,3 +38,10 @@ pub fn card_and_label(tab: BrowserTab, home: Home) -> (Text, Text) {
 pub fn offer(tab: BrowserTab) -> Text { tab.texts(css("#offer"))[0] }
 
 pub fn row_of_waves(tab: BrowserTab) -> Text { tab.texts(css(".forecast li")).join(", ") }
+
+pub fn prize(tab: BrowserTab) -> Text { tab.texts(css(".leaf h2")).join("") }
+
+pub fn is_review_in_window(tab: BrowserTab, height: Int) -> Bool {
+  review = tab.bounding_box(css(".year-end"))
+  review.y >= 0.0 and review.y + review.height <= F64(height)
+}

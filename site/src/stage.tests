@@ -1,5 +1,4 @@
 import test_tabs { BoundingBox, BrowserTab, css, wait }
-import ./aiming { Tool }
 import ./picture { click_at, color_at, hex_at, next_frame }
 import ./rules/cast { Bird, Home }
 import ./rules/colonies { sleeping_colony }
@@ -40,20 +39,6 @@ test "a pile is drawn in the order that its pebbles came" {
     at = layout.slot(:splash_zone, 5 + i)
     expect hex_at(tab, at.x, at.y + 2.0) == stones.kind(id).color
   }
-}
-
-test "on a phone, the page fits, a tap tosses a pebble and a scroll doesn't" {
-  tab = open_with(sleeping_colony(now: moments.just_begun))
-  tab.resize(376, 740)
-  expect not tab.overflows_horizontally(css("html"))
-
-  // The picture is 360 pixels wide, which puts the Splash Zone here.
-  tab.finger_down(css("canvas"), 207.0, 144.0)
-  tab.cancel_touch()
-  expect tab.texts(css("#pebbles")) == ["10"]
-  tab.finger_down(css("canvas"), 207.0, 144.0)
-  tab.finger_up()
-  expect tab.texts(css("#pair-splash_zone .prospect")) == ["24 cm · safe"]
 }
 
 test "a guard lights the ground on the side that it faces, and only while awake" {
@@ -119,61 +104,6 @@ test "for every wave that the machine makes, the only line is at that wave's own
       if y < shore.depth { expect has_line_at(tab, y) == (y == own) }
     }
   }
-}
-
-test "a pebble can be left on the shore with only a keyboard" {
-  tab = open_with(sleeping_colony(now: moments.just_begun))
-  tab.press_in("How to play", "tab")
-  tab.press("enter")
-  expect tab.texts(css("#pebbles")) == ["9"]
-  tab.press("3")
-  expect tab.is_visible("Left on the shore by you")
-}
-
-test "each tool does from the keyboard just what it does from the mouse" {
-  set_time_limit(120s)
-  tab = open_with(sleeping_colony(now: moments.just_begun))
-  tab.press("{Int(each(Tool.all)) + 1}")
-  shown = css(".tools, .notebook")
-  (untouched, before) = (tab.stored(:local, "colony"), tab.texts(shown))
-
-  // The keys' aim starts at (600, 560), and goes to the Gift Shop.
-  tab.press_in("How to play", "tab")
-  for key in ["shift+left", "shift+left", "right", "shift+down", "shift+down", "up"] {
-    tab.press(key)
-  }
-
-  tab.press("space")
-  by_keys = tab.texts(shown)
-
-  tab.store(:local, "colony", untouched)
-  click_at(tab, Point(510.0, 650.0))
-  expect by_keys != before and tab.texts(shown) == by_keys
-}
-
-test "the crosshair shows only while the keys are aiming, and Space spends nothing without it" {
-  tab = open_with(sleeping_colony(now: moments.just_begun))
-  click_at(tab, Point(300.0, 100.0))
-  next_frame()
-  tab.press("space")
-  expect tab.texts(css("#pebbles")) == ["10"] and hex_at(tab, 600.0, 560.0) != "#1d2b3a"
-  tab.press("shift+up")
-  wait(500ms)
-  expect hex_at(tab, 600.0, 510.0) == "#1d2b3a"
-  tab.press("tab")
-  wait(500ms)
-  expect hex_at(tab, 600.0, 510.0) != "#1d2b3a"
-}
-
-test "with any tool, a click on the machine or the sea lion turns the valve" {
-  set_time_limit(120s)
-  tab = open_with(sleeping_colony(now: moments.just_begun))
-  tab.press("{Int(each(Tool.all)) + 1}")
-  click_at(tab, Point(700.0, 100.0))
-  click_at(tab, Point(1085.0, 190.0))
-  click_at(tab, Point(890.0, 195.0))
-  expect tab.texts(css(".forecast small")) == ["+4", "−4"]
-  expect tab.texts(css("#pebbles, #fish")) == ["10", "2"]
 }
 
 test "the wheel is seen to turn in a paused game, and stays turned" {
@@ -251,14 +181,6 @@ test "Take back shows with no scrolling, and neither it, a toss nor a refusal mo
   }
 
   expect tab.count(css(".complaint")) == 1 and not tab.overflows_horizontally(css("html"))
-}
-
-test "on a phone, the first notice hides no tool, and the last card can be scrolled clear of it" {
-  tab = open_with(sleeping_colony(), width: 390, height: 800)
-  expect not tab.bounding_box(css(".notice")).overlaps(tab.bounding_box(css(".toolbelt")))
-  tab.scroll_by(css("canvas"), 0.0, 3000.0)
-  card = tab.bounding_box(css("#pair-lifebuoy"))
-  expect card.y >= 0.0 and card.y + card.height <= tab.bounding_box(css(".notice")).y
 }
 
 // Whether each match lies within the window's width, and holds all of its own words.

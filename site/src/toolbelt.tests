@@ -11,17 +11,6 @@ import ./visiting { hand_over, open_with }
 
 with test_tabs
 
-test "a pebble can be left on the shore, but isn't wasted on the sky" {
-  set_time_limit(120s)
-  tab = open_with(sleeping_colony(now: moments.just_begun))
-  click_at(tab, Point(300.0, 100.0))
-  expect tab.texts(css("#pebbles")) == ["10"]
-  click_at(tab, Point(1100.0, 700.0))
-  tab.reload()
-  wait(500ms)
-  expect tab.texts(css("#pebbles")) == ["9"] and hex_at(tab, 1100.0, 702.0) == "#4fc9a8"
-}
-
 test "an empty bucket says so for a while" {
   set_time_limit(120s)
   tab = open_with(sleeping_colony(now: moments.just_begun))

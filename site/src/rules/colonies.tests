@@ -1,10 +1,13 @@
 // Colonies that are set up by hand, for the tests of the rules and of the page.
 import ./cast { Bird, Home }
 import ./colony { Colony }
+import ./luck { Luck }
+import ./moments
 import ./penguin { Plot }
 import ./raids
 import ./sight { Gaze }
 import ./theft
+import ./waves
 
 // Nobody stirs in this colony, so only waves and the keeper change it. From left to right, its rims
 // are at 34, 24, 40, 22, 37 and 28 cm. Its first waves are 22, 28, 33, 24, 36, 32, 37 and 44 cm.
@@ -29,4 +32,16 @@ pub fn rob(edit colony: Colony, thief: Bird, home: Home, is_seen: Bool) {
   raids.tug(edit colony, thief, Plot { home, side: :left })
   colony.move(colony.carried(thief) else panic("the theft succeeds"), :nest(thief.home))
   for bird in [thief, guard] { colony.penguin(bird).start(:doze, 0) }
+}
+
+// The year after these, each of which raised this many chicks.
+pub fn after_years(raised: [Int], young: Int, tick: Size = moments.last_second) -> Colony {
+  var colony = sleeping_colony(now: raised.size * waves.year_ticks + tick)
+  for i, edit pair in colony.pairs {
+    pair.past_years = raised.map(chicks => Luck { chicks: (chicks - 2 * i).clamp(0, 2) })
+    pair.this_year.soakings = 2
+    while pair.brood.young > (young - 2 * i).clamp(0, 2) { _ = pair.brood.meet_wave(0, 50, 0) }
+  }
+
+  colony
 }
