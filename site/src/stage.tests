@@ -1,10 +1,9 @@
-import test_tabs { BoundingBox, BrowserTab, css, wait }
-import ./picture { click_at, color_at, hex_at, next_frame }
-import ./rules/cast { Bird, Home }
+// What the picture shows. labels.tests and warnings.tests do what is written over the nests.
+import test_tabs { BrowserTab, wait }
+import ./picture { color_at, hex_at, next_frame }
 import ./rules/colonies { sleeping_colony }
 import ./rules/colony { Colony }
 import ./rules/keeper
-import ./rules/luck { Luck }
 import ./rules/moments
 import ./rules/waves
 import ./stones
@@ -130,133 +129,4 @@ test "the line and the water go by a wave's changed height" {
   wait(5250ms)
   (below, above) = (color_at(tab, 20.0, 615.0), color_at(tab, 20.0, 680.0))
   expect below.b > below.r and above.r > above.b
-}
-
-// Where the picture is, and every button but a notice's own.
-fn places(tab: BrowserTab) -> List<BoundingBox> {
-  tab.bounding_boxes(css("canvas, :is(.masthead, .toolbelt, .notebook) button"))
-}
-
-test "neither playing, a turn, a refusal nor a warning moves a button" {
-  set_time_limit(120s)
-  (width, height) = each((1366, 768), (390, 800))
-  tab = open_with(Colony(1), width: width, height: height)
-  at_first = places(tab)
-  for key in ["2", "v", "v", "v", "v", "p", "f"] {
-    tab.press(key)
-    expect places(tab) == at_first
-  }
-
-  expect tab.count(css(".stakes")) == 1
-  for _ in 0..6 {
-    wait(1s)
-    expect places(tab) == at_first
-  }
-
-  // Every nest has a warning of the sixth year's last wave, and then the year ends.
-  hand_over(tab, sleeping_colony(now: moments.awaiting_highest_wave))
-  expect tab.count(css(".stakes")) == 6 and places(tab) == at_first
-  tab.press("p")
-  wait(2s)
-  expect tab.is_visible("Begin year 7") and places(tab) == at_first
-  expect not tab.overflows_horizontally(css("html"))
-}
-
-test "Take back shows with no scrolling, and neither it, a toss nor a refusal moves a button" {
-  set_time_limit(120s)
-  (width, height) = each((1366, 768), (390, 800), (1366, 620))
-  tab = open_with(sleeping_colony(now: moments.awaiting_fifth_wave), width: width, height: height)
-  (at_first, button) = (places(tab), tab.bounding_box("Take back"))
-  expect tab.bounding_boxes(css(".tools button")).all(tool => tool.height == button.height)
-  for part in [button, tab.bounding_box(css("#hint"))] {
-    expect 0.0 <= part.x and part.x + part.width <= F64(width)
-    expect 0.0 <= part.y and part.y + part.height <= F64(height)
-  }
-
-  click_at(tab, Home.gift_shop.center())
-  expect tab.texts(css("#pebbles")) == ["9"] and places(tab) == at_first
-  for _ in 0..2 {
-    tab.click("Take back")
-    expect tab.texts(css("#pebbles")) == ["10"] and places(tab) == at_first
-  }
-
-  expect tab.count(css(".complaint")) == 1 and not tab.overflows_horizontally(css("html"))
-}
-
-// Whether each match lies within the window's width, and holds all of its own words.
-fn are_whole(tab: BrowserTab, target: Str, width: Int) -> Bool {
-  tab.bounding_boxes(target).all(box => box.x >= 0.0 and box.x + box.width <= F64(width))
-    and not tab.overflows_horizontally(target)
-}
-
-test "a small phone shows every tool and tab whole, and no toss, take-back or turn moves a button" {
-  set_time_limit(120s)
-  (width, height) = each((360, 740), (320, 640))
-  tab = open_with(sleeping_colony(now: moments.awaiting_fifth_wave), width: width, height: height)
-  at_first = places(tab)
-  for key in ["enter", "z", "v"] {
-    expect not tab.overflows_horizontally(css("html"))
-    expect are_whole(tab, css(".toolbelt button, [role=tablist], .notebook > button"), width)
-    if key == "enter" { click_at(tab, Home.gift_shop.center()) } else { tab.press(key) }
-    expect places(tab) == at_first
-  }
-
-  expect tab.texts(css("#pebbles, #fish")) == ["10", "4"]
-}
-
-// It has 100 pebbles in the bucket, a year on record, and the longest words that a card can have.
-fn wordy_colony() -> Colony {
-  var colony = sleeping_colony(now: moments.awaiting_highest_wave)
-  for home in [Home.splash_zone, Home.front_seat, Home.photo_spot, Home.lifebuoy] {
-    for id in colony.pebbles.at(:nest(home)) { colony.move(id, :pool) }
-  }
-
-  colony.dredge(90)
-  colony.pair(:gift_shop).on_duty = :monty
-  for edit pair in colony.pairs {
-    pair.past_years = [Luck { robbed: 9 }]
-    _ = pair.brood.meet_wave(30, 30, 0)
-  }
-
-  for bird in Bird.all {
-    colony.start(bird, if colony.is_on_duty(bird) { :return_to_nest } else { :fetch(0) })
-  }
-
-  colony
-}
-
-// The narrowest, some common phones, and each side of every width where the layout changes.
-const widths = [320, 344, 360, 375, 390, 412, 480, 481, 600, 768, 769, 960, 961, 1056, 1057]
-
-test "from 320 pixels up, every part of the page fits, with each button and tab whole" {
-  set_time_limit(240s)
-  tab = open_with(wordy_colony(), has_touch: each(true, false))
-  expect tab.texts(css("#pebbles")) == ["100"]
-  for part in ["Pairs", "Prized pebble", "Diary", "Almanac", "How to play", "Start over"] {
-    tab.click(part)
-    next_frame()
-    controls = css("button, [role=tablist], [role=tab], article, dialog, .leaf")
-    var too_narrow = List<Int>()
-    for width in widths {
-      tab.resize(width, 740)
-      if tab.overflows_horizontally(css("html")) or not are_whole(tab, controls, width) {
-        too_narrow.push(width)
-      }
-    }
-
-    expect (part, too_narrow) == (part, [])
-    tab.press("escape")
-  }
-}
-
-test "at a phone's widths, no button moves as a count or a label gets shorter" {
-  set_time_limit(120s)
-  tab = open_with(wordy_colony(), has_touch: each(true, false))
-  for width in widths.filter(narrow => narrow <= 480) {
-    tab.resize(width, 740)
-    hand_over(tab, wordy_colony())
-    at_first = places(tab)
-    hand_over(tab, sleeping_colony(now: moments.just_begun))
-    expect places(tab) == at_first
-  }
 }

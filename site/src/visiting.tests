@@ -58,3 +58,6 @@ pub fn erase(tab: BrowserTab) {
 pub fn saved_pile(tab: BrowserTab) -> List<PebbleId>? {
   saved_in(tab).map(saved => saved.pebbles.at(:nest(:splash_zone)))
 }
+
+// The narrowest, some common phones, and each side of every width where the layout changes.
+pub const widths = [320, 344, 360, 375, 390, 412, 480, 481, 600, 768, 769, 960, 961, 1056, 1057]

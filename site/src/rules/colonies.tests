@@ -1,6 +1,7 @@
 // Colonies that are set up by hand, for the tests of the rules and of the page.
 import ./cast { Bird, Home }
 import ./colony { Colony }
+import ./keeper
 import ./luck { Luck }
 import ./moments
 import ./penguin { Plot }
@@ -41,6 +42,68 @@ pub fn after_years(raised: [Int], young: Int, tick: Size = moments.last_second) 
     pair.past_years = raised.map(chicks => Luck { chicks: (chicks - 2 * i).clamp(0, 2) })
     pair.this_year.soakings = 2
     while pair.brood.young > (young - 2 * i).clamp(0, 2) { _ = pair.brood.meet_wave(0, 50, 0) }
+  }
+
+  colony
+}
+
+// Both owners of each of these nests have seen it robbed by this many of their neighbors.
+pub fn feuding_colony(homes: [Home], enemies: Size) -> Colony {
+  var colony = sleeping_colony(now: moments.just_begun)
+  for home in homes {
+    for thief in Bird.all.filter(bird => bird.home != home)[..enemies] {
+      colony.dredge(1)
+      keeper.give_pebble(edit colony, home)
+      partner = colony.pair(home).on_duty.partner()
+      for owner in home.owners() {
+        colony.penguin(owner).gaze = Gaze { at: home.center(), facing: :left, is_open: false }
+      }
+
+      // The partner watches from behind the thief.
+      colony.penguin(partner).gaze = Gaze { at: home.center().plus(-150.0, 0.0), facing: :right }
+      rob(edit colony, thief, home, is_seen: true)
+      colony.start(partner, :doze)
+    }
+  }
+
+  colony
+}
+
+// Every pair has the longest mood and every grudge, and its chilled chicks have the longest
+// warning.
+pub fn embattled_colony() -> Colony {
+  var colony = feuding_colony(Home.all, 10)
+  colony.now = 17_800
+  for home in Home.all {
+    for id in colony.pebbles.at(:nest(home)) { colony.move(id, :pool) }
+    while colony.rim(home) < 41 {
+      colony.dredge(1)
+      keeper.give_pebble(edit colony, home)
+    }
+
+    _ = colony.pair(home).brood.meet_wave(40, 40, 17_760)
+    colony.pair(home).past_years = [Luck { chicks: 2, robbed: 20 }]
+  }
+
+  colony
+}
+
+// It has 100 pebbles in the bucket, a year on record, and the longest words that a card can have.
+pub fn wordy_colony() -> Colony {
+  var colony = sleeping_colony(now: moments.awaiting_highest_wave)
+  for home in [Home.splash_zone, Home.front_seat, Home.photo_spot, Home.lifebuoy] {
+    for id in colony.pebbles.at(:nest(home)) { colony.move(id, :pool) }
+  }
+
+  colony.dredge(90)
+  colony.pair(:gift_shop).on_duty = :monty
+  for edit pair in colony.pairs {
+    pair.past_years = [Luck { robbed: 9 }]
+    _ = pair.brood.meet_wave(30, 30, 0)
+  }
+
+  for bird in Bird.all {
+    colony.start(bird, if colony.is_on_duty(bird) { :return_to_nest } else { :fetch(0) })
   }
 
   colony
