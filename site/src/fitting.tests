@@ -57,3 +57,17 @@ test "on a phone, every button on a card is large enough for a thumb" {
   tab = open_with(sleeping_colony(now: moments.just_begun), width: 390, height: 800)
   expect tab.bounding_boxes(css(".cards button")).all(box => box.height > 38.0 and box.width > 44.0)
 }
+
+test "the buttons under the picture drop their icons by their row's width, in any height of window" {
+  set_time_limit(120s)
+  tab = open_with(sleeping_colony(now: moments.just_begun))
+  for (width, height, has_icons) in [
+    (768, 1024, false),
+    (1366, 620, false),
+    (1366, 768, true),
+    (600, 500, true),
+  ] {
+    tab.resize(width, height)
+    expect tab.is_visible(css(".toolbelt button svg")) == has_icons
+  }
+}

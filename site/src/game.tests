@@ -32,6 +32,18 @@ test "starting over asks first" {
   expect tab.is_visible("Year 1") and tab.is_visible("Start the season")
 }
 
+test "the question before starting over pauses the game, and names no save unless there's another" {
+  set_time_limit(120s)
+  tab = open_with(sleeping_colony(now: moments.second_year))
+  tab.click("Play")
+  wait(1s)
+  tab.click("Start over")
+  expect tab.texts(css("dialog p"))
+    == ["The pairs will forget every year, and the pebbles every nest."]
+  tab.click("Cancel")
+  expect tab.is_visible("Year 2") and tab.is_visible("Paused")
+}
+
 test "random clicks, keys and reloads break nothing" {
   set_time_limit(120s)
   tab = open_tab("/")

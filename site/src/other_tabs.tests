@@ -1,13 +1,13 @@
 // The colony plays in one tab at a time, and no tab saves over what another has done.
 import test_tabs { css, role, wait }
-import ./reading { card_and_bucket, expect_no_take_back, looks_unavailable, nothing_to_take }
+import ./reading { card_and_bucket, expect_no_take_back, looks_unavailable, nothing_to_take, says }
 import ./rules/colonies { sleeping_colony }
 import ./rules/colony { Colony }
 import ./rules/keeper
 import ./rules/moments
 import ./rules/playing
 import ./rules/waves { second }
-import ./visiting { open_another_tab, open_with, save_elsewhere, saved_in }
+import ./visiting { hand_over, open_another_tab, open_with, save_elsewhere, saved_in }
 
 with test_tabs
 
@@ -161,4 +161,20 @@ test "a take-back doesn't save over a toss that this tab hasn't heard of" {
   save_elsewhere(tab, theirs, is_heard: false)
   tab.click("Take back")
   expect card_and_bucket(tab, :gift_shop) == ["44 cm · safe", "8"] and looks_unavailable(tab)
+}
+
+// README.md gives this as a limit.
+test "a tab whose save has failed overwrites nothing that another then saves, until it's reloaded" {
+  set_time_limit(120s)
+  tab = open_with(sleeping_colony(now: moments.just_begun))
+  tab.set_storage_full(true)
+  tab.click("Toss a pebble to the Lifebuoy")
+  tab.set_storage_full(false)
+  theirs = sleeping_colony(now: moments.second_year)
+  hand_over(tab, theirs)
+  tab.click("Toss a pebble to the Lifebuoy")
+  is_kept = saved_in(tab) == theirs
+  expect is_kept and tab.is_visible("Year 1") and says(tab, "couldn't be saved")
+  tab.reload()
+  expect tab.is_visible("Year 2") and not says(tab, "couldn't be saved")
 }

@@ -1,8 +1,11 @@
 import test_tabs { css, wait }
 import ./picture { click_at, gold, hex_at }
+import ./reading { prize }
 import ./rules/colonies { rob, sleeping_colony }
+import ./rules/colony { Colony }
 import ./rules/keeper
 import ./rules/moments
+import ./rules/playing
 import ./rules/shore { Point }
 import ./visiting { open_with }
 
@@ -31,6 +34,34 @@ test "the prize is followed through every nest that it has been in" {
   // The trail has a gold marker at the Front Seat, and none at the Turnstile.
   wait(500ms)
   expect hex_at(tab, 253.0, 466.0) == gold and hex_at(tab, 78.0, 566.0) != gold
+}
+
+test "after a year of real play, a pebble's page tells of a wave, a theft and a chase" {
+  set_time_limit(120s)
+  var colony = Colony(2)
+  playing.play_year(edit colony, is_tended: false)
+  tab = open_with(colony, width: 1920, height: 1080)
+  tab.click("Prized pebble")
+  tab.type("Follow another pebble", "Royal Basalt")
+  tab.press("enter")
+  expect prize(tab) == "Royal Basalt"
+  expect tab.texts(css("#whereabouts, #tally"))
+    == ["On the shore, for anyone to take.", "1 of 6 nests · stolen 1 time"]
+  expect tab.texts(css(".timeline p")) == [
+    "Dropped by Mabel in a chase",
+    "Stolen from the Front Seat by Mabel",
+    "Built into the Front Seat by Pip",
+    "Picked up by Pip",
+    "Washed out of the Front Seat",
+    "Built into the Front Seat by Juno",
+    "Picked up by Juno",
+    "Washed up on the shore",
+    "Lay at the bottom of the pool",
+  ]
+
+  dates = tab.texts(css(".timeline small"))
+  expect dates[..7].all(date => date.starts_with("Year 1, wave "))
+  expect dates[7..] == ["Before the first season", "Before the first season"]
 }
 
 test "a toss that was taken back stays in the prize's history, but isn't a visit" {

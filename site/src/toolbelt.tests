@@ -2,7 +2,8 @@
 import test_tabs { css, role, wait }
 import ./picture { click_at, hex_at, next_frame }
 import ./reading {
-  card_and_bucket, expect_no_take_back, looks_unavailable, nothing_to_take, offer, row_of_waves,
+  card_and_bucket, expect_no_take_back, looks_unavailable, nothing_to_take, offer, prize,
+  row_of_waves,
 }
 import ./rules/colonies { sleeping_colony }
 import ./rules/moments
@@ -26,6 +27,20 @@ test "a double click on a penguin spends one fish" {
   for _ in 0..2 { click_at(tab, Point(155.0, 550.0)) }
   expect tab.texts(css("#fish")) == ["5"] and tab.texts(css("#pebbles")) == ["10"]
   expect tab.texts(css("#hint")) == ["Mabel couldn't eat another bite."]
+}
+
+test "once the year is over, a fish is refused, but Follow still works" {
+  set_time_limit(120s)
+  tab = open_with(sleeping_colony(now: moments.year_end))
+  expect tab.texts(role(:timer)) == ["No more waves"]
+  tab.click("Feed Mabel")
+  expect tab.texts(css("#fish, #hint")) == ["6", "The season is over. Begin the next year first."]
+  tab.click("Follow")
+  click_at(tab, Point(507.0, 671.0))
+  expect prize(tab) == "Smooth Sea Glass"
+  tab.reload()
+  tab.click("Prized pebble")
+  expect prize(tab) == "Smooth Sea Glass"
 }
 
 test "the page says why a turn would be refused, and a refused turn costs nothing" {
@@ -76,6 +91,15 @@ test "there's nothing to take back until a toss, and then the nest is as it was"
   tab.click("Take back")
   expect card_and_bucket(tab, :photo_spot) == ["37 cm · safe", "10"] and looks_unavailable(tab)
   expect tab.texts(css("#hint")) == [Tool.pebble.hint]
+}
+
+test "a reload keeps a toss, and leaves nothing to take back" {
+  set_time_limit(120s)
+  tab = open_with(sleeping_colony(now: moments.awaiting_fifth_wave))
+  tab.click("Toss a pebble to the Gift Shop")
+  tab.reload()
+  expect_no_take_back(tab, nothing_to_take)
+  expect card_and_bucket(tab, :gift_shop) == ["42 cm · safe", "9"]
 }
 
 test "Z takes a pebble back from the sand" {

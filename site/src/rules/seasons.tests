@@ -41,6 +41,18 @@ test "a flooded pair comes back wave-shy, to a low nest and two new eggs" {
   expect colony.young() == 12 and Home.all.all(home => colony.pebbles.count(:nest(home)) <= 5)
 }
 
+test "three untended years of seed 1 raise the chicks, and leave the rims, that they always have" {
+  var colony = Colony(1), raised = List<List<Int>>()
+  for _ in 0..3 {
+    begin_year(edit colony)
+    play_year(edit colony, is_tended: false)
+    raised.push(colony.pairs.map(pair => Int(pair.brood.young)))
+  }
+
+  expect raised == [[2, 0, 2, 0, 1, 0], [2, 0, 2, 0, 0, 2], [0, 0, 2, 0, 1, 0]]
+  expect Home.all.map(home => colony.rim(home)) == [34, 28, 46, 26, 35, 38]
+}
+
 test "only a fed parent warms a chilled nest" {
   var colony = Colony(1)
   for edit pair in colony.pairs { _ = pair.brood.meet_wave(20, 20, 0) }

@@ -113,6 +113,27 @@ test "a penguin that's on its way to a pebble finds another job, if that's taken
   expect world.colony.penguin(:bea).job is :feed(_) and world.colony.pebbles.count(:bucket) == 10
 }
 
+test "a penguin keeps after a pebble that's taken back and tossed again, but only in one pause" {
+  var colony = sleeping_colony(now: moments.awaiting_fifth_wave)
+  colony.start(:bea, :fetch(0))
+  var world = resumed(colony)
+  world.scatter_pebble(Point(700.0, 720.0))
+  for _ in 0..second { world.tick() }
+  world.take_back()
+  is_one_pause = each(true, false)
+  if not is_one_pause { world.tick() }
+  world.scatter_pebble(Point(600.0, 720.0))
+  for _ in 0..700 { world.tick() }
+
+  places = world.colony.pebbles.all[0].history.map(stay => stay.place)
+  tossed_again = pebbles.Place.shore(Point(600.0, 720.0))
+  if is_one_pause {
+    expect places[4..] == [tossed_again, :beak(:bea), :nest(:splash_zone)]
+  } else {
+    expect places[4..] == [tossed_again]
+  }
+}
+
 test "in real play, a take-back undoes just the toss that was seen, whenever the rules allow it" {
   seed = each(0..4)
   var world = World(seed), rng = random.new(seed), taken = 0, refused = 0
