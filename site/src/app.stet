@@ -27,7 +27,7 @@ claim never uses Brood.meet_wave except [surf.break_wave]
 // Nor can it swap the colony for another, except as the page opens, when another tab saves, or once
 // the player has agreed to start over.
 claim never uses World.new except [game.start_over, game.world]
-claim never uses World.resume except [game.world, game.save_slot]
+claim never uses World.resume except [game.world, game.saver]
 claim before game.start_over() { dialog.confirm returned true }
 
 // Only starting over writes the save without checking what it would replace.

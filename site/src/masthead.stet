@@ -76,7 +76,7 @@ action ask_to_start_over() {
 
   game.pause()
   var detail = "The pairs will forget every year, and the pebbles every nest."
-  if game.has_old_saves() {
+  if game.has_other_saves() {
     detail += " A saved colony that couldn't be read will be erased too."
   }
 

@@ -7,7 +7,7 @@ import ./rules/keeper
 import ./rules/moments
 import ./rules/playing
 import ./rules/waves { second }
-import ./visiting { hand_over, open_another_tab, open_with, save_elsewhere, saved_in }
+import ./visiting { erase, hand_over, open_another_tab, open_with, save_elsewhere, saved_in }
 
 with test_tabs
 
@@ -177,4 +177,15 @@ test "a tab whose save has failed overwrites nothing that another then saves, un
   expect is_kept and tab.is_visible("Year 1") and says(tab, "couldn't be saved")
   tab.reload()
   expect tab.is_visible("Year 2") and not says(tab, "couldn't be saved")
+}
+
+test "starting over replaces even a colony that this tab hasn't heard of" {
+  set_time_limit(120s)
+  tab = open_with(sleeping_colony(now: moments.just_begun))
+  tab.store(:local, "colony.unread", "set aside")
+  save_elsewhere(tab, sleeping_colony(now: moments.second_year), is_heard: false)
+  erase(tab)
+  wait(500ms)
+  expect tab.is_visible("Start the season") and saved_in(tab)?.now == 0
+  expect tab.stored_keys(:local) == ["colony"]
 }

@@ -1,10 +1,8 @@
 // Reloads, saves that fail, and saves that can't be read. See also other_tabs.tests and
 // earlier_releases.tests.
-import json
 import test_tabs { BrowserTab, css, role, wait }
 import ./reading { says }
 import ./rules/colonies { sleeping_colony }
-import ./rules/colony { Colony }
 import ./rules/keeper
 import ./rules/luck { Luck }
 import ./rules/moments
