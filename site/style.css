@@ -49,14 +49,6 @@ h1, h2, p { margin: 0; }
   .game { display: flex; flex-direction: column; padding: 0.5rem; }
 }
 
-/* The page can be scrolled until all of it has been clear of a notice. */
-@media (max-width: 48rem) {
-  html:has(.notice) { --notice-room: 20rem; scroll-padding-bottom: var(--notice-room); }
-  html:has(.notice .trouble) { --notice-room: max(20rem, 70dvh); }
-  html:has(.notice.year-end) { --notice-room: 70dvh; }
-  .game:has(.notice) { padding-bottom: calc(var(--notice-room) + 0.5rem); }
-}
-
 /* A pair's grudges float over the cards, and mustn't blend in with them. */
 .grudge-list { --popover: var(--night); --border: var(--coral); }
 
@@ -87,20 +79,4 @@ h1, h2, p { margin: 0; }
 /* Announcements hang in the sky, clear of the nests and the buttons. */
 @media (min-width: 60rem) {
   .toasts { --toasts-inset: 4.5rem auto auto max(1.6rem, 50vw - 79dvh - 3.4rem); }
-}
-
-/* While the welcome or the review is up, they hang from it, or stand on it when it's under the picture. */
-.notice { anchor-name: --notice; }
-
-.game:has(.notice) .toasts {
-  position: absolute;
-  position-anchor: --notice;
-  --toasts-inset: anchor(bottom) auto auto anchor(left);
-}
-
-@media (max-width: 48rem) {
-  .game:has(.notice) .toasts {
-    position: fixed;
-    --toasts-inset: auto auto calc(anchor(top) + 0.5rem) anchor(left);
-  }
 }

@@ -1,7 +1,6 @@
 // The canvas, and the loop that keeps it moving.
 import browser
 import ./aiming { Caption, Target }
-import ./almanac
 import ./art/confetti
 import ./art/frame { Frame }
 import ./art/layout
@@ -9,9 +8,8 @@ import ./art/markings
 import ./art/scene
 import ./game
 import ./notebook
-import ./rules/colony { nest_base }
+import ./notices { Notices }
 import ./rules/shore { Point }
-import ./save_trouble { SaveTrouble }
 import ./toolbelt
 
 // A hidden tab gets no frames, and the colony mustn't leap ahead when it's shown again.
@@ -77,8 +75,6 @@ fn move_crosshair(across: F64, down: F64) {
 }
 
 pub view Stage() {
-  live is_new = game.colony.now == 0
-
   <div class="stage">
     <div
       class="picture"
@@ -100,40 +96,8 @@ pub view Stage() {
         on.mount={await animate(element)}
       ></canvas>
     </div>
-    if not game.is_playing and @is_new {
-      <Welcome/>
-    } else if not game.is_playing and game.is_year_over {
-      <YearEnd/>
-    } else {
-      if not game.is_playing { <p class="paused">"Paused"</p> }
-      <SaveTrouble is_floating/>
-    }
+    <Notices/>
   </div>
-}
-
-view Welcome() {
-  <section class="notice">
-    <div>
-      <h2>"The ride closed. The wave machine didn't."</h2>
-      <p>
-        "Twelve eggs need keeping dry. Toss pebbles onto the nests to lift each rim above the next wave, and feed the guards, because every neighbor is a thief."
-      </p>
-      if game.is_save_unreadable {
-        <p role="alert">"Your saved colony couldn't be read, so this is a new one."</p>
-      }
-      <SaveTrouble/>
-    </div>
-    <button class="primary" on.click={game.play()}>"Start the season"</button>
-  </section>
-}
-
-view YearEnd() {
-  <section class="notice year-end" role="status">
-    <almanac.YearInReview/>
-    <SaveTrouble/>
-    <button class="primary" on.click={game.play()}>"Begin year {game.year + 1}"</button>
-    <small>"Winter will knock each nest down to {nest_base} pebbles at most."</small>
-  </section>
 }
 
 fn turns_made() -> F64 { F64(game.colony.valve.turned_at.size) }
