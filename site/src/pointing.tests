@@ -6,7 +6,6 @@ import ./reading { prize }
 import ./rules/colonies { sleeping_colony }
 import ./rules/keeper
 import ./rules/moments
-import ./rules/shore { Point }
 import ./stones
 import ./visiting { open_with }
 

@@ -1,5 +1,6 @@
 // What the picture shows. labels.tests and warnings.tests do what is written over the nests.
 import test_tabs { BrowserTab, wait }
+import ./art/layout
 import ./picture { color_at, hex_at, next_frame }
 import ./rules/colonies { sleeping_colony }
 import ./rules/colony { Colony }
