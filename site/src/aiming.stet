@@ -31,6 +31,7 @@ fn is_pebble_at(colony: Colony, figure: Figure, at: Point) -> Bool {
   figure is :pebble(id, spot) and pebble_art.covers(colony, id, spot, at)
 }
 
+// With every tool, a direct hit comes first, then the valve, and last whatever is within reach.
 // `figures` are in the order that they're drawn, and so are `captions`, over everything else.
 pub fn aim(
   colony: Colony,
@@ -63,21 +64,38 @@ pub fn aim(
     }
   }
 
-  if tool == :pebble and captions.last_where(caption => caption.covers(at)) is some(top) {
-    return :nest(top.home)
-  }
+  direct_hit(colony, figures, captions, tool, at)
+    else valve_at(at)
+    else within_reach(colony, figures, tool, at)
+}
 
-  if tool == :fish
-      and figures.last_where(figure => is_penguin_at(colony, figure, at)) is some(:penguin(bird)) {
-    return :penguin(bird)
+// The topmost thing of the tool's own kind that's drawn right at this place.
+fn direct_hit(
+  colony: Colony,
+  figures: [Figure],
+  captions: [Caption],
+  tool: Tool,
+  at: Point,
+) -> Target? {
+  match tool {
+    :pebble => captions.last_where(caption => caption.covers(at)).map(top => Target.nest(top.home))
+    :fish => {
+      top = figures.last_where(figure => is_penguin_at(colony, figure, at))
+      if top is some(:penguin(bird)) { :penguin(bird) } else { none }
+    }
+    :follow => {
+      top = figures.last_where(figure => is_pebble_at(colony, figure, at))
+      if top is some(:pebble(id, _)) { :pebble(id) } else { none }
+    }
   }
+}
 
-  if tool == :follow
-      and figures.last_where(figure => is_pebble_at(colony, figure, at)) is some(:pebble(id, _)) {
-    return :pebble(id)
-  }
+fn valve_at(at: Point) -> Target? {
+  if layout.is_on_valve(at) { :valve } else { none }
+}
 
-  if layout.is_on_valve(at) { return :valve }
+// What the tool reaches from this place: a nest or else the shore, or the nearest of its own kind.
+fn within_reach(colony: Colony, figures: [Figure], tool: Tool, at: Point) -> Target? {
   match tool {
     :pebble => {
       if Home.all.first_where(home => is_over_nest(colony, home, at)) is some(home) {
