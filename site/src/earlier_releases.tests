@@ -43,5 +43,5 @@ test "a save from before the valve opens with the waves that it had, and can be 
   tab = open_over([("colony", before_valve)])
   expect tab.texts(css(".forecast li")) == ["22", "28", "33", "24", "36", "32", "37", "44"]
   tab.click("Turn valve")
-  expect saved_in(tab)?.program() == [22, 30, 33, 24, 36, 32, 37, 42] and saved_in(tab)?.fish == 3
+  expect saved_in(tab)?.heights() == [22, 30, 33, 24, 36, 32, 37, 42] and saved_in(tab)?.fish == 3
 }

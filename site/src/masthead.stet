@@ -40,7 +40,7 @@ view Control(label: Str, children: view(), ...button) {
 }
 
 view Forecast() {
-  live heights = game.colony.program()
+  live heights = game.colony.heights()
   live broken = waves.broken(game.colony.now)
   live seconds = waves.seconds_to_crest(game.colony.now)
 

@@ -9,7 +9,7 @@ import ./paint { Pen, box, dashes, dot, line, oval, placed, ring, scatter, shape
 // How high the water stands on the shore just now, in centimeters.
 pub fn level(colony: Colony) -> F64 { this_wave(colony) * waves.swell(colony.now) }
 
-fn this_wave(colony: Colony) -> F64 { F64(colony.program()[waves.cycle(colony.now)]) }
+fn this_wave(colony: Colony) -> F64 { F64(colony.heights()[waves.cycle(colony.now)]) }
 
 // A rippling line right across the picture.
 fn edge(y: F64, size: F64, time: F64) -> Text {

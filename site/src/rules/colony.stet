@@ -169,10 +169,10 @@ pub fn Colony.has_prize(self, home: Home) -> Bool { @pebbles.all[@prized].place(
 
 pub fn Colony.young(self) -> Int { @pairs.sum(pair => pair.brood.young) }
 
-pub fn Colony.plan(self) -> List<Int> { waves.program(@seed, waves.year(@now)) }
+pub fn Colony.plan(self) -> List<Int> { waves.plan(@seed, waves.year(@now)) }
 
 // The heights of this year's waves, as the valve has left them.
-pub fn Colony.program(self) -> List<Int> {
+pub fn Colony.heights(self) -> List<Int> {
   // The valve only moves water.
   claim result.size == waves_a_year and result.sum() == @plan().sum()
   claim every i in 0..waves_a_year { result[i] == @plan()[i] + @valve.shifts[i] }
@@ -182,7 +182,7 @@ pub fn Colony.program(self) -> List<Int> {
 }
 
 // The height of the next wave to break, or none after the year's last.
-pub fn Colony.next_wave(self) -> Int? { @program().get(waves.broken(@now)) }
+pub fn Colony.next_wave(self) -> Int? { @heights().get(waves.broken(@now)) }
 
 pub fn Colony.start(edit self, bird: Bird, job: Job) { @penguins[Int(bird)].start(job, @now) }
 
@@ -280,7 +280,7 @@ pub fn Colony.carries_on(self, earlier: Colony) -> Bool {
     )
 }
 
-// The clock has gone on by this many ticks, and the wave machine has kept its program, or has gone
+// The clock has gone on by this many ticks, and the waves have kept their heights, or have gone
 // to a new year's plan. Each pair keeps its past years, and if a new year has begun, has added the
 // last one.
 pub spec fn is_later_by(before: Colony, after: Colony, ticks: Int) -> Bool {

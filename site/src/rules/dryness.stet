@@ -101,6 +101,6 @@ pub spec fn keeps_launched_waves(before: Colony, after: Colony) -> Bool {
   waves.year(after.now) > waves.year(before.now) or every i in 0..waves.waves_a_year {
     crest =
       (waves.year(before.now) - 1) * waves.year_ticks + i * waves.cycle_ticks + waves.crest_tick
-    before.now < crest - 5 * waves.second or after.program()[i] == before.program()[i]
+    before.now < crest - 5 * waves.second or after.heights()[i] == before.heights()[i]
   }
 }

@@ -201,7 +201,7 @@ pub fn next_turn(colony: Colony) -> Turn {
   claim succeeds == can_turn(colony)
   claim if succeeds { is_due(colony, result) }
 
-  (next, heights) = (waves.broken(colony.now), colony.program())
+  (next, heights) = (waves.broken(colony.now), colony.heights())
   if waves.is_year_over(colony.now) { fail Refusal.year_over }
   if next + 1 >= waves_a_year { fail Refusal.no_later_wave }
   if waves.is_under_way(colony.now) { fail Refusal.wave_has_left }
@@ -224,7 +224,7 @@ pub fn next_turn(colony: Colony) -> Turn {
 // There's a later wave at least 4 cm higher than the next, which is over five seconds from its
 // crest.
 spec fn can_turn(colony: Colony) -> Bool {
-  (next, heights) = (waves.broken(colony.now), colony.program())
+  (next, heights) = (waves.broken(colony.now), colony.heights())
   colony.fish >= 2
     and waves.seconds_to_crest(colony.now) > 5
     and any later in next + 1..waves_a_year { heights[later] >= heights[next] + 4 }
@@ -232,7 +232,7 @@ spec fn can_turn(colony: Colony) -> Bool {
 
 // It adds 2 cm to the next wave, and takes 2 cm off the highest after that, or the latest of those.
 spec fn is_due(colony: Colony, turn: Turn) -> Bool {
-  (up, down, heights) = (turn.raised, turn.lowered, colony.program())
+  (up, down, heights) = (turn.raised, turn.lowered, colony.heights())
   up.wave == waves.broken(colony.now)
     and up.wave < down.wave
     and (up.from, up.to) == (heights[up.wave], heights[up.wave] + 2)
@@ -252,13 +252,13 @@ pub spec fn is_turned(before: Colony, after: Colony) -> Bool {
     and news.happening is :turned(turn)
     and is_due(before, turn)
     and every i in 0..waves_a_year {
-      after.program()[i]
+      after.heights()[i]
         == if i == turn.raised.wave {
           turn.raised.to
         } else if i == turn.lowered.wave {
           turn.lowered.to
         } else {
-          before.program()[i]
+          before.heights()[i]
         }
     }
 }
@@ -270,8 +270,8 @@ pub fn turn_valve(edit colony: Colony) {
   claim if fails { identical(colony, old colony) } else { is_turned(old colony, colony) }
 
   // No fish are spent on making the year's worst wave worse.
-  claim every height in colony.program() {
-    any earlier in (old colony).program() { height <= earlier }
+  claim every height in colony.heights() {
+    any earlier in (old colony).heights() { height <= earlier }
   }
 
   turn = next_turn(colony)

@@ -53,7 +53,7 @@ fn end_tick(edit colony: Colony, edit rng: Rng) {
   claim is_quiet(old colony, colony) and are_still(old colony, colony)
   claim is_later_by(old colony, colony, 0)
   claim if waves.phase(colony.now) == waves.crest_tick {
-    is_fair_wave(old colony, colony, colony.program()[waves.cycle(colony.now)])
+    is_fair_wave(old colony, colony, colony.heights()[waves.cycle(colony.now)])
   } else {
     is_dry_spell(old colony, colony)
   }
@@ -61,7 +61,7 @@ fn end_tick(edit colony: Colony, edit rng: Rng) {
   if colony.now % second == 0 { incubate(edit colony) }
 
   if waves.phase(colony.now) == waves.crest_tick {
-    height = colony.program()[waves.cycle(colony.now)]
+    height = colony.heights()[waves.cycle(colony.now)]
     surf.break_wave(edit colony, height, edit rng)
     surf.restock(edit colony, height, edit rng)
   }

@@ -22,7 +22,7 @@ fn refusal(edit colony: Colony) -> Refusal? {
 test "three turns take 6 cm off the last wave, and use up the fish" {
   var colony = colony_at(0)
   for _ in 0..3 { turn_valve(edit colony) }
-  expect colony.program() == [28, 28, 33, 24, 36, 32, 37, 38] and colony.fish == 0
+  expect colony.heights() == [28, 28, 33, 24, 36, 32, 37, 38] and colony.fish == 0
   expect refusal(edit colony) == :too_few_fish
   colony.fish = 1
   expect refusal(edit colony) == :too_few_fish
@@ -38,13 +38,13 @@ test "a wave can't be raised between leaving the machine and its crest" {
 
   run(edit colony, 1)
   turn_valve(edit colony)
-  expect colony.now == 960 and colony.program() == [24, 30, 33, 24, 36, 32, 37, 40]
+  expect colony.now == 960 and colony.heights() == [24, 30, 33, 24, 36, 32, 37, 40]
 }
 
 test "the next wave can't overtake the one that's lowered, and each year has its own plan" {
   var colony = colony_at(moments.awaiting_fifth_wave)
   for _ in 0..2 { turn_valve(edit colony) }
-  expect colony.program() == [22, 28, 33, 24, 40, 32, 37, 40]
+  expect colony.heights() == [22, 28, 33, 24, 40, 32, 37, 40]
   some(:too_high(turn)) = refusal(edit colony) else panic("a third turn is refused")
   expect (turn.raised.to, turn.lowered.to, colony.fish) == (42, 38, 2)
 
@@ -58,7 +58,7 @@ test "the next wave can't overtake the one that's lowered, and each year has its
   run(edit colony, moments.year_end - colony.now)
   expect refusal(edit colony) == :year_over
   seasons.begin_year(edit colony)
-  expect colony.program() == [23, 27, 34, 27, 36, 33, 40, 45]
+  expect colony.heights() == [23, 27, 34, 27, 36, 33, 40, 45]
 }
 
 test "of several reasons to refuse a turn, the first is given" {
@@ -72,15 +72,15 @@ test "of several reasons to refuse a turn, the first is given" {
 
 test "of two waves that are equally high, the later is lowered" {
   var colony = colony_at(5 * waves.year_ticks)
-  expect colony.program() == [25, 31, 37, 30, 43, 40, 49, 55]
+  expect colony.heights() == [25, 31, 37, 30, 43, 40, 49, 55]
   for _ in 0..3 { turn_valve(edit colony) }
-  expect colony.program() == [31, 31, 37, 30, 43, 40, 49, 49]
+  expect colony.heights() == [31, 31, 37, 30, 43, 40, 49, 49]
   run(edit colony, waves.crest_tick)
   turn_valve(edit colony)
-  expect colony.program() == [31, 33, 37, 30, 43, 40, 49, 47]
+  expect colony.heights() == [31, 33, 37, 30, 43, 40, 49, 47]
   run(edit colony, waves.cycle_ticks)
   turn_valve(edit colony)
-  expect colony.program() == [31, 33, 39, 30, 43, 40, 47, 47] and colony.fish == 2
+  expect colony.heights() == [31, 33, 39, 30, 43, 40, 47, 47] and colony.fish == 2
 }
 
 test "a colony doesn't carry on one whose turn it has missed, however far it has played" {
@@ -105,8 +105,8 @@ test "in real play, turns only move water, and a wave breaks as high as it left 
       launched.push(colony.next_wave() else panic("it's forecast"))
     }
 
-    expect colony.program().starts_with(launched)
-    expect colony.program().sum() == waves.program(seed, waves.year(colony.now)).sum()
+    expect colony.heights().starts_with(launched)
+    expect colony.heights().sum() == waves.plan(seed, waves.year(colony.now)).sum()
     if colony.now % 1200 == 960 {
       latest = colony.diary.last_where(news => news.happening is :wave(_, _))
       expect latest?.happening is some(:wave(height, _)) and launched.last() == height

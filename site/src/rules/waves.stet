@@ -1,4 +1,4 @@
-// The wave machine's program, which is also the colony's calendar. Time is a count of ticks since
+// The wave machine's timetable, which is also the colony's calendar. Time is a count of ticks since
 // the penguins moved in.
 import random
 
@@ -40,7 +40,7 @@ pub fn broken(now: Tick) -> Int {
 pub fn is_under_way(now: Tick) -> Bool { launch_tick <= phase(now) < crest_tick }
 
 // The heights that are planned for a year's waves, in centimeters.
-pub fn program(seed: Int, year_number: Int) -> List<Int> {
+pub fn plan(seed: Int, year_number: Int) -> List<Int> {
   claim result.size == waves_a_year
 
   var rng = random.stream(seed, year_number)

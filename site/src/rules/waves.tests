@@ -5,12 +5,12 @@ expect [0, 1, 60, 959, 960].map(now => seconds_to_crest(now)) == [16, 16, 15, 1,
 expect [0, 840, 900, 960, 1140].map(now => swell(now)) == [0.0, 0.0, 0.75, 1.0, 0.0]
 
 test "the last wave of a year is its highest" (seed: Int, years_past: u8) {
-  heights = program(seed, Int(years_past) + 1)
+  heights = plan(seed, Int(years_past) + 1)
   expect heights[..7].all(height => 0 < height < heights[7])
 }
 
 test "the machine rises for five years, and then levels off" (seed: Int) {
-  expect 42 <= program(seed, 1)[7] <= 44
-  expect 54 <= program(seed, 5)[7] <= 56
-  expect 54 <= program(seed, 900)[7] <= 56
+  expect 42 <= plan(seed, 1)[7] <= 44
+  expect 54 <= plan(seed, 5)[7] <= 56
+  expect 54 <= plan(seed, 900)[7] <= 56
 }
