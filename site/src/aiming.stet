@@ -18,7 +18,7 @@ pub type Target = nest(Home) | ground(Point) | penguin(Bird) | pebble(PebbleId) 
 // A click is reported to the nearest pixel, which on a phone is about this many units.
 const pixel = 3.0
 
-// A nest's label, warning mark or name, where it was drawn.
+// A nest's label, warning or name, where it was drawn.
 pub data Caption { home: Home, patch: Patch }
 
 fn Caption.covers(self, at: Point) -> Bool { @patch.is_within(pixel, at) }

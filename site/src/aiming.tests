@@ -1,4 +1,5 @@
-// What each tool acts on. These tests find each label, mark and name by the picture's own pixels.
+// What each tool acts on. These tests find each label, triangle and name by the picture's own
+// pixels.
 import random
 import test_tabs { BrowserTab, css, wait }
 import ./art/frame
@@ -26,8 +27,8 @@ fn rims(tab: BrowserTab) -> List<Int> {
   tab.texts(css(".prospect")).map(label => label.cut(' ').0.to_int() else panic("it has a rim"))
 }
 
-fn tap_mark(tab: BrowserTab, home: Home) {
-  click_at(tab, triangle_of(tab, home) else panic("the nest has a mark"))
+fn tap_triangle(tab: BrowserTab, home: Home) {
+  click_at(tab, triangle_of(tab, home) else panic("the nest has a triangle"))
   next_frame()
 }
 
@@ -35,22 +36,22 @@ fn name_of(tab: BrowserTab, home: Home) -> Point {
   home.center().plus(0.0, 27.0 + lettering(tab) * 2.15)
 }
 
-test "two taps on the Lifebuoy's mark take its warning away" {
+test "two taps on the Lifebuoy's triangle take its warning away" {
   set_time_limit(120s)
   tab = open_before_fifth_wave()
-  tap_mark(tab, :lifebuoy)
+  tap_triangle(tab, :lifebuoy)
   expect tab.texts(css("#pair-lifebuoy .prospect")) == ["30 cm · needs 4"]
-  expect tab.texts(css("#pair-lifebuoy .stakes")) == ["Loses an egg without 1 pebble."]
-  tap_mark(tab, :lifebuoy)
-  expect tab.texts(css("#pair-lifebuoy :is(.prospect, .stakes)")) == ["32 cm · needs 3"]
+  expect tab.texts(css("#pair-lifebuoy .nest-warning")) == ["Loses an egg without 1 pebble."]
+  tap_triangle(tab, :lifebuoy)
+  expect tab.texts(css("#pair-lifebuoy :is(.prospect, .nest-warning)")) == ["32 cm · needs 3"]
   expect triangle_of(tab, :lifebuoy) is none
   expect rims(tab) == [34, 24, 40, 22, 37, 32] and tab.texts(css("#pebbles")) == ["8"]
 }
 
-test "the Front Seat's mark, both ends of its label and its name each raise it" {
+test "the Front Seat's triangle, both ends of its label and its name each raise it" {
   set_time_limit(120s)
   tab = open_before_fifth_wave()
-  tap_mark(tab, :front_seat)
+  tap_triangle(tab, :front_seat)
   expect rims(tab) == [34, 26, 40, 22, 37, 28]
   for i, at in label_ends(tab, :front_seat) + [name_of(tab, :front_seat)] {
     click_at(tab, at)
@@ -60,20 +61,23 @@ test "the Front Seat's mark, both ends of its label and its name each raise it" 
   expect tab.texts(css("#pebbles")) == ["6"]
 }
 
-test "the crosshair on the Splash Zone's mark puts the ring on its pile, and Enter tosses there" {
+test "the crosshair on the Splash Zone's triangle puts the ring on its pile, and Enter tosses there" {
   set_time_limit(120s)
   tab = open_before_fifth_wave()
 
   // On a phone, the ring is thinner than a pixel unless the screen is a sharp one.
   if lettering(tab) > 16.0 { tab.resize(390, 800, pixel_ratio: 3.0) }
   next_frame()
-  mark = triangle_of(tab, :splash_zone) else panic("the nest has a mark")
+  triangle = triangle_of(tab, :splash_zone) else panic("the nest has a triangle")
   slot = layout.slot(:splash_zone, 5)
   expect hex_at(tab, slot.x, slot.y - 9.0) != "#ffffff"
 
   // The keys' aim starts at (600, 560), and each press moves it by 10.
   tab.press_in("How to play", "tab")
-  for (gap, back, forward) in [(mark.x - 600.0, "left", "right"), (mark.y - 560.0, "up", "down")] {
+  for (gap, back, forward) in [
+    (triangle.x - 600.0, "left", "right"),
+    (triangle.y - 560.0, "up", "down"),
+  ] {
     for _ in 0..(gap.abs() / 10.0).round().to_int_clamped(0, 120) {
       tab.press(if gap < 0.0 { back } else { forward })
     }
@@ -101,7 +105,7 @@ fn name_end(tab: BrowserTab, home: Home) -> Point {
   at
 }
 
-// Between them, these have every kind of label: "needs N" with and without a mark, "safe", the
+// Between them, these have every kind of label: "needs N" with and without a triangle, "safe", the
 // longest there are, "Soaked!" and "Dry!" as the game plays, and "soaked", "dry" and "empty".
 type Scene = fifth_wave | highest_wave | draining | drained
 
@@ -137,7 +141,7 @@ fn raises(tab: BrowserTab, at: Point, home: Home) -> Bool {
   rims(tab) == expected
 }
 
-test "whatever a label says, the far ends of it, its mark and its name raise that nest alone" {
+test "whatever a label says, the far ends of it, its triangle and its name raise that nest alone" {
   set_time_limit(240s)
   (width, height) = each((1366, 768), (390, 800))
   scene = each(Scene.all)
@@ -145,8 +149,8 @@ test "whatever a label says, the far ends of it, its mark and its name raise tha
 
   // Each pebble changes the label, so each place is found just before it's tapped.
   for home in Home.all {
-    if triangle_of(tab, home) is some(mark) {
-      expect raises(tab, mark.plus(-0.5 * lettering(tab), 6.0), home)
+    if triangle_of(tab, home) is some(triangle) {
+      expect raises(tab, triangle.plus(-0.5 * lettering(tab), 6.0), home)
     }
 
     for end in 0..2 { expect raises(tab, label_ends(tab, home)[end], home) }

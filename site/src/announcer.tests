@@ -48,7 +48,8 @@ test "with every egg lost, a toast and the diary say that none was left to hatch
   wait(2s)
   expect tab.count(css(".toast")) == 1
     and tab.has_text(css(".toast"), "No eggs were left to hatch.")
-  expect tab.texts(css(".young")) == List.filled(6, "Empty nest") and tab.count(css(".stakes")) == 0
+  expect tab.texts(css(".young")) == List.filled(6, "Empty nest")
+    and tab.count(css(".nest-warning")) == 0
   tab.click("Diary")
   expect tab.texts(css(".timeline p")) == ["No eggs were left to hatch."]
 }

@@ -50,7 +50,7 @@ test "at 1366 by 768, all of every card shows with no scrolling, whatever it say
 
   expect tab.texts(css(".young")) == List.filled(6, "2 chicks, chilled")
   expect tab.texts(css(".outlook")) == List.filled(6, "Suspicious")
-  expect tab.texts(css(".stakes")).count(text => text.contains("full warmth")) == 6
+  expect tab.texts(css(".nest-warning")).count(text => text.contains("full warmth")) == 6
 }
 
 test "on a phone, every button on a card is large enough for a thumb" {

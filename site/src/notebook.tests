@@ -83,7 +83,7 @@ test "a card tells of an egg, two ways to save it and grudges, and one click has
 
   (width, height) = each((1366, 768), (390, 800))
   tab = open_with(colony, width: width, height: height)
-  parts = css("#pair-lifebuoy :is(.prospect, .grudges, .stakes)")
+  parts = css("#pair-lifebuoy :is(.prospect, .grudges, .nest-warning)")
   expect tab.texts(parts)
     == ["26 cm · needs 2", "Grudges", "Loses an egg without 2 pebbles or full warmth."]
   if width == 1366 { expect are_in_view(tab, parts) }

@@ -61,7 +61,7 @@
 
   /* The page can be scrolled until all of it has been clear of the notice. */
   :global(html:has(.notice)) { --notice-room: 20rem; scroll-padding-bottom: var(--notice-room); }
-  :global(html:has(.notice .trouble)) { --notice-room: max(20rem, 70dvh); }
+  :global(html:has(.notice .save-failure)) { --notice-room: max(20rem, 70dvh); }
   :global(html:has(.notice.year-end)) { --notice-room: 70dvh; }
   :global(.game:has(.notice)) { padding-bottom: calc(var(--notice-room) + 0.5rem); }
 

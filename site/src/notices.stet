@@ -2,7 +2,7 @@
 import ./almanac
 import ./game
 import ./rules/colony { nest_base }
-import ./save_trouble { SaveTrouble }
+import ./save_failure { SaveFailure }
 
 pub view Notices() {
   live is_new = game.colony.now == 0
@@ -13,7 +13,7 @@ pub view Notices() {
     <YearEnd/>
   } else {
     if not game.is_playing { <p class="paused">"Paused"</p> }
-    <SaveTrouble is_floating/>
+    <SaveFailure is_floating/>
   }
 }
 
@@ -27,7 +27,7 @@ view Welcome() {
       if game.is_save_unreadable {
         <p role="alert">"Your saved colony couldn't be read, so this is a new one."</p>
       }
-      <SaveTrouble/>
+      <SaveFailure/>
     </div>
     <button class="primary" on.click={game.play()}>"Start the season"</button>
   </section>
@@ -36,7 +36,7 @@ view Welcome() {
 view YearEnd() {
   <section class="notice year-end" role="status">
     <almanac.YearInReview/>
-    <SaveTrouble/>
+    <SaveFailure/>
     <button class="primary" on.click={game.play()}>"Begin year {game.year + 1}"</button>
     <small>"Winter will knock each nest down to {nest_base} pebbles at most."</small>
   </section>

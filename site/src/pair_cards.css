@@ -71,9 +71,10 @@ p { color: var(--faint); font-size: 0.78rem; line-height: 1.35; }
   .partner { gap: 0.15rem; padding-inline: 0.1rem; font-size: 0.7rem; }
 }
 
-/* A card keeps room for its longest warning, so that none can push a button away. */
-.troubles { position: relative; }
-.troubles::before { display: block; content: attr(data-longest); visibility: hidden; }
-.troubles::before, .stakes { padding-left: 1.15rem; font-size: 0.75rem; line-height: 1.2; }
-.stakes { position: absolute; inset: 0 0 auto; color: var(--gold); }
-.stakes span { position: absolute; left: 0; font-size: 0.875rem; line-height: 1; }
+/* A card keeps room for its longest warning, so that none can push a button away. The class isn't
+   just .warning, which Stet's look would color. */
+.warning-room { position: relative; }
+.warning-room::before { display: block; content: attr(data-longest); visibility: hidden; }
+.warning-room::before, .nest-warning { padding-left: 1.15rem; font-size: 0.75rem; line-height: 1.2; }
+.nest-warning { position: absolute; inset: 0 0 auto; color: var(--gold); }
+.nest-warning span { position: absolute; left: 0; font-size: 0.875rem; line-height: 1; }

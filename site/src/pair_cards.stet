@@ -46,9 +46,9 @@ pub view PairCard(home: Home) {
       </p>
       <Grudges home={home}/>
     </div>
-    <div class="troubles" data-longest={wording.longest_stakes}>
-      if wording.stakes(game.colony, home) is some(stakes) {
-        <p class="stakes"><span><Icon name={icons.triangle_alert}/></span>{stakes}</p>
+    <div class="warning-room" data-longest={wording.longest_warning}>
+      if wording.warning(game.colony, home) is some(warning) {
+        <p class="nest-warning"><span><Icon name={icons.triangle_alert}/></span>{warning}</p>
       }
     </div>
   </article>

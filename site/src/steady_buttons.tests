@@ -25,7 +25,7 @@ test "neither playing, a turn, a refusal nor a warning moves a button" {
     expect places(tab) == at_first
   }
 
-  expect tab.count(css(".stakes")) == 1
+  expect tab.count(css(".nest-warning")) == 1
   for _ in 0..6 {
     wait(1s)
     expect places(tab) == at_first
@@ -33,7 +33,7 @@ test "neither playing, a turn, a refusal nor a warning moves a button" {
 
   // Every nest has a warning of the sixth year's last wave, and then the year ends.
   hand_over(tab, sleeping_colony(now: moments.awaiting_highest_wave))
-  expect tab.count(css(".stakes")) == 6 and places(tab) == at_first
+  expect tab.count(css(".nest-warning")) == 6 and places(tab) == at_first
   tab.press("p")
   wait(2s)
   expect tab.is_visible("Begin year 7") and places(tab) == at_first
@@ -93,9 +93,9 @@ test "at 1366 by 768, six warnings and eighteen buttons show with no scrolling" 
   tab = open_with(sleeping_colony(), width: 1366, height: 768)
   (buttons, at_first) = (css(".toss, .partner"), places(tab))
   hand_over(tab, sleeping_colony(now: moments.awaiting_highest_wave))
-  expect tab.texts(css(".stakes"))
+  expect tab.texts(css(".nest-warning"))
     == [8, 13, 5, 14, 7, 11].map(count => "Loses a chick without {count} pebbles.")
-  expect are_in_view(tab, css(".stakes")) and are_in_view(tab, buttons)
+  expect are_in_view(tab, css(".nest-warning")) and are_in_view(tab, buttons)
   expect tab.count(buttons) == 18 and places(tab) == at_first
 }
 
@@ -144,7 +144,8 @@ test "a card has room for its warning and its grudges at once, and they move no 
     hand_over(tab, colony)
     expect places(tab) == at_first
     expect not tab.overflows_horizontally(css(".cards :is(article, header, .family)"))
-    (warnings, grudges) = (tab.bounding_boxes(css(".stakes")), tab.bounding_boxes(css(".grudges")))
+    (warnings, grudges) =
+      (tab.bounding_boxes(css(".nest-warning")), tab.bounding_boxes(css(".grudges")))
     for i, card in tab.bounding_boxes(css(".cards article")) {
       expect not warnings[i].overlaps(grudges[i])
       expect encloses(card, warnings[i]) and encloses(card, grudges[i])

@@ -123,7 +123,7 @@ test "with Fish in hand, a card's toss is taken back, and the toss before it sta
   tab.press("2")
   tab.click("Take back")
   expect card_and_bucket(tab, :splash_zone) == ["22 cm · needs 8", "9"]
-  expect tab.texts(css("#pair-splash_zone .stakes")) == ["Loses an egg without 5 pebbles."]
+  expect tab.texts(css("#pair-splash_zone .nest-warning")) == ["Loses an egg without 5 pebbles."]
   expect_no_take_back(tab, nothing_to_take)
   expect card_and_bucket(tab, :gift_shop) == ["42 cm · safe", "9"]
 }
@@ -184,7 +184,7 @@ test "neither a refused toss nor a Z that's typed uses up the take-back" {
 test "the pebble that took a nest's warning away can't be taken back" {
   tab = open_with(sleeping_colony(now: moments.awaiting_fifth_wave))
   for _ in 0..2 { tab.click("Toss a pebble to the Lifebuoy") }
-  expect tab.count(css("#pair-lifebuoy .stakes")) == 0
+  expect tab.count(css("#pair-lifebuoy .nest-warning")) == 0
   expect_no_take_back(tab, "Without that pebble, the Lifebuoy would lose an egg or a chick.")
 }
 

@@ -24,7 +24,7 @@ test "after three turns, only the Splash Zone has a warning, and only it loses a
   set_time_limit(120s)
   tab = open_with(sleeping_colony(), width: 1366, height: 768)
   expect offer(tab) == "2 fish take the next wave from 22 to 24 cm, and wave 8 from 44 to 42."
-  expect warned(tab).is_empty() and tab.count(css(".stakes")) == 0
+  expect warned(tab).is_empty() and tab.count(css(".nest-warning")) == 0
   click_at(tab, Point(1085.0, 190.0))
   tab.click("Turn valve")
   for _ in 0..2 { tab.press("v") }
@@ -38,8 +38,8 @@ test "after three turns, only the Splash Zone has a warning, and only it loses a
 
   // Its triangle stands just left of its pile.
   expect hex_at(tab, 617.0, 504.0) == gold
-  expect tab.texts(css(".stakes")) == tab.texts(css("#pair-splash_zone .stakes"))
-  expect tab.texts(css(".stakes")) == ["Loses an egg without 1 pebble."]
+  expect tab.texts(css(".nest-warning")) == tab.texts(css("#pair-splash_zone .nest-warning"))
+  expect tab.texts(css(".nest-warning")) == ["Loses an egg without 1 pebble."]
 
   tab.click("Fast forward")
   tab.click("Play")
@@ -61,25 +61,25 @@ test "a fish for the sitter takes a warning away, and a fish for its partner doe
   colony.penguin(:bobbin).fullness = penguin.full
 
   tab = open_with(colony, width: 1366, height: 768)
-  stakes = css("#pair-lifebuoy .stakes")
+  warning = css("#pair-lifebuoy .nest-warning")
   tab.click("Feed Wren")
   expect card_and_label(tab, :lifebuoy) == ("26 cm · needs 2", red) and warned(tab).has(:lifebuoy)
-  expect tab.texts(stakes) == ["Loses an egg without 2 pebbles or full warmth."]
+  expect tab.texts(warning) == ["Loses an egg without 2 pebbles or full warmth."]
 
   for _ in 0..2 { tab.click("Feed Bobbin") }
   next_frame()
-  expect tab.count(stakes) == 0 and warned(tab) == [:front_seat, :splash_zone]
+  expect tab.count(warning) == 0 and warned(tab) == [:front_seat, :splash_zone]
   expect card_and_label(tab, :lifebuoy) == ("26 cm · needs 2", red)
   expect tab.texts(css("#fish, #hint")) == ["1", "Bobbin couldn't eat another bite."]
 }
 
 test "a warning names a chick if the eggs will have hatched by the wave" {
   tab = open_with(sleeping_colony(now: moments.fifth_crest))
-  expect tab.texts(css("#pair-splash_zone :is(.young, .stakes)"))
+  expect tab.texts(css("#pair-splash_zone :is(.young, .nest-warning)"))
     == ["2 eggs, warm", "Loses a chick without 3 pebbles."]
 }
 
-test "on a phone, the Turnstile and the Photo Spot don't wear their neighbors' marks" {
+test "on a phone, the Turnstile and the Photo Spot don't wear their neighbors' triangles" {
   set_time_limit(120s)
   tab = open_with(sleeping_colony(now: moments.awaiting_fifth_wave), width: 390, height: 800)
   for (safe, warned) in [(Home.turnstile, Home.front_seat), (Home.photo_spot, Home.lifebuoy)] {
@@ -89,10 +89,10 @@ test "on a phone, the Turnstile and the Photo Spot don't wear their neighbors' m
   }
 }
 
-test "every mark touches its own label, and is clear of every other nest, sitter and label" {
+test "every triangle touches its own label, and is clear of every other nest, sitter and label" {
   set_time_limit(120s)
   (width, height) = each((1366, 768), (390, 800))
-  (now, marks) = each((moments.awaiting_fifth_wave, 3), (moments.awaiting_highest_wave, 6))
+  (now, triangles) = each((moments.awaiting_fifth_wave, 3), (moments.awaiting_highest_wave, 6))
   tab = open_with(sleeping_colony(now: now), width: width, height: height)
   size = lettering(tab)
   labels = Home.all.map(home => {
@@ -101,16 +101,16 @@ test "every mark touches its own label, and is clear of every other nest, sitter
   })
 
   found = Home.all.filter_map(home => triangle_of(tab, home).map(middle => (home, middle)))
-  expect found.size == marks
+  expect found.size == triangles
   for (home, middle) in found {
-    // The margin allows for the grid's step, and for the mark's dark outline.
+    // The margin allows for the grid's step, and for the triangle's dark outline.
     face = gold_between(tab, middle.plus(-size, -size), middle.plus(size, size), size / 6.0)
-    mark = around(face, size / 3.0)
-    expect mark.overlaps(labels[Int(home)])
+    triangle = around(face, size / 3.0)
+    expect triangle.overlaps(labels[Int(home)])
     for other in Home.all.filter(neighbor => neighbor != home) {
       // A pile may grow to any height, and takes its sitter up with it.
       pile = around([Point(other.x - 64.0, 0.0), other.center().plus(64.0, 27.0)], 0.0)
-      expect not mark.overlaps(pile) and not mark.overlaps(labels[Int(other)])
+      expect not triangle.overlaps(pile) and not triangle.overlaps(labels[Int(other)])
       expect (middle.x - home.x).abs() < (middle.x - other.x).abs()
     }
   }

@@ -4,7 +4,7 @@ import ./rules/colony { Colony, Happening }
 import ./rules/keeper { Refusal }
 import ./rules/luck { Outlook }
 import ./rules/penguin { Job }
-import ./rules/prospects { Peril }
+import ./rules/prospects { Warning }
 import ./rules/sanctuary { Progress, goal }
 import ./rules/shore
 import ./rules/surf
@@ -53,22 +53,22 @@ pub fn prospect(colony: Colony, home: Home) -> Text {
 }
 
 // What a nest's card says if the next wave would cost one of its young.
-pub fn stakes(colony: Colony, home: Home) -> Text? {
+pub fn warning(colony: Colony, home: Home) -> Text? {
   // The eggs may hatch before that wave comes.
   is_chick = waves.broken(colony.now) >= surf.waves_to_hatch
-  loss(is_chick, try prospects.peril(colony, home))
+  loss(is_chick, try prospects.warning(colony, home))
 }
 
-pub const longest_stakes = loss(true, Peril { pebbles: 20, is_warmth_enough: true })
+pub const longest_warning = loss(true, Warning { pebbles: 20, is_warmth_enough: true })
 
-fn loss(is_chick: Bool, peril: Peril) -> Text {
+fn loss(is_chick: Bool, found: Warning) -> Text {
   victim = if is_chick { "a chick" } else { "an egg" }
-  other_way = if peril.is_warmth_enough { " or full warmth" } else { "" }
-  "Loses {victim} without {peril.pebbles.with_noun("pebble", "pebbles")}{other_way}."
+  other_way = if found.is_warmth_enough { " or full warmth" } else { "" }
+  "Loses {victim} without {found.pebbles.with_noun("pebble", "pebbles")}{other_way}."
 }
 
 // What the picture says of the next wave.
-pub fn warning(height: Int) -> Text {
+pub fn wave_label(height: Int) -> Text {
   if shore.is_covered_by(height) {
     "A {height} cm wave will cover the whole shore"
   } else {
@@ -76,9 +76,9 @@ pub fn warning(height: Int) -> Text {
   }
 }
 
-expect warning(39) == "next wave\n39 cm"
-expect warning(40) == "A 40 cm wave will cover the whole shore"
-expect warning(55) == "A 55 cm wave will cover the whole shore"
+expect wave_label(39) == "next wave\n39 cm"
+expect wave_label(40) == "A 40 cm wave will cover the whole shore"
+expect wave_label(55) == "A 55 cm wave will cover the whole shore"
 
 pub table activity(job: Job) -> Str {
   :guard(_)                   => "guarding"

@@ -19,7 +19,7 @@ const trail_hops = 8
 // how wide the words are, so this returns where it has drawn each nest's.
 pub fn draw_labels(pen: Pen, frame: Frame, size: F64) -> List<Caption> {
   colony = frame.colony
-  if colony.next_wave() is some(height) { draw_warning(pen, height, size * 0.9) }
+  if colony.next_wave() is some(height) { draw_wave_label(pen, height, size * 0.9) }
   var captions = List<Caption>()
   for home in Home.all {
     (text, color) = verdict(frame, home)
@@ -28,10 +28,10 @@ pub fn draw_labels(pen: Pen, frame: Frame, size: F64) -> List<Caption> {
     name = draw_name(pen, home.title, at.plus(0.0, size * 1.4), size * 0.95)
     captions.push(Caption { home, patch: name })
 
-    // A mark stands on the label, beside its own pile. A long label's end would be by the
+    // A warning stands on the label, beside its own pile. A long label's end would be by the
     // neighbor's.
-    if prospects.peril(colony, home) is not none {
-      captions.push(Caption { home, patch: draw_alert(pen, at.plus(-67.0, -size * 1.35), size) })
+    if prospects.warning(colony, home) is not none {
+      captions.push(Caption { home, patch: draw_warning(pen, at.plus(-67.0, -size * 1.35), size) })
     }
   }
 
@@ -46,7 +46,7 @@ fn draw_name(pen: Pen, name: Str, at: Point, size: F64) -> Patch {
 
 // The next wave's label sits on its line, in whichever gap between the nests' labels that crosses.
 // If there's no line, it hangs on the pool's wall.
-fn draw_warning(pen: Pen, height: Int, size: F64) {
+fn draw_wave_label(pen: Pen, height: Int, size: F64) {
   y = shore.contour(F64(height))
   at = if shore.is_covered_by(height) {
     Point(660.0, shore.back_wall - 10.0)
@@ -56,7 +56,7 @@ fn draw_warning(pen: Pen, height: Int, size: F64) {
     Point(1115.0, y.clamp(648.0 + size, 752.0 - size))
   }
 
-  _ = draw_tag(pen, wording.warning(height), at, size, "#17708a")
+  _ = draw_tag(pen, wording.wave_label(height), at, size, "#17708a")
 }
 
 // While a wave drains away, a label says what it did. The rest of the time, and once the game has
@@ -126,7 +126,7 @@ fn draw_tag(pen: Pen, text: Str, at: Point, size: F64, color: Str) -> Patch {
 }
 
 // A warning triangle, which its shape tells from any other label.
-fn draw_alert(pen: Pen, at: Point, size: F64) -> Patch {
+fn draw_warning(pen: Pen, at: Point, size: F64) -> Patch {
   paint.placed(pen, at, 0.0, () => {
     pen.scale(size / 16.0, size / 16.0)
     triangle = "M0-13l14 26h-28z"

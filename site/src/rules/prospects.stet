@@ -33,8 +33,9 @@ pub fn prospect(colony: Colony, home: Home) -> Prospect {
   if short > 0 { :needs(short) } else { :safe }
 }
 
-// What would prevent a loss: this many more pebbles, and perhaps full warmth with none.
-pub data Peril { pebbles: Int, is_warmth_enough: Bool }
+// A nest's warning says what would prevent a loss: this many more pebbles, and perhaps full warmth
+// with none.
+pub data Warning { pebbles: Int, is_warmth_enough: Bool }
 
 // The next wave would cost one of the young, at the nest's present rim and warmth.
 pub spec fn is_warned(colony: Colony, home: Home) -> Bool {
@@ -42,7 +43,7 @@ pub spec fn is_warned(colony: Colony, home: Home) -> Bool {
   colony.next_wave() is some(next) and is_fatal(own.young, own.warmth, colony.rim(home), next)
 }
 
-pub fn peril(colony: Colony, home: Home) -> Peril? {
+pub fn warning(colony: Colony, home: Home) -> Warning? {
   spec young = colony.pair(home).brood.young
   spec warmth = colony.pair(home).brood.warmth
   claim (result is not none) == is_warned(colony, home)
@@ -59,7 +60,7 @@ pub fn peril(colony: Colony, home: Home) -> Peril? {
 
   var pebbles = 1
   while is_too_cold(nestlings.warmth, rim + pebbles * cm_per_pebble, wave) { pebbles += 1 }
-  Peril { pebbles, is_warmth_enough: not is_too_cold(full_warmth, rim, wave) }
+  Warning { pebbles, is_warmth_enough: not is_too_cold(full_warmth, rim, wave) }
 }
 
 // Whether a nest has no warning, but would have one with a pebble fewer.

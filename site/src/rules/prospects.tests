@@ -26,17 +26,18 @@ fn awaiting_28_cm(rim: Int, warmth: Int, young: Int = 2) -> Colony {
 }
 
 test "a warning gives the fewest pebbles that would prevent the loss, and whether warmth would" {
-  expect peril(awaiting_28_cm(26, 72), :splash_zone) is none
-  expect peril(awaiting_28_cm(26, 71), :splash_zone) == Peril { pebbles: 1, is_warmth_enough: true }
-  expect peril(awaiting_28_cm(22, 13), :splash_zone)
-    == Peril { pebbles: 4, is_warmth_enough: false }
+  expect warning(awaiting_28_cm(26, 72), :splash_zone) is none
+  expect warning(awaiting_28_cm(26, 71), :splash_zone)
+    == Warning { pebbles: 1, is_warmth_enough: true }
+  expect warning(awaiting_28_cm(22, 13), :splash_zone)
+    == Warning { pebbles: 4, is_warmth_enough: false }
 }
 
 test "an empty nest has no warning, and nor has any nest after the year's last crest" {
-  expect peril(awaiting_28_cm(22, 13, young: 0), :splash_zone) is none
+  expect warning(awaiting_28_cm(22, 13, young: 0), :splash_zone) is none
   var colony = awaiting_28_cm(22, 13)
   colony.now = each(9359, 9360, 9599)
-  expect Home.all.count(home => peril(colony, home) is not none)
+  expect Home.all.count(home => warning(colony, home) is not none)
     == if colony.now < 9360 { 5 } else { 0 }
 }
 
@@ -55,7 +56,7 @@ test "in real play, the nests that lose young are the ones with warnings, bar la
     seasons.tick(edit colony)
     for home in Home.all {
       (was, now) = (before.pair(home), colony.pair(home))
-      short = peril(before, home)?.pebbles else 0
+      short = warning(before, home)?.pebbles else 0
       if now.brood.young < was.brood.young {
         expect short > 0 or now.this_year.robbed > was.this_year.robbed
         losses += 1

@@ -69,12 +69,12 @@ test "a take-back that would give a nest a warning is refused, until the nest ca
   var colony = sleeping_colony(now: 1200)
   _ = colony.pair(:lifebuoy).brood.meet_wave(28, 28, moments.first_crest)
   var world = resumed(colony)
-  expect prospects.peril(world.colony, :lifebuoy)?.pebbles == 1
+  expect prospects.warning(world.colony, :lifebuoy)?.pebbles == 1
   world.give_pebble(:lifebuoy)
   expect_refusal(edit world, :needed(:lifebuoy))
   world.give_fish(:bobbin)
   world.take_back()
-  expect world.colony.rim(:lifebuoy) == 28 and prospects.peril(world.colony, :lifebuoy) is none
+  expect world.colony.rim(:lifebuoy) == 28 and prospects.warning(world.colony, :lifebuoy) is none
 }
 
 test "a pebble that a penguin has got to can't be taken back, in its beak or in its nest" {
@@ -186,6 +186,6 @@ fn with_pebble_back(take colony: Colony, id: PebbleId) -> Colony {
 fn brings_warning(colony: Colony, id: PebbleId) -> Bool {
   after = with_pebble_back(colony, id)
   Home.all.any(
-    home => prospects.peril(colony, home) is none and prospects.peril(after, home) is not none
+    home => prospects.warning(colony, home) is none and prospects.warning(after, home) is not none
   )
 }

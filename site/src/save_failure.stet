@@ -11,9 +11,9 @@ task bring_back {
 
 // It's drawn inside the welcome or the review, where it can't cover their buttons. The rest of the
 // time it floats at the foot of the window.
-pub view SaveTrouble(is_floating: Bool = false) {
+pub view SaveFailure(is_floating: Bool = false) {
   if game.save_failure is none or @is_dismissed { return }
-  <div class="trouble" class.floating={is_floating}>
+  <div class="save-failure" class.floating={is_floating}>
     <p role="alert">
       "Your changes couldn't be saved on this device."
       if game.save_failure == :crowded_out {

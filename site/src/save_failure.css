@@ -1,4 +1,4 @@
-.trouble {
+.save-failure {
   display: flex;
   align-items: center;
   justify-content: space-between;
@@ -10,7 +10,7 @@
   line-height: 1.3;
 }
 
-.trouble button { flex: none; }
+.save-failure button { flex: none; }
 
 .floating {
   position: fixed;
