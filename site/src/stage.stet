@@ -69,7 +69,7 @@ fn draw(canvas: HTMLCanvasElement, pen: CanvasRenderingContext2D, time: F64, tur
   frame = Frame {
     colony: game.colony,
     time,
-    settled: game.paused_at,
+    paused_at: game.paused_at,
     turns,
     progress: game.progress,
   }

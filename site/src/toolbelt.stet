@@ -64,15 +64,15 @@ pub view Toolbelt() {
   </div>
 }
 
-fn can_take_back() -> Bool {
-  _ = keeper.pebble_to_take_back(game.colony, game.toss) catch _ { return false }
-  true
+fn is_take_back_refused() -> Bool {
+  _ = keeper.pebble_to_take_back(game.colony, game.toss) catch _ { return true }
+  false
 }
 
 view TakeBackButton() {
   <button
     class="take-back"
-    class.refused={not can_take_back()}
+    class.refused={is_take_back_refused()}
     data-tip="Take back your last toss"
     data-tip-keys="z"
     on.click={take_back()}
@@ -81,13 +81,13 @@ view TakeBackButton() {
   </button>
 }
 
-fn can_turn() -> Bool {
-  _ = keeper.next_turn(game.colony) catch _ { return false }
-  true
+fn is_turn_refused() -> Bool {
+  _ = keeper.next_turn(game.colony) catch _ { return true }
+  false
 }
 
 view ValveControl() {
-  <div class="valve" class.refused={not can_turn()}>
+  <div class="valve" class.refused={is_turn_refused()}>
     <button
       aria-describedby="offer"
       data-tip="Turn the valve"

@@ -71,10 +71,10 @@ pub fn pebble_spot(colony: Colony, id: PebbleId) -> Point? {
   }
 }
 
-// Where a pebble is in the air, or none if it has landed. `settled` is as in a Frame.
-pub fn flying_spot(colony: Colony, settled: Tick, id: PebbleId) -> Point? {
+// Where a pebble is in the air, or none if it has landed. `paused_at` is as in a Frame.
+pub fn flying_spot(colony: Colony, paused_at: Tick, id: PebbleId) -> Point? {
   pebble = colony.pebbles.all[id]
-  along = try flight(colony, settled, pebble.latest().since)
+  along = try flight(colony, paused_at, pebble.latest().since)
   to = try pebble_spot(colony, id)
   from = match pebble.history[pebble.history.size - 2].place {
     :pool => to.plus(0.0, -40.0)
@@ -91,10 +91,10 @@ pub type Figure = mound(Home) | young(Home) | flood(Home) | penguin(Bird) | pebb
 
 // They're listed as they're drawn: the pebbles on the sand, then whatever stands on it from the
 // back to the front, and last the pebbles in the air.
-pub fn figures(colony: Colony, settled: Tick) -> List<Figure> {
+pub fn figures(colony: Colony, paused_at: Tick) -> List<Figure> {
   var found = colony.pebbles.loose().map(((id, spot)) => Figure.pebble(id, spot)) + standing(colony)
   for id in 0..pebble_count {
-    spot = flying_spot(colony, settled, id) else continue
+    spot = flying_spot(colony, paused_at, id) else continue
     found.retain(figure => not (figure is :pebble(other, _) and other == id))
     found.push(:pebble(id, spot))
   }

@@ -65,7 +65,7 @@ fn verdict(frame: Frame, home: Home) -> (Text, Str) {
   colony = frame.colony
   (good, bad, wet, empty) = ("#23705a", "#c8362b", "#1b55b0", "#756f68")
   since_crest = waves.phase(colony.now) - waves.crest_tick
-  if 0 <= since_crest < 2 * waves.second and colony.now - since_crest > frame.settled {
+  if 0 <= since_crest < 2 * waves.second and colony.now - since_crest > frame.paused_at {
     return if prospects.was_just_soaked(colony, home) { ("Soaked!", wet) } else { ("Dry!", good) }
   }
 
@@ -87,7 +87,7 @@ pub fn draw_aim(pen: Pen, frame: Frame, target: Target, size: F64) {
     :ground(spot) => ring(pen, spot, 13.0, 9.0, "#fff", 3.5)
     :penguin(bird) => draw_named(pen, bird.title, layout.belly(colony, bird), 45.0, size)
     :pebble(id) => {
-      spot = layout.flying_spot(colony, frame.settled, id) else layout.pebble_spot(colony, id)
+      spot = layout.flying_spot(colony, frame.paused_at, id) else layout.pebble_spot(colony, id)
       draw_named(pen, stones.name(id), spot else return, 18.0, size)
     }
     :valve => draw_named(pen, "Turn the valve", Point(950.0, 180.0), 75.0, size)

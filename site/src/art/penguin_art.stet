@@ -150,7 +150,8 @@ pub fn draw_sight(pen: Pen, penguin: Penguin) {
 // Shows what's on a penguin's mind, above its head.
 pub fn draw_mood(pen: Pen, frame: Frame, bird: Bird) {
   penguin = frame.colony.penguin(bird)
-  if penguin.fed_at is some(fed_at) and flight(frame.colony, frame.settled, fed_at) is some(along) {
+  if penguin.fed_at is some(fed_at)
+      and flight(frame.colony, frame.paused_at, fed_at) is some(along) {
     at = arc(keepers_hand, layout.beak(frame.colony, bird), along)
     return placed(pen, at, along * 8.0, () => draw_fish(pen))
   }

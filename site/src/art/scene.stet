@@ -26,7 +26,7 @@ pub fn draw(pen: Pen, frame: Frame) {
 }
 
 fn draw_figures(pen: Pen, frame: Frame) {
-  for figure in layout.figures(frame.colony, frame.settled) {
+  for figure in layout.figures(frame.colony, frame.paused_at) {
     match figure {
       :mound(home) => nest_art.draw_mound(pen, frame, home)
       :young(home) => nest_art.draw_young(pen, frame, home)
