@@ -84,8 +84,8 @@ pub fn start_over() {
 
 pub fn act_on(target: Target) {
   match target {
-    :nest(home) => @world.give_pebble(home)
-    :ground(spot) => @world.scatter_pebble(spot)
+    :nest(home) => @world.toss_pebble(:nest(home))
+    :ground(spot) => @world.toss_pebble(:ground(spot))
     :penguin(bird) => @world.give_fish(bird)
     :pebble(id) => @world.prize(id)
     :valve => @world.turn_valve()

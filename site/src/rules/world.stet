@@ -9,6 +9,9 @@ import ./seasons
 import ./shore { Point }
 import ./soundness
 
+// Where a pebble is tossed to.
+pub type Landing = nest(Home) | ground(Point)
+
 pub type World {
   pub readonly colony: Colony,
   // The latest toss, until it's taken back. It isn't saved.
@@ -63,26 +66,18 @@ pub fn World.begin_year(edit self) {
   proof brings_no_surprise(old @colony, @colony)
 }
 
-pub fn World.give_pebble(edit self, home: Home) {
+pub fn World.toss_pebble(edit self, landing: Landing) {
   claim if fails { identical(self, old self) }
   claim if succeeds {
     @toss is some(toss) and is_tossed(old @colony, @colony, toss)
   }
 
   toss = keeper.next_toss(@colony)
-  keeper.give_pebble(edit @colony, home)
-  @toss = toss
-  proof brings_no_surprise(old @colony, @colony)
-}
-
-pub fn World.scatter_pebble(edit self, spot: Point) {
-  claim if fails { identical(self, old self) }
-  claim if succeeds {
-    @toss is some(toss) and is_tossed(old @colony, @colony, toss)
+  match landing {
+    :nest(home) => keeper.give_pebble(edit @colony, home)
+    :ground(spot) => keeper.scatter_pebble(edit @colony, spot)
   }
 
-  toss = keeper.next_toss(@colony)
-  keeper.scatter_pebble(edit @colony, spot)
   @toss = toss
   proof brings_no_surprise(old @colony, @colony)
 }

@@ -20,8 +20,8 @@ fn expect_refusal(edit world: World, reason: Refusal) {
 test "only the latest toss is taken back, and only once" {
   var world = sleeping_world(moments.awaiting_fifth_wave)
   expect_refusal(edit world, :no_toss)
-  world.give_pebble(:gift_shop)
-  world.scatter_pebble(Point(700.0, 720.0))
+  world.toss_pebble(:nest(:gift_shop))
+  world.toss_pebble(:ground(Point(700.0, 720.0)))
   world.take_back()
   expect world.colony.pebbles.all[..2].map(pebble => pebble.place()) == [:nest(:gift_shop), :bucket]
   expect_refusal(edit world, :no_toss)
@@ -31,19 +31,19 @@ test "a pebble that's taken back has its old place in the bucket, even if it was
   var world = sleeping_world(moments.awaiting_fifth_wave)
   for prize in [50, 6] {
     world.prize(prize)
-    world.give_pebble(:gift_shop)
+    world.toss_pebble(:nest(:gift_shop))
     world.take_back()
   }
 
   world.prize(50)
-  for _ in 0..10 { world.give_pebble(:gift_shop) }
+  for _ in 0..10 { world.toss_pebble(:nest(:gift_shop)) }
   expect world.colony.pebbles.at(:nest(:gift_shop))[5..] == [0, 1, 2, 3, 4, 5, 6, 7, 8, 9]
 }
 
 test "a toss can be taken back until the next crest or the year's end, and not a year later" {
   (tossed, last_chance) = each((4800, 5759), (5759, 5759), (5760, 6959), (9360, 9598))
   var world = sleeping_world(tossed)
-  world.give_pebble(:gift_shop)
+  world.toss_pebble(:nest(:gift_shop))
   while world.colony.now < last_chance { world.tick() }
   var in_time = copy world
   in_time.take_back()
@@ -59,7 +59,7 @@ test "a toss can be taken back until the next crest or the year's end, and not a
 test "a pebble can't be lent to a nest for one wave" {
   (now, rim, bucket) = each((5759, 40, 10), (5760, 42, 12))
   var world = sleeping_world(moments.awaiting_fifth_wave)
-  world.give_pebble(:gift_shop)
+  world.toss_pebble(:nest(:gift_shop))
   while world.colony.now < now { world.tick() }
   if now == 5759 { world.take_back() } else { expect_refusal(edit world, :too_late) }
   expect (world.colony.rim(:gift_shop), world.colony.pebbles.count(:bucket)) == (rim, bucket)
@@ -70,7 +70,7 @@ test "a take-back that would give a nest a warning is refused, until the nest ca
   _ = colony.pair(:lifebuoy).brood.meet_wave(28, 28, moments.first_crest)
   var world = resumed(colony)
   expect prospects.warning(world.colony, :lifebuoy)?.pebbles == 1
-  world.give_pebble(:lifebuoy)
+  world.toss_pebble(:nest(:lifebuoy))
   expect_refusal(edit world, :needed(:lifebuoy))
   world.give_fish(:bobbin)
   world.take_back()
@@ -89,9 +89,9 @@ test "a pebble that a penguin has got to can't be taken back, in its beak or in 
 
   var world = resumed(colony)
   if is_on_shore {
-    world.scatter_pebble(Point(700.0, 720.0))
+    world.toss_pebble(:ground(Point(700.0, 720.0)))
   } else {
-    world.give_pebble(:gift_shop)
+    world.toss_pebble(:nest(:gift_shop))
   }
 
   for place in [pebbles.Place.beak(:bea), :nest(:splash_zone)] {
@@ -105,7 +105,7 @@ test "a penguin that's on its way to a pebble finds another job, if that's taken
   var colony = sleeping_colony(now: moments.awaiting_fifth_wave)
   colony.start(:bea, :fetch(0))
   var world = resumed(colony)
-  world.scatter_pebble(Point(700.0, 720.0))
+  world.toss_pebble(:ground(Point(700.0, 720.0)))
   for _ in 0..second { world.tick() }
   expect world.colony.penguin(:bea).job == :fetch(0)
   world.take_back()
@@ -117,12 +117,12 @@ test "a penguin keeps after a pebble that's taken back and tossed again, but onl
   var colony = sleeping_colony(now: moments.awaiting_fifth_wave)
   colony.start(:bea, :fetch(0))
   var world = resumed(colony)
-  world.scatter_pebble(Point(700.0, 720.0))
+  world.toss_pebble(:ground(Point(700.0, 720.0)))
   for _ in 0..second { world.tick() }
   world.take_back()
   is_one_pause = each(true, false)
   if not is_one_pause { world.tick() }
-  world.scatter_pebble(Point(600.0, 720.0))
+  world.toss_pebble(:ground(Point(600.0, 720.0)))
   for _ in 0..700 { world.tick() }
 
   places = world.colony.pebbles.all[0].history.map(stay => stay.place)
@@ -145,7 +145,7 @@ test "in real play, a take-back undoes just the toss that was seen, whenever the
     if rng.chance(0.05) and not before.pebbles.at(:bucket).is_empty() {
       home = Home.all[rng.below(6)]
       spot = home.center().plus(100.0, 0.0)
-      if rng.chance(0.7) { world.give_pebble(home) } else { world.scatter_pebble(spot) }
+      world.toss_pebble(if rng.chance(0.7) { :nest(home) } else { :ground(spot) })
       open = before.pebbles.at(:bucket).first_where(id => has_moved(before, world.colony, id))
     } else if rng.chance(0.05) {
       allowed = if open is some(id) and not brings_warning(before, id) { open } else { none }
