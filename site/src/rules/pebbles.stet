@@ -220,28 +220,33 @@ proof fn count_stayers(before: [Pebble], after: [Pebble], place: Place) {
 
 // Steals a pebble, which is a step that `move` can't make.
 pub fn Pebbles.snatch(edit self, id: PebbleId, thief: Bird, now: Tick) {
-  require @all[id].can_move(:beak(thief), now)
   proved require @all[id].can_move(:beak(thief), now)
   claim is_one_move(old self, self, id, Stay { place: :beak(thief), since: now })
 
-  @all[id].layer = 0
-  @all[id].history.push(Stay { place: :beak(thief), since: now })
+  @record(id, :beak(thief), now)
 }
 
 // Puts a tossed pebble back in the bucket, which is the other such step.
 pub fn Pebbles.retrieve(edit self, id: PebbleId, now: Tick) {
-  require @all[id].is_as_tossed() and @all[id].can_move(:bucket, now)
   proved require @all[id].is_as_tossed() and @all[id].can_move(:bucket, now)
   claim is_one_move(old self, self, id, Stay { place: :bucket, since: now })
 
-  @all[id].layer = 0
-  @all[id].history.push(Stay { place: :bucket, since: now })
+  @record(id, :bucket, now)
 }
 
 pub fn Pebbles.move(edit self, id: PebbleId, to: Place, now: Tick) {
-  require @all[id].can_move(to, now)
   proved require @all[id].can_move(to, now) and not is_theft(@all[id].place(), to)
   proved require not is_take_back(@all[id].place(), to)
+  claim is_one_move(old self, self, id, Stay { place: to, since: now })
+
+  @record(id, to, now)
+}
+
+// The program's own calls are proved to be possible steps, by the three methods above. A `proved
+// require` never runs, though, so this also stops a test that sets up an impossible history.
+fn Pebbles.record(edit self, id: PebbleId, to: Place, now: Tick) {
+  require @all[id].can_move(to, now)
+  require @all[id].is_as_tossed() or not is_take_back(@all[id].place(), to)
   claim is_one_move(old self, self, id, Stay { place: to, since: now })
 
   @all[id].layer = if to is :nest(home) { @top_layer(home) + 1 } else { 0 }
