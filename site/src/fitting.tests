@@ -1,4 +1,4 @@
-// The page fits the window, with each part whole. notices.tests does the welcome and the review.
+// The page fits the window, with each part whole. The welcome and the review are in notices.tests.
 import test_tabs { css }
 import ./picture { next_frame }
 import ./reading { are_in_view, are_whole, encloses }

@@ -1,4 +1,4 @@
-// What the picture shows. labels.tests and warnings.tests do what is written over the nests.
+// What the picture shows. Its labels and warnings are in labels.tests and warnings.tests.
 import test_tabs { BrowserTab, wait }
 import ./art/layout
 import ./picture { color_at, hex_at, next_frame }

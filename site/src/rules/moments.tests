@@ -1,5 +1,5 @@
 // The ticks that tests often start from. They're written out, so that a slip in waves.stet doesn't
-// move them too. A second is 60 ticks, and all but the last of these are in the first two years.
+// move them too. A second is 60 ticks, and a tick is in the first year unless it says otherwise.
 
 // At tick 0 the page still shows its welcome.
 pub const just_begun = 1
